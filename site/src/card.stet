@@ -1,0 +1,102 @@
+// What a card says about its stretch of road, and what each kind of change does to that.
+import json { Json }
+import ./span { Span }
+
+pub table Status | label: Str {
+  requested      | "Requested"
+  staked         | "Staked"
+  checked        | "Checked"
+  built          | "Built"
+}
+
+pub Status is Json
+
+// Whether there are stakes in the ground that nothing has been built to yet.
+pub fn Status.has_stakes(self) -> Bool { self is :staked | :checked }
+
+// Whether a machine can get through, by following checked stakes or driving over finished work.
+pub fn Status.is_ready(self) -> Bool { self is :checked | :built }
+
+pub table Status.next(self) -> Status? {
+  :requested => :staked
+  :staked    => :checked
+  :checked   => :built
+  :built     => none
+}
+
+// Work goes forward one step at a time. Anything can start over, and a check can be withdrawn.
+pub table can_move(from: Status, to: Status) -> Bool {
+  :requested or :checked        | :staked    => true
+  :staked                       | :checked   => true
+  :checked                      | :built     => true
+  :staked or :checked or :built | :requested => true
+  _                             | _          => false
+}
+
+pub type Revision = Int where it >= 1
+
+// `revision` is the drawing that governs the stretch now. If the stretch was built before that was
+// issued, it's flagged, and `built_to` is the drawing that it was built to.
+pub data State { status: Status, revision: Revision, built_to: Revision? = none }
+  where built_to is none or status == :built
+
+pub State is Json
+
+pub fn State.is_flagged(self) -> Bool { @built_to is not none }
+
+pub data Card { span: Span, state: State }
+pub Card is Json
+
+pub type Change =
+  | move(from: Status, to: Status)
+  | damage
+  | redesign(Revision)
+  | accept  // Lets flagged work stand as it was built.
+
+pub Change is Json
+
+// A change leaves alone any stretch that it doesn't apply to.
+pub fn State.after(self, change: Change) -> State {
+  // Nothing is checked that wasn't staked, and nothing is built on stakes that weren't checked.
+  claim if result.status == :checked { @status is :staked | :checked }
+  claim if result.status == :built { @status is :checked | :built }
+
+  // Stakes never pass from one drawing to another.
+  claim if result.status.has_stakes() { result.revision == @revision }
+
+  // A flag only goes when the work is accepted, or is sent back to be done again.
+  claim if @is_flagged() and not result.is_flagged() {
+    change == :accept or change == :move(:built, :requested)
+  }
+
+  match change {
+    :move(from, to) if @status == from and can_move(from, to) => State {
+      status: to,
+      revision: @revision,
+    }
+    :damage if @status.has_stakes() => State { status: :requested, revision: @revision }
+    :redesign(revision) if @status == :built => State {
+      status: :built,
+      revision,
+      built_to: @built_to else @revision,
+    }
+    :redesign(revision) => State { status: :requested, revision }
+    :accept => State { status: @status, revision: @revision }
+    else => self
+  }
+}
+
+test "work can't skip a step" {
+  requested = State { status: :requested, revision: 1 }
+  expect requested.after(:move(:requested, :staked)).status == :staked
+  expect requested.after(:move(:requested, each(Status.checked, Status.built))) == requested
+  expect requested.after(:move(:staked, :checked)) == requested
+}
+
+test "work that's flagged twice remembers the drawing that it was built to" {
+  flagged = State { status: :built, revision: 1 }.after(:redesign(2)).after(:redesign(3))
+  expect flagged == State { status: :built, revision: 3, built_to: 1 }
+  expect flagged.after(:damage) == flagged
+  expect flagged.after(:accept) == State { status: :built, revision: 3 }
+  expect flagged.after(:move(:built, :requested)) == State { status: :requested, revision: 3 }
+}

@@ -1,0 +1,112 @@
+// The cards of one side and layer. This is the only code that splits or merges them.
+import json { Json }
+import ./card { Card, Change, State, Status }
+import ./span { Span, Station }
+
+pub type Strip { pub readonly span: Span, pub readonly cards: List<Card> }
+  // allow(slow-guard): A strip has a few hundred cards at most, since matching neighbors merge.
+  claim covers_exactly(@cards, @span) and not @span.is_empty()
+  claim is_merged(@cards)
+
+pub Strip is Json
+
+// The cards run in order from one end of the span to the other, with no gaps and no overlaps.
+spec fn covers_exactly(cards: [Card], span: Span) -> Bool {
+  (if cards.is_empty() {
+    span.from == span.to
+  } else {
+    cards[0].span.from == span.from and cards[cards.size - 1].span.to == span.to
+  })
+    and (every card in cards { span.from <= card.span.from < card.span.to <= span.to })
+    and (every i in 1..cards.size { cards[i - 1].span.to == cards[i].span.from })
+    and (every j in 0..cards.size {
+      every i in 0..j { cards[i].span.to <= cards[j].span.from }
+    })
+}
+
+// No two neighbors say the same thing.
+spec fn is_merged(cards: [Card]) -> Bool {
+  every i in 1..cards.size { cards[i - 1].state != cards[i].state }
+}
+
+pub fn Strip.new(span: Span) -> Strip {
+  require not span.is_empty()
+  claim result.span == span
+
+  Strip { span, cards: [Card { span, state: State { status: :requested, revision: 1 } }] }
+}
+
+// What the cards say about one foot of road.
+pub fn Strip.at(self, foot: Int) -> State? {
+  claim (result is none) == not @span.has(foot)
+  claim every card in @cards {
+    if card.span.has(foot) { result == card.state }
+  }
+
+  claim if result is some(state) {
+    any card in @cards { card.span.has(foot) and card.state == state }
+  }
+
+  if foot < @span.from { return none }
+  for i, card in @cards {
+    invariant i == 0 or @cards[i - 1].span.to <= foot
+
+    if foot < card.span.to { return card.state }
+  }
+
+  none
+}
+
+// What a foot of road should say once a change has been made to a span.
+pub spec fn changed(strip: Strip, foot: Int, span: Span, change: Change) -> State? {
+  state = try strip.at(foot)
+  if span.has(foot) { state.after(change) } else { state }
+}
+
+// Makes a change to just this span. Cards are split at its ends, and merged where they now match.
+pub fn Strip.after(self, span: Span, change: Change) -> Strip {
+  claim result.span == @span
+  claim every foot: Int { result.at(foot) == changed(self, foot, span, change) }
+
+  var cards = List<Card>()
+  for i, card in @cards {
+    invariant covers_exactly(cards, Span {
+      from: @span.from,
+      to: if i == 0 { @span.from } else { @cards[i - 1].span.to },
+    })
+
+    invariant is_merged(cards)
+    invariant every made in cards {
+      every foot in made.span.from..made.span.to { changed(self, foot, span, change) == made.state }
+    }
+
+    inside = span.within(card.span)
+    append(edit cards, Span { from: card.span.from, to: inside.from }, card.state)
+    append(edit cards, inside, card.state.after(change))
+    append(edit cards, Span { from: inside.to, to: card.span.to }, card.state)
+  }
+
+  Strip { span: @span, cards }
+}
+
+// Adds the next stretch. It joins the last card only if the status, revision and flag all match.
+fn append(edit cards: List<Card>, span: Span, state: State) {
+  if span.is_empty() { return }
+  if edit cards.last() is some(last) and last.state == state {
+    last.span.to = span.to
+  } else {
+    cards.push(Card { span, state })
+  }
+}
+
+// The cards that reach into a span, cut down to it.
+pub fn Strip.within(self, span: Span) -> List<Card> {
+  @cards
+    .filter(card => card.span.overlaps(span))
+    .map(card => Card { span: card.span.within(span), state: card.state })
+}
+
+// How much of a span has this status.
+pub fn Strip.length_of(self, status: Status, span: Span) -> Int {
+  @cards.sum(card => if card.state.status == status { card.span.within(span).length() } else { 0 })
+}

@@ -1,0 +1,134 @@
+// The cards of every side and layer, and the rules of the brief, stated for each foot of road.
+import json { Json }
+import ./card { Card, Change, Revision, State, Status, can_move }
+import ./lane { Lane }
+import ./span { Span }
+import ./strip { Strip, changed }
+
+pub type Road { pub readonly span: Span, strips: List<Strip> }
+  claim @strips.size == Lane.all.size
+  claim every strip in @strips { strip.span == @span }
+
+pub Road is Json
+
+// A new road is requested from end to end.
+pub fn Road.new(span: Span) -> Road {
+  require not span.is_empty()
+  claim result.span == span
+
+  Road { span, strips: List.filled(Lane.all.size, Strip(span)) }
+}
+
+pub fn Road.strip(self, lane: Lane) -> read Strip { @strips[Int(lane)] }
+
+pub fn Road.at(self, lane: Lane, foot: Int) -> State? { @strip(lane).at(foot) }
+
+// A change, and where it's made.
+pub data Edit { lanes: List<Lane>, span: Span, change: Change }
+pub Edit is Json
+
+pub fn Edit.touches(self, lane: Lane, foot: Int) -> Bool { @lanes.has(lane) and @span.has(foot) }
+
+pub fn Road.after(self, made: Edit) -> Road {
+  claim result.span == @span
+  claim every lane: Lane {
+    every foot: Int {
+      result.at(lane, foot)
+        == if made.lanes.has(lane) {
+          changed(@strip(lane), foot, made.span, made.change)
+        } else {
+          @at(lane, foot)
+        }
+    }
+  }
+
+  strips = Lane.all.map(lane => {
+    if made.lanes.has(lane) { @strip(lane).after(made.span, made.change) } else { @strip(lane) }
+  })
+
+  Road { span: @span, strips }
+}
+
+// The newest drawing that's been issued for any part of the road.
+pub fn Road.revision(self) -> Revision {
+  claim every strip in @strips {
+    every card in strip.cards { card.state.revision <= result }
+  }
+
+  var newest: Revision = 1
+  for strip in @strips {
+    for card in strip.cards { newest = max(newest, card.state.revision) }
+  }
+
+  newest
+}
+
+// How much of these lanes, within the span, has this status.
+pub fn Road.length_of(self, status: Status, lanes: [Lane], span: Span) -> Int {
+  lanes.sum(lane => @strip(lane).length_of(status, span))
+}
+
+pub proof fn every_foot_has_a_card(road: Road, lane: Lane, foot: Int) {
+  claim (road.at(lane, foot) is not none) == road.span.has(foot)
+}
+
+pub proof fn nothing_else_changes(road: Road, made: Edit, lane: Lane, foot: Int) {
+  require not made.touches(lane, foot)
+  claim road.after(made).at(lane, foot) == road.at(lane, foot)
+}
+
+// Says what becomes of a foot that a change touches, without relying on `State.after`.
+pub proof fn each_change_keeps_its_rule(
+  road: Road,
+  made: Edit,
+  lane: Lane,
+  foot: Int,
+  was: State,
+  now: State,
+) {
+  require made.touches(lane, foot)
+  require road.at(lane, foot) == was and road.after(made).at(lane, foot) == now
+
+  // A move takes the cards of one status, and keeps their revision.
+  claim if made.change is :move(from, to) {
+    if was.status == from and can_move(from, to) {
+      now == State { status: to, revision: was.revision }
+    } else {
+      now == was
+    }
+  }
+
+  // Damage sends stakes back, and never unbuilds anything.
+  claim if made.change == :damage {
+    if was.status == :built {
+      now == was
+    } else {
+      now == State { status: :requested, revision: was.revision }
+    }
+  }
+
+  // A design change leaves no stakes standing, and no built work without a flag.
+  claim if made.change is :redesign(revision) {
+    now.revision == revision
+      and if was.status == :built {
+        now.status == :built and now.is_flagged()
+      } else {
+        now.status == :requested
+      }
+  }
+}
+
+test "a design change reaches only the lanes that it names" {
+  whole = Span.between(0, 1000)
+  road = Road(whole)
+    .after(Edit { lanes: Lane.all.list(), span: whole, change: :move(:requested, :staked) })
+    .after(Edit {
+      lanes: [:left_base, :right_base],
+      span: Span.between(900, 2000),
+      change: :redesign(2),
+    })
+
+  expect Lane.all.map(lane => road.strip(lane).cards.size) == [1, 2, 1, 1, 2, 1]
+  expect road.length_of(:requested, Lane.all, whole) == 200
+  expect road.revision() == 2
+}

@@ -14,7 +14,7 @@ pub type Capacity = Int where 50 <= it <= last_station, "Enter 50 or more."
 pub type Lead = Int where 1 <= it <= 10, "Enter from 1 to 10 days."
 
 // The crew can stake and check `capacity` in a day, and tries to stay `lead` days ahead.
-pub data Crew { capacity: Capacity = 2500, lead: Lead = 2 }
+pub data Crew { capacity: Capacity = 2500, lead: Lead = 3 }
 pub Crew is Json
 
 // A stretch to stake or to check. `due` is when the lane's machine reaches it.

@@ -49,6 +49,13 @@ pub fn Road.after(self, made: Edit) -> Road {
   Road { span: @span, strips }
 }
 
+// The parts of cards that a change would alter, as they are before it.
+pub fn Road.affected_by(self, made: Edit) -> List<Card> {
+  made.lanes
+    .flat_map(lane => @strip(lane).within(made.span))
+    .filter(card => card.state.after(made.change) != card.state)
+}
+
 // The newest drawing that's been issued for any part of the road.
 pub fn Road.revision(self) -> Revision {
   claim every strip in @strips {

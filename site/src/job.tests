@@ -1,0 +1,41 @@
+import json
+import ./sample { sample_job }
+
+test "a machine can be driven up to its stall, but not past it or backward" {
+  var job = sample_job(Clock.now())
+  expect not job.drive(:right_subgrade, 145_01, Clock.now())
+  expect not job.drive(:right_subgrade, 141_99, Clock.now())
+  expect not job.drive(:right_paving, 107_00, Clock.now())
+  expect job.drive(:right_subgrade, 145_00, Clock.now())
+  expect job.machine_in(:right_subgrade)?.position == 145_00
+  expect job.road.length_of(:built, [:right_subgrade], job.road.span) == 4500
+}
+
+test "the diary has how much road a change applied to, and skips one that did nothing" {
+  var job = Job("Spur", :meters, Span.between(0, 1000))
+  job.make(
+    Edit { lanes: [:left_base], span: Span.between(0, 300), change: :move(:requested, :staked) },
+    Clock.now(),
+  )
+  damage = Edit { lanes: [:left_base, :right_base], span: Span.between(200, 900), change: :damage }
+  job.make(damage, Clock.now())
+  job.make(damage, Clock.now())
+  expect job.diary.map(entry => "{entry.title()} {entry.length}")
+    == ["Staked 300", "Stakes damaged 100"]
+}
+
+test "a saved job reads back, unless it's been given a gap, an overlap or a stray machine" {
+  job = sample_job(Clock.now())
+  saved = json.encode(job)
+  expect json.try_decode<Job>(saved) == job
+
+  (good, bad) = each(
+    (`"from":14800,"to":16300`, `"from":14801,"to":16300`),
+    (`"from":14800,"to":16300`, `"from":14799,"to":16300`),
+    (`"position":14800`, `"position":18001`),
+    (`"lane":"left_base"`, `"lane":"left_paving"`),
+    (`"pace":700`, `"pace":0`),
+  )
+  expect saved.contains(good)
+  expect json.try_decode<Job>(saved.replace(good, bad)) is none
+}

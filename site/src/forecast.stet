@@ -77,3 +77,11 @@ pub fn first_stall(forecasts: [Forecast]) -> Forecast? {
 
   first
 }
+
+pub type Urgency = urgent | soon | easy
+
+// A stall is urgent if it comes tomorrow, and is soon if it's within the lead that the crew keeps.
+pub fn Forecast.urgency(self, lead: Int) -> Urgency {
+  if @stall is none or not @runway.is_under(lead) { return :easy }
+  if @runway.is_under(1) { :urgent } else { :soon }
+}

@@ -1,0 +1,63 @@
+.map { --names: 6.25rem; --margin: 1.75rem; padding: 0; overflow: hidden }
+.scroller { overflow-x: auto; overflow-y: hidden }
+.lanes { min-width: 50rem; padding-bottom: .375rem; overflow: clip }
+
+.ruler { position: relative; height: 1.75rem; margin-inline: calc(var(--names) + var(--margin)) var(--margin) }
+.ruler span {
+  position: absolute; top: .5rem; translate: -50%;
+  font-size: .75rem; font-variant-numeric: tabular-nums; color: var(--muted-foreground);
+}
+.ruler span::after {
+  content: ""; position: absolute; left: 50%; top: 100%; height: 30rem;
+  border-left: 1px solid var(--border); opacity: .6;
+}
+
+.lane { display: flex; gap: var(--margin); height: 3.25rem; padding-right: var(--margin) }
+.name {
+  position: sticky; left: 0; z-index: 3; flex: none; width: var(--names);
+  display: grid; align-content: end; padding: 0 0 .375rem 1rem;
+  font-size: .875rem; font-weight: 600; line-height: 1.15;
+}
+.name small { font-size: .6875rem; font-weight: 500; color: var(--muted-foreground) }
+.track { position: relative; flex: 1 }
+
+.centerline {
+  position: relative; height: .5rem; margin: .25rem var(--margin) 0 calc(var(--names) + var(--margin));
+  background: repeating-linear-gradient(90deg, var(--machine) 0 1.5rem, transparent 0 2.5rem) center / 100% 3px no-repeat;
+}
+
+.band {
+  position: absolute; bottom: .5rem; height: 1.25rem; container-type: inline-size;
+  display: grid; place-items: center; border-radius: 3px; outline: 1px solid var(--card); outline-offset: -.5px;
+}
+.revision {
+  padding-inline: .25rem; border-radius: 3px; white-space: nowrap;
+  font-size: .6875rem; font-weight: 600; line-height: 1.3; background: var(--card);
+}
+@container (width < 2.75rem) { .revision { display: none } }
+
+.rig { pointer-events: none }
+.runway { position: absolute; bottom: 2.25rem; border-top: 2px dotted var(--urgency) }
+.stall { position: absolute; z-index: 1; bottom: .375rem; height: 2.5rem; margin-left: -1px; border-left: 2px solid var(--urgency) }
+.stall span {
+  position: absolute; left: 0; padding: 0 .375rem; border-radius: 0 4px 4px 0; white-space: nowrap;
+  font-size: .6875rem; font-weight: 700; line-height: 1rem; color: var(--card); background: var(--urgency);
+}
+.stall.flipped span, [data-heading=down] .stall span { left: auto; right: 2px; border-radius: 4px 0 0 4px }
+
+/* The machine's nose is at its station. */
+.machine { position: absolute; z-index: 2; bottom: 1.6875rem; width: 2.875rem; translate: -100% }
+[data-heading=down] .machine { translate: 0; scale: -1 1 }
+
+footer {
+  display: flex; flex-wrap: wrap; align-items: center; gap: .5rem 1.5rem;
+  padding: .625rem 1rem; border-top: 1px solid var(--border); font-size: .8125rem;
+}
+.legend { display: flex; flex-wrap: wrap; gap: .25rem 1rem; margin: 0; padding: 0; list-style: none }
+.legend li { display: flex; align-items: center; gap: .375rem; margin: 0 }
+.legend span { width: 1.625rem; height: .875rem; border-radius: 3px }
+
+@media (width < 44rem) {
+  .map { --names: 5.5rem; --margin: 1.5rem }
+  .name { background: var(--card) }
+}

@@ -11,7 +11,7 @@
   --task: light-dark(#c2410c, #ff9456);
 }
 
-body { background: var(--paper) }
+html, body { background: var(--paper) }
 :root:has(:modal) { overflow: hidden }
 
 .panel { padding: 1rem; border: 1px solid var(--border); border-radius: .75rem; background: var(--card) }

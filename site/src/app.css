@@ -3,6 +3,7 @@ header { display: flex; flex-wrap: wrap; align-items: center; gap: .5rem .75rem;
 hgroup { flex: 1 1 12rem; min-width: 0; display: block }
 h1 { margin: 0; font-size: 1.125rem; line-height: 1.2; overflow-wrap: anywhere }
 hgroup p { margin: 0; font-size: .8125rem; color: var(--muted-foreground) }
+.tools { display: flex; gap: .375rem }
 main { display: grid; grid-template-columns: minmax(0, 1fr); gap: .875rem }
 
 @media (width < 44rem) {

@@ -1,18 +1,71 @@
+import icons { Icon }
+import widgets/shortcuts { Command }
+import widgets/toasts
+import widgets/tooltips
 import ./art { Logo }
+import ./board { Board }
 import ./desk
 import ./road_map { RoadMap }
 
+type Shortcut = undo | redo
+
+const commands = [
+  Command { id: Shortcut.undo, label: "Undo", keys: "mod+z" },
+  Command { id: Shortcut.redo, label: "Redo", keys: "mod+shift+z" },
+]
+
+fn run(shortcut: Shortcut) {
+  match shortcut {
+    :undo => desk.undo_change()
+    :redo => desk.redo_change()
+  }
+}
+
 view Page() {
-  <div class="page">
-    <header>
-      <Logo/>
-      <hgroup>
-        <h1>{desk.job.name}</h1>
-        <p>
-          "Staking Ahead of Graders · {desk.range(desk.job.road.span)} · Rev {desk.job.road.revision()}"
-        </p>
-      </hgroup>
-    </header>
-    <main><RoadMap/></main>
+  var listener = shortcuts.Listener()
+
+  <div
+    class="page"
+    on.keydown={if @listener.press(event, commands) is some(shortcut) { run(shortcut) }}
+  >
+    <Header/>
+    <main>
+      <RoadMap/>
+      <div><Board/></div>
+    </main>
+    <toasts.ToastList/>
+    <tooltips.Tooltips/>
   </div>
+}
+
+view Header() {
+  <header>
+    <Logo/>
+    <hgroup>
+      <h1>{desk.job.name}</h1>
+      <p>
+        "Staking Ahead of Graders · {desk.range(desk.job.road.span)} · Rev {desk.job.road.revision()}"
+      </p>
+    </hgroup>
+    <div class="tools">
+      <button
+        class="ghost icon"
+        aria-label="Undo"
+        data-tip="Undo"
+        disabled={not desk.can_undo}
+        on.click={desk.undo_change()}
+      >
+        <Icon name={icons.undo_2}/>
+      </button>
+      <button
+        class="ghost icon"
+        aria-label="Redo"
+        data-tip="Redo"
+        disabled={not desk.can_redo}
+        on.click={desk.redo_change()}
+      >
+        <Icon name={icons.redo_2}/>
+      </button>
+    </div>
+  </header>
 }

@@ -1,15 +1,55 @@
 // The job that's open. Every change to it goes through here, and is saved at once.
 import storage
+import extra/undo
+import widgets/toasts
+import ./diary { Entry }
 import ./job { Job }
+import ./road { Edit }
 import ./sample { sample_job }
 import ./span { Span, Station }
 
 var opened_at = Clock.now()
+var history = undo.History<Job>.new(max_steps: 100)
 
-live saved = storage.slot("job", sample_job(@opened_at))
+// After another tab has saved, Undo would erase its work.
+live saved = storage.slot("job", sample_job(@opened_at), on.outside_change: @history.clear())
 
 pub live job: Job = @saved.value
 pub live forecasts = @job.forecasts()
+pub live can_undo = @history.can_undo()
+pub live can_redo = @history.can_redo()
+
+// Makes one step that Undo can take back.
+pub fn change(make_change: fn(edit Job)) {
+  @saved.read_again()
+  var next = copy @job
+  @history.change(edit next, it => make_change(edit it))
+  @saved.set(next)
+}
+
+// Changes the cards, and says what happened.
+pub fn make(made: Edit, note: Str = "") {
+  now = Clock.now()
+  entries = @job.diary.size
+  change(it => it.make(made, now, note: note.trim()))
+  if @job.diary.get(entries) is some(entry) {
+    toasts.show(
+      "{entry.title()}: {entry.place()}, {range(entry.made.span)}",
+      kind: :success,
+      duration: 3s,
+    )
+  }
+}
+
+pub fn undo_change() {
+  var next = copy @job
+  if @history.undo(edit next) { @saved.set(next) }
+}
+
+pub fn redo_change() {
+  var next = copy @job
+  if @history.redo(edit next) { @saved.set(next) }
+}
 
 pub fn station(at: Station) -> Text { @job.units.station(at) }
 

@@ -23,3 +23,8 @@ pub fn Entry.title(self) -> Text {
     :accept => "Accepted as built"
   }
 }
+
+pub fn Entry.place(self) -> Text {
+  if @made.lanes.size == Lane.all.size { return "All sides and layers" }
+  @made.lanes.map(lane => lane.label).join(", ")
+}

@@ -2,6 +2,7 @@
 import ./card { Card, Status }
 import ./machine { Days, Machine }
 import ./road { Road }
+import ./road { LaneCard }
 import ./span { Span, Station }
 import ./strip { Strip }
 
@@ -76,6 +77,11 @@ pub fn first_stall(forecasts: [Forecast]) -> Forecast? {
   }
 
   first
+}
+
+pub fn Forecast.is_stopped_by(self, item: LaneCard) -> Bool {
+  next_foot = if @machine.heading == :up { @end } else { @end - 1 }
+  item.lane == @machine.lane and item.card.span.has(next_foot)
 }
 
 pub type Urgency = urgent | soon | easy

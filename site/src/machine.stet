@@ -85,6 +85,10 @@ pub fn Days.label(self) -> Text {
   }
 }
 
+pub fn Days.from_now(self) -> Text {
+  if @work == 0 { "now" } else { "in {@label()}" }
+}
+
 expect Days { work: 1999, pace: 1000 }.label() == "1.9 days"
 expect Days { work: 1000, pace: 1000 }.label() == "1 day"
 expect Days { work: 99, pace: 1000 }.label() == "under 0.1 day"

@@ -23,6 +23,17 @@ pub fn Road.strip(self, lane: Lane) -> read Strip { @strips[Int(lane)] }
 
 pub fn Road.at(self, lane: Lane, foot: Int) -> State? { @strip(lane).at(foot) }
 
+pub data LaneCard { lane: Lane, card: Card }
+
+// A column of the board, in order of lane and then of station.
+pub fn Road.cards_with(self, status: Status, lanes: [Lane]) -> List<LaneCard> {
+  lanes.flat_map(
+    lane => @strip(lane).cards
+      .filter(card => card.state.status == status)
+      .map(card => LaneCard { lane, card })
+  )
+}
+
 // A change, and where it's made.
 pub data Edit { lanes: List<Lane>, span: Span, change: Change }
 pub Edit is Json

@@ -1,0 +1,58 @@
+import test_tabs { css, open_tab, wait }
+import ./screen { cards, show_lane }
+
+with test_tabs
+
+test "each column lists its cards, and adds up the lanes that are shown" {
+  tab = open_tab("/")
+  expect tab.texts(css(".column h3 small")) == ["23,550 ft", "1,700 ft", "6,850 ft", "15,900 ft"]
+  show_lane(tab, "Right", "Base")
+  expect tab.texts(css(".column h3 small")) == ["4,000 ft", "0 ft", "1,600 ft", "2,400 ft"]
+  expect cards(tab, "built") == [
+    "100+00 – 112+00 Right base · 1,200 ft · Rev 1",
+    "112+00 – 118+00 Right base · 600 ft · Rev 2",
+    "118+00 – 124+00 Right base · 600 ft · Rev 1",
+  ]
+  expect tab.texts(css(".note")) == ["Stops Grader 9 in 3.2 days", "Built to Rev 1"]
+  expect tab.is_visible("Nothing is staked.")
+}
+
+test "a card that's moved merges with its neighbor, and that's saved and can be undone" {
+  tab = open_tab("/")
+  show_lane(tab, "Left", "Base")
+  tab.click("Mark Left base 139+00 – 145+00 checked")
+  expect cards(tab, "checked") == ["129+00 – 145+00 Left base · 1,600 ft · Rev 1"]
+  tab.click("Undo")
+  expect cards(tab, "checked") == ["129+00 – 139+00 Left base · 1,000 ft · Rev 1"]
+  expect tab.is_disabled("Undo")
+  tab.press("ctrl+shift+z")
+  tab.reload()
+  show_lane(tab, "Left", "Base")
+  expect cards(tab, "checked") == ["129+00 – 145+00 Left base · 1,600 ft · Rev 1"]
+}
+
+test "a card is dragged one column forward, but not two" {
+  tab = open_tab("/")
+  tab.resize(1440, 1400)
+  show_lane(tab, "Left", "Base")
+  tab.drag(
+    css(".column[data-status=requested] .details"),
+    css(".column[data-status=checked] .details"),
+  )
+  expect tab.is_visible("That stretch has to be staked first.")
+  expect cards(tab, "requested").size == 1
+  wait(1s)
+  tab.drag(
+    css(".column[data-status=requested] .details"),
+    css(".column[data-status=staked] .details"),
+  )
+  expect cards(tab, "staked") == ["139+00 – 180+00 Left base · 4,100 ft · Rev 1"]
+}
+
+test "two tabs keep each other's work, and neither can undo it" {
+  (first, second) = (open_tab("/"), open_tab("/"))
+  first.click("Mark Left base 139+00 – 145+00 checked")
+  second.click("Mark Left subgrade 163+00 – 168+00 checked")
+  expect cards(first, "staked") == ["106+00 – 112+00 Right paving · 600 ft · Rev 1"]
+  expect first.is_disabled("Undo") and not second.is_disabled("Undo")
+}

@@ -15,6 +15,7 @@ html, body { background: var(--paper) }
 :root:has(:modal) { overflow: hidden }
 
 .panel { padding: 1rem; border: 1px solid var(--border); border-radius: .75rem; background: var(--card) }
+.pair { display: grid; grid-template-columns: repeat(2, minmax(0, 1fr)); gap: .75rem; align-items: start }
 
 /* Fresh stakes have pink tape, and checked ones are "blue tops". */
 [data-status=requested] { --status: light-dark(#8a6d3b, #c4a774); --tint: light-dark(#eee2c9, #3a3224) }

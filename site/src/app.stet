@@ -5,7 +5,9 @@ import widgets/tooltips
 import ./art { Logo }
 import ./board { Board }
 import ./desk
+import ./overlay
 import ./road_map { RoadMap }
+import ./stretch_dialog { StretchDialog }
 
 type Shortcut = undo | redo
 
@@ -33,9 +35,18 @@ view Page() {
       <RoadMap/>
       <div><Board/></div>
     </main>
+    <Dialogs/>
     <toasts.ToastList/>
     <tooltips.Tooltips/>
   </div>
+}
+
+view Dialogs() {
+  current = overlay.current else return
+
+  match current {
+    :stretch(lane, span) => <StretchDialog lane={lane} opened={span}/>
+  }
 }
 
 view Header() {

@@ -13,6 +13,7 @@ h3 small { margin-left: auto; font-size: .8125rem; font-weight: 500; color: var(
 
 .face { position: relative; flex: 1; min-width: 0; display: grid; gap: .1875rem }
 .title { justify-self: start; font-weight: 650; font-variant-numeric: tabular-nums }
+.title:hover { text-decoration: underline }
 .face p { margin: 0; font-size: .75rem }
 .details { color: var(--muted-foreground) }
 .note { display: flex; align-items: center; gap: .25rem; font-weight: 600; overflow-wrap: anywhere }

@@ -5,6 +5,7 @@ import widgets/toasts
 import ./card { Status, can_move }
 import ./desk
 import ./lane { Lane, Layer, Side }
+import ./overlay
 import ./road { Edit, LaneCard }
 import ./scale { Scale }
 import ./span { Station }
@@ -66,7 +67,13 @@ view CardFace(item: LaneCard) {
   scale = Scale { shown: desk.job.road.span }
 
   <div class="face">
-    <strong class="title">{desk.range(span)}</strong>
+    <button
+      class="title plain"
+      aria-label="Open {name_of(item)}"
+      on.click={overlay.open(:stretch(item.lane, span))}
+    >
+      {desk.range(span)}
+    </button>
     <p class="details">"{item.lane.label} · {desk.length(span.length())} · Rev {state.revision}"</p>
     <div class="whereabouts">
       <span style.left="{scale.left(span.from)}%" style.width="{scale.width(span)}%"></span>

@@ -4,6 +4,7 @@ import extra/undo
 import widgets/toasts
 import ./diary { Entry }
 import ./job { Job }
+import ./overlay
 import ./road { Edit }
 import ./sample { sample_job }
 import ./span { Span, Station }
@@ -11,13 +12,20 @@ import ./span { Span, Station }
 var opened_at = Clock.now()
 var history = undo.History<Job>.new(max_steps: 100)
 
-// After another tab has saved, Undo would erase its work.
-live saved = storage.slot("job", sample_job(@opened_at), on.outside_change: @history.clear())
+live saved = storage.slot("job", sample_job(@opened_at), on.outside_change: catch_up())
 
 pub live job: Job = @saved.value
 pub live forecasts = @job.forecasts()
 pub live can_undo = @history.can_undo()
 pub live can_redo = @history.can_redo()
+
+// After another tab has saved, Undo would erase its work, and a form could be about cards that have
+// gone.
+fn catch_up() {
+  @history.clear()
+  if overlay.current is not none { toasts.show("The job was changed in another tab.") }
+  overlay.close()
+}
 
 // Makes one step that Undo can take back.
 pub fn change(make_change: fn(edit Job)) {

@@ -35,7 +35,7 @@ pub fn Job.new(name: Str, units: Units, span: Span) -> Job {
 pub fn Job.make(edit self, made: Edit, at: Moment, note: Str = "") {
   claim @road == (old @road).after(made) and @machines == old @machines
 
-  length = @road.affected_by(made).sum(card => card.span.length())
+  length = @road.length_affected_by(made)
   @road = @road.after(made)
   if length > 0 { @diary.push(Entry { at, made, length, note }) }
 }

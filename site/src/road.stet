@@ -67,6 +67,10 @@ pub fn Road.affected_by(self, made: Edit) -> List<Card> {
     .filter(card => card.state.after(made.change) != card.state)
 }
 
+pub fn Road.length_affected_by(self, made: Edit) -> Int {
+  @affected_by(made).sum(card => card.span.length())
+}
+
 // The newest drawing that's been issued for any part of the road.
 pub fn Road.revision(self) -> Revision {
   claim every strip in @strips {

@@ -12,3 +12,8 @@ pub fn show_lane(tab: BrowserTab, side: Str, layer: Str) {
   tab.click(css(".filters button", text: side))
   tab.click(css(".filters button", text: layer))
 }
+
+pub fn type_range(tab: BrowserTab, from: Str, to: Str) {
+  tab.type("From station", from)
+  tab.type("To station", to)
+}

@@ -1,0 +1,11 @@
+// Which dialog is open.
+import ./lane { Lane }
+import ./span { Span }
+
+pub type Overlay = stretch(Lane, Span)
+
+pub var current: Overlay? = none
+
+pub fn open(overlay: Overlay) { @current = overlay }
+
+pub fn close() { @current = none }

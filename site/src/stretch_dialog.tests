@@ -1,0 +1,83 @@
+import test_tabs { BrowserTab, css, open_tab }
+import ./screen { cards, show_lane, type_range }
+
+with test_tabs
+
+fn choices(tab: BrowserTab) -> List<Text> { tab.texts(css(".choices button")) }
+
+test "moving the middle of a card leaves a card on either side" {
+  tab = open_tab("/")
+  show_lane(tab, "Left", "Paving")
+  tab.click("Open Left paving 123+00 – 180+00")
+  expect choices(tab) == ["Mark 5,700 ft staked"]
+  type_range(tab, "130+00", "134+25")
+  tab.click("Mark 425 ft staked")
+  expect cards(tab, "staked") == ["130+00 – 134+25 Left paving · 425 ft · Rev 1"]
+  expect cards(tab, "requested") == [
+    "123+00 – 130+00 Left paving · 700 ft · Rev 1",
+    "134+25 – 180+00 Left paving · 4,575 ft · Rev 1",
+  ]
+}
+
+test "a range across several cards offers each change for the length that it applies to" {
+  tab = open_tab("/")
+  tab.click("Open Left base 139+00 – 145+00")
+  type_range(tab, "128+00", "147+00")
+  expect choices(tab) == [
+    "Mark 200 ft staked",
+    "Mark 600 ft checked",
+    "Mark 1,000 ft built",
+    "Report 1,600 ft damaged",
+    "Send 600 ft back to restake",
+    "Send 1,000 ft back to recheck",
+    "Send 100 ft back for rework",
+  ]
+}
+
+test "the slider moves one end, and leaves a typed end where it was" {
+  tab = open_tab("/")
+  tab.click("Open Left base 139+00 – 145+00")
+  tab.type("From station", "140+37")
+  expect tab.value("Start of the part") == "14000"
+  tab.type("End of the part", "14300")
+  expect tab.value("From station") == "140+37" and tab.value("To station") == "143+00"
+}
+
+test "a bad range is explained, and offers nothing" {
+  tab = open_tab("/")
+  tab.click("Open Left base 139+00 – 145+00")
+  for (to, why) in [
+    ("", "Enter both stations."),
+    ("145+0", "Write a station like 122+50."),
+    ("181+00", "The road runs from 100+00 to 180+00."),
+    ("139+00", "The two stations have to differ."),
+  ] {
+    tab.type("To station", to)
+    expect tab.is_visible(why) and choices(tab).is_empty()
+  }
+
+  tab.press("escape")
+  expect tab.count(css("dialog")) == 0 and tab.is_disabled("Undo")
+}
+
+test "part of a flagged card is accepted, and the rest is sent back" {
+  tab = open_tab("/")
+  show_lane(tab, "Right", "Base")
+  tab.click("Open Right base 112+00 – 118+00")
+  expect tab.texts(css(".history .what"))[0]
+    == "Design change, Rev 2, 112+00 – 118+00: Turn lane added at Mill Road"
+  tab.type("To station", "114+00")
+  tab.click("Accept 200 ft as built")
+  tab.click("Open Right base 114+00 – 118+00")
+  tab.click("Send 400 ft back for rework")
+  expect cards(tab, "requested")[0] == "114+00 – 118+00 Right base · 400 ft · Rev 2"
+  expect tab.count(css(".flagged.band")) == 0
+}
+
+test "a dialog closes when another tab changes the job" {
+  (first, second) = (open_tab("/"), open_tab("/"))
+  first.click("Open Left base 139+00 – 145+00")
+  expect first.count(css("dialog")) == 1
+  second.click("Mark Left base 139+00 – 145+00 checked")
+  expect first.count(css("dialog")) == 0
+}

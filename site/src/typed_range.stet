@@ -1,0 +1,42 @@
+// A range of stations as it's being typed.
+import ./span { Span, Station }
+import ./units { Units }
+
+pub data TypedRange { from: Text = "", to: Text = "" }
+
+pub type Reading = unfinished | wrong(Text) | valid(Span)
+
+pub fn Reading.span(self) -> Span? {
+  if self is :valid(span) { span } else { none }
+}
+
+pub fn TypedRange.of(span: Span, units: Units) -> TypedRange {
+  TypedRange { from: units.station(span.from), to: units.station(span.to) }
+}
+
+// The ends may come in either order, since a crew can work down station.
+pub fn TypedRange.read(self, units: Units, road: Span) -> Reading {
+  claim if result is :valid(span) { road.covers(span) and not span.is_empty() }
+
+  if @from.is_blank() or @to.is_blank() { return :unfinished }
+  (some(from), some(to)) =
+    (units.read(@from), units.read(@to)) else return :wrong(how_to_write(units))
+  span = Span.between(from, to)
+  if not road.covers(span) { return :wrong(where_the_road_is(units, road)) }
+  if span.is_empty() { return :wrong("The two stations have to differ.") }
+  :valid(span)
+}
+
+pub fn how_to_write(units: Units) -> Text { "Write a station like {units.station(12_250)}." }
+
+pub fn where_the_road_is(units: Units, road: Span) -> Text {
+  "The road runs from {units.station(road.from)} to {units.station(road.to)}."
+}
+
+test "a range is read in either order, and only on the road" {
+  road = Span.between(1000, 2000)
+  expect TypedRange { from: "20+00", to: "10+00" }.read(:feet, road) == :valid(road)
+  expect TypedRange { from: "10+00", to: " " }.read(:feet, road) == :unfinished
+  expect TypedRange { from: "10+00", to: each("20+01", "9+99", "10+00", "12+5") }.read(:feet, road)
+    is :wrong(_)
+}

@@ -19,7 +19,6 @@
   font-size: .875rem; font-weight: 600; line-height: 1.15;
 }
 .name small { font-size: .6875rem; font-weight: 500; color: var(--muted-foreground) }
-.track { position: relative; flex: 1 }
 
 .centerline {
   position: relative; height: .5rem; margin: .25rem var(--margin) 0 calc(var(--names) + var(--margin));
@@ -30,6 +29,7 @@
   position: absolute; bottom: .5rem; height: 1.25rem; container-type: inline-size;
   display: grid; place-items: center; border-radius: 3px; outline: 1px solid var(--card); outline-offset: -.5px;
 }
+.band:hover { filter: brightness(.94) }
 .revision {
   padding-inline: .25rem; border-radius: 3px; white-space: nowrap;
   font-size: .6875rem; font-weight: 600; line-height: 1.3; background: var(--card);
@@ -53,6 +53,7 @@ footer {
   display: flex; flex-wrap: wrap; align-items: center; gap: .5rem 1.5rem;
   padding: .625rem 1rem; border-top: 1px solid var(--border); font-size: .8125rem;
 }
+.zoom { display: grid; grid-template-columns: auto 9rem; align-items: center; gap: .5rem; margin-left: auto }
 .legend { display: flex; flex-wrap: wrap; gap: .25rem 1rem; margin: 0; padding: 0; list-style: none }
 .legend li { display: flex; align-items: center; gap: .375rem; margin: 0 }
 .legend span { width: 1.625rem; height: .875rem; border-radius: 3px }

@@ -1,4 +1,5 @@
 // The road from above, with a band of cards for each lane and the machines on top.
+import widgets/range_slider { Range }
 import ./art { MachineArt }
 import ./card { Card, Status }
 import ./desk
@@ -6,9 +7,12 @@ import ./forecast { Forecast }
 import ./lane { Lane }
 import ./road { Road }
 import ./scale { Scale }
+import ./track { Track }
 
 pub view RoadMap() {
-  live scale = Scale { shown: desk.job.road.span }
+  var zoom = Range { low: 0, high: 100 }
+
+  live scale = Scale.zoomed(desk.job.road.span, @zoom.low, @zoom.high)
 
   <section class="map panel" aria-label="Map of the road">
     <div class="scroller">
@@ -25,7 +29,18 @@ pub view RoadMap() {
         }
       </div>
     </div>
-    <footer><Legend/></footer>
+    <footer>
+      <Legend/>
+      <div class="zoom">
+        "Zoom"
+        <range_slider.Slider
+          aria-label="Zoom"
+          low_label="Start of the map"
+          high_label="End of the map"
+          value={edit @zoom}
+        />
+      </div>
+    </footer>
   </section>
 }
 
@@ -40,22 +55,26 @@ view Ruler(scale: Scale) {
 view LaneRow(lane: Lane, road: Road, forecast: Forecast?, scale: Scale) {
   <div class="lane" data-lane={lane.name}>
     <div class="name"><small>{lane.side.label}</small>" {lane.layer.label}"</div>
-    <div class="track">
-      for card in road.strip(lane).within(scale.shown) key card.span.from {
+    <Track lane={lane} scale={scale}>
+      for card in road.strip(lane).cards key card.span.from {
+        if not card.span.overlaps(scale.shown) { continue }
         <Band card={card} scale={scale}/>
       }
       if forecast is some(found) { <Runway forecast={found} scale={scale}/> }
-    </div>
+    </Track>
   </div>
 }
 
 view Band(card: Card, scale: Scale) {
+  shown = card.span.within(scale.shown)
+
   <div
     class="band ground"
     class.flagged={card.state.is_flagged()}
     data-status={card.state.status.name}
-    style.left="{scale.left(card.span.from)}%"
-    style.width="{scale.width(card.span)}%"
+    data-tip="{card.state.status.label}, {desk.range(card.span)}"
+    style.left="{scale.left(shown.from)}%"
+    style.width="{scale.width(shown)}%"
   >
     if card.state.revision > 1 { <span class="revision">"Rev {card.state.revision}"</span> }
   </div>

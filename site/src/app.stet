@@ -7,6 +7,7 @@ import ./board { Board }
 import ./desk
 import ./overlay
 import ./road_map { RoadMap }
+import ./setback_dialog { DamageDialog, DesignDialog }
 import ./stretch_dialog { StretchDialog }
 
 type Shortcut = undo | redo
@@ -46,6 +47,8 @@ view Dialogs() {
 
   match current {
     :stretch(lane, span) => <StretchDialog lane={lane} opened={span}/>
+    :damage => <DamageDialog/>
+    :design => <DesignDialog/>
   }
 }
 
@@ -76,6 +79,14 @@ view Header() {
         on.click={desk.redo_change()}
       >
         <Icon name={icons.redo_2}/>
+      </button>
+    </div>
+    <div class="tools events">
+      <button on.click={overlay.open(:damage)}>
+        <Icon name={icons.triangle_alert}/>"Report damage"
+      </button>
+      <button on.click={overlay.open(:design)}>
+        <Icon name={icons.drafting_compass}/>"Design change"
       </button>
     </div>
   </header>

@@ -25,6 +25,11 @@ pub table Lane   | side: Side | layer: Layer | label: Str {
 
 pub Lane is Json
 
+pub fn Lane.at(side: Side, layer: Layer) -> Lane {
+  Lane.all.first_where(lane => lane.side == side and lane.layer == layer)
+    else panic("each side has every layer")
+}
+
 pub fn Lane.beneath(self) -> Lane? {
   Lane.all.first_where(other => other.side == @side and Int(other.layer) == Int(@layer) - 1)
 }

@@ -1,0 +1,56 @@
+import test_tabs { css, open_tab }
+import ./screen { cards, show_lane, type_range }
+
+with test_tabs
+
+test "damage sends back just its stretch, and says who that will stall" {
+  tab = open_tab("/")
+  tab.click("Report damage")
+  type_range(tab, "128+00", "131+00")
+  expect tab.texts(css(".cost li")) == ["Tick at least one side and layer."]
+  tab.click("Left paving")
+  expect tab.texts(css(".cost li")) == ["There are no stakes standing there."]
+  expect tab.is_disabled("Send back")
+  tab.click("Right base")
+  expect tab.texts(css(".cost li"))
+    == ["Sends back 300 ft of stakes.", "Grader 9 would stall in 0.8 days, at 128+00."]
+  tab.click("Send back")
+
+  show_lane(tab, "Right", "Base")
+  expect cards(tab, "checked") == [
+    "124+00 – 128+00 Right base · 400 ft · Rev 1",
+    "131+00 – 140+00 Right base · 900 ft · Rev 1",
+  ]
+}
+
+test "a design change recalls and flags what it said that it would" {
+  tab = open_tab("/")
+  tab.click("Design change")
+  expect tab.is_disabled("Issue Rev 3")
+  type_range(tab, "127+00", "141+00")
+  tab.click("Left subgrade")
+  expect tab.texts(css(".cost li")) == [
+    "Recalls 2,500 ft of stakes.",
+    "Flags 1,600 ft of built work.",
+    "Trimmer 3 would stall now, at 129+00.",
+    "Grader 9 would stall in 0.6 days, at 127+00.",
+  ]
+  tab.click("Issue Rev 3")
+
+  expect tab.count(css(".band.flagged")) == 3
+  show_lane(tab, "Left", "Base")
+  expect cards(tab, "requested") == [
+    "129+00 – 141+00 Left base · 1,200 ft · Rev 3",
+    "145+00 – 180+00 Left base · 3,500 ft · Rev 1",
+  ]
+  expect tab.texts(css(".note")) == ["Stops Trimmer 3 now", "Built to Rev 1"]
+}
+
+test "a form that was canceled starts afresh" {
+  tab = open_tab("/")
+  tab.click("Design change")
+  type_range(tab, "127+00", "141+00")
+  tab.click("Cancel")
+  tab.click("Design change")
+  expect tab.value("From station") == "" and tab.is_disabled("Issue Rev 3")
+}

@@ -16,6 +16,8 @@ html, body { background: var(--paper) }
 
 .panel { padding: 1rem; border: 1px solid var(--border); border-radius: .75rem; background: var(--card) }
 .pair { display: grid; grid-template-columns: repeat(2, minmax(0, 1fr)); gap: .75rem; align-items: start }
+footer .apart { margin-right: auto }
+.problem { min-height: 1lh; margin: 0; font-size: .8125rem; color: var(--task) }
 
 /* Fresh stakes have pink tape, and checked ones are "blue tops". */
 [data-status=requested] { --status: light-dark(#8a6d3b, #c4a774); --tint: light-dark(#eee2c9, #3a3224) }

@@ -6,7 +6,17 @@ hgroup p { margin: 0; font-size: .8125rem; color: var(--muted-foreground) }
 .tools { display: flex; gap: .375rem }
 .events button:not(.primary) { background: var(--card); box-shadow: inset 0 0 0 1px var(--border) }
 .events button:not(.primary):hover { background: var(--muted) }
-main { display: grid; grid-template-columns: minmax(0, 1fr); gap: .875rem }
+
+main { display: grid; grid-template-columns: minmax(0, 1fr) 22rem; gap: .875rem; align-items: start }
+.work, .outlook { display: grid; grid-template-columns: minmax(0, 1fr); gap: .875rem }
+
+/* In one column, the first stall leads and the board comes last. */
+@media (width < 78rem) {
+  main { grid-template-columns: minmax(0, 1fr) }
+  .work, .outlook { display: contents }
+  .outlook > :global(.headline) { order: -1 }
+  .lists { order: 1 }
+}
 
 @media (width < 44rem) {
   .page { padding-inline: .75rem }

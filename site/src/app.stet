@@ -5,6 +5,8 @@ import widgets/tooltips
 import ./art { Logo }
 import ./board { Board }
 import ./desk
+import ./headline { Headline }
+import ./machine_dialog { MachineDialog }
 import ./overlay
 import ./road_map { RoadMap }
 import ./setback_dialog { DamageDialog, DesignDialog }
@@ -33,8 +35,11 @@ view Page() {
   >
     <Header/>
     <main>
-      <RoadMap/>
-      <div><Board/></div>
+      <div class="work">
+        <RoadMap/>
+        <div class="lists"><Board/></div>
+      </div>
+      <div class="outlook"><Headline/></div>
     </main>
     <Dialogs/>
     <toasts.ToastList/>
@@ -47,6 +52,7 @@ view Dialogs() {
 
   match current {
     :stretch(lane, span) => <StretchDialog lane={lane} opened={span}/>
+    :machine(lane) => <MachineDialog opened={lane}/>
     :damage => <DamageDialog/>
     :design => <DesignDialog/>
   }

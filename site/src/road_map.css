@@ -1,4 +1,4 @@
-.map { --names: 6.25rem; --margin: 1.75rem; padding: 0; overflow: hidden }
+.map { --names: 9.25rem; --margin: 1.75rem; padding: 0; overflow: hidden }
 .scroller { overflow-x: auto; overflow-y: hidden }
 .lanes { min-width: 50rem; padding-bottom: .375rem; overflow: clip }
 
@@ -16,9 +16,13 @@
 .name {
   position: sticky; left: 0; z-index: 3; flex: none; width: var(--names);
   display: grid; align-content: end; padding: 0 0 .375rem 1rem;
-  font-size: .875rem; font-weight: 600; line-height: 1.15;
+  font-size: .8125rem; line-height: 1.25;
 }
-.name small { font-size: .6875rem; font-weight: 500; color: var(--muted-foreground) }
+.name button {
+  display: block; min-width: 0; overflow: hidden; text-overflow: ellipsis; white-space: nowrap; text-align: start;
+  font-size: .75rem; color: var(--muted-foreground); text-decoration: underline dotted; text-underline-offset: 2px;
+}
+.name button:hover { color: var(--foreground) }
 
 .centerline {
   position: relative; height: .5rem; margin: .25rem var(--margin) 0 calc(var(--names) + var(--margin));
@@ -59,6 +63,6 @@ footer {
 .legend span { width: 1.625rem; height: .875rem; border-radius: 3px }
 
 @media (width < 44rem) {
-  .map { --names: 5.5rem; --margin: 1.5rem }
+  .map { --names: 7rem; --margin: 1.5rem }
   .name { background: var(--card) }
 }

@@ -5,6 +5,7 @@ import ./card { Card, Status }
 import ./desk
 import ./forecast { Forecast }
 import ./lane { Lane }
+import ./overlay
 import ./road { Road }
 import ./scale { Scale }
 import ./track { Track }
@@ -54,7 +55,7 @@ view Ruler(scale: Scale) {
 
 view LaneRow(lane: Lane, road: Road, forecast: Forecast?, scale: Scale) {
   <div class="lane" data-lane={lane.name}>
-    <div class="name"><small>{lane.side.label}</small>" {lane.layer.label}"</div>
+    <LaneName lane={lane}/>
     <Track lane={lane} scale={scale}>
       for card in road.strip(lane).cards key card.span.from {
         if not card.span.overlaps(scale.shown) { continue }
@@ -62,6 +63,27 @@ view LaneRow(lane: Lane, road: Road, forecast: Forecast?, scale: Scale) {
       }
       if forecast is some(found) { <Runway forecast={found} scale={scale}/> }
     </Track>
+  </div>
+}
+
+view LaneName(lane: Lane) {
+  machine = desk.job.machine_in(lane)
+
+  <div class="name">
+    <strong>{lane.label}</strong>
+    <button
+      class="plain"
+      aria-label={
+        if machine is some(it) { "Change {it.name}" } else { "Add a machine to {lane.label}" }
+      }
+      on.click={overlay.open(:machine(lane))}
+    >
+      if machine is some(it) {
+        "{it.name}" <span class="wide-only">" · {desk.length(it.pace)}/day"</span>
+      } else {
+        "+ Add machine"
+      }
+    </button>
   </div>
 }
 

@@ -17,3 +17,5 @@ pub fn type_range(tab: BrowserTab, from: Str, to: Str) {
   tab.type("From station", from)
   tab.type("To station", to)
 }
+
+pub fn headline(tab: BrowserTab) -> Text { tab.texts(css(".headline p")).join(". ") }

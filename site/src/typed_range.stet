@@ -27,9 +27,15 @@ pub fn TypedRange.read(self, units: Units, road: Span) -> Reading {
   :valid(span)
 }
 
-pub fn how_to_write(units: Units) -> Text { "Write a station like {units.station(12_250)}." }
+// Says what's wrong, unless the text is a station on the road.
+pub fn station_problem(text: Str, units: Units, road: Span) -> Text? {
+  station = units.read(text) else return how_to_write(units)
+  if road.reaches(station) { none } else { where_the_road_is(units, road) }
+}
 
-pub fn where_the_road_is(units: Units, road: Span) -> Text {
+fn how_to_write(units: Units) -> Text { "Write a station like {units.station(12_250)}." }
+
+fn where_the_road_is(units: Units, road: Span) -> Text {
   "The road runs from {units.station(road.from)} to {units.station(road.to)}."
 }
 

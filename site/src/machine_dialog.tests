@@ -1,0 +1,50 @@
+import test_tabs { css, open_tab }
+import ./screen { headline }
+
+with test_tabs
+
+test "the first stall follows the cards and the machines" {
+  tab = open_tab("/")
+  expect headline(tab)
+    == "Grader 12 runs out of stakes in 0.4 days. Right subgrade at 145+00 needs staking."
+  tab.click("Change Grader 12")
+  tab.type("Pace, in ft a day", "100")
+  tab.click("Save")
+  expect headline(tab)
+    == "Trimmer 3 runs out of stakes in 1.6 days. Left base at 139+00 is staked, but not checked."
+}
+
+test "a machine is added, heading down station" {
+  tab = open_tab("/")
+  tab.click("Add a machine to Right paving")
+  expect tab.is_disabled("Save")
+  tab.type("Name", " Paver 2 ")
+  tab.type("Pace, in ft a day", "400")
+  tab.type("Heading", "Down station")
+  tab.type("Now at station", "190+00")
+  expect tab.is_visible("The road runs from 100+00 to 180+00.") and tab.is_disabled("Save")
+  tab.type("Now at station", "110+00")
+  tab.click("Save")
+  expect headline(tab)
+    == "Paver 2 runs out of stakes now. Right paving at 110+00 is staked, but not checked."
+}
+
+test "a machine moves only to a free lane, and leaves its old one" {
+  tab = open_tab("/")
+  tab.click("Change Paver 1")
+  expect tab.count(css("dialog option")) == 2 + 2
+  tab.type("Side and layer", "Right paving")
+  tab.click("Save")
+  expect tab.is_visible("Add a machine to Left paving")
+  expect tab.count(css("[data-lane=right_paving] .machine")) == 1
+}
+
+test "with every machine removed, the page asks for one" {
+  tab = open_tab("/")
+  for name in ["Grader 14", "Trimmer 3", "Paver 1", "Grader 9", "Grader 12"] {
+    tab.click("Change {name}")
+    tab.click("Remove")
+  }
+
+  expect headline(tab) == "No machines yet. Add one to see where it will run out of stakes."
+}

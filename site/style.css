@@ -8,7 +8,7 @@
   --paper: light-dark(#f5f1e9, #141311);
   --machine: #ffc226;
   --flag: light-dark(#9a5b00, #ffc226);
-  --task: light-dark(#c2410c, #ff9456);
+  --task: light-dark(#6536c9, #b9a0ff);
 }
 
 html, body { background: var(--paper) }
@@ -16,8 +16,12 @@ html, body { background: var(--paper) }
 
 .panel { padding: 1rem; border: 1px solid var(--border); border-radius: .75rem; background: var(--card) }
 .pair { display: grid; grid-template-columns: repeat(2, minmax(0, 1fr)); gap: .75rem; align-items: start }
+.task-number {
+  display: grid; place-items: center; min-width: 1.25rem; height: 1.25rem; border-radius: 1rem;
+  font-size: .75rem; font-weight: 700; color: var(--card); background: var(--task); print-color-adjust: exact;
+}
 footer .apart { margin-right: auto }
-.problem { min-height: 1lh; margin: 0; font-size: .8125rem; color: var(--task) }
+.problem { min-height: 1lh; margin: 0; font-size: .8125rem; color: var(--flag) }
 
 /* Fresh stakes have pink tape, and checked ones are "blue tops". */
 [data-status=requested] { --status: light-dark(#8a6d3b, #c4a774); --tint: light-dark(#eee2c9, #3a3224) }

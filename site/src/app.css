@@ -21,3 +21,8 @@ main { display: grid; grid-template-columns: minmax(0, 1fr) 22rem; gap: .875rem;
 @media (width < 44rem) {
   .page { padding-inline: .75rem }
 }
+
+/* The printout is the crew's sheet, so it has the list and leaves out the board. */
+@media print {
+  .tools, .work > * { display: none }
+}

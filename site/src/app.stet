@@ -4,6 +4,7 @@ import widgets/toasts
 import widgets/tooltips
 import ./art { Logo }
 import ./board { Board }
+import ./crew_dialog { CrewDialog }
 import ./desk
 import ./headline { Headline }
 import ./machine_dialog { MachineDialog }
@@ -11,6 +12,7 @@ import ./overlay
 import ./road_map { RoadMap }
 import ./setback_dialog { DamageDialog, DesignDialog }
 import ./stretch_dialog { StretchDialog }
+import ./tomorrow { Tomorrow }
 
 type Shortcut = undo | redo
 
@@ -39,7 +41,7 @@ view Page() {
         <RoadMap/>
         <div class="lists"><Board/></div>
       </div>
-      <div class="outlook"><Headline/></div>
+      <div class="outlook"><Headline/><Tomorrow/></div>
     </main>
     <Dialogs/>
     <toasts.ToastList/>
@@ -53,6 +55,7 @@ view Dialogs() {
   match current {
     :stretch(lane, span) => <StretchDialog lane={lane} opened={span}/>
     :machine(lane) => <MachineDialog opened={lane}/>
+    :crew => <CrewDialog/>
     :damage => <DamageDialog/>
     :design => <DesignDialog/>
   }

@@ -16,6 +16,7 @@ live saved = storage.slot("job", sample_job(@opened_at), on.outside_change: catc
 
 pub live job: Job = @saved.value
 pub live forecasts = @job.forecasts()
+pub live plan = @job.plan()
 pub live can_undo = @history.can_undo()
 pub live can_redo = @history.can_redo()
 

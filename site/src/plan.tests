@@ -1,5 +1,5 @@
 import ./card { Status }
-import ./forecast { forecast }
+import ./forecast { first_stall, forecast }
 import ./helpers { laid }
 import ./machine { Heading }
 
@@ -72,6 +72,12 @@ test "once the list is done, a machine only stalls within the lead for work that
 
     // Nothing on the list could have waited longer than what was left off it.
     expect not stalls_early or made.tasks.all(task => not after.runway.is_before(task.due))
+  }
+
+  // The page says that the first thing left off is the next stall.
+  if made.overflow.first() is some(next) {
+    stall = first_stall(fleet.map(it => forecast(done.strip(it.lane), it))) else panic("no stall")
+    expect not stall.runway.is_before(next.due) and not next.due.is_before(stall.runway)
   }
 
   // No foot is listed twice, and the day is only left short by less than an interval.

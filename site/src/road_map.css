@@ -40,6 +40,10 @@
 }
 @container (width < 2.75rem) { .revision { display: none } }
 
+.planned { border: 2px solid var(--task); border-radius: 4px; pointer-events: none }
+.lane .planned { position: absolute; bottom: .4375rem; height: 1.375rem; min-width: 4px }
+.planned .task-number { position: absolute; z-index: 2; left: 50%; top: 50%; translate: -50% -50%; scale: .85 }
+
 .rig { pointer-events: none }
 .runway { position: absolute; bottom: 2.25rem; border-top: 2px dotted var(--urgency) }
 .stall { position: absolute; z-index: 1; bottom: .375rem; height: 2.5rem; margin-left: -1px; border-left: 2px solid var(--urgency) }

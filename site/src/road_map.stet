@@ -61,6 +61,7 @@ view LaneRow(lane: Lane, road: Road, forecast: Forecast?, scale: Scale) {
         if not card.span.overlaps(scale.shown) { continue }
         <Band card={card} scale={scale}/>
       }
+      <Planned lane={lane} scale={scale}/>
       if forecast is some(found) { <Runway forecast={found} scale={scale}/> }
     </Track>
   </div>
@@ -100,6 +101,17 @@ view Band(card: Card, scale: Scale) {
   >
     if card.state.revision > 1 { <span class="revision">"Rev {card.state.revision}"</span> }
   </div>
+}
+
+// Brackets for tomorrow's tasks, numbered as they are in the list.
+view Planned(lane: Lane, scale: Scale) {
+  for i, task in desk.plan.tasks key i {
+    if task.lane != lane or not task.span.overlaps(scale.shown) { continue }
+    shown = task.span.within(scale.shown)
+    <div class="planned" style.left="{scale.left(shown.from)}%" style.width="{scale.width(shown)}%">
+      <span class="task-number">"{i + 1}"</span>
+    </div>
+  }
 }
 
 // A machine, and a line from it to where it has to stop.
@@ -142,5 +154,6 @@ view Legend() {
       <li><span class="ground" data-status={status.name}></span>{status.label}</li>
     }
     <li><span class="ground flagged" data-status="built"></span>"Flagged"</li>
+    <li><span class="planned"></span>"Tomorrow"</li>
   </ul>
 }

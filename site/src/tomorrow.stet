@@ -1,0 +1,145 @@
+// Tomorrow's staking, as a list to tick off, print or send to the crew.
+import icons { Icon }
+import widgets/toasts
+import ./card { Status }
+import ./desk
+import ./overlay
+import ./plan { Task, total_length }
+import ./road { Edit }
+
+pub view Tomorrow() {
+  live tasks = desk.plan.tasks
+  live crew = desk.job.crew
+
+  <section class="tomorrow panel">
+    <header>
+      <h2>"Tomorrow's staking"</h2>
+      <div class="buttons">
+        <button
+          class="ghost icon small"
+          aria-label="Copy the list"
+          data-tip="Copy the list"
+          disabled={@tasks.is_empty()}
+          on.click={copy_list()}
+        >
+          <Icon name={icons.clipboard_copy}/>
+        </button>
+        <button
+          class="ghost icon small"
+          aria-label="Print"
+          data-tip="Print"
+          on.click={Window.print()}
+        >
+          <Icon name={icons.printer}/>
+        </button>
+        <button
+          class="ghost icon small"
+          aria-label="Crew settings"
+          data-tip="Crew settings"
+          on.click={overlay.open(:crew)}
+        >
+          <Icon name={icons.sliders_horizontal}/>
+        </button>
+      </div>
+    </header>
+    <p class="load">
+      "{desk.length(total_length(@tasks))} of the crew's {desk.length(@crew.capacity)}, aiming {@crew.lead.with_noun("day", "days")} ahead"
+    </p>
+    <div class="meter">
+      <span style.width="{total_length(@tasks) * 100 / @crew.capacity}%"></span>
+    </div>
+    <ol tabindex="-1">
+      for i, task in @tasks key (task.lane, task.span.from) {
+        <TaskRow number={i + 1} task={task}/>
+      }
+    </ol>
+    <Outcome/>
+  </section>
+}
+
+view TaskRow(number: Int, task: Task) {
+  next: Status = if task.state.status == :requested { :staked } else { :checked }
+
+  <li>
+    <span class="task-number">"{number}"</span>
+    <div>
+      <button class="order plain" on.click={overlay.open(:stretch(task.lane, task.span))}>
+        {order(task)}
+      </button>
+      <p class="details">{details(task)}</p>
+      <p class="due" class.danger={task.due.is_under(1)}>{deadline(task)}</p>
+      if task.is_on_unbuilt_layer(desk.job.road) {
+        <p class="caution">"The layer below isn't all built yet."</p>
+      }
+    </div>
+    // A second click would land on the check that takes this task's place.
+    <button
+      class="done small"
+      aria-label="Mark task {number} {next.name}"
+      on.click={
+        if event.click_count <= 1 {
+          desk.make(Edit {
+            lanes: [task.lane],
+            span: task.span,
+            change: :move(task.state.status, next),
+          })
+        }
+      }
+    >
+      "Mark {next.name}"
+    </button>
+  </li>
+}
+
+view Outcome() {
+  live lead = desk.job.crew.lead.with_noun("day", "days")
+
+  if desk.job.machines.is_empty() {
+    <p class="outcome">"The list fills in once there's a machine to stay ahead of."</p>
+  } else if desk.plan.overflow.first() is some(first) {
+    <div class="outcome short">
+      <p>
+        "Once this is all checked, the first stall is {first.due.from_now()}. "
+        "Staying {@lead} ahead takes {desk.length(total_length(desk.plan.overflow))} more."
+      </p>
+      <details>
+        <summary>"What doesn't fit"</summary>
+        for task in desk.plan.overflow key (task.lane, task.span.from) {
+          <p class="overflow">"{order(task)}, {task.lane.label}"</p>
+        }
+      </details>
+    </div>
+  } else if desk.plan.tasks.is_empty() {
+    <p class="outcome">"There's nothing to stake. No machine will stall for at least {@lead}."</p>
+  } else {
+    <p class="outcome">"Once this is all checked, no machine will stall for at least {@lead}."</p>
+  }
+}
+
+fn order(task: Task) -> Text {
+  "{if task.state.status == :requested { "Stake" } else { "Check" }} {desk.range(task.span)}"
+}
+
+fn details(task: Task) -> Text {
+  "{task.lane.label} · {desk.length(task.span.length())} · Rev {task.state.revision}"
+}
+
+fn deadline(task: Task) -> Text {
+  machine = desk.job.machine_in(task.lane) else return ""
+  "{machine.name} needs it {task.due.from_now()}"
+}
+
+action copy_list() {
+  skip if running
+
+  var text = "Tomorrow's staking, {desk.job.name}"
+  for i, task in desk.plan.tasks {
+    text.add("\n{i + 1}. {order(task)}, {details(task)}. {deadline(task)}.")
+  }
+
+  if await Clipboard.write(text) {
+    toasts.show("The list is copied.", kind: :success)
+  } else {
+    toasts.show("This browser wouldn't copy the list.", kind: :error)
+  }
+}

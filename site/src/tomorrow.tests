@@ -1,0 +1,69 @@
+import test_tabs { BrowserTab, css, open_tab }
+
+with test_tabs
+
+fn orders(tab: BrowserTab) -> List<Text> { tab.texts(css(".tomorrow .order")) }
+
+fn set_crew(tab: BrowserTab, capacity: Str, lead: Str) {
+  tab.click("Crew settings")
+  tab.type("Covers, in ft a day", capacity)
+  tab.type("Days to stay ahead", lead)
+  tab.click("Save")
+}
+
+test "the list has what each machine reaches within the lead, soonest first" {
+  tab = open_tab("/")
+  set_crew(tab, "5000", "3")
+  expect orders(tab) == [
+    "Stake 145+00 – 148+50",
+    "Check 139+00 – 145+00",
+    "Stake 123+00 – 131+00",
+    "Check 163+00 – 168+00",
+    "Stake 160+00 – 164+50",
+    "Stake 145+00 – 147+00",
+    "Stake 168+00 – 169+00",
+  ]
+  expect tab.texts(css(".tomorrow .due"))[..3] == [
+    "Grader 12 needs it in 0.4 days",
+    "Trimmer 3 needs it in 1.6 days",
+    "Paver 1 needs it in 1.8 days",
+  ]
+  expect tab.is_visible("3,000 ft of the crew's 5,000 ft, aiming 3 days ahead")
+  expect tab.is_visible("Once this is all checked, no machine will stall for at least 3 days.")
+  expect tab.count(css(".caution")) == 1 and tab.count(css("li:nth-child(3) .caution")) == 1
+
+  expect tab.texts(css("[data-lane=right_subgrade] .planned")) == ["1", "5"]
+  expect tab.attribute(css(".planned", text: "1"), "style") == "left: 56.25%; width: 4.375%;"
+}
+
+test "a short day says what's left over, and when that will stall a machine" {
+  tab = open_tab("/")
+  set_crew(tab, "500", "2")
+  expect orders(tab) == ["Stake 145+00 – 148+50", "Check 139+00 – 140+50"]
+  expect tab.texts(css(".outcome > p")) == [
+    "Once this is all checked, the first stall is in 1.8 days. Staying 2 days ahead takes 150 ft more.",
+  ]
+  tab.click("What doesn't fit")
+  expect tab.texts(css(".overflow"))
+    == ["Stake 123+00 – 124+00, Left paving", "Check 140+50 – 141+00, Left base"]
+
+  tab.click("Copy the list")
+  expect tab.copied()?.lines().get(1)
+    == "1. Stake 145+00 – 148+50, Right subgrade · 350 ft · Rev 1. Grader 12 needs it in 0.4 days."
+}
+
+test "staking leaves a check to do, even after a double click" {
+  tab = open_tab("/")
+  set_crew(tab, "2500", "1")
+  tab.double_click("Mark task 1 staked")
+  expect orders(tab) == ["Check 145+00 – 148+50"]
+  tab.click("Mark task 1 checked")
+  expect tab.is_visible("There's nothing to stake. No machine will stall for at least 1 day.")
+}
+
+test "a crew can't be saved with a lead that's out of range" {
+  tab = open_tab("/")
+  tab.click("Crew settings")
+  tab.type("Days to stay ahead", "11")
+  expect tab.is_disabled("Save")
+}

@@ -5,6 +5,7 @@ import widgets/tooltips
 import ./art { Logo }
 import ./board { Board }
 import ./crew_dialog { CrewDialog }
+import ./day_dialog { DayDialog }
 import ./desk
 import ./headline { Headline }
 import ./machine_dialog { MachineDialog }
@@ -56,6 +57,7 @@ view Dialogs() {
     :stretch(lane, span) => <StretchDialog lane={lane} opened={span}/>
     :machine(lane) => <MachineDialog opened={lane}/>
     :crew => <CrewDialog/>
+    :day => <DayDialog/>
     :damage => <DamageDialog/>
     :design => <DesignDialog/>
   }
@@ -96,6 +98,9 @@ view Header() {
       </button>
       <button on.click={overlay.open(:design)}>
         <Icon name={icons.drafting_compass}/>"Design change"
+      </button>
+      <button class="primary" disabled={desk.job.machines.is_empty()} on.click={overlay.open(:day)}>
+        <Icon name={icons.sunset}/>"Log the day"
       </button>
     </div>
   </header>

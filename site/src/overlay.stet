@@ -2,7 +2,7 @@
 import ./lane { Lane }
 import ./span { Span }
 
-pub type Overlay = stretch(Lane, Span) | damage | design | crew | machine(Lane)
+pub type Overlay = stretch(Lane, Span) | damage | design | day | crew | machine(Lane)
 
 pub var current: Overlay? = none
 

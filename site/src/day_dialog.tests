@@ -1,0 +1,44 @@
+import test_tabs { css, open_tab }
+import ./screen { headline }
+
+with test_tabs
+
+test "a day's work builds what each machine crossed, and is undone as one step" {
+  tab = open_tab("/")
+  tab.click("Log the day")
+  expect tab.value("Grader 14 got to") == "155+00" and tab.value("Grader 12 got to") == "145+00"
+  tab.type("Paver 1 got to", "110+00")
+  tab.type("Grader 9 got to", "126+25")
+  expect tab.texts(css(".result"))
+    == ["Builds 700 ft", "Builds 600 ft", "Builds 0 ft", "Builds 225 ft", "Builds 300 ft"]
+  tab.click("Mark it built")
+
+  expect tab.texts(css(".column[data-status=built] h3 small")) == ["17,725 ft"]
+  expect tab.texts(css(".stall")) == ["1.1 days", "0.6 days", "1.8 days", "2.7 days", "Stalled"]
+  expect headline(tab).starts_with("Grader 12 runs out of stakes now.")
+  tab.click("Undo")
+  expect tab.texts(css(".column[data-status=built] h3 small")) == ["15,900 ft"]
+  expect tab.is_disabled("Undo")
+}
+
+test "a machine can't be logged past its stakes, or backward" {
+  tab = open_tab("/")
+  tab.click("Log the day")
+  for to in ["150+00", "141+00"] {
+    tab.type("Grader 12 got to", to)
+    expect tab.is_visible("It can only work within 142+00 – 145+00.")
+      and tab.is_disabled("Mark it built")
+  }
+
+  tab.type("Grader 12 got to", "")
+  tab.press("enter")
+  expect tab.is_visible("Write a station like 122+50.")
+}
+
+test "the form closes cleanly when another tab removes a machine" {
+  (first, second) = (open_tab("/"), open_tab("/"))
+  first.click("Log the day")
+  second.click("Change Grader 12")
+  second.click("Remove")
+  expect first.is_visible("The job was changed in another tab.") and first.count(css("dialog")) == 0
+}

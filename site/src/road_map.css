@@ -57,6 +57,10 @@
 .machine { position: absolute; z-index: 2; bottom: 1.6875rem; width: 2.875rem; translate: -100% }
 [data-heading=down] .machine { translate: 0; scale: -1 1 }
 
+@media (prefers-reduced-motion: no-preference) {
+  .previewing :is(.machine, .runway) { transition: left 140ms linear, width 140ms linear }
+}
+
 footer {
   display: flex; flex-wrap: wrap; align-items: center; gap: .5rem 1.5rem;
   padding: .625rem 1rem; border-top: 1px solid var(--border); font-size: .8125rem;

@@ -5,6 +5,7 @@ import ./card { Card, Status }
 import ./desk
 import ./forecast { Forecast }
 import ./lane { Lane }
+import ./look_ahead { LookAhead }
 import ./overlay
 import ./road { Road }
 import ./scale { Scale }
@@ -16,15 +17,16 @@ pub view RoadMap() {
   live scale = Scale.zoomed(desk.job.road.span, @zoom.low, @zoom.high)
 
   <section class="map panel" aria-label="Map of the road">
+    <LookAhead/>
     <div class="scroller">
-      <div class="lanes">
+      <div class="lanes" class.previewing={look_ahead.is_previewing}>
         <Ruler scale={@scale}/>
         for lane in Lane.all {
           if lane == :right_paving { <div class="centerline"></div> }
           <LaneRow
             lane={lane}
-            road={desk.job.road}
-            forecast={desk.forecasts.first_where(it => it.machine.lane == lane)}
+            road={look_ahead.shown.road}
+            forecast={look_ahead.shown.forecasts.first_where(it => it.machine.lane == lane)}
             scale={@scale}
           />
         }

@@ -2,6 +2,7 @@
 // stretch that it covered.
 import ./desk
 import ./lane { Lane }
+import ./look_ahead
 import ./overlay
 import ./scale { Scale }
 import ./span { Span, Station }
@@ -14,16 +15,16 @@ data Press { x: F64, from: Station, to: Station }
 pub view Track(lane: Lane, scale: Scale, children: view()) {
   var press: Press? = none
 
-  // This outlasts the press, because the browser sends a click after a drag too.
-  var has_dragged = false
+  // Whether the latest press was more than a click. The browser sends a click after it anyway.
+  var is_spent = false
 
-  live dragged = if @has_dragged { @press.map(it => Span.between(it.from, it.to)) } else { none }
+  live dragged = if @is_spent { @press.map(it => Span.between(it.from, it.to)) } else { none }
 
   task cancel_on_escape {
     run while @press is not none
 
     await Window.wait_for_key("Escape")
-    (@press, @has_dragged) = (none, true)
+    (@press, @is_spent) = (none, true)
   }
 
   fn stake_under(event: PointerEvent) -> Station {
@@ -32,14 +33,16 @@ pub view Track(lane: Lane, scale: Scale, children: view()) {
 
   // A finger that moves is scrolling, so it can only tap.
   fn begin(event: PointerEvent) {
-    @has_dragged = false
-    if event.button != 0 or event.touch { return }
+    // A preview's cards aren't the real ones, so this press only ends it.
+    @is_spent = look_ahead.is_previewing
+    look_ahead.back_to_now()
+    if @is_spent or event.button != 0 or event.touch { return }
     @press = Press { x: event.x, from: stake_under(event), to: stake_under(event) }
   }
 
   fn follow(event: PointerEvent) {
     held = @press else return
-    if (event.x - held.x).abs() >= drag_threshold { @has_dragged = true }
+    if (event.x - held.x).abs() >= drag_threshold { @is_spent = true }
     @press = Press { ..held, to: stake_under(event) }
   }
 
@@ -49,7 +52,7 @@ pub view Track(lane: Lane, scale: Scale, children: view()) {
   }
 
   fn open_card(event: PointerEvent) {
-    if @has_dragged { return }
+    if @is_spent { return }
     foot = scale.foot_at(event.x / event.width)
     if desk.job.road.strip(lane).cards.first_where(card => card.span.has(foot)) is some(card) {
       overlay.open(:stretch(lane, card.span))

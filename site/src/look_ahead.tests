@@ -1,0 +1,44 @@
+import test_tabs { css, open_tab, wait }
+
+with test_tabs
+
+test "looking ahead moves each machine at its pace until it stalls, and changes nothing" {
+  tab = open_tab("/")
+  tab.type("Tenths of a day ahead", "20")
+  expect tab.texts(css("output")) == ["In 2 days"]
+  expect tab.texts(css(".stall")) == ["0.1 days", "Stalled", "Stalled", "1.2 days", "Stalled"]
+  expect tab.attribute(css("[data-lane=left_subgrade] .machine"), "style") == "left: 77.5%;"
+  expect tab.attribute(css("[data-lane=left_subgrade] .band[data-status=built]"), "style")
+    == "left: 0%; width: 77.5%;"
+
+  tab.click("With tomorrow's list done")
+  expect tab.texts(css(".stall")) == ["0.8 days", "0.8 days", "0.7 days", "1.2 days", "0.8 days"]
+  tab.click("Leave the preview")
+  expect tab.texts(css(".stall")) == ["2.1 days", "1.6 days", "1.8 days", "3.2 days", "0.4 days"]
+  expect tab.is_disabled("Undo")
+}
+
+test "playing can be paused, and ends after five days" {
+  tab = open_tab("/")
+  tab.click("Play ahead")
+  wait(1s)
+  tab.click("Pause")
+  paused = tab.texts(css("output"))
+  wait(1s)
+  expect tab.texts(css("output")) == paused and paused != ["Now"]
+  tab.click("Play ahead")
+  wait(8s)
+  expect tab.texts(css("output")) == ["In 5 days"] and tab.is_visible("Play ahead")
+}
+
+test "a change to the job ends the preview, and so does a click on the map" {
+  tab = open_tab("/")
+  tab.click("Play ahead")
+  tab.click("Mark task 1 staked")
+  wait(1s)
+  expect tab.texts(css("output")) == ["Now"]
+
+  tab.type("Tenths of a day ahead", "20")
+  tab.click(css("[data-lane=left_base] .track"))
+  expect tab.texts(css("output")) == ["Now"] and tab.count(css("dialog")) == 0
+}

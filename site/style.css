@@ -14,7 +14,7 @@
 html, body { background: var(--paper) }
 :root:has(:modal) { overflow: hidden }
 
-.panel { padding: 1rem; border: 1px solid var(--border); border-radius: .75rem; background: var(--card) }
+.panel { --background: var(--card); padding: 1rem; border: 1px solid var(--border); border-radius: .75rem; background: var(--card) }
 .pair { display: grid; grid-template-columns: repeat(2, minmax(0, 1fr)); gap: .75rem; align-items: start }
 .task-number {
   display: grid; place-items: center; min-width: 1.25rem; height: 1.25rem; border-radius: 1rem;

@@ -9,6 +9,8 @@ hgroup p { margin: 0; font-size: .8125rem; color: var(--muted-foreground) }
 
 main { display: grid; grid-template-columns: minmax(0, 1fr) 22rem; gap: .875rem; align-items: start }
 .work, .outlook { display: grid; grid-template-columns: minmax(0, 1fr); gap: .875rem }
+.lists { position: relative }
+.lists :global([role=tabpanel]) { margin: 0; padding: .75rem 0 0 }
 
 /* In one column, the first stall leads and the board comes last. */
 @media (width < 78rem) {

@@ -1,5 +1,6 @@
 import icons { Icon }
 import widgets/shortcuts { Command }
+import widgets/tabs
 import widgets/toasts
 import widgets/tooltips
 import ./art { Logo }
@@ -13,6 +14,7 @@ import ./overlay
 import ./road_map { RoadMap }
 import ./setback_dialog { DamageDialog, DesignDialog }
 import ./stretch_dialog { StretchDialog }
+import ./tables { DiaryTable, MachineTable }
 import ./tomorrow { Tomorrow }
 
 type Shortcut = undo | redo
@@ -40,13 +42,42 @@ view Page() {
     <main>
       <div class="work">
         <RoadMap/>
-        <div class="lists"><Board/></div>
+        <Lists/>
       </div>
       <div class="outlook"><Headline/><Tomorrow/></div>
     </main>
     <Dialogs/>
     <toasts.ToastList/>
     <tooltips.Tooltips/>
+  </div>
+}
+
+table Tab  | label: Str {
+  board    | "Board"
+  machines | "Machines"
+  diary    | "Diary"
+}
+
+view Lists() {
+  var selected = Tab.board
+
+  <div class="lists">
+    <tabs.Tabs
+      id="lists"
+      aria-label="Lists"
+      items={Tab.all}
+      selected={@selected}
+      on.select={@selected = value}
+    >
+      view label(tab) { {tab.label} }
+    </tabs.Tabs>
+    <tabs.Panel id="lists">
+      match @selected {
+        :board => <Board/>
+        :machines => <div class="panel"><MachineTable/></div>
+        :diary => <div class="panel"><DiaryTable/></div>
+      }
+    </tabs.Panel>
   </div>
 }
 

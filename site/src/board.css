@@ -24,3 +24,8 @@ h3 small { margin-left: auto; font-size: .8125rem; font-weight: 500; color: var(
 /* Where the card lies along the whole road. */
 .whereabouts { position: relative; height: 4px; margin-block: .125rem; border-radius: 2px; background: var(--muted) }
 .whereabouts span { position: absolute; height: 100%; min-width: 3px; border-radius: 2px; background: var(--status) }
+
+/* Where there's room, the filters share the line with the tabs. */
+@media (width >= 56rem) {
+  .filters { position: absolute; top: -.125rem; right: 0 }
+}

@@ -35,9 +35,11 @@ pub fn Job.new(name: Str, units: Units, span: Span) -> Job {
 pub fn Job.make(edit self, made: Edit, at: Moment, note: Str = "") {
   claim @road == (old @road).after(made) and @machines == old @machines
 
-  length = @road.length_affected_by(made)
+  if @road.trimmed(made) is some(trimmed) {
+    @diary.push(Entry { at, made: trimmed, length: @road.length_affected_by(made), note })
+  }
+
   @road = @road.after(made)
-  if length > 0 { @diary.push(Entry { at, made, length, note }) }
 }
 
 pub fn Job.machine_in(self, lane: Lane) -> Machine? { @machines.first_where(it => it.lane == lane) }

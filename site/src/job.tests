@@ -22,6 +22,7 @@ test "the diary has how much road a change applied to, and skips one that did no
   job.make(damage, Clock.now())
   expect job.diary.map(entry => "{entry.title()} {entry.length}")
     == ["Staked 300", "Stakes damaged 100"]
+  expect job.diary[1].made == Edit { ..damage, lanes: [:left_base], span: Span.between(200, 300) }
 }
 
 test "a saved job reads back, unless it's been given a gap, an overlap or a stray machine" {

@@ -61,14 +61,23 @@ pub fn Road.after(self, made: Edit) -> Road {
 }
 
 // The parts of cards that a change would alter, as they are before it.
-pub fn Road.affected_by(self, made: Edit) -> List<Card> {
+fn Road.affected_by(self, made: Edit) -> List<LaneCard> {
   made.lanes
-    .flat_map(lane => @strip(lane).within(made.span))
-    .filter(card => card.state.after(made.change) != card.state)
+    .flat_map(lane => @strip(lane).within(made.span).map(card => LaneCard { lane, card }))
+    .filter(it => it.card.state.after(made.change) != it.card.state)
 }
 
 pub fn Road.length_affected_by(self, made: Edit) -> Int {
-  @affected_by(made).sum(card => card.span.length())
+  @affected_by(made).sum(it => it.card.span.length())
+}
+
+// The same change, without the lanes and the ends of its span where it would do nothing.
+pub fn Road.trimmed(self, made: Edit) -> Edit? {
+  parts = @affected_by(made)
+  from = try parts.map(it => it.card.span.from).min()
+  to = try parts.map(it => it.card.span.to).max()
+  lanes = made.lanes.filter(lane => parts.any(it => it.lane == lane))
+  Edit { lanes, span: Span.between(from, to), change: made.change }
 }
 
 // The newest drawing that's been issued for any part of the road.

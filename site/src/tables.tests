@@ -1,0 +1,32 @@
+import test_tabs { css, open_tab, role }
+import ./screen { type_range }
+
+with test_tabs
+
+test "the machines are listed by how soon they stop" {
+  tab = open_tab("/")
+  tab.click("Mark Right base 140+00 – 180+00 staked")
+  tab.click("Mark Right base 140+00 – 180+00 checked")
+  tab.click(role(:tab, "Machines"))
+  expect tab.texts(css("tbody tr:first-child td"))
+    == ["Grader 12", "Right subgrade", "142+00", "750 ft", "145+00", "Needs stakes in 0.4 days"]
+  expect tab.texts(css("tbody td:last-child"))[1..] == [
+    "Needs a check in 1.6 days",
+    "Needs stakes in 1.8 days",
+    "Needs a check in 2.1 days",
+    "Finishes in 11.2 days",
+  ]
+}
+
+test "the diary leads with the latest change, and has only the stretch that it affected" {
+  tab = open_tab("/")
+  tab.click("Open Left base 139+00 – 145+00")
+  type_range(tab, "120+00", "142+00")
+  tab.type("Note for the diary", "Ana and Luis")
+  tab.click("Mark 300 ft checked")
+  tab.click(role(:tab, "Diary"))
+  expect tab.texts(css("tbody tr:first-child td"))[1..]
+    == ["Checked", "Left base", "139+00 – 142+00", "300 ft", "Ana and Luis"]
+  tab.click("Undo")
+  expect tab.texts(css("tbody tr:first-child td"))[1] == "Stakes damaged"
+}

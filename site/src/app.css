@@ -7,6 +7,7 @@ hgroup p { margin: 0; font-size: .8125rem; color: var(--muted-foreground) }
 .events button:not(.primary) { background: var(--card); box-shadow: inset 0 0 0 1px var(--border) }
 .events button:not(.primary):hover { background: var(--muted) }
 
+.alert { margin: 0 0 .875rem }
 main { display: grid; grid-template-columns: minmax(0, 1fr) 22rem; gap: .875rem; align-items: start }
 .work, .outlook { display: grid; grid-template-columns: minmax(0, 1fr); gap: .875rem }
 .lists { position: relative }

@@ -1,4 +1,5 @@
 import icons { Icon }
+import widgets/dialog
 import widgets/shortcuts { Command }
 import widgets/tabs
 import widgets/toasts
@@ -9,6 +10,7 @@ import ./crew_dialog { CrewDialog }
 import ./day_dialog { DayDialog }
 import ./desk
 import ./headline { Headline }
+import ./job_menu { JobMenu, NewJobDialog, OpenFileDialog, RenameDialog }
 import ./machine_dialog { MachineDialog }
 import ./overlay
 import ./road_map { RoadMap }
@@ -39,6 +41,15 @@ view Page() {
     on.keydown={if @listener.press(event, commands) is some(shortcut) { run(shortcut) }}
   >
     <Header/>
+    if desk.is_unsaved {
+      <p class="alert danger" role="alert">
+        "Your latest change wasn't saved in this browser. To keep it, save a copy from the Job menu."
+      </p>
+    } else if desk.is_unreadable {
+      <p class="alert warning" role="alert">
+        "The job saved in this browser couldn't be read, so this is the sample."
+      </p>
+    }
     <main>
       <div class="work">
         <RoadMap/>
@@ -47,6 +58,7 @@ view Page() {
       <div class="outlook"><Headline/><Tomorrow/></div>
     </main>
     <Dialogs/>
+    <dialog.ConfirmDialog/>
     <toasts.ToastList/>
     <tooltips.Tooltips/>
   </div>
@@ -89,6 +101,9 @@ view Dialogs() {
     :machine(lane) => <MachineDialog opened={lane}/>
     :crew => <CrewDialog/>
     :day => <DayDialog/>
+    :new_job => <NewJobDialog/>
+    :rename => <RenameDialog/>
+    :open_file => <OpenFileDialog/>
     :damage => <DamageDialog/>
     :design => <DesignDialog/>
   }
@@ -122,6 +137,7 @@ view Header() {
       >
         <Icon name={icons.redo_2}/>
       </button>
+      <JobMenu/>
     </div>
     <div class="tools events">
       <button on.click={overlay.open(:damage)}>

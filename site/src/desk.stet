@@ -12,11 +12,14 @@ import ./span { Span, Station }
 var opened_at = Clock.now()
 var history = undo.History<Job>.new(max_steps: 100)
 
-live saved = storage.slot("job", sample_job(@opened_at), on.outside_change: catch_up())
+live saved =
+  storage.slot("job", sample_job(@opened_at), shows_notice: false, on.outside_change: catch_up())
 
 pub live job: Job = @saved.value
 pub live forecasts = @job.forecasts()
 pub live plan = @job.plan()
+pub live is_unreadable = @saved.is_unreadable
+pub live is_unsaved = @saved.has_failed
 pub live can_undo = @history.can_undo()
 pub live can_redo = @history.can_redo()
 

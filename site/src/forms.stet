@@ -1,9 +1,9 @@
 // The parts that the dialogs share.
 import icons { Icon }
 import widgets/dialog
-import ./desk
 import ./overlay
 import ./typed_range { Reading, TypedRange }
+import ./units { Units }
 
 // A stray click outside doesn't close it, so that nothing typed is lost.
 pub view FormDialog(title: Str, about: Str, children: view()) {
@@ -17,7 +17,7 @@ pub view FormDialog(title: Str, about: Str, children: view()) {
   </dialog.AlertDialog>
 }
 
-pub view RangeFields(edit typed: TypedRange, reading: Reading) {
+pub view RangeFields(edit typed: TypedRange, reading: Reading, units: Units) {
   <div class="range">
     <div class="pair">
       <label>"From station" <input autocomplete="off" value={edit @typed.from}/></label>
@@ -25,9 +25,9 @@ pub view RangeFields(edit typed: TypedRange, reading: Reading) {
     </div>
     <p class="reading" role="status" class.danger={reading is :wrong(_)}>
       match reading {
-        :unfinished => "Enter both stations."
+        :unfinished => "Enter both stations, like {units.station(12_250)}."
         :wrong(why) => "{why}"
-        :valid(span) => "{desk.length(span.length())} of road"
+        :valid(span) => "{units.length(span.length())} of road"
       }
     </p>
   </div>

@@ -2,7 +2,16 @@
 import ./lane { Lane }
 import ./span { Span }
 
-pub type Overlay = stretch(Lane, Span) | damage | design | day | crew | machine(Lane)
+pub type Overlay =
+  | stretch(Lane, Span)
+  | damage
+  | design
+  | day
+  | crew
+  | machine(Lane)
+  | new_job
+  | rename
+  | open_file
 
 pub var current: Overlay? = none
 

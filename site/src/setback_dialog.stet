@@ -49,7 +49,7 @@ view SetbackForm(change: Change, first_lanes: [Lane], note_label: Str, button: S
   }
 
   <form on.submit={submit()}>
-    <RangeFields typed={edit @typed} reading={@reading}/>
+    <RangeFields typed={edit @typed} reading={@reading} units={desk.job.units}/>
     <fieldset>
       <legend>"Sides and layers"</legend>
       <div class="lanes">

@@ -40,7 +40,7 @@ pub view StretchDialog(lane: Lane, opened: Span) {
   >
     <div class="stack">
       <Picker lane={lane} bounds={opened} picked={@reading.span()} typed={edit @typed}/>
-      <RangeFields typed={edit @typed} reading={@reading}/>
+      <RangeFields typed={edit @typed} reading={@reading} units={desk.job.units}/>
       <label>"Note for the diary" <input placeholder="Optional" value={edit @note}/></label>
       if @reading is :valid(span) {
         <div class="choices">

@@ -47,7 +47,7 @@ test "a bad range is explained, and offers nothing" {
   tab = open_tab("/")
   tab.click("Open Left base 139+00 – 145+00")
   for (to, why) in [
-    ("", "Enter both stations."),
+    ("", "Enter both stations, like 122+50."),
     ("145+0", "Write a station like 122+50."),
     ("181+00", "The road runs from 100+00 to 180+00."),
     ("139+00", "The two stations have to differ."),

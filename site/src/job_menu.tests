@@ -1,0 +1,84 @@
+import test_tabs { BrowserTab, css, open_tab, role }
+import ./screen { cards, headline, type_range }
+
+with test_tabs
+
+fn pick(tab: BrowserTab, item: Str) {
+  tab.click("Job")
+  tab.click(item)
+}
+
+test "a new job in meters is requested from end to end" {
+  tab = open_tab("/")
+  pick(tab, "Start a new job…")
+  tab.type("Name", "Ring road")
+  type_range(tab, "1+000", "3+500")
+  expect tab.is_disabled("Start")
+  tab.type("Stations", "In meters, as 1+250")
+  expect tab.is_visible("2,500 m of road")
+  tab.click("Start")
+  expect cards(tab, "requested").size == 6
+  expect cards(tab, "requested")[0] == "1+000 – 3+500 Left subgrade · 2,500 m · Rev 1"
+
+  tab.click("Add a machine")
+  tab.type("Name", "Grader")
+  tab.type("Pace, in m a day", "130")
+  tab.click("Save")
+  expect tab.texts(css(".order")) == ["Stake 1+000 – 1+400"]
+  tab.click("Mark Left subgrade 1+000 – 3+500 staked")
+  tab.click("Mark Left subgrade 1+000 – 3+500 checked")
+  expect headline(tab) == "Nothing will stall. Every machine is clear to the end of the road."
+}
+
+test "the sample only replaces a job after a yes" {
+  tab = open_tab("/")
+  pick(tab, "Rename…")
+  tab.type("Name", "Mill Road")
+  tab.press("enter")
+  pick(tab, "Load the sample")
+  tab.press("escape")
+  expect tab.texts(css("h1")) == ["Mill Road"]
+  pick(tab, "Load the sample")
+  tab.click("Load it")
+  expect tab.texts(css("h1")) == ["Route 9 widening (sample)"]
+  tab.click("Undo")
+  expect tab.texts(css("h1")) == ["Mill Road"]
+}
+
+test "a saved copy opens in another browser, unless its cards have a gap" {
+  tab = open_tab("/")
+  tab.click("Mark task 1 staked")
+  pick(tab, "Save a copy")
+  saved = tab.downloads()[0].body.utf8_lossy()
+
+  other = open_tab("/", browser: "truck")
+  other.add_file("good.json", "application/json", saved.bytes)
+  other.add_file(
+    "gap.json",
+    "application/json",
+    saved.replace(`"from":14800`, `"from":14900`).bytes,
+  )
+  pick(other, "Open a copy…")
+  other.drop_files(css(".drop-zone"), ["gap.json"])
+  expect other.has_text(css("dialog"), "Nothing was changed.")
+  other.drop_files(css(".drop-zone"), ["good.json"])
+  expect cards(other, "staked") == cards(tab, "staked") and cards(other, "staked").size == 4
+}
+
+test "a saved job that can't be read is reported, and isn't thrown away" {
+  tab = open_tab("/")
+  tab.store(:local, "job", "not a job")
+  tab.reload()
+  expect tab.has_text(role(:alert), "couldn't be read")
+  tab.click("Mark task 1 staked")
+  expect tab.stored(:local, "job.unread") == "not a job"
+}
+
+test "when storage is full, the page says so" {
+  tab = open_tab("/")
+  tab.set_storage_full(true)
+  tab.click("Mark task 1 staked")
+  expect tab.has_text(css(".page > .alert"), "wasn't saved")
+  tab.click("Mark task 1 checked")
+  expect cards(tab, "checked").has("142+00 – 160+00 Right subgrade · 1,800 ft · Rev 1")
+}

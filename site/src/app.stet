@@ -10,6 +10,7 @@ import ./crew_dialog { CrewDialog }
 import ./day_dialog { DayDialog }
 import ./desk
 import ./headline { Headline }
+import ./help_dialog { HelpDialog }
 import ./job_menu { JobMenu, NewJobDialog, OpenFileDialog, RenameDialog }
 import ./machine_dialog { MachineDialog }
 import ./overlay
@@ -19,17 +20,19 @@ import ./stretch_dialog { StretchDialog }
 import ./tables { DiaryTable, MachineTable }
 import ./tomorrow { Tomorrow }
 
-type Shortcut = undo | redo
+type Shortcut = undo | redo | help
 
 const commands = [
   Command { id: Shortcut.undo, label: "Undo", keys: "mod+z" },
   Command { id: Shortcut.redo, label: "Redo", keys: "mod+shift+z" },
+  Command { id: Shortcut.help, label: "Show this help", keys: "?" },
 ]
 
 fn run(shortcut: Shortcut) {
   match shortcut {
     :undo => desk.undo_change()
     :redo => desk.redo_change()
+    :help => overlay.open(:help)
   }
 }
 
@@ -104,6 +107,7 @@ view Dialogs() {
     :new_job => <NewJobDialog/>
     :rename => <RenameDialog/>
     :open_file => <OpenFileDialog/>
+    :help => <HelpDialog><shortcuts.Sheet commands={commands}/></HelpDialog>
     :damage => <DamageDialog/>
     :design => <DesignDialog/>
   }
@@ -136,6 +140,14 @@ view Header() {
         on.click={desk.redo_change()}
       >
         <Icon name={icons.redo_2}/>
+      </button>
+      <button
+        class="ghost icon"
+        aria-label="How it works"
+        data-tip="How it works"
+        on.click={overlay.open(:help)}
+      >
+        <Icon name={icons.circle_question_mark}/>
       </button>
       <JobMenu/>
     </div>

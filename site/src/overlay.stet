@@ -11,7 +11,7 @@ pub type Overlay =
   | machine(Lane)
   | new_job
   | rename
-  | open_file
+  | open_file | help
 
 pub var current: Overlay? = none
 

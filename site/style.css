@@ -11,7 +11,11 @@
   --task: light-dark(#6536c9, #b9a0ff);
 }
 
-html, body { background: var(--paper) }
+@media screen {
+  html, body { background: var(--paper) }
+}
+/* On the right, they would cover the buttons of tomorrow's list. */
+.toasts { --toasts-inset: auto auto 1rem 1rem }
 :root:has(:modal) { overflow: hidden }
 
 .panel { --background: var(--card); padding: 1rem; border: 1px solid var(--border); border-radius: .75rem; background: var(--card) }

@@ -24,13 +24,15 @@ main { display: grid; grid-template-columns: minmax(0, 1fr) 22rem; gap: .875rem;
 @media (width < 44rem) {
   .page { padding-inline: .75rem }
   hgroup { flex-basis: 6rem }
+  h1 { font-size: 1rem }
+  hgroup p { font-size: .75rem }
   .tools { gap: 0 }
   .events { flex-basis: 100%; gap: .375rem }
   .events button { flex: 1 1 auto; padding-inline: .5rem; font-size: .875rem }
   .events :global(svg) { display: none }
 }
 
-/* The printout is the crew's sheet, so it has the list and leaves out the board. */
+/* The printout is the crew's sheet, so it has the map and the list, and leaves out the board. */
 @media print {
-  .tools, .work > * { display: none }
+  .tools, .lists { display: none }
 }

@@ -4,7 +4,6 @@ import widgets/shortcuts { Command }
 import widgets/tabs
 import widgets/toasts
 import widgets/tooltips
-import ./art { Logo }
 import ./board { Board }
 import ./crew_dialog { CrewDialog }
 import ./day_dialog { DayDialog }
@@ -115,11 +114,12 @@ view Dialogs() {
 
 view Header() {
   <header>
-    <Logo/>
+    <img src="/icon.svg" alt="" width="32" height="32"/>
     <hgroup>
       <h1>{desk.job.name}</h1>
       <p>
-        "Staking Ahead of Graders · {desk.range(desk.job.road.span)} · Rev {desk.job.road.revision()}"
+        <span class="wide-only">"Staking Ahead of Graders · "</span>
+        "{desk.range(desk.job.road.span)} · Rev {desk.job.road.revision()}"
       </p>
     </hgroup>
     <div class="tools">

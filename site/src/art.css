@@ -1,4 +1,3 @@
-.logo { width: 2rem; height: 2rem; flex: none }
 .art { display: block; width: 100%; height: auto; overflow: visible }
 .paint { fill: var(--machine); stroke: #5c4300; stroke-width: .9; stroke-linejoin: round }
 .glass { fill: #d6efff; stroke: #5c4300; stroke-width: .7 }

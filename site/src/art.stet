@@ -1,15 +1,5 @@
-// The page's drawings.
+// The drawings of the machines.
 import ./lane { Layer }
-
-// A stake with its flagging tape.
-pub view Logo() {
-  <svg class="logo" viewBox="0 0 32 32" aria-hidden="true">
-    <rect width="32" height="32" rx="8" fill="#23272e"/>
-    <path d="M9 5h5v18l-2.5 5L9 23z" fill="#e9cf9f"/>
-    <path d="M9 8h5c4-3 7 3 13-1-2 7-8 3-13 5H9z" fill="#ff5c8a"/>
-    <path d="M14 11c3 1 5 6 10 6-5 3-7-3-10-4z" fill="#ff8a3d"/>
-  </svg>
-}
 
 // The kind of machine that builds a layer, facing right.
 pub view MachineArt(layer: Layer) {

@@ -1,17 +1,18 @@
 .filters { display: flex; flex-wrap: wrap; gap: .5rem; margin-bottom: .75rem; font-size: .875rem }
-.board { display: grid; grid-template-columns: repeat(4, minmax(13.5rem, 1fr)); gap: .625rem; overflow-x: auto }
+.board { display: grid; grid-template-columns: repeat(4, minmax(12.75rem, 1fr)); gap: .5rem; overflow-x: auto }
 
 .column {
-  position: relative; display: flex; flex-direction: column; padding: .5rem; border-radius: .75rem;
+  position: relative; display: flex; flex-direction: column; padding: .375rem; border-radius: .75rem;
   background: light-dark(#ebe5d9, #1e1c19);
 }
 h3 { display: flex; align-items: center; gap: .5rem; margin: .25rem .25rem .625rem; font-size: .9375rem }
 h3 .ground { width: 1.375rem; height: .875rem; border-radius: 3px; outline: 1px solid var(--status) }
 h3 small { margin-left: auto; font-size: .8125rem; font-weight: 500; color: var(--muted-foreground) }
 .cards { flex: 1; min-height: 5rem }
+.cards > :global(li) { gap: 0; padding: .5rem .5rem .5rem 0 }
 .nothing { position: absolute; inset: 4rem 0 auto; text-align: center; color: var(--muted-foreground); pointer-events: none }
 
-.face { position: relative; flex: 1; min-width: 0; display: grid; gap: .1875rem }
+.face { cursor: pointer; position: relative; flex: 1; min-width: 0; display: grid; gap: .1875rem }
 .title { justify-self: start; font-weight: 650; font-variant-numeric: tabular-nums }
 .title:hover { text-decoration: underline }
 .face p { margin: 0; font-size: .75rem }
@@ -28,4 +29,8 @@ h3 small { margin-left: auto; font-size: .8125rem; font-weight: 500; color: var(
 /* Where there's room, the filters share the line with the tabs. */
 @media (width >= 56rem) {
   .filters { position: absolute; top: -.125rem; right: 0 }
+}
+
+@media (width < 44rem) {
+  .board { grid-template-columns: repeat(4, 16rem) }
 }

@@ -66,14 +66,9 @@ view CardFace(item: LaneCard) {
   (span, state) = (item.card.span, item.card.state)
   scale = Scale { shown: desk.job.road.span }
 
-  <div class="face">
-    <button
-      class="title plain"
-      aria-label="Open {name_of(item)}"
-      on.click={overlay.open(:stretch(item.lane, span))}
-    >
-      {desk.range(span)}
-    </button>
+  // The title is a button for the keyboard's sake, and its click arrives here too.
+  <div class="face" role="presentation" on.click={overlay.open(:stretch(item.lane, span))}>
+    <button class="title plain" aria-label="Open {name_of(item)}">{desk.range(span)}</button>
     <p class="details">"{item.lane.label} · {desk.length(span.length())} · Rev {state.revision}"</p>
     <div class="whereabouts">
       <span style.left="{scale.left(span.from)}%" style.width="{scale.width(span)}%"></span>
@@ -94,7 +89,11 @@ view CardFace(item: LaneCard) {
         class="forward ghost icon small"
         aria-label="Mark {name_of(item)} {next.name}"
         data-tip="Mark it all {next.name}"
-        on.click={if event.click_count <= 1 { move_card(item, next) }}
+        on.click={
+          event.stop_propagation()
+          // A second click would land on the card that takes this one's place.
+          if event.click_count <= 1 { move_card(item, next) }
+        }
       >
         <Icon name={icons.arrow_right}/>
       </button>

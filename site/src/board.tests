@@ -40,7 +40,7 @@ test "a card is dragged one column forward, but not two" {
     css(".column[data-status=checked] .details"),
   )
   expect tab.is_visible("That stretch has to be staked first.")
-  expect cards(tab, "requested").size == 1
+  expect cards(tab, "requested").size == 1 and tab.count(css("dialog")) == 0
   wait(1s)
   tab.drag(
     css(".column[data-status=requested] .details"),

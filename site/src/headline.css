@@ -14,3 +14,8 @@ em { font-style: normal; white-space: nowrap; color: var(--urgency) }
 .why { margin: 0; font-size: .875rem; color: #d3d6dc }
 button { margin-top: .5rem; color: #23272e; background: var(--machine) }
 .picture { flex: none; width: 4.5rem; margin-bottom: -.875rem }
+
+@media print {
+  .headline { color-scheme: light; color: inherit; background: none; border: 1px solid var(--urgency) }
+  h2, .why { color: inherit }
+}

@@ -10,7 +10,10 @@ table meaning(status: Status) -> Str {
 }
 
 pub view HelpDialog(children: view()) {
-  <FormDialog title="How it works" about="Machines build to the stakes that your crew sets. This board keeps you ahead of them.">
+  <FormDialog
+    title="How it works"
+    about="Machines build to the stakes that your crew sets. This board keeps you ahead of them."
+  >
     <div class="stack">
       <dl class="statuses">
         for status in Status.all {
@@ -21,10 +24,18 @@ pub view HelpDialog(children: view()) {
         <dd>"It was built before a design change. Open it to accept it or rework it."</dd>
       </dl>
       <ul>
-        <li>"Drag a card to the next column to move all of it. Open it, or drag along the map, to move just part."</li>
-        <li>"Neighboring cards merge when their status and revision match, unless their flags differ."</li>
-        <li>"Each evening, log how far the machines got. Days are working days, counted from tomorrow morning."</li>
-        <li>"A station is a distance along the road. 122+50 is 12,250 feet, and 1+250 is 1,250 meters."</li>
+        <li>
+          "Drag a card to the next column to move all of it. Open it, or drag along the map, to move just part."
+        </li>
+        <li>
+          "Neighboring cards merge when their status and revision match, unless their flags differ."
+        </li>
+        <li>
+          "Each evening, log how far the machines got. Days are working days, counted from tomorrow morning."
+        </li>
+        <li>
+          "A station is a distance along the road. 122+50 is 12,250 feet, and 1+250 is 1,250 meters."
+        </li>
       </ul>
       children()
     </div>

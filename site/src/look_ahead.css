@@ -9,3 +9,11 @@ output { width: 4.75rem; font-weight: 650; font-variant-numeric: tabular-nums }
 label { font-size: inherit; font-weight: 400 }
 .end { margin-left: auto }
 .hint { color: var(--muted-foreground) }
+
+@media (width < 54rem) {
+  .hint { display: none }
+}
+
+@media print {
+  .look-ahead:not(.previewing) { display: none }
+}

@@ -60,7 +60,7 @@ pub view LookAhead() {
     if @is_previewing {
       <button class="small ghost end" on.click={back_to_now()}>"Leave the preview"</button>
     } else {
-      <span class="hint end wide-only">"Click a card, or drag across part of one"</span>
+      <span class="hint end">"Click a card, or drag across part of one"</span>
     }
   </div>
 }

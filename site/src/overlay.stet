@@ -11,7 +11,8 @@ pub type Overlay =
   | machine(Lane)
   | new_job
   | rename
-  | open_file | help
+  | open_file
+  | help
 
 pub var current: Overlay? = none
 

@@ -1,6 +1,5 @@
 .map { --names: 9.25rem; --margin: 1.75rem; padding: 0; overflow: hidden }
-.scroller { overflow-x: auto; overflow-y: hidden }
-.lanes { min-width: 50rem; padding-bottom: .375rem; overflow: clip }
+.lanes { padding: 0 1.25rem .375rem 0; overflow: clip }
 
 .ruler { position: relative; height: 1.75rem; margin-inline: calc(var(--names) + var(--margin)) var(--margin) }
 .ruler span {
@@ -14,7 +13,7 @@
 
 .lane { display: flex; gap: var(--margin); height: 3.25rem; padding-right: var(--margin) }
 .name {
-  position: sticky; left: 0; z-index: 3; flex: none; width: var(--names);
+  flex: none; width: var(--names);
   display: grid; align-content: end; padding: 0 0 .375rem 1rem;
   font-size: .8125rem; line-height: 1.25;
 }
@@ -31,18 +30,18 @@
 
 .band {
   position: absolute; bottom: .5rem; height: 1.25rem; container-type: inline-size;
-  display: grid; place-items: center; border-radius: 3px; outline: 1px solid var(--card); outline-offset: -.5px;
+  display: grid; place-items: center end; border-radius: 3px; outline: 1px solid var(--card); outline-offset: -.5px;
 }
 .band:hover { filter: brightness(.94) }
 .revision {
-  padding-inline: .25rem; border-radius: 3px; white-space: nowrap;
+  margin-right: 3px; padding-inline: .25rem; border-radius: 3px; white-space: nowrap;
   font-size: .6875rem; font-weight: 600; line-height: 1.3; background: var(--card);
 }
-@container (width < 2.75rem) { .revision { display: none } }
+@container (width < 4rem) { .revision { display: none } }
 
 .planned { border: 2px solid var(--task); border-radius: 4px; pointer-events: none }
 .lane .planned { position: absolute; bottom: .4375rem; height: 1.375rem; min-width: 4px }
-.planned .task-number { position: absolute; z-index: 2; left: 50%; top: 50%; translate: -50% -50%; scale: .85 }
+.planned .task-number { position: absolute; z-index: 2; left: min(50%, .625rem); top: 50%; translate: -50% -50%; scale: .85 }
 
 .rig { pointer-events: none }
 .runway { position: absolute; bottom: 2.25rem; border-top: 2px dotted var(--urgency) }
@@ -51,7 +50,7 @@
   position: absolute; left: 0; padding: 0 .375rem; border-radius: 0 4px 4px 0; white-space: nowrap;
   font-size: .6875rem; font-weight: 700; line-height: 1rem; color: var(--card); background: var(--urgency);
 }
-.stall.flipped span, [data-heading=down] .stall span { left: auto; right: 2px; border-radius: 4px 0 0 4px }
+.stall.flipped span { left: auto; right: 2px; border-radius: 4px 0 0 4px }
 
 /* The machine's nose is at its station. */
 .machine { position: absolute; z-index: 2; bottom: 1.6875rem; width: 2.875rem; translate: -100% }
@@ -70,7 +69,17 @@ footer {
 .legend li { display: flex; align-items: center; gap: .375rem; margin: 0 }
 .legend span { width: 1.625rem; height: .875rem; border-radius: 3px }
 
-@media (width < 44rem) {
-  .map { --names: 7rem; --margin: 1.5rem }
-  .name { background: var(--card) }
+/* On a phone each name goes above its lane, so that the whole road fits. */
+@media screen and (width < 44rem) {
+  .map { --names: 0rem; --margin: 1.375rem }
+  .ruler span:nth-child(even) { visibility: hidden }
+  .lane { flex-direction: column; gap: 0; height: 4.25rem; padding-inline: var(--margin) }
+  .name { position: relative; display: flex; gap: .5rem; align-items: baseline; width: auto; padding: .125rem 0 0; white-space: nowrap }
+  .lanes { padding-inline: .5rem }
+  .machine { width: 2rem }
+  .centerline { margin-block: 0 .25rem }
+}
+
+@media print {
+  .zoom { display: none }
 }

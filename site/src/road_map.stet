@@ -18,19 +18,17 @@ pub view RoadMap() {
 
   <section class="map panel" aria-label="Map of the road">
     <LookAhead/>
-    <div class="scroller">
-      <div class="lanes" class.previewing={look_ahead.is_previewing}>
-        <Ruler scale={@scale}/>
-        for lane in Lane.all {
-          if lane == :right_paving { <div class="centerline"></div> }
-          <LaneRow
-            lane={lane}
-            road={look_ahead.shown.road}
-            forecast={look_ahead.shown.forecasts.first_where(it => it.machine.lane == lane)}
-            scale={@scale}
-          />
-        }
-      </div>
+    <div class="lanes" class.previewing={look_ahead.is_previewing}>
+      <Ruler scale={@scale}/>
+      for lane in Lane.all {
+        if lane == :right_paving { <div class="centerline"></div> }
+        <LaneRow
+          lane={lane}
+          road={look_ahead.shown.road}
+          forecast={look_ahead.shown.forecasts.first_where(it => it.machine.lane == lane)}
+          scale={@scale}
+        />
+      }
     </div>
     <footer>
       <Legend/>
@@ -101,7 +99,9 @@ view Band(card: Card, scale: Scale) {
     style.left="{scale.left(shown.from)}%"
     style.width="{scale.width(shown)}%"
   >
-    if card.state.revision > 1 { <span class="revision">"Rev {card.state.revision}"</span> }
+    if card.state.revision > 1 and not card.state.is_flagged() {
+      <span class="revision">"Rev {card.state.revision}"</span>
+    }
   </div>
 }
 
@@ -121,6 +121,9 @@ view Runway(forecast: Forecast, scale: Scale) {
   machine = forecast.machine
   way = machine.way_to(forecast.end).within(scale.shown)
 
+  // The stall's flag flies away from the machine, unless that would take it off the map.
+  flips_beyond = if machine.heading == :up { 90.0 } else { 10.0 }
+
   <div
     class="rig"
     data-heading={machine.heading.name}
@@ -134,7 +137,7 @@ view Runway(forecast: Forecast, scale: Scale) {
     if forecast.stall is some(stall) and scale.shown.reaches(stall.station) {
       <div
         class="stall"
-        class.flipped={scale.left(stall.station) > 92.0}
+        class.flipped={scale.left(stall.station) > flips_beyond}
         style.left="{scale.left(stall.station)}%"
       >
         <span>

@@ -75,3 +75,17 @@ test "zooming in redraws the map, and a card that's cut off still opens whole" {
   tab.click(css("{left_base} .band[data-status=staked]"))
   expect typed_range(tab) == "139+00 145+00"
 }
+
+test "a finger drags out a stretch, unless the browser takes over to scroll" {
+  tab = open_tab("/")
+  width = tab.bounding_box(css(left_base)).width
+  tab.finger_down(css(left_base), width * 0.25, 30.0)
+  tab.finger_move(css(left_base), width * 0.5, 30.0)
+  tab.cancel_touch()
+  expect tab.count(css(".selection, dialog")) == 0
+
+  tab.finger_down(css(left_base), width * 0.25, 30.0)
+  tab.finger_move(css(left_base), width * 0.5, 30.0)
+  tab.finger_up()
+  expect typed_range(tab) == "120+00 140+00"
+}

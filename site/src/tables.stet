@@ -25,7 +25,7 @@ fn MachineRow.new(forecast: Forecast) -> MachineRow {
   outlook = match forecast.stall?.status {
     some(:staked) => "Needs a check {runway.from_now()}"
     some(_) => "Needs stakes {runway.from_now()}"
-    none if runway.work == 0 => "Finished"
+    none if runway.work == 0 => "Nothing left ahead"
     none => "Finishes {runway.from_now()}"
   }
 

@@ -1,4 +1,4 @@
-.track { position: relative; flex: 1; cursor: crosshair; user-select: none }
+.track { position: relative; flex: 1; cursor: crosshair; user-select: none; touch-action: pan-y }
 .selection {
   position: absolute; z-index: 4; bottom: .25rem; height: 1.75rem; display: flex; justify-content: center;
   border: 2px solid var(--foreground); border-radius: 4px; background: #fff4; pointer-events: none;

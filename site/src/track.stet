@@ -8,7 +8,7 @@ import ./scale { Scale }
 import ./span { Span, Station }
 
 // A press becomes a drag once it has moved this many pixels.
-const drag_threshold = 5.0
+const drag_threshold = 6.0
 
 data Press { x: F64, from: Station, to: Station }
 
@@ -31,12 +31,11 @@ pub view Track(lane: Lane, scale: Scale, children: view()) {
     scale.stake_at(event.x / event.width, desk.job.units.spacing)
   }
 
-  // A finger that moves is scrolling, so it can only tap.
   fn begin(event: PointerEvent) {
     // A preview's cards aren't the real ones, so this press only ends it.
     @is_spent = look_ahead.is_previewing
     look_ahead.back_to_now()
-    if @is_spent or event.button != 0 or event.touch { return }
+    if @is_spent or event.button != 0 { return }
     @press = Press { x: event.x, from: stake_under(event), to: stake_under(event) }
   }
 

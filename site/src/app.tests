@@ -1,4 +1,11 @@
+import json
 import test_tabs { css, open_tab, role }
+import ./job { Job }
+import ./lane { Lane }
+import ./machine { Machine }
+import ./road { Edit }
+import ./screen { headline }
+import ./span { Span }
 
 with test_tabs
 
@@ -39,4 +46,25 @@ test "the printout is the crew's list" {
 test "clicking and typing at random never breaks the page" {
   set_time_limit(120s)
   open_tab("/").run_random_steps(120)
+}
+
+test "a twenty-mile job with hundreds of cards opens and can be changed" {
+  set_time_limit(120s)
+  var long = Job("Interstate", :feet, Span.between(0, 105_600))
+  for lane in Lane.all {
+    long.place(Machine { lane, name: "Rig {Int(lane)}", position: 0, pace: 2000 })
+    for n in 0..40 {
+      span = Span.between(n * 2000, n * 2000 + 1000 - Int(lane) * 100)
+      long.make(Edit { lanes: [lane], span, change: :move(:requested, :staked) }, Clock.now())
+      long.make(Edit { lanes: [lane], span, change: :move(:staked, :checked) }, Clock.now())
+    }
+  }
+
+  tab = open_tab("/")
+  tab.store(:local, "job", json.encode(long))
+  expect tab.count(css(".face")) == 480
+  expect headline(tab)
+    == "Rig 5 runs out of stakes in 0.2 days. Right subgrade at 5+00 needs staking."
+  tab.click("Mark task 1 staked")
+  expect headline(tab).ends_with("at 5+00 is staked, but not checked.")
 }

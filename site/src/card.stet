@@ -33,6 +33,8 @@ pub table can_move(from: Status, to: Status) -> Bool {
   _                             | _          => false
 }
 
+claim can_move(:requested, :staked) and can_move(:staked, :checked) and can_move(:checked, :built)
+
 pub type Revision = Int where it >= 1
 
 // `revision` is the drawing that governs the stretch now. If the stretch was built before that was

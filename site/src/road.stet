@@ -138,6 +138,9 @@ pub proof fn each_change_keeps_its_rule(
     }
   }
 
+  // Accepting work takes its flag away, and nothing else.
+  claim if made.change == :accept { now == State { status: was.status, revision: was.revision } }
+
   // A design change leaves no stakes standing, and no built work without a flag.
   claim if made.change is :redesign(revision) {
     now.revision == revision

@@ -14,6 +14,8 @@ test "each column lists its cards, and adds up the lanes that are shown" {
     "118+00 – 124+00 Right base · 600 ft · Rev 1",
   ]
   expect tab.texts(css(".note")) == ["Stops Grader 9 in 3.2 days", "Built to Rev 1"]
+  expect tab.attribute(css(".column[data-status=checked] .whereabouts span"), "style")
+    == "left: 30%; width: 20%;"
   expect tab.is_visible("Nothing is staked.")
 }
 

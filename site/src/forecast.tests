@@ -53,3 +53,11 @@ test "a forecast agrees with a machine that goes a foot at a time" (
   expect found.end == at and found.runway == Days { work: built, pace: 7 }
   expect machine.reach(strip, work) == reached
 }
+
+test "the card that stops a machine is the one in front of it, whichever way it heads" {
+  strip = strip_of(300, [(100, :staked), (100, :checked), (100, :staked)])
+  (heading, from) = each((Heading.up, 200), (Heading.down, 0))
+  found = forecast(strip, grader(150, 10, heading: heading))
+  stoppers = strip.cards.filter(card => found.is_stopped_by(LaneCard { lane: :left_base, card }))
+  expect stoppers.map(card => card.span.from) == [from]
+}

@@ -21,6 +21,9 @@ test "the map draws each card, machine and stall at its station" {
   expect tab.attribute(css("{lane} .machine"), "style") == "left: 52.5%;"
   expect tab.attribute(css("{lane} .stall"), "style") == "left: 56.25%;"
   expect tab.texts(css(".stall")) == ["2.1 days", "1.6 days", "1.8 days", "3.2 days", "0.4 days"]
+  expect tab.attribute(css("{lane} .runway"), "style") == "left: 52.5%; width: 3.75%;"
+  expect tab.texts(css("[data-urgency=urgent] .stall")) == ["0.4 days"]
+  expect tab.texts(css("[data-urgency=easy] .stall")) == ["3.2 days"]
   expect tab.count(css(".band.flagged")) == 1
 }
 

@@ -37,6 +37,8 @@ test "a range across several cards offers each change for the length that it app
 test "the slider moves one end, and leaves a typed end where it was" {
   tab = open_tab("/")
   tab.click("Open Left base 139+00 – 145+00")
+  type_range(tab, "140+50", "143+50")
+  expect tab.attribute(css(".picked"), "style") == "left: 25%; width: 50%;"
   tab.type("From station", "140+37")
   expect tab.value("Start of the part") == "14000"
   tab.type("End of the part", "14300")

@@ -29,6 +29,7 @@ test "the list has what each machine reaches within the lead, soonest first" {
     "Paver 1 needs it in 1.8 days",
   ]
   expect tab.is_visible("3,000 ft of the crew's 5,000 ft, aiming 3 days ahead")
+  expect tab.attribute(css(".meter span"), "style") == "width: 60%;"
   expect tab.is_visible("Once this is all checked, no machine will stall for at least 3 days.")
   expect tab.count(css(".caution")) == 1 and tab.count(css("li:nth-child(3) .caution")) == 1
 

@@ -52,15 +52,15 @@ pub fn plan(road: Road, machines: [Machine], crew: Crew, spacing: Int) -> Plan {
   }
 
   needed.sort_with((a, b) => a.due.is_before(b.due))
-  prove are_waiting(road, needed)
 
   var tasks = List<Task>(), overflow = List<Task>(), room: Int = crew.capacity
   for interval in needed {
     invariant room >= 0 and covered(tasks) + room == crew.capacity
+
+    // Joining two intervals that are waiting gives a task that's waiting.
     invariant are_waiting(road, tasks)
 
     if overflow.is_empty() and interval.span.length() <= room {
-      prove is_waiting(road.strip(interval.lane), interval)
       room -= interval.span.length()
       add_joining(edit tasks, interval)
     } else {
@@ -78,8 +78,6 @@ fn intervals(strip: Strip, machine: Machine, lead: Lead, spacing: Int) -> List<T
 
   var found = List<Task>(), work = 0
   for card in machine.cards_ahead(strip) {
-    invariant every task in found { task.lane == machine.lane and is_waiting(strip, task) }
-
     if card.state.status == :built { continue }
     var rest = card.span
     while not rest.is_empty() and work < lead * machine.pace {

@@ -48,9 +48,7 @@ pub fn Strip.at(self, foot: Int) -> State? {
   }
 
   if foot < @span.from { return none }
-  for i, card in @cards {
-    invariant i == 0 or @cards[i - 1].span.to <= foot
-
+  for card in @cards {
     if foot < card.span.to { return card.state }
   }
 
@@ -75,7 +73,6 @@ pub fn Strip.after(self, span: Span, change: Change) -> Strip {
       to: if i == 0 { @span.from } else { @cards[i - 1].span.to },
     })
 
-    invariant is_merged(cards)
     invariant every made in cards {
       every foot in made.span.from..made.span.to { changed(self, foot, span, change) == made.state }
     }

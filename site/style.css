@@ -18,7 +18,9 @@
 .toasts { --toasts-inset: auto auto 1rem 1rem }
 :root:has(:modal) { overflow: hidden }
 
-.panel { --background: var(--card); padding: 1rem; border: 1px solid var(--border); border-radius: .75rem; background: var(--card) }
+.panel { padding: 1rem; border: 1px solid var(--border); border-radius: .75rem; background: var(--card) }
+.panel tr { --row-background: var(--card) }
+.panel th { background: var(--card) }
 .pair { display: grid; grid-template-columns: repeat(2, minmax(0, 1fr)); gap: .75rem; align-items: start }
 .task-number {
   display: grid; place-items: center; min-width: 1.25rem; height: 1.25rem; border-radius: 1rem;

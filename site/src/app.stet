@@ -28,6 +28,8 @@ const commands = [
 ]
 
 fn run(shortcut: Shortcut) {
+  // An open form relies on the job staying as it is.
+  if overlay.current is not none { return }
   match shortcut {
     :undo => desk.undo_change()
     :redo => desk.redo_change()

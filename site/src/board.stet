@@ -91,8 +91,7 @@ view CardFace(item: LaneCard) {
         data-tip="Mark it all {next.name}"
         on.click={
           event.stop_propagation()
-          // A second click would land on the card that takes this one's place.
-          if event.click_count <= 1 { move_card(item, next) }
+          move_card(item, next)
         }
       >
         <Icon name={icons.arrow_right}/>

@@ -58,3 +58,18 @@ test "two tabs keep each other's work, and neither can undo it" {
   expect cards(first, "staked") == ["106+00 – 112+00 Right paving · 600 ft · Rev 1"]
   expect first.is_disabled("Undo") and not second.is_disabled("Undo")
 }
+
+test "a double click doesn't also move the card that slides up under it" {
+  tab = open_tab("/")
+  tab.double_click("Mark Left subgrade 163+00 – 168+00 checked")
+  expect cards(tab, "staked").size == 2 and tab.count(css("dialog")) == 0
+}
+
+test "the key for Undo does nothing while a form is open" {
+  tab = open_tab("/")
+  tab.click("Mark Left subgrade 163+00 – 168+00 checked")
+  tab.click("Log the day")
+  tab.press("ctrl+z")
+  tab.click("Cancel")
+  expect cards(tab, "staked").size == 2
+}

@@ -37,7 +37,7 @@
   margin-right: 3px; padding-inline: .25rem; border-radius: 3px; white-space: nowrap;
   font-size: .6875rem; font-weight: 600; line-height: 1.3; background: var(--card);
 }
-@container (width < 4rem) { .revision { display: none } }
+@container (width < 3.75rem) { .revision { display: none } }
 
 .planned { border: 2px solid var(--task); border-radius: 4px; pointer-events: none }
 .lane .planned { position: absolute; bottom: .4375rem; height: 1.375rem; min-width: 4px }

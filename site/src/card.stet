@@ -37,14 +37,22 @@ claim can_move(:requested, :staked) and can_move(:staked, :checked) and can_move
 
 pub type Revision = Int where it >= 1
 
+// Revisions count up by one, so only a damaged file comes near this.
+pub const last_revision = 999_999
+
 // `revision` is the drawing that governs the stretch now. If the stretch was built before that was
-// issued, it's flagged, and `built_to` is the drawing that it was built to.
+// issued, it's flagged, and `built_to` is the older drawing that it was built to.
 pub data State { status: Status, revision: Revision, built_to: Revision? = none }
   where built_to is none or status == :built
 
 pub State is Json
 
 pub fn State.is_flagged(self) -> Bool { @built_to is not none }
+
+// Every card in a strip keeps to this. It isn't a `where`, since a saved type's can't be narrowed.
+pub fn State.has_sound_revisions(self) -> Bool {
+  @revision <= last_revision and (@built_to else 0) < @revision
+}
 
 pub data Card { span: Span, state: State }
 pub Card is Json
@@ -66,6 +74,14 @@ pub fn State.after(self, change: Change) -> State {
   // Stakes never pass from one drawing to another.
   claim if result.status.has_stakes() { result.revision == @revision }
 
+  // An old drawing never comes back.
+  claim result.revision >= @revision
+
+  // Work that stays built remembers the drawing that it was built to, until it's accepted.
+  claim if @status == :built and result.status == :built and change != :accept {
+    (result.built_to else result.revision) == (@built_to else @revision)
+  }
+
   // A flag only goes when the work is accepted, or is sent back to be done again.
   claim if @is_flagged() and not result.is_flagged() {
     change == :accept or change == :move(:built, :requested)
@@ -77,6 +93,7 @@ pub fn State.after(self, change: Change) -> State {
       revision: @revision,
     }
     :damage if @status.has_stakes() => State { status: :requested, revision: @revision }
+    :redesign(revision) if revision <= @revision or revision > last_revision => self
     :redesign(revision) if @status == :built => State {
       status: :built,
       revision,

@@ -43,7 +43,13 @@ pub fn change(make_change: fn(edit Job)) {
 pub fn make(made: Edit, note: Str = "") {
   now = Clock.now()
   entries = @job.diary.size
-  change(it => it.make(made, now, note: note.trim()))
+  change(it => if it.road.allows(made.change) {
+    it.make(made, now, note: note.trim())
+  } else {
+    // Another tab got there first, and this one hadn't heard.
+    toasts.show("That revision has already been issued. Nothing was changed.", kind: :warning)
+  })
+
   if @job.diary.get(entries) is some(entry) {
     toasts.show(
       "{entry.title()}: {entry.place()}, {range(entry.made.span)}",

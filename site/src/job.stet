@@ -33,6 +33,7 @@ pub fn Job.new(name: Str, units: Units, span: Span) -> Job {
 
 // Changes the cards, and notes it in the diary. A change that applies to nothing leaves no note.
 pub fn Job.make(edit self, made: Edit, at: Moment, note: Str = "") {
+  proved require @road.allows(made.change)
   claim @road == (old @road).after(made) and @machines == old @machines
 
   if @road.trimmed(made) is some(trimmed) {

@@ -25,7 +25,7 @@ test "the diary has how much road a change applied to, and skips one that did no
   expect job.diary[1].made == Edit { ..damage, lanes: [:left_base], span: Span.between(200, 300) }
 }
 
-test "a saved job reads back, unless it's been given a gap, an overlap or a stray machine" {
+test "a saved job reads back, unless it's been made to break a rule" {
   job = sample_job(Clock.now())
   saved = json.encode(job)
   expect json.try_decode<Job>(saved) == job
@@ -36,6 +36,10 @@ test "a saved job reads back, unless it's been given a gap, an overlap or a stra
     (`"position":14800`, `"position":18001`),
     (`"lane":"left_base"`, `"lane":"left_paving"`),
     (`"pace":700`, `"pace":0`),
+    (`"revision":2,"built_to":1`, `"revision":2,"built_to":7`),
+    (`"revision":2,"built_to":1`, `"revision":2,"built_to":2`),
+    (`"revision":2`, `"revision":1000000`),
+    (`"revision":2`, `"revision":9223372036854775807`),
   )
   expect saved.contains(good)
   expect json.try_decode<Job>(saved.replace(good, bad)) is none

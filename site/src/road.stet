@@ -1,6 +1,6 @@
 // The cards of every side and layer, and the rules of the brief, stated for each foot of road.
 import json { Json }
-import ./card { Card, Change, Revision, State, Status, can_move }
+import ./card { Card, Change, Revision, State, Status, can_move, last_revision }
 import ./lane { Lane }
 import ./span { Span }
 import ./strip { Strip, changed }
@@ -86,12 +86,47 @@ pub fn Road.revision(self) -> Revision {
     every card in strip.cards { card.state.revision <= result }
   }
 
+  claim result == 1 or @has_revision(result)
+
   var newest: Revision = 1
   for strip in @strips {
-    for card in strip.cards { newest = max(newest, card.state.revision) }
+    invariant newest == 1 or @has_revision(newest)
+
+    for card in strip.cards {
+      invariant newest == 1 or @has_revision(newest)
+
+      newest = max(newest, card.state.revision)
+    }
   }
 
   newest
+}
+
+spec fn Road.has_revision(self, revision: Int) -> Bool {
+  any strip in @strips {
+    any card in strip.cards { card.state.revision == revision }
+  }
+}
+
+// The number of the next design change, unless the numbers have run out.
+pub fn Road.next_revision(self) -> Revision? {
+  claim never panics
+  claim (result is none) == (@revision() == last_revision)
+  claim if result is some(next) { next == @revision() + 1 and @allows(:redesign(next)) }
+
+  newest = @revision()
+  if newest < last_revision { newest + 1 } else { none }
+}
+
+// A design change has to be newer than every drawing on the road, even outside its own range.
+pub fn Road.allows(self, change: Change) -> Bool {
+  claim if result and change is :redesign(revision) {
+    every lane: Lane {
+      every card in @strip(lane).cards { card.state.revision < revision }
+    }
+  }
+
+  if change is :redesign(revision) { @revision() < revision <= last_revision } else { true }
 }
 
 // How much of these lanes, within the span, has this status.
@@ -108,6 +143,21 @@ pub proof fn nothing_else_changes(road: Road, made: Edit, lane: Lane, foot: Int)
   claim road.after(made).at(lane, foot) == road.at(lane, foot)
 }
 
+// The road's revision never goes back, so no number is issued twice.
+pub proof fn revisions_never_go_back(road: Road, made: Edit) {
+  claim road.after(made).revision() >= road.revision()
+
+  after = road.after(made)
+  prove every lane: Lane {
+    every card in road.strip(lane).cards { card.state.revision <= after.revision() }
+  } by {
+    prove road.at(lane, card.span.from) == card.state
+    prove after.at(lane, card.span.from) is some(now) and now.revision >= card.state.revision
+  }
+
+  prove every i, strip in road.strips { identical(strip, road.strip(Lane.all[i])) }
+}
+
 // Says what becomes of a foot that a change touches, without relying on `State.after`.
 pub proof fn each_change_keeps_its_rule(
   road: Road,
@@ -117,7 +167,7 @@ pub proof fn each_change_keeps_its_rule(
   was: State,
   now: State,
 ) {
-  require made.touches(lane, foot)
+  require road.allows(made.change) and made.touches(lane, foot)
   require road.at(lane, foot) == was and road.after(made).at(lane, foot) == now
 
   // A move takes the cards of one status, and keeps their revision.
@@ -141,11 +191,13 @@ pub proof fn each_change_keeps_its_rule(
   // Accepting work takes its flag away, and nothing else.
   claim if made.change == :accept { now == State { status: was.status, revision: was.revision } }
 
-  // A design change leaves no stakes standing, and no built work without a flag.
+  // A design change leaves no stakes standing, and no built work without a flag. The flag names the
+  // drawing that the work was built to, however many changes have come since.
   claim if made.change is :redesign(revision) {
     now.revision == revision
+      and revision > was.revision
       and if was.status == :built {
-        now.status == :built and now.is_flagged()
+        now.status == :built and now.built_to == (was.built_to else was.revision)
       } else {
         now.status == :requested
       }

@@ -45,7 +45,7 @@ pub fn sample_job(now: Moment) -> Job {
   turn_lane = Edit {
     lanes: [:right_paving, :right_base],
     span: Span { from: 112_00, to: 118_00 },
-    change: :redesign(2),
+    change: :redesign(job.road.next_revision() else panic("this is the first design change")),
   }
 
   job.make(turn_lane, now - 24h, note: "Turn lane added at Mill Road")

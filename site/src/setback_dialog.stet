@@ -18,18 +18,20 @@ pub view DamageDialog() {
 }
 
 pub view DesignDialog() {
-  revision = desk.job.road.revision() + 1
-
   <FormDialog
     title="Design change"
     about="Unbuilt stakes in the range are recalled, and anything built there is flagged."
   >
-    <SetbackForm
-      change={:redesign(revision)}
-      first_lanes={Lane.all}
-      note_label="What changed"
-      button="Issue Rev {revision}"
-    />
+    if desk.job.road.next_revision() is some(revision) {
+      <SetbackForm
+        change={:redesign(revision)}
+        first_lanes={Lane.all}
+        note_label="What changed"
+        button="Issue Rev {revision}"
+      />
+    } else {
+      <p class="alert warning" role="alert">"This job has used its last revision number."</p>
+    }
   </FormDialog>
 }
 

@@ -1,4 +1,6 @@
+import json
 import test_tabs { css, open_tab }
+import ./sample { sample_job }
 import ./screen { cards, show_lane, type_range }
 
 with test_tabs
@@ -53,4 +55,30 @@ test "a form that was canceled starts afresh" {
   tab.click("Cancel")
   tab.click("Design change")
   expect tab.value("From station") == "" and tab.is_disabled("Issue Rev 3")
+}
+
+// The sample as it's saved, with its one design change given another number.
+fn sample_at(revision: Int) -> Text {
+  json.encode(sample_job(Clock.now())).replace(`"revision":2`, "\"revision\":{revision}")
+}
+
+test "the last revision can be issued, and then the form says that there are no more" {
+  tab = open_tab("/")
+  tab.store(:local, "job", sample_at(999_998))
+  tab.click("Design change")
+  type_range(tab, "127+00", "141+00")
+  tab.click("Issue Rev 999999")
+  tab.reload()
+  tab.click("Design change")
+  expect tab.is_visible("This job has used its last revision number.")
+}
+
+test "a revision isn't issued twice, even if this tab hasn't heard of the first" {
+  tab = open_tab("/")
+  tab.click("Design change")
+  type_range(tab, "127+00", "141+00")
+  tab.store(:local, "job", sample_at(3), is_heard: false)
+  tab.click("Issue Rev 3")
+  expect tab.is_visible("That revision has already been issued. Nothing was changed.")
+  expect tab.count(css(".band.flagged")) == 1
 }

@@ -7,6 +7,7 @@ pub type Strip { pub readonly span: Span, pub readonly cards: List<Card> }
   // allow(slow-guard): A strip has a few hundred cards at most, since matching neighbors merge.
   claim covers_exactly(@cards, @span) and not @span.is_empty()
   claim is_merged(@cards)
+  claim every card in @cards { card.state.has_sound_revisions() }
 
 pub Strip is Json
 

@@ -1,7 +1,8 @@
 // Everything that the page saves: the road's cards, the machines, the crew and the diary.
 import json { Json }
+import ./card { State }
 import ./diary { Entry }
-import ./forecast { Forecast, forecast }
+import ./forecast { Forecast, forecast, is_clear }
 import ./lane { Lane }
 import ./machine { Machine }
 import ./plan { Crew, Plan, plan }
@@ -34,7 +35,10 @@ pub fn Job.new(name: Str, units: Units, span: Span) -> Job {
 // Changes the cards, and notes it in the diary. A change that applies to nothing leaves no note.
 pub fn Job.make(edit self, made: Edit, at: Moment, note: Str = "") {
   proved require @road.allows(made.change)
-  claim @road == (old @road).after(made) and @machines == old @machines
+  claim identical(self, Job { ..old self, road: (old @road).after(made), diary: @diary })
+
+  // The diary is never rewritten.
+  claim @diary.size >= old @diary.size and @diary[..old @diary.size] == old @diary
 
   if @road.trimmed(made) is some(trimmed) {
     @diary.push(Entry { at, made: trimmed, length: @road.length_affected_by(made), note })
@@ -43,11 +47,19 @@ pub fn Job.make(edit self, made: Edit, at: Moment, note: Str = "") {
   @road = @road.after(made)
 }
 
-pub fn Job.machine_in(self, lane: Lane) -> Machine? { @machines.first_where(it => it.lane == lane) }
+pub fn Job.machine_in(self, lane: Lane) -> Machine? {
+  claim every machine in @machines { (result == machine) == (machine.lane == lane) }
+  claim if result is some(machine) { @machines.has(machine) }
+
+  @machines.first_where(it => it.lane == lane)
+}
 
 // Puts a machine in its lane, in place of any that was there.
 pub fn Job.place(edit self, machine: Machine) {
   require @road.span.reaches(machine.position)
+  claim @machine_in(machine.lane) == machine
+  claim keeps_other_machines(old self, self, machine.lane)
+  claim identical(self, Job { ..old self, machines: @machines })
 
   if @machines.find_where(it => it.lane == machine.lane) is some(at) {
     @machines[at] = machine
@@ -57,7 +69,17 @@ pub fn Job.place(edit self, machine: Machine) {
 }
 
 pub fn Job.remove_machine(edit self, lane: Lane) {
+  claim @machine_in(lane) is none
+  claim keeps_other_machines(old self, self, lane)
+  claim identical(self, Job { ..old self, machines: @machines })
+
   if @machines.find_where(it => it.lane == lane) is some(at) { _ = @machines.remove(at) }
+}
+
+spec fn keeps_other_machines(was: Job, now: Job, lane: Lane) -> Bool {
+  every other: Lane {
+    other == lane or now.machine_in(other) == was.machine_in(other)
+  }
 }
 
 pub fn Job.forecast_of(self, machine: Machine) -> Forecast {
@@ -74,10 +96,40 @@ pub fn Job.plan(self) -> Plan { plan(@road, @machines, @crew, @units.spacing) }
 // Records that a lane's machine has worked its way to a station, and built what it crossed.
 // Returns false, and changes nothing, if that's behind it or beyond its checked stakes.
 pub fn Job.drive(edit self, lane: Lane, to: Station, at: Moment) -> Bool {
+  spec driven = (old self).machine_in(lane)
+
+  // A move is accepted exactly when it's forward, and every foot of it is checked or built.
+  claim result
+    == (driven is some(machine)
+      and (if machine.heading == :up { to >= machine.position } else { to <= machine.position })
+      and is_clear((old @road).strip(lane), machine.way_to(to)))
+
   claim result or identical(self, old self)
 
+  // The machine ends at the logged station, and no other machine moves.
+  claim if result and driven is some(machine) {
+    @machine_in(lane) == Machine { ..machine, position: to }
+  }
+
+  claim keeps_other_machines(old self, self, lane)
+  claim @name == old @name and @units == old @units and @crew == old @crew
+
+  // What it crossed keeps its revision and any flag, and every other foot stays as it was.
+  claim if result and driven is some(machine) {
+    every other: Lane {
+      every foot: Int {
+        was = (old @road).at(other, foot)
+        if other == lane and machine.way_to(to).has(foot) and was is some(state) {
+          @road.at(other, foot) == State { ..state, status: :built }
+        } else {
+          @road.at(other, foot) == was
+        }
+      }
+    }
+  }
+
   // A day's work never leaves an unbuilt foot behind the machine.
-  claim if result and (old self).machine_in(lane) is some(machine) {
+  claim if result and driven is some(machine) {
     every foot in min(machine.position, to)..max(machine.position, to) {
       @road.at(lane, foot)?.status == :built
     }

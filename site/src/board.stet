@@ -14,10 +14,7 @@ pub view Board() {
   var side: Side? = none
   var layer: Layer? = none
 
-  live lanes = Lane.all.filter(
-    lane => (@side is none or @side == lane.side) and (@layer is none or @layer == lane.layer)
-  )
-  live columns = Status.all.map(status => desk.job.road.cards_with(status, @lanes))
+  live columns = desk.job.road.columns(@side, @layer)
   live board = sortable.board(
     @columns,
     it => (it.lane, it.card.span.from),

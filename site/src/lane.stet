@@ -30,6 +30,11 @@ pub fn Lane.at(side: Side, layer: Layer) -> Lane {
     else panic("each side has every layer")
 }
 
+// Whether the board's filters show this lane. One that's none lets everything through.
+pub fn Lane.matches(self, side: Side?, layer: Layer?) -> Bool {
+  (side is none or side == @side) and (layer is none or layer == @layer)
+}
+
 pub fn Lane.beneath(self) -> Lane? {
   Lane.all.first_where(other => other.side == @side and Int(other.layer) == Int(@layer) - 1)
 }

@@ -1,7 +1,7 @@
 // The cards of every side and layer, and the rules of the brief, stated for each foot of road.
 import json { Json }
 import ./card { Card, Change, Revision, State, Status, can_move, last_revision }
-import ./lane { Lane }
+import ./lane { Lane, Layer, Side }
 import ./span { Span }
 import ./strip { Strip, changed }
 
@@ -25,13 +25,85 @@ pub fn Road.at(self, lane: Lane, foot: Int) -> State? { @strip(lane).at(foot) }
 
 pub data LaneCard { lane: Lane, card: Card }
 
-// A column of the board, in order of lane and then of station.
-pub fn Road.cards_with(self, status: Status, lanes: [Lane]) -> List<LaneCard> {
-  lanes.flat_map(
-    lane => @strip(lane).cards
-      .filter(card => card.state.status == status)
-      .map(card => LaneCard { lane, card })
-  )
+// The board's columns, one for each status.
+pub fn Road.columns(self, side: Side?, layer: Layer?) -> List<List<LaneCard>> {
+  claim result.size == Status.all.size
+
+  // Each card that the filters show is in its own status's column, and in no other.
+  claim every lane: Lane {
+    every card in @strip(lane).cards {
+      is_shown = (side else lane.side) == lane.side and (layer else lane.layer) == lane.layer
+      every at, column in result {
+        column.has(LaneCard { lane, card }) == (is_shown and at == Int(card.state.status))
+      }
+    }
+  }
+
+  // A column has nothing but the road's cards, and has none of them twice.
+  claim every column in result {
+    is_in_road_order(column) and every it in column { @strip(it.lane).cards.has(it.card) }
+  }
+
+  Status.all.map(status => @cards_with(status, side, layer))
+}
+
+// In order of lane and then of station, with no ties.
+spec fn is_in_road_order(column: [LaneCard]) -> Bool {
+  every j, b in column {
+    every i in 0..j {
+      a = column[i]
+      Int(a.lane) < Int(b.lane) or (a.lane == b.lane and a.card.span.from < b.card.span.from)
+    }
+  }
+}
+
+fn Road.cards_with(self, status: Status, side: Side?, layer: Layer?) -> List<LaneCard> {
+  claim is_in_road_order(result)
+  claim every it in result {
+    it.lane.matches(side, layer)
+      and it.card.state.status == status
+      and @strip(it.lane).cards.has(it.card)
+  }
+
+  claim every lane: Lane {
+    if lane.matches(side, layer) { has_all(result, lane, @strip(lane).cards, status) }
+  }
+
+  var column = List<LaneCard>()
+  for at, lane in Lane.all {
+    invariant is_in_road_order(column) and every it in column { Int(it.lane) < at }
+    invariant every done: Lane {
+      if Int(done) < at and done.matches(side, layer) {
+        has_all(column, done, @strip(done).cards, status)
+      }
+    }
+
+    if not lane.matches(side, layer) { continue }
+    cards = @strip(lane).cards
+    for n, card in cards {
+      invariant is_in_road_order(column) and has_all(column, lane, cards[..n], status)
+      invariant every done: Lane {
+        if Int(done) < at and done.matches(side, layer) {
+          has_all(column, done, @strip(done).cards, status)
+        }
+      }
+
+      invariant every it in column {
+        Int(it.lane) < at
+          or (it.lane == lane and n > 0 and it.card.span.from < cards[n - 1].span.to)
+      }
+
+      if card.state.status == status { column.push(LaneCard { lane, card }) }
+    }
+  }
+
+  column
+}
+
+spec fn has_all(column: [LaneCard], lane: Lane, cards: [Card], status: Status) -> Bool {
+  every card in cards {
+    card.state.status != status or column.has(LaneCard { lane, card })
+  }
 }
 
 // A change, and where it's made.

@@ -1,10 +1,9 @@
 // Where and when each machine runs out of checked stakes.
 import ./card { Card, Status }
 import ./machine { Days, Machine }
-import ./road { Road }
 import ./road { LaneCard }
 import ./span { Span, Station }
-import ./strip { Strip }
+import ./strip { Strip, feet_with }
 
 // `status` is that of the card that stops the machine.
 pub data Stall { station: Station, status: Status }
@@ -28,34 +27,55 @@ fn find_stall(strip: Strip, machine: Machine) -> Stall? {
   Stall { station: card.span.nearest(position), status: card.state.status }
 }
 
-pub fn forecast(strip: Strip, machine: Machine) -> Forecast {
-  require strip.span.reaches(machine.position)
+// All that a forecast promises.
+pub spec fn is_right(forecast: Forecast, strip: Strip) -> Bool {
+  Forecast { machine, stall, end, runway } = forecast
+  way = Span.between(machine.position, end)
 
   // The machine is never told that it can cross a foot that isn't checked or built.
-  claim is_clear(strip, machine.way_to(result.end))
-  claim if machine.heading == :up {
-    machine.position <= result.end <= strip.span.to
-  } else {
-    strip.span.from <= result.end <= machine.position
-  }
+  is_clear(strip, way)
+    and (if machine.heading == :up {
+      machine.position <= end <= strip.span.to
+    } else {
+      strip.span.from <= end <= machine.position
+    })
+    // Nor is there a false alarm, since the very next foot is one that it can't cross.
+    and (if stall is some(found) {
+      next_foot = if machine.heading == :up { end } else { end - 1 }
+      found.station == end
+        and strip.at(next_foot)?.status == found.status
+        and found.status is :requested | :staked
+    } else {
+      end == if machine.heading == :up { strip.span.to } else { strip.span.from }
+    })
+    // The time is that of building each checked foot on the way, at the machine's own pace.
+    and runway.work == feet_with(strip, :checked, way.from, way.to)
+    and runway.pace == machine.pace
+}
 
-  // Nor is there a false alarm, since the very next foot is one that it can't cross.
-  claim if result.stall is some(stall) {
-    next_foot = if machine.heading == :up { stall.station } else { stall.station - 1 }
-    result.end == stall.station
-      and strip.at(next_foot)?.status == stall.status
-      and stall.status is :requested | :staked
-  } else {
-    result.end == if machine.heading == :up { strip.span.to } else { strip.span.from }
-  }
+pub fn forecast(strip: Strip, machine: Machine) -> Forecast {
+  require strip.span.reaches(machine.position)
+  claim result.machine == machine and is_right(result, strip)
 
   stall = find_stall(strip, machine)
   end = stall?.station else machine.far_end(strip.span)
+  prove is_clear(strip, machine.way_to(end))
+  proof clear_feet_are_checked_or_built(strip, machine.way_to(end).from, machine.way_to(end).to)
   Forecast {
     machine,
     stall,
     end,
     runway: Days { work: machine.work_to(strip, end), pace: machine.pace },
+  }
+}
+
+pub proof fn clear_feet_are_checked_or_built(strip: Strip, from: Station, to: Station) {
+  require from <= to and is_clear(strip, Span { from, to })
+  claim feet_with(strip, :checked, from, to) + feet_with(strip, :built, from, to) == to - from
+
+  if from < to {
+    clear_feet_are_checked_or_built(strip, from, to - 1)
+    range_list_join(from, to - 1, to)
   }
 }
 

@@ -2,7 +2,7 @@
 import json { Json }
 import ./card { State }
 import ./diary { Entry }
-import ./forecast { Forecast, forecast, is_clear }
+import ./forecast { Forecast, forecast, is_clear, is_right }
 import ./lane { Lane }
 import ./machine { Machine }
 import ./plan { Crew, Plan, plan }
@@ -86,8 +86,16 @@ pub fn Job.forecast_of(self, machine: Machine) -> Forecast {
   forecast(@road.strip(machine.lane), machine)
 }
 
-// They're in the order of the map.
 pub fn Job.forecasts(self) -> List<Forecast> {
+  // Every machine is forecast once, in the order of the map.
+  claim is_permutation(result.map(it => it.machine), @machines)
+  claim every i in 1..result.size {
+    Int(result[i - 1].machine.lane) < Int(result[i].machine.lane)
+  }
+
+  // Each is forecast against the cards of its own side and layer.
+  claim every it in result { is_right(it, @road.strip(it.machine.lane)) }
+
   @machines.sorted_by(machine => Int(machine.lane)).map(machine => @forecast_of(machine))
 }
 

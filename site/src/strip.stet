@@ -1,7 +1,7 @@
 // The cards of one side and layer. This is the only code that splits or merges them.
 import json { Json }
 import ./card { Card, Change, State, Status }
-import ./span { Span, Station }
+import ./span { Span, Station, last_station }
 
 pub type Strip { pub readonly span: Span, pub readonly cards: List<Card> }
   // allow(slow-guard): A strip has a few hundred cards at most, since matching neighbors merge.
@@ -106,5 +106,62 @@ pub fn Strip.within(self, span: Span) -> List<Card> {
 
 // How much of a span has this status.
 pub fn Strip.length_of(self, status: Status, span: Span) -> Int {
-  @cards.sum(card => if card.state.status == status { card.span.within(span).length() } else { 0 })
+  claim result == feet_with(self, status, span.from, span.to)
+
+  proof cards_add_up(self, status, span, @cards.size)
+  @cards.sum(card => length_with(card, status, span))
+}
+
+fn length_with(card: Card, status: Status, span: Span) -> Int {
+  if card.state.status == status { card.span.within(span).length() } else { 0 }
+}
+
+// Counts a foot at a time, where the code adds up whole cards.
+pub spec fn feet_with(strip: Strip, status: Status, from: Int, to: Int) -> Int {
+  range_list(from, to).count(foot => strip.at(foot)?.status == status)
+}
+
+pub proof fn feet_add_up(strip: Strip, status: Status, from: Int, middle: Int, to: Int) {
+  require 0 <= from <= middle <= to <= last_station
+  claim feet_with(strip, status, from, to)
+    == feet_with(strip, status, from, middle) + feet_with(strip, status, middle, to)
+  claim 0 <= feet_with(strip, status, middle, to) <= to - middle
+
+  range_list_join(from, middle, to)
+}
+
+pub proof fn all_or_no_feet(strip: Strip, status: Status, from: Int, to: Int) {
+  require 0 <= from <= to <= last_station
+  claim if every foot in from..to { strip.at(foot)?.status == status } {
+    feet_with(strip, status, from, to) == to - from
+  }
+
+  claim if every foot in from..to { strip.at(foot)?.status != status } {
+    feet_with(strip, status, from, to) == 0
+  }
+}
+
+// The first `count` cards account for the span as far as they reach.
+proof fn cards_add_up(strip: Strip, status: Status, span: Span, count: Int) {
+  require 0 <= count <= strip.cards.size
+
+  spec reached = if count == strip.cards.size {
+    span.to
+  } else {
+    span.nearest(strip.cards[count].span.from)
+  }
+
+  claim strip.cards[..count].sum(card => length_with(card, status, span))
+    == feet_with(strip, status, span.from, reached)
+
+  if count == 0 {
+    all_or_no_feet(strip, status, span.from, reached)
+  } else {
+    part = strip.cards[count - 1].span.within(span)
+    cards_add_up(strip, status, span, count - 1)
+    feet_add_up(strip, status, span.from, part.from, part.to)
+    feet_add_up(strip, status, span.from, part.to, reached)
+    all_or_no_feet(strip, status, part.from, part.to)
+    all_or_no_feet(strip, status, part.to, reached)
+  }
 }

@@ -1,9 +1,10 @@
 // The machine that leads the work in a lane, and how far its pace takes it.
 import json { Json }
 import ./card { Card }
+import ./forecast { is_clear }
 import ./lane { Lane }
 import ./span { Span, Station, last_station }
-import ./strip { Strip }
+import ./strip { Strip, all_or_no_feet, feet_add_up, feet_with }
 
 pub table Heading | label: Str {
   up              | "Up station"
@@ -37,31 +38,95 @@ pub fn Machine.far_end(self, span: Span) -> Station {
 // The road between the machine and a station.
 pub fn Machine.way_to(self, station: Station) -> Span { Span.between(@position, station) }
 
+// Whether a station is ahead of the machine, or is where it stands.
+pub spec fn Machine.faces(self, station: Int) -> Bool {
+  if @heading == :up { station >= @position } else { station <= @position }
+}
+
+// The cards from the machine to the end of the road, in the order that it comes to them.
 pub fn Machine.cards_ahead(self, strip: Strip) -> List<Card> {
+  require strip.span.reaches(@position)
+  claim every card in result {
+    strip.agrees_with(card) and not card.span.is_empty() and @faces(@near_end(card.span))
+  }
+
+  claim every i, card in result { @near_end(card.span) == @end_of(result, i) }
+  claim @end_of(result, result.size) == @far_end(strip.span)
+
   cards = strip.within(@way_to(@far_end(strip.span)))
   if @heading == :up { cards } else { cards.reversed() }
+}
+
+// Where the machine is once it has crossed this many of the cards ahead.
+pub spec fn Machine.end_of(self, ahead: [Card], count: Int) -> Int {
+  if 0 < count <= ahead.size { @far_end(ahead[count - 1].span) } else { @position }
 }
 
 // How much the machine has to build on its way to a station. Driving over finished work takes no
 // time to speak of.
 pub fn Machine.work_to(self, strip: Strip, station: Station) -> Int {
+  claim result == @unbuilt_to(strip, station)
+
   @way_to(station).length() - strip.length_of(:built, @way_to(station))
+}
+
+// The number of feet between the machine and a station that aren't built.
+pub spec fn Machine.unbuilt_to(self, strip: Strip, station: Int) -> Int {
+  (from, to) = (min(@position, station), max(@position, station))
+  to - from - feet_with(strip, :built, from, to)
+}
+
+// Each foot of a card adds one to the work, unless the card is built.
+pub proof fn work_across(machine: Machine, strip: Strip, card: Card, station: Station) {
+  spec near = machine.near_end(card.span)
+
+  require strip.agrees_with(card) and machine.faces(near) and card.span.reaches(station)
+
+  claim machine.unbuilt_to(strip, station)
+    == machine.unbuilt_to(strip, near)
+      + if card.state.status == :built { 0 } else { (station - near).abs() }
+
+  all_or_no_feet(strip, :built, min(near, station), max(near, station))
+  if machine.heading == :up {
+    feet_add_up(strip, :built, machine.position, near, station)
+  } else {
+    feet_add_up(strip, :built, station, near, machine.position)
+  }
 }
 
 // Where the machine gets to by building this much more, unless it runs out of stakes or road.
 pub fn Machine.reach(self, strip: Strip, work: Int) -> Station {
+  require strip.span.reaches(@position) and work >= 0
+  claim @faces(result) and strip.span.reaches(result) and is_clear(strip, @way_to(result))
+
+  // It only builds less if it can't go a foot further.
+  claim @unbuilt_to(strip, result) <= work
+  claim @unbuilt_to(strip, result) == work
+    or strip.at(if @heading == :up { result } else { result - 1 })?.status
+      is not some(:checked | :built)
+
   var reached = @position, left = work
-  for card in @cards_ahead(strip) {
+  ahead = @cards_ahead(strip)
+  for i, card in ahead {
+    invariant reached == @end_of(ahead, i) and @faces(reached) and strip.span.reaches(reached)
+    invariant is_clear(strip, @way_to(reached))
+    invariant left >= 0 and left == work - @unbuilt_to(strip, reached)
+
+    prove strip.at(if @heading == :up { reached } else { reached - 1 }) == card.state
+    prove strip.at(card.span.from) == card.state and strip.at(card.span.to - 1) == card.state
     if left <= 0 or not card.state.status.is_ready() { break }
     if card.state.status == :checked {
       if left < card.span.length() {
-        return if @heading == :up { reached + left } else { reached - left }
+        stop = if @heading == :up { reached + left } else { reached - left }
+        proof work_across(self, strip, card, stop)
+        return stop
       }
 
       left -= card.span.length()
     }
 
     reached = @far_end(card.span)
+    proof work_across(self, strip, card, reached)
   }
 
   reached

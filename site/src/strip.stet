@@ -12,7 +12,7 @@ pub type Strip { pub readonly span: Span, pub readonly cards: List<Card> }
 pub Strip is Json
 
 // The cards run in order from one end of the span to the other, with no gaps and no overlaps.
-spec fn covers_exactly(cards: [Card], span: Span) -> Bool {
+pub spec fn covers_exactly(cards: [Card], span: Span) -> Bool {
   (if cards.is_empty() {
     span.from == span.to
   } else {
@@ -99,9 +99,28 @@ fn append(edit cards: List<Card>, span: Span, state: State) {
 
 // The cards that reach into a span, cut down to it.
 pub fn Strip.within(self, span: Span) -> List<Card> {
-  @cards
-    .filter(card => card.span.overlaps(span))
-    .map(card => Card { span: card.span.within(span), state: card.state })
+  claim covers_exactly(result, @span.within(span))
+  claim every card in result { @agrees_with(card) }
+
+  var parts = List<Card>()
+  for i, card in @cards {
+    invariant covers_exactly(
+      parts,
+      Span { from: @span.from, to: if i == 0 { @span.from } else { @cards[i - 1].span.to } }.within(
+        span
+      ),
+    )
+
+    if card.span.overlaps(span) {
+      parts.push(Card { span: card.span.within(span), state: card.state })
+    }
+  }
+
+  parts
+}
+
+pub spec fn Strip.agrees_with(self, card: Card) -> Bool {
+  every foot in card.span.from..card.span.to { @at(foot) == card.state }
 }
 
 // How much of a span has this status.

@@ -6,6 +6,7 @@ import ./forecast { Forecast, forecast, is_clear, is_right }
 import ./lane { Lane }
 import ./machine { Machine }
 import ./plan { Crew, Plan, plan }
+import ./plan_rules { is_right_plan }
 import ./road { Edit, Road }
 import ./span { Span, Station }
 import ./units { Units }
@@ -99,7 +100,11 @@ pub fn Job.forecasts(self) -> List<Forecast> {
   @machines.sorted_by(machine => Int(machine.lane)).map(machine => @forecast_of(machine))
 }
 
-pub fn Job.plan(self) -> Plan { plan(@road, @machines, @crew, @units.spacing) }
+pub fn Job.plan(self) -> Plan {
+  claim is_right_plan(result, @road, @machines, @crew, @units.spacing)
+
+  plan(@road, @machines, @crew, @units.spacing)
+}
 
 // Records that a lane's machine has worked its way to a station, and built what it crossed.
 // Returns false, and changes nothing, if that's behind it or beyond its checked stakes.

@@ -3,7 +3,7 @@ import json { Json }
 import ./card { Card }
 import ./forecast { is_clear }
 import ./lane { Lane }
-import ./span { Span, Station, last_station }
+import ./span { Length, Span, Station, last_station }
 import ./strip { Strip, all_or_no_feet, feet_add_up, feet_with }
 
 pub table Heading | label: Str {
@@ -133,7 +133,7 @@ pub fn Machine.reach(self, strip: Strip, work: Int) -> Station {
 }
 
 // Working time from tomorrow morning. It's kept as a fraction, so that close calls come out right.
-pub data Days { work: Int, pace: Pace }
+pub data Days { work: Length, pace: Pace }
 
 pub fn Days.is_before(self, other: Days) -> Bool { @work * other.pace < other.work * @pace }
 

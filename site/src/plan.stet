@@ -2,12 +2,19 @@
 // the crew takes those in the order that the machines will reach them, until its day is full. So
 // one long card can't use up the day while another machine stands waiting.
 import json { Json }
-import ./card { State }
+import ./card { Card, State }
 import ./lane { Lane }
-import ./machine { Days, Machine }
+import ./machine { Days, Machine, work_across }
+import ./plan_rules {
+  are_apart, are_in_order, are_true, covered, cutoff_of, is_apart, is_fair_to, is_in_order,
+  is_in_the_way, is_right_plan, is_sooner, is_true, lists, lists_all_before, lists_none_after,
+  work_before,
+}
 import ./road { Edit, Road }
 import ./span { Span, last_station }
 import ./strip { Strip }
+
+part proofs/plan
 
 // The least is one interval between stakes, so that there's always room for something.
 pub type Capacity = Int where 50 <= it <= last_station, "Enter 50 or more."
@@ -23,68 +30,94 @@ pub data Task { lane: Lane, span: Span, state: State, due: Days }
 // `overflow` is what's needed within the lead, but doesn't fit in the day.
 pub data Plan { tasks: List<Task>, overflow: List<Task> }
 
-pub fn total_length(tasks: [Task]) -> Int { tasks.sum(task => task.span.length()) }
+pub fn total_length(tasks: [Task]) -> Int {
+  claim result == covered(tasks)
 
-// The whole of the task's stretch is as the task says, and is waiting for the crew.
-spec fn is_waiting(strip: Strip, task: Task) -> Bool {
-  task.state.status is :requested | :staked
-    and every foot in task.span.from..task.span.to { strip.at(foot) == task.state }
+  tasks.sum(task => task.span.length())
 }
-
-spec fn are_waiting(road: Road, tasks: [Task]) -> Bool {
-  every task in tasks { is_waiting(road.strip(task.lane), task) }
-}
-
-spec fn covered(tasks: [Task]) -> Int { tasks.sum(task => task.span.to - task.span.from) }
 
 pub fn plan(road: Road, machines: [Machine], crew: Crew, spacing: Int) -> Plan {
   require spacing > 0
-  claim covered(result.tasks) <= crew.capacity
+  proved require machines.all_distinct(machine => machine.lane)
+  proved require every machine in machines { road.span.reaches(machine.position) }
+  claim is_right_plan(result, road, machines, crew, spacing)
 
-  // The crew is never sent to a stretch that's already checked or built.
-  claim are_waiting(road, result.tasks)
-
-  var needed = List<Task>()
-  for machine in machines {
-    invariant are_waiting(road, needed)
-
-    needed.append(intervals(road.strip(machine.lane), machine, crew.lead, spacing))
+  needed = soonest_first(road, machines, crew.lead, spacing)
+  fit = count_fitting(needed, crew.capacity)
+  made = Plan { tasks: joined(needed[..fit]), overflow: joined(needed[fit..]) }
+  proof cut_is_true(made.tasks, needed[..fit], road, machines, crew.lead, spacing)
+  proof cut_is_true(made.overflow, needed[fit..], road, machines, crew.lead, spacing)
+  proof cut_is_in_order(made, needed, fit, crew.lead)
+  prove every machine in machines {
+    is_fair_to(made, road.strip(machine.lane), machine, crew.lead, spacing)
+  } by {
+    cut_is_fair(made, needed, fit, road.strip(machine.lane), machine, crew.lead, spacing)
   }
 
-  needed.sort_with((a, b) => a.due.is_before(b.due))
+  made
+}
 
-  var tasks = List<Task>(), overflow = List<Task>(), room: Int = crew.capacity
-  for interval in needed {
-    invariant room >= 0 and covered(tasks) + room == crew.capacity
-
-    // Joining two intervals that are waiting gives a task that's waiting.
-    invariant are_waiting(road, tasks)
-
-    if overflow.is_empty() and interval.span.length() <= room {
-      room -= interval.span.length()
-      add_joining(edit tasks, interval)
-    } else {
-      add_joining(edit overflow, interval)
+// Every machine's intervals, in the order that they'll be reached.
+fn soonest_first(road: Road, machines: [Machine], lead: Lead, spacing: Int) -> List<Task> {
+  require spacing > 0
+  proved require machines.all_distinct(machine => machine.lane)
+  proved require every machine in machines { road.span.reaches(machine.position) }
+  claim are_in_order(result) and are_apart(result)
+  claim every task in result {
+    any machine in machines {
+      is_interval(task, road.strip(machine.lane), machine, lead, spacing)
     }
   }
 
-  Plan { tasks, overflow }
+  claim every machine in machines {
+    lists_the_lead(result, road.strip(machine.lane), machine, lead)
+  }
+
+  var needed = List<Task>()
+  for at, machine in machines {
+    invariant are_apart(needed)
+    invariant every task in needed {
+      any done in machines[..at] {
+        is_interval(task, road.strip(done.lane), done, lead, spacing)
+      }
+    }
+
+    invariant every done in machines[..at] {
+      lists_the_lead(needed, road.strip(done.lane), done, lead)
+    }
+
+    needed.append(intervals(road.strip(machine.lane), machine, lead, spacing))
+  }
+
+  needed.sort_with((a, b) => a.due.is_before(b.due))
+  needed
 }
 
 // The intervals that a machine reaches within the lead and that aren't ready, nearest first.
 fn intervals(strip: Strip, machine: Machine, lead: Lead, spacing: Int) -> List<Task> {
-  require spacing > 0
-  claim every task in result { task.lane == machine.lane and is_waiting(strip, task) }
+  require spacing > 0 and strip.span.reaches(machine.position)
+  claim every task in result { is_interval(task, strip, machine, lead, spacing) }
+  claim are_apart(result) and lists_the_lead(result, strip, machine, lead)
 
   var found = List<Task>(), work = 0
-  for card in machine.cards_ahead(strip) {
+  ahead = machine.cards_ahead(strip)
+  for at, card in ahead {
+    invariant every task in found { is_interval(task, strip, machine, lead, spacing) }
+    invariant are_apart(found)
+    invariant is_done_to(machine.end_of(ahead, at), found, work, strip, machine, lead)
+
+    proof work_across_feet(machine, strip, card)
     if card.state.status == :built { continue }
     var rest = card.span
     while not rest.is_empty() and work < lead * machine.pace {
-      invariant card.span.covers(rest)
-      invariant every task in found { task.lane == machine.lane and is_waiting(strip, task) }
+      invariant card.span.covers(rest) and machine.far_end(rest) == machine.far_end(card.span)
+      invariant every task in found { is_interval(task, strip, machine, lead, spacing) }
+      invariant are_apart(found)
+      invariant is_done_to(machine.near_end(rest), found, work, strip, machine, lead)
 
       (span, beyond) = split_at_next_stake(rest, machine, spacing)
+      proof work_across(machine, strip, card, span.from)
+      proof work_across(machine, strip, card, span.to)
       if not card.state.status.is_ready() {
         found.push(Task {
           lane: machine.lane,
@@ -92,11 +125,17 @@ fn intervals(strip: Strip, machine: Machine, lead: Lead, spacing: Int) -> List<T
           state: card.state,
           due: Days { work, pace: machine.pace },
         })
+
+        prove is_interval(found[found.size - 1], strip, machine, lead, spacing)
       }
 
       work += span.length()
       rest = beyond
     }
+
+    proof work_across(machine, strip, card, machine.near_end(rest))
+    proof work_across(machine, strip, card, machine.far_end(rest))
+    prove is_done_to(machine.far_end(card.span), found, work, strip, machine, lead)
   }
 
   found
@@ -104,7 +143,11 @@ fn intervals(strip: Strip, machine: Machine, lead: Lead, spacing: Int) -> List<T
 
 // Gives the part of a span that the machine comes to first, and then the rest.
 fn split_at_next_stake(span: Span, machine: Machine, spacing: Int) -> (Span, Span) {
-  claim span.covers(result.0) and span.covers(result.1)
+  proved require spacing > 0 and not span.is_empty()
+  claim span.covers(result.0) and span.covers(result.1) and 0 < result.0.length() <= spacing
+  claim machine.near_end(result.0) == machine.near_end(span)
+    and machine.far_end(result.0) == machine.near_end(result.1)
+    and machine.far_end(result.1) == machine.far_end(span)
 
   next_stake = if machine.heading == :up {
     (span.from / spacing + 1) * spacing
@@ -116,12 +159,78 @@ fn split_at_next_stake(span: Span, machine: Machine, spacing: Int) -> (Span, Spa
   (Span.between(machine.near_end(span), cut), Span.between(cut, machine.far_end(span)))
 }
 
+// How many of the first intervals fit in a day.
+fn count_fitting(needed: [Task], capacity: Capacity) -> Int {
+  claim 0 <= result <= needed.size and covered(needed[..result]) <= capacity
+  claim result == needed.size or covered(needed[..result]) + needed[result].span.length() > capacity
+
+  var room: Int = capacity
+  for at, interval in needed {
+    invariant room >= 0 and covered(needed[..at]) + room == capacity
+
+    if interval.span.length() > room { return at }
+    room -= interval.span.length()
+  }
+
+  needed.size
+}
+
+// Makes one task of intervals that carry on from each other.
+fn joined(needed: [Task]) -> List<Task> {
+  proved require are_in_order(needed) and are_apart(needed)
+  proved require every interval in needed { interval.span.from < interval.span.to }
+  claim is_joined(result, needed)
+  claim every strip: Strip {
+    every machine: Machine {
+      if are_true_of(needed, strip, machine) { are_true_of(result, strip, machine) }
+    }
+  }
+
+  var tasks = List<Task>()
+  for at, interval in needed {
+    invariant is_joined(tasks, needed[..at])
+    invariant every strip: Strip {
+      every machine: Machine {
+        if are_true_of(needed, strip, machine) { are_true_of(tasks, strip, machine) }
+      }
+    }
+
+    proof stays_apart(tasks, needed[..at], interval)
+    add_joining(edit tasks, interval)
+  }
+
+  tasks
+}
+
 // Lengthens the task that this interval carries on from, if there is one.
 fn add_joining(edit tasks: List<Task>, interval: Task) {
+  proved require are_in_order(tasks) and are_apart(tasks) and interval.span.from < interval.span.to
+  proved require every task in tasks {
+    task.span.from < task.span.to
+      and is_apart(task, interval)
+      and not is_sooner(interval.due, task.due)
+  }
+
   claim covered(tasks) == covered(old tasks) + (interval.span.to - interval.span.from)
-  claim every road: Road {
-    if are_waiting(road, old tasks) and is_waiting(road.strip(interval.lane), interval) {
-      are_waiting(road, tasks)
+  claim are_in_order(tasks) and are_apart(tasks)
+  claim tasks.size >= max(old tasks.size, 1) and every i, task in tasks {
+    source = (old tasks).get(i) else interval
+    task.span.from < task.span.to and task.lane == source.lane and task.due == source.due
+  }
+
+  claim every lane: Lane {
+    every foot: Int {
+      lists(tasks, lane, foot)
+        == (lists(old tasks, lane, foot) or (lane == interval.lane and interval.span.has(foot)))
+    }
+  }
+
+  claim every strip: Strip {
+    every machine: Machine {
+      if are_true_of(old tasks, strip, machine)
+          and (interval.lane != machine.lane or is_true(interval, strip, machine)) {
+        are_true_of(tasks, strip, machine)
+      }
     }
   }
 

@@ -1,0 +1,139 @@
+// What tomorrow's list promises, stated for each foot of road. None of this runs.
+import ./lane { Lane }
+import ./machine { Days, Machine }
+import ./plan { Crew, Lead, Plan, Task }
+import ./road { Road }
+import ./strip { Strip }
+
+pub spec fn is_right_plan(
+  plan: Plan,
+  road: Road,
+  machines: [Machine],
+  crew: Crew,
+  spacing: Int,
+) -> Bool {
+  // The list fits in the day, and nothing is left over while there's room for another interval.
+  covered(plan.tasks) <= crew.capacity
+    and (plan.overflow.is_empty() or covered(plan.tasks) > crew.capacity - spacing)
+    and are_true(plan.tasks, road, machines)
+    and are_true(plan.overflow, road, machines)
+    and is_in_order(plan, crew.lead)
+    and every machine in machines {
+      is_fair_to(plan, road.strip(machine.lane), machine, crew.lead, spacing)
+    }
+}
+
+// The time before which the page says that nothing will stall, once the list is done.
+pub spec fn cutoff_of(plan: Plan, lead: Lead) -> Days {
+  plan.overflow.first()?.due else Days { work: lead, pace: 1 }
+}
+
+// The soonest comes first, and no foot is named twice.
+pub spec fn is_in_order(plan: Plan, lead: Lead) -> Bool {
+  opaque
+  are_in_order(plan.tasks)
+    and are_in_order(plan.overflow)
+    and (every task in plan.tasks { not is_sooner(cutoff_of(plan, lead), task.due) })
+    and (every task in plan.overflow { task.due.work < lead * task.due.pace })
+    and are_apart(plan.tasks)
+    and are_apart(plan.overflow)
+    and every task in plan.tasks {
+      every other in plan.overflow { is_apart(task, other) }
+    }
+}
+
+// The list has all that a machine needs before the cutoff, and nothing that could wait. With what
+// didn't fit, the same goes for the whole lead.
+pub spec fn is_fair_to(
+  plan: Plan,
+  strip: Strip,
+  machine: Machine,
+  lead: Lead,
+  spacing: Int,
+) -> Bool {
+  opaque
+  whole_lead = Days { work: lead, pace: 1 }
+  lists_all_before(plan.tasks, strip, machine, cutoff_of(plan, lead))
+    and lists_none_after(plan.tasks, strip, machine, cutoff_of(plan, lead), spacing)
+    and lists_all_before(plan.tasks + plan.overflow, strip, machine, whole_lead)
+    and lists_none_after(plan.overflow, strip, machine, whole_lead, spacing)
+}
+
+pub spec fn covered(tasks: [Task]) -> Int { tasks.sum(task => task.span.to - task.span.from) }
+
+pub spec fn are_true(tasks: [Task], road: Road, machines: [Machine]) -> Bool {
+  every task in tasks {
+    any machine in machines { is_true(task, road.strip(machine.lane), machine) }
+  }
+}
+
+// The stretch is waiting, is ahead of the machine, and has its true status, revision and time.
+pub spec fn is_true(task: Task, strip: Strip, machine: Machine) -> Bool {
+  Task { lane, span, state, due } = task
+  lane == machine.lane
+    and span.from < span.to
+    and state.status is :requested | :staked
+    and (every foot in span.from..span.to { strip.at(foot) == state })
+    and machine.faces(machine.near_end(span))
+    and due.pace == machine.pace
+    and due.work == machine.unbuilt_to(strip, machine.near_end(span))
+    and due.work + (span.to - span.from) == machine.unbuilt_to(strip, machine.far_end(span))
+}
+
+pub spec fn is_sooner(a: Days, b: Days) -> Bool { a.work * b.pace < b.work * a.pace }
+
+pub spec fn are_in_order(tasks: [Task]) -> Bool {
+  every j in 0..tasks.size {
+    every i in 0..j { not is_sooner(tasks[j].due, tasks[i].due) }
+  }
+}
+
+pub spec fn is_apart(a: Task, b: Task) -> Bool {
+  a.lane != b.lane or a.span.to <= b.span.from or b.span.to <= a.span.from
+}
+
+pub spec fn are_apart(tasks: [Task]) -> Bool {
+  every j in 0..tasks.size {
+    every i in 0..j { is_apart(tasks[i], tasks[j]) }
+  }
+}
+
+pub spec fn lists(tasks: [Task], lane: Lane, foot: Int) -> Bool {
+  any task in tasks { task.lane == lane and task.span.from <= foot < task.span.to }
+}
+
+// Whether a foot is ahead of the machine, and would stall it.
+pub spec fn is_in_the_way(strip: Strip, machine: Machine, foot: Int) -> Bool {
+  strip.at(foot)?.status is some(:requested | :staked)
+    and if machine.heading == :up { foot >= machine.position } else { foot < machine.position }
+}
+
+// How much the machine has to build before it comes to a foot.
+pub spec fn work_before(strip: Strip, machine: Machine, foot: Int) -> Int {
+  machine.unbuilt_to(strip, if machine.heading == :up { foot } else { foot + 1 })
+}
+
+// Every foot that would stall the machine before this time is listed.
+pub spec fn lists_all_before(tasks: [Task], strip: Strip, machine: Machine, time: Days) -> Bool {
+  every foot in strip.span.from..strip.span.to {
+    if is_in_the_way(strip, machine, foot)
+        and work_before(strip, machine, foot) * time.pace < time.work * machine.pace {
+      lists(tasks, machine.lane, foot)
+    }
+  }
+}
+
+// Every foot that's listed is less than one interval beyond where the machine is at this time.
+pub spec fn lists_none_after(
+  tasks: [Task],
+  strip: Strip,
+  machine: Machine,
+  time: Days,
+  spacing: Int,
+) -> Bool {
+  every foot in strip.span.from..strip.span.to {
+    if lists(tasks, machine.lane, foot) {
+      (work_before(strip, machine, foot) - spacing) * time.pace < time.work * machine.pace
+    }
+  }
+}

@@ -1,0 +1,190 @@
+// The lemmas behind plan.stet, and the terms that its helpers' claims use.
+part of plan
+
+proof fn cut_is_true(
+  tasks: [Task],
+  part: [Task],
+  road: Road,
+  machines: [Machine],
+  lead: Lead,
+  spacing: Int,
+) {
+  require machines.all_distinct(machine => machine.lane) and is_joined(tasks, part)
+  require every task in part {
+    any machine in machines {
+      is_interval(task, road.strip(machine.lane), machine, lead, spacing)
+    }
+  }
+
+  require every machine in machines {
+    if are_true_of(part, road.strip(machine.lane), machine) {
+      are_true_of(tasks, road.strip(machine.lane), machine)
+    }
+  }
+
+  claim are_true(tasks, road, machines)
+
+  prove every machine in machines { are_true_of(part, road.strip(machine.lane), machine) }
+  prove every task in tasks {
+    any machine in machines { machine.lane == task.lane }
+  }
+}
+
+spec fn is_cut(plan: Plan, needed: [Task], fit: Int) -> Bool {
+  0 <= fit <= needed.size
+    and is_joined(plan.tasks, needed[..fit])
+    and is_joined(plan.overflow, needed[fit..])
+}
+
+proof fn cut_is_in_order(plan: Plan, needed: [Task], fit: Int, lead: Lead) {
+  require is_cut(plan, needed, fit) and are_in_order(needed) and are_apart(needed)
+  require every task in needed {
+    task.span.from < task.span.to and task.due.work < lead * task.due.pace
+  }
+
+  claim is_in_order(plan, lead)
+
+  prove every task in plan.tasks {
+    every other in needed[fit..] { is_apart(task, other) }
+  } by {
+    stays_apart(plan.tasks, needed[..fit], other)
+  }
+
+  prove every task in plan.tasks {
+    every other in plan.overflow { is_apart(other, task) }
+  } by {
+    stays_apart(plan.overflow, needed[fit..], task)
+  }
+
+  prove cutoff_of(plan, lead) == (needed.get(fit)?.due else Days { work: lead, pace: 1 })
+  prove every task in needed[..fit] { not is_sooner(cutoff_of(plan, lead), task.due) }
+}
+
+proof fn cut_is_fair(
+  plan: Plan,
+  needed: [Task],
+  fit: Int,
+  strip: Strip,
+  machine: Machine,
+  lead: Lead,
+  spacing: Int,
+) {
+  require is_cut(plan, needed, fit)
+    and are_in_order(needed)
+    and lists_the_lead(needed, strip, machine, lead)
+  require every task in needed { task.due.work < lead * task.due.pace }
+  require every task in needed {
+    task.lane != machine.lane or is_interval(task, strip, machine, lead, spacing)
+  }
+
+  claim is_fair_to(plan, strip, machine, lead, spacing)
+
+  spec cutoff = cutoff_of(plan, lead)
+  prove cutoff == (needed.get(fit)?.due else Days { work: lead, pace: 1 })
+  prove cutoff.work <= lead * cutoff.pace
+  prove every task in needed[..fit] { not is_sooner(cutoff, task.due) }
+  prove every task in needed[fit..] { not is_sooner(task.due, cutoff) }
+  prove lists_all_before(needed[..fit], strip, machine, cutoff)
+  prove lists_all_before(plan.tasks, strip, machine, cutoff)
+  prove lists_none_after(needed[..fit], strip, machine, cutoff, spacing)
+  prove lists_none_after(plan.tasks, strip, machine, cutoff, spacing)
+  prove lists_none_after(needed[fit..], strip, machine, Days { work: lead, pace: 1 }, spacing)
+  prove lists_none_after(plan.overflow, strip, machine, Days { work: lead, pace: 1 }, spacing)
+  prove every foot in strip.span.from..strip.span.to {
+    if lists(needed, machine.lane, foot) { lists(plan.tasks + plan.overflow, machine.lane, foot) }
+  } by {
+    prove lists(needed[..fit], machine.lane, foot) or lists(needed[fit..], machine.lane, foot)
+    prove lists(plan.tasks, machine.lane, foot) or lists(plan.overflow, machine.lane, foot)
+  }
+}
+
+spec fn is_interval(task: Task, strip: Strip, machine: Machine, lead: Lead, spacing: Int) -> Bool {
+  is_true(task, strip, machine)
+    and task.span.to - task.span.from <= spacing
+    and task.due.work < lead * machine.pace
+    and every foot in task.span.from..task.span.to {
+      task.due.work <= work_before(strip, machine, foot) < task.due.work + spacing
+    }
+}
+
+spec fn lists_the_lead(tasks: [Task], strip: Strip, machine: Machine, lead: Lead) -> Bool {
+  every foot in strip.span.from..strip.span.to {
+    if is_in_the_way(strip, machine, foot)
+        and work_before(strip, machine, foot) < lead * machine.pace {
+      lists(tasks, machine.lane, foot)
+    }
+  }
+}
+
+// `found` has all that it should between the machine and a station, and nothing past that. `work`
+// stops counting at the lead.
+spec fn is_done_to(
+  station: Int,
+  found: [Task],
+  work: Int,
+  strip: Strip,
+  machine: Machine,
+  lead: Lead,
+) -> Bool {
+  (from, to) = (min(machine.position, station), max(machine.position, station))
+  machine.faces(station)
+    and (work == machine.unbuilt_to(strip, station)
+      or lead * machine.pace <= work <= machine.unbuilt_to(strip, station))
+    and (every task in found { from <= task.span.from and task.span.to <= to })
+    and every foot in from..to {
+      if is_in_the_way(strip, machine, foot)
+          and work_before(strip, machine, foot) < lead * machine.pace {
+        lists(found, machine.lane, foot)
+      }
+    }
+}
+
+proof fn work_across_feet(machine: Machine, strip: Strip, card: Card) {
+  spec near = machine.near_end(card.span)
+
+  require strip.agrees_with(card) and machine.faces(near)
+
+  claim if card.state.status == :built {
+    machine.unbuilt_to(strip, machine.far_end(card.span)) == machine.unbuilt_to(strip, near)
+  }
+
+  claim every foot in card.span.from..card.span.to {
+    offset = if machine.heading == :up { foot - near } else { near - foot - 1 }
+    if card.state.status != :built {
+      work_before(strip, machine, foot) == machine.unbuilt_to(strip, near) + offset
+    }
+  } by {
+    work_across(machine, strip, card, if machine.heading == :up { foot } else { foot + 1 })
+  }
+
+  work_across(machine, strip, card, machine.far_end(card.span))
+}
+
+spec fn is_joined(tasks: [Task], needed: [Task]) -> Bool {
+  covered(tasks) == covered(needed)
+    and are_in_order(tasks)
+    and are_apart(tasks)
+    and tasks.first()?.due == needed.first()?.due
+    and (every task in tasks {
+      task.span.from < task.span.to
+        and any interval in needed { interval.lane == task.lane and interval.due == task.due }
+    })
+    and every lane: Lane {
+      every foot: Int { lists(tasks, lane, foot) == lists(needed, lane, foot) }
+    }
+}
+
+spec fn are_true_of(tasks: [Task], strip: Strip, machine: Machine) -> Bool {
+  every task in tasks { task.lane != machine.lane or is_true(task, strip, machine) }
+}
+
+// Two stretches that overlap share the later of their first feet.
+proof fn stays_apart(tasks: [Task], needed: [Task], other: Task) {
+  require is_joined(tasks, needed) and other.span.from < other.span.to
+  require every interval in needed { is_apart(interval, other) }
+  claim every task in tasks { is_apart(task, other) } by {
+    spec foot = max(task.span.from, other.span.from)
+    prove is_apart(task, other) or lists(tasks, task.lane, foot)
+    prove is_apart(task, other) or lists(needed, task.lane, foot)
+  }
+}

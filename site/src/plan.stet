@@ -6,7 +6,7 @@ import ./card { Card, State }
 import ./lane { Lane }
 import ./machine { Days, Machine, work_across }
 import ./plan_rules {
-  are_apart, are_in_order, are_true, covered, cutoff_of, is_apart, is_fair_to, is_in_order,
+  are_apart, are_in_order, are_true, covered, cutoff_of, is_apart, is_done, is_fair_to, is_in_order,
   is_in_the_way, is_right_plan, is_sooner, is_true, lists, lists_all_before, lists_none_after,
   work_before,
 }
@@ -250,8 +250,12 @@ fn Task.carries_on_to(self, other: Task) -> Bool {
 
 // The road as it will be once these tasks are staked and checked.
 pub fn with_tasks_done(road: Road, tasks: [Task]) -> Road {
+  claim is_done(result, road, tasks)
+
   var done = road
-  for task in tasks {
+  for at, task in tasks {
+    invariant is_done(done, road, tasks[..at])
+
     done = done
       .after(Edit { lanes: [task.lane], span: task.span, change: :move(:requested, :staked) })
       .after(Edit { lanes: [task.lane], span: task.span, change: :move(:staked, :checked) })

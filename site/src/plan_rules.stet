@@ -1,9 +1,11 @@
 // What tomorrow's list promises, stated for each foot of road. None of this runs.
+import ./card { State }
+import ./forecast { Forecast, clear_feet_are_checked_or_built, is_right }
 import ./lane { Lane }
 import ./machine { Days, Machine }
 import ./plan { Crew, Lead, Plan, Task }
 import ./road { Road }
-import ./strip { Strip }
+import ./strip { Strip, feet_add_up, feet_with }
 
 pub spec fn is_right_plan(
   plan: Plan,
@@ -134,6 +136,83 @@ pub spec fn lists_none_after(
   every foot in strip.span.from..strip.span.to {
     if lists(tasks, machine.lane, foot) {
       (work_before(strip, machine, foot) - spacing) * time.pace < time.work * machine.pace
+    }
+  }
+}
+
+// Each listed foot that isn't built is now checked, at the same revision, and the rest are the
+// same.
+pub spec fn is_done(done: Road, road: Road, tasks: [Task]) -> Bool {
+  done.span == road.span and every lane: Lane {
+    every foot: Int {
+      if road.at(lane, foot) is some(state)
+          and state.status != :built
+          and lists(tasks, lane, foot) {
+        done.at(lane, foot) == State { status: :checked, revision: state.revision }
+      } else {
+        done.at(lane, foot) == road.at(lane, foot)
+      }
+    }
+  }
+}
+
+// The harm that the list is there to prevent. Once the crew has done it, no machine stalls sooner
+// than the page said. The first work that didn't fit stalls its machine at just that time.
+pub proof fn doing_the_list_keeps_machines_going(
+  plan: Plan,
+  road: Road,
+  machines: [Machine],
+  crew: Crew,
+  spacing: Int,
+  done: Road,
+  after: Forecast,
+) {
+  require is_right_plan(plan, road, machines, crew, spacing) and is_done(done, road, plan.tasks)
+  require machines.all_distinct(it => it.lane) and machines.has(after.machine)
+  require is_right(after, done.strip(after.machine.lane))
+  claim after.stall is none or not is_sooner(after.runway, cutoff_of(plan, crew.lead))
+  claim if plan.overflow.first() is some(first) and first.lane == after.machine.lane {
+    after.stall is not none and after.runway == first.due
+  }
+
+  machine = after.machine
+  (was, now) = (road.strip(machine.lane), done.strip(machine.lane))
+  way = machine.way_to(after.end)
+  clear_feet_are_checked_or_built(now, way.from, way.to)
+  prove every foot in way.from..way.to {
+    (done.at(machine.lane, foot)?.status == :built)
+      == (road.at(machine.lane, foot)?.status == :built)
+  }
+
+  count_same(
+    range_list(way.from, way.to),
+    foot => was.at(foot)?.status == :built,
+    foot => now.at(foot)?.status == :built,
+  )
+  prove after.runway.work == machine.unbuilt_to(was, after.end)
+  prove is_fair_to(plan, was, machine, crew.lead, spacing)
+  prove lists_all_before(plan.tasks, was, machine, cutoff_of(plan, crew.lead))
+  next_foot = if machine.heading == :up { after.end } else { after.end - 1 }
+  prove if after.stall is not none {
+    done.at(machine.lane, next_foot)?.status is some(:requested | :staked)
+      and is_in_the_way(was, machine, next_foot)
+      and not lists(plan.tasks, machine.lane, next_foot)
+  }
+
+  prove after.stall is none or not is_sooner(after.runway, cutoff_of(plan, crew.lead))
+
+  if plan.overflow.first() is some(first) and first.lane == machine.lane {
+    prove is_true(first, was, machine)
+    near = machine.near_end(first.span)
+    first_foot = if machine.heading == :up { near } else { near - 1 }
+    prove is_in_order(plan, crew.lead)
+    prove not lists(plan.tasks, machine.lane, first_foot)
+    prove done.at(machine.lane, first_foot) == first.state
+    if machine.heading == :up {
+      feet_add_up(was, :built, machine.position, after.end, near)
+    } else {
+      feet_add_up(was, :built, near, after.end, machine.position)
+      feet_add_up(was, :built, near, near, after.end)
     }
   }
 }

@@ -125,6 +125,10 @@ pub fn Road.after(self, made: Edit) -> Road {
     }
   }
 
+  claim every lane: Lane {
+    made.lanes.has(lane) or identical(result.strip(lane), @strip(lane))
+  }
+
   strips = Lane.all.map(lane => {
     if made.lanes.has(lane) { @strip(lane).after(made.span, made.change) } else { @strip(lane) }
   })

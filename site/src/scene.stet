@@ -1,6 +1,7 @@
 // The job as it would stand after some days' work, for the map to draw.
-import ./forecast { Forecast, forecast }
+import ./forecast { Forecast, forecast, is_right }
 import ./job { Job }
+import ./lane { Lane }
 import ./machine { Machine }
 import ./plan { with_tasks_done }
 import ./road { Edit, Road }
@@ -10,9 +11,30 @@ pub data Scene { road: Road, forecasts: List<Forecast> }
 // Each machine works at its pace for this many tenths of a day, or until it stalls. The crew sets
 // no more stakes, unless `is_list_done`, which starts with tomorrow's list staked and checked.
 pub fn look_ahead(job: Job, tenths: Int, is_list_done: Bool) -> Scene {
+  // Every machine is there, with a true forecast for the cards that are drawn.
+  claim result.forecasts.size == job.machines.size and every i, it in result.forecasts {
+    it.machine == Machine { ..job.machines[i], position: it.machine.position }
+      and is_right(it, result.road.strip(it.machine.lane))
+  }
+
+  // Unless it's previewing, the map is given the job as it is.
+  claim if tenths == 0 and not is_list_done {
+    shows(result.road, job.road)
+      and every i, it in result.forecasts { it.machine == job.machines[i] }
+  }
+
   var road = if is_list_done { with_tasks_done(job.road, job.plan().tasks) } else { copy job.road }
   var forecasts = List<Forecast>()
-  for machine in job.machines {
+  for at, machine in job.machines {
+    invariant forecasts.size == at and every i, it in forecasts {
+      it.machine == Machine { ..job.machines[i], position: it.machine.position }
+        and is_right(it, road.strip(it.machine.lane))
+    }
+
+    invariant if tenths == 0 and not is_list_done {
+      shows(road, job.road) and every i, it in forecasts { it.machine == job.machines[i] }
+    }
+
     position = if tenths == 0 {
       machine.position
     } else {
@@ -29,4 +51,10 @@ pub fn look_ahead(job: Job, tenths: Int, is_list_done: Bool) -> Scene {
   }
 
   Scene { road, forecasts }
+}
+
+spec fn shows(drawn: Road, road: Road) -> Bool {
+  every lane: Lane {
+    every foot: Int { drawn.at(lane, foot) == road.at(lane, foot) }
+  }
 }

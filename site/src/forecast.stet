@@ -81,6 +81,7 @@ pub proof fn clear_feet_are_checked_or_built(strip: Strip, from: Station, to: St
 
 // The forecast of the machine that stalls soonest.
 pub fn first_stall(forecasts: [Forecast]) -> Forecast? {
+  claim never panics
   claim (result is none) == forecasts.all(it => it.stall is none)
   claim if result is some(first) {
     forecasts.has(first) and first.stall is not none and every other in forecasts {

@@ -88,6 +88,8 @@ pub fn Job.forecast_of(self, machine: Machine) -> Forecast {
 }
 
 pub fn Job.forecasts(self) -> List<Forecast> {
+  claim never panics
+
   // Every machine is forecast once, in the order of the map.
   claim is_permutation(result.map(it => it.machine), @machines)
   claim every i in 1..result.size {
@@ -101,6 +103,7 @@ pub fn Job.forecasts(self) -> List<Forecast> {
 }
 
 pub fn Job.plan(self) -> Plan {
+  claim never panics
   claim is_right_plan(result, @road, @machines, @crew, @units.spacing)
 
   plan(@road, @machines, @crew, @units.spacing)

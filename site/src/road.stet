@@ -27,6 +27,7 @@ pub data LaneCard { lane: Lane, card: Card }
 
 // The board's columns, one for each status.
 pub fn Road.columns(self, side: Side?, layer: Layer?) -> List<List<LaneCard>> {
+  claim never panics
   claim result.size == Status.all.size
 
   // Each card that the filters show is in its own status's column, and in no other.

@@ -1,0 +1,257 @@
+// Runs drawn steps on a whole job, and on a slow model that keeps a note for every foot. The model
+// is written from README.md, and calls none of the job's rules.
+import json
+import ./card { Change, State, Status }
+import ./job { Job }
+import ./lane { Lane }
+import ./machine { Heading, Machine }
+import ./plan { Crew, Lead, Task }
+import ./road { Edit }
+import ./span { Span }
+import ./units { Units }
+
+// Neither end is at a stake, in feet or in meters.
+const start = 1013
+const length = 420
+
+type Offset = Int where 0 <= it <= length
+type Slow = Int where 1 <= it <= 150
+
+data Rig { offset: Offset, pace: Slow, heading: Heading }
+
+type Step =
+  | move(Lane, Offset, Offset, Status, Status)
+  | damage(Lane, Offset, Offset)
+  | accept(Lane, Offset, Offset)
+  | redesign(List<Lane>, Offset, Offset)
+  | place(Lane, Rig)
+  | remove(Lane)
+  | drive(Lane, Offset)
+  | set_crew(Offset, Lead)
+
+type Steps = List<Step> where it.size <= 12
+
+// `feet` and `rigs` have an item for each lane.
+type Model { feet: List<List<State>>, rigs: List<Rig?>, revision: Int = 1 }
+
+fn model_after(was: State, change: Change) -> State {
+  restarted = State { status: :requested, revision: was.revision }
+  match change {
+    :move(from, to) => {
+      is_allowed =
+        Int(to) == Int(from) + 1 or to == :requested or (from == :checked and to == :staked)
+      if was.status == from and is_allowed { State { ..restarted, status: to } } else { was }
+    }
+    :damage => if was.status == :built { was } else { restarted }
+    :accept => State { ..was, built_to: none }
+    :redesign(revision) if was.status == :built => State {
+      ..was,
+      revision,
+      built_to: was.built_to else was.revision,
+    }
+    :redesign(revision) => State { ..restarted, revision }
+  }
+}
+
+// Returns how many feet it altered.
+fn Model.change(edit self, lanes: [Lane], a: Int, b: Int, change: Change) -> Int {
+  var altered = 0
+  for lane in lanes {
+    for foot in min(a, b)..max(a, b) {
+      now = model_after(@feet[Int(lane)][foot], change)
+      if now != @feet[Int(lane)][foot] { altered += 1 }
+      @feet[Int(lane)][foot] = now
+    }
+  }
+
+  if altered > 0 and change is :redesign(revision) { @revision = revision }
+  altered
+}
+
+fn feet_ahead(rig: Rig) -> List<Int> {
+  if rig.heading == :up {
+    List.filled_by(length - rig.offset, n => rig.offset + n)
+  } else {
+    List.filled_by(rig.offset, n => rig.offset - 1 - n)
+  }
+}
+
+// How far a machine can go, and how much it builds on the way.
+fn Model.runway(self, lane: Lane, rig: Rig) -> (Int, Int) {
+  var distance = 0, work = 0
+  for foot in feet_ahead(rig) {
+    status = @feet[Int(lane)][foot].status
+    if status is :requested | :staked { break }
+    distance += 1
+    if status == :checked { work += 1 }
+  }
+
+  (distance, work)
+}
+
+// A foot that needs the crew. `work` is what the machine builds before the interval that it's in.
+data Need { lane: Lane, foot: Int, state: State, work: Int, pace: Int }
+
+// An interval ends at each stake and each change of card, and where the machine stands.
+fn Model.needs(self, lead: Int, spacing: Int) -> List<Need> {
+  var needs = List<Need>()
+  for lane in Lane.all {
+    rig = @rigs[Int(lane)] else continue
+    var work = 0, interval: (Int, State)? = none, work_at_interval = 0
+    for foot in feet_ahead(rig) {
+      state = @feet[Int(lane)][foot]
+      here = ((start + foot) / spacing, state)
+      if interval != here { (interval, work_at_interval) = (here, work) }
+      if state.status is :requested | :staked and work_at_interval < lead * rig.pace {
+        needs.push(Need { lane, foot, state, work: work_at_interval, pace: rig.pace })
+      }
+
+      if state.status != :built { work += 1 }
+    }
+  }
+
+  needs
+}
+
+fn feet_of(tasks: [Task]) -> List<(Int, Int)> {
+  tasks.flat_map(
+    task => List.filled_by(task.span.length(), n => (Int(task.lane), task.span.from - start + n))
+  )
+}
+
+fn expect_same_plan(job: Job, model: Model) {
+  spacing = if job.units == :feet { 50 } else { 20 }
+  needs = model.needs(job.crew.lead, spacing)
+  plan = job.plan()
+  listed = feet_of(plan.tasks)
+  expect (listed + feet_of(plan.overflow)).sorted()
+    == needs.map(it => (Int(it.lane), it.foot)).sorted()
+  expect listed.size <= job.crew.capacity
+  expect plan.overflow.is_empty() or listed.size > job.crew.capacity - spacing
+
+  // Which of two intervals that tie goes first is left open.
+  on_the_list = Set.of(listed)
+  (taken, left) = (
+    needs.filter(it => on_the_list.has((Int(it.lane), it.foot))),
+    needs.filter(it => not on_the_list.has((Int(it.lane), it.foot))),
+  )
+  if plan.overflow.first()?.due is some(cutoff) {
+    expect taken.all(it => it.work * cutoff.pace <= cutoff.work * it.pace)
+    expect left.all(it => it.work * cutoff.pace >= cutoff.work * it.pace)
+  }
+
+  for tasks in [plan.tasks, plan.overflow] {
+    for task in tasks {
+      parts = needs.filter(it => it.lane == task.lane and task.span.has(start + it.foot))
+      expect parts.all(it => it.state == task.state and it.pace == task.due.pace)
+      expect parts.map(it => it.work).min() == task.due.work
+
+      // A stretch is one task, and not a task for each interval.
+      expect not tasks.any(
+        it => it.lane == task.lane and it.state == task.state and it.span.from == task.span.to
+      )
+    }
+  }
+}
+
+fn expect_same(job: Job, model: Model) {
+  for lane in Lane.all {
+    feet = job.road.strip(lane).cards.flat_map(card => List.filled(card.span.length(), card.state))
+    expect feet == model.feet[Int(lane)]
+  }
+
+  expect job.road.next_revision() == model.revision + 1
+  expect job.forecasts()
+      .map(it => "{it.machine.lane.name} {it.machine.position} {it.end} {it.runway.work}")
+    == Lane.all.filter_map(lane => {
+      rig = try model.rigs[Int(lane)]
+      (distance, work) = model.runway(lane, rig)
+      end = if rig.heading == :up { rig.offset + distance } else { rig.offset - distance }
+      "{lane.name} {start + rig.offset} {start + end} {work}"
+    })
+
+  expect_same_plan(job, model)
+}
+
+// Makes a change in both. The diary has to say how much it altered, and be enough to make it again.
+fn make(edit job: Job, edit model: Model, lanes: [Lane], a: Int, b: Int, change: Change) {
+  (before, entries) = (copy job.road, job.diary.size)
+  made = Edit { lanes: lanes.list(), span: Span.between(start + a, start + b), change }
+  altered = model.change(lanes, a, b, change)
+  job.make(made, Clock.now())
+  expect before.length_affected_by(made) == altered
+  expect job.diary.size == entries + Int(altered > 0)
+  if job.diary.get(entries) is some(entry) {
+    expect entry.length == altered and before.after(entry.made) == job.road
+  }
+}
+
+fn take_step(edit job: Job, edit model: Model, step: Step) {
+  match step {
+    :move(lane, a, b, from, to) => make(edit job, edit model, [lane], a, b, :move(from, to))
+    :damage(lane, a, b) => make(edit job, edit model, [lane], a, b, :damage)
+    :accept(lane, a, b) => make(edit job, edit model, [lane], a, b, :accept)
+    :redesign(ticked, a, b) => {
+      lanes = Lane.all.filter(lane => ticked.has(lane))
+      make(edit job, edit model, lanes, a, b, :redesign(model.revision + 1))
+    }
+    :place(lane, rig) => {
+      model.rigs[Int(lane)] = rig
+      job.place(Machine {
+        lane,
+        name: "Rig",
+        position: start + rig.offset,
+        pace: rig.pace,
+        heading: rig.heading,
+      })
+    }
+    :remove(lane) => {
+      model.rigs[Int(lane)] = none
+      job.remove_machine(lane)
+    }
+    :drive(lane, distance) => {
+      rig = model.rigs[Int(lane)] else Rig { offset: 0, pace: 1, heading: :up }
+      to = rig.offset + (if rig.heading == :up { distance } else { -distance })
+      is_fair = model.rigs[Int(lane)] is not none and distance <= model.runway(lane, rig).0
+      expect job.drive(lane, start + to, Clock.now()) == is_fair
+      if not is_fair { return }
+      _ = model.change([lane], rig.offset, to, :move(:checked, :built))
+      model.rigs[Int(lane)] = Rig { ..rig, offset: to }
+    }
+    :set_crew(spare, lead) => job.crew = Crew { capacity: 50 + spare, lead }
+  }
+}
+
+// Drawn steps seldom get as far as building, so this starts with every status in every lane, three
+// revisions, flagged work, and six machines that need more than the crew can do.
+fn opening() -> List<Step> {
+  var steps: List<Step> = [:set_crew(250, 3), :redesign(Lane.all.list(), 140, 300)]
+  for n, lane in Lane.all {
+    steps.push(:move(lane, 30 + n * 9, 380 - n * 7, :requested, :staked))
+    steps.push(:move(lane, 90 + n * 5, 330 - n * 11, :staked, :checked))
+    steps.push(:move(lane, 170, 230 + n * 3, :checked, :built))
+    heading: Heading = if n % 2 == 0 { :up } else { :down }
+    steps.push(:place(lane, Rig { offset: 130 + n * 25, pace: 45 + n * 13, heading }))
+  }
+
+  steps + [:redesign([:left_base, :right_paving], 180, 210)]
+}
+
+test "a job agrees with a model that goes a foot at a time" (units: Units, steps: Steps) {
+  set_time_limit(120s)
+  var job = Job("Spur", units, Span.between(start, start + length))
+  var model = Model {
+    feet: List.filled(6, List.filled(length, State { status: :requested, revision: 1 })),
+    rigs: List.filled(6, none),
+  }
+
+  for step in opening() { take_step(edit job, edit model, step) }
+  expect job.road.revision() == 3 and not job.plan().overflow.is_empty()
+  expect_same(job, model)
+  for step in steps {
+    take_step(edit job, edit model, step)
+    expect_same(job, model)
+  }
+
+  expect json.try_decode<Job>(json.encode(job)) == job
+}

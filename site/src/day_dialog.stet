@@ -25,8 +25,13 @@ pub view DayDialog() {
   fn save() {
     now = Clock.now()
     moves = @rows.map(row => (row.forecast.machine.lane, reached(row.typed)))
-    desk.change(it => for (lane, to) in moves { _ = it.drive(lane, to, now) })
-    toasts.show("The day's work is logged.", kind: :success, duration: 3s)
+    desk.change(it => if it.log_day(moves, now) {
+      toasts.show("The day's work is logged.", kind: :success, duration: 3s)
+    } else {
+      // Another tab changed the job, and this one hadn't heard.
+      toasts.show("A machine can no longer get that far. Nothing was logged.", kind: :warning)
+    })
+
     overlay.close()
   }
 

@@ -1,5 +1,9 @@
+import json
 import test_tabs { css, open_tab }
+import ./road { Edit }
+import ./sample { sample_job }
 import ./screen { headline }
+import ./span { Span }
 
 with test_tabs
 
@@ -41,4 +45,20 @@ test "the form closes cleanly when another tab removes a machine" {
   second.click("Change Grader 12")
   second.click("Remove")
   expect first.is_visible("The job was changed in another tab.") and first.count(css("dialog")) == 0
+}
+
+test "a day isn't called logged if a tab that this one hasn't heard from took the stakes away" {
+  var other = sample_job(Clock.now())
+  other.make(
+    Edit { lanes: [:left_base], span: Span.between(130_00, 131_00), change: :damage },
+    Clock.now(),
+  )
+
+  tab = open_tab("/")
+  tab.click("Log the day")
+  tab.store(:local, "job", json.encode(other), is_heard: false)
+  tab.click("Mark it built")
+  expect tab.count(css(".toast[data-kind=success]")) == 0
+  expect tab.is_visible("A machine can no longer get that far. Nothing was logged.")
+  expect tab.texts(css(".column[data-status=built] h3 small")) == ["15,900 ft"]
 }

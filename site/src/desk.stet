@@ -42,21 +42,25 @@ pub fn change(make_change: fn(edit Job)) {
 // Changes the cards, and says what happened.
 pub fn make(made: Edit, note: Str = "") {
   now = Clock.now()
-  entries = @job.diary.size
-  change(it => if it.road.allows(made.change) {
-    it.make(made, now, note: note.trim())
-  } else {
-    // Another tab got there first, and this one hadn't heard.
-    toasts.show("That revision has already been issued. Nothing was changed.", kind: :warning)
-  })
 
-  if @job.diary.get(entries) is some(entry) {
+  // Another tab may have saved without this one hearing, so all of this looks at the newest job.
+  change(it => {
+    if not it.road.allows(made.change) {
+      return toasts.show(
+        "That revision has already been issued. Nothing was changed.",
+        kind: :warning,
+      )
+    }
+
+    entries = it.diary.size
+    it.make(made, now, note: note.trim())
+    entry = it.diary.get(entries) else return
     toasts.show(
-      "{entry.title()}: {entry.place()}, {range(entry.made.span)}",
+      "{entry.title()}: {entry.place()}, {it.units.range(entry.made.span)}",
       kind: :success,
       duration: 3s,
     )
-  }
+  })
 }
 
 pub fn undo_change() {

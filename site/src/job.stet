@@ -114,12 +114,7 @@ pub fn Job.plan(self) -> Plan {
 pub fn Job.drive(edit self, lane: Lane, to: Station, at: Moment) -> Bool {
   spec driven = (old self).machine_in(lane)
 
-  // A move is accepted exactly when it's forward, and every foot of it is checked or built.
-  claim result
-    == (driven is some(machine)
-      and (if machine.heading == :up { to >= machine.position } else { to <= machine.position })
-      and is_clear((old @road).strip(lane), machine.way_to(to)))
-
+  claim result == is_fair_move(old self, lane, to)
   claim result or identical(self, old self)
 
   // The machine ends at the logged station, and no other machine moves.
@@ -128,6 +123,10 @@ pub fn Job.drive(edit self, lane: Lane, to: Station, at: Moment) -> Bool {
   }
 
   claim keeps_other_machines(old self, self, lane)
+  claim every other: Lane {
+    other == lane or identical(@road.strip(other), (old @road).strip(other))
+  }
+
   claim @name == old @name and @units == old @units and @crew == old @crew
 
   // What it crossed keeps its revision and any flag, and every other foot stays as it was.
@@ -159,5 +158,44 @@ pub fn Job.drive(edit self, lane: Lane, to: Station, at: Moment) -> Bool {
     note: machine.name,
   )
   @place(Machine { ..machine, position: to })
+  true
+}
+
+// The lane has a machine, the station isn't behind it, and every foot between is checked or built.
+spec fn is_fair_move(job: Job, lane: Lane, to: Station) -> Bool {
+  job.machine_in(lane) is some(machine)
+    and machine.faces(to)
+    and is_clear(job.road.strip(lane), machine.way_to(to))
+}
+
+// Logs every machine's move. Returns false, and logs none, if any of them is refused.
+pub fn Job.log_day(edit self, moves: [(Lane, Station)], at: Moment) -> Bool {
+  claim result or identical(self, old self)
+  claim if moves.all_distinct(move => move.0) {
+    result == every move in moves { is_fair_move(old self, move.0, move.1) }
+  }
+
+  claim if result and moves.all_distinct(move => move.0) {
+    every move in moves { @machine_in(move.0)?.position == move.1 }
+  }
+
+  var next = copy self
+  for done, (lane, to) in moves {
+    invariant every other: Lane {
+      moves[..done].any(move => move.0 == other)
+        or (next.machine_in(other) == @machine_in(other)
+          and identical(next.road.strip(other), @road.strip(other)))
+    }
+
+    invariant if moves.all_distinct(move => move.0) {
+      every move in moves[..done] {
+        is_fair_move(self, move.0, move.1) and next.machine_in(move.0)?.position == move.1
+      }
+    }
+
+    if not next.drive(lane, to, at) { return false }
+  }
+
+  self = next
   true
 }

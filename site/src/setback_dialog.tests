@@ -2,6 +2,7 @@ import json
 import test_tabs { css, open_tab }
 import ./sample { sample_job }
 import ./screen { cards, show_lane, type_range }
+import ./span { Span }
 
 with test_tabs
 
@@ -74,11 +75,17 @@ test "the last revision can be issued, and then the form says that there are no 
 }
 
 test "a revision isn't issued twice, even if this tab hasn't heard of the first" {
+  var other = sample_job(Clock.now())
+  other.make(
+    Edit { lanes: [:left_base], span: Span.between(170_00, 171_00), change: :redesign(3) },
+    Clock.now(),
+  )
+
   tab = open_tab("/")
   tab.click("Design change")
   type_range(tab, "127+00", "141+00")
-  tab.store(:local, "job", sample_at(3), is_heard: false)
+  tab.store(:local, "job", json.encode(other), is_heard: false)
   tab.click("Issue Rev 3")
   expect tab.is_visible("That revision has already been issued. Nothing was changed.")
-  expect tab.count(css(".band.flagged")) == 1
+  expect tab.count(css(".toast[data-kind=success]")) == 0 and tab.count(css(".band.flagged")) == 1
 }

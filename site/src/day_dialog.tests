@@ -2,7 +2,7 @@ import json
 import test_tabs { css, open_tab }
 import ./road { Edit }
 import ./sample { sample_job }
-import ./screen { headline }
+import ./screen { headline, type_range }
 import ./span { Span }
 
 with test_tabs
@@ -23,6 +23,16 @@ test "a day's work builds what each machine crossed, and is undone as one step" 
   tab.click("Undo")
   expect tab.texts(css(".column[data-status=built] h3 small")) == ["15,900 ft"]
   expect tab.is_disabled("Undo")
+}
+
+test "work that's already built takes none of a machine's day" {
+  tab = open_tab("/")
+  tab.click("Open Left base 129+00 – 139+00")
+  type_range(tab, "131+00", "133+00")
+  tab.click("Mark 200 ft built")
+  tab.click("Log the day")
+  expect tab.value("Trimmer 3 got to") == "137+00"
+  expect tab.texts(css(".result"))[1] == "Builds 600 ft"
 }
 
 test "a machine can't be logged past its stakes, or backward" {

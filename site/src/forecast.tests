@@ -62,3 +62,10 @@ test "the card that stops a machine is the one in front of it, whichever way it 
   stoppers = strip.cards.filter(card => found.is_stopped_by(LaneCard { lane: :left_base, card }))
   expect stoppers.map(card => card.span.from) == [from]
 }
+
+test "a stall is urgent within a day and soon within the lead, and the road's end is neither" {
+  strip = strip_of(1000, [(500, :checked)])
+  expect [401, 400, 201, 200].map(at => forecast(strip, grader(at, 100)).urgency(3))
+    == [:urgent, :soon, :soon, :easy]
+  expect forecast(strip, grader(10, 100, heading: :down)).urgency(3) == :easy
+}

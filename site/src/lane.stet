@@ -42,3 +42,5 @@ pub fn Lane.beneath(self) -> Lane? {
 expect Lane.right_paving.beneath() == Lane.right_base
 expect Lane.left_base.beneath() == Lane.left_subgrade
 expect Lane.left_subgrade.beneath() is none
+
+expect Lane.all.all(lane => lane.label == "{lane.side.label} {lane.layer.name}")

@@ -4,6 +4,8 @@ with test_tabs
 
 test "looking ahead moves each machine at its pace until it stalls, and changes nothing" {
   tab = open_tab("/")
+  tab.type("Tenths of a day ahead", "15")
+  expect tab.attribute(css("[data-lane=left_subgrade] .machine"), "style") == "left: 73.125%;"
   tab.type("Tenths of a day ahead", "20")
   expect tab.texts(css("output")) == ["In 2 days"]
   expect tab.texts(css(".stall")) == ["0.1 days", "Stalled", "Stalled", "1.2 days", "Stalled"]

@@ -157,3 +157,12 @@ pub fn Days.from_now(self) -> Text {
 expect Days { work: 1999, pace: 1000 }.label() == "1.9 days"
 expect Days { work: 1000, pace: 1000 }.label() == "1 day"
 expect Days { work: 99, pace: 1000 }.label() == "under 0.1 day"
+
+test "a time is never shown as more than it is, or as a tenth of a day less" {
+  (work, pace) = (each(0..60), each(1, 3, 7, 11, 21, 59))
+  label = Days { work, pace }.label()
+  shown = if label == "under 0.1 day" { "0" } else { label.cut(' ').0 }
+  (whole, tenth) = shown.cut('.')
+  tenths = "{whole}{tenth else "0"}".to_int() else panic("it starts with a number")
+  expect tenths * pace <= work * 10 < (tenths + 1) * pace
+}

@@ -7,11 +7,13 @@ test "the first stall follows the cards and the machines" {
   tab = open_tab("/")
   expect headline(tab)
     == "Grader 12 runs out of stakes in 0.4 days. Right subgrade at 145+00 needs staking."
+  expect tab.attribute(css(".headline"), "data-urgency") == "urgent"
   tab.click("Change Grader 12")
   tab.type("Pace, in ft a day", "100")
   tab.click("Save")
   expect headline(tab)
     == "Trimmer 3 runs out of stakes in 1.6 days. Left base at 139+00 is staked, but not checked."
+  expect tab.attribute(css(".headline"), "data-urgency") == "soon"
 }
 
 test "a machine is added, heading down station" {
@@ -27,6 +29,12 @@ test "a machine is added, heading down station" {
   tab.click("Save")
   expect headline(tab)
     == "Paver 2 runs out of stakes now. Right paving at 110+00 is staked, but not checked."
+
+  // Saving the form as it opens changes nothing.
+  saved = tab.stored(:local, "job")
+  tab.click("Change Paver 2")
+  tab.click("Save")
+  expect saved is not none and tab.stored(:local, "job") == saved
 }
 
 test "a machine moves only to a free lane, and leaves its old one" {

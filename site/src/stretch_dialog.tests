@@ -34,6 +34,38 @@ test "a range across several cards offers each change for the length that it app
   ]
 }
 
+test "each way of sending work back does what its button says, and is named in the lane's history" {
+  (button, title, lengths) = each(
+    ("Report 1,600 ft damaged", "Stakes damaged, 129+00 – 145+00", "5,100 ft|0 ft|0 ft|2,900 ft"),
+    (
+      "Send 600 ft back to restake",
+      "Sent back to restake, 139+00 – 145+00",
+      "4,100 ft|0 ft|1,000 ft|2,900 ft",
+    ),
+    (
+      "Send 1,000 ft back to recheck",
+      "Check withdrawn, 129+00 – 139+00",
+      "3,500 ft|1,600 ft|0 ft|2,900 ft",
+    ),
+    (
+      "Send 100 ft back for rework",
+      "Sent back for rework, 128+00 – 129+00",
+      "3,600 ft|600 ft|1,000 ft|2,800 ft",
+    ),
+  )
+
+  tab = open_tab("/")
+  show_lane(tab, "Left", "Base")
+  tab.click("Open Left base 139+00 – 145+00")
+  type_range(tab, "128+00", "147+00")
+  tab.click(button)
+  expect tab.texts(css(".column h3 small")).join("|") == lengths
+  tab.click(css(".column[data-status=built] .title"))
+  type_range(tab, "128+00", "147+00")
+  expect tab.texts(css(".history .what"))
+    == [title, "Built, 100+00 – 129+00", "Checked, 100+00 – 139+00"]
+}
+
 test "the slider moves one end, and leaves a typed end where it was" {
   tab = open_tab("/")
   tab.click("Open Left base 139+00 – 145+00")

@@ -1,4 +1,6 @@
+import json
 import test_tabs { css, open_tab, role }
+import ./sample { sample_job }
 import ./screen { type_range }
 
 with test_tabs
@@ -29,4 +31,15 @@ test "the diary leads with the latest change, and has only the stretch that it a
     == ["Checked", "Left base", "139+00 – 142+00", "300 ft", "Ana and Luis"]
   tab.click("Undo")
   expect tab.texts(css("tbody tr:first-child td"))[1] == "Stakes damaged"
+}
+
+test "a saved diary is shown, however far off its dates are" {
+  at = each("0001-01-01T00:00:00Z", "9999-12-31T23:59:59Z")
+  job = sample_job(Clock.now())
+  saved = json.encode(job).replace(json.encode(job.diary[0].at), "\"{at}\"")
+  expect saved.contains(at)
+  tab = open_tab("/")
+  tab.store(:local, "job", saved)
+  tab.click(role(:tab, "Diary"))
+  expect tab.count(role(:alert)) == 0 and tab.count(css("tbody tr")) == job.diary.size
 }

@@ -1,4 +1,5 @@
 import test_tabs { BrowserTab, css, open_tab }
+import ./screen { type_range }
 
 with test_tabs
 
@@ -28,6 +29,7 @@ test "the list has what each machine reaches within the lead, soonest first" {
     "Trimmer 3 needs it in 1.6 days",
     "Paver 1 needs it in 1.8 days",
   ]
+  expect tab.texts(css(".tomorrow .due.danger")) == ["Grader 12 needs it in 0.4 days"]
   expect tab.is_visible("3,000 ft of the crew's 5,000 ft, aiming 3 days ahead")
   expect tab.attribute(css(".meter span"), "style") == "width: 60%;"
   expect tab.is_visible("Once this is all checked, no machine will stall for at least 3 days.")
@@ -67,4 +69,15 @@ test "a crew can't be saved with a lead that's out of range" {
   tab.click("Crew settings")
   tab.type("Days to stay ahead", "11")
   expect tab.is_disabled("Save")
+}
+
+test "after a design change, each task names the drawing to stake it from" {
+  tab = open_tab("/")
+  set_crew(tab, "2500", "1")
+  tab.click("Design change")
+  type_range(tab, "145+00", "146+00")
+  tab.click("Issue Rev 3")
+  expect orders(tab) == ["Stake 145+00 – 146+00", "Stake 146+00 – 148+50"]
+  expect tab.texts(css(".tomorrow .details"))
+    == ["Right subgrade · 100 ft · Rev 3", "Right subgrade · 250 ft · Rev 1"]
 }

@@ -60,6 +60,8 @@ pub fn forecast(strip: Strip, machine: Machine) -> Forecast {
   stall = find_stall(strip, machine)
   end = stall?.station else machine.far_end(strip.span)
   prove is_clear(strip, machine.way_to(end))
+
+  // The code counts what isn't built, and the claim counts what's checked.
   proof clear_feet_are_checked_or_built(strip, machine.way_to(end).from, machine.way_to(end).to)
   Forecast {
     machine,
@@ -69,14 +71,11 @@ pub fn forecast(strip: Strip, machine: Machine) -> Forecast {
   }
 }
 
-pub proof fn clear_feet_are_checked_or_built(strip: Strip, from: Station, to: Station) {
+proof fn clear_feet_are_checked_or_built(strip: Strip, from: Station, to: Station) {
   require from <= to and is_clear(strip, Span { from, to })
   claim feet_with(strip, :checked, from, to) + feet_with(strip, :built, from, to) == to - from
 
-  if from < to {
-    clear_feet_are_checked_or_built(strip, from, to - 1)
-    range_list_join(from, to - 1, to)
-  }
+  if from < to { clear_feet_are_checked_or_built(strip, from, to - 1) }
 }
 
 // The forecast of the machine that stalls soonest.

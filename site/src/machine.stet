@@ -87,6 +87,8 @@ pub proof fn work_across(machine: Machine, strip: Strip, card: Card, station: St
       + if card.state.status == :built { 0 } else { (station - near).abs() }
 
   all_or_no_feet(strip, :built, min(near, station), max(near, station))
+
+  // The way to the station is the way to the card, and then part of the card.
   if machine.heading == :up {
     feet_add_up(strip, :built, machine.position, near, station)
   } else {

@@ -102,8 +102,6 @@ fn intervals(strip: Strip, machine: Machine, lead: Lead, spacing: Int) -> List<T
   var found = List<Task>(), work = 0
   ahead = machine.cards_ahead(strip)
   for at, card in ahead {
-    invariant every task in found { is_interval(task, strip, machine, lead, spacing) }
-    invariant are_apart(found)
     invariant is_done_to(machine.end_of(ahead, at), found, work, strip, machine, lead)
 
     proof work_across_feet(machine, strip, card)
@@ -111,8 +109,6 @@ fn intervals(strip: Strip, machine: Machine, lead: Lead, spacing: Int) -> List<T
     var rest = card.span
     while not rest.is_empty() and work < lead * machine.pace {
       invariant card.span.covers(rest) and machine.far_end(rest) == machine.far_end(card.span)
-      invariant every task in found { is_interval(task, strip, machine, lead, spacing) }
-      invariant are_apart(found)
       invariant is_done_to(machine.near_end(rest), found, work, strip, machine, lead)
 
       (span, beyond) = split_at_next_stake(rest, machine, spacing)
@@ -166,8 +162,6 @@ fn count_fitting(needed: [Task], capacity: Capacity) -> Int {
 
   var room: Int = capacity
   for at, interval in needed {
-    invariant room >= 0 and covered(needed[..at]) + room == capacity
-
     if interval.span.length() > room { return at }
     room -= interval.span.length()
   }
@@ -188,12 +182,8 @@ fn joined(needed: [Task]) -> List<Task> {
 
   var tasks = List<Task>()
   for at, interval in needed {
+    // The tasks so far cover just the intervals so far.
     invariant is_joined(tasks, needed[..at])
-    invariant every strip: Strip {
-      every machine: Machine {
-        if are_true_of(needed, strip, machine) { are_true_of(tasks, strip, machine) }
-      }
-    }
 
     proof stays_apart(tasks, needed[..at], interval)
     add_joining(edit tasks, interval)

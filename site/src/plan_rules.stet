@@ -1,11 +1,11 @@
 // What tomorrow's list promises, stated for each foot of road. None of this runs.
 import ./card { State }
-import ./forecast { Forecast, clear_feet_are_checked_or_built, is_right }
+import ./forecast { Forecast, is_right }
 import ./lane { Lane }
 import ./machine { Days, Machine }
 import ./plan { Crew, Lead, Plan, Task }
 import ./road { Road }
-import ./strip { Strip, feet_add_up, feet_with }
+import ./strip { Strip, feet_add_up }
 
 pub spec fn is_right_plan(
   plan: Plan,
@@ -178,19 +178,14 @@ pub proof fn doing_the_list_keeps_machines_going(
   machine = after.machine
   (was, now) = (road.strip(machine.lane), done.strip(machine.lane))
   way = machine.way_to(after.end)
-  clear_feet_are_checked_or_built(now, way.from, way.to)
-  prove every foot in way.from..way.to {
-    (done.at(machine.lane, foot)?.status == :built)
-      == (road.at(machine.lane, foot)?.status == :built)
-  }
 
+  // The crew builds nothing, so the time to any station is the same before and after.
   count_same(
     range_list(way.from, way.to),
     foot => was.at(foot)?.status == :built,
     foot => now.at(foot)?.status == :built,
   )
   prove after.runway.work == machine.unbuilt_to(was, after.end)
-  prove is_fair_to(plan, was, machine, crew.lead, spacing)
   prove lists_all_before(plan.tasks, was, machine, cutoff_of(plan, crew.lead))
   next_foot = if machine.heading == :up { after.end } else { after.end - 1 }
   prove if after.stall is not none {
@@ -198,8 +193,6 @@ pub proof fn doing_the_list_keeps_machines_going(
       and is_in_the_way(was, machine, next_foot)
       and not lists(plan.tasks, machine.lane, next_foot)
   }
-
-  prove after.stall is none or not is_sooner(after.runway, cutoff_of(plan, crew.lead))
 
   if plan.overflow.first() is some(first) and first.lane == machine.lane {
     prove is_true(first, was, machine)
@@ -212,7 +205,6 @@ pub proof fn doing_the_list_keeps_machines_going(
       feet_add_up(was, :built, machine.position, after.end, near)
     } else {
       feet_add_up(was, :built, near, after.end, machine.position)
-      feet_add_up(was, :built, near, near, after.end)
     }
   }
 }

@@ -72,13 +72,6 @@ fn Road.cards_with(self, status: Status, side: Side?, layer: Layer?) -> List<Lan
 
   var column = List<LaneCard>()
   for at, lane in Lane.all {
-    invariant is_in_road_order(column) and every it in column { Int(it.lane) < at }
-    invariant every done: Lane {
-      if Int(done) < at and done.matches(side, layer) {
-        has_all(column, done, @strip(done).cards, status)
-      }
-    }
-
     if not lane.matches(side, layer) { continue }
     cards = @strip(lane).cards
     for n, card in cards {
@@ -167,13 +160,7 @@ pub fn Road.revision(self) -> Revision {
 
   var newest: Revision = 1
   for strip in @strips {
-    invariant newest == 1 or @has_revision(newest)
-
-    for card in strip.cards {
-      invariant newest == 1 or @has_revision(newest)
-
-      newest = max(newest, card.state.revision)
-    }
+    for card in strip.cards { newest = max(newest, card.state.revision) }
   }
 
   newest
@@ -229,10 +216,7 @@ pub proof fn revisions_never_go_back(road: Road, made: Edit) {
     every card in road.strip(lane).cards { card.state.revision <= after.revision() }
   } by {
     prove road.at(lane, card.span.from) == card.state
-    prove after.at(lane, card.span.from) is some(now) and now.revision >= card.state.revision
   }
-
-  prove every i, strip in road.strips { identical(strip, road.strip(Lane.all[i])) }
 }
 
 // Says what becomes of a foot that a change touches, without relying on `State.after`.

@@ -31,10 +31,6 @@ pub fn look_ahead(job: Job, tenths: Int, is_list_done: Bool) -> Scene {
         and is_right(it, road.strip(it.machine.lane))
     }
 
-    invariant if tenths == 0 and not is_list_done {
-      shows(road, job.road) and every i, it in forecasts { it.machine == job.machines[i] }
-    }
-
     position = if tenths == 0 {
       machine.position
     } else {

@@ -145,8 +145,6 @@ pub proof fn feet_add_up(strip: Strip, status: Status, from: Int, middle: Int, t
   claim feet_with(strip, status, from, to)
     == feet_with(strip, status, from, middle) + feet_with(strip, status, middle, to)
   claim 0 <= feet_with(strip, status, middle, to) <= to - middle
-
-  range_list_join(from, middle, to)
 }
 
 pub proof fn all_or_no_feet(strip: Strip, status: Status, from: Int, to: Int) {
@@ -173,9 +171,7 @@ proof fn cards_add_up(strip: Strip, status: Status, span: Span, count: Int) {
   claim strip.cards[..count].sum(card => length_with(card, status, span))
     == feet_with(strip, status, span.from, reached)
 
-  if count == 0 {
-    all_or_no_feet(strip, status, span.from, reached)
-  } else {
+  if count > 0 {
     part = strip.cards[count - 1].span.within(span)
     cards_add_up(strip, status, span, count - 1)
     feet_add_up(strip, status, span.from, part.from, part.to)

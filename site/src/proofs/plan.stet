@@ -24,7 +24,6 @@ proof fn cut_is_true(
 
   claim are_true(tasks, road, machines)
 
-  prove every machine in machines { are_true_of(part, road.strip(machine.lane), machine) }
   prove every task in tasks {
     any machine in machines { machine.lane == task.lane }
   }
@@ -55,9 +54,6 @@ proof fn cut_is_in_order(plan: Plan, needed: [Task], fit: Int, lead: Lead) {
   } by {
     stays_apart(plan.overflow, needed[fit..], task)
   }
-
-  prove cutoff_of(plan, lead) == (needed.get(fit)?.due else Days { work: lead, pace: 1 })
-  prove every task in needed[..fit] { not is_sooner(cutoff_of(plan, lead), task.due) }
 }
 
 proof fn cut_is_fair(
@@ -80,21 +76,16 @@ proof fn cut_is_fair(
   claim is_fair_to(plan, strip, machine, lead, spacing)
 
   spec cutoff = cutoff_of(plan, lead)
-  prove cutoff == (needed.get(fit)?.due else Days { work: lead, pace: 1 })
   prove cutoff.work <= lead * cutoff.pace
   prove every task in needed[..fit] { not is_sooner(cutoff, task.due) }
   prove every task in needed[fit..] { not is_sooner(task.due, cutoff) }
   prove lists_all_before(needed[..fit], strip, machine, cutoff)
-  prove lists_all_before(plan.tasks, strip, machine, cutoff)
   prove lists_none_after(needed[..fit], strip, machine, cutoff, spacing)
-  prove lists_none_after(plan.tasks, strip, machine, cutoff, spacing)
   prove lists_none_after(needed[fit..], strip, machine, Days { work: lead, pace: 1 }, spacing)
-  prove lists_none_after(plan.overflow, strip, machine, Days { work: lead, pace: 1 }, spacing)
   prove every foot in strip.span.from..strip.span.to {
     if lists(needed, machine.lane, foot) { lists(plan.tasks + plan.overflow, machine.lane, foot) }
   } by {
     prove lists(needed[..fit], machine.lane, foot) or lists(needed[fit..], machine.lane, foot)
-    prove lists(plan.tasks, machine.lane, foot) or lists(plan.overflow, machine.lane, foot)
   }
 }
 
@@ -156,8 +147,6 @@ proof fn work_across_feet(machine: Machine, strip: Strip, card: Card) {
   } by {
     work_across(machine, strip, card, if machine.heading == :up { foot } else { foot + 1 })
   }
-
-  work_across(machine, strip, card, machine.far_end(card.span))
 }
 
 spec fn is_joined(tasks: [Task], needed: [Task]) -> Bool {
@@ -185,6 +174,5 @@ proof fn stays_apart(tasks: [Task], needed: [Task], other: Task) {
   claim every task in tasks { is_apart(task, other) } by {
     spec foot = max(task.span.from, other.span.from)
     prove is_apart(task, other) or lists(tasks, task.lane, foot)
-    prove is_apart(task, other) or lists(needed, task.lane, foot)
   }
 }

@@ -129,19 +129,7 @@ pub fn Job.drive(edit self, lane: Lane, to: Station, at: Moment) -> Bool {
 
   claim @name == old @name and @units == old @units and @crew == old @crew
 
-  // What it crossed keeps its revision and any flag, and every other foot stays as it was.
-  claim if result and driven is some(machine) {
-    every other: Lane {
-      every foot: Int {
-        was = (old @road).at(other, foot)
-        if other == lane and machine.way_to(to).has(foot) and was is some(state) {
-          @road.at(other, foot) == State { ..state, status: :built }
-        } else {
-          @road.at(other, foot) == was
-        }
-      }
-    }
-  }
+  claim if result { has_built_the_way(old self, self, lane, to) }
 
   // A day's work never leaves an unbuilt foot behind the machine.
   claim if result and driven is some(machine) {
@@ -168,6 +156,19 @@ spec fn is_fair_move(job: Job, lane: Lane, to: Station) -> Bool {
     and is_clear(job.road.strip(lane), machine.way_to(to))
 }
 
+// What the lane's machine crossed is built, with its revision and any flag, and the rest of the
+// lane is as it was.
+spec fn has_built_the_way(was: Job, now: Job, lane: Lane, to: Station) -> Bool {
+  was.machine_in(lane) is some(machine) and every foot: Int {
+    before = was.road.at(lane, foot)
+    if machine.way_to(to).has(foot) and before is some(state) {
+      now.road.at(lane, foot) == State { ..state, status: :built }
+    } else {
+      now.road.at(lane, foot) == before
+    }
+  }
+}
+
 // Logs every machine's move. Returns false, and logs none, if any of them is refused.
 pub fn Job.log_day(edit self, moves: [(Lane, Station)], at: Moment) -> Bool {
   claim result or identical(self, old self)
@@ -175,22 +176,13 @@ pub fn Job.log_day(edit self, moves: [(Lane, Station)], at: Moment) -> Bool {
     result == every move in moves { is_fair_move(old self, move.0, move.1) }
   }
 
-  claim if result and moves.all_distinct(move => move.0) {
-    every move in moves { @machine_in(move.0)?.position == move.1 }
-  }
+  claim if result and moves.all_distinct(move => move.0) { has_logged(old self, self, moves) }
 
   var next = copy self
   for done, (lane, to) in moves {
-    invariant every other: Lane {
-      moves[..done].any(move => move.0 == other)
-        or (next.machine_in(other) == @machine_in(other)
-          and identical(next.road.strip(other), @road.strip(other)))
-    }
-
     invariant if moves.all_distinct(move => move.0) {
-      every move in moves[..done] {
-        is_fair_move(self, move.0, move.1) and next.machine_in(move.0)?.position == move.1
-      }
+      has_logged(self, next, moves[..done])
+        and every move in moves[..done] { is_fair_move(self, move.0, move.1) }
     }
 
     if not next.drive(lane, to, at) { return false }
@@ -198,4 +190,19 @@ pub fn Job.log_day(edit self, moves: [(Lane, Station)], at: Moment) -> Bool {
 
   self = next
   true
+}
+
+// Each of these machines has made its move, and nothing has changed in the other lanes.
+spec fn has_logged(was: Job, now: Job, moves: [(Lane, Station)]) -> Bool {
+  (every move in moves {
+    (lane, to) = move
+    was.machine_in(lane) is some(machine)
+      and now.machine_in(lane) == Machine { ..machine, position: to }
+      and has_built_the_way(was, now, lane, to)
+  })
+    and every other: Lane {
+      moves.any(move => move.0 == other)
+        or (now.machine_in(other) == was.machine_in(other)
+          and identical(now.road.strip(other), was.road.strip(other)))
+    }
 }

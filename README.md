@@ -24,18 +24,31 @@ These are **proved**, for every road and every foot (or meter) of it:
 2. A change alters nothing outside its range and its lanes. So splitting and merging never change what's recorded for a foot, and neighbors merge only when their status, revision and flag all match. When those match, they always merge.
 3. Work moves forward one step at a time. Nothing is checked that wasn't staked, or built that wasn't checked, and stakes never pass from one revision to another.
 4. Damage sends the stakes in its range back to Requested, and leaves built work alone.
-5. A design change recalls all the unbuilt stakes in its range, and flags everything built there. A flag only goes when the work is accepted or sent back.
-6. A machine's forecast stall is the first foot ahead of it that's neither checked nor built. The first stall is the one with the least time to go. Working out that time is only tested.
-7. Tomorrow's list fits in the crew's day, and names only stretches that are waiting, with their true status and revision. That it leaves out nothing more urgent is only tested.
-8. When a machine's move is logged, it leaves no unbuilt foot between where it was and the station that was logged. That a fair move is accepted is only tested.
+5. A design change recalls all the unbuilt stakes in its range, and flags everything built there. Its revision is newer than any on the road, and no change to the cards lowers the road's revision. A flag names the older revision that the work was built to, and only goes when the work is accepted or sent back.
+6. The board's four columns hold each card that the filters let through exactly once, under its own status and in the road's order, and hold nothing else.
+7. Every machine is forecast once, against the cards of its own side and layer. Its stall is the first foot ahead of it that's neither checked nor built, and its time is that of building the checked feet on the way, at its own pace. The first stall is the one with the least time to go.
+8. Tomorrow's list fits in the crew's day, and names only stretches that are waiting ahead of a machine, with their true status, revision and time. The soonest comes first, and no foot is named twice.
+9. The list leaves out nothing more urgent than what it has, to within one interval between stakes. Work is only left over when there's less than an interval of room, and the list and what didn't fit together have every foot that's needed within the lead.
+10. Once the list is staked and checked, no machine stalls within the lead. If some work didn't fit, the first stall instead comes at just the time given for that work.
+11. A machine's move is accepted exactly when it isn't backward and crosses only checked or built road. The machine ends at the logged station, what it crossed is built, and every other foot and machine stays as it was. A day is logged whole or not at all.
+12. Placing or removing a machine changes nothing but that lane's machine.
+13. The station offered for a day's work is one that the machine gets to by building its whole pace, unless it runs out of stakes or road first.
+14. The map is given every machine, with a true forecast for the cards that it's given. Outside a preview, those are the job's own cards and positions.
+15. No job makes the working out of the columns, the forecasts, the list or the next revision panic.
 
-A saved job or an opened file is checked against rule 1 as it's read, and is refused if it breaks it.
+The proofs stop at the values that the views are given and the changes that they ask for. No claim says what's drawn, or that a view passes the right ones. The exception is rule 5's newer revision, which every caller of `Job.make` has to prove. Rules 8 to 10 are stated in plan_rules.stet.
+
+These are **checked as the page runs**:
+
+- A saved job or an opened file is refused if it breaks rule 1, has matching neighbors that aren't merged, has a machine off the road or two in a lane, or has a card that was built to a revision no older than its own, or that's past Rev 999999.
+- A machine that's placed has to be on the road. The form checks that first.
 
 These are only **tested**:
 
-- The time to each stall, and how far a machine gets in a day, against a machine that goes a foot at a time.
-- That tomorrow's list is in order of need, lists no foot twice, and keeps each machine going for the whole lead unless it says what didn't fit.
-- Reading and writing stations, the diary, saving, Undo and two tabs at once.
+- The lengths shown before a change, what the diary says of it, and that a stretch on the list is one task and not several. A slow model that goes a foot at a time checks these, along with the cards, the forecasts and the list, for six machines and several revisions, in feet and in meters.
+- How a time is rounded and worded, a stall's color, and the warning about the layer below.
+- How far a preview moves the machines, and what it marks as built.
+- Reading and writing stations, saving, Undo and two tabs at once.
 - Everything on the screen: that the forms make the change that they describe, and that the figures, lists and drawings match answers worked out by hand.
 
 ## Where the brief was silent
@@ -46,7 +59,8 @@ These are only **tested**:
 - Layers are forecast separately. The list warns when the layer below a task isn't built, but nothing is refused for that, and one machine never holds up another.
 - The crew has a daily length and a lead, in days, that it tries to keep. A length counts the same whether it needs staking and checking or only checking. When the day is too short, it's shared between the machines, a stake at a time (every 50 ft or 20 m).
 - Any card can go back to Requested, and a checked one can go back to Staked.
-- Revisions are numbered across the whole job. Flagged work takes the new revision, and remembers the one that it was built to.
+- Revisions are numbered across the whole job, up to 999999. Flagged work takes the new revision, and remembers the one that it was built to.
+- If another tab has changed the job and this one hasn't heard, a revision that's been taken or a move that's no longer fair is refused, with a message.
 - A job's ends and units are fixed once it's started.
 
 ## The code
@@ -56,6 +70,7 @@ It's all in site/src.
 | | Files |
 |-|-|
 | The rules, with no page in them | span, units, lane, card, strip, road, machine, forecast, plan, diary, job, scene, scale, typed_range |
+| What the list promises, and its lemmas | plan_rules, proofs/plan |
 | The state | desk, overlay, and sample for a first visit |
 | The views | app, and the rest, each beside its styles and tests |
 

@@ -1,6 +1,7 @@
 import json
 import test_tabs { BrowserTab, css, open_tab }
 import ./road { Edit }
+import ./screen { pick, type_range }
 import ./span { Span }
 
 with test_tabs
@@ -49,4 +50,100 @@ test "a tab that missed a change while it was hidden shows it on coming back" {
   tab.store(:local, "job", json.encode(Job("Spur", :feet, Span.between(0, 900))), is_heard: false)
   tab.show()
   expect tab.texts(css("h1")) == ["Spur"]
+}
+
+// Every way that a person has of changing the job.
+type Way =
+  | task_button
+  | card_arrow
+  | stretch
+  | damage
+  | design
+  | day
+  | crew
+  | machine
+  | removal
+  | rename
+  | new_job
+  | sample
+  | file
+  | undo
+  | redo
+
+// Goes as far as the last step, with something to undo and something to redo.
+fn get_ready(tab: BrowserTab, way: Way) {
+  tab.click("Mark Left base 139+00 – 145+00 checked")
+  tab.click("Mark Right paving 106+00 – 112+00 checked")
+  tab.click("Undo")
+  match way {
+    :task_button | :card_arrow | :undo | :redo => {}
+    :stretch => tab.click("Open Right base 112+00 – 118+00")
+    :damage => {
+      tab.click("Report damage")
+      type_range(tab, "128+00", "131+00")
+      tab.click("Right base")
+    }
+    :design => {
+      tab.click("Design change")
+      type_range(tab, "128+00", "131+00")
+    }
+    :day => tab.click("Log the day")
+    :crew => {
+      tab.click("Crew settings")
+      tab.type("Days to stay ahead", "5")
+    }
+    :machine | :removal => {
+      tab.click("Change Grader 12")
+      tab.type("Pace, in ft a day", "100")
+    }
+    :rename => {
+      pick(tab, "Rename…")
+      tab.type("Name", "Bypass")
+    }
+    :new_job => {
+      pick(tab, "Start a new job…")
+      tab.type("Name", "Bypass")
+      type_range(tab, "0+00", "9+00")
+    }
+    :sample => pick(tab, "Load the sample")
+    :file => {
+      text = json.encode(Job("Bypass", :feet, Span.between(0, 900)))
+      tab.add_file("bypass.json", "application/json", text.bytes)
+      pick(tab, "Open a copy…")
+    }
+  }
+}
+
+fn take_last_step(tab: BrowserTab, way: Way) {
+  match way {
+    :task_button => tab.click("Mark task 1 staked")
+    :card_arrow => tab.click("Mark Left subgrade 163+00 – 168+00 checked")
+    :stretch => tab.click("Accept 600 ft as built")
+    :damage => tab.click("Send back")
+    :design => tab.click("Issue Rev 3")
+    :day => tab.click("Mark it built")
+    :crew | :machine | :rename => tab.click("Save")
+    :removal => tab.click("Remove")
+    :new_job => tab.click("Start")
+    :sample => tab.click("Load it")
+    :file => tab.drop_files(css(".drop-zone"), ["bypass.json"])
+    :undo => tab.click("Undo")
+    :redo => tab.click("Redo")
+  }
+}
+
+test "a change is saved exactly when it was made to the job on the screen" {
+  (way, is_behind) = (each(Way.all), each(false, true))
+  tab = open_tab("/")
+  get_ready(tab, way)
+  var before = stored_job(tab)
+  if is_behind {
+    before.name = "Mill Road"
+    tab.store(:local, "job", json.encode(before), is_heard: false)
+  }
+
+  take_last_step(tab, way)
+  expect (stored_job(tab) == before) == is_behind
+  expect tab.count(css(".toast[data-kind=warning]")) == Int(is_behind)
+  expect tab.texts(css("h1")) == [stored_job(tab).name] and tab.count(css("dialog")) == 0
 }

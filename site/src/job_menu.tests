@@ -1,12 +1,7 @@
-import test_tabs { BrowserTab, css, open_tab, role }
-import ./screen { cards, headline, type_range }
+import test_tabs { css, open_tab, role }
+import ./screen { cards, headline, pick, type_range }
 
 with test_tabs
-
-fn pick(tab: BrowserTab, item: Str) {
-  tab.click("Job")
-  tab.click(item)
-}
 
 test "a new job in meters is requested from end to end" {
   tab = open_tab("/")

@@ -19,3 +19,8 @@ pub fn type_range(tab: BrowserTab, from: Str, to: Str) {
 }
 
 pub fn headline(tab: BrowserTab) -> Text { tab.texts(css(".headline p")).join(". ") }
+
+pub fn pick(tab: BrowserTab, item: Str) {
+  tab.click("Job")
+  tab.click(item)
+}

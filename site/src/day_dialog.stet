@@ -25,11 +25,9 @@ pub view DayDialog() {
   fn save() {
     now = Clock.now()
     moves = @rows.map(row => (row.forecast.machine.lane, reached(row.typed)))
-    desk.change(it => if it.log_day(moves, now) {
+    desk.change(it => {
+      if not it.log_day(moves, now) { panic("the form has checked each move") }
       toasts.show("The day's work is logged.", kind: :success, duration: 3s)
-    } else {
-      // Another tab changed the job, and this one hadn't heard.
-      toasts.show("A machine can no longer get that far. Nothing was logged.", kind: :warning)
     })
 
     overlay.close()

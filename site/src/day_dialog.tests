@@ -69,6 +69,6 @@ test "a day isn't called logged if a tab that this one hasn't heard from took th
   tab.store(:local, "job", json.encode(other), is_heard: false)
   tab.click("Mark it built")
   expect tab.count(css(".toast[data-kind=success]")) == 0
-  expect tab.is_visible("A machine can no longer get that far. Nothing was logged.")
+  expect tab.is_visible("That wasn't done, since this tab was out of date.")
   expect tab.texts(css(".column[data-status=built] h3 small")) == ["15,900 ft"]
 }

@@ -31,27 +31,37 @@ fn catch_up() {
   overlay.close()
 }
 
+// A tab that's frozen, or in the back/forward cache, doesn't hear the others save.
+task look_on_return {
+  loop {
+    await Window.wait_for(["visibilitychange", "pageshow", "focus"])
+    @saved.read_again()
+  }
+}
+
+// This is the only way that the job is saved. A person means a step for the job that they can see,
+// so it's refused if another tab has since saved a different one.
+fn save_after(step: fn(edit Job)) {
+  var next = copy @job
+  @saved.read_again()
+  if @job != next {
+    return toasts.show("That wasn't done, since this tab was out of date.", kind: :warning)
+  }
+
+  step(edit next)
+  @saved.set(next)
+}
+
 // Makes one step that Undo can take back.
 pub fn change(make_change: fn(edit Job)) {
-  @saved.read_again()
-  var next = copy @job
-  @history.change(edit next, it => make_change(edit it))
-  @saved.set(next)
+  save_after(next => @history.change(edit next, it => make_change(edit it)))
 }
 
 // Changes the cards, and says what happened.
 pub fn make(made: Edit, note: Str = "") {
   now = Clock.now()
-
-  // Another tab may have saved without this one hearing, so all of this looks at the newest job.
   change(it => {
-    if not it.road.allows(made.change) {
-      return toasts.show(
-        "That revision has already been issued. Nothing was changed.",
-        kind: :warning,
-      )
-    }
-
+    if not it.road.allows(made.change) { panic("the form offers only the next revision") }
     entries = it.diary.size
     it.make(made, now, note: note.trim())
     entry = it.diary.get(entries) else return
@@ -64,13 +74,11 @@ pub fn make(made: Edit, note: Str = "") {
 }
 
 pub fn undo_change() {
-  var next = copy @job
-  if @history.undo(edit next) { @saved.set(next) }
+  if @can_undo { save_after(next => @history.undo(edit next)) }
 }
 
 pub fn redo_change() {
-  var next = copy @job
-  if @history.redo(edit next) { @saved.set(next) }
+  if @can_redo { save_after(next => @history.redo(edit next)) }
 }
 
 pub fn station(at: Station) -> Text { @job.units.station(at) }

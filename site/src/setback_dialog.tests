@@ -86,6 +86,6 @@ test "a revision isn't issued twice, even if this tab hasn't heard of the first"
   type_range(tab, "127+00", "141+00")
   tab.store(:local, "job", json.encode(other), is_heard: false)
   tab.click("Issue Rev 3")
-  expect tab.is_visible("That revision has already been issued. Nothing was changed.")
+  expect tab.is_visible("That wasn't done, since this tab was out of date.")
   expect tab.count(css(".toast[data-kind=success]")) == 0 and tab.count(css(".band.flagged")) == 1
 }

@@ -147,3 +147,21 @@ test "a change is saved exactly when it was made to the job on the screen" {
   expect tab.count(css(".toast[data-kind=warning]")) == Int(is_behind)
   expect tab.texts(css("h1")) == [stored_job(tab).name] and tab.count(css("dialog")) == 0
 }
+
+test "a tab whose save failed doesn't later erase what another tab has saved" {
+  (first, second) = (open_tab("/"), open_tab("/"))
+  first.set_storage_full(true)
+  first.click("Mark task 1 staked")
+  first.set_storage_full(false)
+  second.click("Mark Left base 139+00 – 145+00 checked")
+  first.click("Mark Left subgrade 163+00 – 168+00 checked")
+  expect stored_job(first).road.at(:left_base, 139_00)?.status == :checked
+}
+
+test "the browser asks before a change that wasn't saved is left behind" {
+  tab = open_tab("/")
+  tab.set_storage_full(true)
+  tab.click("Mark task 1 staked")
+  tab.reload()
+  expect tab.browser_messages() == ["Leave site?"]
+}

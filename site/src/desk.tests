@@ -1,4 +1,5 @@
 import json
+import random
 import test_tabs { BrowserTab, css, open_tab }
 import ./road { Edit }
 import ./screen { pick, type_range }
@@ -164,4 +165,60 @@ test "the browser asks before a change that wasn't saved is left behind" {
   tab.click("Mark task 1 staked")
   tab.reload()
   expect tab.browser_messages() == ["Leave site?"]
+}
+
+type Which = first | second
+type Event = work(Which) | reload(Which) | set_full(Bool)
+
+// Each run opens two tabs in Chromium, so there are a few long runs and not hundreds of short ones.
+fn drawn_events(seed: Int) -> List<Event> {
+  var rng = random.new(seed)
+  List.filled_by(20, _ => {
+    which = Which.all[rng.below(2)]
+    match rng.below(5) {
+      0 | 1 => Event.work(which)
+      2 => :reload(which)
+      else => :set_full(rng.below(2) == 0)
+    }
+  })
+}
+
+// Each piece of work is one entry in the diary, so counting those shows whether any was lost.
+test "two tabs lose no work unasked, however the storage fills and empties" {
+  events = drawn_events(each(0..8))
+  tabs = [open_tab("/"), open_tab("/")]
+  var entries = sample_job(Clock.now()).diary.size
+  var is_full = false, unsaved = [0, 0], is_overtaken = [false, false]
+
+  // Every run starts with a failed save.
+  opening: List<Event> = [:work(:second), :set_full(true), :work(:first), :set_full(false)]
+  for event in opening + events {
+    match event {
+      :set_full(is_now_full) => {
+        is_full = is_now_full
+        for tab in tabs { tab.set_storage_full(is_full) }
+      }
+      :work(which) => {
+        (this, other) = (Int(which), 1 - Int(which))
+        tabs[this].press_in(css(".tomorrow li:first-child .done"), "enter")
+        if not is_overtaken[this] { unsaved[this] += 1 }
+        if not is_overtaken[this] and not is_full {
+          entries += replace(edit unsaved[this], 0)
+          is_overtaken[other] = unsaved[other] > 0
+        }
+      }
+      :reload(which) => {
+        this = Int(which)
+        questions = tabs[this].browser_messages().size
+        tabs[this].reload()
+        expect tabs[this].browser_messages().size == questions + Int(unsaved[this] > 0)
+        (unsaved[this], is_overtaken[this]) = (0, false)
+      }
+    }
+
+    expect stored_job(tabs[0]).diary.size == entries
+    for at, tab in tabs {
+      expect tab.count(css(".page > .alert")) == Int(unsaved[at] > 0)
+    }
+  }
 }

@@ -1,4 +1,5 @@
 // The job that's open. Every change to it goes through here, and is saved at once.
+import router
 import storage
 import extra/undo
 import widgets/toasts
@@ -9,11 +10,20 @@ import ./road { Edit }
 import ./sample { sample_job }
 import ./span { Span, Station }
 
+const storage_key = "job"
+
 var opened_at = Clock.now()
 var history = undo.History<Job>.new(max_steps: 100)
 
-live saved =
-  storage.slot("job", sample_job(@opened_at), shows_notice: false, on.outside_change: catch_up())
+// What the browser held just after this tab last tried to save.
+var last_stored: Text? = none
+
+live saved = storage.slot(
+  storage_key,
+  sample_job(@opened_at),
+  shows_notice: false,
+  on.outside_change: catch_up(),
+)
 
 pub live job: Job = @saved.value
 pub live forecasts = @job.forecasts()
@@ -39,6 +49,12 @@ task look_on_return {
   }
 }
 
+task keep_unsaved_work {
+  run while @is_unsaved
+
+  await router.ask_before_leaving("Your latest change wasn't saved. Leave anyway?")
+}
+
 // This is the only way that the job is saved. A person means a step for the job that they can see,
 // so it's refused if another tab has since saved a different one.
 fn save_after(step: fn(edit Job)) {
@@ -48,8 +64,18 @@ fn save_after(step: fn(edit Job)) {
     return toasts.show("That wasn't done, since this tab was out of date.", kind: :warning)
   }
 
+  // After a failed save the slot keeps this tab's job, whatever the others save.
+  if @is_unsaved and Storage.get(:local, storage_key) != @last_stored {
+    return toasts.show(
+      "That wasn't done, since it would erase another tab's work. Save a copy of this tab's job, and reload.",
+      kind: :warning,
+      duration: 10s,
+    )
+  }
+
   step(edit next)
   @saved.set(next)
+  @last_stored = Storage.get(:local, storage_key)
 }
 
 // Makes one step that Undo can take back.

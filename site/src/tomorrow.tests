@@ -1,4 +1,4 @@
-import test_tabs { BrowserTab, css, open_tab }
+import test_tabs { BrowserTab, css, open_tab, wait }
 import ./screen { type_range }
 
 with test_tabs
@@ -80,4 +80,12 @@ test "after a design change, each task names the drawing to stake it from" {
   expect orders(tab) == ["Stake 145+00 – 146+00", "Stake 146+00 – 148+50"]
   expect tab.texts(css(".tomorrow .details"))
     == ["Right subgrade · 100 ft · Rev 3", "Right subgrade · 250 ft · Rev 1"]
+}
+
+test "a double tap marks a task staked, and not checked as well" {
+  tab = open_tab("/")
+  tab.tap(css(".tomorrow li:first-child .done"))
+  wait(100ms)
+  tab.tap(css(".tomorrow li:first-child .done"))
+  expect orders(tab)[0] == "Check 145+00 – 148+50"
 }

@@ -1,5 +1,5 @@
 import json
-import test_tabs { css, open_tab, role }
+import test_tabs { css, open_tab, role, wait }
 import ./job { Job }
 import ./lane { Lane }
 import ./machine { Machine }
@@ -67,4 +67,28 @@ test "a twenty-mile job with hundreds of cards opens and can be changed" {
     == "Rig 5 runs out of stakes in 0.2 days. Right subgrade at 5+00 needs staking."
   tab.click("Mark task 1 staked")
   expect headline(tab).ends_with("at 5+00 is staked, but not checked.")
+}
+
+test "a double click or tap on any button that moves work forward makes one change" {
+  button = css(
+    each(
+      ".tomorrow li:nth-child(1) .done",
+      ".tomorrow li:nth-child(2) .done",
+      ".column[data-status=requested] li:first-child .forward",
+      ".column[data-status=staked] li:first-child .forward",
+      ".column[data-status=checked] li:first-child .forward",
+    )
+  )
+
+  tab = open_tab("/")
+  if each(false, true) {
+    tab.double_click(button)
+  } else {
+    tab.tap(button)
+    wait(100ms)
+    tab.tap(button)
+  }
+
+  tab.click("Undo")
+  expect tab.is_disabled("Undo") and tab.count(css("dialog")) == 0
 }

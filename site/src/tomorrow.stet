@@ -58,7 +58,13 @@ pub view Tomorrow() {
 }
 
 view TaskRow(number: Int, task: Task) {
-  next: Status = if task.state.status == :requested { :staked } else { :checked }
+  live next: Status = if task.state.status == :requested { :staked } else { :checked }
+  live button_id: HtmlName = "mark-{task.lane.name}-{task.span.from}"
+
+  fn mark() {
+    if @next == :staked { Window.focus(@button_id) }
+    desk.make(Edit { lanes: [task.lane], span: task.span, change: :move(task.state.status, @next) })
+  }
 
   <li>
     <span class="task-number">"{number}"</span>
@@ -72,21 +78,15 @@ view TaskRow(number: Int, task: Task) {
         <p class="caution">"The layer below isn't all built yet."</p>
       }
     </div>
-    // A second click would land on the check that takes this task's place.
+    // The key makes the check a new button, which the rest of a double click or tap doesn't press.
     <button
+      key={@next}
+      id={@button_id}
       class="done small"
-      aria-label="Mark task {number} {next.name}"
-      on.click={
-        if event.click_count <= 1 {
-          desk.make(Edit {
-            lanes: [task.lane],
-            span: task.span,
-            change: :move(task.state.status, next),
-          })
-        }
-      }
+      aria-label="Mark task {number} {@next.name}"
+      on.click={mark()}
     >
-      "Mark {next.name}"
+      "Mark {@next.name}"
     </button>
   </li>
 }

@@ -89,3 +89,11 @@ test "a double tap marks a task staked, and not checked as well" {
   tab.tap(css(".tomorrow li:first-child .done"))
   expect orders(tab)[0] == "Check 145+00 – 148+50"
 }
+
+test "the keyboard stays on a task from its staking to its check, and then in the list" {
+  tab = open_tab("/")
+  tab.press_in("Mark task 1 staked", "enter")
+  expect tab.is_focused("Mark task 1 checked")
+  tab.press("enter")
+  expect orders(tab)[0] == "Check 139+00 – 145+00" and tab.is_focused(css(".tomorrow ol"))
+}

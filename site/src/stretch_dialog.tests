@@ -115,3 +115,11 @@ test "a dialog closes when another tab changes the job" {
   second.click("Mark Left base 139+00 – 145+00 checked")
   expect first.count(css("dialog")) == 0
 }
+
+test "the slider moves the right end of a range that was typed down station" {
+  tab = open_tab("/")
+  tab.click("Open Left base 139+00 – 145+00")
+  type_range(tab, "145+00", "139+00")
+  tab.type("Start of the part", "14000")
+  expect choices(tab)[0] == "Mark 500 ft checked"
+}

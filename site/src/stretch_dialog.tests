@@ -1,5 +1,6 @@
 import test_tabs { BrowserTab, css, open_tab }
 import ./screen { cards, show_lane, type_range }
+import ./units { Units }
 
 with test_tabs
 
@@ -122,4 +123,19 @@ test "the slider moves the right end of a range that was typed down station" {
   type_range(tab, "145+00", "139+00")
   tab.type("Start of the part", "14000")
   expect choices(tab)[0] == "Mark 500 ft checked"
+}
+
+test "a thumb moves its own end of the range and leaves the other, however that was typed" {
+  // The ends are on stakes, between stakes, or beyond the card that was opened.
+  (low, high) = each((139_00, 145_00), (140_37, 143_12), (128_00, 147_00))
+  (from, to) = each((low, high), (high, low))
+  (thumb, expected) =
+    each(("Start of the part", [142_00, high]), ("End of the part", [low, 142_00]))
+
+  tab = open_tab("/")
+  tab.click("Open Left base 139+00 – 145+00")
+  type_range(tab, "{from}", "{to}")
+  tab.type(thumb, "14200")
+  ends = ["From station", "To station"].filter_map(field => Units.feet.read(tab.value(field)))
+  expect ends.sorted() == expected
 }

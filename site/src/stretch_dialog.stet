@@ -71,6 +71,8 @@ view Picker(lane: Lane, bounds: Span, picked: Span?, edit typed: TypedRange) {
 
   // An end that was typed between two stakes stays there until its own thumb moves.
   fn slide() {
+    // The fields may have been typed in either order, but the thumbs always go up station.
+    if picked is some(span) { @typed = TypedRange.of(span, desk.job.units) }
     was = picked.map(span => thumbs_round(span.within(bounds)))
     if was?.low != @thumbs.low { @typed.from = desk.station(bounds.nearest(@thumbs.low)) }
     if was?.high != @thumbs.high { @typed.to = desk.station(bounds.nearest(@thumbs.high)) }

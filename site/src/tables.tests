@@ -43,3 +43,18 @@ test "a saved diary is shown, however far off its dates are" {
   tab.click(role(:tab, "Diary"))
   expect tab.count(role(:alert)) == 0 and tab.count(css("tbody tr")) == job.diary.size
 }
+
+test "the diary doesn't say that a stretch was checked because those on either side were" {
+  tab = open_tab("/")
+  tab.click("Open Left paving 123+00 – 180+00")
+  type_range(tab, "130+00", "131+00")
+  tab.click("Mark 100 ft staked")
+  tab.click("Open Left paving 131+00 – 180+00")
+  type_range(tab, "135+00", "137+00")
+  tab.click("Mark 200 ft staked")
+  tab.click("Open Left paving 130+00 – 131+00")
+  type_range(tab, "130+00", "137+00")
+  tab.click("Mark 300 ft checked")
+  tab.click("Open Left paving 131+00 – 135+00")
+  expect tab.texts(css(".history .what")) == []
+}

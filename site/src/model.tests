@@ -53,18 +53,18 @@ fn model_after(was: State, change: Change) -> State {
   }
 }
 
-// Returns how many feet it altered.
-fn Model.change(edit self, lanes: [Lane], a: Int, b: Int, change: Change) -> Int {
-  var altered = 0
+// Returns each lane and foot that it altered.
+fn Model.change(edit self, lanes: [Lane], a: Int, b: Int, change: Change) -> List<(Int, Int)> {
+  var altered = List<(Int, Int)>()
   for lane in lanes {
     for foot in min(a, b)..max(a, b) {
       now = model_after(@feet[Int(lane)][foot], change)
-      if now != @feet[Int(lane)][foot] { altered += 1 }
+      if now != @feet[Int(lane)][foot] { altered.push((Int(lane), foot)) }
       @feet[Int(lane)][foot] = now
     }
   }
 
-  if altered > 0 and change is :redesign(revision) { @revision = revision }
+  if not altered.is_empty() and change is :redesign(revision) { @revision = revision }
   altered
 }
 
@@ -173,17 +173,30 @@ fn expect_same(job: Job, model: Model) {
   expect_same_plan(job, model)
 }
 
-// Makes a change in both. The diary has to say how much it altered, and be enough to make it again.
+// Makes a change in both. The diary has to name each foot that it altered once, and no other.
 fn make(edit job: Job, edit model: Model, lanes: [Lane], a: Int, b: Int, change: Change) {
   (before, entries) = (copy job.road, job.diary.size)
   made = Edit { lanes: lanes.list(), span: Span.between(start + a, start + b), change }
   altered = model.change(lanes, a, b, change)
   job.make(made, Clock.now())
-  expect before.length_affected_by(made) == altered
-  expect job.diary.size == entries + Int(altered > 0)
-  if job.diary.get(entries) is some(entry) {
-    expect entry.length == altered and before.after(entry.made) == job.road
+  expect before.length_affected_by(made) == altered.size
+
+  added = job.diary[entries..]
+  expect added.flat_map(entry => feet_named(entry.made)).sorted() == altered.sorted()
+  for i, entry in added {
+    expect entry.made.change == change and entry.length == feet_named(entry.made).size > 0
+
+    // An unbroken stretch is one entry, which has all the lanes where just that stretch changed.
+    span = entry.made.span
+    expect not added[..i].any(other => other.made.span == span)
+    for lane in entry.made.lanes { expect not altered.has((Int(lane), span.to - start)) }
   }
+}
+
+fn feet_named(made: Edit) -> List<(Int, Int)> {
+  made.lanes.flat_map(
+    lane => List.filled_by(made.span.length(), n => (Int(lane), made.span.from - start + n))
+  )
 }
 
 fn take_step(edit job: Job, edit model: Model, step: Step) {

@@ -91,11 +91,10 @@ pub fn make(made: Edit, note: Str = "") {
     entries = it.diary.size
     it.make(made, now, note: note.trim())
     entry = it.diary.get(entries) else return
-    toasts.show(
-      "{entry.title()}: {entry.place()}, {it.units.range(entry.made.span)}",
-      kind: :success,
-      duration: 3s,
-    )
+    var news = "{entry.title()}: {entry.place()}, {it.units.range(entry.made.span)}"
+    others = it.diary.size - entries - 1
+    if others > 0 { news.add(", and {others.with_noun("other stretch", "other stretches")}") }
+    toasts.show(news, kind: :success, duration: 3s)
   })
 }
 

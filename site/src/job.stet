@@ -33,7 +33,7 @@ pub fn Job.new(name: Str, units: Units, span: Span) -> Job {
   Job { name, units, road: Road(span) }
 }
 
-// Changes the cards, and notes it in the diary. A change that applies to nothing leaves no note.
+// Changes the cards, and notes each stretch that it altered in the diary.
 pub fn Job.make(edit self, made: Edit, at: Moment, note: Str = "") {
   proved require @road.allows(made.change)
   claim identical(self, Job { ..old self, road: (old @road).after(made), diary: @diary })
@@ -41,8 +41,8 @@ pub fn Job.make(edit self, made: Edit, at: Moment, note: Str = "") {
   // The diary is never rewritten.
   claim @diary.size >= old @diary.size and @diary[..old @diary.size] == old @diary
 
-  if @road.trimmed(made) is some(trimmed) {
-    @diary.push(Entry { at, made: trimmed, length: @road.length_affected_by(made), note })
+  for piece in @road.pieces_of(made) {
+    @diary.push(Entry { at, made: piece, length: piece.span.length() * piece.lanes.size, note })
   }
 
   @road = @road.after(made)

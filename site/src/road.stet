@@ -141,13 +141,21 @@ pub fn Road.length_affected_by(self, made: Edit) -> Int {
   @affected_by(made).sum(it => it.card.span.length())
 }
 
-// The same change, without the lanes and the ends of its span where it would do nothing.
-pub fn Road.trimmed(self, made: Edit) -> Edit? {
-  parts = @affected_by(made)
-  from = try parts.map(it => it.card.span.from).min()
-  to = try parts.map(it => it.card.span.to).max()
-  lanes = made.lanes.filter(lane => parts.any(it => it.lane == lane))
-  Edit { lanes, span: Span.between(from, to), change: made.change }
+// The same change, cut down to each unbroken stretch that it would alter. Lanes in which that's the
+// same stretch share a piece.
+pub fn Road.pieces_of(self, made: Edit) -> List<Edit> {
+  var stretches = List<(Lane, Span)>()
+  for it in @affected_by(made) {
+    if edit stretches.last() is some(last) and last.0 == it.lane and last.1.to == it.card.span.from {
+      last.1.to = it.card.span.to
+    } else {
+      stretches.push((it.lane, it.card.span))
+    }
+  }
+
+  var lanes_by_span = Map<Span, List<Lane>>()
+  for (lane, span) in stretches { lanes_by_span.get_or_insert(span, []).push(lane) }
+  lanes_by_span.map((span, lanes) => Edit { lanes, span, change: made.change })
 }
 
 // The newest drawing that's been issued for any part of the road.

@@ -55,6 +55,7 @@ test "the diary doesn't say that a stretch was checked because those on either s
   tab.click("Open Left paving 130+00 – 131+00")
   type_range(tab, "130+00", "137+00")
   tab.click("Mark 300 ft checked")
+  expect tab.is_visible("Checked: Left paving, 130+00 – 131+00, and 1 other stretch")
   tab.click("Open Left paving 131+00 – 135+00")
   expect tab.texts(css(".history .what")) == []
 }

@@ -97,3 +97,10 @@ test "the keyboard stays on a task from its staking to its check, and then in th
   tab.press("enter")
   expect orders(tab)[0] == "Check 139+00 – 145+00" and tab.is_focused(css(".tomorrow ol"))
 }
+
+test "the copied list warns that the layer below a task isn't built" {
+  tab = open_tab("/")
+  tab.click("Copy the list")
+  expect tab.copied()?.lines().get(3)
+    == "3. Stake 123+00 – 129+50, Left paving · 650 ft · Rev 1. Paver 1 needs it in 1.8 days. The layer below isn't all built yet."
+}

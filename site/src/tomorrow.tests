@@ -104,3 +104,16 @@ test "the copied list warns that the layer below a task isn't built" {
   expect tab.copied()?.lines().get(3)
     == "3. Stake 123+00 – 129+50, Left paving · 650 ft · Rev 1. Paver 1 needs it in 1.8 days. The layer below isn't all built yet."
 }
+
+test "the copied list says all that the screen does about each task" {
+  tab = open_tab("/")
+  set_crew(tab, each("500", "9000"), each("2", "10"))
+  tab.click("Copy the list")
+  lines = (tab.copied() else "").lines()
+  expect lines.size == 1 + orders(tab).size > 2
+  for number in 1..lines.size {
+    for shown in tab.texts(css(".tomorrow li:nth-child({number}) > div > *")) {
+      expect lines[number].contains(shown)
+    }
+  }
+}

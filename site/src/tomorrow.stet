@@ -74,9 +74,7 @@ view TaskRow(number: Int, task: Task) {
       </button>
       <p class="details">{details(task)}</p>
       <p class="due" class.danger={task.due.is_under(1)}>{deadline(task)}</p>
-      if task.is_on_unbuilt_layer(desk.job.road) {
-        <p class="caution">"The layer below isn't all built yet."</p>
-      }
+      if caution(task) is some(words) { <p class="caution">"{words}"</p> }
     </div>
     // The key makes the check a new button, which the rest of a double click or tap doesn't press.
     <button
@@ -129,12 +127,21 @@ fn deadline(task: Task) -> Text {
   "{machine.name} needs it {task.due.from_now()}"
 }
 
+fn caution(task: Task) -> Text? {
+  if task.is_on_unbuilt_layer(desk.job.road) {
+    "The layer below isn't all built yet."
+  } else {
+    none
+  }
+}
+
 action copy_list() {
   skip if running
 
   var text = "Tomorrow's staking, {desk.job.name}"
   for i, task in desk.plan.tasks {
     text.add("\n{i + 1}. {order(task)}, {details(task)}. {deadline(task)}.")
+    if caution(task) is some(words) { text.add(" {words}") }
   }
 
   if await Clipboard.write(text) {

@@ -1,5 +1,5 @@
 import test_tabs { css, open_tab }
-import ./screen { headline }
+import ./screen { headline, type_range }
 
 with test_tabs
 
@@ -55,4 +55,15 @@ test "with every machine removed, the page asks for one" {
   }
 
   expect headline(tab) == "No machines yet. Add one to see where it will run out of stakes."
+}
+
+test "looking at a machine and saving it doesn't change tomorrow's list" {
+  tab = open_tab("/")
+  tab.click("Design change")
+  type_range(tab, "100+00", "180+00")
+  tab.click("Issue Rev 3")
+  orders = tab.texts(css(".tomorrow .order"))
+  tab.click("Change Grader 14")
+  tab.click("Save")
+  expect tab.texts(css(".tomorrow .order")) == orders
 }

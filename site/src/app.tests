@@ -4,7 +4,7 @@ import ./job { Job }
 import ./lane { Lane }
 import ./machine { Machine }
 import ./road { Edit }
-import ./screen { headline }
+import ./screen { headline, pick }
 import ./span { Span }
 
 with test_tabs
@@ -90,5 +90,19 @@ test "a double click or tap on any button that moves work forward makes one chan
   }
 
   tab.click("Undo")
+  expect tab.is_disabled("Undo") and tab.count(css("dialog")) == 0
+}
+
+test "a form that's saved as it opened changes nothing" {
+  tab = open_tab("/")
+  machines = ["Grader 14", "Trimmer 3", "Paver 1", "Grader 9", "Grader 12"]
+  for button in machines.map(name => "Change {name}") + ["Crew settings"] {
+    tab.click(button)
+    tab.click("Save")
+    expect tab.is_disabled("Undo")
+  }
+
+  pick(tab, "Rename…")
+  tab.click("Save")
   expect tab.is_disabled("Undo") and tab.count(css("dialog")) == 0
 }

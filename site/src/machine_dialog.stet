@@ -27,7 +27,7 @@ pub view MachineDialog(opened: Lane) {
     }
 
     desk.change(it => {
-      it.remove_machine(opened)
+      if machine.lane != opened { it.remove_machine(opened) }
       it.place(machine)
     })
 

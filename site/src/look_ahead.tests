@@ -1,4 +1,4 @@
-import test_tabs { css, open_tab, wait }
+import test_tabs { css, open_tab, role, wait }
 
 with test_tabs
 
@@ -43,4 +43,14 @@ test "a change to the job ends the preview, and so does a click on the map" {
   tab.type("Tenths of a day ahead", "20")
   tab.click(css("[data-lane=left_base] .track"))
   expect tab.texts(css("output")) == ["Now"] and tab.count(css("dialog")) == 0
+}
+
+test "the keyboard can find out how far a preview has built" {
+  tab = open_tab("/")
+  tab.type("Tenths of a day ahead", "20")
+  tab.focus("Leave the preview")
+  tab.press("tab")
+  tab.press("tab")
+  wait(1s)
+  expect tab.texts(role(:tooltip)) == ["Built, 100+00 – 162+00"]
 }

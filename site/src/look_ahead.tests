@@ -1,4 +1,5 @@
 import test_tabs { css, open_tab, role, wait }
+import ./lane { Lane }
 
 with test_tabs
 
@@ -53,4 +54,20 @@ test "the keyboard can find out how far a preview has built" {
   tab.press("tab")
   wait(1s)
   expect tab.texts(role(:tooltip)) == ["Built, 100+00 – 162+00"]
+}
+
+test "each card on the map is either on the board or reached by Tab, and never both" {
+  tab = open_tab("/")
+  tab.type("Tenths of a day ahead", each("0", "20"))
+  if each(false, true) { tab.click("With tomorrow's list done") }
+  for lane in Lane.all {
+    for nth in 1..=tab.count(css("[data-lane={lane.name}] .band")) {
+      band = css("[data-lane={lane.name}] .band:nth-child({nth})")
+      tip = tab.attribute(band, "data-tip") else ""
+      (status, range) = tip.cut_text(", ")
+      column = ".column[data-status={status.lower_ascii()}]"
+      on_board = tab.count(css("{column} [aria-label='Open {lane.label} {range else ""}']"))
+      expect on_board + Int(tab.attribute(band, "tabindex") == "0") == 1
+    }
+  }
 }

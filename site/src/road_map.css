@@ -33,6 +33,7 @@
   display: grid; place-items: center end; border-radius: 3px; outline: 1px solid var(--card); outline-offset: -.5px;
 }
 .band:hover { filter: brightness(.94) }
+.band:focus-visible { z-index: 1; outline: 2px solid var(--foreground); outline-offset: 2px }
 .revision {
   margin-right: 3px; padding-inline: .25rem; border-radius: 3px; white-space: nowrap;
   font-size: .6875rem; font-weight: 600; line-height: 1.3; background: var(--card);

@@ -59,7 +59,8 @@ view LaneRow(lane: Lane, road: Road, forecast: Forecast?, scale: Scale) {
     <Track lane={lane} scale={scale}>
       for card in road.strip(lane).cards key card.span.from {
         if not card.span.overlaps(scale.shown) { continue }
-        <Band card={card} scale={scale}/>
+        is_on_board = not look_ahead.is_previewing or desk.job.road.strip(lane).cards.has(card)
+        <Band card={card} is_on_board={is_on_board} scale={scale}/>
       }
       <Planned lane={lane} scale={scale}/>
       if forecast is some(found) { <Runway forecast={found} scale={scale}/> }
@@ -88,14 +89,19 @@ view LaneName(lane: Lane) {
   </div>
 }
 
-view Band(card: Card, scale: Scale) {
+// The keyboard finds the job's cards on the board, so it only stops here at those of a preview.
+view Band(card: Card, is_on_board: Bool, scale: Scale) {
   shown = card.span.within(scale.shown)
+  label = "{card.state.status.label}, {desk.range(card.span)}"
 
   <div
     class="band ground"
     class.flagged={card.state.is_flagged()}
     data-status={card.state.status.name}
-    data-tip="{card.state.status.label}, {desk.range(card.span)}"
+    role="img"
+    aria-label={label}
+    tabindex={if is_on_board { none } else { 0 }}
+    data-tip={label}
     style.left="{scale.left(shown.from)}%"
     style.width="{scale.width(shown)}%"
   >

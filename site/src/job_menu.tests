@@ -1,4 +1,5 @@
 import test_tabs { css, open_tab, role }
+import ./machine { Machine }
 import ./screen { cards, headline, pick, type_range }
 
 with test_tabs
@@ -76,4 +77,31 @@ test "when storage is full, the page says so" {
   expect tab.has_text(css(".page > .alert"), "wasn't saved")
   tab.click("Mark task 1 checked")
   expect cards(tab, "checked").has("142+00 – 160+00 Right subgrade · 1,800 ft · Rev 1")
+}
+
+test "Undo goes back as far as the warning says, to a job that was replaced" {
+  set_time_limit(120s)
+  tab = open_tab("/")
+  var long = Job("Spur", :feet, Span.between(0, 100_000))
+  long.place(Machine { lane: :left_base, name: "Rig", position: 0, pace: 10_000 })
+  long.crew.capacity = 50
+  tab.add_file("spur.json", "application/json", json.encode(long).bytes)
+  pick(tab, "Open a copy…")
+  expect tab.has_text(
+    css("dialog"),
+    "goes back 100 changes, unless you leave the page or work in another tab",
+  )
+  tab.drop_files(css(".drop-zone"), ["spur.json"])
+
+  for _ in 1..100 { tab.press_in(css(".tomorrow .done"), "enter") }
+  for _ in 0..100 { tab.press("ctrl+z") }
+  expect tab.texts(css("h1")) == ["Route 9 widening (sample)"]
+}
+
+test "a job that's still on the screen isn't called the sample when the saved one can't be read" {
+  tab = open_tab("/")
+  tab.store(:local, "job", json.encode(Job("Spur", :feet, Span.between(0, 900))))
+  tab.store(:local, "job", "not a job")
+  expect tab.texts(css("h1, .page > .alert"))
+    == ["Spur", "The job saved in this browser couldn't be read, so it isn't the one shown here."]
 }

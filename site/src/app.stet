@@ -51,7 +51,7 @@ view Page() {
       </p>
     } else if desk.is_unreadable {
       <p class="alert warning" role="alert">
-        "The job saved in this browser couldn't be read, so this is the sample."
+        "The job saved in this browser couldn't be read, so it isn't the one shown here."
       </p>
     }
     <main>

@@ -11,9 +11,10 @@ import ./sample { sample_job }
 import ./span { Span, Station }
 
 const storage_key = "job"
+pub const undo_steps = 100
 
 var opened_at = Clock.now()
-var history = undo.History<Job>.new(max_steps: 100)
+var history = undo.History<Job>.new(max_steps: undo_steps)
 
 // What the browser held just after this tab last tried to save.
 var last_stored: Text? = none

@@ -37,7 +37,7 @@ fn replace_job(job: Job) {
 }
 
 fn replacement_warning() -> Text {
-  "This replaces {desk.job.name}. Undo brings that back until you leave the page, so save a copy if you need it."
+  "This replaces {desk.job.name}. Undo goes back {desk.undo_steps} changes, unless you leave the page or work in another tab, so save a copy if you need it."
 }
 
 action load_sample() {

@@ -35,6 +35,9 @@ pub table can_move(from: Status, to: Status) -> Bool {
 
 claim can_move(:requested, :staked) and can_move(:staked, :checked) and can_move(:checked, :built)
 
+// No card is ever stuck, since it can always be sent back to start again.
+claim every status: Status { status == :requested or can_move(status, :requested) }
+
 pub type Revision = Int where it >= 1
 
 // Revisions count up by one, so only a damaged file comes near this.

@@ -94,7 +94,10 @@ pub fn make(made: Edit, note: Str = "") {
     entry = it.diary.get(entries) else return
     var news = "{entry.title()}: {entry.place()}, {it.units.range(entry.made.span)}"
     others = it.diary.size - entries - 1
-    if others > 0 { news.add(", and {others.with_noun("other stretch", "other stretches")}") }
+    if others > 0 {
+      news.add(", and {others.with_noun("other stretch", "other stretches")}")
+    }
+
     toasts.show(news, kind: :success, duration: 3s)
   })
 }

@@ -29,6 +29,8 @@ pub Job is Json
 
 pub fn Job.new(name: Str, units: Units, span: Span) -> Job {
   require not span.is_empty()
+  claim result.units == units and result.road.span == span
+  claim every lane: Lane { result.road.strip(lane).is_untouched() }
 
   Job { name, units, road: Road(span) }
 }
@@ -37,15 +39,22 @@ pub fn Job.new(name: Str, units: Units, span: Span) -> Job {
 pub fn Job.make(edit self, made: Edit, at: Moment, note: Str = "") {
   proved require @road.allows(made.change)
   claim identical(self, Job { ..old self, road: (old @road).after(made), diary: @diary })
-
-  // The diary is never rewritten.
-  claim @diary.size >= old @diary.size and @diary[..old @diary.size] == old @diary
+  claim keeps_the_rest(old self, self)
 
   for piece in @road.pieces_of(made) {
     @diary.push(Entry { at, made: piece, length: piece.span.length() * piece.lanes.size, note })
   }
 
   @road = @road.after(made)
+}
+
+// The diary is only added to, and the name, units and crew are as they were.
+spec fn keeps_the_rest(was: Job, now: Job) -> Bool {
+  now.diary.size >= was.diary.size
+    and now.diary[..was.diary.size] == was.diary
+    and now.name == was.name
+    and now.units == was.units
+    and now.crew == was.crew
 }
 
 pub fn Job.machine_in(self, lane: Lane) -> Machine? {
@@ -106,6 +115,9 @@ pub fn Job.plan(self) -> Plan {
   claim never panics
   claim is_right_plan(result, @road, @machines, @crew, @units.spacing)
 
+  // The crew is never given an empty list while a machine needs stakes.
+  claim result.overflow.is_empty() or not result.tasks.is_empty()
+
   plan(@road, @machines, @crew, @units.spacing)
 }
 
@@ -127,7 +139,7 @@ pub fn Job.drive(edit self, lane: Lane, to: Station, at: Moment) -> Bool {
     other == lane or identical(@road.strip(other), (old @road).strip(other))
   }
 
-  claim @name == old @name and @units == old @units and @crew == old @crew
+  claim keeps_the_rest(old self, self)
 
   claim if result { has_built_the_way(old self, self, lane, to) }
 
@@ -172,6 +184,7 @@ spec fn has_built_the_way(was: Job, now: Job, lane: Lane, to: Station) -> Bool {
 // Logs every machine's move. Returns false, and logs none, if any of them is refused.
 pub fn Job.log_day(edit self, moves: [(Lane, Station)], at: Moment) -> Bool {
   claim result or identical(self, old self)
+  claim keeps_the_rest(old self, self)
   claim if moves.all_distinct(move => move.0) {
     result == every move in moves { is_fair_move(old self, move.0, move.1) }
   }
@@ -180,6 +193,7 @@ pub fn Job.log_day(edit self, moves: [(Lane, Station)], at: Moment) -> Bool {
 
   var next = copy self
   for done, (lane, to) in moves {
+    invariant keeps_the_rest(self, next)
     invariant if moves.all_distinct(move => move.0) {
       has_logged(self, next, moves[..done])
         and every move in moves[..done] { is_fair_move(self, move.0, move.1) }

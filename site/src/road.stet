@@ -14,7 +14,7 @@ pub Road is Json
 // A new road is requested from end to end.
 pub fn Road.new(span: Span) -> Road {
   require not span.is_empty()
-  claim result.span == span
+  claim result.span == span and every lane: Lane { result.strip(lane).is_untouched() }
 
   Road { span, strips: List.filled(Lane.all.size, Strip(span)) }
 }
@@ -146,7 +146,9 @@ pub fn Road.length_affected_by(self, made: Edit) -> Int {
 pub fn Road.pieces_of(self, made: Edit) -> List<Edit> {
   var stretches = List<(Lane, Span)>()
   for it in @affected_by(made) {
-    if edit stretches.last() is some(last) and last.0 == it.lane and last.1.to == it.card.span.from {
+    if edit stretches.last() is some(last)
+        and last.0 == it.lane
+        and last.1.to == it.card.span.from {
       last.1.to = it.card.span.to
     } else {
       stretches.push((it.lane, it.card.span))
@@ -192,6 +194,7 @@ pub fn Road.next_revision(self) -> Revision? {
 
 // A design change has to be newer than every drawing on the road, even outside its own range.
 pub fn Road.allows(self, change: Change) -> Bool {
+  claim result or change is :redesign(_)
   claim if result and change is :redesign(revision) {
     every lane: Lane {
       every card in @strip(lane).cards { card.state.revision < revision }

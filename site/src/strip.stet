@@ -32,9 +32,14 @@ spec fn is_merged(cards: [Card]) -> Bool {
 
 pub fn Strip.new(span: Span) -> Strip {
   require not span.is_empty()
-  claim result.span == span
+  claim result.span == span and result.is_untouched()
 
   Strip { span, cards: [Card { span, state: State { status: :requested, revision: 1 } }] }
+}
+
+// Nothing has been staked or built, and the first drawing governs it all.
+pub spec fn Strip.is_untouched(self) -> Bool {
+  every card in @cards { card.state.status == :requested and card.state.revision == 1 }
 }
 
 // What the cards say about one foot of road.

@@ -6,14 +6,26 @@ A survey crew's board. Its cards are stretches of road that split and merge as w
     stet test           # runs the tests, most of the page's in Chromium
     stet prove          # proves the claims
 
+## Open questions for the owner
+
+The brief doesn't settle these, and each can mislead a crew or cost it work.
+
+1. **Should a machine stall at the end of the layer below?** Layers are forecast separately, so a paver on checked stakes over unbuilt base gets "Nothing will stall". The other way is to stop it where the built base ends.
+2. **Should flagged work hold anything up?** Machines cross it, and a task on top of it gets no warning, so base that may need rework can be paved over. The list could warn, or count it as unbuilt.
+3. **Should rework behind a machine be on tomorrow's list?** It's only on the board, as is all the work in a lane with no machine. It could take up any room that's left in the day.
+4. **What if a design change or damage is entered before that day's work is logged?** The recalled stakes then stop the log, and stepping the stretch through to Built records it at the new revision, with no flag. So log the day first. The other way is to let a log cross recalled stakes, and flag what it built.
+5. **Should revisions be the drawings' own numbers?** The page counts up from 1, with a number for each range, so one drawing that changes two ranges takes two. The number could be typed instead.
+6. **Should the list stay fixed as it's ticked off?** It refills as each task is checked, and its numbers then differ from the printout's. A stake and a check also cost the same, and a new job's crew covers 2,500 a day whether that's feet or meters.
+7. **Is this browser a safe enough place for a job?** If it's killed, it can lose its last minute of saves. A saved job that can't be read is kept under the key "job.unread", but the page has no way to hand it over or mend it. Stet's `:unsent` storage would outlast a crash, once existing jobs were moved to it, and the warning could offer the unread text as a file.
+
 ## Using it
 
-It opens on a sample job. **Job** starts your own, in feet or meters, and saves or opens a copy. The job is kept in this browser, and every change can be undone until you leave the page.
+It opens on a sample job. **Job** starts your own, in feet or meters, and saves or opens a copy. The job is kept in this browser. Undo goes back 100 changes, and forgets them when you leave the page or another tab saves.
 
 - **Move a card** through Requested, Staked, Checked and Built by dragging it, or with its arrow. To move just part, open the card or drag along the map.
 - **Report damage** and **Design change** take a range, and show what it will cost before you commit to it. Open a flagged card to accept it as built, or to send it back for rework.
 - **First stall** and **Tomorrow's staking** follow every change. The list can be ticked off, copied or printed.
-- **Play ahead** runs the map forward, with or without tomorrow's list done.
+- **Play ahead** runs the map forward, with or without tomorrow's list done. Point at a card, or Tab to it, for its stations.
 - **Log the day** each evening, which moves the machines and marks what they crossed as built.
 
 ## The rules that it keeps
@@ -22,33 +34,34 @@ These are **proved**, for every road and every foot (or meter) of it:
 
 1. For each side and layer, the cards cover the road exactly, with no gaps or overlaps.
 2. A change alters nothing outside its range and its lanes. So splitting and merging never change what's recorded for a foot, and neighbors merge only when their status, revision and flag all match. When those match, they always merge.
-3. Work moves forward one step at a time. Nothing is checked that wasn't staked, or built that wasn't checked, and stakes never pass from one revision to another.
+3. A new job is requested from end to end. Work moves forward one step at a time, and any card can go back to Requested. Nothing is checked that wasn't staked, or built that wasn't checked, and stakes never pass from one revision to another.
 4. Damage sends the stakes in its range back to Requested, and leaves built work alone.
 5. A design change recalls all the unbuilt stakes in its range, and flags everything built there. Its revision is newer than any on the road, and no change to the cards lowers the road's revision. A flag names the older revision that the work was built to, and only goes when the work is accepted or sent back.
 6. The board's four columns hold each card that the filters let through exactly once, under its own status and in the road's order, and hold nothing else.
 7. Every machine is forecast once, against the cards of its own side and layer. Its stall is the first foot ahead of it that's neither checked nor built, and its time is that of building the checked feet on the way, at its own pace. The first stall is the one with the least time to go.
 8. Tomorrow's list fits in the crew's day, and names only stretches that are waiting ahead of a machine, with their true status, revision and time. The soonest comes first, and no foot is named twice.
-9. The list leaves out nothing more urgent than what it has, to within one interval between stakes. Work is only left over when there's less than an interval of room, and the list and what didn't fit together have every foot that's needed within the lead.
+9. The list leaves out nothing more urgent than what it has, to within one interval between stakes. Work is only left over when the list has something on it and less than an interval of room, and the list and what didn't fit together have every foot that's needed within the lead.
 10. Once the list is staked and checked, no machine stalls within the lead. If some work didn't fit, the first stall instead comes at just the time given for that work.
-11. A machine's move is accepted exactly when it isn't backward and crosses only checked or built road. The machine ends at the logged station, what it crossed is built, and every other foot and machine stays as it was. A day is logged whole or not at all.
+11. A machine's move is accepted exactly when it isn't backward and crosses only checked or built road. The machine ends at the logged station, what it crossed is built, and every other foot and machine stays as it was. A day is logged whole or not at all, only adds to the diary, and leaves the job's name, units and crew alone.
 12. Placing or removing a machine changes nothing but that lane's machine.
 13. The station offered for a day's work is one that the machine gets to by building its whole pace, unless it runs out of stakes or road first.
 14. The map is given every machine, with a true forecast for the cards that it's given. Outside a preview, those are the job's own cards and positions.
 15. No job makes the working out of the columns, the forecasts, the list or the next revision panic.
 
-The proofs stop at the values that the views are given and the changes that they ask for. No claim says what's drawn, or that a view passes the right ones. The exception is rule 5's newer revision, which every caller of `Job.make` has to prove. Rules 8 to 10 are stated in plan_rules.stet.
+The proofs stop at the values that the views are given and the changes that they ask for. No claim says what's drawn, or that a view passes the right ones. The exception is rule 5's newer revision, which every caller of `Job.make` has to prove, and which the page checks on every change. Rules 8 to 10 are stated in plan_rules.stet.
 
 These are **checked as the page runs**:
 
 - A saved job or an opened file is refused if it breaks rule 1, has matching neighbors that aren't merged, has a machine off the road or two in a lane, or has a card that was built to a revision no older than its own, or that's past Rev 999999.
-- A machine that's placed has to be on the road. The form checks that first.
+- A machine that's placed has to be on the road, and a day's moves have to be fair. The forms check those first.
+- A change, an Undo or a Redo is saved only over the job that's on the screen.
 
 These are only **tested**:
 
-- The lengths shown before a change, what the diary says of it, and that a stretch on the list is one task and not several. A slow model that goes a foot at a time checks these, along with the cards, the forecasts and the list, for six machines and several revisions, in feet and in meters.
+- The lengths shown before a change, that the diary names just the feet that it altered, and that a stretch on the list is one task and not several. A slow model that goes a foot at a time checks these, along with the cards, the forecasts and the list, for six machines and several revisions, in feet and in meters.
 - How a time is rounded and worded, a stall's color, and the warning about the layer below.
 - How far a preview moves the machines, and what it marks as built.
-- Reading and writing stations, saving, Undo and two tabs at once.
+- Reading and writing stations, saving, Undo, two tabs at once, and a storage that's full.
 - Everything on the screen: that the forms make the change that they describe, and that the figures, lists and drawings match answers worked out by hand.
 
 ## Where the brief was silent
@@ -58,9 +71,11 @@ These are only **tested**:
 - Days are working days from tomorrow morning, and are rounded down.
 - Layers are forecast separately. The list warns when the layer below a task isn't built, but nothing is refused for that, and one machine never holds up another.
 - The crew has a daily length and a lead, in days, that it tries to keep. A length counts the same whether it needs staking and checking or only checking. When the day is too short, it's shared between the machines, a stake at a time (every 50 ft or 20 m).
-- Any card can go back to Requested, and a checked one can go back to Staked.
+- A checked card can go back to Staked.
+- The diary has an entry for each unbroken stretch that a change altered. An entry that an earlier version of the page wrote may also span road that it didn't alter.
 - Revisions are numbered across the whole job, up to 999999. Flagged work takes the new revision, and remembers the one that it was built to.
-- If another tab has changed the job and this one hasn't heard, a revision that's been taken or a move that's no longer fair is refused, with a message.
+- If another tab has changed the job and this one hasn't heard, this one's next change is refused, with a message, and it catches up.
+- If a save fails, the tab keeps its changes, and the browser asks before it's closed. If another tab then saves, this one refuses more changes until it's reloaded, and can still save a copy.
 - A job's ends and units are fixed once it's started.
 
 ## The code

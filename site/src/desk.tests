@@ -222,3 +222,24 @@ test "two tabs lose no work unasked, however the storage fills and empties" {
     }
   }
 }
+
+type Held = readable | unreadable | full
+
+test "coming back to a tab keeps its open form and its Undo, if no other has saved" {
+  held = each(Held.all)
+  tab = open_tab("/")
+  if held == :unreadable {
+    tab.store(:local, "job", "not a job")
+  } else {
+    tab.set_storage_full(held == :full)
+    tab.click("Mark task 1 staked")
+  }
+
+  tab.click("Report damage")
+  tab.type("What happened", "Haul truck")
+  tab.hide()
+  tab.show()
+  expect tab.value("What happened") == "Haul truck"
+  tab.click("Cancel")
+  expect tab.is_disabled("Undo") == (held == :unreadable)
+}

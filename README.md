@@ -10,13 +10,10 @@ A survey crew's board. Its cards are stretches of road that split and merge as w
 
 The brief doesn't settle these, and each can mislead a crew or cost it work.
 
-1. **Should a machine stall at the end of the layer below?** Layers are forecast separately, so a paver on checked stakes over unbuilt base gets "Nothing will stall". The other way is to stop it where the built base ends.
-2. **Should flagged work hold anything up?** Machines cross it, and a task on top of it gets no warning, so base that may need rework can be paved over. The list could warn, or count it as unbuilt.
-3. **Should rework behind a machine be on tomorrow's list?** It's only on the board, as is all the work in a lane with no machine. It could take up any room that's left in the day.
-4. **What if a design change or damage is entered before that day's work is logged?** The recalled stakes then stop the log, and stepping the stretch through to Built records it at the new revision, with no flag. So log the day first. The other way is to let a log cross recalled stakes, and flag what it built.
-5. **Should revisions be the drawings' own numbers?** The page counts up from 1, with a number for each range, so one drawing that changes two ranges takes two. The number could be typed instead.
-6. **Should the list stay fixed as it's ticked off?** It refills as each task is checked, and its numbers then differ from the printout's. A stake and a check also cost the same, and a new job's crew covers 2,500 a day whether that's feet or meters.
-7. **Is this browser a safe enough place for a job?** If it's killed, it can lose its last minute of saves. A saved job that can't be read is kept under the key "job.unread", but the page has no way to hand it over or mend it. Stet's `:unsent` storage would outlast a crash, once existing jobs were moved to it, and the warning could offer the unread text as a file.
+1. **Should flagged work hold anything up?** Machines cross it, and a task on top of it gets no warning, so base that may need rework can be paved over. The list could warn, or count it as unbuilt.
+2. **Should rework behind a machine be on tomorrow's list?** It's only on the board, as is all the work in a lane with no machine. It could take up any room that's left in the day.
+3. **What if a design change or damage is entered before that day's work is logged?** The recalled stakes then stop the log, and stepping the stretch through to Built records it at the new revision, with no flag. So log the day first. The other way is to let a log cross recalled stakes, and flag what it built.
+4. **Should the page hand over a job that it can't read?** It's kept under the key "job.unread", and could be offered as a file.
 
 ## Using it
 
@@ -69,11 +66,13 @@ These are only **tested**:
 - There are three layers on each side: subgrade, base and paving. Each has at most one machine, the one that leads the work there, which can head either way.
 - Machines follow only **checked** stakes, so an unchecked stretch stalls them too. They cross built work in no time, even if it's flagged, and don't turn back for work behind them.
 - Days are working days from tomorrow morning, and are rounded down.
-- Layers are forecast separately. The list warns when the layer below a task isn't built, but nothing is refused for that, and one machine never holds up another.
-- The crew has a daily length and a lead, in days, that it tries to keep. A length counts the same whether it needs staking and checking or only checking. When the day is too short, it's shared between the machines, a stake at a time (every 50 ft or 20 m).
+- Layers are forecast separately, so a paver on checked stakes over unbuilt base gets "Nothing will stall". The list warns when the layer below a task isn't built, but nothing is refused for that, and one machine never holds up another.
+- The crew has a daily length and a lead, in days, that it tries to keep. A new job's crew covers 2,500 a day, whether that's feet or meters, with a lead of 3. A length counts the same whether it needs staking and checking or only checking. When the day is too short, it's shared between the machines, a stake at a time (every 50 ft or 20 m).
+- The list refills as it's ticked off, so its numbers then differ from the printout's.
 - A checked card can go back to Staked.
 - The diary has an entry for each unbroken stretch that a change altered. An entry that an earlier version of the page wrote may also span road that it didn't alter.
-- Revisions are numbered across the whole job, up to 999999. Flagged work takes the new revision, and remembers the one that it was built to.
+- Revisions count up by themselves across the whole job, from 1 to 999999, so one drawing that changes two ranges takes two numbers. Flagged work takes the new revision, and remembers the one that it was built to. A saved job whose flag is no older than its card is refused.
+- The job is kept in the browser's local storage. A browser that's killed can lose its last minute of saves.
 - If another tab has changed the job and this one hasn't heard, this one's next change is refused, with a message, and it catches up.
 - If a save fails, the tab keeps its changes, and the browser asks before it's closed. If another tab then saves, this one refuses more changes until it's reloaded, and can still save a copy.
 - A job's ends and units are fixed once it's started.

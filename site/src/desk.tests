@@ -2,14 +2,10 @@ import json
 import random
 import test_tabs { BrowserTab, css, open_tab }
 import ./road { Edit }
-import ./screen { pick, type_range }
+import ./screen { pick, stored_job, type_range }
 import ./span { Span }
 
 with test_tabs
-
-fn stored_job(tab: BrowserTab) -> Job {
-  json.try_decode<Job>(tab.stored(:local, "job") else "") else panic("the tab has saved a job")
-}
 
 test "stakes that were set to one drawing aren't marked against a newer one from another tab" {
   var other = sample_job(Clock.now())

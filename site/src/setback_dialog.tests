@@ -1,7 +1,8 @@
 import json
-import test_tabs { css, open_tab }
+import test_tabs { BrowserTab, css, open_tab }
+import ./job { Job }
 import ./sample { sample_job }
-import ./screen { cards, show_lane, type_range }
+import ./screen { cards, show_lane, start_setback, stored_job, type_range }
 import ./span { Span }
 
 with test_tabs
@@ -88,4 +89,48 @@ test "a revision isn't issued twice, even if this tab hasn't heard of the first"
   tab.click("Issue Rev 3")
   expect tab.is_visible("That wasn't done, since this tab was out of date.")
   expect tab.count(css(".toast[data-kind=success]")) == 0 and tab.count(css(".band.flagged")) == 1
+}
+
+fn cost(tab: BrowserTab) -> List<Text> { tab.texts(css(".cost li")) }
+
+fn asked_about(tab: BrowserTab) -> List<Text> { tab.texts(css(".machine-row strong")) }
+
+fn cards_in(job: Job, lane: Lane) -> List<Text> {
+  job.road.strip(lane).cards.map(card => {
+    flag = card.state.built_to.map(revision => ", built to {revision}") else ""
+    "{job.units.range(card.span)} {card.state.status.name} at {card.state.revision}{flag}"
+  })
+}
+
+test "a design change flags what a machine has built since it was last logged" {
+  tab = open_tab("/")
+  start_setback(tab, "Design change", "150+00", "158+00", [:left_subgrade])
+  expect asked_about(tab) == ["Grader 14"]
+  expect tab.value("Grader 14 got to") == "148+00"
+  expect cost(tab) == [
+    "Recalls 800 ft of stakes.",
+    "Flags 0 ft of built work.",
+    "Grader 14 would stall in 0.2 days, at 150+00.",
+  ]
+  tab.type("Grader 14 got to", "155+00")
+  expect cost(tab) == [
+    "Recalls 300 ft of stakes.",
+    "Flags 500 ft of built work.",
+    "Grader 14 would stall now, at 155+00.",
+  ]
+  tab.click("Issue Rev 3")
+
+  expect tab.is_visible("Design change, Rev 3: Left subgrade, 150+00 – 158+00")
+  expect cards_in(stored_job(tab), :left_subgrade)[..4] == [
+    "100+00 – 150+00 built at 1",
+    "150+00 – 155+00 built at 3, built to 1",
+    "155+00 – 158+00 requested at 3",
+    "158+00 – 163+00 checked at 1",
+  ]
+  expect stored_job(tab).machine_in(:left_subgrade)?.position == 155_00
+
+  tab.click("Undo")
+  (undone, sample) = (stored_job(tab), sample_job(Clock.now()))
+  expect undone.road == sample.road and undone.machines == sample.machines
+  expect undone.diary.size == sample.diary.size and tab.is_disabled("Undo")
 }

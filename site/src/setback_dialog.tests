@@ -1,9 +1,11 @@
 import json
+import random
 import test_tabs { BrowserTab, css, open_tab }
 import ./job { Job }
+import ./machine { Heading, Machine }
 import ./sample { sample_job }
 import ./screen { cards, show_lane, start_setback, stored_job, type_range }
-import ./span { Span }
+import ./span { Span, Station }
 
 with test_tabs
 
@@ -133,4 +135,60 @@ test "a design change flags what a machine has built since it was last logged" {
   (undone, sample) = (stored_job(tab), sample_job(Clock.now()))
   expect undone.road == sample.road and undone.machines == sample.machines
   expect undone.diary.size == sample.diary.size and tab.is_disabled("Undo")
+}
+
+// A job as it was last logged, where its machines have really got to, and what has just come in.
+data Afternoon { job: Job, moves: List<(Lane, Station)>, made: Edit }
+
+fn drawn_afternoon(seed: Int, change: Change) -> Afternoon {
+  var rng = random.new(seed)
+  var job = Job("Spur", if seed % 2 == 0 { :feet } else { :meters }, Span.between(0, 2000))
+  var moves = List<(Lane, Station)>(), lanes = List<Lane>()
+  for lane in Lane.all {
+    ready = Span.between(rng.below(3) * 200, 2000 - rng.below(3) * 200)
+    built = Span.between(900, 700 + rng.below(5) * 100)
+    job.make(Edit { lanes: [lane], span: ready, change: :move(:requested, :staked) }, Clock.now())
+    job.make(Edit { lanes: [lane], span: ready, change: :move(:staked, :checked) }, Clock.now())
+    job.make(Edit { lanes: [lane], span: built, change: :move(:checked, :built) }, Clock.now())
+
+    (position, heading) = (400 + rng.below(13) * 100, Heading.all[rng.below(2)])
+    machine = Machine { lane, name: "Rig {Int(lane)}", position, pace: 500, heading }
+    job.place(machine)
+    way = machine.way_to(machine.far_end(ready))
+    moves.push((lane, way.from + rng.below(way.length() + 1)))
+    if lanes.is_empty() or rng.below(3) > 0 { lanes.push(lane) }
+  }
+
+  span = Span.between(rng.below(10) * 100, 1200 + rng.below(9) * 100)
+  Afternoon { job, moves, made: Edit { lanes, span, change } }
+}
+
+test "by evening, it makes no difference that a setback came in before the day was logged" {
+  Afternoon { job, moves, made } =
+    drawn_afternoon(each(0..8), each(Change.damage, Change.redesign(2)))
+  var logged_first = copy job
+  expect logged_first.log_day(moves, Clock.now())
+  logged_first.make(made, Clock.now())
+
+  tab = open_tab("/")
+  tab.store(:local, "job", json.encode(job))
+  button = if made.change == :damage { "Report damage" } else { "Design change" }
+  (from, to) = (job.units.station(made.span.from), job.units.station(made.span.to))
+  start_setback(tab, button, from, to, made.lanes)
+  answer_truly(tab, job, moves)
+  tab.click("Log the day")
+  answer_truly(tab, job, moves)
+  expect stored_job(tab).road == logged_first.road
+  expect stored_job(tab).machines == logged_first.machines
+}
+
+// Tells the open form where each machine that it asks about has got to, and submits it.
+fn answer_truly(tab: BrowserTab, job: Job, moves: [(Lane, Station)]) {
+  for (lane, to) in moves {
+    field = "Rig {Int(lane)} got to"
+    if tab.is_visible(field) { tab.type(field, job.units.station(to)) }
+  }
+
+  expect tab.texts(css(".result.danger")) == []
+  tab.click(css("dialog .primary"))
 }

@@ -12,7 +12,7 @@ The brief doesn't settle these, and each can mislead a crew or cost it work.
 
 1. **Should flagged work hold anything up?** Machines cross it, and a task on top of it gets no warning, so base that may need rework can be paved over. The list could warn, or count it as unbuilt.
 2. **Should rework behind a machine be on tomorrow's list?** It's only on the board, as is all the work in a lane with no machine. It could take up any room that's left in the day.
-3. **What if a design change or damage is entered before that day's work is logged?** The recalled stakes then stop the log, and stepping the stretch through to Built records it at the new revision, with no flag. So log the day first. The other way is to let a log cross recalled stakes, and flag what it built.
+3. **Should a card's own dialog ask where a machine has got to?** Only Design change and Report damage ask. A card's "Report … damaged" and "Send … back to recheck", and dragging a checked card back, don't, so they can still stop the evening's log. They change no revision, so no flag is missed.
 4. **Should the page hand over a job that it can't read?** It's kept under the key "job.unread", and could be offered as a file.
 
 ## Using it
@@ -20,10 +20,12 @@ The brief doesn't settle these, and each can mislead a crew or cost it work.
 It opens on a sample job. **Job** starts your own, in feet or meters, and saves or opens a copy. The job is kept in this browser. Undo goes back 100 changes, and forgets them when you leave the page or another tab saves.
 
 - **Move a card** through Requested, Staked, Checked and Built by dragging it, or with its arrow. To move just part, open the card or drag along the map.
-- **Report damage** and **Design change** take a range, and show what it will cost before you commit to it. Open a flagged card to accept it as built, or to send it back for rework.
+- **Report damage** and **Design change** take a range, and show what it will cost before you commit to it. They ask where each machine has got to, if the change would bring its stall forward, and log those moves first, so today's work is flagged too. It's all one step for Undo. Open a flagged card to accept it as built, or to send it back for rework.
 - **First stall** and **Tomorrow's staking** follow every change. The list can be ticked off, copied or printed.
 - **Play ahead** runs the map forward, with or without tomorrow's list done. Point at a card, or Tab to it, for its stations.
 - **Log the day** each evening, which moves the machines and marks what they crossed as built.
+
+**Log the day can't cross recalled stakes,** even if the machine got there before they were recalled. So give its true station when Design change or Report damage asks. If you didn't, Undo back to before the change, and enter it again with the station. If Undo no longer reaches it, mark the stretch that the machine crossed as staked and checked, and then log the day. After a design change, that records the work as built to the new revision, with no flag. To flag it, issue another change over just that stretch, and put the true revision in its note, since the flag will name the newer one.
 
 ## The rules that it keeps
 
@@ -44,6 +46,8 @@ These are **proved**, for every road and every foot (or meter) of it:
 13. The station offered for a day's work is one that the machine gets to by building its whole pace, unless it runs out of stakes or road first.
 14. The map is given every machine, with a true forecast for the cards that it's given. Outside a preview, those are the job's own cards and positions.
 15. No job makes the working out of the columns, the forecasts, the list or the next revision panic.
+16. A machine counts as held up by a design change or damage exactly when that takes away a checked foot between the machine and its stall. Picking those machines out for the form is only tested.
+17. A change that's entered with machines' stations is accepted exactly when logging those stations would be, and leaves the cards and machines as logging them and then entering it would. If it's refused, nothing changes. Whatever a machine crossed within a design change is flagged, with the revision that it was built to.
 
 The proofs stop at the values that the views are given and the changes that they ask for. No claim says what's drawn, or that a view passes the right ones. The exception is rule 5's newer revision, which every caller of `Job.make` has to prove, and which the page checks on every change. Rules 8 to 10 are stated in plan_rules.stet.
 
@@ -56,6 +60,7 @@ These are **checked as the page runs**:
 These are only **tested**:
 
 - The lengths shown before a change, that the diary names just the feet that it altered, and that a stretch on the list is one task and not several. A slow model that goes a foot at a time checks these, along with the cards, the forecasts and the list, for six machines and several revisions, in feet and in meters.
+- That a change entered with stations leaves the same diary as logging them first, and that the cost shown allows for them.
 - How a time is rounded and worded, a stall's color, and the warning about the layer below.
 - How far a preview moves the machines, and what it marks as built.
 - Reading and writing stations, saving, Undo, two tabs at once, and a storage that's full.

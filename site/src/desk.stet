@@ -5,6 +5,7 @@ import extra/undo
 import widgets/toasts
 import ./diary { Entry }
 import ./job { Job }
+import ./lane { Lane }
 import ./overlay
 import ./road { Edit }
 import ./sample { sample_job }
@@ -84,16 +85,22 @@ pub fn change(make_change: fn(edit Job)) {
   save_after(next => @history.change(edit next, it => make_change(edit it)))
 }
 
-// Changes the cards, and says what happened.
-pub fn make(made: Edit, note: Str = "") {
+// Logs any moves and then changes the cards, as one step, and says what happened.
+pub fn make(made: Edit, note: Str = "", moves: [(Lane, Station)] = []) {
   now = Clock.now()
   change(it => {
     if not it.road.allows(made.change) { panic("the form offers only the next revision") }
     entries = it.diary.size
-    it.make(made, now, note: note.trim())
-    entry = it.diary.get(entries) else return
+    if not it.log_and_make(moves, made, now, note: note.trim()) {
+      panic("the form has checked each move")
+    }
+
+    // The moves are only the news if they left the change nothing to do.
+    last = it.diary[entries..].last() else return
+    told = it.diary[entries..].filter(added => added.made.change == last.made.change)
+    entry = told[0]
     var news = "{entry.title()}: {entry.place()}, {it.units.range(entry.made.span)}"
-    others = it.diary.size - entries - 1
+    others = told.size - 1
     if others > 0 {
       news.add(", and {others.with_noun("other stretch", "other stretches")}")
     }

@@ -1,7 +1,7 @@
 // Where and when each machine runs out of checked stakes.
 import ./card { Card, Status }
 import ./machine { Days, Machine }
-import ./road { LaneCard }
+import ./road { Edit, LaneCard, Road }
 import ./span { Span, Station }
 import ./strip { Strip, feet_with }
 
@@ -102,6 +102,23 @@ pub fn first_stall(forecasts: [Forecast]) -> Forecast? {
 pub fn Forecast.is_stopped_by(self, item: LaneCard) -> Bool {
   next_foot = if @machine.heading == :up { @end } else { @end - 1 }
   item.lane == @machine.lane and item.card.span.has(next_foot)
+}
+
+// Whether a setback to this road would bring the machine's stall forward.
+pub fn Forecast.is_held_up_by(self, made: Edit, road: Road) -> Bool {
+  spec way = @machine.way_to(@end)
+
+  proved require is_right(self, road.strip(@machine.lane))
+
+  // That's just when the machine could have built to a stake that the setback takes away.
+  claim if made.change is :damage | :redesign(_) and road.allows(made.change) {
+    result == any foot in way.from..way.to {
+      made.touches(@machine.lane, foot) and road.at(@machine.lane, foot)?.status == :checked
+    }
+  }
+
+  made.lanes.has(@machine.lane)
+    and forecast(road.strip(@machine.lane).after(made.span, made.change), @machine).end != @end
 }
 
 pub type Urgency = urgent | soon | easy

@@ -7,7 +7,7 @@ import ./lane { Lane }
 import ./machine { Machine }
 import ./plan { Crew, Plan, plan }
 import ./plan_rules { is_right_plan }
-import ./road { Edit, Road }
+import ./road { Edit, Road, only_a_design_change_is_a_revision }
 import ./span { Span, Station }
 import ./units { Units }
 
@@ -111,6 +111,11 @@ pub fn Job.forecasts(self) -> List<Forecast> {
   @machines.sorted_by(machine => Int(machine.lane)).map(machine => @forecast_of(machine))
 }
 
+// The forecasts, as they stand now, of the machines whose stall a setback would bring forward.
+pub fn Job.held_up_by(self, made: Edit) -> List<Forecast> {
+  @forecasts().filter(it => it.is_held_up_by(made, @road))
+}
+
 pub fn Job.plan(self) -> Plan {
   claim never panics
   claim is_right_plan(result, @road, @machines, @crew, @units.spacing)
@@ -140,6 +145,7 @@ pub fn Job.drive(edit self, lane: Lane, to: Station, at: Moment) -> Bool {
   }
 
   claim keeps_the_rest(old self, self)
+  claim @road.revision() == (old @road).revision()
 
   claim if result { has_built_the_way(old self, self, lane, to) }
 
@@ -152,11 +158,9 @@ pub fn Job.drive(edit self, lane: Lane, to: Station, at: Moment) -> Bool {
 
   machine = @machine_in(lane) else return false
   if not machine.way_to(@forecast_of(machine).end).reaches(to) { return false }
-  @make(
-    Edit { lanes: [lane], span: machine.way_to(to), change: :move(:checked, :built) },
-    at,
-    note: machine.name,
-  )
+  work = Edit { lanes: [lane], span: machine.way_to(to), change: :move(:checked, :built) }
+  proof only_a_design_change_is_a_revision(@road, work)
+  @make(work, at, note: machine.name)
   @place(Machine { ..machine, position: to })
   true
 }
@@ -185,6 +189,7 @@ spec fn has_built_the_way(was: Job, now: Job, lane: Lane, to: Station) -> Bool {
 pub fn Job.log_day(edit self, moves: [(Lane, Station)], at: Moment) -> Bool {
   claim result or identical(self, old self)
   claim keeps_the_rest(old self, self)
+  claim @road.revision() == (old @road).revision()
   claim if moves.all_distinct(move => move.0) {
     result == every move in moves { is_fair_move(old self, move.0, move.1) }
   }
@@ -193,7 +198,7 @@ pub fn Job.log_day(edit self, moves: [(Lane, Station)], at: Moment) -> Bool {
 
   var next = copy self
   for done, (lane, to) in moves {
-    invariant keeps_the_rest(self, next)
+    invariant keeps_the_rest(self, next) and next.road.revision() == @road.revision()
     invariant if moves.all_distinct(move => move.0) {
       has_logged(self, next, moves[..done])
         and every move in moves[..done] { is_fair_move(self, move.0, move.1) }
@@ -219,4 +224,51 @@ spec fn has_logged(was: Job, now: Job, moves: [(Lane, Station)]) -> Bool {
         or (now.machine_in(other) == was.machine_in(other)
           and identical(now.road.strip(other), was.road.strip(other)))
     }
+}
+
+// Logs the moves that machines have made so far today, and then makes a change. Returns false, and
+// does neither, if any move is refused.
+pub fn Job.log_and_make(
+  edit self,
+  moves: [(Lane, Station)],
+  made: Edit,
+  at: Moment,
+  note: Str = "",
+) -> Bool {
+  proved require @road.allows(made.change)
+  claim result or identical(self, old self)
+  claim keeps_the_rest(old self, self)
+  claim if moves.all_distinct(move => move.0) {
+    result == every move in moves { is_fair_move(old self, move.0, move.1) }
+  }
+
+  // The cards and machines are just what logging the day, and then making the change, would leave.
+  claim if result and moves.all_distinct(move => move.0) {
+    any logged: Job {
+      has_logged(old self, logged, moves)
+        and identical(@road, logged.road.after(made))
+        and identical(@machines, logged.machines)
+    }
+  }
+
+  // Today's work never passes as built to a drawing that came after it.
+  claim if result and moves.all_distinct(move => move.0) and made.change is :redesign(_) {
+    every move in moves { has_flagged_the_way(old self, self, move.0, move.1, made) }
+  }
+
+  if not @log_day(moves, at) { return false }
+  @make(made, at, note: note)
+  true
+}
+
+// Each foot of the change that the lane's machine crossed is flagged, with the drawing that it was
+// built to.
+spec fn has_flagged_the_way(was: Job, now: Job, lane: Lane, to: Station, made: Edit) -> Bool {
+  was.machine_in(lane) is some(machine) and every foot: Int {
+    if machine.way_to(to).has(foot)
+        and made.touches(lane, foot)
+        and was.road.at(lane, foot) is some(state) {
+      now.road.at(lane, foot)?.built_to == (state.built_to else state.revision)
+    }
+  }
 }

@@ -19,6 +19,8 @@ type Slow = Int where 1 <= it <= 150
 
 data Rig { offset: Offset, pace: Slow, heading: Heading }
 
+type Setback = damage | redesign
+
 type Step =
   | move(Lane, Offset, Offset, Status, Status)
   | damage(Lane, Offset, Offset)
@@ -27,6 +29,7 @@ type Step =
   | place(Lane, Rig)
   | remove(Lane)
   | drive(Lane, Offset)
+  | setback(Lane, Offset, Offset, Setback, Slow)
   | set_crew(Offset, Lead)
 
 type Steps = List<Step> where it.size <= 12
@@ -199,6 +202,25 @@ fn feet_named(made: Edit) -> List<(Int, Int)> {
   )
 }
 
+// Enters a setback in one lane. If that asks about its machine, the answer is this far on.
+fn set_back(edit job: Job, edit model: Model, made: Edit, distance: Int) {
+  (lane, a, b) = (made.lanes[0], made.span.from - start, made.span.to - start)
+  rig = model.rigs[Int(lane)] else return
+  var unasked = copy model
+  _ = unasked.change([lane], a, b, made.change)
+  is_asked = unasked.runway(lane, rig).1 < model.runway(lane, rig).1
+  expect job.held_up_by(made).map(it => it.machine.lane) == made.lanes.filter(_ => is_asked)
+  if not is_asked { return }
+
+  to = rig.offset + (if rig.heading == :up { distance } else { -distance })
+  is_fair = distance <= model.runway(lane, rig).0
+  expect job.log_and_make([(lane, start + to)], made, Clock.now()) == is_fair
+  if not is_fair { return }
+  _ = model.change([lane], rig.offset, to, :move(:checked, :built))
+  model.rigs[Int(lane)] = Rig { ..rig, offset: to }
+  _ = model.change([lane], a, b, made.change)
+}
+
 fn take_step(edit job: Job, edit model: Model, step: Step) {
   match step {
     :move(lane, a, b, from, to) => make(edit job, edit model, [lane], a, b, :move(from, to))
@@ -230,6 +252,11 @@ fn take_step(edit job: Job, edit model: Model, step: Step) {
       if not is_fair { return }
       _ = model.change([lane], rig.offset, to, :move(:checked, :built))
       model.rigs[Int(lane)] = Rig { ..rig, offset: to }
+    }
+    :setback(lane, a, b, kind, distance) => {
+      change: Change = if kind == :damage { :damage } else { :redesign(model.revision + 1) }
+      made = Edit { lanes: [lane], span: Span.between(start + a, start + b), change }
+      set_back(edit job, edit model, made, distance)
     }
     :set_crew(spare, lead) => job.crew = Crew { capacity: 50 + spare, lead }
   }

@@ -230,6 +230,19 @@ pub proof fn revisions_never_go_back(road: Road, made: Edit) {
   }
 }
 
+pub proof fn only_a_design_change_is_a_revision(road: Road, made: Edit) {
+  require made.change is not :redesign(_)
+  claim road.after(made).revision() == road.revision()
+
+  revisions_never_go_back(road, made)
+  after = road.after(made)
+  prove every lane: Lane {
+    every card in after.strip(lane).cards { card.state.revision <= road.revision() }
+  } by {
+    prove after.at(lane, card.span.from) == card.state
+  }
+}
+
 // Says what becomes of a foot that a change touches, without relying on `State.after`.
 pub proof fn each_change_keeps_its_rule(
   road: Road,

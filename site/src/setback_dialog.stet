@@ -1,11 +1,15 @@
 // Reports damaged stakes, or issues a design change. Each shows what it will cost before it's made.
+// A machine may have built part of the range since it was logged, so the form asks where it is.
 import ./card { Change }
 import ./desk
-import ./forecast { forecast }
+import ./forecast { Forecast, forecast }
 import ./forms { FormDialog, RangeFields }
+import ./job { Job }
 import ./lane { Lane, Layer, Side }
+import ./machine_row { MachineRow, problem, reached }
 import ./overlay
 import ./road { Edit }
+import ./span { Station }
 import ./typed_range { TypedRange }
 
 pub view DamageDialog() {
@@ -40,13 +44,19 @@ view SetbackForm(change: Change, first_lanes: [Lane], note_label: Str, button: S
   var typed = TypedRange {}
   var note = ""
 
+  // Each lane has an answer, which only counts while its machine is asked about.
+  var answers =
+    Lane.all.map(lane => desk.job.machine_in(lane).map(it => desk.station(it.position)) else "")
+
   live lanes = Lane.all.filter(lane => @is_ticked[Int(lane)])
   live reading = @typed.read(desk.job.units, desk.job.road.span)
   live made = @reading.span().map(span => Edit { lanes: @lanes, span, change })
   live has_effect = @made is some(it) and desk.job.road.length_affected_by(it) > 0
+  live asked = @made.map(it => desk.job.held_up_by(it)) else []
+  live moves = read_moves(@asked, @answers)
 
   fn submit() {
-    desk.make(@made else return, note: @note)
+    desk.make(@made else return, note: @note, moves: @moves else return)
     overlay.close()
   }
 
@@ -64,38 +74,78 @@ view SetbackForm(change: Change, first_lanes: [Lane], note_label: Str, button: S
       </div>
     </fieldset>
     <label>{note_label} <input placeholder="Optional" value={edit @note}/></label>
-    if @made is some(made) { <Cost made={made}/> }
+    if not @asked.is_empty() {
+      <fieldset>
+        <legend>"Where has each machine got to? That's logged first."</legend>
+        <div class="machines">
+          for it in @asked key it.machine.lane {
+            // allow(old-index): The answers are in the order of the lanes, which never changes.
+            <MachineRow forecast={it} typed={edit @answers[Int(it.machine.lane)]}/>
+          }
+        </div>
+      </fieldset>
+    }
+    if @made is some(made) {
+      <ul class="cost" aria-live="polite">
+        if @moves is some(moves) {
+          <Cost made={made} moves={moves}/>
+        } else {
+          <li>"Give each machine a station that it can reach."</li>
+        }
+      </ul>
+    }
     <footer>
       <button type="button" on.click={overlay.close()}>"Cancel"</button>
-      <button class="primary" disabled={not @has_effect}>{button}</button>
+      <button class="primary" disabled={not @has_effect or @moves is none}>{button}</button>
     </footer>
   </form>
 }
 
-view Cost(made: Edit) {
-  road = desk.job.road
+// Gives none if any of these machines' answers is refused.
+fn read_moves(asked: [Forecast], answers: [Text]) -> List<(Lane, Station)>? {
+  var moves = List<(Lane, Station)>()
+  for it in asked {
+    answer = answers[Int(it.machine.lane)]
+    if problem(it, answer) is not none { return none }
+    moves.push((it.machine.lane, reached(answer)))
+  }
+
+  moves
+}
+
+fn job_after(moves: [(Lane, Station)], at: Moment) -> Job {
+  var job = copy desk.job
+  if not job.log_day(moves, at) { panic("the form has checked each move") }
+  job
+}
+
+// What the change will cost once the moves are logged.
+view Cost(made: Edit, moves: [(Lane, Station)]) {
+  var opened_at = Clock.now()
+
+  live logged = job_after(moves, @opened_at)
+
+  road = @logged.road
   after = road.after(made)
   stakes =
     road.length_of(:staked, made.lanes, made.span) + road.length_of(:checked, made.lanes, made.span)
 
-  <ul class="cost" aria-live="polite">
-    if made.lanes.is_empty() {
-      <li>"Tick at least one side and layer."</li>
-    } else if made.change is :redesign(_) {
-      <li>"Recalls {desk.length(stakes)} of stakes."</li>
-      <li>"Flags {desk.length(road.length_of(:built, made.lanes, made.span))} of built work."</li>
-    } else if stakes == 0 {
-      <li>"There are no stakes standing there."</li>
-    } else {
-      <li>"Sends back {desk.length(stakes)} of stakes."</li>
-    }
-    for before in desk.forecasts key before.machine.lane {
-      machine = before.machine
-      now = forecast(after.strip(machine.lane), machine)
-      if now.end == before.end { continue }
-      <li class="danger">
-        "{machine.name} would stall {now.runway.from_now()}, at {desk.station(now.end)}."
-      </li>
-    }
-  </ul>
+  if made.lanes.is_empty() {
+    <li>"Tick at least one side and layer."</li>
+  } else if made.change is :redesign(_) {
+    <li>"Recalls {desk.length(stakes)} of stakes."</li>
+    <li>"Flags {desk.length(road.length_of(:built, made.lanes, made.span))} of built work."</li>
+  } else if stakes > 0 {
+    <li>"Sends back {desk.length(stakes)} of stakes."</li>
+  } else {
+    <li>"There are no stakes standing there."</li>
+    if not moves.is_empty() { <li>"Just the machines' work will be logged."</li> }
+  }
+  for before in @logged.held_up_by(made) key before.machine.lane {
+    machine = before.machine
+    now = forecast(after.strip(machine.lane), machine)
+    <li class="danger">
+      "{machine.name} would stall {now.runway.from_now()}, at {desk.station(now.end)}."
+    </li>
+  }
 }

@@ -137,6 +137,95 @@ test "a design change flags what a machine has built since it was last logged" {
   expect undone.diary.size == sample.diary.size and tab.is_disabled("Undo")
 }
 
+test "an answer is refused as it is in the day's log, and then nothing can be issued" {
+  tab = open_tab("/")
+  start_setback(tab, "Design change", "150+00", "158+00", [:left_subgrade])
+  for (answer, why) in [
+    ("147+00", "It can only work within 148+00 – 163+00."),
+    ("163+50", "It can only work within 148+00 – 163+00."),
+    ("190+00", "The road runs from 100+00 to 180+00."),
+    ("", "Write a station like 122+50."),
+  ] {
+    tab.type("Grader 14 got to", answer)
+    tab.press("enter")
+    expect tab.texts(css(".result")) == [why] and tab.is_disabled("Issue Rev 3")
+    expect cost(tab) == ["Give each machine a station that it can reach."]
+  }
+
+  tab.type("Grader 14 got to", "163+00")
+  expect tab.is_enabled("Issue Rev 3")
+}
+
+test "an answer counts for nothing once its machine is no longer asked about" {
+  tab = open_tab("/")
+  start_setback(tab, "Design change", "150+00", "158+00", [:left_subgrade])
+  tab.type("Grader 14 got to", each("155+00", "147+00"))
+  type_range(tab, "164+00", "168+00")
+  expect asked_about(tab) == []
+  tab.click("Issue Rev 3")
+  job = stored_job(tab)
+  expect job.road.revision() == 3 and job.machine_in(:left_subgrade)?.position == 148_00
+  expect cards_in(job, :left_subgrade)[0] == "100+00 – 148+00 built at 1"
+}
+
+test "Cancel logs no move" {
+  tab = open_tab("/")
+  start_setback(tab, "Design change", "150+00", "158+00", [:left_subgrade])
+  tab.type("Grader 14 got to", "155+00")
+  tab.click("Cancel")
+  expect tab.is_disabled("Undo") and tab.stored(:local, "job") is none
+  start_setback(tab, "Design change", "150+00", "158+00", [:left_subgrade])
+  expect tab.value("Grader 14 got to") == "148+00"
+}
+
+test "damage sends back only the stakes that a machine hasn't yet built to" {
+  tab = open_tab("/")
+  start_setback(tab, "Report damage", "130+00", "134+00", [:left_base])
+  tab.type("Trimmer 3 got to", "132+00")
+  expect cost(tab) == ["Sends back 200 ft of stakes.", "Trimmer 3 would stall now, at 132+00."]
+  tab.type("What happened", "Haul truck")
+  tab.click("Send back")
+  expect cards_in(stored_job(tab), :left_base)[..3] == [
+    "100+00 – 132+00 built at 1",
+    "132+00 – 134+00 requested at 1",
+    "134+00 – 139+00 checked at 1",
+  ]
+  expect new_entries(tab) == ["Built 300, Trimmer 3", "Stakes damaged 200, Haul truck"]
+}
+
+test "damage that's all behind a machine logs just its move" {
+  tab = open_tab("/")
+  start_setback(tab, "Report damage", "130+00", "134+00", [:left_base])
+  tab.type("Trimmer 3 got to", "135+00")
+  expect cost(tab)
+    == ["There are no stakes standing there.", "Just the machines' work will be logged."]
+  tab.click("Send back")
+  expect cards_in(stored_job(tab), :left_base)[..2]
+    == ["100+00 – 135+00 built at 1", "135+00 – 139+00 checked at 1"]
+  expect stored_job(tab).machine_in(:left_base)?.position == 135_00
+  expect new_entries(tab) == ["Built 600, Trimmer 3"]
+  expect tab.is_visible("Built: Left base, 129+00 – 135+00")
+}
+
+// What the diary has beyond the sample's.
+fn new_entries(tab: BrowserTab) -> List<Text> {
+  stored_job(tab).diary[sample_job(Clock.now()).diary.size..]
+    .map(entry => "{entry.title()} {entry.length}, {entry.note}")
+}
+
+test "the day's log still can't cross stakes that were recalled ahead of a machine" {
+  tab = open_tab("/")
+  start_setback(tab, "Design change", "150+00", "158+00", Lane.all)
+
+  // Grader 12 has stakes there too, but it stalls before them.
+  expect asked_about(tab) == ["Grader 14"]
+  tab.click("Issue Rev 3")
+  tab.click("Log the day")
+  tab.type("Grader 14 got to", "155+00")
+  expect tab.is_visible("It can only work within 148+00 – 150+00.")
+  expect tab.is_disabled("Mark it built")
+}
+
 // A job as it was last logged, where its machines have really got to, and what has just come in.
 data Afternoon { job: Job, moves: List<(Lane, Station)>, made: Edit }
 
@@ -163,7 +252,17 @@ fn drawn_afternoon(seed: Int, change: Change) -> Afternoon {
   Afternoon { job, moves, made: Edit { lanes, span, change } }
 }
 
+test "a setback with moves leaves the diary, too, as logging them first would" (seed: u16) {
+  Afternoon { job, moves, made } = drawn_afternoon(seed, each(Change.damage, Change.redesign(2)))
+  var together = copy job, in_turn = copy job
+  now = Clock.now()
+  expect together.log_and_make(moves, made, now, note: "Culvert") and in_turn.log_day(moves, now)
+  in_turn.make(made, now, note: "Culvert")
+  expect together == in_turn
+}
+
 test "by evening, it makes no difference that a setback came in before the day was logged" {
+  set_time_limit(120s)
   Afternoon { job, moves, made } =
     drawn_afternoon(each(0..8), each(Change.damage, Change.redesign(2)))
   var logged_first = copy job

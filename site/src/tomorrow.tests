@@ -1,5 +1,5 @@
 import test_tabs { BrowserTab, css, open_tab, wait }
-import ./screen { type_range }
+import ./screen { start_setback, type_range }
 
 with test_tabs
 
@@ -116,4 +116,45 @@ test "the copied list says all that the screen does about each task" {
       expect lines[number].contains(shown)
     }
   }
+}
+
+const unbuilt = "The layer below isn't all built yet."
+const flagged = "The layer below is flagged."
+
+fn warnings(tab: BrowserTab, number: Int) -> List<Text> {
+  tab.texts(css(".tomorrow ol li:nth-child({number}) .caution"))
+}
+
+fn copied_lines(tab: BrowserTab) -> List<Text> {
+  tab.click("Copy the list")
+  (tab.copied() else "").lines().map(line => "{line}")
+}
+
+test "a task over flagged work says so, until the work is accepted" {
+  tab = open_tab("/")
+  tab.click("Add a machine to Right paving")
+  tab.type("Name", "Paver 2")
+  tab.type("Now at station", "106+00")
+  tab.type("Pace, in ft a day", "700")
+  tab.click("Save")
+  expect [0, 2, 4].map(i => orders(tab)[i])
+    == ["Check 106+00 – 112+00", "Stake 112+00 – 118+00", "Stake 118+00 – 121+50"]
+  expect warnings(tab, 3) == [flagged]
+  expect warnings(tab, 1) == [] and warnings(tab, 5) == []
+
+  tab.set_printing(true)
+  expect tab.is_visible(flagged)
+  tab.set_printing(false)
+  tab.click("Open Right base 112+00 – 118+00")
+  tab.click("Accept 600 ft as built")
+  expect warnings(tab, 3) == []
+}
+
+test "a task over a layer that's flagged and unfinished gives both warnings" {
+  tab = open_tab("/")
+  start_setback(tab, "Design change", "124+00", "126+00", [:left_base])
+  tab.click("Issue Rev 3")
+  expect warnings(tab, 3) == [unbuilt, flagged]
+  expect copied_lines(tab)[3]
+    == "3. Stake 123+00 – 129+50, Left paving · 650 ft · Rev 1. Paver 1 needs it in 1.8 days. {unbuilt} {flagged}"
 }

@@ -1,5 +1,12 @@
+import json
+import random
 import test_tabs { BrowserTab, css, open_tab, wait }
+import ./card { Change }
+import ./job { Job }
+import ./lane { Lane }
+import ./machine { Heading, Machine }
 import ./screen { start_setback, type_range }
+import ./span { Span }
 
 with test_tabs
 
@@ -157,4 +164,58 @@ test "a task over a layer that's flagged and unfinished gives both warnings" {
   expect warnings(tab, 3) == [unbuilt, flagged]
   expect copied_lines(tab)[3]
     == "3. Stake 123+00 – 129+50, Left paving · 650 ft · Rev 1. Paver 1 needs it in 1.8 days. {unbuilt} {flagged}"
+}
+
+// The road is short, so that cards in different layers often just meet, or share a single foot.
+fn drawn_job(seed: Int) -> Job {
+  var rng = random.new(seed)
+  var job = Job("Spur", if seed % 2 == 0 { :feet } else { :meters }, Span.between(10, 30))
+  for lane in Lane.all {
+    for _ in 0..4 {
+      span = Span.between(10 + rng.below(21), 10 + rng.below(21))
+      changes: List<Change> = [
+        :move(:requested, :staked),
+        :move(:staked, :checked),
+        :move(:checked, :built),
+        :redesign(job.road.revision() + 1),
+        :move(:built, :requested),
+      ]
+
+      for change in changes[..1 + rng.below(5)] {
+        job.make(Edit { lanes: [lane], span, change }, Clock.now())
+      }
+    }
+
+    (position, heading) = (10 + rng.below(21), Heading.all[rng.below(2)])
+    if rng.below(6) > 0 {
+      job.place(Machine { lane, name: "Rig", position, pace: 10, heading })
+    }
+  }
+
+  job
+}
+
+// Looks at the layer below, a foot at a time.
+fn warnings_due(job: Job, lane: Lane, span: Span) -> List<Text> {
+  beneath = lane.beneath() else return []
+  feet = List.filled_by(span.length(), n => job.road.at(beneath, span.from + n))
+  var due = List<Text>()
+  if feet.any(state => state?.status != :built) { due.push(unbuilt) }
+  if feet.any(state => state?.built_to is not none) { due.push(flagged) }
+  due
+}
+
+test "each task warns of just what's directly beneath it, on the screen, in print and in the copy" {
+  job = drawn_job(each(0..12))
+  tab = open_tab("/")
+  tab.store(:local, "job", json.encode(job))
+  lines = copied_lines(tab)
+  for is_printing in [false, true] {
+    tab.set_printing(is_printing)
+    for i, task in job.plan().tasks {
+      due = warnings_due(job, task.lane, task.span)
+      expect warnings(tab, i + 1) == due
+      expect [unbuilt, flagged].all(words => lines[i + 1].contains(words) == due.has(words))
+    }
+  }
 }

@@ -10,10 +10,9 @@ A survey crew's board. Its cards are stretches of road that split and merge as w
 
 The brief doesn't settle these, and each can mislead a crew or cost it work.
 
-1. **Should flagged work hold anything up?** Machines cross it, and a task on top of it gets no warning, so base that may need rework can be paved over. The list could warn, or count it as unbuilt.
-2. **Should rework behind a machine be on tomorrow's list?** It's only on the board, as is all the work in a lane with no machine. It could take up any room that's left in the day.
-3. **Should a card's own dialog ask where a machine has got to?** Only Design change and Report damage ask. A card's "Report … damaged" and "Send … back to recheck", and dragging a checked card back, don't, so they can still stop the evening's log. They change no revision, so no flag is missed.
-4. **Should the page hand over a job that it can't read?** It's kept under the key "job.unread", and could be offered as a file.
+1. **Should rework behind a machine be on tomorrow's list?** It's only on the board, as is all the work in a lane with no machine. It could take up any room that's left in the day.
+2. **Should a card's own dialog ask where a machine has got to?** Only Design change and Report damage ask. A card's "Report … damaged" and "Send … back to recheck", and dragging a checked card back, don't, so they can still stop the evening's log. They change no revision, so no flag is missed.
+3. **Should the page hand over a job that it can't read?** It's kept under the key "job.unread", and could be offered as a file.
 
 ## Using it
 
@@ -48,6 +47,7 @@ These are **proved**, for every road and every foot (or meter) of it:
 15. No job makes the working out of the columns, the forecasts, the list or the next revision panic.
 16. A machine counts as held up by a design change or damage exactly when that takes away a checked foot between the machine and its stall. Picking those machines out for the form is only tested.
 17. A change that's entered with machines' stations is accepted exactly when logging those stations would be, and leaves the cards and machines as logging them and then entering it would. If it's refused, nothing changes. Whatever a machine crossed within a design change is flagged, with the revision that it was built to.
+18. The layer below a stretch counts as flagged exactly when some foot of it is, on the same side and one layer down.
 
 The proofs stop at the values that the views are given and the changes that they ask for. No claim says what's drawn, or that a view passes the right ones. The exception is rule 5's newer revision, which every caller of `Job.make` has to prove, and which the page checks on every change. Rules 8 to 10 are stated in plan_rules.stet.
 
@@ -61,7 +61,7 @@ These are only **tested**:
 
 - The lengths shown before a change, that the diary names just the feet that it altered, and that a stretch on the list is one task and not several. A slow model that goes a foot at a time checks these, along with the cards, the forecasts and the list, for six machines and several revisions, in feet and in meters.
 - That a change entered with stations leaves the same diary as logging them first, and that the cost shown allows for them.
-- How a time is rounded and worded, a stall's color, and the warning about the layer below.
+- How a time is rounded and worded, a stall's color, and the warning that the layer below isn't all built.
 - How far a preview moves the machines, and what it marks as built.
 - Reading and writing stations, saving, Undo, two tabs at once, and a storage that's full.
 - Everything on the screen: that the forms make the change that they describe, and that the figures, lists and drawings match answers worked out by hand.
@@ -71,7 +71,7 @@ These are only **tested**:
 - There are three layers on each side: subgrade, base and paving. Each has at most one machine, the one that leads the work there, which can head either way.
 - Machines follow only **checked** stakes, so an unchecked stretch stalls them too. They cross built work in no time, even if it's flagged, and don't turn back for work behind them.
 - Days are working days from tomorrow morning, and are rounded down.
-- Layers are forecast separately, so a paver on checked stakes over unbuilt base gets "Nothing will stall". The list warns when the layer below a task isn't built, but nothing is refused for that, and one machine never holds up another.
+- Layers are forecast separately, so a paver on checked stakes over unbuilt base gets "Nothing will stall". The list warns when any of the layer directly below a task isn't built, and when any of it is flagged, but nothing is refused for either, and one machine never holds up another.
 - The crew has a daily length and a lead, in days, that it tries to keep. A new job's crew covers 2,500 a day, whether that's feet or meters, with a lead of 3. A length counts the same whether it needs staking and checking or only checking. When the day is too short, it's shared between the machines, a stake at a time (every 50 ft or 20 m).
 - The list refills as it's ticked off, so its numbers then differ from the printout's.
 - A checked card can go back to Staked.

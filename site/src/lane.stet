@@ -36,6 +36,11 @@ pub fn Lane.matches(self, side: Side?, layer: Layer?) -> Bool {
 }
 
 pub fn Lane.beneath(self) -> Lane? {
+  claim (result is none) == (@layer == :subgrade)
+  claim if result is some(below) {
+    below.side == @side and (@layer, below.layer) is (:base, :subgrade) | (:paving, :base)
+  }
+
   Lane.all.first_where(other => other.side == @side and Int(other.layer) == Int(@layer) - 1)
 }
 

@@ -253,9 +253,3 @@ pub fn with_tasks_done(road: Road, tasks: [Task]) -> Road {
 
   done
 }
-
-// Whether the layer under a task still has some building to be done.
-pub fn Task.is_on_unbuilt_layer(self, road: Road) -> Bool {
-  beneath = @lane.beneath() else return false
-  road.strip(beneath).length_of(:built, @span) < @span.length()
-}

@@ -209,6 +209,29 @@ pub fn Road.length_of(self, status: Status, lanes: [Lane], span: Span) -> Int {
   lanes.sum(lane => @strip(lane).length_of(status, span))
 }
 
+// Whether the layer under a stretch still has some building to be done.
+pub fn Road.is_unbuilt_beneath(self, lane: Lane, span: Span) -> Bool {
+  beneath = lane.beneath() else return false
+  @strip(beneath).length_of(:built, span) < span.length()
+}
+
+pub fn Road.is_flagged_beneath(self, lane: Lane, span: Span) -> Bool {
+  // One flagged foot is enough, and a flag that only meets the stretch isn't.
+  claim if lane.beneath() is some(below) {
+    result == any foot in span.from..span.to { @at(below, foot)?.built_to is not none }
+  } else {
+    not result
+  }
+
+  beneath = lane.beneath() else return false
+  cards = @strip(beneath).cards
+  prove every card in cards {
+    if card.span.overlaps(span) { @at(beneath, max(card.span.from, span.from)) == card.state }
+  }
+
+  cards.any(card => card.state.is_flagged() and card.span.overlaps(span))
+}
+
 pub proof fn every_foot_has_a_card(road: Road, lane: Lane, foot: Int) {
   claim (road.at(lane, foot) is not none) == road.span.has(foot)
 }

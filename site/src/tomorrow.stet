@@ -3,9 +3,11 @@ import icons { Icon }
 import widgets/toasts
 import ./card { Status }
 import ./desk
+import ./lane { Lane }
 import ./overlay
 import ./plan { Task, total_length }
 import ./road { Edit }
+import ./span { Span }
 
 pub view Tomorrow() {
   live tasks = desk.plan.tasks
@@ -74,7 +76,7 @@ view TaskRow(number: Int, task: Task) {
       </button>
       <p class="details">{details(task)}</p>
       <p class="due" class.danger={task.due.is_under(1)}>{deadline(task)}</p>
-      if caution(task) is some(words) { <p class="caution">"{words}"</p> }
+      for words in cautions(task.lane, task.span) { <p class="caution">"{words}"</p> }
     </div>
     // The key makes the check a new button, which the rest of a double click or tap doesn't press.
     <button
@@ -127,12 +129,12 @@ fn deadline(task: Task) -> Text {
   "{machine.name} needs it {task.due.from_now()}"
 }
 
-fn caution(task: Task) -> Text? {
-  if task.is_on_unbuilt_layer(desk.job.road) {
-    "The layer below isn't all built yet."
-  } else {
-    none
-  }
+fn cautions(lane: Lane, span: Span) -> List<Text> {
+  road = desk.job.road
+  var found = List<Text>()
+  if road.is_unbuilt_beneath(lane, span) { found.push("The layer below isn't all built yet.") }
+  if road.is_flagged_beneath(lane, span) { found.push("The layer below is flagged.") }
+  found
 }
 
 action copy_list() {
@@ -141,7 +143,7 @@ action copy_list() {
   var text = "Tomorrow's staking, {desk.job.name}"
   for i, task in desk.plan.tasks {
     text.add("\n{i + 1}. {order(task)}, {details(task)}. {deadline(task)}.")
-    if caution(task) is some(words) { text.add(" {words}") }
+    for words in cautions(task.lane, task.span) { text.add(" {words}") }
   }
 
   if await Clipboard.write(text) {

@@ -5,12 +5,12 @@ import ./card { Change }
 import ./job { Job }
 import ./lane { Lane }
 import ./machine { Heading, Machine }
-import ./screen { start_setback, type_range }
+import ./screen { pick, start_setback, type_range }
 import ./span { Span }
 
 with test_tabs
 
-fn orders(tab: BrowserTab) -> List<Text> { tab.texts(css(".tomorrow .order")) }
+fn orders(tab: BrowserTab) -> List<Text> { tab.texts(css(".tomorrow ol .order")) }
 
 fn set_crew(tab: BrowserTab, capacity: Str, lead: Str) {
   tab.click("Crew settings")
@@ -218,4 +218,61 @@ test "each task warns of just what's directly beneath it, on the screen, in prin
       expect [unbuilt, flagged].all(words => lines[i + 1].contains(words) == due.has(words))
     }
   }
+}
+
+fn waiting(tab: BrowserTab) -> List<Text> { tab.texts(css(".waiting .order")) }
+
+test "rework behind a machine is listed until it's checked, and takes none of the crew's day" {
+  tab = open_tab("/")
+  (tasks, copied) = (tab.texts(css(".tomorrow .load, .tomorrow ol li")), copied_lines(tab))
+  expect not tab.is_visible("Waiting behind a machine") and copied.size == 1 + 6
+  tab.click("Open Right base 112+00 – 118+00")
+  tab.click("Send 600 ft back for rework")
+  expect tab.is_visible("Waiting behind a machine")
+  expect tab.texts(css(".waiting li > *"))
+    == ["Stake 112+00 – 118+00", "Right base · 600 ft · Rev 2"]
+  expect tab.texts(css(".tomorrow .load, .tomorrow ol li")) == tasks
+  expect copied_lines(tab)
+    == copied + ["Waiting behind a machine", "Stake 112+00 – 118+00, Right base · 600 ft · Rev 2."]
+
+  tab.click("Stake 112+00 – 118+00")
+  tab.type("To station", "115+00")
+  tab.click("Mark 300 ft staked")
+  expect waiting(tab) == ["Check 112+00 – 115+00", "Stake 115+00 – 118+00"]
+  tab.click("Stake 115+00 – 118+00")
+  tab.click("Mark 300 ft staked")
+  tab.click("Check 112+00 – 118+00")
+  tab.click("Mark 600 ft checked")
+  expect not tab.is_visible("Waiting behind a machine") and copied_lines(tab) == copied
+}
+
+test "a list with nothing but waiting work can be copied, and isn't called empty" {
+  tab = open_tab("/")
+  pick(tab, "Start a new job…")
+  tab.type("Name", "Spur")
+  type_range(tab, "0+00", "20+00")
+  tab.click("Start")
+  expect waiting(tab) == [] and tab.is_disabled("Copy the list")
+  tab.click("Add a machine")
+  tab.type("Name", "Grader")
+  tab.type("Now at station", "12+00")
+  tab.type("Heading", "Down station")
+  tab.type("Pace, in ft a day", "500")
+  tab.click("Save")
+  expect waiting(tab) == ["Stake 12+00 – 20+00"]
+
+  // The line opens its own part of the card.
+  tab.click("Stake 12+00 – 20+00")
+  expect tab.value("From station") == "12+00" and tab.value("To station") == "20+00"
+  tab.press("escape")
+
+  tab.press_in("Mark task 1 staked", "enter")
+  tab.press_in("Mark task 1 checked", "enter")
+  expect orders(tab) == []
+  expect tab.texts(css(".outcome")) == ["No machine will stall for at least 3 days."]
+  expect copied_lines(tab) == [
+    "Tomorrow's staking, Spur",
+    "Waiting behind a machine",
+    "Stake 12+00 – 20+00, Left subgrade · 800 ft · Rev 1.",
+  ]
 }

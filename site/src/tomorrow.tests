@@ -1,7 +1,7 @@
 import json
 import random
 import test_tabs { BrowserTab, css, open_tab, wait }
-import ./card { Change }
+import ./card { Change, State }
 import ./job { Job }
 import ./lane { Lane }
 import ./machine { Heading, Machine }
@@ -275,4 +275,42 @@ test "a list with nothing but waiting work can be copied, and isn't called empty
     "Waiting behind a machine",
     "Stake 12+00 – 20+00, Left subgrade · 800 ft · Rev 1.",
   ]
+}
+
+// Goes a foot at a time, and starts a new line wherever the card changes.
+fn waiting_due(job: Job) -> List<(Lane, Span, State)> {
+  var due = List<(Lane, Span, State)>()
+  for lane in Lane.all {
+    machine = job.machine_in(lane) else continue
+    for foot in job.road.span.from..job.road.span.to {
+      state = job.road.at(lane, foot) else panic("it's on the road")
+      is_behind = (foot < machine.position) == (machine.heading == :up)
+      if not is_behind or state.status is :checked | :built { continue }
+      if edit due.last() is some(last) and (last.0, last.1.to, last.2) == (lane, foot, state) {
+        last.1.to = foot + 1
+      } else {
+        due.push((lane, Span.between(foot, foot + 1), state))
+      }
+    }
+  }
+
+  due
+}
+
+test "the crew is told once of each foot that's waiting behind a machine, and of no other" {
+  job = drawn_job(each(0..12))
+  var shown = List<Text>(), copied: List<Text> = ["Waiting behind a machine"]
+  for (lane, span, state) in waiting_due(job) {
+    title = "{if state.status == :staked { "Check" } else { "Stake" }} {job.units.range(span)}"
+    facts = "{lane.label} · {job.units.length(span.length())} · Rev {state.revision}"
+    shown += [title, facts] + warnings_due(job, lane, span)
+    copied.push((["{title}, {facts}."] + warnings_due(job, lane, span)).join(" "))
+  }
+
+  tab = open_tab("/")
+  tab.store(:local, "job", json.encode(job))
+  expect tab.texts(css(".waiting li > *")) == shown
+  expect copied_lines(tab)[1 + job.plan().tasks.size..] == copied
+  tab.set_printing(true)
+  expect tab.texts(css(".waiting li > *")) == shown
 }

@@ -10,9 +10,8 @@ A survey crew's board. Its cards are stretches of road that split and merge as w
 
 The brief doesn't settle these, and each can mislead a crew or cost it work.
 
-1. **Should rework behind a machine be on tomorrow's list?** It's only on the board, as is all the work in a lane with no machine. It could take up any room that's left in the day.
-2. **Should a card's own dialog ask where a machine has got to?** Only Design change and Report damage ask. A card's "Report … damaged" and "Send … back to recheck", and dragging a checked card back, don't, so they can still stop the evening's log. They change no revision, so no flag is missed.
-3. **Should the page hand over a job that it can't read?** It's kept under the key "job.unread", and could be offered as a file.
+1. **Should a card's own dialog ask where a machine has got to?** Only Design change and Report damage ask. A card's "Report … damaged" and "Send … back to recheck", and dragging a checked card back, don't, so they can still stop the evening's log. They change no revision, so no flag is missed.
+2. **Should the page hand over a job that it can't read?** It's kept under the key "job.unread", and could be offered as a file.
 
 ## Using it
 
@@ -21,6 +20,7 @@ It opens on a sample job. **Job** starts your own, in feet or meters, and saves 
 - **Move a card** through Requested, Staked, Checked and Built by dragging it, or with its arrow. To move just part, open the card or drag along the map.
 - **Report damage** and **Design change** take a range, and show what it will cost before you commit to it. They ask where each machine has got to, if the change would bring its stall forward, and log those moves first, so today's work is flagged too. It's all one step for Undo. Open a flagged card to accept it as built, or to send it back for rework.
 - **First stall** and **Tomorrow's staking** follow every change. The list can be ticked off, copied or printed.
+- **Waiting behind a machine,** beneath the numbered tasks, has the rework and other staking that a machine has already passed. It's copied and printed with them, and takes no room in the crew's day. Choose a line to open its stretch. Work in a lane with no machine is only on the board and the map.
 - **Play ahead** runs the map forward, with or without tomorrow's list done. Point at a card, or Tab to it, for its stations.
 - **Log the day** each evening, which moves the machines and marks what they crossed as built.
 
@@ -37,17 +37,18 @@ These are **proved**, for every road and every foot (or meter) of it:
 5. A design change recalls all the unbuilt stakes in its range, and flags everything built there. Its revision is newer than any on the road, and no change to the cards lowers the road's revision. A flag names the older revision that the work was built to, and only goes when the work is accepted or sent back.
 6. The board's four columns hold each card that the filters let through exactly once, under its own status and in the road's order, and hold nothing else.
 7. Every machine is forecast once, against the cards of its own side and layer. Its stall is the first foot ahead of it that's neither checked nor built, and its time is that of building the checked feet on the way, at its own pace. The first stall is the one with the least time to go.
-8. Tomorrow's list fits in the crew's day, and names only stretches that are waiting ahead of a machine, with their true status, revision and time. The soonest comes first, and no foot is named twice.
+8. Tomorrow's numbered list fits in the crew's day, and names only stretches that are waiting ahead of a machine, with their true status, revision and time. The soonest comes first, and no foot is named twice.
 9. The list leaves out nothing more urgent than what it has, to within one interval between stakes. Work is only left over when the list has something on it and less than an interval of room, and the list and what didn't fit together have every foot that's needed within the lead.
 10. Once the list is staked and checked, no machine stalls within the lead. If some work didn't fit, the first stall instead comes at just the time given for that work.
 11. A machine's move is accepted exactly when it isn't backward and crosses only checked or built road. The machine ends at the logged station, what it crossed is built, and every other foot and machine stays as it was. A day is logged whole or not at all, only adds to the diary, and leaves the job's name, units and crew alone.
 12. Placing or removing a machine changes nothing but that lane's machine.
 13. The station offered for a day's work is one that the machine gets to by building its whole pace, unless it runs out of stakes or road first.
 14. The map is given every machine, with a true forecast for the cards that it's given. Outside a preview, those are the job's own cards and positions.
-15. No job makes the working out of the columns, the forecasts, the list or the next revision panic.
+15. No job makes the working out of the columns, the forecasts, the list, what's waiting or the next revision panic.
 16. A machine counts as held up by a design change or damage exactly when that takes away a checked foot between the machine and its stall. Picking those machines out for the form is only tested.
 17. A change that's entered with machines' stations is accepted exactly when logging those stations would be, and leaves the cards and machines as logging them and then entering it would. If it's refused, nothing changes. Whatever a machine crossed within a design change is flagged, with the revision that it was built to.
 18. The layer below a stretch counts as flagged exactly when some foot of it is, on the same side and one layer down.
+19. Every requested or staked foot behind a machine is named once as waiting there, with its true status and revision, and no other foot is. The lines are in order of lane and then of station.
 
 The proofs stop at the values that the views are given and the changes that they ask for. No claim says what's drawn, or that a view passes the right ones. The exception is rule 5's newer revision, which every caller of `Job.make` has to prove, and which the page checks on every change. Rules 8 to 10 are stated in plan_rules.stet.
 
@@ -61,6 +62,7 @@ These are only **tested**:
 
 - The lengths shown before a change, that the diary names just the feet that it altered, and that a stretch on the list is one task and not several. A slow model that goes a foot at a time checks these, along with the cards, the forecasts and the list, for six machines and several revisions, in feet and in meters.
 - That a change entered with stations leaves the same diary as logging them first, and that the cost shown allows for them.
+- That a card waiting behind a machine is one line and not several.
 - How a time is rounded and worded, a stall's color, and the warning that the layer below isn't all built.
 - How far a preview moves the machines, and what it marks as built.
 - Reading and writing stations, saving, Undo, two tabs at once, and a storage that's full.
@@ -88,7 +90,7 @@ It's all in site/src.
 
 | | Files |
 |-|-|
-| The rules, with no page in them | span, units, lane, card, strip, road, machine, forecast, plan, diary, job, scene, scale, typed_range |
+| The rules, with no page in them | span, units, lane, card, strip, road, machine, forecast, plan, waiting, diary, job, scene, scale, typed_range |
 | What the list promises, and its lemmas | plan_rules, proofs/plan |
 | The state | desk, overlay, and sample for a first visit |
 | The views | app, and the rest, each beside its styles and tests |

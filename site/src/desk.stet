@@ -10,6 +10,7 @@ import ./overlay
 import ./road { Edit }
 import ./sample { sample_job }
 import ./span { Span, Station }
+import ./waiting { waiting_behind }
 
 const storage_key = "job"
 pub const undo_steps = 100
@@ -30,6 +31,7 @@ live saved = storage.slot(
 pub live job: Job = @saved.value
 pub live forecasts = @job.forecasts()
 pub live plan = @job.plan()
+pub live waiting = waiting_behind(@job)
 pub live is_unreadable = @saved.is_unreadable
 pub live is_unsaved = @saved.has_failed
 pub live can_undo = @history.can_undo()

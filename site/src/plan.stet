@@ -10,7 +10,7 @@ import ./plan_rules {
   is_in_the_way, is_right_plan, is_sooner, is_true, lists, lists_all_before, lists_none_after,
   work_before,
 }
-import ./road { Edit, Road }
+import ./road { Edit, LaneCard, Road }
 import ./span { Span, last_station }
 import ./strip { Strip }
 
@@ -26,6 +26,10 @@ pub Crew is Json
 
 // A stretch to stake or to check. `due` is when the lane's machine reaches it.
 pub data Task { lane: Lane, span: Span, state: State, due: Days }
+
+pub fn Task.stretch(self) -> LaneCard {
+  LaneCard { lane: @lane, card: Card { span: @span, state: @state } }
+}
 
 // `overflow` is what's needed within the lead, but doesn't fit in the day.
 pub data Plan { tasks: List<Task>, overflow: List<Task> }

@@ -22,6 +22,10 @@ li .task-number { margin-top: .125rem }
 details, summary { margin: 0; padding: 0; border: 0 }
 summary { padding-top: .25rem }
 
+.waiting h3 { margin: 1rem 0 0; font-size: .9375rem; break-after: avoid }
+.waiting ul { margin: 0; padding: 0; list-style: none; outline: 0 }
+.waiting li { display: block }
+
 @media print {
   .buttons, .done, details { display: none }
 }

@@ -3,11 +3,11 @@ import icons { Icon }
 import widgets/toasts
 import ./card { Status }
 import ./desk
-import ./lane { Lane }
 import ./overlay
 import ./plan { Task, total_length }
-import ./road { Edit }
-import ./span { Span }
+import ./road { Edit, LaneCard }
+
+const waiting_title = "Waiting behind a machine"
 
 pub view Tomorrow() {
   live tasks = desk.plan.tasks
@@ -21,7 +21,7 @@ pub view Tomorrow() {
           class="ghost icon small"
           aria-label="Copy the list"
           data-tip="Copy the list"
-          disabled={@tasks.is_empty()}
+          disabled={@tasks.is_empty() and desk.waiting.is_empty()}
           on.click={copy_list()}
         >
           <Icon name={icons.clipboard_copy}/>
@@ -56,6 +56,7 @@ pub view Tomorrow() {
       }
     </ol>
     <Outcome/>
+    <Waiting/>
   </section>
 }
 
@@ -72,11 +73,11 @@ view TaskRow(number: Int, task: Task) {
     <span class="task-number">"{number}"</span>
     <div>
       <button class="order plain" on.click={overlay.open(:stretch(task.lane, task.span))}>
-        {order(task)}
+        {order(task.stretch())}
       </button>
-      <p class="details">{details(task)}</p>
+      <p class="details">{details(task.stretch())}</p>
       <p class="due" class.danger={task.due.is_under(1)}>{deadline(task)}</p>
-      for words in cautions(task.lane, task.span) { <p class="caution">"{words}"</p> }
+      for words in cautions(task.stretch()) { <p class="caution">"{words}"</p> }
     </div>
     // The key makes the check a new button, which the rest of a double click or tap doesn't press.
     <button
@@ -105,23 +106,46 @@ view Outcome() {
       <details>
         <summary>"What doesn't fit"</summary>
         for task in desk.plan.overflow key (task.lane, task.span.from) {
-          <p class="overflow">"{order(task)}, {task.lane.label}"</p>
+          <p class="overflow">"{order(task.stretch())}, {task.lane.label}"</p>
         }
       </details>
     </div>
   } else if desk.plan.tasks.is_empty() {
-    <p class="outcome">"There's nothing to stake. No machine will stall for at least {@lead}."</p>
+    <p class="outcome">
+      if desk.waiting.is_empty() { "There's nothing to stake. " }
+      "No machine will stall for at least {@lead}."
+    </p>
   } else {
     <p class="outcome">"Once this is all checked, no machine will stall for at least {@lead}."</p>
   }
 }
 
-fn order(task: Task) -> Text {
-  "{if task.state.status == :requested { "Stake" } else { "Check" }} {desk.range(task.span)}"
+view Waiting() {
+  if desk.waiting.is_empty() { return }
+  <div class="waiting">
+    <h3>{waiting_title}</h3>
+    <ul tabindex="-1">
+      for it in desk.waiting key (it.lane, it.card.span.from) {
+        <li>
+          <button class="order plain" on.click={overlay.open(:stretch(it.lane, it.card.span))}>
+            {order(it)}
+          </button>
+          <p class="details">{details(it)}</p>
+          for words in cautions(it) { <p class="caution">"{words}"</p> }
+        </li>
+      }
+    </ul>
+  </div>
 }
 
-fn details(task: Task) -> Text {
-  "{task.lane.label} · {desk.length(task.span.length())} · Rev {task.state.revision}"
+fn order(stretch: LaneCard) -> Text {
+  verb = if stretch.card.state.status == :requested { "Stake" } else { "Check" }
+  "{verb} {desk.range(stretch.card.span)}"
+}
+
+fn details(stretch: LaneCard) -> Text {
+  card = stretch.card
+  "{stretch.lane.label} · {desk.length(card.span.length())} · Rev {card.state.revision}"
 }
 
 fn deadline(task: Task) -> Text {
@@ -129,8 +153,9 @@ fn deadline(task: Task) -> Text {
   "{machine.name} needs it {task.due.from_now()}"
 }
 
-fn cautions(lane: Lane, span: Span) -> List<Text> {
+fn cautions(stretch: LaneCard) -> List<Text> {
   road = desk.job.road
+  (lane, span) = (stretch.lane, stretch.card.span)
   var found = List<Text>()
   if road.is_unbuilt_beneath(lane, span) { found.push("The layer below isn't all built yet.") }
   if road.is_flagged_beneath(lane, span) { found.push("The layer below is flagged.") }
@@ -142,8 +167,15 @@ action copy_list() {
 
   var text = "Tomorrow's staking, {desk.job.name}"
   for i, task in desk.plan.tasks {
-    text.add("\n{i + 1}. {order(task)}, {details(task)}. {deadline(task)}.")
-    for words in cautions(task.lane, task.span) { text.add(" {words}") }
+    stretch = task.stretch()
+    text.add("\n{i + 1}. {order(stretch)}, {details(stretch)}. {deadline(task)}.")
+    for words in cautions(stretch) { text.add(" {words}") }
+  }
+
+  if not desk.waiting.is_empty() { text.add("\n{waiting_title}") }
+  for stretch in desk.waiting {
+    text.add("\n{order(stretch)}, {details(stretch)}.")
+    for words in cautions(stretch) { text.add(" {words}") }
   }
 
   if await Clipboard.write(text) {

@@ -105,3 +105,15 @@ test "a job that's still on the screen isn't called the sample when the saved on
   expect tab.texts(css("h1, .page > .alert"))
     == ["Spur", "The job saved in this browser couldn't be read, so it isn't the one shown here."]
 }
+
+test "a job that couldn't be read can still be saved after a change and a reload" {
+  tab = open_tab("/")
+  tab.click("Job")
+  expect tab.is_visible("Save a copy") and not tab.is_visible("Save the unread job")
+  tab.store(:local, "job", "not a job")
+  tab.reload()
+  tab.click("Mark task 1 staked")
+  tab.reload()
+  pick(tab, "Save the unread job")
+  expect tab.downloads().map(file => file.text()) == ["not a job"]
+}

@@ -1,4 +1,5 @@
-import test_tabs { css, open_tab, role }
+import random
+import test_tabs { BrowserTab, css, open_tab, role, wait }
 import ./machine { Machine }
 import ./screen { cards, headline, pick, type_range }
 
@@ -116,4 +117,54 @@ test "a job that couldn't be read can still be saved after a change and a reload
   tab.reload()
   pick(tab, "Save the unread job")
   expect tab.downloads().map(file => file.text()) == ["not a job"]
+}
+
+// What "Save the unread job" downloads, or none if the menu doesn't offer it.
+fn handed_over(tab: BrowserTab) -> List<Text>? {
+  before = tab.downloads().size
+  tab.press_in("Job", "enter")
+  if not tab.is_visible("Save the unread job") {
+    tab.press("escape")
+    return none
+  }
+
+  tab.press_in("Save the unread job", "enter")
+  wait(2s)
+  tab.downloads()[before..].map(file => file.text()).sorted()
+}
+
+type Event = spoil | work | reload | fill_or_empty | clear
+
+test "each unread job is handed over exactly, for just as long as the browser keeps it" {
+  set_time_limit(120s)
+  var rng = random.new(each(0..4))
+  spur = json.encode(Job("Côte – 東", :feet, Span.between(0, 900)))
+  texts: List<Text> = ["", " not a job\r\n", spur.replace(`"revision":1`, `"revision":0`)]
+  tab = open_tab("/")
+  var is_full = false, spoiled = rng.below(texts.size)
+
+  // Every run has a second unread job, and a save that fails while it's there.
+  opening: List<Event> = [
+    :work, :spoil, :work, :spoil, :fill_or_empty, :work, :fill_or_empty, :work,
+  ]
+  for event in opening + List.filled_by(10, _ => Event.all[rng.below(Event.all.size)]) {
+    match event {
+      :spoil => {
+        spoiled += 1
+        tab.store(:local, "job", texts[spoiled % texts.size])
+      }
+      :work => tab.press_in(css(".tomorrow li:first-child .done"), "enter")
+      :reload => tab.reload()
+      :fill_or_empty => {
+        is_full = not is_full
+        tab.set_storage_full(is_full)
+      }
+      :clear => {
+        for key in tab.stored_keys(:local) { tab.store(:local, key, none) }
+      }
+    }
+
+    kept = texts.filter(text => tab.stored_keys(:local).any(key => tab.stored(:local, key) == text))
+    expect handed_over(tab) == if kept.is_empty() { none } else { some(kept.sorted()) }
+  }
 }

@@ -6,16 +6,13 @@ A survey crew's board. Its cards are stretches of road that split and merge as w
     stet test           # runs the tests, most of the page's in Chromium
     stet prove          # proves the claims
 
-## Open questions for the owner
+## An open question for the owner
 
-The brief doesn't settle these, and each can mislead a crew or cost it work.
-
-1. **Should a card's own dialog ask where a machine has got to?** Only Design change and Report damage ask. A card's "Report … damaged" and "Send … back to recheck", and dragging a checked card back, don't, so they can still stop the evening's log. They change no revision, so no flag is missed.
-2. **Should the page hand over a job that it can't read?** It's kept under the key "job.unread", and could be offered as a file.
+**Should a card's own dialog ask where a machine has got to?** Only Design change and Report damage ask. A card's "Report … damaged" and "Send … back to recheck", and dragging a checked card back, don't, so they can still stop the evening's log. They change no revision, so no flag is missed.
 
 ## Using it
 
-It opens on a sample job. **Job** starts your own, in feet or meters, and saves or opens a copy. The job is kept in this browser. Undo goes back 100 changes, and forgets them when you leave the page or another tab saves.
+It opens on a sample job. **Job** starts your own, in feet or meters, and saves or opens a copy. The job is kept in this browser. Undo goes back 100 changes, and forgets them when you leave the page or another tab saves. If a saved job can't be read, **Save the unread job** downloads exactly its text, for as long as the browser keeps it. The warning goes at the next save, but that item stays. If the browser has kept several, it downloads a file for each.
 
 - **Move a card** through Requested, Staked, Checked and Built by dragging it, or with its arrow. To move just part, open the card or drag along the map.
 - **Report damage** and **Design change** take a range, and show what it will cost before you commit to it. They ask where each machine has got to, if the change would bring its stall forward, and log those moves first, so today's work is flagged too. It's all one step for Undo. Open a flagged card to accept it as built, or to send it back for rework.
@@ -65,7 +62,7 @@ These are only **tested**:
 - That a card waiting behind a machine is one line and not several.
 - How a time is rounded and worded, a stall's color, and the warning that the layer below isn't all built.
 - How far a preview moves the machines, and what it marks as built.
-- Reading and writing stations, saving, Undo, two tabs at once, and a storage that's full.
+- Reading and writing stations, saving, Undo, two tabs at once, a storage that's full, and handing over an unread job.
 - Everything on the screen: that the forms make the change that they describe, and that the figures, lists and drawings match answers worked out by hand.
 
 ## Where the brief was silent

@@ -51,7 +51,8 @@ view Page() {
       </p>
     } else if desk.is_unreadable {
       <p class="alert warning" role="alert">
-        "The job saved in this browser couldn't be read, so it isn't the one shown here."
+        "The job saved in this browser couldn't be read, so it isn't the one shown here. "
+        "To download it, choose “Save the unread job” from the Job menu."
       </p>
     }
     <main>

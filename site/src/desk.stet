@@ -1,4 +1,5 @@
 // The job that's open. Every change to it goes through here, and is saved at once.
+import json
 import router
 import storage
 import extra/undo
@@ -36,6 +37,23 @@ pub live is_unreadable = @saved.is_unreadable
 pub live is_unsaved = @saved.has_failed
 pub live can_undo = @history.can_undo()
 pub live can_redo = @history.can_redo()
+
+// The text of each job that the browser keeps, but that couldn't be read. One stays in the job's
+// place until a save succeeds. The slot then moves it to "job.unread", or "job.unread.2" and so on.
+pub fn unread_jobs() -> List<Text> {
+  var texts = Storage.keys(:local)
+    .filter(key => key.starts_with("{storage_key}.unread"))
+    .filter_map(key => Storage.get(:local, key))
+
+  if (@is_unreadable or @is_unsaved)
+      and Storage.get(:local, storage_key) is some(text)
+      and json.try_decode<Job>(text) is none
+      and not texts.has(text) {
+    texts.push(text)
+  }
+
+  texts
+}
 
 // After another tab has saved, Undo would erase its work, and a form could be about cards that have
 // gone.

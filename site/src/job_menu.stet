@@ -22,9 +22,25 @@ pub view JobMenu() {
     <MenuItem on.click={overlay.open(:new_job)}>"Start a new job…"</MenuItem>
     <MenuItem on.click={overlay.open(:rename)}>"Rename…"</MenuItem>
     <MenuItem on.click={save_copy()}>"Save a copy"</MenuItem>
+    <SaveUnreadItem/>
     <MenuItem on.click={overlay.open(:open_file)}>"Open a copy…"</MenuItem>
     <MenuItem on.click={load_sample()}>"Load the sample"</MenuItem>
   </Menu>
+}
+
+// This looks in the browser's storage each time that the menu opens.
+view SaveUnreadItem() {
+  var is_offered = not desk.unread_jobs().is_empty()
+
+  if @is_offered {
+    <MenuItem on.click={save_unread()}>"Save the unread job"</MenuItem>
+  }
+}
+
+fn save_unread() {
+  for i, text in desk.unread_jobs() {
+    Files.download(File([text], if i == 0 { "Unread job.json" } else { "Unread job {i + 1}.json" }))
+  }
 }
 
 fn save_copy() {

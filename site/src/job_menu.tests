@@ -103,8 +103,10 @@ test "a job that's still on the screen isn't called the sample when the saved on
   tab = open_tab("/")
   tab.store(:local, "job", json.encode(Job("Spur", :feet, Span.between(0, 900))))
   tab.store(:local, "job", "not a job")
-  expect tab.texts(css("h1, .page > .alert"))
-    == ["Spur", "The job saved in this browser couldn't be read, so it isn't the one shown here."]
+  expect tab.texts(css("h1, .page > .alert")) == [
+    "Spur",
+    "The job saved in this browser couldn't be read, so it isn't the one shown here. To download it, choose “Save the unread job” from the Job menu.",
+  ]
 }
 
 test "a job that couldn't be read can still be saved after a change and a reload" {

@@ -8,7 +8,7 @@ A survey crew's board. Its cards are stretches of road that split and merge as w
 
 ## An open question for the owner
 
-**Should a card's own dialog ask where a machine has got to?** Only Design change and Report damage ask. A card's "Report … damaged" and "Send … back to recheck", and dragging a checked card back, don't, so they can still stop the evening's log. They change no revision, so no flag is missed.
+**Should a card's own dialog ask where a machine has got to?** Only Design change and Report damage ask. A card's "Report … damaged" and "Send … back to recheck", and dragging a checked card back, don't, so they can still stop the evening's log, and a later design change beyond them won't ask about that machine. Log the machine's station before you use them.
 
 ## Using it
 

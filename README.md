@@ -6,10 +6,6 @@ A survey crew's board. Its cards are stretches of road that split and merge as w
     stet test           # runs the tests, most of the page's in Chromium
     stet prove          # proves the claims
 
-## An open question for the owner
-
-**Should a card's own dialog ask where a machine has got to?** Only Design change and Report damage ask. A card's "Report … damaged" and "Send … back to recheck", and dragging a checked card back, don't, so they can still stop the evening's log, and a later design change beyond them won't ask about that machine. Log the machine's station before you use them.
-
 ## Using it
 
 It opens on a sample job. **Job** starts your own, in feet or meters, and saves or opens a copy. The job is kept in this browser. Undo goes back 100 changes, and forgets them when you leave the page or another tab saves. If a saved job can't be read, **Save the unread job** downloads exactly its text, for as long as the browser keeps it. The warning goes at the next save, but that item stays. If the browser has kept several, it downloads a file for each.
@@ -18,10 +14,24 @@ It opens on a sample job. **Job** starts your own, in feet or meters, and saves 
 - **Report damage** and **Design change** take a range, and show what it will cost before you commit to it. They ask where each machine has got to, if the change would bring its stall forward, and log those moves first, so today's work is flagged too. It's all one step for Undo. Open a flagged card to accept it as built, or to send it back for rework.
 - **First stall** and **Tomorrow's staking** follow every change. The list can be ticked off, copied or printed.
 - **Waiting behind a machine,** beneath the numbered tasks, has the rework and other staking that a machine has already passed. It's copied and printed with them, and takes no room in the crew's day. Choose a line to open its stretch. Work in a lane with no machine is only on the board and the map.
+- **Waiting on the layer below** comes after that, and works the same way. It has the rest of what a machine needs within the lead, from the first unbuilt foot ahead of it that has no ground.
 - **Play ahead** runs the map forward, with or without tomorrow's list done. Point at a card, or Tab to it, for its stations.
 - **Log the day** each evening, which moves the machines and marks what they crossed as built.
 
 **Log the day can't cross recalled stakes,** even if the machine got there before they were recalled. So give its true station when Design change or Report damage asks. If you didn't, Undo back to before the change, and enter it again with the station. If Undo no longer reaches it, mark the stretch that the machine crossed as staked and checked, and then log the day. After a design change, that records the work as built to the new revision, with no flag. To flag it, issue another change over just that stretch, and put the true revision in its note, since the flag will name the newer one.
+
+**A card's own dialog doesn't ask where a machine is.** Only Design change and Report damage ask. A card's "Report … damaged" and "Send … back to recheck", and dragging a checked card back, can still stop the evening's log, and a later design change beyond them won't ask about that machine. Log the machine's station before you use them.
+
+## Each layer waits for the one below
+
+A foot **has ground** when the foot directly beneath it is built, flagged or not. Subgrade always has ground.
+
+- **The record.** Marking a stretch built is refused whole if it would build a foot with no ground, and so is sending one back for rework from under built work. The page names the first stretch in the way. Staking and checking are never refused for lack of ground. A saved job with work built on nothing opens unchanged.
+- **Logging.** Log the day offers no station beyond the ground as it's logged now. It accepts a move over ground that another move in the same form builds, and so do Design change and Report damage.
+- **The forecast.** Each day, every machine works at its pace until it comes to an unbuilt foot that isn't checked or has no ground. What it builds is ground from the next morning, and a machine that's short of ground goes on once it has some. Play ahead follows the same days. **The forecast counts on at most 100 days of the lower layers' work,** so a stall after that may be one that more days would clear.
+- **A stall** is the first time that a machine has to stop. Reaching new ground just as the morning comes isn't one. A stall at a foot with no ground by then is for the layer below, whatever its stakes, and its "Stops …" note is on the lower layer's card. First stall then gives the soonest stall for stakes as well.
+- **Design change and Report damage** choose whom to ask about by stakes alone. Their cost names every machine whose stall comes forward, on any layer.
+- **The list.** A machine's numbered tasks, and what doesn't fit, end at the first unbuilt foot ahead of it with no ground now. The closing sentence gives the first stall of either kind once the list is done, if that's within the lead.
 
 ## The rules that it keeps
 
@@ -70,7 +80,7 @@ These are only **tested**:
 - There are three layers on each side: subgrade, base and paving. Each has at most one machine, the one that leads the work there, which can head either way.
 - Machines follow only **checked** stakes, so an unchecked stretch stalls them too. They cross built work in no time, even if it's flagged, and don't turn back for work behind them.
 - Days are working days from tomorrow morning, and are rounded down.
-- Layers are forecast separately, so a paver on checked stakes over unbuilt base gets "Nothing will stall". The list warns when any of the layer directly below a task isn't built, and when any of it is flagged, but nothing is refused for either, and one machine never holds up another.
+- The list warns when any of the layer directly below a line isn't built, and when any of it is flagged.
 - The crew has a daily length and a lead, in days, that it tries to keep. A new job's crew covers 2,500 a day, whether that's feet or meters, with a lead of 3. A length counts the same whether it needs staking and checking or only checking. When the day is too short, it's shared between the machines, a stake at a time (every 50 ft or 20 m).
 - The list refills as it's ticked off, so its numbers then differ from the printout's.
 - A checked card can go back to Staked.

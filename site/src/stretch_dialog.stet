@@ -90,7 +90,13 @@ view Picker(lane: Lane, bounds: Span, picked: Span?, edit typed: TypedRange) {
           data-status={card.state.status.name}
           style.width="{scale.width(card.span)}%"
         >
-          <span>"{card.state.status.label} · Rev {card.state.revision}"</span>
+          <span>
+            if card.state.built_to is some(revision) {
+              "Built to Rev {revision}"
+            } else {
+              "{card.state.status.label} · Rev {card.state.revision}"
+            }
+          </span>
         </div>
       }
       if picked?.within(bounds) is some(span) {

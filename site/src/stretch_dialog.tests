@@ -139,3 +139,12 @@ test "a thumb moves its own end of the range and leaves the other, however that 
   ends = ["From station", "To station"].filter_map(field => Units.feet.read(tab.value(field)))
   expect ends.sorted() == expected
 }
+
+test "a flagged card's dialog names the drawing that it was built to" {
+  tab = open_tab("/")
+  tab.click("Open Right base 112+00 – 118+00")
+  expect tab.texts(css(".drawing span")) == ["Built to Rev 1"]
+  tab.click("Accept 600 ft as built")
+  tab.click("Open Right base 112+00 – 118+00")
+  expect tab.texts(css(".drawing span")) == ["Built · Rev 2"]
+}

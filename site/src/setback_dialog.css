@@ -2,3 +2,9 @@
 .machines { width: 100% }
 .cost { margin: 0; padding: .625rem .875rem; border-radius: var(--radius); list-style: none; font-size: .875rem; background: var(--muted) }
 .cost li { margin: 0 }
+
+/* With several machines the form is taller than the window, so its buttons stay at the bottom. */
+form { gap: .75rem }
+footer { position: sticky; bottom: -1.5rem; margin-block: 0 -1.5rem; padding-block: .5rem 1rem; background: var(--card) }
+form :global(input) { scroll-margin-bottom: 4rem }
+.machines :global(.machine-row) { padding-block: .25rem }

@@ -291,3 +291,16 @@ fn answer_truly(tab: BrowserTab, job: Job, moves: [(Lane, Station)]) {
   expect tab.texts(css(".result.danger")) == []
   tab.click(css("dialog .primary"))
 }
+
+test "the buttons stay in view with five machines asked about" {
+  (width, height) = each((1440, 900), (1280, 600), (360, 740))
+  tab = open_tab("/")
+  tab.resize(width, height)
+  start_setback(tab, "Design change", "100+00", "180+00", Lane.all)
+  expect asked_about(tab).size == 5
+  dialog = tab.bounding_box(css("dialog"))
+  for button in ["Cancel", "Issue Rev 3"] {
+    box = tab.bounding_box(button)
+    expect 0.0 <= box.y and box.y + box.height <= min(dialog.y + dialog.height, F64(height))
+  }
+}

@@ -5,6 +5,7 @@ import storage
 import extra/undo
 import widgets/toasts
 import ./diary { Entry }
+import ./ground { obstacle_to }
 import ./job { Job }
 import ./lane { Lane }
 import ./overlay
@@ -105,8 +106,20 @@ pub fn change(make_change: fn(edit Job)) {
   save_after(next => @history.change(edit next, it => make_change(edit it)))
 }
 
+// Why the other layers don't allow a change, if they don't.
+pub fn refusal(made: Edit) -> Text? {
+  obstacle = try obstacle_to(@job.road, made)
+  place = "{obstacle.lane.label} {range(obstacle.span)}"
+  if obstacle.is_built {
+    "That can't be sent back, since {place} is built over it."
+  } else {
+    "That can't be marked built, since {place} isn't built yet."
+  }
+}
+
 // Logs any moves and then changes the cards, as one step, and says what happened.
 pub fn make(made: Edit, note: Str = "", moves: [(Lane, Station)] = []) {
+  if refusal(made) is some(why) { return toasts.show(why, kind: :warning) }
   now = Clock.now()
   change(it => {
     if not it.road.allows(made.change) { panic("the form offers only the next revision") }

@@ -1,7 +1,10 @@
+import json
 import ./card { Status }
+import ./job { Job }
 import ./lane { Lane }
 import ./road { Edit, Road }
 import ./span { Span }
+import ./units { Units }
 
 // Takes a requested span forward, a step at a time, until it has this status.
 pub fn advanced(road: Road, lane: Lane, span: Span, status: Status) -> Road {
@@ -27,4 +30,17 @@ pub fn laid(road: Road, lane: Lane, cards: [(Int, Status)]) -> Road {
   }
 
   changed
+}
+
+// A job that was saved with these cards, which may have work built on nothing.
+pub fn saved_with(road: Road, units: Units) -> Job {
+  empty = Job("Spur", units, road.span)
+  saved = json.encode(empty).replace(json.encode(empty.road), json.encode(road))
+  json.try_decode<Job>(saved) else panic("any road can be saved")
+}
+
+// Stakes and checks whatever in a span still needs it.
+pub fn check(edit job: Job, lane: Lane, span: Span) {
+  job.make(Edit { lanes: [lane], span, change: :move(:requested, :staked) }, Clock.now())
+  job.make(Edit { lanes: [lane], span, change: :move(:staked, :checked) }, Clock.now())
 }

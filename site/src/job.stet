@@ -3,6 +3,7 @@ import json { Json }
 import ./card { State }
 import ./diary { Entry }
 import ./forecast { Forecast, forecast, is_clear, is_right }
+import ./ground { keeps_ground, obstacle_to }
 import ./lane { Lane }
 import ./machine { Machine }
 import ./plan { Crew, Plan, plan }
@@ -35,8 +36,25 @@ pub fn Job.new(name: Str, units: Units, span: Span) -> Job {
   Job { name, units, road: Road(span) }
 }
 
-// Changes the cards, and notes each stretch that it altered in the diary.
+// Changes the cards, unless that would leave work built on nothing. It then fails with what's in
+// the way, and changes nothing.
 pub fn Job.make(edit self, made: Edit, at: Moment, note: Str = "") {
+  proved require @road.allows(made.change)
+  claim succeeds == keeps_ground(old @road, (old @road).after(made))
+  claim if fails {
+    identical(self, old self)
+  } else {
+    identical(self, Job { ..old self, road: (old @road).after(made), diary: @diary })
+  }
+
+  claim keeps_the_rest(old self, self)
+
+  if obstacle_to(@road, made) is some(obstacle) { fail obstacle }
+  @record(made, at, note)
+}
+
+// Changes the cards, and notes each stretch that it altered in the diary.
+fn Job.record(edit self, made: Edit, at: Moment, note: Str) {
   proved require @road.allows(made.change)
   claim identical(self, Job { ..old self, road: (old @road).after(made), diary: @diary })
   claim keeps_the_rest(old self, self)
@@ -160,7 +178,7 @@ pub fn Job.drive(edit self, lane: Lane, to: Station, at: Moment) -> Bool {
   if not machine.way_to(@forecast_of(machine).end).reaches(to) { return false }
   work = Edit { lanes: [lane], span: machine.way_to(to), change: :move(:checked, :built) }
   proof only_a_design_change_is_a_revision(@road, work)
-  @make(work, at, note: machine.name)
+  @record(work, at, machine.name)
   @place(Machine { ..machine, position: to })
   true
 }
@@ -227,7 +245,7 @@ spec fn has_logged(was: Job, now: Job, moves: [(Lane, Station)]) -> Bool {
 }
 
 // Logs the moves that machines have made so far today, and then makes a change. Returns false, and
-// does neither, if any move is refused.
+// does neither, if any move or the change is refused.
 pub fn Job.log_and_make(
   edit self,
   moves: [(Lane, Station)],
@@ -238,7 +256,8 @@ pub fn Job.log_and_make(
   proved require @road.allows(made.change)
   claim result or identical(self, old self)
   claim keeps_the_rest(old self, self)
-  claim if moves.all_distinct(move => move.0) {
+  claim if moves.is_empty() { result == keeps_ground(old @road, (old @road).after(made)) }
+  claim if moves.all_distinct(move => move.0) and made.change is :damage | :redesign(_) {
     result == every move in moves { is_fair_move(old self, move.0, move.1) }
   }
 
@@ -256,8 +275,10 @@ pub fn Job.log_and_make(
     every move in moves { has_flagged_the_way(old self, self, move.0, move.1, made) }
   }
 
-  if not @log_day(moves, at) { return false }
-  @make(made, at, note: note)
+  var next = copy self
+  if not next.log_day(moves, at) { return false }
+  next.make(made, at, note: note) catch _ { return false }
+  self = next
   true
 }
 

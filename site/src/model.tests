@@ -2,11 +2,13 @@
 // is written from README.md, and calls none of the job's rules.
 import json
 import ./card { Change, State, Status }
+import ./ground { Obstacle, obstacle_to }
+import ./helpers { advanced, saved_with }
 import ./job { Job }
 import ./lane { Lane }
 import ./machine { Heading, Machine }
 import ./plan { Crew, Lead, Task }
-import ./road { Edit }
+import ./road { Edit, Road }
 import ./span { Span }
 import ./units { Units }
 
@@ -23,6 +25,8 @@ type Setback = damage | redesign
 
 type Step =
   | move(Lane, Offset, Offset, Status, Status)
+  | build(Lane, Offset, Offset)
+  | rework(Lane, Offset, Offset)
   | damage(Lane, Offset, Offset)
   | accept(Lane, Offset, Offset)
   | redesign(List<Lane>, Offset, Offset)
@@ -69,6 +73,45 @@ fn Model.change(edit self, lanes: [Lane], a: Int, b: Int, change: Change) -> Lis
 
   if not altered.is_empty() and change is :redesign(revision) { @revision = revision }
   altered
+}
+
+fn lane_below(lane: Lane) -> Lane? {
+  match lane {
+    :left_subgrade | :right_subgrade => none
+    :left_base => :left_subgrade
+    :left_paving => :left_base
+    :right_base => :right_subgrade
+    :right_paving => :right_base
+  }
+}
+
+fn Model.is_built(self, lane: Lane, foot: Int) -> Bool { @feet[Int(lane)][foot].status == :built }
+
+fn Model.has_ground(self, lane: Lane, foot: Int) -> Bool {
+  @is_built(lane_below(lane) else return true, foot)
+}
+
+// The lane whose foot is in the way of a change to this one.
+fn Model.in_the_way(self, lane: Lane, foot: Int, change: Change) -> Lane? {
+  status = @feet[Int(lane)][foot].status
+  if status == :checked and change == :move(:checked, :built) and not @has_ground(lane, foot) {
+    return lane_below(lane)
+  }
+
+  if status != :built or change != :move(:built, :requested) { return none }
+  Lane.all.first_where(above => lane_below(above) == lane and @is_built(above, foot))
+}
+
+fn Model.obstacle(self, lane: Lane, a: Int, b: Int, change: Change) -> Obstacle? {
+  for from in min(a, b)..max(a, b) {
+    other = @in_the_way(lane, from, change) else continue
+    var to = from
+    while to < max(a, b) and @in_the_way(lane, to, change) is not none { to += 1 }
+    span = Span.between(start + from, start + to)
+    return Obstacle { lane: other, span, is_built: @is_built(other, from) }
+  }
+
+  none
 }
 
 fn feet_ahead(rig: Rig) -> List<Int> {
@@ -180,6 +223,13 @@ fn expect_same(job: Job, model: Model) {
 fn make(edit job: Job, edit model: Model, lanes: [Lane], a: Int, b: Int, change: Change) {
   (before, entries) = (copy job.road, job.diary.size)
   made = Edit { lanes: lanes.list(), span: Span.between(start + a, start + b), change }
+  if lanes is [lane] and model.obstacle(lane, a, b, change) is some(expected) {
+    expect obstacle_to(job.road, made) == expected
+    expect job.make(made, Clock.now()) fails Obstacle { .. }
+    expect job.road == before and job.diary.size == entries
+    return
+  }
+
   altered = model.change(lanes, a, b, change)
   job.make(made, Clock.now())
   expect before.length_affected_by(made) == altered.size
@@ -224,6 +274,8 @@ fn set_back(edit job: Job, edit model: Model, made: Edit, distance: Int) {
 fn take_step(edit job: Job, edit model: Model, step: Step) {
   match step {
     :move(lane, a, b, from, to) => make(edit job, edit model, [lane], a, b, :move(from, to))
+    :build(lane, a, b) => make(edit job, edit model, [lane], a, b, :move(:checked, :built))
+    :rework(lane, a, b) => make(edit job, edit model, [lane], a, b, :move(:built, :requested))
     :damage(lane, a, b) => make(edit job, edit model, [lane], a, b, :damage)
     :accept(lane, a, b) => make(edit job, edit model, [lane], a, b, :accept)
     :redesign(ticked, a, b) => {
@@ -269,9 +321,12 @@ fn opening() -> List<Step> {
   for n, lane in Lane.all {
     steps.push(:move(lane, 30 + n * 9, 380 - n * 7, :requested, :staked))
     steps.push(:move(lane, 90 + n * 5, 330 - n * 11, :staked, :checked))
-    steps.push(:move(lane, 170, 230 + n * 3, :checked, :built))
     heading: Heading = if n % 2 == 0 { :up } else { :down }
     steps.push(:place(lane, Rig { offset: 130 + n * 25, pace: 45 + n * 13, heading }))
+  }
+
+  for lane in Lane.all.sorted_by(it => Int(it.layer)) {
+    steps.push(:build(lane, 170, 245 - Int(lane.layer) * 6 - Int(lane.side) * 3))
   }
 
   steps + [:redesign([:left_base, :right_paving], 180, 210)]
@@ -279,12 +334,20 @@ fn opening() -> List<Step> {
 
 test "a job agrees with a model that goes a foot at a time" (units: Units, steps: Steps) {
   set_time_limit(120s)
-  var job = Job("Spur", units, Span.between(start, start + length))
+
+  // The job was saved with some work built on nothing.
+  var road = Road(Span.between(start, start + length))
   var model = Model {
     feet: List.filled(6, List.filled(length, State { status: :requested, revision: 1 })),
     rigs: List.filled(6, none),
   }
 
+  for (lane, a, b) in [(Lane.left_paving, 305, 320), (Lane.right_base, 110, 125)] {
+    road = advanced(road, lane, Span.between(start + a, start + b), :built)
+    for foot in a..b { model.feet[Int(lane)][foot].status = :built }
+  }
+
+  var job = saved_with(road, units)
   for step in opening() { take_step(edit job, edit model, step) }
   expect job.road.revision() == 3 and not job.plan().overflow.is_empty()
   expect_same(job, model)

@@ -27,6 +27,10 @@ const machines = [
 ]
 
 pub fn sample_job(now: Moment) -> Job {
+  replayed(now) catch _ { panic("the sample is built from the bottom up") }
+}
+
+fn replayed(now: Moment) -> Job {
   var job = Job("Route 9 widening (sample)", :feet, Span { from: start, to: 180_00 })
   for row in Progress.all {
     advance(edit job, row.lane, row.staked, :requested, :staked, now - 120h)

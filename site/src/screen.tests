@@ -1,6 +1,6 @@
 // Ways for page tests to read the page.
 import json
-import test_tabs { BrowserTab, css }
+import test_tabs { BrowserTab, css, open_tab }
 import ./job { Job }
 import ./lane { Lane }
 
@@ -26,6 +26,12 @@ pub fn headline(tab: BrowserTab) -> Text { tab.texts(css(".headline p")).join(".
 pub fn pick(tab: BrowserTab, item: Str) {
   tab.click("Job")
   tab.click(item)
+}
+
+pub fn open_job(job: Job) -> BrowserTab {
+  tab = open_tab("/")
+  tab.store(:local, "job", json.encode(job))
+  tab
 }
 
 pub fn stored_job(tab: BrowserTab) -> Job {

@@ -1,8 +1,10 @@
 import json
 import random
 import test_tabs { BrowserTab, css, open_tab }
+import ./helpers { advanced, saved_with }
 import ./job { Job }
 import ./machine { Heading, Machine }
+import ./road { Road }
 import ./sample { sample_job }
 import ./screen { cards, show_lane, start_setback, stored_job, type_range }
 import ./span { Span, Station }
@@ -231,23 +233,24 @@ data Afternoon { job: Job, moves: List<(Lane, Station)>, made: Edit }
 
 fn drawn_afternoon(seed: Int, change: Change) -> Afternoon {
   var rng = random.new(seed)
-  var job = Job("Spur", if seed % 2 == 0 { :feet } else { :meters }, Span.between(0, 2000))
+  var road = Road(Span.between(0, 2000)), machines = List<Machine>()
   var moves = List<(Lane, Station)>(), lanes = List<Lane>()
   for lane in Lane.all {
     ready = Span.between(rng.below(3) * 200, 2000 - rng.below(3) * 200)
     built = Span.between(900, 700 + rng.below(5) * 100)
-    job.make(Edit { lanes: [lane], span: ready, change: :move(:requested, :staked) }, Clock.now())
-    job.make(Edit { lanes: [lane], span: ready, change: :move(:staked, :checked) }, Clock.now())
-    job.make(Edit { lanes: [lane], span: built, change: :move(:checked, :built) }, Clock.now())
+    road = advanced(road, lane, ready, :checked)
+      .after(Edit { lanes: [lane], span: built, change: :move(:checked, :built) })
 
     (position, heading) = (400 + rng.below(13) * 100, Heading.all[rng.below(2)])
     machine = Machine { lane, name: "Rig {Int(lane)}", position, pace: 500, heading }
-    job.place(machine)
+    machines.push(machine)
     way = machine.way_to(machine.far_end(ready))
     moves.push((lane, way.from + rng.below(way.length() + 1)))
     if lanes.is_empty() or rng.below(3) > 0 { lanes.push(lane) }
   }
 
+  var job = saved_with(road, if seed % 2 == 0 { :feet } else { :meters })
+  for machine in machines { job.place(machine) }
   span = Span.between(rng.below(10) * 100, 1200 + rng.below(9) * 100)
   Afternoon { job, moves, made: Edit { lanes, span, change } }
 }

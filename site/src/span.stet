@@ -39,6 +39,28 @@ pub fn Span.within(self, other: Span) -> Span {
   Span { from: other.nearest(@from), to: other.nearest(@to) }
 }
 
+pub spec fn holds(spans: [Span], foot: Int) -> Bool {
+  any span in spans { span.has(foot) }
+}
+
+// The road that's in both lists. If they're in order, so is this.
+pub fn in_both(these: [Span], those: [Span]) -> List<Span> {
+  claim every foot: Int {
+    holds(result, foot) == (holds(these, foot) and holds(those, foot))
+  }
+
+  claim every span in result { not span.is_empty() }
+
+  var found = List<Span>()
+  for span in these {
+    for other in those {
+      if span.overlaps(other) { found.push(span.within(other)) }
+    }
+  }
+
+  found
+}
+
 test "spans that only meet don't overlap" {
   span = Span.between(200, 100)
   expect span.has(100) and not span.has(200) and span.reaches(200)

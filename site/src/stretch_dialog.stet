@@ -27,9 +27,17 @@ pub view StretchDialog(lane: Lane, opened: Span) {
   var typed = TypedRange.of(opened, desk.job.units)
   var note = ""
 
+  // The dialog stays open after a refusal, so that the range can be narrowed.
+  var refused: Edit? = none
+
   live reading = @typed.read(desk.job.units, desk.job.road.span)
 
   fn choose(made: Edit) {
+    if desk.refusal(made) is not none {
+      @refused = made
+      return
+    }
+
     desk.make(made, note: @note)
     overlay.close()
   }
@@ -53,6 +61,9 @@ pub view StretchDialog(lane: Lane, opened: Span) {
             </button>
           }
         </div>
+        if @refused is some(made) and made.span == span and desk.refusal(made) is some(why) {
+          <p class="alert warning" role="alert">"{why}"</p>
+        }
         <History lane={lane} span={span}/>
       }
     </div>

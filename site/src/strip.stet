@@ -1,7 +1,7 @@
 // The cards of one side and layer. This is the only code that splits or merges them.
 import json { Json }
 import ./card { Card, Change, State, Status }
-import ./span { Span, Station, last_station }
+import ./span { Span, Station, holds, last_station }
 
 pub type Strip { pub readonly span: Span, pub readonly cards: List<Card> }
   // allow(slow-guard): A strip has a few hundred cards at most, since matching neighbors merge.
@@ -126,6 +126,15 @@ pub fn Strip.within(self, span: Span) -> List<Card> {
 
 pub spec fn Strip.agrees_with(self, card: Card) -> Bool {
   every foot in card.span.from..card.span.to { @at(foot) == card.state }
+}
+
+// The spans of the cards that are built, or of those that aren't, in order.
+pub fn Strip.spans(self, is_built: Bool) -> List<Span> {
+  claim every foot: Int {
+    holds(result, foot) == (@span.has(foot) and (@at(foot)?.status == :built) == is_built)
+  }
+
+  @cards.filter(card => (card.state.status == :built) == is_built).map(card => card.span)
 }
 
 // How much of a span has this status.

@@ -2,9 +2,11 @@ import json
 import random
 import test_tabs { BrowserTab, css, open_tab, wait }
 import ./card { Change, State }
+import ./helpers { saved_with }
 import ./job { Job }
 import ./lane { Lane }
 import ./machine { Heading, Machine }
+import ./road { Road }
 import ./screen { pick, start_setback, type_range }
 import ./span { Span }
 
@@ -169,7 +171,7 @@ test "a task over a layer that's flagged and unfinished gives both warnings" {
 // The road is short, so that cards in different layers often just meet, or share a single foot.
 fn drawn_job(seed: Int) -> Job {
   var rng = random.new(seed)
-  var job = Job("Spur", if seed % 2 == 0 { :feet } else { :meters }, Span.between(10, 30))
+  var road = Road(Span.between(10, 30)), machines = List<Machine>()
   for lane in Lane.all {
     for _ in 0..4 {
       span = Span.between(10 + rng.below(21), 10 + rng.below(21))
@@ -177,21 +179,23 @@ fn drawn_job(seed: Int) -> Job {
         :move(:requested, :staked),
         :move(:staked, :checked),
         :move(:checked, :built),
-        :redesign(job.road.revision() + 1),
+        :redesign(road.revision() + 1),
         :move(:built, :requested),
       ]
 
       for change in changes[..1 + rng.below(5)] {
-        job.make(Edit { lanes: [lane], span, change }, Clock.now())
+        road = road.after(Edit { lanes: [lane], span, change })
       }
     }
 
     (position, heading) = (10 + rng.below(21), Heading.all[rng.below(2)])
     if rng.below(6) > 0 {
-      job.place(Machine { lane, name: "Rig", position, pace: 10, heading })
+      machines.push(Machine { lane, name: "Rig", position, pace: 10, heading })
     }
   }
 
+  var job = saved_with(road, if seed % 2 == 0 { :feet } else { :meters })
+  for machine in machines { job.place(machine) }
   job
 }
 

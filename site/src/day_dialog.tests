@@ -1,8 +1,12 @@
 import json
 import test_tabs { css, open_tab }
+import ./helpers { check, fast_paver }
+import ./job { Job }
+import ./lane { Lane, Layer, Side }
+import ./machine { Machine }
 import ./road { Edit }
 import ./sample { sample_job }
-import ./screen { headline, type_range }
+import ./screen { headline, open_job, stored_job, type_range }
 import ./span { Span }
 
 with test_tabs
@@ -71,4 +75,55 @@ test "a day isn't called logged if a tab that this one hasn't heard from took th
   expect tab.count(css(".toast[data-kind=success]")) == 0
   expect tab.is_visible("That wasn't done, since this tab was out of date.")
   expect tab.texts(css(".column[data-status=built] h3 small")) == ["15,900 ft"]
+}
+
+test "no station is offered beyond the logged ground, but another move can build more" {
+  tab = open_job(fast_paver(pace: 2500))
+  tab.click("Log the day")
+  expect tab.value("Paver 1 got to") == "129+00" and tab.value("Trimmer 3 got to") == "135+00"
+  tab.type("Paver 1 got to", "135+00")
+  tab.click("Mark it built")
+  job = stored_job(tab)
+  expect job.machine_in(:left_paving)?.position == 135_00
+  expect job.machine_in(:left_base)?.position == 135_00
+}
+
+test "a machine can't be logged a foot past the ground that the form builds" {
+  tab = open_job(fast_paver(pace: 2500))
+  tab.click("Log the day")
+  tab.type("Trimmer 3 got to", "132+00")
+  tab.type("Paver 1 got to", "132+01")
+  expect tab.texts(css(".machine-row .danger"))
+    == ["It can only work within 110+00 – 132+00.", "Left base 132+00 – 132+01 isn't built yet."]
+  expect tab.is_disabled("Mark it built")
+
+  // A move that's refused builds no ground.
+  tab.type("Paver 1 got to", "132+00")
+  tab.type("Trimmer 3 got to", "140+00")
+  expect tab.texts(css(".result.danger"))
+    == ["It can only work within 129+00 – 139+00.", "It can only work within 110+00 – 129+00."]
+
+  tab.type("Trimmer 3 got to", "132+00")
+  tab.click("Mark it built")
+  expect stored_job(tab).machine_in(:left_paving)?.position == 132_00
+}
+
+test "each of three layers can be logged over the one below, on either side" {
+  side = each(Side.all)
+  var job = Job("Spur", :feet, Span.between(0, 1000))
+  for layer in Layer.all {
+    lane = Lane.at(side, layer)
+    check(edit job, lane, job.road.span)
+    job.place(Machine { lane, name: layer.label, position: 1000, pace: 300, heading: :down })
+  }
+
+  tab = open_job(job)
+  tab.click("Log the day")
+  expect Layer.all.map(it => tab.value("{it.label} got to")) == ["7+00", "10+00", "10+00"]
+  tab.type("Paving got to", "7+00")
+  tab.type("Base got to", "6+99")
+  expect tab.count(css(".result.danger")) == 2
+  tab.type("Base got to", "7+00")
+  tab.click("Mark it built")
+  expect stored_job(tab).road.length_of(:built, Lane.all, job.road.span) == 900
 }

@@ -2,7 +2,9 @@ import json
 import ./card { Status }
 import ./job { Job }
 import ./lane { Lane }
+import ./machine { Machine, Pace }
 import ./road { Edit, Road }
+import ./sample { sample_job }
 import ./span { Span }
 import ./units { Units }
 
@@ -43,4 +45,12 @@ pub fn saved_with(road: Road, units: Units) -> Job {
 pub fn check(edit job: Job, lane: Lane, span: Span) {
   job.make(Edit { lanes: [lane], span, change: :move(:requested, :staked) }, Clock.now())
   job.make(Edit { lanes: [lane], span, change: :move(:staked, :checked) }, Clock.now())
+}
+
+// The sample, with all of Left paving staked and checked, and Paver 1 at this pace.
+pub fn fast_paver(pace: Pace = 1500) -> Job {
+  var job = sample_job(Clock.now())
+  check(edit job, :left_paving, Span.between(123_00, 180_00))
+  job.place(Machine { lane: :left_paving, name: "Paver 1", position: 110_00, pace })
+  job
 }

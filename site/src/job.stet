@@ -3,7 +3,7 @@ import json { Json }
 import ./card { State }
 import ./diary { Entry }
 import ./forecast { Forecast, forecast, is_clear, is_right }
-import ./ground { keeps_ground, obstacle_to }
+import ./ground { advance, gaps_in, has_kept_ground, is_advance, is_gap, keeps_ground, obstacle_to }
 import ./lane { Lane }
 import ./machine { Machine }
 import ./plan { Crew, Plan, plan }
@@ -144,9 +144,19 @@ pub fn Job.plan(self) -> Plan {
   plan(@road, @machines, @crew, @units.spacing)
 }
 
+// The station that the day's log offers. It counts only on the ground that's logged now.
+pub fn Job.offer(self, machine: Machine) -> Station {
+  require @road.span.reaches(machine.position)
+  claim is_advance(result, @road.strip(machine.lane), gaps_in(@road, machine.lane), machine, machine.pace)
+  claim keeps_ground(@road, @road.after(machine.building_to(result)))
+
+  advance(@road.strip(machine.lane), gaps_in(@road, machine.lane), machine, machine.pace)
+}
+
 // Records that a lane's machine has worked its way to a station, and built what it crossed.
-// Returns false, and changes nothing, if that's behind it or beyond its checked stakes.
-pub fn Job.drive(edit self, lane: Lane, to: Station, at: Moment) -> Bool {
+// Returns false, and changes nothing, if that's behind it or beyond its checked stakes. Its ground
+// may come from another move, so that's left to `log_day`.
+fn Job.drive(edit self, lane: Lane, to: Station, at: Moment) -> Bool {
   spec driven = (old self).machine_in(lane)
 
   claim result == is_fair_move(old self, lane, to)
@@ -176,7 +186,7 @@ pub fn Job.drive(edit self, lane: Lane, to: Station, at: Moment) -> Bool {
 
   machine = @machine_in(lane) else return false
   if not machine.way_to(@forecast_of(machine).end).reaches(to) { return false }
-  work = Edit { lanes: [lane], span: machine.way_to(to), change: :move(:checked, :built) }
+  work = machine.building_to(to)
   proof only_a_design_change_is_a_revision(@road, work)
   @record(work, at, machine.name)
   @place(Machine { ..machine, position: to })
@@ -208,9 +218,8 @@ pub fn Job.log_day(edit self, moves: [(Lane, Station)], at: Moment) -> Bool {
   claim result or identical(self, old self)
   claim keeps_the_rest(old self, self)
   claim @road.revision() == (old @road).revision()
-  claim if moves.all_distinct(move => move.0) {
-    result == every move in moves { is_fair_move(old self, move.0, move.1) }
-  }
+  claim keeps_ground(old @road, @road)
+  claim if moves.all_distinct(move => move.0) { result == is_fair_day(old self, moves) }
 
   claim if result and moves.all_distinct(move => move.0) { has_logged(old self, self, moves) }
 
@@ -225,8 +234,25 @@ pub fn Job.log_day(edit self, moves: [(Lane, Station)], at: Moment) -> Bool {
     if not next.drive(lane, to, at) { return false }
   }
 
+  if not has_kept_ground(@road, next.road) { return false }
   self = next
   true
+}
+
+// Each move is fair, and whatever it builds has ground, or gets it from another of the moves.
+spec fn is_fair_day(job: Job, moves: [(Lane, Station)]) -> Bool {
+  (every move in moves { is_fair_move(job, move.0, move.1) }) and every lane: Lane {
+    every foot: Int {
+      if crosses(job, moves, lane, foot) and is_gap(job.road, lane, foot) {
+        lane.beneath() is some(below) and crosses(job, moves, below, foot)
+      }
+    }
+  }
+}
+
+spec fn crosses(job: Job, moves: [(Lane, Station)], lane: Lane, foot: Int) -> Bool {
+  job.machine_in(lane) is some(machine)
+    and any move in moves { move.0 == lane and machine.way_to(move.1).has(foot) }
 }
 
 // Each of these machines has made its move, and nothing has changed in the other lanes.
@@ -256,9 +282,10 @@ pub fn Job.log_and_make(
   proved require @road.allows(made.change)
   claim result or identical(self, old self)
   claim keeps_the_rest(old self, self)
+  claim keeps_ground(old @road, @road)
   claim if moves.is_empty() { result == keeps_ground(old @road, (old @road).after(made)) }
   claim if moves.all_distinct(move => move.0) and made.change is :damage | :redesign(_) {
-    result == every move in moves { is_fair_move(old self, move.0, move.1) }
+    result == is_fair_day(old self, moves)
   }
 
   // The cards and machines are just what logging the day, and then making the change, would leave.

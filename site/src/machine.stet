@@ -3,6 +3,7 @@ import json { Json }
 import ./card { Card }
 import ./forecast { is_clear }
 import ./lane { Lane }
+import ./road { Edit }
 import ./span { Length, Span, Station, last_station }
 import ./strip { Strip, all_or_no_feet, feet_add_up, feet_with }
 
@@ -37,6 +38,16 @@ pub fn Machine.far_end(self, span: Span) -> Station {
 
 // The road between the machine and a station.
 pub fn Machine.way_to(self, station: Station) -> Span { Span.between(@position, station) }
+
+// The foot that the machine comes to next, once it's at a station.
+pub fn Machine.foot_beyond(self, station: Station) -> Int {
+  if @heading == :up { station } else { station - 1 }
+}
+
+// The change to the cards when the machine works its way to a station.
+pub fn Machine.building_to(self, station: Station) -> Edit {
+  Edit { lanes: [@lane], span: @way_to(station), change: :move(:checked, :built) }
+}
 
 // Whether a station is ahead of the machine, or is where it stands.
 pub spec fn Machine.faces(self, station: Int) -> Bool {

@@ -3,6 +3,7 @@
 strong, small { display: block; overflow-wrap: anywhere }
 small { font-size: .8125rem; line-height: 1.25 }
 small:not(.danger) { color: var(--muted-foreground) }
+.obstacle { grid-column: 1 / -1; text-align: end }
 input { width: 100% }
 
 @media (width < 44rem) {

@@ -5,11 +5,11 @@ import ./card { Change, State, Status }
 import ./ground { Obstacle, obstacle_to }
 import ./helpers { advanced, saved_with }
 import ./job { Job }
-import ./lane { Lane }
+import ./lane { Lane, Side }
 import ./machine { Heading, Machine }
 import ./plan { Crew, Lead, Task }
 import ./road { Edit, Road }
-import ./span { Span }
+import ./span { Span, Station }
 import ./units { Units }
 
 // Neither end is at a stake, in feet or in meters.
@@ -33,6 +33,7 @@ type Step =
   | place(Lane, Rig)
   | remove(Lane)
   | drive(Lane, Offset)
+  | drive_side(Side, Slow, Slow, Slow)
   | setback(Lane, Offset, Offset, Setback, Slow)
   | set_crew(Offset, Lead)
 
@@ -135,6 +136,44 @@ fn Model.runway(self, lane: Lane, rig: Rig) -> (Int, Int) {
   (distance, work)
 }
 
+fn Rig.moved(self, distance: Int) -> Int {
+  @offset + (if @heading == :up { distance } else { -distance })
+}
+
+// Logs each move from the bottom layer up. Returns false, and logs none, if one can't be made.
+fn Model.log(edit self, distances: [(Lane, Int)]) -> Bool {
+  var next = copy self
+  for (lane, distance) in distances.sorted_by(it => Int(it.0.layer)) {
+    rig = next.rigs[Int(lane)] else return false
+    if distance > next.runway(lane, rig).0 { return false }
+    for foot in feet_ahead(rig)[..distance] {
+      if not next.is_built(lane, foot) and not next.has_ground(lane, foot) { return false }
+      next.feet[Int(lane)][foot].status = :built
+    }
+
+    next.rigs[Int(lane)] = Rig { ..rig, offset: rig.moved(distance) }
+  }
+
+  self = next
+  true
+}
+
+// Where a machine gets to by building this much, on the ground that there is now.
+fn Model.worked(self, lane: Lane, rig: Rig, work: Int) -> Int {
+  var distance = 0, left = work
+  for foot in feet_ahead(rig) {
+    if left == 0 { break }
+    if not @is_built(lane, foot) {
+      if @feet[Int(lane)][foot].status != :checked or not @has_ground(lane, foot) { break }
+      left -= 1
+    }
+
+    distance += 1
+  }
+
+  rig.moved(distance)
+}
+
 // A foot that needs the crew. `work` is what the machine builds before the interval that it's in.
 data Need { lane: Lane, foot: Int, state: State, work: Int, pace: Int }
 
@@ -216,6 +255,11 @@ fn expect_same(job: Job, model: Model) {
       "{lane.name} {start + rig.offset} {start + end} {work}"
     })
 
+  for machine in job.machines {
+    rig = model.rigs[Int(machine.lane)] else panic("the forecasts agree")
+    expect job.offer(machine) == start + model.worked(machine.lane, rig, rig.pace)
+  }
+
   expect_same_plan(job, model)
 }
 
@@ -262,13 +306,18 @@ fn set_back(edit job: Job, edit model: Model, made: Edit, distance: Int) {
   expect job.held_up_by(made).map(it => it.machine.lane) == made.lanes.filter(_ => is_asked)
   if not is_asked { return }
 
-  to = rig.offset + (if rig.heading == :up { distance } else { -distance })
-  is_fair = distance <= model.runway(lane, rig).0
-  expect job.log_and_make([(lane, start + to)], made, Clock.now()) == is_fair
-  if not is_fair { return }
-  _ = model.change([lane], rig.offset, to, :move(:checked, :built))
-  model.rigs[Int(lane)] = Rig { ..rig, offset: to }
-  _ = model.change([lane], a, b, made.change)
+  is_fair = model.log([(lane, distance)])
+  expect job.log_and_make([(lane, start + rig.moved(distance))], made, Clock.now()) == is_fair
+  if is_fair { _ = model.change([lane], a, b, made.change) }
+}
+
+fn log_day(edit job: Job, edit model: Model, distances: [(Lane, Int)]) {
+  moves = distances.map(((lane, distance)) => {
+    rig = model.rigs[Int(lane)] else Rig { offset: 0, pace: 1, heading: :up }
+    (lane, Station(start + rig.moved(distance)))
+  })
+
+  expect job.log_day(moves, Clock.now()) == model.log(distances)
 }
 
 fn take_step(edit job: Job, edit model: Model, step: Step) {
@@ -296,14 +345,15 @@ fn take_step(edit job: Job, edit model: Model, step: Step) {
       model.rigs[Int(lane)] = none
       job.remove_machine(lane)
     }
-    :drive(lane, distance) => {
-      rig = model.rigs[Int(lane)] else Rig { offset: 0, pace: 1, heading: :up }
-      to = rig.offset + (if rig.heading == :up { distance } else { -distance })
-      is_fair = model.rigs[Int(lane)] is not none and distance <= model.runway(lane, rig).0
-      expect job.drive(lane, start + to, Clock.now()) == is_fair
-      if not is_fair { return }
-      _ = model.change([lane], rig.offset, to, :move(:checked, :built))
-      model.rigs[Int(lane)] = Rig { ..rig, offset: to }
+    :drive(lane, distance) => log_day(edit job, edit model, [(lane, distance)])
+    :drive_side(side, paving, base, subgrade) => {
+      distances: List<(Lane, Int)> = [
+        (Lane.at(side, :paving), paving),
+        (Lane.at(side, :base), base),
+        (Lane.at(side, :subgrade), subgrade),
+      ]
+
+      log_day(edit job, edit model, distances)
     }
     :setback(lane, a, b, kind, distance) => {
       change: Change = if kind == :damage { :damage } else { :redesign(model.revision + 1) }

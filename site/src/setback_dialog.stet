@@ -2,11 +2,11 @@
 // A machine may have built part of the range since it was logged, so the form asks where it is.
 import ./card { Change }
 import ./desk
-import ./forecast { Forecast, forecast }
+import ./forecast { forecast }
 import ./forms { FormDialog, RangeFields }
 import ./job { Job }
 import ./lane { Lane, Layer, Side }
-import ./machine_row { MachineRow, problem, reached }
+import ./machine_row { Answer, MachineRow, read_moves }
 import ./overlay
 import ./road { Edit }
 import ./span { Station }
@@ -52,8 +52,10 @@ view SetbackForm(change: Change, first_lanes: [Lane], note_label: Str, button: S
   live reading = @typed.read(desk.job.units, desk.job.road.span)
   live made = @reading.span().map(span => Edit { lanes: @lanes, span, change })
   live has_effect = @made is some(it) and desk.job.road.length_affected_by(it) > 0
-  live asked = @made.map(it => desk.job.held_up_by(it)) else []
-  live moves = read_moves(@asked, @answers)
+  live held_up = @made.map(it => desk.job.held_up_by(it)) else []
+  live asked =
+    @held_up.map(it => Answer { machine: it.machine, typed: @answers[Int(it.machine.lane)] })
+  live moves = read_moves(@asked)
 
   fn submit() {
     desk.make(@made else return, note: @note, moves: @moves else return)
@@ -80,7 +82,11 @@ view SetbackForm(change: Change, first_lanes: [Lane], note_label: Str, button: S
         <div class="machines">
           for it in @asked key it.machine.lane {
             // allow(old-index): The answers are in the order of the lanes, which never changes.
-            <MachineRow forecast={it} typed={edit @answers[Int(it.machine.lane)]}/>
+            <MachineRow
+              machine={it.machine}
+              answers={@asked}
+              typed={edit @answers[Int(it.machine.lane)]}
+            />
           }
         </div>
       </fieldset>
@@ -99,18 +105,6 @@ view SetbackForm(change: Change, first_lanes: [Lane], note_label: Str, button: S
       <button class="primary" disabled={not @has_effect or @moves is none}>{button}</button>
     </footer>
   </form>
-}
-
-// Gives none if any of these machines' answers is refused.
-fn read_moves(asked: [Forecast], answers: [Text]) -> List<(Lane, Station)>? {
-  var moves = List<(Lane, Station)>()
-  for it in asked {
-    answer = answers[Int(it.machine.lane)]
-    if problem(it, answer) is not none { return none }
-    moves.push((it.machine.lane, reached(answer)))
-  }
-
-  moves
 }
 
 fn job_after(moves: [(Lane, Station)], at: Moment) -> Job {

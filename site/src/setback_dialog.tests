@@ -1,12 +1,13 @@
 import json
 import random
 import test_tabs { BrowserTab, css, open_tab }
-import ./helpers { advanced, saved_with }
+import ./ground { advance, gaps_in }
+import ./helpers { advanced, fast_paver, saved_with }
 import ./job { Job }
 import ./machine { Heading, Machine }
 import ./road { Road }
 import ./sample { sample_job }
-import ./screen { cards, show_lane, start_setback, stored_job, type_range }
+import ./screen { cards, open_job, show_lane, start_setback, stored_job, type_range }
 import ./span { Span, Station }
 
 with test_tabs
@@ -228,31 +229,54 @@ test "the day's log still can't cross stakes that were recalled ahead of a machi
   expect tab.is_disabled("Mark it built")
 }
 
+test "a setback accepts a move over ground that another of its moves builds" {
+  (form, button) = each(("Design change", "Issue Rev 3"), ("Report damage", "Send back"))
+  tab = open_job(fast_paver())
+  start_setback(tab, form, "136+00", "138+00", [:left_base, :left_paving])
+  tab.type("Paver 1 got to", "133+00")
+  expect tab.is_visible("Left base 129+00 – 133+00 isn't built yet.") and tab.is_disabled(button)
+  tab.type("Trimmer 3 got to", "133+00")
+  tab.click(button)
+  expect cards_in(stored_job(tab), :left_paving)[0] == "100+00 – 133+00 built at 1"
+}
+
 // A job as it was last logged, where its machines have really got to, and what has just come in.
 data Afternoon { job: Job, moves: List<(Lane, Station)>, made: Edit }
 
 fn drawn_afternoon(seed: Int, change: Change) -> Afternoon {
   var rng = random.new(seed)
-  var road = Road(Span.between(0, 2000)), machines = List<Machine>()
-  var moves = List<(Lane, Station)>(), lanes = List<Lane>()
+  var road = Road(Span.between(0, 2000)), machines = List<Machine>(), lanes = List<Lane>()
   for lane in Lane.all {
+    // The lower layers are mostly further on, so that the upper ones have somewhere to go.
+    lead = (2 - Int(lane.layer)) * 200
     ready = Span.between(rng.below(3) * 200, 2000 - rng.below(3) * 200)
-    built = Span.between(900, 700 + rng.below(5) * 100)
+    built = Span.between(900 - lead, 700 + lead + rng.below(5) * 100)
     road = advanced(road, lane, ready, :checked)
       .after(Edit { lanes: [lane], span: built, change: :move(:checked, :built) })
 
-    (position, heading) = (400 + rng.below(13) * 100, Heading.all[rng.below(2)])
-    machine = Machine { lane, name: "Rig {Int(lane)}", position, pace: 500, heading }
-    machines.push(machine)
-    way = machine.way_to(machine.far_end(ready))
-    moves.push((lane, way.from + rng.below(way.length() + 1)))
+    (position, heading) = (700 - lead + rng.below(5 + lead / 50) * 100, Heading.all[rng.below(2)])
+    machines.push(Machine { lane, name: "Rig {Int(lane)}", position, pace: 500, heading })
     if lanes.is_empty() or rng.below(3) > 0 { lanes.push(lane) }
   }
 
   var job = saved_with(road, if seed % 2 == 0 { :feet } else { :meters })
   for machine in machines { job.place(machine) }
   span = Span.between(rng.below(10) * 100, 1200 + rng.below(9) * 100)
-  Afternoon { job, moves, made: Edit { lanes, span, change } }
+  made = Edit { lanes, span, change }
+
+  // The form only hears of the machines that it asks about, so those keep to each other's ground.
+  asked = job.held_up_by(made).map(it => it.machine.lane)
+  var moves = List<(Lane, Station)>(), heard = copy road
+  for machine in machines.sorted_by(it => Int(it.lane.layer)) {
+    gaps = gaps_in(if asked.has(machine.lane) { heard } else { road }, machine.lane)
+    way = machine.way_to(advance(road.strip(machine.lane), gaps, machine, 2000))
+    to = way.from + rng.below(way.length() + 1)
+    moves.push((machine.lane, to))
+    road = road.after(machine.building_to(to))
+    if asked.has(machine.lane) { heard = heard.after(machine.building_to(to)) }
+  }
+
+  Afternoon { job, moves: moves.sorted_by(move => Int(move.0)), made }
 }
 
 test "a setback with moves leaves the diary, too, as logging them first would" (seed: u16) {

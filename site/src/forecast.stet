@@ -1,12 +1,17 @@
-// Where and when each machine runs out of checked stakes.
+// Where and when each machine first has to stop, for lack of checked stakes or of ground.
 import ./card { Card, Status }
-import ./machine { Days, Machine }
+import ./ground { short_of }
+import ./lane { Lane }
+import ./machine { Days, Machine, work_before }
 import ./road { Edit, LaneCard, Road }
+import ./schedule { Ground, days_counted }
 import ./span { Span, Station }
 import ./strip { Strip, feet_with }
 
-// `status` is that of the card that stops the machine.
-pub data Stall { station: Station, status: Status }
+// What the foot that stops a machine is short of.
+pub type Need = stakes | check | ground
+
+pub data Stall { station: Station, need: Need }
 
 // `end` is the stall, or else the end of the road, and `runway` is the time until the machine is
 // there.
@@ -24,11 +29,12 @@ fn find_stall(strip: Strip, machine: Machine) -> Stall? {
     strip.cards.last_where(card => card.span.from < position and not card.state.status.is_ready())
   }
 
-  Stall { station: card.span.nearest(position), status: card.state.status }
+  need: Need = if card.state.status == :staked { :check } else { :stakes }
+  Stall { station: card.span.nearest(position), need }
 }
 
-// All that a forecast promises.
-pub spec fn is_right(forecast: Forecast, strip: Strip) -> Bool {
+// The machine comes to its end by checked or built road, and in the time that's given.
+spec fn has_true_runway(forecast: Forecast, strip: Strip) -> Bool {
   Forecast { machine, stall, end, runway } = forecast
   way = Span.between(machine.position, end)
 
@@ -39,12 +45,8 @@ pub spec fn is_right(forecast: Forecast, strip: Strip) -> Bool {
     } else {
       strip.span.from <= end <= machine.position
     })
-    // Nor is there a false alarm, since the very next foot is one that it can't cross.
     and (if stall is some(found) {
-      next_foot = if machine.heading == :up { end } else { end - 1 }
       found.station == end
-        and strip.at(next_foot)?.status == found.status
-        and found.status is :requested | :staked
     } else {
       end == if machine.heading == :up { strip.span.to } else { strip.span.from }
     })
@@ -53,13 +55,33 @@ pub spec fn is_right(forecast: Forecast, strip: Strip) -> Bool {
     and runway.pace == machine.pace
 }
 
-pub fn forecast(strip: Strip, machine: Machine) -> Forecast {
-  require strip.span.reaches(machine.position)
-  claim result.machine == machine and is_right(result, strip)
+// What a foot's own card leaves it short of.
+spec fn need_at(strip: Strip, foot: Int) -> Need? {
+  match strip.at(foot)?.status {
+    some(:requested) => :stakes
+    some(:staked) => :check
+    else => none
+  }
+}
 
-  stall = find_stall(strip, machine)
+// All that a forecast by stakes alone promises.
+pub spec fn is_right_by_stakes(forecast: Forecast, strip: Strip) -> Bool {
+  next_foot = if forecast.machine.heading == :up { forecast.end } else { forecast.end - 1 }
+
+  // There's no false alarm, since the very next foot is one that the machine can't cross.
+  has_true_runway(forecast, strip) and forecast.stall?.need == need_at(strip, next_foot)
+}
+
+// How far a machine's stakes would take it, if there were ground everywhere.
+pub fn forecast_by_stakes(strip: Strip, machine: Machine) -> Forecast {
+  require strip.span.reaches(machine.position)
+  claim result.machine == machine and is_right_by_stakes(result, strip)
+
+  forecast_to(find_stall(strip, machine), strip, machine)
+}
+
+fn forecast_to(stall: Stall?, strip: Strip, machine: Machine) -> Forecast {
   end = stall?.station else machine.far_end(strip.span)
-  prove is_clear(strip, machine.way_to(end))
 
   // The code counts what isn't built, and the claim counts what's checked.
   proof clear_feet_are_checked_or_built(strip, machine.way_to(end).from, machine.way_to(end).to)
@@ -68,6 +90,48 @@ pub fn forecast(strip: Strip, machine: Machine) -> Forecast {
     stall,
     end,
     runway: Days { work: machine.work_to(strip, end), pace: machine.pace },
+  }
+}
+
+// Whether a foot still lacks ground on the day that the machine comes to it, if it hasn't stopped.
+pub spec fn is_late(strip: Strip, machine: Machine, ground: Ground, foot: Int) -> Bool {
+  ground.lacks(foot, work_before(strip, machine, foot) / machine.pace)
+}
+
+// All that a forecast promises.
+pub spec fn is_right(forecast: Forecast, strip: Strip, ground: Ground) -> Bool {
+  Forecast { machine, stall, end, .. } = forecast
+  way = Span.between(machine.position, end)
+  next_foot = if machine.heading == :up { end } else { end - 1 }
+  has_true_runway(forecast, strip)
+    // The machine is never told that it can build a foot before that has ground.
+    and (every foot in way.from..way.to { not is_late(strip, machine, ground, foot) })
+    // It stalls just if it can't cross the next foot. With no ground there, the stakes don't
+    // matter.
+    and if strip.span.has(next_foot) and is_late(strip, machine, ground, next_foot) {
+      stall?.need == Need.ground
+    } else {
+      stall?.need == need_at(strip, next_foot)
+    }
+}
+
+pub fn forecast(strip: Strip, machine: Machine, ground: Ground) -> Forecast {
+  require strip.span.reaches(machine.position)
+  claim result.machine == machine and is_right(result, strip, ground)
+
+  by_stakes = forecast_by_stakes(strip, machine)
+  road_end = machine.far_end(strip.span)
+  var day = 0
+  loop {
+    edge = short_of(ground.gaps_on(day), machine, road_end)
+    if edge == road_end or not machine.way_to(by_stakes.end).reaches(edge) { return by_stakes }
+
+    // A machine that gets to the edge just as the next morning comes has that morning's ground.
+    if day == days_counted or machine.work_to(strip, edge) < (day + 1) * machine.pace {
+      return forecast_to(Stall { station: edge, need: :ground }, strip, machine)
+    }
+
+    day += 1
   }
 }
 
@@ -99,16 +163,24 @@ pub fn first_stall(forecasts: [Forecast]) -> Forecast? {
   first
 }
 
-pub fn Forecast.is_stopped_by(self, item: LaneCard) -> Bool {
-  next_foot = if @machine.heading == :up { @end } else { @end - 1 }
-  item.lane == @machine.lane and item.card.span.has(next_foot)
+// The lane below, if that's what the machine stalls for.
+pub fn Forecast.awaited_lane(self) -> Lane? {
+  if @stall?.need == Need.ground { @machine.lane.beneath() } else { none }
 }
 
-// Whether a setback to this road would bring the machine's stall forward.
+// What the machine runs out of, as in "stakes" or "base".
+pub fn Forecast.shortage(self) -> Str { @awaited_lane()?.layer.name else "stakes" }
+
+pub fn Forecast.is_stopped_by(self, item: LaneCard) -> Bool {
+  item.lane == (@awaited_lane() else @machine.lane)
+    and item.card.span.has(@machine.foot_beyond(@end))
+}
+
+// Whether a setback to this road would bring forward a stall that's forecast by stakes alone.
 pub fn Forecast.is_held_up_by(self, made: Edit, road: Road) -> Bool {
   spec way = @machine.way_to(@end)
 
-  proved require is_right(self, road.strip(@machine.lane))
+  proved require is_right_by_stakes(self, road.strip(@machine.lane))
 
   // That's just when the machine could have built to a stake that the setback takes away.
   claim if made.change is :damage | :redesign(_) and road.allows(made.change) {
@@ -118,7 +190,8 @@ pub fn Forecast.is_held_up_by(self, made: Edit, road: Road) -> Bool {
   }
 
   made.lanes.has(@machine.lane)
-    and forecast(road.strip(@machine.lane).after(made.span, made.change), @machine).end != @end
+    and forecast_by_stakes(road.strip(@machine.lane).after(made.span, made.change), @machine).end
+      != @end
 }
 
 pub type Urgency = urgent | soon | easy

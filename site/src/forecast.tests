@@ -14,19 +14,19 @@ test "a machine drives over built work, and stops at stakes that aren't checked"
   strip = strip_of(1000, [
     (300, :checked), (200, :built), (100, :checked), (100, :staked), (300, :checked),
   ])
-  up = forecast(strip, grader(100, 200))
-  expect up.stall == Stall { station: 600, status: :staked } and up.runway.label() == "1.5 days"
-  expect forecast(strip, grader(650, 200)).runway.work == 0
-  expect forecast(strip, grader(700, 200)).stall is none
-  expect forecast(strip, grader(700, 200, heading: :down)).stall
-    == Stall { station: 700, status: :staked }
+  up = forecast_by_stakes(strip, grader(100, 200))
+  expect up.stall == Stall { station: 600, need: :check } and up.runway.label() == "1.5 days"
+  expect forecast_by_stakes(strip, grader(650, 200)).runway.work == 0
+  expect forecast_by_stakes(strip, grader(700, 200)).stall is none
+  expect forecast_by_stakes(strip, grader(700, 200, heading: :down)).stall
+    == Stall { station: 700, need: :check }
 }
 
 test "the first stall is the soonest, and not the nearest" {
   strip = strip_of(2000, [(1000, :checked)])
-  slow = forecast(strip, grader(900, 50))
-  fast = forecast(strip, grader(0, 501))
-  clear = forecast(strip, grader(1, 500, heading: :down))
+  slow = forecast_by_stakes(strip, grader(900, 50))
+  fast = forecast_by_stakes(strip, grader(0, 501))
+  clear = forecast_by_stakes(strip, grader(1, 500, heading: :down))
   expect first_stall([clear, slow, fast]) == fast
   expect first_stall([clear]) is none
 }
@@ -50,7 +50,7 @@ test "a forecast agrees with a machine that goes a foot at a time" (
     if state.status == :checked { built += 1 }
   }
 
-  found = forecast(strip, machine)
+  found = forecast_by_stakes(strip, machine)
   expect found.end == at and found.runway == Days { work: built, pace: 7 }
   expect machine.reach(strip, work) == reached
 }
@@ -58,14 +58,14 @@ test "a forecast agrees with a machine that goes a foot at a time" (
 test "the card that stops a machine is the one in front of it, whichever way it heads" {
   strip = strip_of(300, [(100, :staked), (100, :checked), (100, :staked)])
   (heading, from) = each((Heading.up, 200), (Heading.down, 0))
-  found = forecast(strip, grader(150, 10, heading: heading))
+  found = forecast_by_stakes(strip, grader(150, 10, heading: heading))
   stoppers = strip.cards.filter(card => found.is_stopped_by(LaneCard { lane: :left_base, card }))
   expect stoppers.map(card => card.span.from) == [from]
 }
 
 test "a stall is urgent within a day and soon within the lead, and the road's end is neither" {
   strip = strip_of(1000, [(500, :checked)])
-  expect [401, 400, 201, 200].map(at => forecast(strip, grader(at, 100)).urgency(3))
+  expect [401, 400, 201, 200].map(at => forecast_by_stakes(strip, grader(at, 100)).urgency(3))
     == [:urgent, :soon, :soon, :easy]
-  expect forecast(strip, grader(10, 100, heading: :down)).urgency(3) == :easy
+  expect forecast_by_stakes(strip, grader(10, 100, heading: :down)).urgency(3) == :easy
 }

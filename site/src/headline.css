@@ -12,6 +12,7 @@ h2 { margin: 0; font-size: .75rem; letter-spacing: .08em; text-transform: upperc
 .answer { margin: .25rem 0; font-size: 1.3125rem; font-weight: 700; line-height: 1.2; overflow-wrap: anywhere }
 em { font-style: normal; white-space: nowrap; color: var(--urgency) }
 .why { margin: 0; font-size: .875rem; color: #d3d6dc }
+.stakes { margin-top: .5rem; padding-top: .5rem; border-top: 1px solid #4a505a }
 button { margin-top: .5rem; color: #23272e; background: var(--machine) }
 .picture { flex: none; width: 4.5rem; margin-bottom: -.875rem }
 

@@ -1,7 +1,7 @@
 // Where work will stall first.
 import ./art { MachineArt }
 import ./desk
-import ./forecast { first_stall }
+import ./forecast { Forecast, first_stall }
 import ./overlay
 
 pub view Headline() {
@@ -11,15 +11,17 @@ pub view Headline() {
   <section class="headline" aria-label="First stall" aria-live="polite" data-urgency={urgency.name}>
     <div>
       <h2>"First stall"</h2>
-      if first is some(found) and found.stall is some(stall) {
-        machine = found.machine
+      if first is some(found) {
         <p class="answer">
-          "{machine.name} runs out of stakes " <em>{found.runway.from_now()}</em>
+          "{found.machine.name} runs out of {found.shortage()} " <em>{found.runway.from_now()}</em>
         </p>
-        <p class="why">
-          "{machine.lane.label} at {desk.station(stall.station)} "
-          if stall.status == :staked { "is staked, but not checked." } else { "needs staking." }
-        </p>
+        <p class="why">{reason(found)}</p>
+        if first_stall(desk.forecasts.filter(it => it.awaited_lane() is none)) is some(next)
+            and next != found {
+          <p class="why stakes">
+            "{next.machine.name} is the first to run out of stakes, {next.runway.from_now()}. {reason(next)}"
+          </p>
+        }
       } else if desk.forecasts.is_empty() {
         <p class="answer">"No machines yet"</p>
         <p class="why">"Add one to see where it will run out of stakes."</p>
@@ -33,4 +35,14 @@ pub view Headline() {
     </div>
     <div class="picture"><MachineArt layer={first?.machine.lane.layer else :subgrade}/></div>
   </section>
+}
+
+fn reason(stalled: Forecast) -> Text {
+  place =
+    "{(stalled.awaited_lane() else stalled.machine.lane).label} at {desk.station(stalled.end)}"
+  match stalled.stall?.need {
+    some(:ground) => "{place} won't be built in time."
+    some(:check) => "{place} is staked, but not checked."
+    else => "{place} needs staking."
+  }
 }

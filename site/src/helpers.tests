@@ -54,3 +54,34 @@ pub fn fast_paver(pace: Pace = 1500) -> Job {
   job.place(Machine { lane: :left_paving, name: "Paver 1", position: 110_00, pace })
   job
 }
+
+// The sample with a paver on the right, whose stakes end at 112+00, and with Grader 12's mended.
+pub fn second_paver() -> Job {
+  var job = sample_job(Clock.now())
+  job.place(Machine { lane: :right_paving, name: "Paver 2", position: 106_00, pace: 700 })
+  check(edit job, :right_paving, Span.between(106_00, 112_00))
+  check(edit job, :right_subgrade, Span.between(145_00, 148_50))
+  job
+}
+
+// A trimmer at this pace heads down station, just a day's work behind a grader at 600 ft a day.
+pub fn close_behind(pace: Pace) -> Job {
+  var job = Job("Spur", :feet, Span.between(0, 30_00))
+  check(edit job, :left_subgrade, job.road.span)
+  check(edit job, :left_base, job.road.span)
+  built = Span.between(24_00, 30_00)
+  job.make(
+    Edit { lanes: [:left_subgrade], span: built, change: :move(:checked, :built) },
+    Clock.now(),
+  )
+  job.place(Machine {
+    lane: :left_subgrade,
+    name: "Grader",
+    position: 24_00,
+    pace: 600,
+    heading: :down,
+  })
+
+  job.place(Machine { lane: :left_base, name: "Trimmer", position: 30_00, pace, heading: :down })
+  job
+}

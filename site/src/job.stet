@@ -2,13 +2,14 @@
 import json { Json }
 import ./card { State }
 import ./diary { Entry }
-import ./forecast { Forecast, forecast, is_clear, is_right }
+import ./forecast { Forecast, forecast, forecast_by_stakes, is_clear, is_right }
 import ./ground { advance, gaps_in, has_kept_ground, is_advance, is_gap, keeps_ground, obstacle_to }
 import ./lane { Lane }
 import ./machine { Machine }
 import ./plan { Crew, Plan, plan }
 import ./plan_rules { is_right_plan }
 import ./road { Edit, Road, only_a_design_change_is_a_revision }
+import ./schedule { ground_for }
 import ./span { Span, Station }
 import ./units { Units }
 
@@ -110,8 +111,8 @@ spec fn keeps_other_machines(was: Job, now: Job, lane: Lane) -> Bool {
   }
 }
 
-pub fn Job.forecast_of(self, machine: Machine) -> Forecast {
-  forecast(@road.strip(machine.lane), machine)
+pub fn Job.forecast_by_stakes(self, machine: Machine) -> Forecast {
+  forecast_by_stakes(@road.strip(machine.lane), machine)
 }
 
 pub fn Job.forecasts(self) -> List<Forecast> {
@@ -123,15 +124,21 @@ pub fn Job.forecasts(self) -> List<Forecast> {
     Int(result[i - 1].machine.lane) < Int(result[i].machine.lane)
   }
 
-  // Each is forecast against the cards of its own side and layer.
-  claim every it in result { is_right(it, @road.strip(it.machine.lane)) }
+  // Each is forecast against the cards and the ground of its own side and layer.
+  claim every it in result {
+    is_right(it, @road.strip(it.machine.lane), ground_for(@road, @machines, it.machine.lane))
+  }
 
-  @machines.sorted_by(machine => Int(machine.lane)).map(machine => @forecast_of(machine))
+  @machines.sorted_by(machine => Int(machine.lane)).map(machine => {
+    forecast(@road.strip(machine.lane), machine, ground_for(@road, @machines, machine.lane))
+  })
 }
 
-// The forecasts, as they stand now, of the machines whose stall a setback would bring forward.
-pub fn Job.held_up_by(self, made: Edit) -> List<Forecast> {
-  @forecasts().filter(it => it.is_held_up_by(made, @road))
+// The machines that a setback would leave out of stakes sooner, in the order of the map.
+pub fn Job.held_up_by(self, made: Edit) -> List<Machine> {
+  @machines
+    .sorted_by(machine => Int(machine.lane))
+    .filter(machine => @forecast_by_stakes(machine).is_held_up_by(made, @road))
 }
 
 pub fn Job.plan(self) -> Plan {
@@ -147,7 +154,13 @@ pub fn Job.plan(self) -> Plan {
 // The station that the day's log offers. It counts only on the ground that's logged now.
 pub fn Job.offer(self, machine: Machine) -> Station {
   require @road.span.reaches(machine.position)
-  claim is_advance(result, @road.strip(machine.lane), gaps_in(@road, machine.lane), machine, machine.pace)
+  claim is_advance(
+    result,
+    @road.strip(machine.lane),
+    gaps_in(@road, machine.lane),
+    machine,
+    machine.pace,
+  )
   claim keeps_ground(@road, @road.after(machine.building_to(result)))
 
   advance(@road.strip(machine.lane), gaps_in(@road, machine.lane), machine, machine.pace)
@@ -185,7 +198,7 @@ fn Job.drive(edit self, lane: Lane, to: Station, at: Moment) -> Bool {
   }
 
   machine = @machine_in(lane) else return false
-  if not machine.way_to(@forecast_of(machine).end).reaches(to) { return false }
+  if not machine.way_to(@forecast_by_stakes(machine).end).reaches(to) { return false }
   work = machine.building_to(to)
   proof only_a_design_change_is_a_revision(@road, work)
   @record(work, at, machine.name)

@@ -87,6 +87,11 @@ pub spec fn Machine.unbuilt_to(self, strip: Strip, station: Int) -> Int {
   to - from - feet_with(strip, :built, from, to)
 }
 
+// How much the machine has to build before it comes to a foot.
+pub spec fn work_before(strip: Strip, machine: Machine, foot: Int) -> Int {
+  machine.unbuilt_to(strip, if machine.heading == :up { foot } else { foot + 1 })
+}
+
 // Each foot of a card adds one to the work, unless the card is built.
 pub proof fn work_across(machine: Machine, strip: Strip, card: Card, station: Station) {
   spec near = machine.near_end(card.span)

@@ -33,7 +33,9 @@ pub view MachineRow(machine: Machine, answers: [Answer], edit typed: Text) {
 
 // Gives none if any of the answers is refused.
 pub fn read_moves(answers: [Answer]) -> List<(Lane, Station)>? {
-  if answers.any(it => problem(road_beneath(it.machine, answers), it.machine, it.typed) is not none) {
+  if answers.any(
+    it => problem(road_beneath(it.machine, answers), it.machine, it.typed) is not none
+  ) {
     return none
   }
 
@@ -55,7 +57,7 @@ fn reached(typed: Str) -> Station {
 
 fn problem(road: Road, machine: Machine, typed: Str) -> Text? {
   if station_problem(typed, desk.job.units, road.span) is some(why) { return why }
-  stakes_end = desk.job.forecast_of(machine).end
+  stakes_end = desk.job.forecast_by_stakes(machine).end
   way = machine.way_to(short_of(gaps_in(road, machine.lane), machine, stakes_end))
   if way.reaches(reached(typed)) { return none }
   if way.is_empty() {

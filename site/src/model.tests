@@ -1,7 +1,9 @@
 // Runs drawn steps on a whole job, and on a slow model that keeps a note for every foot. The model
 // is written from README.md, and calls none of the job's rules.
 import json
+import random
 import ./card { Change, State, Status }
+import ./forecast { Forecast }
 import ./ground { Obstacle, obstacle_to }
 import ./helpers { advanced, saved_with }
 import ./job { Job }
@@ -174,6 +176,66 @@ fn Model.worked(self, lane: Lane, rig: Rig, work: Int) -> Int {
   rig.moved(distance)
 }
 
+// The model once every machine has worked for these tenths of a day, on this morning's ground.
+fn Model.after_work(self, tenths: Int) -> Model {
+  var next = copy self
+  for lane in Lane.all {
+    rig = @rigs[Int(lane)] else continue
+    offset = @worked(lane, rig, rig.pace * tenths / 10)
+    _ = next.change([lane], rig.offset, offset, :move(:checked, :built))
+    next.rigs[Int(lane)] = Rig { ..rig, offset }
+  }
+
+  next
+}
+
+// How things stand on each morning, until nothing more moves or a hundred days have gone by.
+fn Model.mornings(self) -> List<Model> {
+  var mornings = [copy self].list()
+  for day in 0..100 {
+    next = mornings[day].after_work(10)
+    if next.rigs == mornings[day].rigs { break }
+    mornings.push(next)
+  }
+
+  mornings
+}
+
+// Walks a machine on until it has to stop, and says where, after how much work, and what for.
+fn Model.stall(self, lane: Lane, rig: Rig, mornings: [Model]) -> Text {
+  var distance = 0, work = 0, need = "nothing"
+  for foot in feet_ahead(rig) {
+    status = @feet[Int(lane)][foot].status
+    if status != :built {
+      morning = mornings[min(work / rig.pace, mornings.size - 1)]
+      if not morning.has_ground(lane, foot) {
+        need = "ground"
+      } else if status != :checked {
+        need = if status == :staked { "check" } else { "stakes" }
+      }
+
+      if need != "nothing" { break }
+      work += 1
+    }
+
+    distance += 1
+  }
+
+  "{lane.name} {start + rig.offset} {start + rig.moved(distance)} {work} {need}"
+}
+
+fn Model.stalls(self) -> List<Text> {
+  mornings = @mornings()
+  Lane.all.filter_map(lane => @stall(lane, try @rigs[Int(lane)], mornings))
+}
+
+fn stalls_in(forecasts: [Forecast]) -> List<Text> {
+  forecasts.map(it => {
+    need = it.stall?.need.name else "nothing"
+    "{it.machine.lane.name} {it.machine.position} {it.end} {it.runway.work} {need}"
+  })
+}
+
 // A foot that needs the crew. `work` is what the machine builds before the interval that it's in.
 data Need { lane: Lane, foot: Int, state: State, work: Int, pace: Int }
 
@@ -246,15 +308,7 @@ fn expect_same(job: Job, model: Model) {
   }
 
   expect job.road.next_revision() == model.revision + 1
-  expect job.forecasts()
-      .map(it => "{it.machine.lane.name} {it.machine.position} {it.end} {it.runway.work}")
-    == Lane.all.filter_map(lane => {
-      rig = try model.rigs[Int(lane)]
-      (distance, work) = model.runway(lane, rig)
-      end = if rig.heading == :up { rig.offset + distance } else { rig.offset - distance }
-      "{lane.name} {start + rig.offset} {start + end} {work}"
-    })
-
+  expect stalls_in(job.forecasts()) == model.stalls()
   for machine in job.machines {
     rig = model.rigs[Int(machine.lane)] else panic("the forecasts agree")
     expect job.offer(machine) == start + model.worked(machine.lane, rig, rig.pace)
@@ -303,7 +357,7 @@ fn set_back(edit job: Job, edit model: Model, made: Edit, distance: Int) {
   var unasked = copy model
   _ = unasked.change([lane], a, b, made.change)
   is_asked = unasked.runway(lane, rig).1 < model.runway(lane, rig).1
-  expect job.held_up_by(made).map(it => it.machine.lane) == made.lanes.filter(_ => is_asked)
+  expect job.held_up_by(made).map(it => it.lane) == made.lanes.filter(_ => is_asked)
   if not is_asked { return }
 
   is_fair = model.log([(lane, distance)])
@@ -407,4 +461,51 @@ test "a job agrees with a model that goes a foot at a time" (units: Units, steps
   }
 
   expect json.try_decode<Job>(json.encode(job)) == job
+}
+
+// Most of this road is ready, and the machines on a side mostly follow each other, so that they
+// keep running short of ground. The slowest need more than a hundred days.
+fn drawn_chase(seed: Int) -> (Job, Model) {
+  var rng = random.new(seed)
+  var road = Road(Span.between(start, start + length))
+  var model = Model { feet: [], rigs: [] }
+  (usual, paces) = (Heading.all[rng.below(2)], [3, 12, 60, 150][rng.below(4)])
+  for lane in Lane.all {
+    heading = if rng.below(8) == 0 { Heading.all[rng.below(2)] } else { usual }
+    done = ((2 - Int(lane.layer)) * 3 + rng.below(4)) * 10
+    offset = if heading == :up { done } else { length - done }
+    var feet = List<State>()
+    while feet.size < length {
+      is_behind = (feet.size < offset) == (heading == :up)
+      status = if rng.below(20) == 0 {
+        Status.all[rng.below(4)]
+      } else if is_behind {
+        :built
+      } else {
+        :checked
+      }
+
+      from = start + feet.size
+      road = advanced(road, lane, Span.between(from, from + 10), status)
+      feet.grow_by(10, State { status, revision: 1 })
+    }
+
+    model.feet.push(feet)
+    model.rigs.push(
+      if rng.below(10) == 0 { none } else { Rig { offset, pace: 1 + rng.below(paces), heading } }
+    )
+  }
+
+  var job = saved_with(road, if seed % 2 == 0 { :feet } else { :meters })
+  for lane in Lane.all {
+    if model.rigs[Int(lane)] is some(rig) { take_step(edit job, edit model, :place(lane, rig)) }
+  }
+
+  (job, model)
+}
+
+test "machines that wait for each other agree with the model" (seed: u32) {
+  set_time_limit(120s)
+  (job, model) = drawn_chase(seed)
+  expect_same(job, model)
 }

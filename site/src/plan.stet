@@ -4,11 +4,10 @@
 import json { Json }
 import ./card { Card, State }
 import ./lane { Lane }
-import ./machine { Days, Machine, work_across }
+import ./machine { Days, Machine, work_across, work_before }
 import ./plan_rules {
   are_apart, are_in_order, are_true, covered, cutoff_of, is_apart, is_done, is_fair_to, is_in_order,
   is_in_the_way, is_right_plan, is_sooner, is_true, lists, lists_all_before, lists_none_after,
-  work_before,
 }
 import ./road { Edit, LaneCard, Road }
 import ./span { Span, last_station }

@@ -1,5 +1,5 @@
 import ./card { Status }
-import ./forecast { first_stall, forecast }
+import ./forecast { first_stall, forecast_by_stakes }
 import ./helpers { laid }
 import ./machine { Heading }
 
@@ -66,7 +66,7 @@ test "once the list is done, a machine only stalls within the lead for work that
   made = plan(road, fleet, Crew { capacity: 50 + spare, lead }, 20)
   done = with_tasks_done(road, made.tasks)
   for machine in fleet {
-    after = forecast(done.strip(machine.lane), machine)
+    after = forecast_by_stakes(done.strip(machine.lane), machine)
     stalls_early = after.stall is not none and after.runway.is_under(lead)
     expect stalls_early == made.overflow.any(task => task.lane == machine.lane)
 
@@ -76,7 +76,8 @@ test "once the list is done, a machine only stalls within the lead for work that
 
   // The page says that the first thing left off is the next stall.
   if made.overflow.first() is some(next) {
-    stall = first_stall(fleet.map(it => forecast(done.strip(it.lane), it))) else panic("no stall")
+    stall = first_stall(fleet.map(it => forecast_by_stakes(done.strip(it.lane), it)))
+      else panic("no stall")
     expect not stall.runway.is_before(next.due) and not next.due.is_before(stall.runway)
   }
 

@@ -1,8 +1,8 @@
 // What tomorrow's list promises, stated for each foot of road. None of this runs.
 import ./card { State }
-import ./forecast { Forecast, is_right }
+import ./forecast { Forecast, is_right_by_stakes }
 import ./lane { Lane }
-import ./machine { Days, Machine }
+import ./machine { Days, Machine, work_before }
 import ./plan { Crew, Lead, Plan, Task }
 import ./road { Road }
 import ./strip { Strip, feet_add_up }
@@ -110,11 +110,6 @@ pub spec fn is_in_the_way(strip: Strip, machine: Machine, foot: Int) -> Bool {
     and if machine.heading == :up { foot >= machine.position } else { foot < machine.position }
 }
 
-// How much the machine has to build before it comes to a foot.
-pub spec fn work_before(strip: Strip, machine: Machine, foot: Int) -> Int {
-  machine.unbuilt_to(strip, if machine.heading == :up { foot } else { foot + 1 })
-}
-
 // Every foot that would stall the machine before this time is listed.
 pub spec fn lists_all_before(tasks: [Task], strip: Strip, machine: Machine, time: Days) -> Bool {
   every foot in strip.span.from..strip.span.to {
@@ -169,7 +164,7 @@ pub proof fn doing_the_list_keeps_machines_going(
 ) {
   require is_right_plan(plan, road, machines, crew, spacing) and is_done(done, road, plan.tasks)
   require machines.all_distinct(it => it.lane) and machines.has(after.machine)
-  require is_right(after, done.strip(after.machine.lane))
+  require is_right_by_stakes(after, done.strip(after.machine.lane))
   claim after.stall is none or not is_sooner(after.runway, cutoff_of(plan, crew.lead))
   claim if plan.overflow.first() is some(first) and first.lane == after.machine.lane {
     after.stall is not none and after.runway == first.due

@@ -1,5 +1,5 @@
 // The job as it would stand after some days' work, for the map to draw.
-import ./forecast { Forecast, forecast, is_right }
+import ./forecast { Forecast, forecast_by_stakes, is_right_by_stakes }
 import ./job { Job }
 import ./lane { Lane }
 import ./machine { Machine }
@@ -14,7 +14,7 @@ pub fn look_ahead(job: Job, tenths: Int, is_list_done: Bool) -> Scene {
   // Every machine is there, with a true forecast for the cards that are drawn.
   claim result.forecasts.size == job.machines.size and every i, it in result.forecasts {
     it.machine == Machine { ..job.machines[i], position: it.machine.position }
-      and is_right(it, result.road.strip(it.machine.lane))
+      and is_right_by_stakes(it, result.road.strip(it.machine.lane))
   }
 
   // Unless it's previewing, the map is given the job as it is.
@@ -28,7 +28,7 @@ pub fn look_ahead(job: Job, tenths: Int, is_list_done: Bool) -> Scene {
   for at, machine in job.machines {
     invariant forecasts.size == at and every i, it in forecasts {
       it.machine == Machine { ..job.machines[i], position: it.machine.position }
-        and is_right(it, road.strip(it.machine.lane))
+        and is_right_by_stakes(it, road.strip(it.machine.lane))
     }
 
     position = if tenths == 0 {
@@ -43,7 +43,7 @@ pub fn look_ahead(job: Job, tenths: Int, is_list_done: Bool) -> Scene {
       change: :move(:checked, :built),
     })
 
-    forecasts.push(forecast(road.strip(machine.lane), Machine { ..machine, position }))
+    forecasts.push(forecast_by_stakes(road.strip(machine.lane), Machine { ..machine, position }))
   }
 
   Scene { road, forecasts }

@@ -2,7 +2,7 @@
 // A machine may have built part of the range since it was logged, so the form asks where it is.
 import ./card { Change }
 import ./desk
-import ./forecast { forecast }
+import ./forecast { forecast_by_stakes }
 import ./forms { FormDialog, RangeFields }
 import ./job { Job }
 import ./lane { Lane, Layer, Side }
@@ -53,8 +53,7 @@ view SetbackForm(change: Change, first_lanes: [Lane], note_label: Str, button: S
   live made = @reading.span().map(span => Edit { lanes: @lanes, span, change })
   live has_effect = @made is some(it) and desk.job.road.length_affected_by(it) > 0
   live held_up = @made.map(it => desk.job.held_up_by(it)) else []
-  live asked =
-    @held_up.map(it => Answer { machine: it.machine, typed: @answers[Int(it.machine.lane)] })
+  live asked = @held_up.map(machine => Answer { machine, typed: @answers[Int(machine.lane)] })
   live moves = read_moves(@asked)
 
   fn submit() {
@@ -135,9 +134,8 @@ view Cost(made: Edit, moves: [(Lane, Station)]) {
     <li>"There are no stakes standing there."</li>
     if not moves.is_empty() { <li>"Just the machines' work will be logged."</li> }
   }
-  for before in @logged.held_up_by(made) key before.machine.lane {
-    machine = before.machine
-    now = forecast(after.strip(machine.lane), machine)
+  for machine in @logged.held_up_by(made) {
+    now = forecast_by_stakes(after.strip(machine.lane), machine)
     <li class="danger">
       "{machine.name} would stall {now.runway.from_now()}, at {desk.station(now.end)}."
     </li>

@@ -265,7 +265,7 @@ fn drawn_afternoon(seed: Int, change: Change) -> Afternoon {
   made = Edit { lanes, span, change }
 
   // The form only hears of the machines that it asks about, so those keep to each other's ground.
-  asked = job.held_up_by(made).map(it => it.machine.lane)
+  asked = job.held_up_by(made).map(it => it.lane)
   var moves = List<(Lane, Station)>(), heard = copy road
   for machine in machines.sorted_by(it => Int(it.lane.layer)) {
     gaps = gaps_in(if asked.has(machine.lane) { heard } else { road }, machine.lane)

@@ -22,9 +22,9 @@ pub MachineRow is fields.Fields
 
 fn MachineRow.new(forecast: Forecast) -> MachineRow {
   (machine, runway) = (forecast.machine, forecast.runway)
-  outlook = match forecast.stall?.status {
-    some(:staked) => "Needs a check {runway.from_now()}"
-    some(_) => "Needs stakes {runway.from_now()}"
+  outlook = match forecast.stall?.need {
+    some(:check) => "Needs a check {runway.from_now()}"
+    some(_) => "Needs {forecast.shortage()} {runway.from_now()}"
     none if runway.work == 0 => "Nothing left ahead"
     none => "Finishes {runway.from_now()}"
   }

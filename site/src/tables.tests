@@ -9,14 +9,16 @@ test "the machines are listed by how soon they stop" {
   tab = open_tab("/")
   tab.click("Mark Right base 140+00 – 180+00 staked")
   tab.click("Mark Right base 140+00 – 180+00 checked")
+  tab.click("Mark Left subgrade 168+00 – 180+00 staked")
+  tab.click("Mark Left subgrade 163+00 – 180+00 checked")
   tab.click(role(:tab, "Machines"))
   expect tab.texts(css("tbody tr:first-child td"))
     == ["Grader 12", "Right subgrade", "142+00", "750 ft", "145+00", "Needs stakes in 0.4 days"]
   expect tab.texts(css("tbody td:last-child"))[1..] == [
     "Needs a check in 1.6 days",
     "Needs stakes in 1.8 days",
-    "Needs a check in 2.1 days",
-    "Finishes in 11.2 days",
+    "Needs subgrade in 4.2 days",
+    "Finishes in 4.5 days",
   ]
 }
 

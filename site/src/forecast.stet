@@ -94,40 +94,42 @@ fn forecast_to(stall: Stall?, strip: Strip, machine: Machine) -> Forecast {
 }
 
 // Whether a foot still lacks ground on the day that the machine comes to it, if it hasn't stopped.
-pub spec fn is_late(strip: Strip, machine: Machine, ground: Ground, foot: Int) -> Bool {
-  ground.lacks(foot, work_before(strip, machine, foot) / machine.pace)
+pub spec fn is_late(strip: Strip, machine: Machine, ground: Ground, since: Int, foot: Int) -> Bool {
+  ground.lacks(foot, (since + work_before(strip, machine, foot)) / machine.pace)
 }
 
 // All that a forecast promises.
-pub spec fn is_right(forecast: Forecast, strip: Strip, ground: Ground) -> Bool {
+pub spec fn is_right(forecast: Forecast, strip: Strip, ground: Ground, since: Int) -> Bool {
   Forecast { machine, stall, end, .. } = forecast
   way = Span.between(machine.position, end)
   next_foot = if machine.heading == :up { end } else { end - 1 }
   has_true_runway(forecast, strip)
     // The machine is never told that it can build a foot before that has ground.
-    and (every foot in way.from..way.to { not is_late(strip, machine, ground, foot) })
+    and (every foot in way.from..way.to { not is_late(strip, machine, ground, since, foot) })
     // It stalls just if it can't cross the next foot. With no ground there, the stakes don't
     // matter.
-    and if strip.span.has(next_foot) and is_late(strip, machine, ground, next_foot) {
+    and if strip.span.has(next_foot) and is_late(strip, machine, ground, since, next_foot) {
       stall?.need == Need.ground
     } else {
       stall?.need == need_at(strip, next_foot)
     }
 }
 
-pub fn forecast(strip: Strip, machine: Machine, ground: Ground) -> Forecast {
-  require strip.span.reaches(machine.position)
-  claim result.machine == machine and is_right(result, strip, ground)
+// A preview forecasts from later than tomorrow morning. `since` is how much later, as the work that
+// the machine's pace would do in that time.
+pub fn forecast(strip: Strip, machine: Machine, ground: Ground, since: Int = 0) -> Forecast {
+  require strip.span.reaches(machine.position) and 0 <= since <= days_counted * machine.pace
+  claim result.machine == machine and is_right(result, strip, ground, since)
 
   by_stakes = forecast_by_stakes(strip, machine)
   road_end = machine.far_end(strip.span)
-  var day = 0
+  var day = since / machine.pace
   loop {
     edge = short_of(ground.gaps_on(day), machine, road_end)
     if edge == road_end or not machine.way_to(by_stakes.end).reaches(edge) { return by_stakes }
 
     // A machine that gets to the edge just as the next morning comes has that morning's ground.
-    if day == days_counted or machine.work_to(strip, edge) < (day + 1) * machine.pace {
+    if day == days_counted or since + machine.work_to(strip, edge) < (day + 1) * machine.pace {
       return forecast_to(Stall { station: edge, need: :ground }, strip, machine)
     }
 

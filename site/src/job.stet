@@ -126,7 +126,7 @@ pub fn Job.forecasts(self) -> List<Forecast> {
 
   // Each is forecast against the cards and the ground of its own side and layer.
   claim every it in result {
-    is_right(it, @road.strip(it.machine.lane), ground_for(@road, @machines, it.machine.lane))
+    is_right(it, @road.strip(it.machine.lane), ground_for(@road, @machines, it.machine.lane), 0)
   }
 
   @machines.sorted_by(machine => Int(machine.lane)).map(machine => {

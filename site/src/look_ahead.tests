@@ -1,5 +1,7 @@
 import test_tabs { css, open_tab, role, wait }
+import ./helpers { fast_paver }
 import ./lane { Lane }
+import ./screen { open_job }
 
 with test_tabs
 
@@ -69,5 +71,22 @@ test "each card on the map is either on the board or reached by Tab, and never b
       on_board = tab.count(css("{column} [aria-label='Open {lane.label} {range else ""}']"))
       expect on_board + Int(tab.attribute(band, "tabindex") == "0") == 1
     }
+  }
+}
+
+test "a preview has a paver wait for its base, and go on the next morning" {
+  tab = open_job(fast_paver())
+  for (tenths, station, flag) in [
+    ("0", "110+00", "No base in 1.6 days"),
+    ("5", "117+50", "No base in 1.1 days"),
+    ("10", "125+00", "No base in 0.6 days"),
+    ("19", "135+00", "No base now"),
+    ("20", "135+00", "No base in 0.2 days"),
+    ("30", "139+00", "No base now"),
+  ] {
+    tab.type("Tenths of a day ahead", tenths)
+    expect tab.attribute(css("[data-lane=left_paving] .band[data-status=built]"), "data-tip")
+      == "Built, 100+00 – {station}"
+    expect tab.texts(css(".stall.for-ground")) == [flag]
   }
 }

@@ -11,6 +11,7 @@ import ./lane { Lane, Side }
 import ./machine { Heading, Machine }
 import ./plan { Crew, Lead, Task }
 import ./road { Edit, Road }
+import ./scene { look_ahead }
 import ./span { Span, Station }
 import ./units { Units }
 
@@ -201,13 +202,14 @@ fn Model.mornings(self) -> List<Model> {
   mornings
 }
 
-// Walks a machine on until it has to stop, and says where, after how much work, and what for.
-fn Model.stall(self, lane: Lane, rig: Rig, mornings: [Model]) -> Text {
+// Walks a machine on until it has to stop, and says where, after how much work, and what for. It
+// sets off this many tenths of a day after the first morning.
+fn Model.stall(self, lane: Lane, rig: Rig, mornings: [Model], tenths: Int) -> Text {
   var distance = 0, work = 0, need = "nothing"
   for foot in feet_ahead(rig) {
     status = @feet[Int(lane)][foot].status
     if status != :built {
-      morning = mornings[min(work / rig.pace, mornings.size - 1)]
+      morning = mornings[min((rig.pace * tenths / 10 + work) / rig.pace, mornings.size - 1)]
       if not morning.has_ground(lane, foot) {
         need = "ground"
       } else if status != :checked {
@@ -226,7 +228,7 @@ fn Model.stall(self, lane: Lane, rig: Rig, mornings: [Model]) -> Text {
 
 fn Model.stalls(self) -> List<Text> {
   mornings = @mornings()
-  Lane.all.filter_map(lane => @stall(lane, try @rigs[Int(lane)], mornings))
+  Lane.all.filter_map(lane => @stall(lane, try @rigs[Int(lane)], mornings, 0))
 }
 
 fn stalls_in(forecasts: [Forecast]) -> List<Text> {
@@ -301,12 +303,15 @@ fn expect_same_plan(job: Job, model: Model) {
   }
 }
 
-fn expect_same(job: Job, model: Model) {
+fn expect_same_cards(road: Road, model: Model) {
   for lane in Lane.all {
-    feet = job.road.strip(lane).cards.flat_map(card => List.filled(card.span.length(), card.state))
+    feet = road.strip(lane).cards.flat_map(card => List.filled(card.span.length(), card.state))
     expect feet == model.feet[Int(lane)]
   }
+}
 
+fn expect_same(job: Job, model: Model) {
+  expect_same_cards(job.road, model)
   expect job.road.next_revision() == model.revision + 1
   expect stalls_in(job.forecasts()) == model.stalls()
   for machine in job.machines {
@@ -508,4 +513,24 @@ test "machines that wait for each other agree with the model" (seed: u32) {
   set_time_limit(120s)
   (job, model) = drawn_chase(seed)
   expect_same(job, model)
+}
+
+// The model once the crew has done these tasks.
+fn Model.with_checked(self, tasks: [Task]) -> Model {
+  var done = copy self
+  for (lane, foot) in feet_of(tasks) { done.feet[lane][foot].status = :checked }
+  done
+}
+
+type Tenths = Int where 0 <= it <= 50
+
+test "a preview follows the model's days" (seed: u32, tenths: Tenths, is_list_done: Bool) {
+  set_time_limit(120s)
+  (job, model) = drawn_chase(seed)
+  mornings = model.with_checked(if is_list_done { job.plan().tasks } else { [] }).mornings()
+  shown = mornings[min(tenths / 10, mornings.size - 1)].after_work(tenths % 10)
+  scene = look_ahead(job, tenths, is_list_done)
+  expect_same_cards(scene.road, shown)
+  expect stalls_in(scene.forecasts)
+    == Lane.all.filter_map(lane => shown.stall(lane, try shown.rigs[Int(lane)], mornings, tenths))
 }

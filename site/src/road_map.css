@@ -51,6 +51,8 @@
   position: absolute; left: 0; padding: 0 .375rem; border-radius: 0 4px 4px 0; white-space: nowrap;
   font-size: .6875rem; font-weight: 700; line-height: 1rem; color: var(--card); background: var(--urgency);
 }
+.stall.for-ground { z-index: 3; border-left-style: dashed }
+.stall.for-ground span { color: var(--urgency); background: var(--card); box-shadow: inset 0 0 0 1px var(--urgency) }
 .stall.flipped span { left: auto; right: 2px; border-radius: 4px 0 0 4px }
 
 /* The machine's nose is at its station. */
@@ -69,6 +71,8 @@ footer {
 .legend { display: flex; flex-wrap: wrap; gap: .25rem 1rem; margin: 0; padding: 0; list-style: none }
 .legend li { display: flex; align-items: center; gap: .375rem; margin: 0 }
 .legend span { width: 1.625rem; height: .875rem; border-radius: 3px }
+.legend .pennant { width: 1rem; border: 1px solid var(--muted-foreground); border-radius: 0 4px 4px 0; background: var(--muted-foreground) }
+.legend .pennant.for-ground { border-left: 2px dashed var(--muted-foreground); background: none }
 
 /* On a phone each name goes above its lane, so that the whole road fits. */
 @media screen and (width < 44rem) {

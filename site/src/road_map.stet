@@ -128,7 +128,8 @@ view Runway(forecast: Forecast, scale: Scale) {
   way = machine.way_to(forecast.end).within(scale.shown)
 
   // The stall's flag flies away from the machine, unless that would take it off the map.
-  flips_beyond = if machine.heading == :up { 90.0 } else { 10.0 }
+  room = if forecast.awaited_lane() is none { 10.0 } else { 20.0 }
+  flips_beyond = if machine.heading == :up { 100.0 - room } else { room }
 
   <div
     class="rig"
@@ -143,10 +144,14 @@ view Runway(forecast: Forecast, scale: Scale) {
     if forecast.stall is some(stall) and scale.shown.reaches(stall.station) {
       <div
         class="stall"
+        class.for-ground={stall.need == :ground}
         class.flipped={scale.left(stall.station) > flips_beyond}
         style.left="{scale.left(stall.station)}%"
       >
-        <span>
+        if stall.need == :ground {
+          <span class="wide-only">"No {forecast.shortage()} {forecast.runway.from_now()}"</span>
+        }
+        <span class.narrow-only={stall.need == :ground}>
           if forecast.runway.work == 0 { "Stalled" } else { {forecast.runway.label()} }
         </span>
       </div>
@@ -166,5 +171,7 @@ view Legend() {
     }
     <li><span class="ground flagged" data-status="built"></span>"Flagged"</li>
     <li><span class="planned"></span>"Tomorrow"</li>
+    <li><span class="pennant"></span>"No stakes"</li>
+    <li><span class="pennant for-ground"></span>"No layer below"</li>
   </ul>
 }

@@ -4,7 +4,7 @@ import ./ground { short_of }
 import ./lane { Lane }
 import ./machine { Days, Machine, work_before }
 import ./road { Edit, LaneCard, Road }
-import ./schedule { Ground, days_counted }
+import ./schedule { Ground, days_counted, ground_for }
 import ./span { Span, Station }
 import ./strip { Strip, feet_with }
 
@@ -135,6 +135,28 @@ pub fn forecast(strip: Strip, machine: Machine, ground: Ground, since: Int = 0) 
 
     day += 1
   }
+}
+
+pub spec fn are_right(forecasts: [Forecast], road: Road, machines: [Machine]) -> Bool {
+  // Every machine is forecast once, in the order of the map.
+  is_permutation(forecasts.map(it => it.machine), machines)
+    and (every i in 1..forecasts.size {
+      Int(forecasts[i - 1].machine.lane) < Int(forecasts[i].machine.lane)
+    })
+    // Each is forecast against the cards and the ground of its own side and layer.
+    and every it in forecasts {
+      is_right(it, road.strip(it.machine.lane), ground_for(road, machines, it.machine.lane), 0)
+    }
+}
+
+pub fn forecast_all(road: Road, machines: [Machine]) -> List<Forecast> {
+  proved require machines.all_distinct(machine => machine.lane)
+  proved require every machine in machines { road.span.reaches(machine.position) }
+  claim are_right(result, road, machines)
+
+  machines.sorted_by(machine => Int(machine.lane)).map(machine => {
+    forecast(road.strip(machine.lane), machine, ground_for(road, machines, machine.lane))
+  })
 }
 
 proof fn clear_feet_are_checked_or_built(strip: Strip, from: Station, to: Station) {

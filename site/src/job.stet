@@ -2,14 +2,13 @@
 import json { Json }
 import ./card { State }
 import ./diary { Entry }
-import ./forecast { Forecast, forecast, forecast_by_stakes, is_clear, is_right }
+import ./forecast { Forecast, are_right, forecast_all, forecast_by_stakes, is_clear }
 import ./ground { advance, gaps_in, has_kept_ground, is_advance, is_gap, keeps_ground, obstacle_to }
 import ./lane { Lane }
 import ./machine { Machine }
 import ./plan { Crew, Plan, plan }
 import ./plan_rules { is_right_plan }
 import ./road { Edit, Road, only_a_design_change_is_a_revision }
-import ./schedule { ground_for }
 import ./span { Span, Station }
 import ./units { Units }
 
@@ -117,20 +116,16 @@ pub fn Job.forecast_by_stakes(self, machine: Machine) -> Forecast {
 
 pub fn Job.forecasts(self) -> List<Forecast> {
   claim never panics
+  claim are_right(result, @road, @machines)
 
-  // Every machine is forecast once, in the order of the map.
-  claim is_permutation(result.map(it => it.machine), @machines)
-  claim every i in 1..result.size {
-    Int(result[i - 1].machine.lane) < Int(result[i].machine.lane)
-  }
+  forecast_all(@road, @machines)
+}
 
-  // Each is forecast against the cards and the ground of its own side and layer.
-  claim every it in result {
-    is_right(it, @road.strip(it.machine.lane), ground_for(@road, @machines, it.machine.lane), 0)
-  }
-
-  @machines.sorted_by(machine => Int(machine.lane)).map(machine => {
-    forecast(@road.strip(machine.lane), machine, ground_for(@road, @machines, machine.lane))
+// The forecasts, as they would then be, of the machines whose stall a change would bring forward.
+pub fn Job.stalls_hastened_by(self, made: Edit) -> List<Forecast> {
+  before = @forecasts()
+  forecast_all(@road.after(made), @machines).filter(now => {
+    before.any(was => was.machine.lane == now.machine.lane and now.runway.is_before(was.runway))
   })
 }
 

@@ -534,3 +534,21 @@ test "a preview follows the model's days" (seed: u32, tenths: Tenths, is_list_do
   expect stalls_in(scene.forecasts)
     == Lane.all.filter_map(lane => shown.stall(lane, try shown.rigs[Int(lane)], mornings, tenths))
 }
+
+test "a setback's cost has each stall that the model moves, on any layer" (
+  seed: u32,
+  lane: Lane,
+  a: Offset,
+  b: Offset,
+) {
+  set_time_limit(120s)
+  (job, model) = drawn_chase(seed)
+  var after = copy model
+  _ = after.change([lane], a, b, :damage)
+
+  // A stall that's only for something else hasn't moved.
+  places = model.stalls().map(it => "{it.cut_last(' ').0}")
+  made = Edit { lanes: [lane], span: Span.between(start + a, start + b), change: :damage }
+  expect stalls_in(job.stalls_hastened_by(made))
+    == after.stalls().filter(it => not places.has("{it.cut_last(' ').0}"))
+}

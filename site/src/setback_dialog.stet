@@ -2,7 +2,6 @@
 // A machine may have built part of the range since it was logged, so the form asks where it is.
 import ./card { Change }
 import ./desk
-import ./forecast { forecast_by_stakes }
 import ./forms { FormDialog, RangeFields }
 import ./job { Job }
 import ./lane { Lane, Layer, Side }
@@ -119,7 +118,6 @@ view Cost(made: Edit, moves: [(Lane, Station)]) {
   live logged = job_after(moves, @opened_at)
 
   road = @logged.road
-  after = road.after(made)
   stakes =
     road.length_of(:staked, made.lanes, made.span) + road.length_of(:checked, made.lanes, made.span)
 
@@ -134,10 +132,9 @@ view Cost(made: Edit, moves: [(Lane, Station)]) {
     <li>"There are no stakes standing there."</li>
     if not moves.is_empty() { <li>"Just the machines' work will be logged."</li> }
   }
-  for machine in @logged.held_up_by(made) {
-    now = forecast_by_stakes(after.strip(machine.lane), machine)
+  for it in @logged.stalls_hastened_by(made) key it.machine.lane {
     <li class="danger">
-      "{machine.name} would stall {now.runway.from_now()}, at {desk.station(now.end)}."
+      "{it.machine.name} would stall {it.runway.from_now()}, at {desk.station(it.end)}."
     </li>
   }
 }

@@ -229,6 +229,23 @@ test "the day's log still can't cross stakes that were recalled ahead of a machi
   expect tab.is_disabled("Mark it built")
 }
 
+test "damage to the base asks about its own machine, and says what it costs the paver too" {
+  tab = open_job(fast_paver())
+  start_setback(tab, "Report damage", "131+00", "133+00", [:left_base])
+  expect asked_about(tab) == ["Trimmer 3"]
+  expect cost(tab) == [
+    "Sends back 200 ft of stakes.",
+    "Trimmer 3 would stall in 0.3 days, at 131+00.",
+    "Paver 1 would stall in 1.4 days, at 131+00.",
+  ]
+}
+
+test "a machine is asked about by its stakes, even if it would run out of ground before them" {
+  tab = open_job(fast_paver())
+  start_setback(tab, "Report damage", "150+00", "152+00", [:left_paving])
+  expect asked_about(tab) == ["Paver 1"] and cost(tab) == ["Sends back 200 ft of stakes."]
+}
+
 test "a setback accepts a move over ground that another of its moves builds" {
   (form, button) = each(("Design change", "Issue Rev 3"), ("Report damage", "Send back"))
   tab = open_job(fast_paver())

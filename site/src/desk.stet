@@ -12,7 +12,7 @@ import ./overlay
 import ./road { Edit }
 import ./sample { sample_job }
 import ./span { Span, Station }
-import ./waiting { waiting_behind }
+import ./waiting { waiting_behind, waiting_on_ground }
 
 const storage_key = "job"
 pub const undo_steps = 100
@@ -33,7 +33,8 @@ live saved = storage.slot(
 pub live job: Job = @saved.value
 pub live forecasts = @job.forecasts()
 pub live plan = @job.plan()
-pub live waiting = waiting_behind(@job)
+pub live behind_machines = waiting_behind(@job)
+pub live beyond_ground = waiting_on_ground(@job)
 pub live is_unreadable = @saved.is_unreadable
 pub live is_unsaved = @saved.has_failed
 pub live can_undo = @history.can_undo()

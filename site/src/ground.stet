@@ -110,6 +110,20 @@ pub fn short_of(gaps: [Span], machine: Machine, goal: Station) -> Station {
   end
 }
 
+// Where the first gap ahead of a machine starts, or else the end of the road.
+pub fn ground_end(road: Road, machine: Machine) -> Station {
+  require road.span.reaches(machine.position)
+  claim machine.faces(result) and road.span.reaches(result)
+  claim every foot: Int {
+    not (machine.way_to(result).has(foot) and is_gap(road, machine.lane, foot))
+  }
+
+  claim result == machine.far_end(road.span)
+    or is_gap(road, machine.lane, machine.foot_beyond(result))
+
+  short_of(gaps_in(road, machine.lane), machine, machine.far_end(road.span))
+}
+
 // Where a machine gets to by building this much more, unless it runs out of stakes, ground or road.
 pub fn advance(strip: Strip, gaps: [Span], machine: Machine, work: Int) -> Station {
   require strip.span.reaches(machine.position) and work >= 0

@@ -54,17 +54,19 @@ pub spec fn Machine.faces(self, station: Int) -> Bool {
   if @heading == :up { station >= @position } else { station <= @position }
 }
 
-// The cards from the machine to the end of the road, in the order that it comes to them.
-pub fn Machine.cards_ahead(self, strip: Strip) -> List<Card> {
+// The cards from the machine to a station ahead, in the order that it comes to them.
+pub fn Machine.cards_to(self, strip: Strip, end: Station) -> List<Card> {
   require strip.span.reaches(@position)
+  proved require strip.span.reaches(end) and @faces(end)
   claim every card in result {
     strip.agrees_with(card) and not card.span.is_empty() and @faces(@near_end(card.span))
   }
 
   claim every i, card in result { @near_end(card.span) == @end_of(result, i) }
-  claim @end_of(result, result.size) == @far_end(strip.span)
+  claim @end_of(result, result.size) == end
+  claim every card in result { @way_to(end).covers(card.span) }
 
-  cards = strip.within(@way_to(@far_end(strip.span)))
+  cards = strip.within(@way_to(end))
   if @heading == :up { cards } else { cards.reversed() }
 }
 
@@ -124,7 +126,7 @@ pub fn Machine.reach(self, strip: Strip, work: Int) -> Station {
       is not some(:checked | :built)
 
   var reached = @position, left = work
-  ahead = @cards_ahead(strip)
+  ahead = @cards_to(strip, @far_end(strip.span))
   for i, card in ahead {
     invariant reached == @end_of(ahead, i) and @faces(reached) and strip.span.reaches(reached)
     invariant is_clear(strip, @way_to(reached))

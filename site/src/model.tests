@@ -2,7 +2,7 @@
 // is written from README.md, and calls none of the job's rules.
 import json
 import random
-import ./card { Change, State, Status }
+import ./card { Card, Change, State, Status }
 import ./forecast { Forecast }
 import ./ground { Obstacle, obstacle_to }
 import ./helpers { advanced, saved_with }
@@ -10,10 +10,11 @@ import ./job { Job }
 import ./lane { Lane, Side }
 import ./machine { Heading, Machine }
 import ./plan { Crew, Lead, Task }
-import ./road { Edit, Road }
+import ./road { Edit, LaneCard, Road }
 import ./scene { look_ahead }
 import ./span { Span, Station }
 import ./units { Units }
+import ./waiting { waiting_on_ground }
 
 // Neither end is at a stake, in feet or in meters.
 const start = 1013
@@ -238,21 +239,23 @@ fn stalls_in(forecasts: [Forecast]) -> List<Text> {
   })
 }
 
-// A foot that needs the crew. `work` is what the machine builds before the interval that it's in.
-data Need { lane: Lane, foot: Int, state: State, work: Int, pace: Int }
+// A foot that needs the crew. `work` is what the machine builds before the interval that it's in,
+// and `is_waiting` is whether the machine's ground has ended by there.
+data Need { lane: Lane, foot: Int, state: State, work: Int, pace: Int, is_waiting: Bool }
 
 // An interval ends at each stake and each change of card, and where the machine stands.
 fn Model.needs(self, lead: Int, spacing: Int) -> List<Need> {
   var needs = List<Need>()
   for lane in Lane.all {
     rig = @rigs[Int(lane)] else continue
-    var work = 0, interval: (Int, State)? = none, work_at_interval = 0
+    var work = 0, interval: (Int, State)? = none, work_at_interval = 0, is_waiting = false
     for foot in feet_ahead(rig) {
       state = @feet[Int(lane)][foot]
       here = ((start + foot) / spacing, state)
       if interval != here { (interval, work_at_interval) = (here, work) }
+      if state.status != :built and not @has_ground(lane, foot) { is_waiting = true }
       if state.status is :requested | :staked and work_at_interval < lead * rig.pace {
-        needs.push(Need { lane, foot, state, work: work_at_interval, pace: rig.pace })
+        needs.push(Need { lane, foot, state, work: work_at_interval, pace: rig.pace, is_waiting })
       }
 
       if state.status != :built { work += 1 }
@@ -268,9 +271,27 @@ fn feet_of(tasks: [Task]) -> List<(Int, Int)> {
   )
 }
 
+// The lines are in order of lane and station, and a new one starts only where the card changes.
+fn expect_same_lines(lines: [LaneCard], needs: [Need]) {
+  var due = List<LaneCard>()
+  for it in needs.sorted_by(need => (Int(need.lane), need.foot)) {
+    span = Span.between(start + it.foot, start + it.foot + 1)
+    if edit due.last() is some(last)
+        and (last.lane, last.card.span.to, last.card.state) == (it.lane, span.from, it.state) {
+      last.card.span.to = span.to
+    } else {
+      due.push(LaneCard { lane: it.lane, card: Card { span, state: it.state } })
+    }
+  }
+
+  expect lines == due
+}
+
 fn expect_same_plan(job: Job, model: Model) {
   spacing = if job.units == :feet { 50 } else { 20 }
-  needs = model.needs(job.crew.lead, spacing)
+  all_needs = model.needs(job.crew.lead, spacing)
+  expect_same_lines(waiting_on_ground(job), all_needs.filter(it => it.is_waiting))
+  needs = all_needs.filter(it => not it.is_waiting)
   plan = job.plan()
   listed = feet_of(plan.tasks)
   expect (listed + feet_of(plan.overflow)).sorted()
@@ -426,7 +447,7 @@ fn take_step(edit job: Job, edit model: Model, step: Step) {
 // Drawn steps seldom get as far as building, so this starts with every status in every lane, three
 // revisions, flagged work, and six machines that need more than the crew can do.
 fn opening() -> List<Step> {
-  var steps: List<Step> = [:set_crew(250, 3), :redesign(Lane.all.list(), 140, 300)]
+  var steps: List<Step> = [:set_crew(50, 3), :redesign(Lane.all.list(), 140, 300)]
   for n, lane in Lane.all {
     steps.push(:move(lane, 30 + n * 9, 380 - n * 7, :requested, :staked))
     steps.push(:move(lane, 90 + n * 5, 330 - n * 11, :staked, :checked))
@@ -475,6 +496,7 @@ fn drawn_chase(seed: Int) -> (Job, Model) {
   var road = Road(Span.between(start, start + length))
   var model = Model { feet: [], rigs: [] }
   (usual, paces) = (Heading.all[rng.below(2)], [3, 12, 60, 150][rng.below(4)])
+  rarity = [3, 20, 40][rng.below(3)]
   for lane in Lane.all {
     heading = if rng.below(8) == 0 { Heading.all[rng.below(2)] } else { usual }
     done = ((2 - Int(lane.layer)) * 3 + rng.below(4)) * 10
@@ -482,7 +504,7 @@ fn drawn_chase(seed: Int) -> (Job, Model) {
     var feet = List<State>()
     while feet.size < length {
       is_behind = (feet.size < offset) == (heading == :up)
-      status = if rng.below(20) == 0 {
+      status = if rng.below(rarity) == 0 {
         Status.all[rng.below(4)]
       } else if is_behind {
         :built
@@ -506,6 +528,7 @@ fn drawn_chase(seed: Int) -> (Job, Model) {
     if model.rigs[Int(lane)] is some(rig) { take_step(edit job, edit model, :place(lane, rig)) }
   }
 
+  job.crew = Crew { capacity: 50 + rng.below(100), lead: 1 + rng.below(10) }
   (job, model)
 }
 

@@ -1,16 +1,19 @@
 // Tomorrow's staking. The road ahead of each machine is cut into the intervals between stakes, and
 // the crew takes those in the order that the machines will reach them, until its day is full. So
-// one long card can't use up the day while another machine stands waiting.
+// one long card can't use up the day while another machine stands waiting. A machine's
+// intervals end where its ground does.
 import json { Json }
 import ./card { Card, State }
+import ./ground { ground_end }
 import ./lane { Lane }
 import ./machine { Days, Machine, work_across, work_before }
 import ./plan_rules {
   are_apart, are_in_order, are_true, covered, cutoff_of, is_apart, is_done, is_fair_to, is_in_order,
   is_in_the_way, is_right_plan, is_sooner, is_true, lists, lists_all_before, lists_none_after,
+  lists_none_beyond,
 }
 import ./road { Edit, LaneCard, Road }
-import ./span { Span, last_station }
+import ./span { Span, Station, last_station }
 import ./strip { Strip }
 
 part proofs/plan
@@ -52,9 +55,25 @@ pub fn plan(road: Road, machines: [Machine], crew: Crew, spacing: Int) -> Plan {
   proof cut_is_true(made.overflow, needed[fit..], road, machines, crew.lead, spacing)
   proof cut_is_in_order(made, needed, fit, crew.lead)
   prove every machine in machines {
-    is_fair_to(made, road.strip(machine.lane), machine, crew.lead, spacing)
+    is_fair_to(
+      made,
+      road.strip(machine.lane),
+      machine,
+      ground_end(road, machine),
+      crew.lead,
+      spacing,
+    )
   } by {
-    cut_is_fair(made, needed, fit, road.strip(machine.lane), machine, crew.lead, spacing)
+    cut_is_fair(
+      made,
+      needed,
+      fit,
+      road.strip(machine.lane),
+      machine,
+      ground_end(road, machine),
+      crew.lead,
+      spacing,
+    )
   }
 
   made
@@ -69,11 +88,12 @@ fn soonest_first(road: Road, machines: [Machine], lead: Lead, spacing: Int) -> L
   claim every task in result {
     any machine in machines {
       is_interval(task, road.strip(machine.lane), machine, lead, spacing)
+        and machine.way_to(ground_end(road, machine)).covers(task.span)
     }
   }
 
   claim every machine in machines {
-    lists_the_lead(result, road.strip(machine.lane), machine, lead)
+    lists_the_lead(result, road.strip(machine.lane), machine, ground_end(road, machine), lead)
   }
 
   var needed = List<Task>()
@@ -82,28 +102,44 @@ fn soonest_first(road: Road, machines: [Machine], lead: Lead, spacing: Int) -> L
     invariant every task in needed {
       any done in machines[..at] {
         is_interval(task, road.strip(done.lane), done, lead, spacing)
+          and done.way_to(ground_end(road, done)).covers(task.span)
       }
     }
 
     invariant every done in machines[..at] {
-      lists_the_lead(needed, road.strip(done.lane), done, lead)
+      lists_the_lead(needed, road.strip(done.lane), done, ground_end(road, done), lead)
     }
 
-    needed.append(intervals(road.strip(machine.lane), machine, lead, spacing))
+    needed.append(
+      intervals(road.strip(machine.lane), machine, ground_end(road, machine), lead, spacing)
+    )
   }
 
   needed.sort_with((a, b) => a.due.is_before(b.due))
   needed
 }
 
-// The intervals that a machine reaches within the lead and that aren't ready, nearest first.
-fn intervals(strip: Strip, machine: Machine, lead: Lead, spacing: Int) -> List<Task> {
+// Where the staking that a machine needs within the lead ends, whether or not that has ground.
+pub fn lead_end(strip: Strip, machine: Machine, lead: Lead, spacing: Int) -> Station {
   require spacing > 0 and strip.span.reaches(machine.position)
-  claim every task in result { is_interval(task, strip, machine, lead, spacing) }
-  claim are_apart(result) and lists_the_lead(result, strip, machine, lead)
+
+  needed = intervals(strip, machine, machine.far_end(strip.span), lead, spacing)
+  machine.far_end(needed.last()?.span else return machine.position)
+}
+
+// The intervals short of `end` that a machine reaches within the lead and that aren't ready,
+// nearest first.
+fn intervals(strip: Strip, machine: Machine, end: Station, lead: Lead, spacing: Int) -> List<Task> {
+  require spacing > 0 and strip.span.reaches(machine.position)
+  proved require strip.span.reaches(end) and machine.faces(end)
+  claim every task in result {
+    is_interval(task, strip, machine, lead, spacing) and machine.way_to(end).covers(task.span)
+  }
+
+  claim are_apart(result) and lists_the_lead(result, strip, machine, end, lead)
 
   var found = List<Task>(), work = 0
-  ahead = machine.cards_ahead(strip)
+  ahead = machine.cards_to(strip, end)
   for at, card in ahead {
     invariant is_done_to(machine.end_of(ahead, at), found, work, strip, machine, lead)
 

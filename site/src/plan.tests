@@ -7,8 +7,14 @@ fn summary(tasks: [Task]) -> List<Text> {
   tasks.map(task => "{task.lane.name} {task.span.from}-{task.span.to} {task.state.status.name}")
 }
 
+// A road on which the base has ground everywhere.
+fn graded(length: Station) -> Road {
+  road = laid(Road(Span.between(0, length)), :left_subgrade, [(length, :built)])
+  laid(road, :right_subgrade, [(length, :built)])
+}
+
 fn busy_road() -> Road {
-  road = laid(Road(Span.between(0, 5000)), :left_base, [(500, :checked), (200, :staked)])
+  road = laid(graded(5000), :left_base, [(500, :checked), (200, :staked)])
   laid(road, :right_base, [(4000, :requested), (900, :built)])
 }
 
@@ -40,6 +46,22 @@ test "a short day is shared between the machines" {
     == ["left_base 1000-2000 requested", "right_base 3450-3750 requested"]
 }
 
+test "a machine's tasks end at the first gap in its ground, and its room goes to the others" {
+  gap = Edit {
+    lanes: [:left_subgrade],
+    span: Span.between(620, 621),
+    change: :move(:built, :requested),
+  }
+
+  made = plan(busy_road().after(gap), machines, Crew { capacity: 850, lead: 2 }, 50)
+  expect summary(made.tasks) == [
+    "right_base 4900-5000 requested",
+    "right_base 3450-4000 requested",
+    "left_base 500-620 staked",
+  ]
+  expect made.overflow.is_empty()
+}
+
 type Short = Int where 0 <= it <= 60
 type Near = Int where 0 <= it <= 200
 type Slow = Int where 1 <= it <= 90
@@ -51,7 +73,7 @@ test "once the list is done, a machine only stalls within the lead for work that
   spare: Near,
   lead: Lead,
 ) {
-  var road = Road(Span.between(0, 200)), fleet = List<Machine>()
+  var road = graded(200), fleet = List<Machine>()
   for (lane, sketch) in [(Lane.left_base, left), (Lane.right_base, right)] {
     road = laid(road, lane, sketch.cards.map(((length, status)) => (length + 0, status)))
     fleet.push(Machine {

@@ -1,10 +1,12 @@
 // What tomorrow's list promises, stated for each foot of road. None of this runs.
 import ./card { State }
 import ./forecast { Forecast, is_right_by_stakes }
+import ./ground { ground_end }
 import ./lane { Lane }
 import ./machine { Days, Machine, work_before }
 import ./plan { Crew, Lead, Plan, Task }
 import ./road { Road }
+import ./span { Station }
 import ./strip { Strip, feet_add_up }
 
 pub spec fn is_right_plan(
@@ -21,7 +23,7 @@ pub spec fn is_right_plan(
     and are_true(plan.overflow, road, machines)
     and is_in_order(plan, crew.lead)
     and every machine in machines {
-      is_fair_to(plan, road.strip(machine.lane), machine, crew.lead, spacing)
+      is_fair_to(plan, road.strip(machine.lane), machine, ground_end(road, machine), crew.lead, spacing)
     }
 }
 
@@ -45,20 +47,23 @@ pub spec fn is_in_order(plan: Plan, lead: Lead) -> Bool {
 }
 
 // The list has all that a machine needs before the cutoff, and nothing that could wait. With what
-// didn't fit, the same goes for the whole lead.
+// didn't fit, the same goes for the whole lead. Both stop at `end`, where the machine's ground does.
 pub spec fn is_fair_to(
   plan: Plan,
   strip: Strip,
   machine: Machine,
+  end: Station,
   lead: Lead,
   spacing: Int,
 ) -> Bool {
   opaque
   whole_lead = Days { work: lead, pace: 1 }
-  lists_all_before(plan.tasks, strip, machine, cutoff_of(plan, lead))
+  lists_all_before(plan.tasks, strip, machine, end, cutoff_of(plan, lead))
     and lists_none_after(plan.tasks, strip, machine, cutoff_of(plan, lead), spacing)
-    and lists_all_before(plan.tasks + plan.overflow, strip, machine, whole_lead)
+    and lists_all_before(plan.tasks + plan.overflow, strip, machine, end, whole_lead)
     and lists_none_after(plan.overflow, strip, machine, whole_lead, spacing)
+    and lists_none_beyond(plan.tasks, machine, end)
+    and lists_none_beyond(plan.overflow, machine, end)
 }
 
 pub spec fn covered(tasks: [Task]) -> Int { tasks.sum(task => task.span.to - task.span.from) }
@@ -110,10 +115,15 @@ pub spec fn is_in_the_way(strip: Strip, machine: Machine, foot: Int) -> Bool {
     and if machine.heading == :up { foot >= machine.position } else { foot < machine.position }
 }
 
-// Every foot that would stall the machine before this time is listed.
-pub spec fn lists_all_before(tasks: [Task], strip: Strip, machine: Machine, time: Days) -> Bool {
+pub spec fn lists_none_beyond(tasks: [Task], machine: Machine, end: Station) -> Bool {
+  every foot: Int { if lists(tasks, machine.lane, foot) { machine.way_to(end).has(foot) } }
+}
+
+// Every foot short of `end` that would stall the machine before this time is listed.
+pub spec fn lists_all_before(tasks: [Task], strip: Strip, machine: Machine, end: Station, time: Days) -> Bool {
   every foot in strip.span.from..strip.span.to {
     if is_in_the_way(strip, machine, foot)
+        and machine.way_to(end).has(foot)
         and work_before(strip, machine, foot) * time.pace < time.work * machine.pace {
       lists(tasks, machine.lane, foot)
     }
@@ -151,8 +161,9 @@ pub spec fn is_done(done: Road, road: Road, tasks: [Task]) -> Bool {
   }
 }
 
-// The harm that the list is there to prevent. Once the crew has done it, no machine stalls sooner
-// than the page said. The first work that didn't fit stalls its machine at just that time.
+// The harm that the list is there to prevent. Once the crew has done it, no machine runs out of
+// stakes before the cutoff, short of where its ground ends now. The first work that didn't fit ends
+// its machine's stakes at just its own time.
 pub proof fn doing_the_list_keeps_machines_going(
   plan: Plan,
   road: Road,
@@ -165,7 +176,11 @@ pub proof fn doing_the_list_keeps_machines_going(
   require is_right_plan(plan, road, machines, crew, spacing) and is_done(done, road, plan.tasks)
   require machines.all_distinct(it => it.lane) and machines.has(after.machine)
   require is_right_by_stakes(after, done.strip(after.machine.lane))
-  claim after.stall is none or not is_sooner(after.runway, cutoff_of(plan, crew.lead))
+  require road.span.reaches(after.machine.position)
+  claim if after.machine.way_to(ground_end(road, after.machine)).has(after.machine.foot_beyond(after.end)) {
+    not is_sooner(after.runway, cutoff_of(plan, crew.lead))
+  }
+
   claim if plan.overflow.first() is some(first) and first.lane == after.machine.lane {
     after.stall is not none and after.runway == first.due
   }
@@ -181,7 +196,7 @@ pub proof fn doing_the_list_keeps_machines_going(
     foot => now.at(foot)?.status == :built,
   )
   prove after.runway.work == machine.unbuilt_to(was, after.end)
-  prove lists_all_before(plan.tasks, was, machine, cutoff_of(plan, crew.lead))
+  prove lists_all_before(plan.tasks, was, machine, ground_end(road, machine), cutoff_of(plan, crew.lead))
   next_foot = if machine.heading == :up { after.end } else { after.end - 1 }
   prove if after.stall is not none {
     done.at(machine.lane, next_foot)?.status is some(:requested | :staked)

@@ -7,7 +7,11 @@ import ./overlay
 import ./plan { Task, total_length }
 import ./road { Edit, LaneCard }
 
-const waiting_title = "Waiting behind a machine"
+const behind_title = "Waiting behind a machine"
+const ground_title = "Waiting on the layer below"
+
+live is_list_empty =
+  desk.plan.tasks.is_empty() and desk.behind_machines.is_empty() and desk.beyond_ground.is_empty()
 
 pub view Tomorrow() {
   live tasks = desk.plan.tasks
@@ -21,7 +25,7 @@ pub view Tomorrow() {
           class="ghost icon small"
           aria-label="Copy the list"
           data-tip="Copy the list"
-          disabled={@tasks.is_empty() and desk.waiting.is_empty()}
+          disabled={@is_list_empty}
           on.click={copy_list()}
         >
           <Icon name={icons.clipboard_copy}/>
@@ -56,7 +60,8 @@ pub view Tomorrow() {
       }
     </ol>
     <Outcome/>
-    <Waiting/>
+    <Waiting title={behind_title} lines={desk.behind_machines}/>
+    <Waiting title={ground_title} lines={desk.beyond_ground}/>
   </section>
 }
 
@@ -112,7 +117,7 @@ view Outcome() {
     </div>
   } else if desk.plan.tasks.is_empty() {
     <p class="outcome">
-      if desk.waiting.is_empty() { "There's nothing to stake. " }
+      if @is_list_empty { "There's nothing to stake. " }
       "No machine will stall for at least {@lead}."
     </p>
   } else {
@@ -120,12 +125,12 @@ view Outcome() {
   }
 }
 
-view Waiting() {
-  if desk.waiting.is_empty() { return }
-  <div class="waiting">
-    <h3>{waiting_title}</h3>
+view Waiting(title: Str, lines: [LaneCard]) {
+  if lines.is_empty() { return }
+  <div class="waiting" role="group" aria-label={title}>
+    <h3>{title}</h3>
     <ul tabindex="-1">
-      for it in desk.waiting key (it.lane, it.card.span.from) {
+      for it in lines key (it.lane, it.card.span.from) {
         <li>
           <button class="order plain" on.click={overlay.open(:stretch(it.lane, it.card.span))}>
             {order(it)}
@@ -172,15 +177,19 @@ action copy_list() {
     for words in cautions(stretch) { text.add(" {words}") }
   }
 
-  if not desk.waiting.is_empty() { text.add("\n{waiting_title}") }
-  for stretch in desk.waiting {
-    text.add("\n{order(stretch)}, {details(stretch)}.")
-    for words in cautions(stretch) { text.add(" {words}") }
-  }
-
+  add_waiting(edit text, behind_title, desk.behind_machines)
+  add_waiting(edit text, ground_title, desk.beyond_ground)
   if await Clipboard.write(text) {
     toasts.show("The list is copied.", kind: :success)
   } else {
     toasts.show("This browser wouldn't copy the list.", kind: :error)
+  }
+}
+
+fn add_waiting(edit text: Text, title: Str, lines: [LaneCard]) {
+  if not lines.is_empty() { text.add("\n{title}") }
+  for stretch in lines {
+    text.add("\n{order(stretch)}, {details(stretch)}.")
+    for words in cautions(stretch) { text.add(" {words}") }
   }
 }

@@ -2,15 +2,19 @@ import json
 import random
 import test_tabs { BrowserTab, css, open_tab, wait }
 import ./card { Change, State }
-import ./helpers { saved_with }
+import ./helpers { saved_with, second_paver }
 import ./job { Job }
 import ./lane { Lane }
 import ./machine { Heading, Machine }
 import ./road { Road }
-import ./screen { pick, start_setback, type_range }
+import ./screen { cards, headline, open_job, pick, type_range }
 import ./span { Span }
+import ./waiting { waiting_on_ground }
 
 with test_tabs
+
+const behind = ".waiting[aria-label='Waiting behind a machine']"
+const below = ".waiting[aria-label='Waiting on the layer below']"
 
 fn orders(tab: BrowserTab) -> List<Text> { tab.texts(css(".tomorrow ol .order")) }
 
@@ -27,7 +31,7 @@ test "the list has what each machine reaches within the lead, soonest first" {
   expect orders(tab) == [
     "Stake 145+00 – 148+50",
     "Check 139+00 – 145+00",
-    "Stake 123+00 – 131+00",
+    "Stake 123+00 – 129+00",
     "Check 163+00 – 168+00",
     "Stake 160+00 – 164+50",
     "Stake 145+00 – 147+00",
@@ -39,10 +43,10 @@ test "the list has what each machine reaches within the lead, soonest first" {
     "Paver 1 needs it in 1.8 days",
   ]
   expect tab.texts(css(".tomorrow .due.danger")) == ["Grader 12 needs it in 0.4 days"]
-  expect tab.is_visible("3,000 ft of the crew's 5,000 ft, aiming 3 days ahead")
-  expect tab.attribute(css(".meter span"), "style") == "width: 60%;"
+  expect tab.is_visible("2,800 ft of the crew's 5,000 ft, aiming 3 days ahead")
+  expect tab.attribute(css(".meter span"), "style") == "width: 56%;"
   expect tab.is_visible("Once this is all checked, no machine will stall for at least 3 days.")
-  expect tab.count(css(".caution")) == 1 and tab.count(css("li:nth-child(3) .caution")) == 1
+  expect tab.count(css(".caution")) == 1 and tab.count(css(".waiting .caution")) == 1
 
   expect tab.texts(css("[data-lane=right_subgrade] .planned")) == ["1", "5"]
   expect tab.attribute(css(".planned", text: "1"), "style") == "left: 56.25%; width: 4.375%;"
@@ -107,11 +111,40 @@ test "the keyboard stays on a task from its staking to its check, and then in th
   expect orders(tab)[0] == "Check 139+00 – 145+00" and tab.is_focused(css(".tomorrow ol"))
 }
 
-test "the copied list warns that the layer below a task isn't built" {
+test "the sample's paving is listed as far as its base, and the rest waits on the layer below" {
   tab = open_tab("/")
-  tab.click("Copy the list")
-  expect tab.copied()?.lines().get(3)
-    == "3. Stake 123+00 – 129+50, Left paving · 650 ft · Rev 1. Paver 1 needs it in 1.8 days. The layer below isn't all built yet."
+  expect orders(tab)[2] == "Stake 123+00 – 129+00" and warnings(tab, 3) == []
+  expect orders(tab)[4] == "Stake 160+00 – 163+50"
+  expect tab.is_visible("2,500 ft of the crew's 2,500 ft, aiming 3 days ahead")
+  expect tab.texts(css("{below} li > *"))
+    == ["Stake 129+00 – 131+00", "Left paving · 200 ft · Rev 1", unbuilt]
+  expect copied_lines(tab)[3]
+    == "3. Stake 123+00 – 129+00, Left paving · 600 ft · Rev 1. Paver 1 needs it in 1.8 days."
+  expect copied_lines(tab)[7..] == [
+    "Waiting on the layer below",
+    "Stake 129+00 – 131+00, Left paving · 200 ft · Rev 1. The layer below isn't all built yet.",
+  ]
+
+  // It can still be staked.
+  tab.click("Stake 129+00 – 131+00")
+  tab.click("Mark 200 ft staked")
+  expect tab.texts(css("{below} .order")) == ["Check 129+00 – 131+00"]
+}
+
+test "all that's beyond a gap waits on the layer below, even where it has ground" {
+  tab = open_job(second_paver())
+  tab.click("Open Right base 112+00 – 118+00")
+  tab.click("Send 600 ft back for rework")
+  expect not tab.texts(css(".tomorrow ol .details")).any(it => it.starts_with("Right paving"))
+  expect tab.texts(css(".waiting h3")) == ["Waiting behind a machine", "Waiting on the layer below"]
+  expect tab.texts(css("{below} .order, {below} .details")) == [
+    "Stake 129+00 – 131+00",
+    "Left paving · 200 ft · Rev 1",
+    "Stake 112+00 – 118+00",
+    "Right paving · 600 ft · Rev 2",
+    "Stake 118+00 – 127+00",
+    "Right paving · 900 ft · Rev 1",
+  ]
 }
 
 test "the copied list says all that the screen does about each task" {
@@ -119,8 +152,9 @@ test "the copied list says all that the screen does about each task" {
   set_crew(tab, each("500", "9000"), each("2", "10"))
   tab.click("Copy the list")
   lines = (tab.copied() else "").lines()
-  expect lines.size == 1 + orders(tab).size > 2
-  for number in 1..lines.size {
+  expect lines.size == 1 + orders(tab).size + tab.count(css(".waiting h3, .waiting li"))
+  expect orders(tab).size > 1
+  for number in 1..=orders(tab).size {
     for shown in tab.texts(css(".tomorrow li:nth-child({number}) > div > *")) {
       expect lines[number].contains(shown)
     }
@@ -159,13 +193,14 @@ test "a task over flagged work says so, until the work is accepted" {
   expect warnings(tab, 3) == []
 }
 
-test "a task over a layer that's flagged and unfinished gives both warnings" {
-  tab = open_tab("/")
-  start_setback(tab, "Design change", "124+00", "126+00", [:left_base])
-  tab.click("Issue Rev 3")
-  expect warnings(tab, 3) == [unbuilt, flagged]
-  expect copied_lines(tab)[3]
-    == "3. Stake 123+00 – 129+50, Left paving · 650 ft · Rev 1. Paver 1 needs it in 1.8 days. {unbuilt} {flagged}"
+test "a line over a layer that's flagged and unfinished gives both warnings" {
+  tab = open_job(second_paver())
+  tab.click("Open Right base 112+00 – 118+00")
+  tab.type("To station", "114+00")
+  tab.click("Send 200 ft back for rework")
+  expect tab.texts(css("{below} li:nth-child(2) .caution")) == [unbuilt, flagged]
+  expect copied_lines(tab)
+    .has("Stake 112+00 – 118+00, Right paving · 600 ft · Rev 2. {unbuilt} {flagged}")
 }
 
 // The road is short, so that cards in different layers often just meet, or share a single foot.
@@ -224,20 +259,22 @@ test "each task warns of just what's directly beneath it, on the screen, in prin
   }
 }
 
-fn waiting(tab: BrowserTab) -> List<Text> { tab.texts(css(".waiting .order")) }
+fn waiting(tab: BrowserTab) -> List<Text> { tab.texts(css("{behind} .order")) }
 
 test "rework behind a machine is listed until it's checked, and takes none of the crew's day" {
   tab = open_tab("/")
   (tasks, copied) = (tab.texts(css(".tomorrow .load, .tomorrow ol li")), copied_lines(tab))
-  expect not tab.is_visible("Waiting behind a machine") and copied.size == 1 + 6
+  expect not tab.is_visible("Waiting behind a machine") and copied.size == 1 + 6 + 2
   tab.click("Open Right base 112+00 – 118+00")
   tab.click("Send 600 ft back for rework")
   expect tab.is_visible("Waiting behind a machine")
-  expect tab.texts(css(".waiting li > *"))
+  expect tab.texts(css("{behind} li > *"))
     == ["Stake 112+00 – 118+00", "Right base · 600 ft · Rev 2"]
   expect tab.texts(css(".tomorrow .load, .tomorrow ol li")) == tasks
   expect copied_lines(tab)
-    == copied + ["Waiting behind a machine", "Stake 112+00 – 118+00, Right base · 600 ft · Rev 2."]
+    == copied[..7]
+      + ["Waiting behind a machine", "Stake 112+00 – 118+00, Right base · 600 ft · Rev 2."]
+      + copied[7..]
 
   tab.click("Stake 112+00 – 118+00")
   tab.type("To station", "115+00")
@@ -301,20 +338,65 @@ fn waiting_due(job: Job) -> List<(Lane, Span, State)> {
   due
 }
 
-test "the crew is told once of each foot that's waiting behind a machine, and of no other" {
+test "the crew is told once of each foot that's waiting, and of no other" {
   job = drawn_job(each(0..12))
-  var shown = List<Text>(), copied: List<Text> = ["Waiting behind a machine"]
-  for (lane, span, state) in waiting_due(job) {
-    title = "{if state.status == :staked { "Check" } else { "Stake" }} {job.units.range(span)}"
-    facts = "{lane.label} · {job.units.length(span.length())} · Rev {state.revision}"
-    shown += [title, facts] + warnings_due(job, lane, span)
-    copied.push((["{title}, {facts}."] + warnings_due(job, lane, span)).join(" "))
+
+  // The model in model.tests checks which feet wait on the layer below.
+  on_ground = waiting_on_ground(job).map(it => (it.lane, it.card.span, it.card.state))
+  var shown = List<Text>(), copied = List<Text>()
+  for (heading, lines) in [
+    ("Waiting behind a machine", waiting_due(job)),
+    ("Waiting on the layer below", on_ground),
+  ] {
+    if not lines.is_empty() {
+      shown.push(heading)
+      copied.push(heading)
+    }
+
+    for (lane, span, state) in lines {
+      title = "{if state.status == :staked { "Check" } else { "Stake" }} {job.units.range(span)}"
+      facts = "{lane.label} · {job.units.length(span.length())} · Rev {state.revision}"
+      shown += [title, facts] + warnings_due(job, lane, span)
+      copied.push((["{title}, {facts}."] + warnings_due(job, lane, span)).join(" "))
+    }
   }
 
-  tab = open_tab("/")
-  tab.store(:local, "job", json.encode(job))
-  expect tab.texts(css(".waiting li > *")) == shown
+  tab = open_job(job)
+  expect tab.texts(css(".waiting h3, .waiting li > *")) == shown
   expect copied_lines(tab)[1 + job.plan().tasks.size..] == copied
   tab.set_printing(true)
-  expect tab.texts(css(".waiting li > *")) == shown
+  expect tab.texts(css(".waiting h3, .waiting li > *")) == shown
+}
+
+// This is as the page saved it before the layers waited for each other.
+fn saved_on_nothing() -> Text {
+  strips = Lane.all.map(lane => {
+    cards = if lane == :left_paving {
+      `{"span":{"from":0,"to":500},"state":{"status":"built","revision":1}},`
+        + `{"span":{"from":500,"to":2000},"state":{"status":"requested","revision":1}}`
+    } else {
+      `{"span":{"from":0,"to":2000},"state":{"status":"requested","revision":1}}`
+    }
+
+    `{"span":{"from":0,"to":2000},"cards":[` + cards + `]}`
+  })
+
+  `{"name":"Spur","units":"feet","road":{"span":{"from":0,"to":2000},"strips":[`
+    + strips.join(",")
+    + `]},"machines":[{"lane":"left_paving","name":"Paver","position":0,"pace":500,"heading":"up"}],`
+    + `"crew":{"capacity":2500,"lead":3},"diary":[]}`
+}
+
+test "a job that was saved with work built on nothing opens unchanged, and has a list to copy" {
+  tab = open_tab("/")
+  tab.store(:local, "job", saved_on_nothing())
+  expect cards(tab, "built") == ["0+00 – 5+00 Left paving · 500 ft · Rev 1"]
+  expect cards(tab, "requested").size == 6 and tab.stored(:local, "job") == saved_on_nothing()
+  expect headline(tab) == "Paver runs out of base now. Left base at 5+00 won't be built in time."
+  expect orders(tab) == [] and tab.texts(css("{below} .order")) == ["Stake 5+00 – 20+00"]
+  expect copied_lines(tab) == [
+    "Tomorrow's staking, Spur",
+    "Waiting on the layer below",
+    "Stake 5+00 – 20+00, Left paving · 1,500 ft · Rev 1. {unbuilt}",
+  ]
 }

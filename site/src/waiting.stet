@@ -1,25 +1,55 @@
-// The staking that's behind a machine. No machine turns back for it, so it has no time, and isn't
-// part of the crew's day.
+// The staking that isn't part of the crew's day. No machine turns back for what's behind it, and
+// what's beyond a machine's ground has to wait for the layer below.
 import ./card { Card }
+import ./ground { ground_end }
 import ./job { Job }
 import ./lane { Lane }
-import ./road { LaneCard }
+import ./plan { lead_end }
+import ./road { LaneCard, Road }
+import ./span { Span }
+
+const nowhere = Span { from: 0, to: 0 }
 
 // Each requested or staked card, or part of one, that's behind its lane's machine.
 pub fn waiting_behind(job: Job) -> List<LaneCard> {
   claim never panics
+  claim are_true_lines(result, job.road)
 
   // Every foot that's waiting is named, and no other is.
   claim every lane: Lane {
     every foot: Int { names(result, lane, foot) == is_waiting(job, lane, foot) }
   }
 
-  // The lines are in the board's order, and no two share a foot.
-  claim are_in_order(result)
+  lines_within(job.road, Lane.all.map(lane => behind_machine(job, lane)))
+}
 
-  // Each has its true status and revision.
-  claim every it in result {
-    not it.card.span.is_empty() and job.road.strip(it.lane).agrees_with(it.card)
+fn behind_machine(job: Job, lane: Lane) -> Span {
+  machine = job.machine_in(lane) else return nowhere
+  machine.way_to(machine.near_end(job.road.span))
+}
+
+// The rest of what each machine needs within the lead, from the first gap in its ground.
+pub fn waiting_on_ground(job: Job) -> List<LaneCard> {
+  claim never panics
+  claim are_true_lines(result, job.road)
+
+  lines_within(job.road, Lane.all.map(lane => beyond_ground(job, lane)))
+}
+
+fn beyond_ground(job: Job, lane: Lane) -> Span {
+  machine = job.machine_in(lane) else return nowhere
+  needed = machine.way_to(lead_end(job.road.strip(lane), machine, job.crew.lead, job.units.spacing))
+  needed.within(Span.between(ground_end(job.road, machine), machine.far_end(job.road.span)))
+}
+
+// The cards that aren't ready, cut down to a span for each lane.
+fn lines_within(road: Road, spans: [Span]) -> List<LaneCard> {
+  proved require spans.size == Lane.all.size
+  claim are_true_lines(result, road)
+  claim every lane: Lane {
+    every foot: Int {
+      names(result, lane, foot) == (spans[Int(lane)].has(foot) and needs_crew(road, lane, foot))
+    }
   }
 
   var lines = List<LaneCard>()
@@ -27,32 +57,42 @@ pub fn waiting_behind(job: Job) -> List<LaneCard> {
     invariant are_in_order(lines) and every it in lines { Int(it.lane) < at }
     invariant every other: Lane {
       every foot: Int {
-        names(lines, other, foot) == (Int(other) < at and is_waiting(job, other, foot))
+        names(lines, other, foot)
+          == (Int(other) < at and spans[Int(other)].has(foot) and needs_crew(road, other, foot))
       }
     }
 
-    lines.append(waiting_in(job, lane))
+    lines.append(lines_in(road, lane, spans[at]))
   }
 
   lines
 }
 
-fn waiting_in(job: Job, lane: Lane) -> List<LaneCard> {
-  claim every foot: Int { names(result, lane, foot) == is_waiting(job, lane, foot) }
-  claim are_in_order(result)
-  claim every it in result {
-    it.lane == lane and not it.card.span.is_empty() and job.road.strip(lane).agrees_with(it.card)
+fn lines_in(road: Road, lane: Lane, span: Span) -> List<LaneCard> {
+  claim every foot: Int {
+    names(result, lane, foot) == (span.has(foot) and needs_crew(road, lane, foot))
   }
 
-  machine = job.machine_in(lane) else return []
-  behind = machine.way_to(machine.near_end(job.road.span))
-  job.road.strip(lane).cards
-    .filter(card => card.span.overlaps(behind) and not card.state.status.is_ready())
-    .map(card => LaneCard { lane, card: Card { ..card, span: card.span.within(behind) } })
+  claim are_true_lines(result, road) and every it in result { it.lane == lane }
+
+  road.strip(lane).cards
+    .filter(card => card.span.overlaps(span) and not card.state.status.is_ready())
+    .map(card => LaneCard { lane, card: Card { ..card, span: card.span.within(span) } })
+}
+
+// The lines are in the board's order, no two share a foot, and each has its true status and revision.
+spec fn are_true_lines(lines: [LaneCard], road: Road) -> Bool {
+  are_in_order(lines) and every it in lines {
+    not it.card.span.is_empty() and road.strip(it.lane).agrees_with(it.card)
+  }
+}
+
+spec fn needs_crew(road: Road, lane: Lane, foot: Int) -> Bool {
+  road.at(lane, foot)?.status is some(:requested | :staked)
 }
 
 spec fn is_waiting(job: Job, lane: Lane, foot: Int) -> Bool {
-  job.road.at(lane, foot)?.status is some(:requested | :staked)
+  needs_crew(job.road, lane, foot)
     and job.machine_in(lane) is some(machine)
     and if machine.heading == :up { foot < machine.position } else { foot >= machine.position }
 }

@@ -62,24 +62,27 @@ proof fn cut_is_fair(
   fit: Int,
   strip: Strip,
   machine: Machine,
+  end: Station,
   lead: Lead,
   spacing: Int,
 ) {
   require is_cut(plan, needed, fit)
     and are_in_order(needed)
-    and lists_the_lead(needed, strip, machine, lead)
+    and lists_the_lead(needed, strip, machine, end, lead)
   require every task in needed { task.due.work < lead * task.due.pace }
   require every task in needed {
-    task.lane != machine.lane or is_interval(task, strip, machine, lead, spacing)
+    task.lane != machine.lane
+      or (is_interval(task, strip, machine, lead, spacing)
+        and machine.way_to(end).covers(task.span))
   }
 
-  claim is_fair_to(plan, strip, machine, lead, spacing)
+  claim is_fair_to(plan, strip, machine, end, lead, spacing)
 
   spec cutoff = cutoff_of(plan, lead)
   prove cutoff.work <= lead * cutoff.pace
   prove every task in needed[..fit] { not is_sooner(cutoff, task.due) }
   prove every task in needed[fit..] { not is_sooner(task.due, cutoff) }
-  prove lists_all_before(needed[..fit], strip, machine, cutoff)
+  prove lists_all_before(needed[..fit], strip, machine, end, cutoff)
   prove lists_none_after(needed[..fit], strip, machine, cutoff, spacing)
   prove lists_none_after(needed[fit..], strip, machine, Days { work: lead, pace: 1 }, spacing)
   prove every foot in strip.span.from..strip.span.to {
@@ -98,9 +101,16 @@ spec fn is_interval(task: Task, strip: Strip, machine: Machine, lead: Lead, spac
     }
 }
 
-spec fn lists_the_lead(tasks: [Task], strip: Strip, machine: Machine, lead: Lead) -> Bool {
+spec fn lists_the_lead(
+  tasks: [Task],
+  strip: Strip,
+  machine: Machine,
+  end: Station,
+  lead: Lead,
+) -> Bool {
   every foot in strip.span.from..strip.span.to {
     if is_in_the_way(strip, machine, foot)
+        and machine.way_to(end).has(foot)
         and work_before(strip, machine, foot) < lead * machine.pace {
       lists(tasks, machine.lane, foot)
     }

@@ -63,8 +63,11 @@ test "a twenty-mile job with hundreds of cards opens and can be changed" {
   tab = open_tab("/")
   tab.store(:local, "job", json.encode(long))
   expect tab.count(css(".face")) == 480
-  expect headline(tab)
-    == "Rig 5 runs out of stakes in 0.2 days. Right subgrade at 5+00 needs staking."
+  expect tab.texts(css(".headline p")) == [
+    "Rig 1 runs out of subgrade now",
+    "Left subgrade at 0+00 won't be built in time.",
+    "Rig 5 is the first to run out of stakes, in 0.2 days. Right subgrade at 5+00 needs staking.",
+  ]
   tab.click("Mark task 1 staked")
   expect headline(tab).ends_with("at 5+00 is staked, but not checked.")
 }

@@ -33,6 +33,7 @@ live saved = storage.slot(
 pub live job: Job = @saved.value
 pub live forecasts = @job.forecasts()
 pub live plan = @job.plan()
+pub live stall_after_list = @job.stall_after(@plan.tasks)
 pub live behind_machines = waiting_behind(@job)
 pub live beyond_ground = waiting_on_ground(@job)
 pub live is_unreadable = @saved.is_unreadable

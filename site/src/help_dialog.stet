@@ -31,6 +31,9 @@ pub view HelpDialog(children: view()) {
           "Neighboring cards merge when their status and revision match, unless their flags differ."
         </li>
         <li>
+          "Each layer waits for the one below. What a machine builds is ground for the next layer from the following morning."
+        </li>
+        <li>
           "Each evening, log how far the machines got. Days are working days, counted from tomorrow morning."
         </li>
         <li>

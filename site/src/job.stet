@@ -2,11 +2,11 @@
 import json { Json }
 import ./card { State }
 import ./diary { Entry }
-import ./forecast { Forecast, are_right, forecast_all, forecast_by_stakes, is_clear }
+import ./forecast { Forecast, are_right, first_stall, forecast_all, forecast_by_stakes, is_clear }
 import ./ground { advance, gaps_in, has_kept_ground, is_advance, is_gap, keeps_ground, obstacle_to }
 import ./lane { Lane }
 import ./machine { Machine }
-import ./plan { Crew, Plan, plan }
+import ./plan { Crew, Plan, Task, plan, with_tasks_done }
 import ./plan_rules { is_right_plan }
 import ./road { Edit, Road, only_a_design_change_is_a_revision }
 import ./span { Span, Station }
@@ -144,6 +144,12 @@ pub fn Job.plan(self) -> Plan {
   claim result.overflow.is_empty() or not result.tasks.is_empty()
 
   plan(@road, @machines, @crew, @units.spacing)
+}
+
+// The first stall of either kind once these tasks are done, if that's within the lead.
+pub fn Job.stall_after(self, tasks: [Task]) -> Forecast? {
+  first = try first_stall(forecast_all(with_tasks_done(@road, tasks), @machines))
+  if first.runway.is_under(@crew.lead) { first } else { none }
 }
 
 // The station that the day's log offers. It counts only on the ground that's logged now.

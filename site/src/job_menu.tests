@@ -84,7 +84,7 @@ test "Undo goes back as far as the warning says, to a job that was replaced" {
   set_time_limit(120s)
   tab = open_tab("/")
   var long = Job("Spur", :feet, Span.between(0, 100_000))
-  long.place(Machine { lane: :left_base, name: "Rig", position: 0, pace: 10_000 })
+  long.place(Machine { lane: :left_subgrade, name: "Rig", position: 0, pace: 10_000 })
   long.crew.capacity = 50
   tab.add_file("spur.json", "application/json", json.encode(long).bytes)
   pick(tab, "Open a copy…")

@@ -203,9 +203,11 @@ fn Model.mornings(self) -> List<Model> {
   mornings
 }
 
+data Stop { lane: Lane, from: Int, end: Int, work: Int, pace: Int, need: Text }
+
 // Walks a machine on until it has to stop, and says where, after how much work, and what for. It
 // sets off this many tenths of a day after the first morning.
-fn Model.stall(self, lane: Lane, rig: Rig, mornings: [Model], tenths: Int) -> Text {
+fn Model.stall(self, lane: Lane, rig: Rig, mornings: [Model], tenths: Int) -> Stop {
   var distance = 0, work = 0, need = "nothing"
   for foot in feet_ahead(rig) {
     status = @feet[Int(lane)][foot].status
@@ -224,18 +226,29 @@ fn Model.stall(self, lane: Lane, rig: Rig, mornings: [Model], tenths: Int) -> Te
     distance += 1
   }
 
-  "{lane.name} {start + rig.offset} {start + rig.moved(distance)} {work} {need}"
+  Stop {
+    lane,
+    from: start + rig.offset,
+    end: start + rig.moved(distance),
+    work,
+    pace: rig.pace,
+    need,
+  }
 }
 
-fn Model.stalls(self) -> List<Text> {
+fn Model.stalls(self) -> List<Stop> {
   mornings = @mornings()
   Lane.all.filter_map(lane => @stall(lane, try @rigs[Int(lane)], mornings, 0))
 }
 
-fn stalls_in(forecasts: [Forecast]) -> List<Text> {
-  forecasts.map(it => {
-    need = it.stall?.need.name else "nothing"
-    "{it.machine.lane.name} {it.machine.position} {it.end} {it.runway.work} {need}"
+fn stalls_in(forecasts: [Forecast]) -> List<Stop> {
+  forecasts.map(it => Stop {
+    lane: it.machine.lane,
+    from: it.machine.position,
+    end: it.end,
+    work: it.runway.work,
+    pace: it.runway.pace,
+    need: it.stall?.need.name else "nothing",
   })
 }
 
@@ -341,6 +354,24 @@ fn expect_same(job: Job, model: Model) {
   }
 
   expect_same_plan(job, model)
+  expect_same_closing(job, model)
+}
+
+// The closing sentence's stall is the soonest that the model has within the lead.
+fn expect_same_closing(job: Job, model: Model) {
+  plan = job.plan()
+  done = model.with_checked(plan.tasks)
+  mornings = done.mornings()
+  early = Lane.all
+    .filter_map(lane => done.stall(lane, try done.rigs[Int(lane)], mornings, 0))
+    .filter(it => it.need != "nothing" and it.work < job.crew.lead * it.pace)
+
+  if job.stall_after(plan.tasks) is some(first) {
+    expect early.has(stalls_in([first])[0])
+    expect early.all(it => first.runway.work * it.pace <= it.work * first.runway.pace)
+  } else {
+    expect early.is_empty() and plan.overflow.is_empty()
+  }
 }
 
 // Makes a change in both. The diary has to name each foot that it altered once, and no other.
@@ -568,10 +599,8 @@ test "a setback's cost has each stall that the model moves, on any layer" (
   (job, model) = drawn_chase(seed)
   var after = copy model
   _ = after.change([lane], a, b, :damage)
-
-  // A stall that's only for something else hasn't moved.
-  places = model.stalls().map(it => "{it.cut_last(' ').0}")
+  places = model.stalls().map(it => (it.lane, it.end))
   made = Edit { lanes: [lane], span: Span.between(start + a, start + b), change: :damage }
   expect stalls_in(job.stalls_hastened_by(made))
-    == after.stalls().filter(it => not places.has("{it.cut_last(' ').0}"))
+    == after.stalls().filter(it => not places.has((it.lane, it.end)))
 }

@@ -23,7 +23,14 @@ pub spec fn is_right_plan(
     and are_true(plan.overflow, road, machines)
     and is_in_order(plan, crew.lead)
     and every machine in machines {
-      is_fair_to(plan, road.strip(machine.lane), machine, ground_end(road, machine), crew.lead, spacing)
+      is_fair_to(
+        plan,
+        road.strip(machine.lane),
+        machine,
+        ground_end(road, machine),
+        crew.lead,
+        spacing,
+      )
     }
 }
 
@@ -47,7 +54,8 @@ pub spec fn is_in_order(plan: Plan, lead: Lead) -> Bool {
 }
 
 // The list has all that a machine needs before the cutoff, and nothing that could wait. With what
-// didn't fit, the same goes for the whole lead. Both stop at `end`, where the machine's ground does.
+// didn't fit, the same goes for the whole lead. Both stop at `end`, where the machine's ground
+// does.
 pub spec fn is_fair_to(
   plan: Plan,
   strip: Strip,
@@ -116,11 +124,19 @@ pub spec fn is_in_the_way(strip: Strip, machine: Machine, foot: Int) -> Bool {
 }
 
 pub spec fn lists_none_beyond(tasks: [Task], machine: Machine, end: Station) -> Bool {
-  every foot: Int { if lists(tasks, machine.lane, foot) { machine.way_to(end).has(foot) } }
+  every foot: Int {
+    if lists(tasks, machine.lane, foot) { machine.way_to(end).has(foot) }
+  }
 }
 
 // Every foot short of `end` that would stall the machine before this time is listed.
-pub spec fn lists_all_before(tasks: [Task], strip: Strip, machine: Machine, end: Station, time: Days) -> Bool {
+pub spec fn lists_all_before(
+  tasks: [Task],
+  strip: Strip,
+  machine: Machine,
+  end: Station,
+  time: Days,
+) -> Bool {
   every foot in strip.span.from..strip.span.to {
     if is_in_the_way(strip, machine, foot)
         and machine.way_to(end).has(foot)
@@ -177,7 +193,8 @@ pub proof fn doing_the_list_keeps_machines_going(
   require machines.all_distinct(it => it.lane) and machines.has(after.machine)
   require is_right_by_stakes(after, done.strip(after.machine.lane))
   require road.span.reaches(after.machine.position)
-  claim if after.machine.way_to(ground_end(road, after.machine)).has(after.machine.foot_beyond(after.end)) {
+  claim if after.machine.way_to(ground_end(road, after.machine))
+      .has(after.machine.foot_beyond(after.end)) {
     not is_sooner(after.runway, cutoff_of(plan, crew.lead))
   }
 
@@ -196,7 +213,13 @@ pub proof fn doing_the_list_keeps_machines_going(
     foot => now.at(foot)?.status == :built,
   )
   prove after.runway.work == machine.unbuilt_to(was, after.end)
-  prove lists_all_before(plan.tasks, was, machine, ground_end(road, machine), cutoff_of(plan, crew.lead))
+  prove lists_all_before(
+    plan.tasks,
+    was,
+    machine,
+    ground_end(road, machine),
+    cutoff_of(plan, crew.lead),
+  )
   next_foot = if machine.heading == :up { after.end } else { after.end - 1 }
   prove if after.stall is not none {
     done.at(machine.lane, next_foot)?.status is some(:requested | :staked)

@@ -12,8 +12,8 @@ import ./strip { Strip }
 
 pub data Scene { road: Road, forecasts: List<Forecast> }
 
-// Each machine works for this many tenths of a day, as its stakes and its ground allow. The crew sets
-// no more stakes, unless `is_list_done`, which starts with tomorrow's list staked and checked.
+// Each machine works for this many tenths of a day, as its stakes and its ground allow. The crew
+// sets no more stakes, unless `is_list_done`, which starts with tomorrow's list staked and checked.
 pub fn look_ahead(job: Job, tenths: Int, is_list_done: Bool) -> Scene {
   require 0 <= tenths <= days_counted * 10
 
@@ -42,7 +42,9 @@ pub fn look_ahead(job: Job, tenths: Int, is_list_done: Bool) -> Scene {
     position = station_after(tenths, start.strip(machine.lane), machine, ground)
     road = road.after(machine.building_to(position))
     moved = Machine { ..machine, position }
-    forecasts.push(forecast(road.strip(machine.lane), moved, ground, since: machine.pace * tenths / 10))
+    forecasts.push(
+      forecast(road.strip(machine.lane), moved, ground, since: machine.pace * tenths / 10)
+    )
   }
 
   Scene { road, forecasts }

@@ -102,18 +102,33 @@ view Outcome() {
 
   if desk.job.machines.is_empty() {
     <p class="outcome">"The list fills in once there's a machine to stay ahead of."</p>
-  } else if desk.plan.overflow.first() is some(first) {
+  } else if desk.stall_after_list is some(first) {
+    overflow = desk.plan.overflow
+    waiting = desk.beyond_ground.sum(it => it.card.span.length())
     <div class="outcome short">
       <p>
-        "Once this is all checked, the first stall is {first.due.from_now()}. "
-        "Staying {@lead} ahead takes {desk.length(total_length(desk.plan.overflow))} more."
-      </p>
-      <details>
-        <summary>"What doesn't fit"</summary>
-        for task in desk.plan.overflow key (task.lane, task.span.from) {
-          <p class="overflow">"{order(task.stretch())}, {task.lane.label}"</p>
+        if @is_list_empty { "There's nothing to stake. " }
+        if desk.plan.tasks.is_empty() { "The " } else { "Once this is all checked, the " }
+        "first stall is {first.runway.from_now()}"
+        if first.awaited_lane() is not none {
+          ", when {first.machine.name} runs out of {first.shortage()}"
         }
-      </details>
+        "."
+        if not overflow.is_empty() {
+          " Staying {@lead} ahead takes {desk.length(total_length(overflow))} more."
+          if waiting > 0 {
+            " Another {desk.length(waiting)} is waiting on the layer below."
+          }
+        }
+      </p>
+      if not overflow.is_empty() {
+        <details>
+          <summary>"What doesn't fit"</summary>
+          for task in overflow key (task.lane, task.span.from) {
+            <p class="overflow">"{order(task.stretch())}, {task.lane.label}"</p>
+          }
+        </details>
+      }
     </div>
   } else if desk.plan.tasks.is_empty() {
     <p class="outcome">

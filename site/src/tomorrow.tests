@@ -2,7 +2,7 @@ import json
 import random
 import test_tabs { BrowserTab, css, open_tab, wait }
 import ./card { Change, State }
-import ./helpers { saved_with, second_paver }
+import ./helpers { close_behind, fast_paver, saved_with, second_paver }
 import ./job { Job }
 import ./lane { Lane }
 import ./machine { Heading, Machine }
@@ -45,7 +45,7 @@ test "the list has what each machine reaches within the lead, soonest first" {
   expect tab.texts(css(".tomorrow .due.danger")) == ["Grader 12 needs it in 0.4 days"]
   expect tab.is_visible("2,800 ft of the crew's 5,000 ft, aiming 3 days ahead")
   expect tab.attribute(css(".meter span"), "style") == "width: 56%;"
-  expect tab.is_visible("Once this is all checked, no machine will stall for at least 3 days.")
+  expect tab.texts(css(".outcome")) == ["Once this is all checked, the first stall is in 2.7 days."]
   expect tab.count(css(".caution")) == 1 and tab.count(css(".waiting .caution")) == 1
 
   expect tab.texts(css("[data-lane=right_subgrade] .planned")) == ["1", "5"]
@@ -66,6 +66,25 @@ test "a short day says what's left over, and when that will stall a machine" {
   tab.click("Copy the list")
   expect tab.copied()?.lines().get(1)
     == "1. Stake 145+00 – 148+50, Right subgrade · 350 ft · Rev 1. Grader 12 needs it in 0.4 days."
+}
+
+test "a list that all fits promises no stall, unless the layer below will cause one" {
+  tab = open_tab("/")
+  set_crew(tab, "2500", "2")
+  expect tab.is_visible("Once this is all checked, no machine will stall for at least 2 days.")
+
+  fast = open_job(fast_paver())
+  expect fast.is_visible("2,200 ft of the crew's 2,500 ft, aiming 3 days ahead")
+  expect fast.texts(css(".outcome"))
+    == ["Once this is all checked, the first stall is in 1.6 days, when Paver 1 runs out of base."]
+}
+
+test "with nothing to stake, the closing sentence still gives a stall for the layer below" {
+  expect open_job(close_behind(600)).texts(css(".outcome"))
+    == ["There's nothing to stake. No machine will stall for at least 3 days."]
+  expect open_job(close_behind(601)).texts(css(".outcome")) == [
+    "There's nothing to stake. The first stall is in 0.9 days, when Trimmer runs out of subgrade.",
+  ]
 }
 
 test "staking leaves a check to do, even after a double click" {
@@ -123,6 +142,10 @@ test "the sample's paving is listed as far as its base, and the rest waits on th
   expect copied_lines(tab)[7..] == [
     "Waiting on the layer below",
     "Stake 129+00 – 131+00, Left paving · 200 ft · Rev 1. The layer below isn't all built yet.",
+  ]
+
+  expect tab.texts(css(".outcome > p")) == [
+    "Once this is all checked, the first stall is in 2.7 days. Staying 3 days ahead takes 300 ft more. Another 200 ft is waiting on the layer below.",
   ]
 
   // It can still be staked.
@@ -394,6 +417,7 @@ test "a job that was saved with work built on nothing opens unchanged, and has a
   expect cards(tab, "requested").size == 6 and tab.stored(:local, "job") == saved_on_nothing()
   expect headline(tab) == "Paver runs out of base now. Left base at 5+00 won't be built in time."
   expect orders(tab) == [] and tab.texts(css("{below} .order")) == ["Stake 5+00 – 20+00"]
+  expect tab.texts(css(".outcome")) == ["The first stall is now, when Paver runs out of base."]
   expect copied_lines(tab) == [
     "Tomorrow's staking, Spur",
     "Waiting on the layer below",

@@ -80,7 +80,8 @@ fn lines_in(road: Road, lane: Lane, span: Span) -> List<LaneCard> {
     .map(card => LaneCard { lane, card: Card { ..card, span: card.span.within(span) } })
 }
 
-// The lines are in the board's order, no two share a foot, and each has its true status and revision.
+// The lines are in the board's order, no two share a foot, and each has its true status and
+// revision.
 spec fn are_true_lines(lines: [LaneCard], road: Road) -> Bool {
   are_in_order(lines) and every it in lines {
     not it.card.span.is_empty() and road.strip(it.lane).agrees_with(it.card)

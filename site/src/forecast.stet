@@ -2,9 +2,9 @@
 import ./card { Card, Status }
 import ./ground { short_of }
 import ./lane { Lane }
-import ./machine { Days, Machine, work_before }
+import ./machine { Days, Machine, work_adds_up, work_before }
 import ./road { Edit, LaneCard, Road }
-import ./schedule { Ground, days_counted, ground_for }
+import ./schedule { Ground, days_counted, grounds }
 import ./span { Span, Station }
 import ./strip { Strip, feet_with }
 
@@ -81,6 +81,12 @@ pub fn forecast_by_stakes(strip: Strip, machine: Machine) -> Forecast {
 }
 
 fn forecast_to(stall: Stall?, strip: Strip, machine: Machine) -> Forecast {
+  spec station = stall?.station else machine.far_end(strip.span)
+
+  proved require machine.faces(station) and strip.span.reaches(station)
+  proved require is_clear(strip, machine.way_to(station))
+  claim result.machine == machine and result.stall == stall and has_true_runway(result, strip)
+
   end = stall?.station else machine.far_end(strip.span)
 
   // The code counts what isn't built, and the claim counts what's checked.
@@ -123,21 +129,47 @@ pub fn forecast(strip: Strip, machine: Machine, ground: Ground, since: Int = 0) 
 
   by_stakes = forecast_by_stakes(strip, machine)
   road_end = machine.far_end(strip.span)
-  var day = since / machine.pace
+  var day = since / machine.pace, reached = machine.position
   loop {
+    // The machine has come as far as `reached` without stopping, and isn't there before this day.
+    invariant 0 <= day <= days_counted and machine.way_to(by_stakes.end).reaches(reached)
+    invariant day * machine.pace <= since + machine.unbuilt_to(strip, reached)
+    invariant every foot: Int {
+      if machine.way_to(reached).has(foot) {
+        not ground.lacks(foot, day) and not is_late(strip, machine, ground, since, foot)
+      }
+    }
+
     edge = short_of(ground.gaps_on(day), machine, road_end)
+    prove machine.way_to(edge).reaches(reached)
+    proof work_adds_up(machine, strip, reached, edge)
+    prove every foot: Int {
+      if machine.way_to(edge).has(foot) { not is_late(strip, machine, ground, since, foot) }
+    } by {
+      if machine.way_to(edge).has(foot) and not machine.way_to(reached).has(foot) {
+        work_adds_up(machine, strip, reached, if machine.heading == :up { foot } else { foot + 1 })
+        prove (since + work_before(strip, machine, foot)) / machine.pace >= day
+      }
+    }
+
     if edge == road_end or not machine.way_to(by_stakes.end).reaches(edge) { return by_stakes }
 
     // A machine that gets to the edge just as the next morning comes has that morning's ground.
     if day == days_counted or since + machine.work_to(strip, edge) < (day + 1) * machine.pace {
+      prove is_late(strip, machine, ground, since, machine.foot_beyond(edge))
       return forecast_to(Stall { station: edge, need: :ground }, strip, machine)
     }
 
-    day += 1
+    (day, reached) = (day + 1, edge)
   }
 }
 
-pub spec fn are_right(forecasts: [Forecast], road: Road, machines: [Machine]) -> Bool {
+pub spec fn are_right(
+  forecasts: [Forecast],
+  road: Road,
+  machines: [Machine],
+  by_lane: [Ground],
+) -> Bool {
   // Every machine is forecast once, in the order of the map.
   is_permutation(forecasts.map(it => it.machine), machines)
     and (every i in 1..forecasts.size {
@@ -145,18 +177,22 @@ pub spec fn are_right(forecasts: [Forecast], road: Road, machines: [Machine]) ->
     })
     // Each is forecast against the cards and the ground of its own side and layer.
     and every it in forecasts {
-      is_right(it, road.strip(it.machine.lane), ground_for(road, machines, it.machine.lane), 0)
+      is_right(it, road.strip(it.machine.lane), by_lane[Int(it.machine.lane)], 0)
     }
 }
 
 pub fn forecast_all(road: Road, machines: [Machine]) -> List<Forecast> {
   proved require machines.all_distinct(machine => machine.lane)
   proved require every machine in machines { road.span.reaches(machine.position) }
-  claim are_right(result, road, machines)
+  claim are_right(result, road, machines, grounds(road, machines))
 
-  machines.sorted_by(machine => Int(machine.lane)).map(machine => {
-    forecast(road.strip(machine.lane), machine, ground_for(road, machines, machine.lane))
-  })
+  by_lane = grounds(road, machines)
+  in_order = machines.sorted_by(machine => Int(machine.lane))
+  forecasts =
+    in_order.map(machine => forecast(road.strip(machine.lane), machine, by_lane[Int(machine.lane)]))
+  prove forecasts.map(it => it.machine) == in_order
+  prove every i in 1..in_order.size { Int(in_order[i - 1].lane) < Int(in_order[i].lane) }
+  forecasts
 }
 
 proof fn clear_feet_are_checked_or_built(strip: Strip, from: Station, to: Station) {

@@ -43,11 +43,36 @@ fn newly_on_nothing(was: Road, now: Road, lane: Lane) -> List<Span> {
   in_both(on_nothing, was.strip(lane).spans(false) + was.strip(below).spans(true))
 }
 
+// The first unbroken stretch that's now built on nothing, and wasn't before.
+fn first_on_nothing(was: Road, now: Road) -> (Lane, Span)? {
+  proved require was.span == now.span
+  claim (result is none) == keeps_ground(was, now)
+  claim if result is some((lane, span)) {
+    not span.is_empty() and every foot in span.from..span.to {
+      is_on_nothing(now, lane, foot) and not is_on_nothing(was, lane, foot)
+    }
+  }
+
+  for at, lane in Lane.all {
+    invariant every done: Lane {
+      every foot: Int {
+        Int(done) >= at or is_on_nothing(was, done, foot) or not is_on_nothing(now, done, foot)
+      }
+    }
+
+    span = first_unbroken(newly_on_nothing(was, now, lane)) else continue
+    prove is_on_nothing(now, lane, span.from) and not is_on_nothing(was, lane, span.from)
+    return (lane, span)
+  }
+
+  none
+}
+
 pub fn has_kept_ground(was: Road, now: Road) -> Bool {
   proved require was.span == now.span
   claim result == keeps_ground(was, now)
 
-  Lane.all.all(lane => newly_on_nothing(was, now, lane).is_empty())
+  first_on_nothing(was, now) is none
 }
 
 // A stretch that's in the way of a change. It's either unbuilt and beneath what would be built, or
@@ -57,22 +82,55 @@ pub data Obstacle { lane: Lane, span: Span, is_built: Bool }
 // The first unbroken stretch that's in the way of a change.
 pub fn obstacle_to(road: Road, made: Edit) -> Obstacle? {
   claim (result is none) == keeps_ground(road, road.after(made))
-
-  if made.change is not (:move(_, :built) | :move(:built, _)) { return none }
-  after = road.after(made)
-  for lane in Lane.all {
-    below = lane.beneath() else continue
-    span = first_unbroken(newly_on_nothing(road, after, lane)) else continue
-    is_rework = made.change is :move(:built, _)
-    return Obstacle { lane: if is_rework { lane } else { below }, span, is_built: is_rework }
+  claim if made.change is not (:move(:checked, :built) | :move(:built, :requested)) {
+    result is none
   }
 
-  none
+  claim if result is some(found) {
+    not found.span.is_empty()
+      and made.span.covers(found.span)
+      and every foot in found.span.from..found.span.to {
+        is_built(road, found.lane, foot) == found.is_built
+      }
+  }
+
+  after = road.after(made)
+  (above, span) = try first_on_nothing(road, after)
+  prove every foot in span.from..span.to {
+    made.span.has(foot) and made.change is :move(:checked, :built) | :move(:built, :requested)
+  }
+
+  prove is_on_nothing(after, above, span.from) and not is_on_nothing(road, above, span.from)
+  prove made.span.has(span.from) and made.span.has(span.to - 1)
+  if made.change is :move(:built, _) { return Obstacle { lane: above, span, is_built: true } }
+  Obstacle { lane: above.beneath() else panic("subgrade has ground"), span, is_built: false }
+}
+
+// Says just which changes to a lane are refused, without relying on `State.after`.
+pub proof fn what_is_refused(road: Road, made: Edit, lane: Lane, after: Road) {
+  require made.lanes == [lane] and identical(after, road.after(made))
+
+  spec builds_on_nothing = made.change == :move(:checked, :built)
+    and any foot in made.span.from..made.span.to {
+      road.at(lane, foot)?.status == :checked and not has_ground(road, lane, foot)
+    }
+
+  spec undermines = made.change == :move(:built, :requested)
+    and any foot in made.span.from..made.span.to {
+      is_built(road, lane, foot)
+        and any above: Lane { above.beneath() == lane and is_built(road, above, foot) }
+    }
+
+  claim keeps_ground(road, after) == not (builds_on_nothing or undermines)
 }
 
 // The first span, with any that carry on from it.
 fn first_unbroken(spans: [Span]) -> Span? {
+  proved require every span in spans { not span.is_empty() }
   claim (result is none) == spans.is_empty()
+  claim if result is some(span) {
+    not span.is_empty() and every foot in span.from..span.to { holds(spans, foot) }
+  }
 
   var first = try spans.first()
   for next in spans[1..] {
@@ -110,16 +168,19 @@ pub fn short_of(gaps: [Span], machine: Machine, goal: Station) -> Station {
   end
 }
 
-// Where the first gap ahead of a machine starts, or else the end of the road.
+// Whether a station is where the first gap ahead of a machine starts, or else the end of the road.
+pub spec fn is_ground_end(end: Station, road: Road, machine: Machine) -> Bool {
+  way = machine.way_to(end)
+  machine.faces(end)
+    and road.span.reaches(end)
+    and (every foot in way.from..way.to { not is_gap(road, machine.lane, foot) })
+    and (end == machine.far_end(road.span) or is_gap(road, machine.lane, machine.foot_beyond(end)))
+}
+
 pub fn ground_end(road: Road, machine: Machine) -> Station {
   require road.span.reaches(machine.position)
-  claim machine.faces(result) and road.span.reaches(result)
-  claim every foot: Int {
-    not (machine.way_to(result).has(foot) and is_gap(road, machine.lane, foot))
-  }
-
-  claim result == machine.far_end(road.span)
-    or is_gap(road, machine.lane, machine.foot_beyond(result))
+  claim is_ground_end(result, road, machine)
+  claim every end: Station { end == result or not is_ground_end(end, road, machine) }
 
   short_of(gaps_in(road, machine.lane), machine, machine.far_end(road.span))
 }

@@ -5,10 +5,11 @@ import ./diary { Entry }
 import ./forecast { Forecast, are_right, first_stall, forecast_all, forecast_by_stakes, is_clear }
 import ./ground { advance, gaps_in, has_kept_ground, is_advance, is_gap, keeps_ground, obstacle_to }
 import ./lane { Lane }
-import ./machine { Machine }
+import ./machine { Days, Machine, sooner_is_under }
 import ./plan { Crew, Plan, Task, plan, with_tasks_done }
-import ./plan_rules { is_right_plan }
+import ./plan_rules { is_right_plan, is_sooner }
 import ./road { Edit, Road, only_a_design_change_is_a_revision }
+import ./schedule { grounds }
 import ./span { Span, Station }
 import ./units { Units }
 
@@ -41,6 +42,7 @@ pub fn Job.new(name: Str, units: Units, span: Span) -> Job {
 pub fn Job.make(edit self, made: Edit, at: Moment, note: Str = "") {
   proved require @road.allows(made.change)
   claim succeeds == keeps_ground(old @road, (old @road).after(made))
+  claim succeeds or made.change is :move(:checked, :built) | :move(:built, :requested)
   claim if fails {
     identical(self, old self)
   } else {
@@ -116,7 +118,7 @@ pub fn Job.forecast_by_stakes(self, machine: Machine) -> Forecast {
 
 pub fn Job.forecasts(self) -> List<Forecast> {
   claim never panics
-  claim are_right(result, @road, @machines)
+  claim are_right(result, @road, @machines, grounds(@road, @machines))
 
   forecast_all(@road, @machines)
 }
@@ -148,7 +150,32 @@ pub fn Job.plan(self) -> Plan {
 
 // The first stall of either kind once these tasks are done, if that's within the lead.
 pub fn Job.stall_after(self, tasks: [Task]) -> Forecast? {
-  first = try first_stall(forecast_all(with_tasks_done(@road, tasks), @machines))
+  spec outlook = forecast_all(with_tasks_done(@road, tasks), @machines)
+
+  claim never panics
+
+  // No machine stalls sooner than the page says, or within the lead if it gives no stall.
+  claim every it in outlook {
+    it.stall is none
+      or not is_sooner(it.runway, result?.runway else Days { work: @crew.lead, pace: 1 })
+  }
+
+  claim if result is some(first) {
+    outlook.has(first)
+      and first.stall is not none
+      and first.runway.work < @crew.lead * first.runway.pace
+  }
+
+  forecasts = forecast_all(with_tasks_done(@road, tasks), @machines)
+  first = try first_stall(forecasts)
+  prove every it in forecasts {
+    if it.stall is not none and it.runway.work < @crew.lead * it.runway.pace {
+      first.runway.work < @crew.lead * first.runway.pace
+    }
+  } by {
+    sooner_is_under(first.runway, it.runway, @crew.lead)
+  }
+
   if first.runway.is_under(@crew.lead) { first } else { none }
 }
 
@@ -233,6 +260,7 @@ pub fn Job.log_day(edit self, moves: [(Lane, Station)], at: Moment) -> Bool {
   claim keeps_the_rest(old self, self)
   claim @road.revision() == (old @road).revision()
   claim keeps_ground(old @road, @road)
+  claim if moves.is_empty() { result and identical(self, old self) }
   claim if moves.all_distinct(move => move.0) { result == is_fair_day(old self, moves) }
 
   claim if result and moves.all_distinct(move => move.0) { has_logged(old self, self, moves) }

@@ -94,6 +94,24 @@ pub spec fn work_before(strip: Strip, machine: Machine, foot: Int) -> Int {
   machine.unbuilt_to(strip, if machine.heading == :up { foot } else { foot + 1 })
 }
 
+// The work to a station further on is no less, and is more by what's unbuilt between the two.
+pub proof fn work_adds_up(machine: Machine, strip: Strip, near: Station, far: Station) {
+  require machine.faces(far) and machine.way_to(far).reaches(near)
+  claim machine.unbuilt_to(strip, far)
+    == machine.unbuilt_to(strip, near)
+      + Machine { ..machine, position: near }.unbuilt_to(strip, far)
+  claim 0 <= machine.unbuilt_to(strip, near) <= machine.unbuilt_to(strip, far)
+
+  if machine.heading == :up {
+    feet_add_up(strip, :built, machine.position, machine.position, near)
+    feet_add_up(strip, :built, machine.position, near, far)
+  } else {
+    feet_add_up(strip, :built, near, near, machine.position)
+    feet_add_up(strip, :built, far, far, near)
+    feet_add_up(strip, :built, far, near, machine.position)
+  }
+}
+
 // Each foot of a card adds one to the work, unless the card is built.
 pub proof fn work_across(machine: Machine, strip: Strip, card: Card, station: Station) {
   spec near = machine.near_end(card.span)
@@ -158,6 +176,12 @@ pub data Days { work: Length, pace: Pace }
 pub fn Days.is_before(self, other: Days) -> Bool { @work * other.pace < other.work * @pace }
 
 pub fn Days.is_under(self, days: Int) -> Bool { @work < days * @pace }
+
+pub proof fn sooner_is_under(first: Days, other: Days, days: Int) {
+  claim if first.work * other.pace <= other.work * first.pace and other.work < days * other.pace {
+    first.work < days * first.pace
+  }
+}
 
 // This rounds down, so it never promises more time than there is.
 pub fn Days.label(self) -> Text {

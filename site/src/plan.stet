@@ -4,9 +4,9 @@
 // intervals end where its ground does.
 import json { Json }
 import ./card { Card, State }
-import ./ground { ground_end }
+import ./ground { ground_end, is_ground_end }
 import ./lane { Lane }
-import ./machine { Days, Machine, work_across, work_before }
+import ./machine { Days, Machine, work_across, work_adds_up, work_before }
 import ./plan_rules {
   are_apart, are_in_order, are_true, covered, cutoff_of, is_apart, is_done, is_fair_to, is_in_order,
   is_in_the_way, is_right_plan, is_sooner, is_true, lists, lists_all_before, lists_none_after,
@@ -55,25 +55,15 @@ pub fn plan(road: Road, machines: [Machine], crew: Crew, spacing: Int) -> Plan {
   proof cut_is_true(made.overflow, needed[fit..], road, machines, crew.lead, spacing)
   proof cut_is_in_order(made, needed, fit, crew.lead)
   prove every machine in machines {
-    is_fair_to(
-      made,
-      road.strip(machine.lane),
-      machine,
-      ground_end(road, machine),
-      crew.lead,
-      spacing,
-    )
+    every end: Station {
+      if is_ground_end(end, road, machine) {
+        is_fair_to(made, road.strip(machine.lane), machine, end, crew.lead, spacing)
+      }
+    }
   } by {
-    cut_is_fair(
-      made,
-      needed,
-      fit,
-      road.strip(machine.lane),
-      machine,
-      ground_end(road, machine),
-      crew.lead,
-      spacing,
-    )
+    if is_ground_end(end, road, machine) {
+      cut_is_fair(made, needed, fit, road.strip(machine.lane), machine, end, crew.lead, spacing)
+    }
   }
 
   made
@@ -88,13 +78,10 @@ fn soonest_first(road: Road, machines: [Machine], lead: Lead, spacing: Int) -> L
   claim every task in result {
     any machine in machines {
       is_interval(task, road.strip(machine.lane), machine, lead, spacing)
-        and machine.way_to(ground_end(road, machine)).covers(task.span)
     }
   }
 
-  claim every machine in machines {
-    lists_the_lead(result, road.strip(machine.lane), machine, ground_end(road, machine), lead)
-  }
+  claim every machine in machines { lists_to_ground_end(result, road, machine, lead) }
 
   var needed = List<Task>()
   for at, machine in machines {
@@ -102,13 +89,10 @@ fn soonest_first(road: Road, machines: [Machine], lead: Lead, spacing: Int) -> L
     invariant every task in needed {
       any done in machines[..at] {
         is_interval(task, road.strip(done.lane), done, lead, spacing)
-          and done.way_to(ground_end(road, done)).covers(task.span)
       }
     }
 
-    invariant every done in machines[..at] {
-      lists_the_lead(needed, road.strip(done.lane), done, ground_end(road, done), lead)
-    }
+    invariant every done in machines[..at] { lists_to_ground_end(needed, road, done, lead) }
 
     needed.append(
       intervals(road.strip(machine.lane), machine, ground_end(road, machine), lead, spacing)
@@ -122,9 +106,27 @@ fn soonest_first(road: Road, machines: [Machine], lead: Lead, spacing: Int) -> L
 // Where the staking that a machine needs within the lead ends, whether or not that has ground.
 pub fn lead_end(strip: Strip, machine: Machine, lead: Lead, spacing: Int) -> Station {
   require spacing > 0 and strip.span.reaches(machine.position)
+  claim machine.faces(result)
+  claim every foot: Int {
+    if is_in_the_way(strip, machine, foot) {
+      work = work_before(strip, machine, foot)
+      if machine.way_to(result).has(foot) {
+        work < lead * machine.pace + spacing
+      } else {
+        work >= lead * machine.pace
+      }
+    }
+  }
 
   needed = intervals(strip, machine, machine.far_end(strip.span), lead, spacing)
-  machine.far_end(needed.last()?.span else return machine.position)
+  end = machine.far_end(needed.last()?.span else return machine.position)
+  prove every foot in machine.way_to(end).from..machine.way_to(end).to {
+    work_before(strip, machine, foot) <= machine.unbuilt_to(strip, end)
+  } by {
+    work_adds_up(machine, strip, if machine.heading == :up { foot } else { foot + 1 }, end)
+  }
+
+  end
 }
 
 // The intervals short of `end` that a machine reaches within the lead and that aren't ready,
@@ -137,6 +139,9 @@ fn intervals(strip: Strip, machine: Machine, end: Station, lead: Lead, spacing: 
   }
 
   claim are_apart(result) and lists_the_lead(result, strip, machine, end, lead)
+  claim if result.last() is some(last) {
+    every task in result { machine.way_to(machine.far_end(last.span)).covers(task.span) }
+  }
 
   var found = List<Task>(), work = 0
   ahead = machine.cards_to(strip, end)

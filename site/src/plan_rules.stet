@@ -1,7 +1,7 @@
 // What tomorrow's list promises, stated for each foot of road. None of this runs.
 import ./card { State }
 import ./forecast { Forecast, is_right_by_stakes }
-import ./ground { ground_end }
+import ./ground { is_ground_end }
 import ./lane { Lane }
 import ./machine { Days, Machine, work_before }
 import ./plan { Crew, Lead, Plan, Task }
@@ -23,14 +23,11 @@ pub spec fn is_right_plan(
     and are_true(plan.overflow, road, machines)
     and is_in_order(plan, crew.lead)
     and every machine in machines {
-      is_fair_to(
-        plan,
-        road.strip(machine.lane),
-        machine,
-        ground_end(road, machine),
-        crew.lead,
-        spacing,
-      )
+      every end: Station {
+        if is_ground_end(end, road, machine) {
+          is_fair_to(plan, road.strip(machine.lane), machine, end, crew.lead, spacing)
+        }
+      }
     }
 }
 
@@ -177,6 +174,10 @@ pub spec fn is_done(done: Road, road: Road, tasks: [Task]) -> Bool {
   }
 }
 
+spec fn is_short_of(forecast: Forecast, end: Station) -> Bool {
+  if forecast.machine.heading == :up { forecast.end < end } else { forecast.end > end }
+}
+
 // The harm that the list is there to prevent. Once the crew has done it, no machine runs out of
 // stakes before the cutoff, short of where its ground ends now. The first work that didn't fit ends
 // its machine's stakes at just its own time.
@@ -188,15 +189,13 @@ pub proof fn doing_the_list_keeps_machines_going(
   spacing: Int,
   done: Road,
   after: Forecast,
+  end: Station,
 ) {
   require is_right_plan(plan, road, machines, crew, spacing) and is_done(done, road, plan.tasks)
   require machines.all_distinct(it => it.lane) and machines.has(after.machine)
   require is_right_by_stakes(after, done.strip(after.machine.lane))
-  require road.span.reaches(after.machine.position)
-  claim if after.machine.way_to(ground_end(road, after.machine))
-      .has(after.machine.foot_beyond(after.end)) {
-    not is_sooner(after.runway, cutoff_of(plan, crew.lead))
-  }
+  require is_ground_end(end, road, after.machine)
+  claim if is_short_of(after, end) { not is_sooner(after.runway, cutoff_of(plan, crew.lead)) }
 
   claim if plan.overflow.first() is some(first) and first.lane == after.machine.lane {
     after.stall is not none and after.runway == first.due
@@ -213,13 +212,7 @@ pub proof fn doing_the_list_keeps_machines_going(
     foot => now.at(foot)?.status == :built,
   )
   prove after.runway.work == machine.unbuilt_to(was, after.end)
-  prove lists_all_before(
-    plan.tasks,
-    was,
-    machine,
-    ground_end(road, machine),
-    cutoff_of(plan, crew.lead),
-  )
+  prove lists_all_before(plan.tasks, was, machine, end, cutoff_of(plan, crew.lead))
   next_foot = if machine.heading == :up { after.end } else { after.end - 1 }
   prove if after.stall is not none {
     done.at(machine.lane, next_foot)?.status is some(:requested | :staked)
@@ -234,6 +227,10 @@ pub proof fn doing_the_list_keeps_machines_going(
     prove is_in_order(plan, crew.lead)
     prove not lists(plan.tasks, machine.lane, first_foot)
     prove done.at(machine.lane, first_foot) == first.state
+    prove lists(plan.overflow, machine.lane, first_foot)
+    prove lists_none_beyond(plan.overflow, machine, end)
+    prove machine.way_to(near).reaches(after.end) and is_short_of(after, end)
+    prove after.stall is not none and not is_sooner(after.runway, first.due)
     if machine.heading == :up {
       feet_add_up(was, :built, machine.position, after.end, near)
     } else {

@@ -1,12 +1,16 @@
 // The staking that isn't part of the crew's day. No machine turns back for what's behind it, and
 // what's beyond a machine's ground has to wait for the layer below.
 import ./card { Card }
-import ./ground { ground_end }
+import ./ground { ground_end, has_ground, is_ground_end }
 import ./job { Job }
 import ./lane { Lane }
-import ./plan { lead_end }
+import ./machine { Days, Machine, work_before }
+import ./plan { Plan, lead_end }
+import ./plan_rules {
+  is_fair_to, is_in_order, is_in_the_way, is_right_plan, lists, lists_all_before,
+}
 import ./road { LaneCard, Road }
-import ./span { Span }
+import ./span { Span, Station }
 
 const nowhere = Span { from: 0, to: 0 }
 
@@ -31,9 +35,76 @@ fn behind_machine(job: Job, lane: Lane) -> Span {
 // The rest of what each machine needs within the lead, from the first gap in its ground.
 pub fn waiting_on_ground(job: Job) -> List<LaneCard> {
   claim never panics
-  claim are_true_lines(result, job.road)
+  claim are_true_lines(result, job.road) and are_rest_of_lead(result, job)
 
   lines_within(job.road, Lane.all.map(lane => beyond_ground(job, lane)))
+}
+
+// The lines have each foot beyond a machine's ground that it needs within the lead. They have
+// nothing else, to within one interval between stakes.
+spec fn are_rest_of_lead(lines: [LaneCard], job: Job) -> Bool {
+  (every it in lines { job.machine_in(it.lane) is not none }) and every machine in job.machines {
+    every end: Station {
+      if is_ground_end(end, job.road, machine) { has_rest_of_lead(lines, job, machine, end) }
+    }
+  }
+}
+
+spec fn has_rest_of_lead(lines: [LaneCard], job: Job, machine: Machine, end: Station) -> Bool {
+  (strip, lead) = (job.road.strip(machine.lane), job.crew.lead * machine.pace)
+  every foot: Station {
+    is_named = names(lines, machine.lane, foot)
+    if is_in_the_way(strip, machine, foot) and not machine.way_to(end).has(foot) {
+      work = work_before(strip, machine, foot)
+      if is_named { work < lead + job.units.spacing } else { work >= lead }
+    } else {
+      not is_named
+    }
+  }
+}
+
+// The crew hears just once of each foot that it's needed for, and is never sent where there's no
+// ground.
+pub proof fn each_foot_is_named_once(
+  job: Job,
+  plan: Plan,
+  lines: [LaneCard],
+  machine: Machine,
+  end: Station,
+  foot: Station,
+) {
+  spec (lane, strip) = (machine.lane, job.road.strip(machine.lane))
+
+  require is_right_plan(plan, job.road, job.machines, job.crew, job.units.spacing)
+  require are_rest_of_lead(lines, job) and job.machines.has(machine)
+  require is_ground_end(end, job.road, machine)
+
+  claim if is_in_the_way(strip, machine, foot)
+      and work_before(strip, machine, foot) < job.crew.lead * machine.pace {
+    Int(lists(plan.tasks, lane, foot))
+        + Int(lists(plan.overflow, lane, foot))
+        + Int(names(lines, lane, foot))
+      == 1
+  }
+
+  claim if lists(plan.tasks, lane, foot) or lists(plan.overflow, lane, foot) {
+    has_ground(job.road, lane, foot)
+  }
+
+  prove is_in_order(plan, job.crew.lead)
+  prove is_fair_to(plan, strip, machine, end, job.crew.lead, job.units.spacing)
+  prove job.machine_in(lane) == machine
+  prove lists(plan.tasks + plan.overflow, lane, foot)
+    == (lists(plan.tasks, lane, foot) or lists(plan.overflow, lane, foot))
+  prove not (lists(plan.tasks, lane, foot) and lists(plan.overflow, lane, foot))
+  prove lists_all_before(plan.tasks + plan.overflow, strip, machine, end, Days {
+    work: job.crew.lead,
+    pace: 1,
+  })
+
+  prove if lists(plan.tasks, lane, foot) or lists(plan.overflow, lane, foot) {
+    machine.way_to(end).has(foot) and needs_crew(job.road, lane, foot)
+  }
 }
 
 fn beyond_ground(job: Job, lane: Lane) -> Span {

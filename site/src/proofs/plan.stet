@@ -117,6 +117,16 @@ spec fn lists_the_lead(
   }
 }
 
+spec fn lists_to_ground_end(tasks: [Task], road: Road, machine: Machine, lead: Lead) -> Bool {
+  every end: Station {
+    if is_ground_end(end, road, machine) {
+      lists_the_lead(tasks, road.strip(machine.lane), machine, end, lead) and every task in tasks {
+        task.lane != machine.lane or machine.way_to(end).covers(task.span)
+      }
+    }
+  }
+}
+
 // `found` has all that it should between the machine and a station, and nothing past that. `work`
 // stops counting at the lead.
 spec fn is_done_to(

@@ -2,7 +2,7 @@
 import ./card { Card, Status }
 import ./ground { short_of }
 import ./lane { Lane }
-import ./machine { Days, Machine, work_adds_up, work_before }
+import ./machine { Days, Machine, work_grows, work_before }
 import ./road { Edit, LaneCard, Road }
 import ./schedule { Ground, days_counted, grounds }
 import ./span { Span, Station }
@@ -141,13 +141,14 @@ pub fn forecast(strip: Strip, machine: Machine, ground: Ground, since: Int = 0) 
     }
 
     edge = short_of(ground.gaps_on(day), machine, road_end)
+
+    // Ground only grows, so each day's edge is no nearer than the last.
     prove machine.way_to(edge).reaches(reached)
-    proof work_adds_up(machine, strip, reached, edge)
     prove every foot: Int {
       if machine.way_to(edge).has(foot) { not is_late(strip, machine, ground, since, foot) }
     } by {
       if machine.way_to(edge).has(foot) and not machine.way_to(reached).has(foot) {
-        work_adds_up(machine, strip, reached, if machine.heading == :up { foot } else { foot + 1 })
+        work_grows(machine, strip, reached, if machine.heading == :up { foot } else { foot + 1 })
         prove (since + work_before(strip, machine, foot)) / machine.pace >= day
       }
     }

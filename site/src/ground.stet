@@ -61,7 +61,6 @@ fn first_on_nothing(was: Road, now: Road) -> (Lane, Span)? {
     }
 
     span = first_unbroken(newly_on_nothing(was, now, lane)) else continue
-    prove is_on_nothing(now, lane, span.from) and not is_on_nothing(was, lane, span.from)
     return (lane, span)
   }
 

@@ -94,22 +94,10 @@ pub spec fn work_before(strip: Strip, machine: Machine, foot: Int) -> Int {
   machine.unbuilt_to(strip, if machine.heading == :up { foot } else { foot + 1 })
 }
 
-// The work to a station further on is no less, and is more by what's unbuilt between the two.
-pub proof fn work_adds_up(machine: Machine, strip: Strip, near: Station, far: Station) {
+// The work to a station further on is no less.
+pub proof fn work_grows(machine: Machine, strip: Strip, near: Station, far: Station) {
   require machine.faces(far) and machine.way_to(far).reaches(near)
-  claim machine.unbuilt_to(strip, far)
-    == machine.unbuilt_to(strip, near)
-      + Machine { ..machine, position: near }.unbuilt_to(strip, far)
   claim 0 <= machine.unbuilt_to(strip, near) <= machine.unbuilt_to(strip, far)
-
-  if machine.heading == :up {
-    feet_add_up(strip, :built, machine.position, machine.position, near)
-    feet_add_up(strip, :built, machine.position, near, far)
-  } else {
-    feet_add_up(strip, :built, near, near, machine.position)
-    feet_add_up(strip, :built, far, far, near)
-    feet_add_up(strip, :built, far, near, machine.position)
-  }
 }
 
 // Each foot of a card adds one to the work, unless the card is built.

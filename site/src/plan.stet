@@ -6,7 +6,7 @@ import json { Json }
 import ./card { Card, State }
 import ./ground { ground_end, is_ground_end }
 import ./lane { Lane }
-import ./machine { Days, Machine, work_across, work_adds_up, work_before }
+import ./machine { Days, Machine, work_across, work_grows, work_before }
 import ./plan_rules {
   are_apart, are_in_order, are_true, covered, cutoff_of, is_apart, is_done, is_fair_to, is_in_order,
   is_in_the_way, is_right_plan, is_sooner, is_true, lists, lists_all_before, lists_none_after,
@@ -123,7 +123,7 @@ pub fn lead_end(strip: Strip, machine: Machine, lead: Lead, spacing: Int) -> Sta
   prove every foot in machine.way_to(end).from..machine.way_to(end).to {
     work_before(strip, machine, foot) <= machine.unbuilt_to(strip, end)
   } by {
-    work_adds_up(machine, strip, if machine.heading == :up { foot } else { foot + 1 }, end)
+    work_grows(machine, strip, if machine.heading == :up { foot } else { foot + 1 }, end)
   }
 
   end

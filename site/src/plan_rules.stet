@@ -229,8 +229,6 @@ pub proof fn doing_the_list_keeps_machines_going(
     prove done.at(machine.lane, first_foot) == first.state
     prove lists(plan.overflow, machine.lane, first_foot)
     prove lists_none_beyond(plan.overflow, machine, end)
-    prove machine.way_to(near).reaches(after.end) and is_short_of(after, end)
-    prove after.stall is not none and not is_sooner(after.runway, first.due)
     if machine.heading == :up {
       feet_add_up(was, :built, machine.position, after.end, near)
     } else {

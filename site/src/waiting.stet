@@ -93,7 +93,6 @@ pub proof fn each_foot_is_named_once(
 
   prove is_in_order(plan, job.crew.lead)
   prove is_fair_to(plan, strip, machine, end, job.crew.lead, job.units.spacing)
-  prove job.machine_in(lane) == machine
   prove lists(plan.tasks + plan.overflow, lane, foot)
     == (lists(plan.tasks, lane, foot) or lists(plan.overflow, lane, foot))
   prove not (lists(plan.tasks, lane, foot) and lists(plan.overflow, lane, foot))

@@ -6,12 +6,16 @@ A survey crew's board. Its cards are stretches of road that split and merge as w
     stet test           # runs the tests, most of the page's in Chromium
     stet prove          # proves the claims
 
+## An open question for the owner
+
+**Should Design change and Report damage also ask about the machine below?** They choose by stakes alone. So they may ask about a paver and not its trimmer, and then refuse the paver's true station if it's on base that was laid today. The form names that stretch. Cancel, use Log the day for the machines' stations so far, and enter the change again.
+
 ## Using it
 
 It opens on a sample job. **Job** starts your own, in feet or meters, and saves or opens a copy. The job is kept in this browser. Undo goes back 100 changes, and forgets them when you leave the page or another tab saves. If a saved job can't be read, **Save the unread job** downloads exactly its text, for as long as the browser keeps it. The warning goes at the next save, but that item stays. If the browser has kept several, it downloads a file for each.
 
 - **Move a card** through Requested, Staked, Checked and Built by dragging it, or with its arrow. To move just part, open the card or drag along the map.
-- **Report damage** and **Design change** take a range, and show what it will cost before you commit to it. They ask where each machine has got to, if the change would bring its stall forward, and log those moves first, so today's work is flagged too. It's all one step for Undo. Open a flagged card to accept it as built, or to send it back for rework.
+- **Report damage** and **Design change** take a range, and show what it will cost before you commit to it. They ask where each machine has got to, if the change would make it run out of stakes sooner, and log those moves first, so today's work is flagged too. It's all one step for Undo. Open a flagged card to accept it as built, or to send it back for rework.
 - **First stall** and **Tomorrow's staking** follow every change. The list can be ticked off, copied or printed.
 - **Waiting behind a machine,** beneath the numbered tasks, has the rework and other staking that a machine has already passed. It's copied and printed with them, and takes no room in the crew's day. Choose a line to open its stretch. Work in a lane with no machine is only on the board and the map.
 - **Waiting on the layer below** comes after that, and works the same way. It has the rest of what a machine needs within the lead, from the first unbuilt foot ahead of it that has no ground.
@@ -26,10 +30,10 @@ It opens on a sample job. **Job** starts your own, in feet or meters, and saves 
 
 A foot **has ground** when the foot directly beneath it is built, flagged or not. Subgrade always has ground.
 
-- **The record.** Marking a stretch built is refused whole if it would build a foot with no ground, and so is sending one back for rework from under built work. The page names the first stretch in the way. Staking and checking are never refused for lack of ground. A saved job with work built on nothing opens unchanged.
+- **The record.** Marking a stretch built is refused whole if it would build a foot with no ground, and so is sending one back for rework from under built work. The page names the first unbroken stretch in the way, counting up station. Staking and checking are never refused for lack of ground. A saved job with work built on nothing opens unchanged, and Undo can go back to how it was.
 - **Logging.** Log the day offers no station beyond the ground as it's logged now. It accepts a move over ground that another move in the same form builds, and so do Design change and Report damage.
-- **The forecast.** Each day, every machine works at its pace until it comes to an unbuilt foot that isn't checked or has no ground. What it builds is ground from the next morning, and a machine that's short of ground goes on once it has some. Play ahead follows the same days. **The forecast counts on at most 100 days of the lower layers' work,** so a stall after that may be one that more days would clear.
-- **A stall** is the first time that a machine has to stop. Reaching new ground just as the morning comes isn't one. A stall at a foot with no ground by then is for the layer below, whatever its stakes, and its "Stops …" note is on the lower layer's card. First stall then gives the soonest stall for stakes as well.
+- **The forecast.** Each day, every machine works at its pace until it comes to an unbuilt foot that isn't checked or has no ground. What it builds is ground from the next morning, and a machine that's short of ground goes on once it has some. Play ahead follows the same days, and its flags give each machine's next stop. **The forecast counts on at most 100 days of the lower layers' work,** so a stall after that may be one that more days would clear.
+- **A stall** is the first time that a machine has to stop. Reaching new ground just as the morning comes isn't one. A stall at a foot with no ground by then is for the layer below, whatever its stakes, and its "Stops …" note is on the lower layer's card. Its flag on the map is hollow, on a dashed pole. First stall then gives the soonest stall for stakes as well.
 - **Design change and Report damage** choose whom to ask about by stakes alone. Their cost names every machine whose stall comes forward, on any layer.
 - **The list.** A machine's numbered tasks, and what doesn't fit, end at the first unbuilt foot ahead of it with no ground now. The closing sentence gives the first stall of either kind once the list is done, if that's within the lead.
 
@@ -43,21 +47,24 @@ These are **proved**, for every road and every foot (or meter) of it:
 4. Damage sends the stakes in its range back to Requested, and leaves built work alone.
 5. A design change recalls all the unbuilt stakes in its range, and flags everything built there. Its revision is newer than any on the road, and no change to the cards lowers the road's revision. A flag names the older revision that the work was built to, and only goes when the work is accepted or sent back.
 6. The board's four columns hold each card that the filters let through exactly once, under its own status and in the road's order, and hold nothing else.
-7. Every machine is forecast once, against the cards of its own side and layer. Its stall is the first foot ahead of it that's neither checked nor built, and its time is that of building the checked feet on the way, at its own pace. The first stall is the one with the least time to go.
-8. Tomorrow's numbered list fits in the crew's day, and names only stretches that are waiting ahead of a machine, with their true status, revision and time. The soonest comes first, and no foot is named twice.
-9. The list leaves out nothing more urgent than what it has, to within one interval between stakes. Work is only left over when the list has something on it and less than an interval of room, and the list and what didn't fit together have every foot that's needed within the lead.
-10. Once the list is staked and checked, no machine stalls within the lead. If some work didn't fit, the first stall instead comes at just the time given for that work.
-11. A machine's move is accepted exactly when it isn't backward and crosses only checked or built road. The machine ends at the logged station, what it crossed is built, and every other foot and machine stays as it was. A day is logged whole or not at all, only adds to the diary, and leaves the job's name, units and crew alone.
+7. Every machine is forecast once, against the cards and the ground of its own side and layer. Its stall is the first unbuilt foot ahead of it that isn't checked, or has no ground on the morning of the day that it gets there, and is for the layer below exactly when there's no ground. Its time is that of building the checked feet on the way, at its own pace. The first stall is the one with the least time to go.
+8. Tomorrow's numbered list fits in the crew's day, and names only stretches that are waiting ahead of a machine and short of the first gap in its ground, with their true status, revision and time. The soonest comes first, and no foot is named twice.
+9. Short of those gaps, the list leaves out nothing more urgent than what it has, to within one interval between stakes. Work is only left over when the list has something on it and less than an interval of room.
+10. Once the list is staked and checked, no machine runs out of stakes short of its first gap, within the lead or, if some work didn't fit, before the time given for that work. The closing sentence is given the first stall of either kind on those cards, and is given none only if there's none within the lead.
+11. A day's moves are accepted exactly when none is backward, each crosses only checked or built road, and all that they build has ground or gets it from another of them. Each machine ends at the logged station, what it crossed is built, and every other foot and machine stays as it was. A day is logged whole or not at all, only adds to the diary, and leaves the job's name, units and crew alone.
 12. Placing or removing a machine changes nothing but that lane's machine.
-13. The station offered for a day's work is one that the machine gets to by building its whole pace, unless it runs out of stakes or road first.
-14. The map is given every machine, with a true forecast for the cards that it's given. Outside a preview, those are the job's own cards and positions.
+13. The station offered for a day's work is one that the machine gets to by building its whole pace, unless it runs out of stakes, logged ground or road first. Logging it builds nothing without ground.
+14. The map is given every machine, with a true forecast for the cards that it's given. Outside a preview, those are the job's own cards and positions. A preview builds no foot that lacked ground on the morning of the day that's shown, and none over a foot that it leaves unbuilt.
 15. No job makes the working out of the columns, the forecasts, the list, what's waiting or the next revision panic.
-16. A machine counts as held up by a design change or damage exactly when that takes away a checked foot between the machine and its stall. Picking those machines out for the form is only tested.
-17. A change that's entered with machines' stations is accepted exactly when logging those stations would be, and leaves the cards and machines as logging them and then entering it would. If it's refused, nothing changes. Whatever a machine crossed within a design change is flagged, with the revision that it was built to.
+16. A machine counts as held up by a design change or damage exactly when that takes away a checked foot between the machine and the end of its stakes. Picking those machines out for the form is only tested.
+17. A design change or damage that's entered with machines' stations is accepted exactly when logging those stations would be, and leaves the cards and machines as logging them and then entering it would. If it's refused, nothing changes. Whatever a machine crossed within a design change is flagged, with the revision that it was built to.
 18. The layer below a stretch counts as flagged exactly when some foot of it is, on the same side and one layer down.
 19. Every requested or staked foot behind a machine is named once as waiting there, with its true status and revision, and no other foot is. The lines are in order of lane and then of station.
+20. No change to the cards, and no day's log, leaves a foot built over an unbuilt one, unless it already was. A change to a lane is refused exactly when it would build a foot with no ground, or send one back from under built work, and then nothing changes.
+21. The ground that a forecast counts on is what's built now, and what the machine directly below will have crossed by each of the next 100 mornings. Each day that machine builds its whole pace, unless it runs out of stakes, road or ground of its own.
+22. Every foot of staking that's needed within the lead is named exactly once: numbered, not fitting, or waiting on the layer below. No foot that's numbered or doesn't fit lacks ground. The waiting lines have their true status and revision, are in order of lane and then of station, and go less than an interval past the lead.
 
-The proofs stop at the values that the views are given and the changes that they ask for. No claim says what's drawn, or that a view passes the right ones. The exception is rule 5's newer revision, which every caller of `Job.make` has to prove, and which the page checks on every change. Rules 8 to 10 are stated in plan_rules.stet.
+The proofs stop at the values that the views are given and the changes that they ask for. No claim says what's drawn, or that a view passes the right ones. The exception is rule 5's newer revision, which every caller of `Job.make` has to prove, and which the page checks on every change. Rules 8 and 9, and the start of 10, are stated in plan_rules.stet.
 
 These are **checked as the page runs**:
 
@@ -69,9 +76,10 @@ These are only **tested**:
 
 - The lengths shown before a change, that the diary names just the feet that it altered, and that a stretch on the list is one task and not several. A slow model that goes a foot at a time checks these, along with the cards, the forecasts and the list, for six machines and several revisions, in feet and in meters.
 - That a change entered with stations leaves the same diary as logging them first, and that the cost shown allows for them.
-- That a card waiting behind a machine is one line and not several.
+- That a card in either waiting section is one line and not several.
+- That the stretch named in a refusal is the first one in the way and all of it, which machines a setback's cost names, and which stall First stall gives as the soonest for stakes.
 - How a time is rounded and worded, a stall's color, and the warning that the layer below isn't all built.
-- How far a preview moves the machines, and what it marks as built.
+- How far a preview moves the machines, and that it marks all that they cross as built. The slow model checks this, and the stalls, a day at a time.
 - Reading and writing stations, saving, Undo, two tabs at once, a storage that's full, and handing over an unread job.
 - Everything on the screen: that the forms make the change that they describe, and that the figures, lists and drawings match answers worked out by hand.
 
@@ -97,7 +105,7 @@ It's all in site/src.
 
 | | Files |
 |-|-|
-| The rules, with no page in them | span, units, lane, card, strip, road, machine, forecast, plan, waiting, diary, job, scene, scale, typed_range |
+| The rules, with no page in them | span, units, lane, card, strip, road, ground, machine, schedule, forecast, plan, waiting, diary, job, scene, scale, typed_range |
 | What the list promises, and its lemmas | plan_rules, proofs/plan |
 | The state | desk, overlay, and sample for a first visit |
 | The views | app, and the rest, each beside its styles and tests |

@@ -257,6 +257,14 @@ test "a setback accepts a move over ground that another of its moves builds" {
   expect cards_in(stored_job(tab), :left_paving)[0] == "100+00 – 133+00 built at 1"
 }
 
+test "a move over today's base is refused if the form doesn't ask about the base's machine" {
+  tab = open_job(fast_paver())
+  start_setback(tab, "Design change", "130+00", "138+00", [:left_paving])
+  tab.type("Paver 1 got to", "133+00")
+  expect asked_about(tab) == ["Paver 1"] and tab.is_disabled("Issue Rev 3")
+  expect tab.is_visible("Left base 129+00 – 133+00 isn't built yet.")
+}
+
 // A job as it was last logged, where its machines have really got to, and what has just come in.
 data Afternoon { job: Job, moves: List<(Lane, Station)>, made: Edit }
 

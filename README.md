@@ -6,13 +6,9 @@ A survey crew's board. Its cards are stretches of road that split and merge as w
     stet test           # runs the tests, most of the page's in Chromium
     stet prove          # proves the claims
 
-## An open question for the owner
-
-**Should Design change and Report damage also ask about the machine below?** They choose by stakes alone. So they may ask about a paver and not its trimmer, and then refuse the paver's true station if it's on base that was laid today. The form names that stretch. Cancel, use Log the day for the machines' stations so far, and enter the change again.
-
 ## Using it
 
-It opens on a sample job. **Job** starts your own, in feet or meters, and saves or opens a copy. The job is kept in this browser. Undo goes back 100 changes, and forgets them when you leave the page or another tab saves. If a saved job can't be read, **Save the unread job** downloads exactly its text, for as long as the browser keeps it. The warning goes at the next save, but that item stays. If the browser has kept several, it downloads a file for each.
+It opens on a sample job. **Job** starts your own, in feet or meters, changes its ends, and saves or opens a copy. The job is kept in this browser. Undo goes back 100 changes, and forgets them when you leave the page or another tab saves. If a saved job can't be read, **Save the unread job** downloads exactly its text, for as long as the browser keeps it. The warning goes at the next save, but that item stays. If the browser has kept several, it downloads a file for each.
 
 - **Move a card** through Requested, Staked, Checked and Built by dragging it, or with its arrow. To move just part, open the card or drag along the map.
 - **Report damage** and **Design change** take a range, and show what it will cost before you commit to it. They ask where each machine has got to, if the change would make it run out of stakes sooner, and log those moves first, so today's work is flagged too. It's all one step for Undo. Open a flagged card to accept it as built, or to send it back for rework.
@@ -25,6 +21,20 @@ It opens on a sample job. **Job** starts your own, in feet or meters, and saves 
 **Log the day can't cross recalled stakes,** even if the machine got there before they were recalled. So give its true station when Design change or Report damage asks. If you didn't, Undo back to before the change, and enter it again with the station. If Undo no longer reaches it, mark the stretch that the machine crossed as staked and checked, and then log the day. After a design change, that records the work as built to the new revision, with no flag. To flag it, issue another change over just that stretch, and put the true revision in its note, since the flag will name the newer one.
 
 **A card's own dialog doesn't ask where a machine is.** Only Design change and Report damage ask. A card's "Report … damaged" and "Send … back to recheck", and dragging a checked card back, can still stop the evening's log, and a later design change beyond them won't ask about that machine. Log the machine's station before you use them.
+
+**Design change and Report damage don't ask about the machine below.** They choose by stakes alone. So they may ask about a paver and not its trimmer, and then refuse the paver's true station if it's on base that was laid today. The form names that stretch. Cancel, use Log the day for the machines' stations so far, and enter the change again.
+
+## Changing the ends
+
+**Change the ends…** in the Job menu moves either end, in or out. It reads the two stations as Start a new job does, in the job's units. The new range has to share some length with the old one, and otherwise the form says why, and nothing changes.
+
+- **Road that stays** keeps just what was recorded for it.
+- **Road that's added** is Requested on every side and layer, at the job's current revision. That goes for road that was once cut off too, so only Undo brings its cards back.
+- **Road that's cut off** goes with its cards, whatever their status, and a card that crosses the new end is shortened. The job keeps its revision even if every card at that revision goes, so no number is issued twice.
+- **A machine** that would be off the road moves to the nearer end, and builds nothing.
+- **The form** first gives the lengths added and cut off, the stakes (staked or checked) and the built work that would go, each added up over all sides and layers, and each machine that would move.
+- **It's one step for Undo,** or none if the ends are the same. The diary keeps all its entries, even for road that has gone, and gains none.
+- **The map** then shows the whole road. Undo and Redo leave the zoom alone, as they do for any other step.
 
 ## Each layer waits for the one below
 
@@ -97,7 +107,7 @@ These are only **tested**:
 - The job is kept in the browser's local storage. A browser that's killed can lose its last minute of saves.
 - If another tab has changed the job and this one hasn't heard, this one's next change is refused, with a message, and it catches up.
 - If a save fails, the tab keeps its changes, and the browser asks before it's closed. If another tab then saves, this one refuses more changes until it's reloaded, and can still save a copy.
-- A job's ends and units are fixed once it's started.
+- A job's units are fixed once it's started.
 
 ## The code
 

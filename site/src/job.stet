@@ -112,6 +112,14 @@ spec fn keeps_other_machines(was: Job, now: Job, lane: Lane) -> Bool {
   }
 }
 
+// Moves the ends of the road. A machine that would be left off it goes to the nearer end.
+pub fn Job.change_ends(edit self, ends: Span) {
+  require @road.span.overlaps(ends)
+
+  @machines = @machines.map(it => Machine { ..it, position: ends.nearest(it.position) })
+  @road = @road.with_ends(ends)
+}
+
 pub fn Job.forecast_by_stakes(self, machine: Machine) -> Forecast {
   forecast_by_stakes(@road.strip(machine.lane), machine)
 }

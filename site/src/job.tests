@@ -25,6 +25,15 @@ test "the diary has how much road a change applied to, and skips one that did no
   expect job.diary[1].made == Edit { ..damage, lanes: [:left_base], span: Span.between(200, 300) }
 }
 
+test "a machine that's left off the road goes to the nearer end, and builds nothing" {
+  sample = sample_job(Clock.now())
+  var job = copy sample
+  job.change_ends(Span.between(120_00, 142_00))
+  expect job.machines.map(it => it.position) == [142_00, 129_00, 120_00, 124_00, 142_00]
+  expect job.road.length_of(:built, [:left_paving], job.road.span) == 0
+  expect job.diary == sample.diary and json.try_decode<Job>(json.encode(job)) == job
+}
+
 test "a saved job reads back, unless it's been made to break a rule" {
   job = sample_job(Clock.now())
   saved = json.encode(job)

@@ -130,6 +130,14 @@ pub fn Road.after(self, made: Edit) -> Road {
   Road { span: @span, strips }
 }
 
+// The road between other ends. What's added is requested, at the road's revision.
+pub fn Road.with_ends(self, ends: Span) -> Road {
+  require not ends.is_empty()
+
+  revision = @revision()
+  Road { span: ends, strips: @strips.map(strip => strip.with_ends(ends, revision)) }
+}
+
 // The parts of cards that a change would alter, as they are before it.
 fn Road.affected_by(self, made: Edit) -> List<LaneCard> {
   made.lanes

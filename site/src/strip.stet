@@ -1,6 +1,6 @@
 // The cards of one side and layer. This is the only code that splits or merges them.
 import json { Json }
-import ./card { Card, Change, State, Status }
+import ./card { Card, Change, Revision, State, Status, last_revision }
 import ./span { Span, Station, holds, last_station }
 
 pub type Strip { pub readonly span: Span, pub readonly cards: List<Card> }
@@ -90,6 +90,18 @@ pub fn Strip.after(self, span: Span, change: Change) -> Strip {
   }
 
   Strip { span: @span, cards }
+}
+
+// The same cards between other ends. Road that's added is requested, at this revision.
+pub fn Strip.with_ends(self, ends: Span, revision: Revision) -> Strip {
+  require not ends.is_empty() and revision <= last_revision
+
+  (kept, added) = (@span.within(ends), State { status: :requested, revision })
+  var cards = List<Card>()
+  append(edit cards, Span { from: ends.from, to: kept.from }, added)
+  for card in @within(ends) { append(edit cards, card.span, card.state) }
+  append(edit cards, Span { from: kept.to, to: ends.to }, added)
+  Strip { span: ends, cards }
 }
 
 // Adds the next stretch. It joins the last card only if the status, revision and flag all match.

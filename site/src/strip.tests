@@ -41,6 +41,15 @@ test "a design change recalls stakes and flags what's built" {
     == ["0-100 built 1", "100-200 built 2!", "200-600 requested 2", "600-900 staked 1"]
 }
 
+test "new ends shorten the cards that cross them, and added road joins only a card that matches" {
+  strip = staked_strip().after(Span.between(600, 900), :damage).with_ends(Span.between(200, 700), 1)
+  expect summary(strip) == ["200-600 staked 1", "600-700 requested 1"]
+  expect summary(strip.with_ends(Span.between(0, 900), 1))
+    == ["0-200 requested 1", "200-600 staked 1", "600-900 requested 1"]
+  expect summary(strip.with_ends(Span.between(600, 900), 2))
+    == ["600-700 requested 1", "700-900 requested 2"]
+}
+
 type Near = Int where 0 <= it <= 24
 
 test "the cards agree with a note kept for every foot" (changes: List<(Near, Near, Change)>) {

@@ -34,6 +34,28 @@ test "a machine that's left off the road goes to the nearer end, and builds noth
   expect job.diary == sample.diary and json.try_decode<Job>(json.encode(job)) == job
 }
 
+test "a revision isn't issued again once all its cards have been cut off" {
+  var job = sample_job(Clock.now())
+  job.change_ends(Span.between(120_00, 180_00))
+  job.make(Edit { lanes: [:left_base], span: job.road.span, change: :damage }, Clock.now())
+  var reopened = json.try_decode<Job>(json.encode(job)) else panic("it reads back")
+  expect reopened.road.next_revision() == 3
+  reopened.change_ends(Span.between(100_00, 180_00))
+  expect reopened.road.at(:left_base, 100_00) == State { status: :requested, revision: 2 }
+}
+
+test "the same ends change nothing" {
+  var job = sample_job(Clock.now())
+  job.change_ends(copy job.road.span)
+  expect job == sample_job(Clock.now())
+}
+
+test "a job that was saved before its ends could move opens as it was" {
+  job = sample_job(Clock.now())
+  older = json.encode(job).replace(`,"least_revision":1`, "")
+  expect not older.contains("least_revision") and json.try_decode<Job>(older) == job
+}
+
 test "a saved job reads back, unless it's been made to break a rule" {
   job = sample_job(Clock.now())
   saved = json.encode(job)
@@ -47,6 +69,8 @@ test "a saved job reads back, unless it's been made to break a rule" {
     (`"pace":700`, `"pace":0`),
     (`"revision":2,"built_to":1`, `"revision":2,"built_to":7`),
     (`"revision":2,"built_to":1`, `"revision":2,"built_to":2`),
+    (`"least_revision":1`, `"least_revision":0`),
+    (`"least_revision":1`, `"least_revision":1000000`),
     (`"revision":2`, `"revision":1000000`),
     (`"revision":2`, `"revision":9223372036854775807`),
   )

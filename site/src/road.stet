@@ -5,7 +5,11 @@ import ./lane { Lane, Layer, Side }
 import ./span { Span }
 import ./strip { Strip, changed }
 
-pub type Road { pub readonly span: Span, strips: List<Strip> }
+type SoundRevision = Int where 1 <= it <= last_revision
+
+// `least_revision` is the road's revision when its ends last moved, which may have cut off every
+// card that had it.
+pub type Road { pub readonly span: Span, strips: List<Strip>, least_revision: SoundRevision = 1 }
   claim @strips.size == Lane.all.size
   claim every strip in @strips { strip.span == @span }
 
@@ -15,6 +19,7 @@ pub Road is Json
 pub fn Road.new(span: Span) -> Road {
   require not span.is_empty()
   claim result.span == span and every lane: Lane { result.strip(lane).is_untouched() }
+  claim result.revision() == 1
 
   Road { span, strips: List.filled(Lane.all.size, Strip(span)) }
 }
@@ -127,15 +132,17 @@ pub fn Road.after(self, made: Edit) -> Road {
     if made.lanes.has(lane) { @strip(lane).after(made.span, made.change) } else { @strip(lane) }
   })
 
-  Road { span: @span, strips }
+  Road { ..self, strips }
 }
 
 // The road between other ends. What's added is requested, at the road's revision.
 pub fn Road.with_ends(self, ends: Span) -> Road {
   require not ends.is_empty()
 
+  if ends == @span { return self }
   revision = @revision()
-  Road { span: ends, strips: @strips.map(strip => strip.with_ends(ends, revision)) }
+  strips = @strips.map(strip => strip.with_ends(ends, revision))
+  Road { span: ends, strips, least_revision: revision }
 }
 
 // The parts of cards that a change would alter, as they are before it.
@@ -168,15 +175,15 @@ pub fn Road.pieces_of(self, made: Edit) -> List<Edit> {
   lanes_by_span.map((span, lanes) => Edit { lanes, span, change: made.change })
 }
 
-// The newest drawing that's been issued for any part of the road.
+// The newest drawing that's been issued for any part of the road, even one that's since been cut off.
 pub fn Road.revision(self) -> Revision {
   claim every strip in @strips {
     every card in strip.cards { card.state.revision <= result }
   }
 
-  claim result == 1 or @has_revision(result)
+  claim result >= @least_revision and (result == @least_revision or @has_revision(result))
 
-  var newest: Revision = 1
+  var newest: Revision = @least_revision
   for strip in @strips {
     for card in strip.cards { newest = max(newest, card.state.revision) }
   }

@@ -40,11 +40,18 @@ type Step =
   | drive_side(Side, Slow, Slow, Slow)
   | setback(Lane, Offset, Offset, Setback, Slow)
   | set_crew(Offset, Lead)
+  | change_ends(Offset, Offset)
 
 type Steps = List<Step> where it.size <= 12
 
-// `feet` and `rigs` have an item for each lane.
-type Model { feet: List<List<State>>, rigs: List<Rig?>, revision: Int = 1 }
+// `feet` and `rigs` have an item for each lane. The road is just the feet between `from` and `to`.
+type Model {
+  feet: List<List<State>>,
+  rigs: List<Rig?>,
+  revision: Int = 1,
+  from: Int = 0,
+  to: Int = length,
+}
 
 fn model_after(was: State, change: Change) -> State {
   restarted = State { status: :requested, revision: was.revision }
@@ -70,6 +77,7 @@ fn Model.change(edit self, lanes: [Lane], a: Int, b: Int, change: Change) -> Lis
   var altered = List<(Int, Int)>()
   for lane in lanes {
     for foot in min(a, b)..max(a, b) {
+      if not (@from <= foot < @to) { continue }
       now = model_after(@feet[Int(lane)][foot], change)
       if now != @feet[Int(lane)][foot] { altered.push((Int(lane), foot)) }
       @feet[Int(lane)][foot] = now
@@ -78,6 +86,23 @@ fn Model.change(edit self, lanes: [Lane], a: Int, b: Int, change: Change) -> Lis
 
   if not altered.is_empty() and change is :redesign(revision) { @revision = revision }
   altered
+}
+
+fn Model.change_ends(edit self, from: Int, to: Int) {
+  for lane in Lane.all {
+    for foot in 0..length {
+      stays = @from <= foot < @to and from <= foot < to
+      if not stays {
+        @feet[Int(lane)][foot] = State { status: :requested, revision: @revision }
+      }
+    }
+
+    if edit @rigs[Int(lane)] is some(rig) and not (from <= rig.offset <= to) {
+      rig.offset = if (rig.offset - from).abs() < (rig.offset - to).abs() { from } else { to }
+    }
+  }
+
+  (@from, @to) = (from, to)
 }
 
 fn lane_below(lane: Lane) -> Lane? {
@@ -119,18 +144,18 @@ fn Model.obstacle(self, lane: Lane, a: Int, b: Int, change: Change) -> Obstacle?
   none
 }
 
-fn feet_ahead(rig: Rig) -> List<Int> {
+fn Model.feet_ahead(self, rig: Rig) -> List<Int> {
   if rig.heading == :up {
-    List.filled_by(length - rig.offset, n => rig.offset + n)
+    List.filled_by(@to - rig.offset, n => rig.offset + n)
   } else {
-    List.filled_by(rig.offset, n => rig.offset - 1 - n)
+    List.filled_by(rig.offset - @from, n => rig.offset - 1 - n)
   }
 }
 
 // How far a machine can go, and how much it builds on the way.
 fn Model.runway(self, lane: Lane, rig: Rig) -> (Int, Int) {
   var distance = 0, work = 0
-  for foot in feet_ahead(rig) {
+  for foot in @feet_ahead(rig) {
     status = @feet[Int(lane)][foot].status
     if status is :requested | :staked { break }
     distance += 1
@@ -150,7 +175,7 @@ fn Model.log(edit self, distances: [(Lane, Int)]) -> Bool {
   for (lane, distance) in distances.sorted_by(it => Int(it.0.layer)) {
     rig = next.rigs[Int(lane)] else return false
     if distance > next.runway(lane, rig).0 { return false }
-    for foot in feet_ahead(rig)[..distance] {
+    for foot in @feet_ahead(rig)[..distance] {
       if not next.is_built(lane, foot) and not next.has_ground(lane, foot) { return false }
       next.feet[Int(lane)][foot].status = :built
     }
@@ -165,7 +190,7 @@ fn Model.log(edit self, distances: [(Lane, Int)]) -> Bool {
 // Where a machine gets to by building this much, on the ground that there is now.
 fn Model.worked(self, lane: Lane, rig: Rig, work: Int) -> Int {
   var distance = 0, left = work
-  for foot in feet_ahead(rig) {
+  for foot in @feet_ahead(rig) {
     if left == 0 { break }
     if not @is_built(lane, foot) {
       if @feet[Int(lane)][foot].status != :checked or not @has_ground(lane, foot) { break }
@@ -209,7 +234,7 @@ data Stop { lane: Lane, from: Int, end: Int, work: Int, pace: Int, need: Text }
 // sets off this many tenths of a day after the first morning.
 fn Model.stall(self, lane: Lane, rig: Rig, mornings: [Model], tenths: Int) -> Stop {
   var distance = 0, work = 0, need = "nothing"
-  for foot in feet_ahead(rig) {
+  for foot in @feet_ahead(rig) {
     status = @feet[Int(lane)][foot].status
     if status != :built {
       morning = mornings[min((rig.pace * tenths / 10 + work) / rig.pace, mornings.size - 1)]
@@ -262,7 +287,7 @@ fn Model.needs(self, lead: Int, spacing: Int) -> List<Need> {
   for lane in Lane.all {
     rig = @rigs[Int(lane)] else continue
     var work = 0, interval: (Int, State)? = none, work_at_interval = 0, is_waiting = false
-    for foot in feet_ahead(rig) {
+    for foot in @feet_ahead(rig) {
       state = @feet[Int(lane)][foot]
       here = ((start + foot) / spacing, state)
       if interval != here { (interval, work_at_interval) = (here, work) }
@@ -338,9 +363,10 @@ fn expect_same_plan(job: Job, model: Model) {
 }
 
 fn expect_same_cards(road: Road, model: Model) {
+  expect road.span == Span.between(start + model.from, start + model.to)
   for lane in Lane.all {
     feet = road.strip(lane).cards.flat_map(card => List.filled(card.span.length(), card.state))
-    expect feet == model.feet[Int(lane)]
+    expect feet == model.feet[Int(lane)][model.from..model.to]
   }
 }
 
@@ -431,6 +457,16 @@ fn log_day(edit job: Job, edit model: Model, distances: [(Lane, Int)]) {
   expect job.log_day(moves, Clock.now()) == model.log(distances)
 }
 
+// The form refuses ends that share no foot with the road.
+fn change_ends(edit job: Job, edit model: Model, from: Int, to: Int) {
+  if max(from, model.from) >= min(to, model.to) { return }
+  before = copy job
+  model.change_ends(from, to)
+  job.change_ends(Span.between(start + from, start + to))
+  expect (job.name, job.units, job.crew, job.diary)
+    == (before.name, before.units, before.crew, before.diary)
+}
+
 fn take_step(edit job: Job, edit model: Model, step: Step) {
   match step {
     :move(lane, a, b, from, to) => make(edit job, edit model, [lane], a, b, :move(from, to))
@@ -442,7 +478,9 @@ fn take_step(edit job: Job, edit model: Model, step: Step) {
       lanes = Lane.all.filter(lane => ticked.has(lane))
       make(edit job, edit model, lanes, a, b, :redesign(model.revision + 1))
     }
-    :place(lane, rig) => {
+    :place(lane, drawn) => {
+      // A machine can only be placed on the road, however short that has become.
+      rig = Rig { ..drawn, offset: drawn.offset.clamp(model.from, model.to) }
       model.rigs[Int(lane)] = rig
       job.place(Machine {
         lane,
@@ -472,6 +510,7 @@ fn take_step(edit job: Job, edit model: Model, step: Step) {
       set_back(edit job, edit model, made, distance)
     }
     :set_crew(spare, lead) => job.crew = Crew { capacity: 50 + spare, lead }
+    :change_ends(a, b) => change_ends(edit job, edit model, min(a, b), max(a, b))
   }
 }
 
@@ -493,9 +532,7 @@ fn opening() -> List<Step> {
   steps + [:redesign([:left_base, :right_paving], 180, 210)]
 }
 
-test "a job agrees with a model that goes a foot at a time" (units: Units, steps: Steps) {
-  set_time_limit(120s)
-
+fn expect_same_through(steps: [Step], units: Units) {
   // The job was saved with some work built on nothing.
   var road = Road(Span.between(start, start + length))
   var model = Model {
@@ -518,6 +555,20 @@ test "a job agrees with a model that goes a foot at a time" (units: Units, steps
   }
 
   expect json.try_decode<Job>(json.encode(job)) == job
+}
+
+test "a job agrees with a model that goes a foot at a time" (units: Units, steps: Steps) {
+  set_time_limit(120s)
+  expect_same_through(steps, units)
+}
+
+// Drawn steps seldom move the ends twice, which they have to for any road to be added.
+test "a job whose ends keep moving agrees with the model" (units: Units, seed: u32, step: Step) {
+  set_time_limit(120s)
+  var rng = random.new(seed)
+  moves: List<Step> =
+    List.filled_by(4, _ => :change_ends(rng.below(length + 1), rng.below(length + 1)))
+  expect_same_through(moves[..2].list() + [step] + moves[2..].list(), units)
 }
 
 // Most of this road is ready, and the machines on a side mostly follow each other, so that they

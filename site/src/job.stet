@@ -112,11 +112,11 @@ spec fn keeps_other_machines(was: Job, now: Job, lane: Lane) -> Bool {
   }
 }
 
-// Moves the ends of the road. A machine that would be left off it goes to the nearer end.
+// Moves the ends of the road. A machine that has to move with them builds nothing.
 pub fn Job.change_ends(edit self, ends: Span) {
   require @road.span.overlaps(ends)
 
-  @machines = @machines.map(it => Machine { ..it, position: ends.nearest(it.position) })
+  @machines = @machines.map(it => it.kept_within(ends))
   @road = @road.with_ends(ends)
 }
 

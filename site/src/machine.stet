@@ -36,6 +36,11 @@ pub fn Machine.far_end(self, span: Span) -> Station {
   if @heading == :up { span.to } else { span.from }
 }
 
+// A machine that's beyond these ends goes to the nearer one.
+pub fn Machine.kept_within(self, ends: Span) -> Machine {
+  Machine { ..self, position: ends.nearest(@position) }
+}
+
 // The road between the machine and a station.
 pub fn Machine.way_to(self, station: Station) -> Span { Span.between(@position, station) }
 

@@ -3,6 +3,7 @@
 import json
 import random
 import ./card { Card, Change, State, Status }
+import ./ends { cost_of_ends }
 import ./forecast { Forecast }
 import ./ground { Obstacle, obstacle_to }
 import ./helpers { advanced, saved_with }
@@ -460,11 +461,26 @@ fn log_day(edit job: Job, edit model: Model, distances: [(Lane, Int)]) {
 // The form refuses ends that share no foot with the road.
 fn change_ends(edit job: Job, edit model: Model, from: Int, to: Int) {
   if max(from, model.from) >= min(to, model.to) { return }
-  before = copy job
+  (before, was, ends) = (copy job, copy model, Span.between(start + from, start + to))
   model.change_ends(from, to)
-  job.change_ends(Span.between(start + from, start + to))
+  job.change_ends(ends)
   expect (job.name, job.units, job.crew, job.diary)
     == (before.name, before.units, before.crew, before.diary)
+
+  cost = cost_of_ends(before, ends)
+  gone = was.feet_not_in(model)
+  lost = was.feet.flat_map(feet => gone.map(foot => feet[foot].status))
+  expect (cost.added, cost.cut_off) == (model.feet_not_in(was).size, gone.size)
+  expect cost.stakes == lost.count(status => status is :staked | :checked)
+  expect cost.built == lost.count(status => status == :built)
+  expect cost.moved
+    == Lane.all
+      .filter(lane => model.rigs[Int(lane)] != was.rigs[Int(lane)])
+      .filter_map(lane => job.machine_in(lane))
+}
+
+fn Model.feet_not_in(self, other: Model) -> List<Int> {
+  List.filled_by(@to - @from, n => @from + n).filter(foot => not (other.from <= foot < other.to))
 }
 
 fn take_step(edit job: Job, edit model: Model, step: Step) {

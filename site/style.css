@@ -26,6 +26,8 @@
   display: grid; place-items: center; min-width: 1.25rem; height: 1.25rem; border-radius: 1rem;
   font-size: .75rem; font-weight: 700; color: var(--card); background: var(--task); print-color-adjust: exact;
 }
+.cost { margin: 0; padding: .625rem .875rem; border-radius: var(--radius); list-style: none; font-size: .875rem; background: var(--muted) }
+.cost li { margin: 0 }
 footer .apart { margin-right: auto }
 .problem { min-height: 1lh; margin: 0; font-size: .8125rem; color: var(--flag) }
 

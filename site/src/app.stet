@@ -8,6 +8,7 @@ import ./board { Board }
 import ./crew_dialog { CrewDialog }
 import ./day_dialog { DayDialog }
 import ./desk
+import ./ends_dialog { EndsDialog }
 import ./headline { Headline }
 import ./help_dialog { HelpDialog }
 import ./job_menu { JobMenu, NewJobDialog, OpenFileDialog, RenameDialog }
@@ -108,6 +109,7 @@ view Dialogs() {
     :day => <DayDialog/>
     :new_job => <NewJobDialog/>
     :rename => <RenameDialog/>
+    :ends => <EndsDialog/>
     :open_file => <OpenFileDialog/>
     :help => <HelpDialog><shortcuts.Sheet commands={commands}/></HelpDialog>
     :damage => <DamageDialog/>

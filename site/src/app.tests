@@ -33,6 +33,9 @@ test "the page and its dialogs fit a phone" {
     expect not tab.overflows_horizontally(css("dialog"))
     tab.press("escape")
   }
+
+  pick(tab, "Change the ends…")
+  expect not tab.overflows_horizontally(css("dialog"))
 }
 
 test "the printout is the crew's list" {

@@ -61,6 +61,7 @@ type Way =
   | machine
   | removal
   | rename
+  | ends
   | new_job
   | sample
   | file
@@ -97,6 +98,10 @@ fn get_ready(tab: BrowserTab, way: Way) {
       pick(tab, "Rename…")
       tab.type("Name", "Bypass")
     }
+    :ends => {
+      pick(tab, "Change the ends…")
+      type_range(tab, "90+00", "145+00")
+    }
     :new_job => {
       pick(tab, "Start a new job…")
       tab.type("Name", "Bypass")
@@ -121,6 +126,7 @@ fn take_last_step(tab: BrowserTab, way: Way) {
     :day => tab.click("Mark it built")
     :crew | :machine | :rename => tab.click("Save")
     :removal => tab.click("Remove")
+    :ends => tab.click(css("dialog button.primary"))
     :new_job => tab.click("Start")
     :sample => tab.click("Load it")
     :file => tab.drop_files(css(".drop-zone"), ["bypass.json"])

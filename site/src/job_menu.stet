@@ -10,7 +10,7 @@ import ./forms { FormDialog, RangeFields }
 import ./job { Job }
 import ./overlay
 import ./sample { sample_job }
-import ./span { Span, last_station }
+import ./span { every_station }
 import ./typed_range { TypedRange }
 import ./units { Units }
 
@@ -21,6 +21,7 @@ pub view JobMenu() {
     }
     <MenuItem on.click={overlay.open(:new_job)}>"Start a new job…"</MenuItem>
     <MenuItem on.click={overlay.open(:rename)}>"Rename…"</MenuItem>
+    <MenuItem on.click={overlay.open(:ends)}>"Change the ends…"</MenuItem>
     <MenuItem on.click={save_copy()}>"Save a copy"</MenuItem>
     <SaveUnreadItem/>
     <MenuItem on.click={overlay.open(:open_file)}>"Open a copy…"</MenuItem>
@@ -69,7 +70,7 @@ pub view NewJobDialog() {
   var units = desk.job.units
   var typed = TypedRange {}
 
-  live reading = @typed.read(@units, Span { from: 0, to: last_station })
+  live reading = @typed.read(@units, every_station)
 
   <FormDialog title="Start a new job" about={replacement_warning()}>
     <form on.submit={replace_job(Job(@name.trim(), @units, @reading.span() else return))}>

@@ -2,6 +2,7 @@ import random
 import test_tabs { BrowserTab, css, open_tab, role, wait }
 import ./machine { Machine }
 import ./screen { cards, headline, pick, type_range }
+import ./span { Span }
 
 with test_tabs
 

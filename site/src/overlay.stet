@@ -11,6 +11,7 @@ pub type Overlay =
   | machine(Lane)
   | new_job
   | rename
+  | ends
   | open_file
   | help
 

@@ -15,6 +15,9 @@ pub type Length = Int where 0 <= it <= last_station
 pub data Span { from: Station, to: Station } where from <= to
 pub Span is Json
 
+// Where a job's ends may be.
+pub const every_station = Span { from: 0, to: last_station }
+
 pub fn Span.between(a: Station, b: Station) -> Span { Span { from: min(a, b), to: max(a, b) } }
 
 pub fn Span.length(self) -> Int { @to - @from }

@@ -1,5 +1,5 @@
 // A range of stations as it's being typed.
-import ./span { Span, Station }
+import ./span { Span, Station, every_station }
 import ./units { Units }
 
 pub data TypedRange { from: Text = "", to: Text = "" }
@@ -25,6 +25,16 @@ pub fn TypedRange.read(self, units: Units, road: Span) -> Reading {
   if not road.covers(span) { return :wrong(where_the_road_is(units, road)) }
   if span.is_empty() { return :wrong("The two stations have to differ.") }
   :valid(span)
+}
+
+// Reads new ends for a road. They're written as a new job's are, but have to keep some of it.
+pub fn TypedRange.read_ends(self, units: Units, road: Span) -> Reading {
+  reading = @read(units, every_station)
+  if reading is :valid(ends) and not ends.overlaps(road) {
+    return :wrong("The new range has to share some length with the old one, {units.range(road)}.")
+  }
+
+  reading
 }
 
 // Says what's wrong, unless the text is a station on the road.

@@ -3,6 +3,7 @@ import ./desk
 import ./ends { cost_of_ends }
 import ./forms { FormDialog, RangeFields }
 import ./overlay
+import ./road_map
 import ./span { Span }
 import ./typed_range { TypedRange }
 
@@ -13,7 +14,9 @@ pub view EndsDialog() {
 
   fn submit() {
     ends = @reading.span() else return
+    was = copy desk.job.road.span
     desk.change(it => it.change_ends(ends))
+    if desk.job.road.span != was { road_map.show_whole_road() }
     overlay.close()
   }
 

@@ -134,6 +134,24 @@ test "ends that can't be used are refused with a reason, and the same ends are n
   expect tab.texts(css("h1")) == ["Route 9 widening (sample)"]
 }
 
+test "the map shows the whole road once the ends have moved, and not before" {
+  tab = open_tab("/")
+  start_job(tab, "In feet, as 12+50", "10+00", "30+00")
+  tab.type("Start of the map", "50")
+  tab.type("End of the map", "75")
+  expect change_ends(tab, "10+00", "30+00") == ["No road is added.", "No road is cut off."]
+  expect tab.texts(css(".ruler span"))[..2] == ["20+00", "20+50"]
+
+  expect change_ends(tab, "29+99", "50+00") == [
+    "2,000 ft is added, as Requested at Rev 1.",
+    "1,999 ft is cut off, with no stakes and no built work.",
+  ]
+  expect (tab.value("Start of the map"), tab.value("End of the map")) == ("0", "100")
+  expect tab.texts(css(".ruler span")) == ["30+00", "35+00", "40+00", "45+00", "50+00"]
+  expect tab.attribute(css("[data-lane=left_base] .band"), "aria-label")
+    == "Requested, 29+99 – 50+00"
+}
+
 test "a job that has lost its newest cards opens from a copy, and keeps its revision" {
   tab = open_tab("/")
   expect change_ends(tab, "125+00", "147+00")[2..]

@@ -11,9 +11,13 @@ import ./road { Road }
 import ./scale { Scale }
 import ./track { Track }
 
-pub view RoadMap() {
-  var zoom = Range { low: 0, high: 100 }
+const whole_road = Range { low: 0, high: 100 }
 
+var zoom = whole_road
+
+pub fn show_whole_road() { @zoom = whole_road }
+
+pub view RoadMap() {
   live scale = Scale.zoomed(desk.job.road.span, @zoom.low, @zoom.high)
 
   <section class="map panel" aria-label="Map of the road">

@@ -115,6 +115,37 @@ spec fn keeps_other_machines(was: Job, now: Job, lane: Lane) -> Bool {
 // Moves the ends of the road. A machine that has to move with them builds nothing.
 pub fn Job.change_ends(edit self, ends: Span) {
   require @road.span.overlaps(ends)
+  claim @road.span == ends
+  claim identical(self, Job { ..old self, road: @road, machines: @machines })
+  claim if ends == (old @road).span { self == old self }
+
+  // A foot that stays keeps just what was recorded for it, and one that's added is requested.
+  claim every lane: Lane {
+    every foot in ends.from..ends.to {
+      if (old @road).span.has(foot) {
+        @road.at(lane, foot) == (old @road).at(lane, foot)
+      } else {
+        @road.at(lane, foot) == State { status: :requested, revision: (old @road).revision() }
+      }
+    }
+  }
+
+  // A machine only moves if it's beyond an end, and then just to that end.
+  claim @machines.size == (old @machines).size and every i, was in old @machines {
+    position = if was.position < ends.from {
+      ends.from
+    } else if was.position > ends.to {
+      ends.to
+    } else {
+      was.position
+    }
+
+    @machines[i] == Machine { ..was, position }
+  }
+
+  // No number is issued twice, and no work is left on nothing.
+  claim @road.revision() == (old @road).revision()
+  claim keeps_ground(old @road, @road)
 
   @machines = @machines.map(it => it.kept_within(ends))
   @road = @road.with_ends(ends)

@@ -3,7 +3,7 @@ import json { Json }
 import ./card { Card, Change, Revision, State, Status, can_move, last_revision }
 import ./lane { Lane, Layer, Side }
 import ./span { Span }
-import ./strip { Strip, changed }
+import ./strip { Strip, changed, kept_or_added }
 
 type SoundRevision = Int where 1 <= it <= last_revision
 
@@ -138,10 +138,23 @@ pub fn Road.after(self, made: Edit) -> Road {
 // The road between other ends. What's added is requested, at the road's revision.
 pub fn Road.with_ends(self, ends: Span) -> Road {
   require not ends.is_empty()
+  claim result.span == ends and result.revision() == @revision()
+  claim if ends == @span { identical(result, self) }
+  claim every lane: Lane {
+    every foot in ends.from..ends.to {
+      result.at(lane, foot) == kept_or_added(@strip(lane), foot, @revision())
+    }
+  }
 
   if ends == @span { return self }
   revision = @revision()
   strips = @strips.map(strip => strip.with_ends(ends, revision))
+  prove every lane: Lane {
+    every card in strips[Int(lane)].cards { card.state.revision <= revision }
+  } by {
+    prove strips[Int(lane)].at(card.span.from) == card.state
+  }
+
   Road { span: ends, strips, least_revision: revision }
 }
 
@@ -175,7 +188,8 @@ pub fn Road.pieces_of(self, made: Edit) -> List<Edit> {
   lanes_by_span.map((span, lanes) => Edit { lanes, span, change: made.change })
 }
 
-// The newest drawing that's been issued for any part of the road, even one that's since been cut off.
+// The newest drawing that's been issued for any part of the road, even one that's since been cut
+// off.
 pub fn Road.revision(self) -> Revision {
   claim every strip in @strips {
     every card in strip.cards { card.state.revision <= result }

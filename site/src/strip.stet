@@ -92,14 +92,36 @@ pub fn Strip.after(self, span: Span, change: Change) -> Strip {
   Strip { span: @span, cards }
 }
 
+// What a foot between the new ends should say.
+pub spec fn kept_or_added(strip: Strip, foot: Int, revision: Revision) -> State {
+  strip.at(foot) else State { status: :requested, revision }
+}
+
 // The same cards between other ends. Road that's added is requested, at this revision.
 pub fn Strip.with_ends(self, ends: Span, revision: Revision) -> Strip {
   require not ends.is_empty() and revision <= last_revision
+  claim result.span == ends
+  claim every foot in ends.from..ends.to { result.at(foot) == kept_or_added(self, foot, revision) }
 
   (kept, added) = (@span.within(ends), State { status: :requested, revision })
   var cards = List<Card>()
   append(edit cards, Span { from: ends.from, to: kept.from }, added)
-  for card in @within(ends) { append(edit cards, card.span, card.state) }
+  parts = @within(ends)
+  for i, part in parts {
+    invariant covers_exactly(cards, Span {
+      from: ends.from,
+      to: if i == 0 { kept.from } else { parts[i - 1].span.to },
+    })
+
+    invariant every made in cards {
+      every foot in made.span.from..made.span.to {
+        kept_or_added(self, foot, revision) == made.state
+      }
+    }
+
+    append(edit cards, part.span, part.state)
+  }
+
   append(edit cards, Span { from: kept.to, to: ends.to }, added)
   Strip { span: ends, cards }
 }

@@ -29,6 +29,11 @@ pub fn TypedRange.read(self, units: Units, road: Span) -> Reading {
 
 // Reads new ends for a road. They're written as a new job's are, but have to keep some of it.
 pub fn TypedRange.read_ends(self, units: Units, road: Span) -> Reading {
+  claim every ends: Span {
+    (result == :valid(ends))
+      == (@read(units, every_station) == :valid(ends) and road.overlaps(ends))
+  }
+
   reading = @read(units, every_station)
   if reading is :valid(ends) and not ends.overlaps(road) {
     return :wrong("The new range has to share some length with the old one, {units.range(road)}.")

@@ -167,3 +167,16 @@ test "a job that has lost its newest cards opens from a copy, and keeps its revi
   other.click("Design change")
   expect other.is_visible("Issue Rev 3")
 }
+
+test "the sample can grow to the longest road, and shrink to a foot" {
+  tab = open_tab("/")
+  expect change_ends(tab, "0", "99999+99")[0] == "9,991,999 ft is added, as Requested at Rev 2."
+  expect headline(tab).starts_with("Grader 12 runs out of stakes in 0.4 days.")
+  expect change_ends(tab, "99999+98", "99999+99")[1..3] == [
+    "9,999,998 ft is cut off, with 8,550 ft of stakes and 15,900 ft of built work.",
+    "Grader 14 moves to 99999+98.",
+  ]
+  tab.reload()
+  expect cards(tab, "requested")
+    == Lane.all.map(lane => "99999+98 – 99999+99 {lane.label} · 1 ft · Rev 2")
+}

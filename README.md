@@ -73,18 +73,21 @@ These are **proved**, for every road and every foot (or meter) of it:
 20. No change to the cards, and no day's log, leaves a foot built over an unbuilt one, unless it already was. A change to a lane is refused exactly when it would build a foot with no ground, or send one back from under built work, and then nothing changes.
 21. The ground that a forecast counts on is what's built now, and what the machine directly below will have crossed by each of the next 100 mornings. Each day that machine builds its whole pace, unless it runs out of stakes, road or ground of its own.
 22. Every foot of staking that's needed within the lead is named exactly once: numbered, not fitting, or waiting on the layer below. No foot that's numbered or doesn't fit lacks ground. The waiting lines have their true status and revision, are in order of lane and then of station, and go less than an interval past the lead.
+23. When the ends move, every foot that's on the road both before and after keeps just what was recorded for it, and every foot that's added is requested at the job's revision. That revision stays the same, whatever is cut off, and no work is newly left on nothing.
+24. When the ends move, a machine that's beyond one goes to that end, and nothing else about any machine changes, so each is still on the road. The diary, name, units and crew are as they were, and the same ends change nothing. Typed ends are accepted exactly when a new job's would be and they share some length with the road.
 
 The proofs stop at the values that the views are given and the changes that they ask for. No claim says what's drawn, or that a view passes the right ones. The exception is rule 5's newer revision, which every caller of `Job.make` has to prove, and which the page checks on every change. Rules 8 and 9, and the start of 10, are stated in plan_rules.stet.
 
 These are **checked as the page runs**:
 
-- A saved job or an opened file is refused if it breaks rule 1, has matching neighbors that aren't merged, has a machine off the road or two in a lane, or has a card that was built to a revision no older than its own, or that's past Rev 999999.
-- A machine that's placed has to be on the road, and a day's moves have to be fair. The forms check those first.
+- A saved job or an opened file is refused if it breaks rule 1, has matching neighbors that aren't merged, has a machine off the road or two in a lane, or has a card that was built to a revision no older than its own, or anything past Rev 999999.
+- A machine that's placed has to be on the road, a day's moves have to be fair, and new ends have to share some length with the road. The forms check those first.
 - A change, an Undo or a Redo is saved only over the job that's on the screen.
 
 These are only **tested**:
 
 - The lengths shown before a change, that the diary names just the feet that it altered, and that a stretch on the list is one task and not several. A slow model that goes a foot at a time checks these, along with the cards, the forecasts and the list, for six machines and several revisions, in feet and in meters.
+- What the form says that new ends would add, cut off and move, which the slow model checks too, and that the job then opens after a reload or from a saved copy.
 - That a change entered with stations leaves the same diary as logging them first, and that the cost shown allows for them.
 - That a card in either waiting section is one line and not several.
 - That the stretch named in a refusal is the first one in the way and all of it, which machines a setback's cost names, and which stall First stall gives as the soonest for stakes.
@@ -107,6 +110,7 @@ These are only **tested**:
 - The job is kept in the browser's local storage. A browser that's killed can lose its last minute of saves.
 - If another tab has changed the job and this one hasn't heard, this one's next change is refused, with a message, and it catches up.
 - If a save fails, the tab keeps its changes, and the browser asks before it's closed. If another tab then saves, this one refuses more changes until it's reloaded, and can still save a copy.
+- A card's "Latest changes here" comes from the diary, so on road that was cut off and added again it still lists the earlier work.
 - A job's units are fixed once it's started.
 
 ## The code
@@ -115,7 +119,7 @@ It's all in site/src.
 
 | | Files |
 |-|-|
-| The rules, with no page in them | span, units, lane, card, strip, road, ground, machine, schedule, forecast, plan, waiting, diary, job, scene, scale, typed_range |
+| The rules, with no page in them | span, units, lane, card, strip, road, ground, machine, schedule, forecast, plan, waiting, diary, job, ends, scene, scale, typed_range |
 | What the list promises, and its lemmas | plan_rules, proofs/plan |
 | The state | desk, overlay, and sample for a first visit |
 | The views | app, and the rest, each beside its styles and tests |

@@ -49,40 +49,69 @@ A foot **has ground** when the foot directly beneath it is built, flagged or not
 
 ## The rules that it keeps
 
-These are **proved**, for every road and every foot (or meter) of it:
+The numbered rules are **proved**, for every road and every foot (or meter) of it. They share three limits:
 
-1. For each side and layer, the cards cover the road exactly, with no gaps or overlaps.
-2. A change alters nothing outside its range and its lanes. So splitting and merging never change what's recorded for a foot, and neighbors merge only when their status, revision and flag all match. When those match, they always merge.
-3. A new job is requested from end to end. Work moves forward one step at a time, and any card can go back to Requested. Nothing is checked that wasn't staked, or built that wasn't checked, and stakes never pass from one revision to another.
-4. Damage sends the stakes in its range back to Requested, and leaves built work alone.
-5. A design change recalls all the unbuilt stakes in its range, and flags everything built there. Its revision is newer than any on the road, and no change to the cards lowers the road's revision. A flag names the older revision that the work was built to, and only goes when the work is accepted or sent back.
-6. The board's four columns hold each card that the filters let through exactly once, under its own status and in the road's order, and hold nothing else.
-7. Every machine is forecast once, against the cards and the ground of its own side and layer. Its stall is the first unbuilt foot ahead of it that isn't checked, or has no ground on the morning of the day that it gets there, and is for the layer below exactly when there's no ground. Its time is that of building the checked feet on the way, at its own pace. The first stall is the one with the least time to go.
-8. Tomorrow's numbered list fits in the crew's day, and names only stretches that are waiting ahead of a machine and short of the first gap in its ground, with their true status, revision and time. The soonest comes first, and no foot is named twice.
-9. Short of those gaps, the list leaves out nothing more urgent than what it has, to within one interval between stakes. Work is only left over when the list has something on it and less than an interval of room.
-10. Once the list is staked and checked, no machine runs out of stakes short of its first gap, within the lead or, if some work didn't fit, before the time given for that work. The closing sentence is given the first stall of either kind on those cards, and is given none only if there's none within the lead.
-11. A day's moves are accepted exactly when none is backward, each crosses only checked or built road, and all that they build has ground or gets it from another of them. Each machine ends at the logged station, what it crossed is built, and every other foot and machine stays as it was. A day is logged whole or not at all, only adds to the diary, and leaves the job's name, units and crew alone.
-12. Placing or removing a machine changes nothing but that lane's machine.
-13. The station offered for a day's work is one that the machine gets to by building its whole pace, unless it runs out of stakes, logged ground or road first. Logging it builds nothing without ground.
-14. The map is given every machine, with a true forecast for the cards that it's given. Outside a preview, those are the job's own cards and positions. A preview builds no foot that lacked ground on the morning of the day that's shown, and none over a foot that it leaves unbuilt.
-15. No job makes the working out of the columns, the forecasts, the list, what's waiting or the next revision panic.
-16. A machine counts as held up by a design change or damage exactly when that takes away a checked foot between the machine and the end of its stakes. Picking those machines out for the form is only tested.
-17. A design change or damage that's entered with machines' stations is accepted exactly when logging those stations would be, and leaves the cards and machines as logging them and then entering it would. If it's refused, nothing changes. Whatever a machine crossed within a design change is flagged, with the revision that it was built to.
-18. The layer below a stretch counts as flagged exactly when some foot of it is, on the same side and one layer down.
-19. Every requested or staked foot behind a machine is named once as waiting there, with its true status and revision, and no other foot is. The lines are in order of lane and then of station.
-20. No change to the cards, and no day's log, leaves a foot built over an unbuilt one, unless it already was. A change to a lane is refused exactly when it would build a foot with no ground, or send one back from under built work, and then nothing changes.
-21. The ground that a forecast counts on is what's built now, and what the machine directly below will have crossed by each of the next 100 mornings. Each day that machine builds its whole pace, unless it runs out of stakes, road or ground of its own.
-22. Every foot of staking that's needed within the lead is named exactly once: numbered, not fitting, or waiting on the layer below. No foot that's numbered or doesn't fit lacks ground. The waiting lines have their true status and revision, are in order of lane and then of station, and go less than an interval past the lead.
-23. When the ends move, every foot that's on the road both before and after keeps just what was recorded for it, and every foot that's added is requested at the job's revision. That revision stays the same, whatever is cut off, and no work is newly left on nothing.
-24. When the ends move, a machine that's beyond one goes to that end, and nothing else about any machine changes, so each is still on the road. The diary, name, units and crew are as they were, and the same ends change nothing. Typed ends are accepted exactly when a new job's would be and they share some length with the road.
+- **The screen isn't proved.** No claim says what's drawn, or that a form passes on what you typed. The forms that ask for a machine's station also check it themselves first, and that check is only tested.
+- **A change** is moving a card, accepting flagged work, damage or a design change. Undo, Redo and opening another job replace the whole job, so they can take away a flag or lower the revision.
+- **Only a machine's first stop is forecast.** One that waits for the layer below, and then runs out of stakes, isn't counted when First stall names "the first to run out of stakes".
 
-The proofs stop at the values that the views are given and the changes that they ask for. No claim says what's drawn, or that a view passes the right ones. The exception is rule 5's newer revision, which every caller of `Job.make` has to prove, and which the page checks on every change. Rules 8 and 9, and the start of 10, are stated in plan_rules.stet.
+A **lane** is one layer on one side. The **lead** is the number of days that the crew tries to stay ahead. An **interval** is the distance between stakes, 50 ft or 20 m. A machine's **ground ends** at the first unbuilt foot ahead of it that has no ground now.
+
+**The cards**
+
+1. In each lane, the cards cover the road exactly, with no gaps or overlaps.
+2. A change alters nothing outside its range and its lanes, so splitting and merging never change what's recorded for a foot. Neighbors merge exactly when their status, revision and flag all match.
+3. A new job is Requested from end to end. Work moves forward one step at a time, so nothing is checked that wasn't staked, or built that wasn't checked. Stakes never pass from one revision to another. Any card can go back to Requested, unless rule 4 stops it.
+4. No change, and no day's log, leaves a foot built over an unbuilt one, unless it already was. A change is refused whole if it would build a foot with no ground, or send one back from under built work. The other layers stop nothing else.
+5. Damage sends the stakes in its range back to Requested, and leaves built work alone.
+6. A design change recalls all the unbuilt stakes in its range, and flags everything that's recorded as built there. Its revision is newer than any on the road, and no change lowers the job's revision.
+7. A flag names the revision that the work was built to. It stays until the work is accepted, sent back or cut off the road.
+8. The board holds each card that the filters let through exactly once, under its own status and in the road's order, and holds nothing else.
+
+**The machines and their work**
+
+9. Placing or removing a machine changes nothing but that lane's machine.
+10. A day's moves are accepted exactly when none is backward, each crosses only checked or built road, and all that they build has ground or gets it from another of them. The day is logged whole or not at all.
+11. Logging puts each machine at its logged station, and marks what it crossed as built. The diary is only added to, and nothing else changes.
+12. The station offered for a day's work is where the machine gets to at its pace, unless it runs out of stakes, logged ground or road first. Logging it builds nothing without ground.
+13. A design change or damage holds a machine up exactly when it takes away a checked foot between the machine and the end of its stakes. That the form asks about just those machines is only tested.
+14. Giving machines' stations with a design change or damage leaves the cards and machines as logging those stations first would, or changes nothing if that log would be refused. So a design change flags what they crossed within it, as far as the stations that you gave.
+
+**The forecast**
+
+15. Every machine is forecast once. It stalls at the first unbuilt foot ahead that isn't checked, or has no ground on the morning of the day that it gets there. The stall is for the layer below exactly when there's no ground.
+16. The time to a stall is the time to build the checked feet on the way, at the machine's own pace. The first stall is the one with the least time to go.
+17. The forecast counts as ground what's built now, and what the machine directly below will have crossed by each morning, for 100 days and no more. That machine builds its whole pace each day, unless it runs out of stakes, road or ground of its own.
+18. The map is given every machine, with a true forecast for the cards that it's given. Outside Play ahead, those are the job's own cards and positions. Play ahead builds no foot that still lacked ground on the morning of the day shown, and none over a foot that it leaves unbuilt.
+
+**The list,** which covers only lanes that have a machine
+
+19. The numbered tasks fit in the crew's day, with the soonest first and no foot named twice. Each is a requested or staked stretch between a machine and where its ground ends, with its true status, revision and time.
+20. Up to where each machine's ground ends, the tasks leave out nothing more urgent than what they have, to within an interval. Work is only left over when there's at least one task, and less than an interval of room.
+21. Once the tasks are staked and checked, no machine runs out of stakes within the lead, short of where its ground ends. If some work didn't fit, that holds only until the first of that work is needed.
+22. The closing sentence is given the first stall of either kind once the tasks are done, and is given none only if there's none within the lead.
+23. Every requested or staked foot that a machine needs within the lead is named exactly once: numbered, not fitting, or waiting on the layer below. No foot that's numbered or doesn't fit lacks ground, and what's waiting goes less than an interval past the lead.
+24. Every requested or staked foot behind a machine is named once as waiting there, and no other foot is. In both waiting sections, the lines have their true status and revision, and are in order of lane and then of station.
+25. The layer below a stretch counts as flagged exactly when some foot directly beneath it is.
+
+**Changing the ends**
+
+26. Every foot that's on the road both before and after keeps just what was recorded for it, and every foot that's added is Requested at the job's revision. That revision stays the same, whatever is cut off, and no work is newly left on nothing.
+27. A machine that's beyond an end goes to that end, so each is still on the road. Nothing else changes about the machines, or the diary, name, units and crew. The same ends change nothing at all.
+28. New ends are accepted exactly when a new job's would be and they share some length with the road.
+
+**Any job**
+
+29. Working out the board, the forecasts, the list or the next revision never panics.
+
+Rules 19 to 21 are stated in plan_rules.stet, and most of the others beside the code that they're about.
 
 These are **checked as the page runs**:
 
 - A saved job or an opened file is refused if it breaks rule 1, has matching neighbors that aren't merged, has a machine off the road or two in a lane, or has a card that was built to a revision no older than its own, or anything past Rev 999999.
 - A machine that's placed has to be on the road, a day's moves have to be fair, and new ends have to share some length with the road. The forms check those first.
-- A change, an Undo or a Redo is saved only over the job that's on the screen.
+- A design change's revision has to be newer than the job's when it's saved.
+- Nothing is saved, even by Undo or Redo, except over the job that's on the screen.
 
 These are only **tested**:
 

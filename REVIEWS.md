@@ -22,3 +22,35 @@ Each of these was seen, and keeps to README.md's rules, but could hurt a user. T
 5. **Built work that's cut off comes back as work to stake.** Change the sample's ends to 120+00 – 180+00, and then back. The list has five lines of "Stake 100+00 – 120+00" over finished road, and Right base's flag has gone, while that card's "Latest changes here" still says "Built". The form did give the built length, but not that some was flagged. Only Undo or a saved copy brings it back, and Undo is lost on a reload or when another tab saves.
 6. **The copy and the printout leave out what doesn't fit.** In the sample that's three stretches. The copy has no closing sentence either, so nothing in it says that the day is too short. Work in a lane with no machine, such as the sample's Right paving, isn't listed at all.
 7. **A stall after 100 days can be false, with no hint on the page.** On 0+00 – 600+00, with Left subgrade and Left base all checked, the subgrade built to a grader at 10+00, and a trimmer at 0+00, both doing 500 ft a day, First stall says "Trimmer runs out of subgrade in 102 days". It never would.
+
+## 2027-01-09, at 45602b4
+
+**One small bug was found.** This review looked where the one above didn't, again in Chromium only.
+
+### The bug
+
+**A flag can name a revision that the work wasn't built to, if the work was once accepted.**
+
+- **Input.** In the sample, open Right base 112+00 – 118+00, which says "Built to Rev 1", and choose "Accept 600 ft as built". Then issue a design change, Rev 3, over 110+00 – 120+00.
+- **The right answer.** All of Right base 110+00 – 120+00 is flagged "Built to Rev 1", as it is if nothing is accepted first. It was all built the day before Rev 2 was issued, and none of it was rebuilt. README.md's rule 7, which it calls proved, is "A flag names the revision that the work was built to", and it gives no exception.
+- **What the page did.** 112+00 – 118+00 says "Built to Rev 2", between two cards that say "Built to Rev 1", and still does after a reload. Rev 2 added a turn lane, so whoever judges the new flag is told that the base was built to a drawing with that lane, and it wasn't. The diary has the true story.
+
+The claim on `State.after` holds only "until it's accepted". If the owner wants accepted work to count as built to the newer drawing, then it's rule 7 and the flag's words that are wrong.
+
+### What was tried
+
+- Eight jobs worked from bare road to finished paving, 164 days in all, in feet and meters, with six machines heading up or down station. Each day the list was done through the cards' dialogs, and the log was taken as offered. Every job finished, and every evening's map was just what Play ahead had shown for it.
+- Moving cards by the keyboard, by their handles and by a finger. Drags on the map that end in another lane, outside the window or past a zoomed edge. A pinch, a swipe, and the dialog's slider on a card whose ends aren't on stakes.
+- The diary's search, filter and sorting, two time zones, and numbers typed in five locales. The key for Undo in the search box and under "Load the sample?". Logging the day while Play ahead runs.
+- Saving and opening copies of jobs with odd names, dropping a file on and beside its target, and clearing the site's data under an open tab. Windows from 320 to 1,920 pixels wide, a phone on its side, and printing a zoomed map.
+- With 2,400 cards, the page opened in 1.3 s, a design change took 1 s, and Play ahead took 8 s for its usual 7.
+
+### For the owner to decide
+
+Each of these was seen, and could hurt a user, but could fairly be wanted. The worst is first.
+
+1. **Ticking off a printed list can record stakes that nobody set.** Print the sample's list, and tick its six tasks in order. By their turn, the sheet's "Stake 160+00 – 163+50" has become 160+00 – 164+50, and its "Stake 145+00 – 146+00" has become 145+00 – 147+00. So 200 ft that the crew was never sent to ends up Checked, and machines are cleared to cross it. The rows do show the longer ranges, but nothing points out that they grew. The owner has settled that the list refills, but README.md warns only that its numbers change.
+2. **On a small screen, a design change can be issued with its cost and its questions out of sight.** In the sample, enter 120+00 – 155+00. In a window of 1280 × 720, "Issue Rev 3" is in view and ready, but every line of the cost has to be scrolled to. At 1366 × 650, so do two of the five machines that it asks about, and at 390 × 664, four. A machine that's missed keeps its old station, so its work today isn't flagged.
+3. **A search of the diary misses entries that apply.** Issue a design change over 150+00 – 155+00 with every lane ticked. A search for "Left subgrade" leaves it out, since it reads "All sides and layers", and "152+00" finds nothing. Dates can't be searched, and have no year, so entries a year apart can show the same one.
+4. **Clearing the browser's data takes the job from an open tab too.** The tab turns to the sample at once, with no message and no Undo, so there's no last chance to save a copy.
+5. **A new job keeps the old one's zoom.** Zoom the sample's map in, and start a job. The map shows only that part of the new road.

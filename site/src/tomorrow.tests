@@ -424,3 +424,42 @@ test "a job that was saved with work built on nothing opens unchanged, and has a
     "Stake 5+00 – 20+00, Left paving · 1,500 ft · Rev 1. {unbuilt}",
   ]
 }
+
+fn tick(tab: BrowserTab, number: Int) {
+  tab.press_in(css(".tomorrow ol li:nth-child({number}) .done"), "enter")
+}
+
+const rest_of_sheet: List<Text> = [
+  "Check 139+00 – 145+00",
+  "Stake 123+00 – 129+00",
+  "Check 163+00 – 168+00",
+  "Stake 160+00 – 163+50",
+  "Stake 145+00 – 146+00",
+]
+
+test "ticking a task off leaves the others as they were printed, and so does Undo" {
+  tab = open_tab("/")
+  tick(tab, 1)
+  tick(tab, 1)
+  expect orders(tab) == rest_of_sheet
+  expect tab.texts(css(".outcome > p")) == [
+    "Once this is all checked, the first stall is in 2.7 days. Staying 3 days ahead takes 300 ft more. Another 200 ft is waiting on the layer below.",
+  ]
+
+  tick(tab, 1)
+  tab.click("Undo")
+  expect orders(tab) == rest_of_sheet
+}
+
+test "ticking off the whole sheet records just what was on it, and then the list refills" {
+  tab = open_tab("/")
+  for order in orders(tab) {
+    if order.starts_with("Stake") { tick(tab, 1) }
+    tick(tab, 1)
+  }
+
+  checked = cards(tab, "checked")
+  expect checked.has("142+00 – 163+50 Right subgrade · 2,150 ft · Rev 1")
+  expect checked.has("129+00 – 146+00 Left base · 1,700 ft · Rev 1")
+  expect orders(tab) == ["Stake 146+00 – 147+00", "Stake 168+00 – 169+00", "Stake 163+50 – 164+50"]
+}

@@ -1,8 +1,10 @@
 import json
+import random
 import ./card { Status }
 import ./job { Job }
 import ./lane { Lane }
-import ./machine { Machine, Pace }
+import ./machine { Heading, Machine, Pace }
+import ./plan { Crew }
 import ./road { Edit, Road }
 import ./sample { sample_job }
 import ./span { Span }
@@ -83,5 +85,25 @@ pub fn close_behind(pace: Pace) -> Job {
   })
 
   job.place(Machine { lane: :left_base, name: "Trimmer", position: 30_00, pace, heading: :down })
+  job
+}
+
+// Machines on the subgrade and the base need more than the crew can do. Their cards are short, and
+// end between stakes, so staking one often merges it with the next.
+pub fn patchwork(seed: Int) -> Job {
+  var rng = random.new(seed)
+  var road = laid(Road(Span.between(0, 600)), :left_subgrade, [(600, :built)])
+  lanes: List<Lane> = [:left_base, :right_base, :right_subgrade]
+  for lane in lanes {
+    road = laid(road, lane, List.filled_by(15, _ => (10 + rng.below(60), Status.all[rng.below(4)])))
+  }
+
+  var job = saved_with(road, if seed % 2 == 0 { :feet } else { :meters })
+  for lane in lanes {
+    (position, heading) = (250 + rng.below(100), Heading.all[rng.below(2)])
+    job.place(Machine { lane, name: "Rig", position, pace: 70 + rng.below(60), heading })
+  }
+
+  job.crew = Crew { capacity: 100 + rng.below(60), lead: 3 }
   job
 }

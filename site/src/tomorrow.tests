@@ -2,12 +2,12 @@ import json
 import random
 import test_tabs { BrowserTab, css, open_tab, wait }
 import ./card { Change, State }
-import ./helpers { close_behind, fast_paver, saved_with, second_paver }
+import ./helpers { close_behind, fast_paver, patchwork, saved_with, second_paver }
 import ./job { Job }
 import ./lane { Lane }
 import ./machine { Heading, Machine }
 import ./road { Road }
-import ./screen { cards, headline, open_job, pick, type_range }
+import ./screen { cards, headline, open_job, pick, stored_job, type_range }
 import ./span { Span }
 import ./waiting { waiting_on_ground }
 
@@ -462,4 +462,58 @@ test "ticking off the whole sheet records just what was on it, and then the list
   expect checked.has("142+00 – 163+50 Right subgrade · 2,150 ft · Rev 1")
   expect checked.has("129+00 – 146+00 Left base · 1,700 ft · Rev 1")
   expect orders(tab) == ["Stake 146+00 – 147+00", "Stake 168+00 – 169+00", "Stake 163+50 – 164+50"]
+}
+
+// The feet of a numbered task, read from the screen.
+fn feet_on_row(tab: BrowserTab, job: Job, number: Int) -> List<(Int, Int)> {
+  row = tab.texts(css(".tomorrow ol li:nth-child({number}) :is(.order, .details)"))
+  [_, from, _, to] = row[0].words().list() else panic("an order has a verb and a range")
+  lane = Lane.all.first_where(it => row[1].starts_with(it.label)) else panic("it has a lane")
+  (some(first), some(end)) = (job.units.read(from), job.units.read(to)) else panic("no stations")
+  List.filled_by(end - first, n => (Int(lane), first + n))
+}
+
+fn numbered_feet(tab: BrowserTab, job: Job) -> List<(Int, Int)> {
+  List.filled_by(orders(tab).size, i => i + 1).flat_map(n => feet_on_row(tab, job, n)).sorted()
+}
+
+fn feet_changed(was: Job, now: Job) -> List<(Int, Int)> {
+  Lane.all.flat_map(lane => {
+    List
+      .filled_by(was.road.span.length(), n => (Int(lane), was.road.span.from + n))
+      .filter(((_, foot)) => was.road.at(lane, foot) != now.road.at(lane, foot))
+  })
+}
+
+fn closing(tab: BrowserTab) -> List<Text> { tab.texts(css(".outcome > p, .overflow")) }
+
+test "until the sheet is done, the list is just what's left of it, whatever is ticked or undone" {
+  set_time_limit(120s)
+  seed = each(0..8)
+  job = patchwork(seed)
+  tab = open_job(job)
+  tab.click("What doesn't fit")
+  var rng = random.new(seed), left = numbered_feet(tab, job)
+  printed = closing(tab)
+  while not left.is_empty() {
+    expect numbered_feet(tab, job) == left and closing(tab) == printed
+    (before, rows) = (stored_job(tab), orders(tab))
+    number = 1 + rng.below(rows.size)
+    ticked = feet_on_row(tab, job, number)
+    tick(tab, number)
+    expect feet_changed(before, stored_job(tab)) == ticked
+    if rows[number - 1].starts_with("Check") { left.retain(foot => not ticked.has(foot)) }
+    if left.is_empty() or rng.below(3) == 0 {
+      after = orders(tab)
+      tab.press("ctrl+z")
+      expect orders(tab) == rows and stored_job(tab) == before
+      tab.press("ctrl+shift+z")
+      expect orders(tab) == after
+    }
+  }
+
+  // It has refilled, to just what a reload gives.
+  refilled = orders(tab)
+  tab.reload()
+  expect orders(tab) == refilled and not refilled.is_empty()
 }

@@ -13,6 +13,7 @@ It opens on a sample job. **Job** starts your own, in feet or meters, changes it
 - **Move a card** through Requested, Staked, Checked and Built by dragging it, or with its arrow. To move just part, open the card or drag along the map.
 - **Report damage** and **Design change** take a range, and show what it will cost before you commit to it. They ask where each machine has got to, if the change would make it run out of stakes sooner, and log those moves first, so today's work is flagged too. It's all one step for Undo. Open a flagged card to accept it as built, or to send it back for rework.
 - **First stall** and **Tomorrow's staking** follow every change. The list can be ticked off, copied or printed.
+- **Ticking a task** with its button on the list brings no new foot into the numbered tasks until the last is checked, and then the list refills. Undo and Redo of a tick keep to that. **Any other change, or a reload, may refill the list at once,** and so does a tick in another tab. Compare it with your printout before you tick any more.
 - **Waiting behind a machine,** beneath the numbered tasks, has the rework and other staking that a machine has already passed. It's copied and printed with them, and takes no room in the crew's day. Choose a line to open its stretch. Work in a lane with no machine is only on the board and the map.
 - **Waiting on the layer below** comes after that, and works the same way. It has the rest of what a machine needs within the lead, from the first unbuilt foot ahead of it that has no ground.
 - **Play ahead** runs the map forward, with or without tomorrow's list done. Point at a card, or Tab to it, for its stations.
@@ -132,7 +133,7 @@ These are only **tested**:
 - Days are working days from tomorrow morning, and are rounded down.
 - The list warns when any of the layer directly below a line isn't built, and when any of it is flagged.
 - The crew has a daily length and a lead, in days, that it tries to keep. A new job's crew covers 2,500 a day, whether that's feet or meters, with a lead of 3. A length counts the same whether it needs staking and checking or only checking. When the day is too short, it's shared between the machines, a stake at a time (every 50 ft or 20 m).
-- The list refills as it's ticked off, so its numbers then differ from the printout's.
+- The tasks that are left are numbered afresh as others are ticked off, so their numbers then differ from the printout's. A task that's staked joins a check that it carries on from.
 - A checked card can go back to Staked.
 - The diary has an entry for each unbroken stretch that a change altered. An entry that an earlier version of the page wrote may also span road that it didn't alter.
 - Revisions count up by themselves across the whole job, from 1 to 999999, so one drawing that changes two ranges takes two numbers. Flagged work takes the new revision, and remembers the one that it was built to. A saved job whose flag is no older than its card is refused.
@@ -148,7 +149,7 @@ It's all in site/src.
 
 | | Files |
 |-|-|
-| The rules, with no page in them | span, units, lane, card, strip, road, ground, machine, schedule, forecast, plan, waiting, diary, job, ends, scene, scale, typed_range |
+| The rules, with no page in them | span, units, lane, card, strip, road, ground, machine, schedule, forecast, plan, waiting, diary, job, sheet, ends, scene, scale, typed_range |
 | What the list promises, and its lemmas | plan_rules, proofs/plan |
 | The state | desk, overlay, and sample for a first visit |
 | The views | app, and the rest, each beside its styles and tests |

@@ -9,8 +9,10 @@ import ./ground { obstacle_to }
 import ./job { Job }
 import ./lane { Lane }
 import ./overlay
+import ./plan { Task }
 import ./road { Edit }
 import ./sample { sample_job }
+import ./sheet { Sheet }
 import ./span { Span, Station }
 import ./waiting { waiting_behind, waiting_on_ground }
 
@@ -18,7 +20,10 @@ const storage_key = "job"
 pub const undo_steps = 100
 
 var opened_at = Clock.now()
-var history = undo.History<Job>.new(max_steps: undo_steps)
+var history = undo.History<Sheet>.new(max_steps: undo_steps)
+
+// The job and its list after this tab's latest step. The list isn't saved.
+var latest: Sheet? = none
 
 // What the browser held just after this tab last tried to save.
 var last_stored: Text? = none
@@ -32,7 +37,8 @@ live saved = storage.slot(
 
 pub live job: Job = @saved.value
 pub live forecasts = @job.forecasts()
-pub live plan = @job.plan()
+live sheet = if @latest is some(it) and it.job == @job { it } else { Sheet(@job) }
+pub live plan = @sheet.plan
 pub live stall_after_list = @job.stall_after(@plan.tasks)
 pub live behind_machines = waiting_behind(@job)
 pub live beyond_ground = waiting_on_ground(@job)
@@ -82,10 +88,10 @@ task keep_unsaved_work {
 
 // This is the only way that the job is saved. A person means a step for the job that they can see,
 // so it's refused if another tab has since saved a different one.
-fn save_after(step: fn(edit Job)) {
-  var next = copy @job
+fn save_after(step: fn(edit Sheet)) {
+  var next = copy @sheet
   @saved.read_again()
-  if @job != next {
+  if @job != next.job {
     return toasts.show("That wasn't done, since this tab was out of date.", kind: :warning)
   }
 
@@ -99,13 +105,27 @@ fn save_after(step: fn(edit Job)) {
   }
 
   step(edit next)
-  @saved.set(next)
+  @saved.set(next.job)
+  @latest = next
   @last_stored = Storage.get(:local, storage_key)
 }
 
 // Makes one step that Undo can take back.
+fn take_step(step: fn(edit Sheet)) {
+  save_after(next => @history.change(edit next, it => step(edit it)))
+}
+
 pub fn change(make_change: fn(edit Job)) {
-  save_after(next => @history.change(edit next, it => make_change(edit it)))
+  take_step(next => next.change(it => make_change(edit it)))
+}
+
+pub fn tick(task: Task) {
+  now = Clock.now()
+  take_step(next => {
+    entries = next.job.diary.size
+    next.tick(task, now)
+    announce(next.job, entries)
+  })
 }
 
 // Why the other layers don't allow a change, if they don't.
@@ -130,18 +150,23 @@ pub fn make(made: Edit, note: Str = "", moves: [(Lane, Station)] = []) {
       panic("the form has checked each move")
     }
 
-    // The moves are only the news if they left the change nothing to do.
-    last = it.diary[entries..].last() else return
-    told = it.diary[entries..].filter(added => added.made.change == last.made.change)
-    entry = told[0]
-    var news = "{entry.title()}: {entry.place()}, {it.units.range(entry.made.span)}"
-    others = told.size - 1
-    if others > 0 {
-      news.add(", and {others.with_noun("other stretch", "other stretches")}")
-    }
-
-    toasts.show(news, kind: :success, duration: 3s)
+    announce(it, entries)
   })
+}
+
+// Says what's been added to the diary since it had this many entries.
+fn announce(changed: Job, entries: Int) {
+  // The moves are only the news if they left the change nothing to do.
+  last = changed.diary[entries..].last() else return
+  told = changed.diary[entries..].filter(added => added.made.change == last.made.change)
+  entry = told[0]
+  var news = "{entry.title()}: {entry.place()}, {changed.units.range(entry.made.span)}"
+  others = told.size - 1
+  if others > 0 {
+    news.add(", and {others.with_noun("other stretch", "other stretches")}")
+  }
+
+  toasts.show(news, kind: :success, duration: 3s)
 }
 
 pub fn undo_change() {

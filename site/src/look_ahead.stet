@@ -10,7 +10,9 @@ var tenths = 0
 var is_list_done = false
 
 pub live is_previewing = @tenths > 0 or @is_list_done
-pub live shown = scene.look_ahead(desk.job, @tenths, @is_list_done)
+
+pub live shown =
+  scene.look_ahead(desk.job, @tenths, if @is_list_done { desk.plan.tasks } else { [] })
 
 pub fn back_to_now() {
   play.stop()

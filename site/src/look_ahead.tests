@@ -90,3 +90,13 @@ test "a preview has a paver wait for its base, and go on the next morning" {
     expect tab.texts(css(".stall.for-ground")) == [flag]
   }
 }
+
+test "a preview of a list that's partly ticked off does just what's left of it" {
+  tab = open_tab("/")
+  tab.press_in("Mark task 1 staked", "enter")
+  tab.press_in("Mark task 1 checked", "enter")
+  expect tab.count(css("[data-lane] .planned")) == 5
+  tab.type("Tenths of a day ahead", "20")
+  tab.click("With tomorrow's list done")
+  expect tab.texts(css(".stall")) == ["0.8 days", "0.8 days", "0.7 days", "1.2 days", "0.8 days"]
+}

@@ -648,9 +648,10 @@ type Tenths = Int where 0 <= it <= 50
 test "a preview follows the model's days" (seed: u32, tenths: Tenths, is_list_done: Bool) {
   set_time_limit(120s)
   (job, model) = drawn_chase(seed)
-  mornings = model.with_checked(if is_list_done { job.plan().tasks } else { [] }).mornings()
+  done = if is_list_done { job.plan().tasks } else { [] }
+  mornings = model.with_checked(done).mornings()
   shown = mornings[min(tenths / 10, mornings.size - 1)].after_work(tenths % 10)
-  scene = look_ahead(job, tenths, is_list_done)
+  scene = look_ahead(job, tenths, done)
   expect_same_cards(scene.road, shown)
   expect stalls_in(scene.forecasts)
     == Lane.all.filter_map(lane => shown.stall(lane, try shown.rigs[Int(lane)], mornings, tenths))

@@ -3,7 +3,7 @@
 // one long card can't use up the day while another machine stands waiting. A machine's
 // intervals end where its ground does.
 import json { Json }
-import ./card { Card, State }
+import ./card { Card, State, Status }
 import ./ground { ground_end, is_ground_end }
 import ./lane { Lane }
 import ./machine { Days, Machine, work_across, work_grows, work_before }
@@ -33,8 +33,30 @@ pub fn Task.stretch(self) -> LaneCard {
   LaneCard { lane: @lane, card: Card { span: @span, state: @state } }
 }
 
+pub fn Task.next_status(self) -> Status {
+  if @state.status == :requested { :staked } else { :checked }
+}
+
+// The change to the cards when the task is ticked.
+pub fn Task.tick(self) -> Edit {
+  Edit { lanes: [@lane], span: @span, change: :move(@state.status, @next_status()) }
+}
+
 // `overflow` is what's needed within the lead, but doesn't fit in the day.
 pub data Plan { tasks: List<Task>, overflow: List<Task> }
+
+// What's left once a task is ticked. One that's been staked still has to be checked.
+pub fn Plan.after_tick(self, task: Task) -> Plan {
+  at = @tasks.find(task) else panic("it's one of the tasks")
+  var tasks = copy @tasks
+  if task.next_status() == :staked {
+    tasks[at].state = State { status: :staked, revision: task.state.revision }
+  } else {
+    _ = tasks.remove(at)
+  }
+
+  Plan { ..self, tasks: joined(tasks) }
+}
 
 pub fn total_length(tasks: [Task]) -> Int {
   claim result == covered(tasks)

@@ -4,7 +4,7 @@ import ./ground { advance, is_built, keeps_ground }
 import ./job { Job }
 import ./lane { Lane }
 import ./machine { Machine }
-import ./plan { with_tasks_done }
+import ./plan { Task, with_tasks_done }
 import ./road { Road }
 import ./schedule { Ground, days_counted, grounds, mornings }
 import ./span { Station }
@@ -13,11 +13,11 @@ import ./strip { Strip }
 pub data Scene { road: Road, forecasts: List<Forecast> }
 
 // Each machine works for this many tenths of a day, as its stakes and its ground allow. The crew
-// sets no more stakes, unless `is_list_done`, which starts with tomorrow's list staked and checked.
-pub fn look_ahead(job: Job, tenths: Int, is_list_done: Bool) -> Scene {
+// sets no more stakes, apart from the tasks in `done`, which start out staked and checked.
+pub fn look_ahead(job: Job, tenths: Int, done: [Task]) -> Scene {
   require 0 <= tenths <= days_counted * 10
 
-  spec expected = grounds(start_of(job, is_list_done), job.machines)
+  spec expected = grounds(start_of(job, done), job.machines)
 
   // Every machine is there, with a true forecast for the cards that are drawn.
   claim result.forecasts.size == job.machines.size and every i, it in result.forecasts {
@@ -25,7 +25,7 @@ pub fn look_ahead(job: Job, tenths: Int, is_list_done: Bool) -> Scene {
   }
 
   // Unless it's previewing, the map is given the job as it is.
-  claim if tenths == 0 and not is_list_done {
+  claim if tenths == 0 and done.is_empty() {
     shows(result.road, job.road)
       and every i, it in result.forecasts { it.machine == job.machines[i] }
   }
@@ -35,7 +35,7 @@ pub fn look_ahead(job: Job, tenths: Int, is_list_done: Bool) -> Scene {
   claim has_built_on(expected, tenths / 10, job.road, result.road)
   claim keeps_ground(job.road, result.road)
 
-  (start, day) = (start_of(job, is_list_done), tenths / 10)
+  (start, day) = (start_of(job, done), tenths / 10)
   by_lane = grounds(start, job.machines)
   var road = copy start
   var forecasts = List<Forecast>()
@@ -47,7 +47,7 @@ pub fn look_ahead(job: Job, tenths: Int, is_list_done: Bool) -> Scene {
     }
 
     invariant has_built_on(by_lane, day, start, road)
-    invariant every done in job.machines[..at] { has_laid(road, done, by_lane, day) }
+    invariant every earlier in job.machines[..at] { has_laid(road, earlier, by_lane, day) }
     invariant every later in job.machines[at..] {
       identical(road.strip(later.lane), start.strip(later.lane))
     }
@@ -74,15 +74,15 @@ pub fn look_ahead(job: Job, tenths: Int, is_list_done: Bool) -> Scene {
   Scene { road, forecasts }
 }
 
-fn start_of(job: Job, is_list_done: Bool) -> Road {
-  claim result.span == job.road.span and (is_list_done or identical(result, job.road))
+fn start_of(job: Job, done: [Task]) -> Road {
+  claim result.span == job.road.span and (not done.is_empty() or identical(result, job.road))
   claim every lane: Lane {
     every foot: Int {
       is_built(result, lane, foot) == is_built(job.road, lane, foot)
     }
   }
 
-  if is_list_done { with_tasks_done(job.road, job.plan().tasks) } else { job.road }
+  if done.is_empty() { job.road } else { with_tasks_done(job.road, done) }
 }
 
 // Where a machine is part of the way through a day, given where it stood that morning.

@@ -1,11 +1,10 @@
 // Tomorrow's staking, as a list to tick off, print or send to the crew.
 import icons { Icon }
 import widgets/toasts
-import ./card { Status }
 import ./desk
 import ./overlay
 import ./plan { Task, total_length }
-import ./road { Edit, LaneCard }
+import ./road { LaneCard }
 
 const behind_title = "Waiting behind a machine"
 const ground_title = "Waiting on the layer below"
@@ -66,12 +65,12 @@ pub view Tomorrow() {
 }
 
 view TaskRow(number: Int, task: Task) {
-  live next: Status = if task.state.status == :requested { :staked } else { :checked }
+  live next = task.next_status()
   live button_id: HtmlName = "mark-{task.lane.name}-{task.span.from}"
 
   fn mark() {
     if @next == :staked { Window.focus(@button_id) }
-    desk.make(Edit { lanes: [task.lane], span: task.span, change: :move(task.state.status, @next) })
+    desk.tick(task)
   }
 
   <li>

@@ -6,7 +6,7 @@ import ./helpers { close_behind, fast_paver, patchwork, saved_with, second_paver
 import ./job { Job }
 import ./lane { Lane }
 import ./machine { Heading, Machine }
-import ./road { Road }
+import ./road { Edit, Road }
 import ./screen { cards, headline, open_job, pick, stored_job, type_range }
 import ./span { Span }
 import ./waiting { waiting_on_ground }
@@ -516,4 +516,26 @@ test "until the sheet is done, the list is just what's left of it, whatever is t
   refilled = orders(tab)
   tab.reload()
   expect orders(tab) == refilled and not refilled.is_empty()
+}
+
+test "a task that's staked joins the check that it carries on from" {
+  tab = open_tab("/")
+  tab.click("Mark task 6 staked")
+  expect orders(tab).size == 5 and orders(tab)[1] == "Check 139+00 – 146+00"
+  expect tab.is_visible("Staked: Left base, 145+00 – 146+00")
+}
+
+test "a change that isn't a tick refills the list, and undoing it brings the sheet back" {
+  tab = open_tab("/")
+  tick(tab, 1)
+  tick(tab, 1)
+  set_crew(tab, "2500", "3")
+  expect orders(tab) == rest_of_sheet
+  tab.click("Mark Right paving 106+00 – 112+00 checked")
+  expect orders(tab).last() == "Stake 168+00 – 169+00"
+  tab.click("Undo")
+  expect orders(tab) == rest_of_sheet
+
+  open_tab("/").click("Mark Left base 139+00 – 145+00 checked")
+  expect orders(tab)[0] == "Stake 123+00 – 129+00" and orders(tab).has("Stake 168+00 – 169+00")
 }

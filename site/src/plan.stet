@@ -4,13 +4,13 @@
 // intervals end where its ground does.
 import json { Json }
 import ./card { Card, State, Status }
-import ./ground { ground_end, is_ground_end }
+import ./ground { ground_end, is_built, is_ground_end }
 import ./lane { Lane }
 import ./machine { Days, Machine, work_across, work_grows, work_before }
 import ./plan_rules {
   are_apart, are_in_order, are_true, covered, cutoff_of, is_apart, is_done, is_fair_to, is_in_order,
-  is_in_the_way, is_right_plan, is_sooner, is_true, lists, lists_all_before, lists_none_after,
-  lists_none_beyond,
+  is_in_the_way, is_right_plan, is_sooner, is_true, is_true_plan, lists, lists_all_before,
+  lists_none_after, lists_none_beyond,
 }
 import ./road { Edit, LaneCard, Road }
 import ./span { Span, Station, last_station }
@@ -47,6 +47,10 @@ pub data Plan { tasks: List<Task>, overflow: List<Task> }
 
 // What's left once a task is ticked. One that's been staked still has to be checked.
 pub fn Plan.after_tick(self, task: Task) -> Plan {
+  proved require @tasks.has(task) and are_in_order(@tasks) and are_apart(@tasks)
+  proved require every it in @tasks { it.span.from < it.span.to }
+  claim is_rest_of(result, self, task)
+
   at = @tasks.find(task) else panic("it's one of the tasks")
   var tasks = copy @tasks
   if task.next_status() == :staked {
@@ -54,6 +58,8 @@ pub fn Plan.after_tick(self, task: Task) -> Plan {
   } else {
     _ = tasks.remove(at)
   }
+
+  prove are_ticked(tasks, @tasks, task)
 
   Plan { ..self, tasks: joined(tasks) }
 }

@@ -9,6 +9,7 @@ import ./road { Road }
 import ./span { Station }
 import ./strip { Strip, feet_add_up }
 
+// A new list also leaves nothing over while there's room for another interval.
 pub spec fn is_right_plan(
   plan: Plan,
   road: Road,
@@ -16,9 +17,19 @@ pub spec fn is_right_plan(
   crew: Crew,
   spacing: Int,
 ) -> Bool {
-  // The list fits in the day, and nothing is left over while there's room for another interval.
-  covered(plan.tasks) <= crew.capacity
+  is_true_plan(plan, road, machines, crew, spacing)
     and (plan.overflow.is_empty() or covered(plan.tasks) > crew.capacity - spacing)
+}
+
+// What a list promises even when it's partly ticked off.
+pub spec fn is_true_plan(
+  plan: Plan,
+  road: Road,
+  machines: [Machine],
+  crew: Crew,
+  spacing: Int,
+) -> Bool {
+  covered(plan.tasks) <= crew.capacity
     and are_true(plan.tasks, road, machines)
     and are_true(plan.overflow, road, machines)
     and is_in_order(plan, crew.lead)
@@ -191,7 +202,7 @@ pub proof fn doing_the_list_keeps_machines_going(
   after: Forecast,
   end: Station,
 ) {
-  require is_right_plan(plan, road, machines, crew, spacing) and is_done(done, road, plan.tasks)
+  require is_true_plan(plan, road, machines, crew, spacing) and is_done(done, road, plan.tasks)
   require machines.all_distinct(it => it.lane) and machines.has(after.machine)
   require is_right_by_stakes(after, done.strip(after.machine.lane))
   require is_ground_end(end, road, after.machine)

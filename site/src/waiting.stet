@@ -7,7 +7,7 @@ import ./lane { Lane }
 import ./machine { Days, Machine, work_before }
 import ./plan { Plan, lead_end }
 import ./plan_rules {
-  is_fair_to, is_in_order, is_in_the_way, is_right_plan, lists, lists_all_before,
+  is_fair_to, is_in_order, is_in_the_way, is_true_plan, lists, lists_all_before,
 }
 import ./road { LaneCard, Road }
 import ./span { Span, Station }
@@ -75,7 +75,7 @@ pub proof fn each_foot_is_named_once(
 ) {
   spec (lane, strip) = (machine.lane, job.road.strip(machine.lane))
 
-  require is_right_plan(plan, job.road, job.machines, job.crew, job.units.spacing)
+  require is_true_plan(plan, job.road, job.machines, job.crew, job.units.spacing)
   require are_rest_of_lead(lines, job) and job.machines.has(machine)
   require is_ground_end(end, job.road, machine)
 

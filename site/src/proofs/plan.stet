@@ -196,3 +196,215 @@ proof fn stays_apart(tasks: [Task], needed: [Task], other: Task) {
     prove is_apart(task, other) or lists(tasks, task.lane, foot)
   }
 }
+
+// The tasks are as they were, but for this one, which is now a check or else has gone.
+spec fn are_ticked(now: [Task], was: [Task], task: Task) -> Bool {
+  is_staking = task.state.status == :requested
+  staked = Task { ..task, state: State { status: :staked, revision: task.state.revision } }
+  covered(now) <= covered(was)
+    and are_in_order(now)
+    and are_apart(now)
+    and (every it in now {
+      it.span.from < it.span.to
+        and any source in was { source.lane == it.lane and source.due == it.due }
+    })
+    and (every lane: Lane {
+      every foot: Int {
+        lists(now, lane, foot)
+          == (lists(was, lane, foot)
+            and (is_staking or lane != task.lane or not task.span.has(foot)))
+      }
+    })
+    and every strip: Strip {
+      every machine: Machine {
+        if (every it in was {
+          it == task or it.lane != machine.lane or is_true(it, strip, machine)
+        }) and (not is_staking or task.lane != machine.lane or is_true(staked, strip, machine)) {
+          are_true_of(now, strip, machine)
+        }
+      }
+    }
+}
+
+spec fn is_rest_of(rest: Plan, plan: Plan, task: Task) -> Bool {
+  identical(rest.overflow, plan.overflow) and are_ticked(rest.tasks, plan.tasks, task)
+}
+
+// `now` is the road once the task is ticked, which builds nothing and alters no other foot.
+spec fn has_ticked(now: Road, was: Road, task: Task) -> Bool {
+  now.span == was.span and every lane: Lane {
+    every foot: Int {
+      is_built(now, lane, foot) == is_built(was, lane, foot)
+        and if lane == task.lane and task.span.has(foot) {
+          now.at(lane, foot) == State { status: task.next_status(), revision: task.state.revision }
+        } else {
+          now.at(lane, foot) == was.at(lane, foot)
+        }
+    }
+  }
+}
+
+// The crew builds nothing, so the time to any station is the same before and after.
+proof fn times_stay(was: Strip, now: Strip, machine: Machine) {
+  require every foot: Int {
+    (was.at(foot)?.status == :built) == (now.at(foot)?.status == :built)
+  }
+
+  claim every station: Station {
+    machine.unbuilt_to(now, station) == machine.unbuilt_to(was, station)
+  } by {
+    count_same(
+      range_list(min(machine.position, station), max(machine.position, station)),
+      foot => was.at(foot)?.status == :built,
+      foot => now.at(foot)?.status == :built,
+    )
+  }
+}
+
+proof fn rest_is_in_order(rest: Plan, plan: Plan, task: Task, lead: Lead) {
+  require is_rest_of(rest, plan, task) and is_in_order(plan, lead)
+  require every other in plan.overflow { other.span.from < other.span.to }
+  claim is_in_order(rest, lead)
+
+  prove every it in rest.tasks {
+    every other in rest.overflow { is_apart(it, other) }
+  } by {
+    spec foot = max(it.span.from, other.span.from)
+    prove is_apart(it, other) or lists(rest.tasks, it.lane, foot)
+  }
+}
+
+proof fn rest_is_true_of(
+  rest: Plan,
+  plan: Plan,
+  task: Task,
+  was: Road,
+  now: Road,
+  machine: Machine,
+) {
+  spec (before, after) = (was.strip(machine.lane), now.strip(machine.lane))
+
+  require is_rest_of(rest, plan, task) and has_ticked(now, was, task) and plan.tasks.has(task)
+  require every it in plan.tasks { it == task or is_apart(it, task) }
+  require every it in plan.overflow { is_apart(task, it) }
+  require are_true_of(plan.tasks, before, machine) and are_true_of(plan.overflow, before, machine)
+
+  claim are_true_of(rest.tasks, after, machine) and are_true_of(rest.overflow, after, machine)
+
+  times_stay(before, after, machine)
+  prove every it in plan.tasks {
+    it == task or it.lane != machine.lane or is_true(it, after, machine)
+  }
+
+  staked = Task { ..task, state: State { status: :staked, revision: task.state.revision } }
+  prove task.state.status != :requested
+    or task.lane != machine.lane
+    or is_true(staked, after, machine)
+}
+
+proof fn rest_is_fair(
+  rest: Plan,
+  plan: Plan,
+  task: Task,
+  was: Road,
+  now: Road,
+  machine: Machine,
+  end: Station,
+  lead: Lead,
+  spacing: Int,
+) {
+  spec (before, after) = (was.strip(machine.lane), now.strip(machine.lane))
+
+  require is_rest_of(rest, plan, task) and has_ticked(now, was, task)
+  require every foot in task.span.from..task.span.to { was.at(task.lane, foot) == task.state }
+  require task.state.status is :requested | :staked
+  require is_fair_to(plan, before, machine, end, lead, spacing)
+
+  claim is_fair_to(rest, after, machine, end, lead, spacing)
+
+  times_stay(before, after, machine)
+  prove after.span == before.span
+  prove every foot in before.span.from..before.span.to {
+    work_before(after, machine, foot) == work_before(before, machine, foot)
+  }
+
+  prove every foot: Int {
+    if is_in_the_way(after, machine, foot) {
+      is_in_the_way(before, machine, foot)
+        and lists(rest.tasks, machine.lane, foot) == lists(plan.tasks, machine.lane, foot)
+    }
+  }
+
+  prove every foot: Int {
+    lists(rest.tasks + rest.overflow, machine.lane, foot)
+      == (lists(rest.tasks, machine.lane, foot) or lists(rest.overflow, machine.lane, foot))
+  }
+
+  prove every foot: Int {
+    lists(plan.tasks + plan.overflow, machine.lane, foot)
+      == (lists(plan.tasks, machine.lane, foot) or lists(plan.overflow, machine.lane, foot))
+  }
+
+  spec (cutoff, whole_lead) = (cutoff_of(plan, lead), Days { work: lead, pace: 1 })
+  prove lists_all_before(rest.tasks, after, machine, end, cutoff)
+  prove lists_none_after(rest.tasks, after, machine, cutoff, spacing)
+  prove lists_all_before(rest.tasks + rest.overflow, after, machine, end, whole_lead)
+  prove lists_none_after(rest.overflow, after, machine, whole_lead, spacing)
+}
+
+pub proof fn ticking_keeps_the_list_true(
+  rest: Plan,
+  plan: Plan,
+  task: Task,
+  was: Road,
+  now: Road,
+  machines: [Machine],
+  crew: Crew,
+  spacing: Int,
+) {
+  require is_true_plan(plan, was, machines, crew, spacing) and plan.tasks.has(task)
+  require machines.all_distinct(machine => machine.lane)
+  require is_rest_of(rest, plan, task) and has_ticked(now, was, task)
+  claim is_true_plan(rest, now, machines, crew, spacing)
+
+  // What's left is just the listed feet that still aren't checked.
+  claim every lane: Lane {
+    every foot: Int {
+      lists(rest.tasks, lane, foot)
+        == (lists(plan.tasks, lane, foot) and now.at(lane, foot)?.status != :checked)
+    }
+  }
+
+  prove task.state.status is :requested | :staked
+  prove every foot in task.span.from..task.span.to { was.at(task.lane, foot) == task.state }
+
+  rest_is_in_order(rest, plan, task, crew.lead)
+  prove are_apart(plan.tasks)
+  prove every it in plan.tasks { it == task or is_apart(it, task) }
+  prove every it in plan.overflow { is_apart(task, it) }
+  prove every machine in machines {
+    are_true_of(rest.tasks, now.strip(machine.lane), machine)
+      and are_true_of(rest.overflow, now.strip(machine.lane), machine)
+  } by {
+    rest_is_true_of(rest, plan, task, was, now, machine)
+  }
+
+  prove every it in rest.tasks {
+    any machine in machines { machine.lane == it.lane }
+  }
+
+  prove are_true(rest.tasks, now, machines)
+  prove are_true(rest.overflow, now, machines)
+  prove every machine in machines {
+    every end: Station {
+      if is_ground_end(end, now, machine) {
+        is_fair_to(rest, now.strip(machine.lane), machine, end, crew.lead, spacing)
+      }
+    }
+  } by {
+    if is_ground_end(end, now, machine) {
+      prove is_ground_end(end, was, machine)
+      rest_is_fair(rest, plan, task, was, now, machine, end, crew.lead, spacing)
+    }
+  }
+}

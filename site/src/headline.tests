@@ -1,6 +1,10 @@
 import test_tabs { BrowserTab, css, role }
-import ./helpers { close_behind, fast_paver, second_paver }
+import ./helpers { close_behind, fast_paver, laid, saved_with, second_paver }
+import ./job { Job }
+import ./machine { Machine }
+import ./road { Road }
 import ./screen { headline, open_job }
+import ./span { Span }
 
 with test_tabs
 
@@ -42,4 +46,29 @@ test "reaching new ground just as the morning comes isn't a stall, but any soone
   expect headline(tab)
     == "Trimmer runs out of subgrade in 0.9 days. Left subgrade at 24+00 won't be built in time."
   expect stops(tab, "Left subgrade 0+00 – 24+00") == ["Stops Trimmer in 0.9 days"]
+}
+
+// The trimmer catches up with the subgrade on the first day, and has stakes as far as this.
+fn waiting_trimmer(stakes_end: Int) -> Job {
+  road = laid(Road(Span.between(0, 100_00)), :left_subgrade, [(10_00, :built), (50_00, :checked)])
+  var job =
+    saved_with(laid(road, :left_base, [(5_00, :built), (stakes_end - 5_00, :checked)]), :feet)
+  job.place(Machine { lane: :left_subgrade, name: "Grader", position: 10_00, pace: 1000 })
+  job.place(Machine { lane: :left_base, name: "Trimmer", position: 5_00, pace: 600 })
+  job
+}
+
+test "the first to run out of stakes may be a machine that waits for the layer below before that" {
+  (stakes_end, name, time, place) = each(
+    (12_00, "Trimmer", "1.3 days", "Left base at 12+00"),
+    (10_00, "Trimmer", "1 day", "Left base at 10+00"),
+    (33_00, "Trimmer", "4.8 days", "Left base at 33+00"),
+    (34_00, "Grader", "5 days", "Left subgrade at 60+00"),
+  )
+
+  expect open_job(waiting_trimmer(stakes_end)).texts(css(".headline p")) == [
+    "Trimmer runs out of subgrade in 0.8 days",
+    "Left subgrade at 10+00 won't be built in time.",
+    "{name} is the first to run out of stakes, in {time}. {place} needs staking.",
+  ]
 }

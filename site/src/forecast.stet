@@ -4,7 +4,7 @@ import ./ground { short_of }
 import ./lane { Lane }
 import ./machine { Days, Machine, work_grows, work_before }
 import ./road { Edit, LaneCard, Road }
-import ./schedule { Ground, days_counted, grounds }
+import ./schedule { Ground, days_counted, grounds, mornings }
 import ./span { Span, Station }
 import ./strip { Strip, feet_with }
 
@@ -194,6 +194,51 @@ pub fn forecast_all(road: Road, machines: [Machine]) -> List<Forecast> {
   prove forecasts.map(it => it.machine) == in_order
   prove every i in 1..in_order.size { Int(in_order[i - 1].lane) < Int(in_order[i].lane) }
   forecasts
+}
+
+// When a machine runs out of stakes, if that's at this station on this day. It then stands at an
+// unbuilt foot that has ground and isn't checked. The time is given as the work that its pace would
+// do by then, and the last day that's counted goes on for as long as it takes.
+pub spec fn time_out_of_stakes(
+  strip: Strip,
+  machine: Machine,
+  ground: Ground,
+  day: Int,
+  station: Station,
+) -> Int? {
+  moved = Machine { ..machine, position: mornings(strip, machine, ground)[day] }
+  (way, next_foot) = (moved.way_to(station), moved.foot_beyond(station))
+  work = moved.unbuilt_to(strip, station)
+  gets_there = moved.faces(station)
+    and is_clear(strip, way)
+    and (every foot in way.from..way.to { not ground.lacks(foot, day) })
+    and (work < machine.pace or day == days_counted)
+
+  is_out = need_at(strip, next_foot) is not none and not ground.lacks(next_foot, day)
+  if gets_there and is_out { day * machine.pace + work } else { none }
+}
+
+// The machine does run out of stakes there and then, for the reason that's given.
+pub spec fn is_out_of_stakes(forecast: Forecast, strip: Strip, ground: Ground) -> Bool {
+  Forecast { machine, stall, end, runway } = forecast
+  stall is some(found)
+    and found.station == end
+    and found.need == need_at(strip, machine.foot_beyond(end))
+    and runway.pace == machine.pace
+    and any day in 0..=days_counted {
+      time_out_of_stakes(strip, machine, ground, day, end) == runway.work
+    }
+}
+
+// The machine doesn't run out of stakes before this time, or at all if there's none.
+pub spec fn has_stakes_until(time: Days?, strip: Strip, machine: Machine, ground: Ground) -> Bool {
+  every day in 0..=days_counted {
+    every station: Station {
+      if time_out_of_stakes(strip, machine, ground, day, station) is some(work) {
+        time is some(given) and given.work * machine.pace <= work * given.pace
+      }
+    }
+  }
 }
 
 proof fn clear_feet_are_checked_or_built(strip: Strip, from: Station, to: Station) {

@@ -16,8 +16,7 @@ pub view Headline() {
           "{found.machine.name} runs out of {found.shortage()} " <em>{found.runway.from_now()}</em>
         </p>
         <p class="why">{reason(found)}</p>
-        if first_stall(desk.forecasts.filter(it => it.awaited_lane() is none)) is some(next)
-            and next != found {
+        if found.awaited_lane() is not none and desk.job.first_out_of_stakes() is some(next) {
           <p class="why stakes">
             "{next.machine.name} is the first to run out of stakes, {next.runway.from_now()}. {reason(next)}"
           </p>

@@ -2,7 +2,7 @@
 import json { Json }
 import ./card { State }
 import ./diary { Entry }
-import ./forecast { Forecast, are_right, first_stall, forecast_all, forecast_by_stakes, is_clear }
+import ./forecast { Forecast, are_right, first_stall, forecast_all, forecast_by_stakes, has_stakes_until, is_clear, is_out_of_stakes }
 import ./ground { advance, gaps_in, has_kept_ground, is_advance, is_gap, keeps_ground, obstacle_to }
 import ./lane { Lane }
 import ./machine { Days, Machine, sooner_is_under }
@@ -160,6 +160,23 @@ pub fn Job.forecasts(self) -> List<Forecast> {
   claim are_right(result, @road, @machines, grounds(@road, @machines))
 
   forecast_all(@road, @machines)
+}
+
+// The machine that runs out of stakes soonest, whether or not it has to wait for ground on the way.
+pub fn Job.first_out_of_stakes(self) -> Forecast? {
+  spec expected = grounds(@road, @machines)
+
+  // No machine runs out of stakes sooner than the page says.
+  claim every machine in @machines {
+    has_stakes_until(result?.runway, @road.strip(machine.lane), machine, expected[Int(machine.lane)])
+  }
+
+  claim if result is some(first) {
+    lane = first.machine.lane
+    @machines.has(first.machine) and is_out_of_stakes(first, @road.strip(lane), expected[Int(lane)])
+  }
+
+  first_stall(@forecasts().filter(it => it.awaited_lane() is none))
 }
 
 // The forecasts, as they would then be, of the machines whose stall a change would bring forward.

@@ -4,7 +4,7 @@ import json
 import random
 import ./card { Card, Change, State, Status }
 import ./ends { cost_of_ends }
-import ./forecast { Forecast }
+import ./forecast { Forecast, first_stall }
 import ./ground { Obstacle, obstacle_to }
 import ./helpers { advanced, saved_with }
 import ./job { Job }
@@ -267,6 +267,37 @@ fn Model.stalls(self) -> List<Stop> {
   Lane.all.filter_map(lane => @stall(lane, try @rigs[Int(lane)], mornings, 0))
 }
 
+// Walks a machine on, waiting for a morning with ground wherever there's none, until it stands at a
+// foot that isn't checked. `work` counts the waits too.
+fn Model.out_of_stakes(self, lane: Lane, rig: Rig, mornings: [Model]) -> Stop? {
+  var work = 0
+  for distance, foot in @feet_ahead(rig) {
+    status = @feet[Int(lane)][foot].status
+    if status == :built { continue }
+    while not mornings[min(work / rig.pace, mornings.size - 1)].has_ground(lane, foot) {
+      if work / rig.pace >= mornings.size { return none }
+      work = (work / rig.pace + 1) * rig.pace
+    }
+
+    if status != :checked {
+      need = if status == :staked { "check" } else { "stakes" }
+      (from, end) = (start + rig.offset, start + rig.moved(distance))
+      return Stop { lane, from, end, work, pace: rig.pace, need }
+    }
+
+    work += 1
+  }
+
+  none
+}
+
+// Of those that tie, this gives the first on the map.
+fn Model.first_out_of_stakes(self) -> Stop? {
+  mornings = @mornings()
+  stops = Lane.all.filter_map(lane => @out_of_stakes(lane, try @rigs[Int(lane)], mornings))
+  stops.first_where(it => stops.all(other => it.work * other.pace <= other.work * it.pace))
+}
+
 fn stalls_in(forecasts: [Forecast]) -> List<Stop> {
   forecasts.map(it => Stop {
     lane: it.machine.lane,
@@ -375,6 +406,14 @@ fn expect_same(job: Job, model: Model) {
   expect_same_cards(job.road, model)
   expect job.road.next_revision() == model.revision + 1
   expect stalls_in(job.forecasts()) == model.stalls()
+  soonest = model.first_out_of_stakes()
+  expect job.first_out_of_stakes().map(it => stalls_in([it])[0]) == soonest
+
+  // A first stall that's for stakes has no sentence after it, so it has to be the same one.
+  if first_stall(job.forecasts()) is some(first) and first.awaited_lane() is none {
+    expect stalls_in([first])[0] == soonest
+  }
+
   for machine in job.machines {
     rig = model.rigs[Int(machine.lane)] else panic("the forecasts agree")
     expect job.offer(machine) == start + model.worked(machine.lane, rig, rig.pace)

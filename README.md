@@ -44,17 +44,17 @@ A foot **has ground** when the foot directly beneath it is built, flagged or not
 - **The record.** Marking a stretch built is refused whole if it would build a foot with no ground, and so is sending one back for rework from under built work. The page names the first unbroken stretch in the way, counting up station. Staking and checking are never refused for lack of ground. A saved job with work built on nothing opens unchanged, and Undo can go back to how it was.
 - **Logging.** Log the day offers no station beyond the ground as it's logged now. It accepts a move over ground that another move in the same form builds, and so do Design change and Report damage.
 - **The forecast.** Each day, every machine works at its pace until it comes to an unbuilt foot that isn't checked or has no ground. What it builds is ground from the next morning, and a machine that's short of ground goes on once it has some. Play ahead follows the same days, and its flags give each machine's next stop. **The forecast counts on at most 100 days of the lower layers' work,** so a stall after that may be one that more days would clear.
-- **A stall** is the first time that a machine has to stop. Reaching new ground just as the morning comes isn't one. A stall at a foot with no ground by then is for the layer below, whatever its stakes, and its "Stops …" note is on the lower layer's card. Its flag on the map is hollow, on a dashed pole. First stall then gives the soonest stall for stakes as well.
+- **A stall** is the first time that a machine has to stop. Reaching new ground just as the morning comes isn't one. A stall at a foot with no ground by then is for the layer below, whatever its stakes, and its "Stops …" note is on the lower layer's card. Its flag on the map is hollow, on a dashed pole.
+- **Running out of stakes** is standing at an unbuilt foot that has ground and isn't checked. If the first stall is for the layer below, First stall also names the first machine to run out of stakes, allowing for its waits, even if that's the same machine. Of two that tie, it names the one that's higher on the map. A machine that's still waiting after the 100 days isn't counted.
 - **Design change and Report damage** choose whom to ask about by stakes alone. Their cost names every machine whose stall comes forward, on any layer.
 - **The list.** A machine's numbered tasks, and what doesn't fit, end at the first unbuilt foot ahead of it with no ground now. The closing sentence gives the first stall of either kind once the list is done, if that's within the lead.
 
 ## The rules that it keeps
 
-The numbered rules are **proved**, for every road and every foot (or meter) of it. They share three limits:
+The numbered rules are **proved**, for every road and every foot (or meter) of it. They share two limits:
 
 - **The screen isn't proved.** No claim says what's drawn, or that a form passes on what you typed. The forms that ask for a machine's station also check it themselves first, and that check is only tested.
 - **A change** is moving a card, accepting flagged work, damage or a design change. Undo, Redo and opening another job replace the whole job, so they can take away a flag or lower the revision.
-- **Only a machine's first stop is forecast.** One that waits for the layer below, and then runs out of stakes, isn't counted when First stall names "the first to run out of stakes".
 
 A **lane** is one layer on one side. The **lead** is the number of days that the crew tries to stay ahead. An **interval** is the distance between stakes, 50 ft or 20 m. A machine's **ground ends** at the first unbuilt foot ahead of it that has no ground now.
 

@@ -197,25 +197,25 @@ pub fn forecast_all(road: Road, machines: [Machine]) -> List<Forecast> {
 }
 
 // When a machine runs out of stakes, if that's at this station on this day. It then stands at an
-// unbuilt foot that has ground and isn't checked. The time is given as the work that its pace would
-// do by then, and the last day that's counted goes on for as long as it takes.
-pub spec fn time_out_of_stakes(
+// unbuilt foot that has ground and isn't checked. `moved` is the machine as it stood that morning.
+// The time is the work that its pace would do by then, and the last day that's counted goes on for
+// as long as it takes.
+spec fn time_out_of_stakes(
   strip: Strip,
-  machine: Machine,
+  moved: Machine,
   ground: Ground,
   day: Int,
   station: Station,
 ) -> Int? {
-  moved = Machine { ..machine, position: mornings(strip, machine, ground)[day] }
   (way, next_foot) = (moved.way_to(station), moved.foot_beyond(station))
   work = moved.unbuilt_to(strip, station)
   gets_there = moved.faces(station)
     and is_clear(strip, way)
     and (every foot in way.from..way.to { not ground.lacks(foot, day) })
-    and (work < machine.pace or day == days_counted)
+    and (work < moved.pace or day == days_counted)
 
   is_out = need_at(strip, next_foot) is not none and not ground.lacks(next_foot, day)
-  if gets_there and is_out { day * machine.pace + work } else { none }
+  if gets_there and is_out { day * moved.pace + work } else { none }
 }
 
 // The machine does run out of stakes there and then, for the reason that's given.
@@ -225,20 +225,67 @@ pub spec fn is_out_of_stakes(forecast: Forecast, strip: Strip, ground: Ground) -
     and found.station == end
     and found.need == need_at(strip, machine.foot_beyond(end))
     and runway.pace == machine.pace
-    and any day in 0..=days_counted {
-      time_out_of_stakes(strip, machine, ground, day, end) == runway.work
+    and if mornings(strip, machine, ground) returns stations {
+      any day, position in stations {
+        time_out_of_stakes(strip, Machine { ..machine, position }, ground, day, end) == runway.work
+      }
     }
 }
 
 // The machine doesn't run out of stakes before this time, or at all if there's none.
 pub spec fn has_stakes_until(time: Days?, strip: Strip, machine: Machine, ground: Ground) -> Bool {
-  every day in 0..=days_counted {
-    every station: Station {
-      if time_out_of_stakes(strip, machine, ground, day, station) is some(work) {
-        time is some(given) and given.work * machine.pace <= work * given.pace
+  if mornings(strip, machine, ground) returns stations {
+    every day, position in stations {
+      every station: Station {
+        if time_out_of_stakes(strip, Machine { ..machine, position }, ground, day, station)
+            is some(work) {
+          time is some(given) and given.work * machine.pace <= work * given.pace
+        }
       }
     }
   }
+}
+
+// Where and when a machine runs out of stakes, counting the time that it waits for ground.
+pub fn out_of_stakes(strip: Strip, machine: Machine, ground: Ground) -> Forecast? {
+  require strip.span.reaches(machine.position)
+  claim has_stakes_until(result?.runway, strip, machine, ground)
+  claim if result is some(it) {
+    it.machine == machine and is_out_of_stakes(it, strip, ground)
+  }
+
+  by_stakes = forecast_by_stakes(strip, machine)
+  (end, next_foot) = (by_stakes.end, machine.foot_beyond(by_stakes.end))
+  stations = mornings(strip, machine, ground)
+
+  // Waiting changes when the stakes run out, and not where.
+  prove every day, position in stations {
+    every station: Station {
+      if time_out_of_stakes(strip, Machine { ..machine, position }, ground, day, station)
+          is not none {
+        station == end and by_stakes.stall is not none
+      }
+    }
+  }
+
+  if by_stakes.stall is none { return none }
+  for day, position in stations {
+    invariant every earlier, was in stations[..day] {
+      time_out_of_stakes(strip, Machine { ..machine, position: was }, ground, earlier, end) is none
+    }
+
+    (moved, gaps) = (Machine { ..machine, position }, ground.gaps_on(day))
+    prove machine.way_to(end).reaches(position)
+    if short_of(gaps, moved, end) != end or gaps.any(gap => gap.has(next_foot)) { continue }
+    work = moved.work_to(strip, end)
+    if work < machine.pace or day == days_counted {
+      runway = Days { work: day * machine.pace + work, pace: machine.pace }
+      prove time_out_of_stakes(strip, moved, ground, day, end) == runway.work
+      return Forecast { ..by_stakes, runway }
+    }
+  }
+
+  none
 }
 
 proof fn clear_feet_are_checked_or_built(strip: Strip, from: Station, to: Station) {

@@ -72,3 +72,13 @@ test "the first to run out of stakes may be a machine that waits for the layer b
     "{name} is the first to run out of stakes, in {time}. {place} needs staking.",
   ]
 }
+
+test "the fastest machines can wait for days, and the soonest is still named" {
+  var job = waiting_trimmer(59_00)
+  job.place(Machine { lane: :left_subgrade, name: "Grader", position: 10_00, pace: 50 })
+  job.place(Machine { lane: :left_base, name: "Trimmer", position: 5_00, pace: 9_999_999 })
+  job.place(Machine { lane: :left_paving, name: "Paver", position: 59_00, pace: 9_999_998 })
+  expect headline(open_job(job)).ends_with(
+    "Trimmer is the first to run out of stakes, in 99 days. Left base at 59+00 needs staking."
+  )
+}

@@ -2,7 +2,10 @@
 import json { Json }
 import ./card { State }
 import ./diary { Entry }
-import ./forecast { Forecast, are_right, first_stall, forecast_all, forecast_by_stakes, has_stakes_until, is_clear, is_out_of_stakes }
+import ./forecast {
+  Forecast, are_right, first_stall, forecast_all, forecast_by_stakes, has_stakes_until, is_clear,
+  is_out_of_stakes, out_of_stakes,
+}
 import ./ground { advance, gaps_in, has_kept_ground, is_advance, is_gap, keeps_ground, obstacle_to }
 import ./lane { Lane }
 import ./machine { Days, Machine, sooner_is_under }
@@ -166,9 +169,16 @@ pub fn Job.forecasts(self) -> List<Forecast> {
 pub fn Job.first_out_of_stakes(self) -> Forecast? {
   spec expected = grounds(@road, @machines)
 
+  claim never panics
+
   // No machine runs out of stakes sooner than the page says.
   claim every machine in @machines {
-    has_stakes_until(result?.runway, @road.strip(machine.lane), machine, expected[Int(machine.lane)])
+    has_stakes_until(
+      result?.runway,
+      @road.strip(machine.lane),
+      machine,
+      expected[Int(machine.lane)],
+    )
   }
 
   claim if result is some(first) {
@@ -176,7 +186,29 @@ pub fn Job.first_out_of_stakes(self) -> Forecast? {
     @machines.has(first.machine) and is_out_of_stakes(first, @road.strip(lane), expected[Int(lane)])
   }
 
-  first_stall(@forecasts().filter(it => it.awaited_lane() is none))
+  by_lane = grounds(@road, @machines)
+  forecasts = @machines
+    .sorted_by(machine => Int(machine.lane))
+    .filter_map(it => out_of_stakes(@road.strip(it.lane), it, by_lane[Int(it.lane)]))
+  prove every it in forecasts {
+    lane = it.machine.lane
+    @machines.has(it.machine) and is_out_of_stakes(it, @road.strip(lane), by_lane[Int(lane)])
+  }
+
+  first = first_stall(forecasts)
+  prove every machine in @machines {
+    has_stakes_until(first?.runway, @road.strip(machine.lane), machine, by_lane[Int(machine.lane)])
+  } by {
+    spec (strip, ground) = (@road.strip(machine.lane), by_lane[Int(machine.lane)])
+    spec own = out_of_stakes(strip, machine, ground)
+    prove has_stakes_until(own?.runway, strip, machine, ground)
+    if own is some(it) {
+      prove forecasts.has(it) and it.stall is not none and it.runway.pace == machine.pace
+      prove first is some(soonest) and not is_sooner(it.runway, soonest.runway)
+    }
+  }
+
+  first
 }
 
 // The forecasts, as they would then be, of the machines whose stall a change would bring forward.

@@ -4,7 +4,8 @@ import ./card { Card }
 import ./forecast { is_clear }
 import ./lane { Lane }
 import ./road { Edit }
-import ./span { Length, Span, Station, last_station }
+import ./schedule { days_counted }
+import ./span { Span, Station, last_station }
 import ./strip { Strip, all_or_no_feet, feet_add_up, feet_with }
 
 pub table Heading | label: Str {
@@ -163,8 +164,12 @@ pub fn Machine.reach(self, strip: Strip, work: Int) -> Station {
   reached
 }
 
+// What a machine's pace would build in some time. That's at most the whole road, after waiting for
+// every day that the forecast counts.
+type Work = Int where 0 <= it <= (days_counted + 1) * last_station
+
 // Working time from tomorrow morning. It's kept as a fraction, so that close calls come out right.
-pub data Days { work: Length, pace: Pace }
+pub data Days { work: Work, pace: Pace }
 
 pub fn Days.is_before(self, other: Days) -> Bool { @work * other.pace < other.work * @pace }
 

@@ -7,9 +7,6 @@ pub const last_station = 9_999_999
 // A distance along the centerline, in whole feet or meters.
 pub type Station = Int where 0 <= it <= last_station
 
-// A length of road, in the same units.
-pub type Length = Int where 0 <= it <= last_station
-
 // A span has `from` in it and stops short of `to`, so two that meet share nothing. The foot that
 // runs from station n to station n + 1 is called foot n.
 pub data Span { from: Station, to: Station } where from <= to

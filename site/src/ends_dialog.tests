@@ -180,3 +180,34 @@ test "the sample can grow to the longest road, and shrink to a foot" {
   expect cards(tab, "requested")
     == Lane.all.map(lane => "99999+98 – 99999+99 {lane.label} · 1 ft · Rev 2")
 }
+
+fn flags(tab: BrowserTab) -> List<Text> { tab.texts(css(".note.flag")) }
+
+fn accept_turn_lane(tab: BrowserTab) {
+  tab.click("Open Right base 112+00 – 118+00")
+  tab.click("Accept 600 ft as built")
+}
+
+fn refusal(card: Str) -> Text {
+  "That would cut off flagged work in {card}. Accept it or send it back first."
+}
+
+test "ends that would cut off a flagged foot are refused, and the form names its whole card" {
+  tab = open_tab("/")
+  (from, to) = each(("120+00", "180+00"), ("112+01", "180+00"), ("100+00", "117+99"))
+  type_ends(tab, from, to)
+  expect tab.texts(css(".reading, .cost")) == [refusal("Right base 112+00 – 118+00")]
+  expect tab.is_disabled(css(submit))
+  tab.press("enter")
+  tab.click("Cancel")
+  expect tab.stored(:local, "job") is none and flags(tab) == ["Built to Rev 1"]
+}
+
+test "the ends can meet a flag, and can cut its work off once that's accepted" {
+  tab = open_tab("/")
+  _ = change_ends(tab, "112+00", "180+00")
+  expect stored_job(tab).road.span.from == 112_00 and flags(tab) == ["Built to Rev 1"]
+  accept_turn_lane(tab)
+  _ = change_ends(tab, "120+00", "180+00")
+  expect stored_job(tab).road.span.from == 120_00
+}

@@ -14,6 +14,7 @@ import ./plan { Crew, Lead, Task }
 import ./road { Edit, LaneCard, Road }
 import ./scene { look_ahead }
 import ./span { Span, Station }
+import ./typed_range { TypedRange }
 import ./units { Units }
 import ./waiting { waiting_on_ground }
 
@@ -497,10 +498,33 @@ fn log_day(edit job: Job, edit model: Model, distances: [(Lane, Int)]) {
   expect job.log_day(moves, Clock.now()) == model.log(distances)
 }
 
-// The form refuses ends that share no foot with the road.
+// The first flagged foot that isn't between these ends, with all the feet around it that match.
+fn Model.flag_beyond(self, from: Int, to: Int) -> (Lane, Span)? {
+  for lane in Lane.all {
+    feet = @feet[Int(lane)]
+    for foot in @from..@to {
+      if feet[foot].built_to is none or from <= foot < to { continue }
+      var first = foot, end = foot
+      while first > @from and feet[first - 1] == feet[foot] { first -= 1 }
+      while end < @to and feet[end] == feet[foot] { end += 1 }
+      return (lane, Span.between(start + first, start + end))
+    }
+  }
+
+  none
+}
+
+// The form refuses ends that share no foot with the road, or that would cut off a flag.
 fn change_ends(edit job: Job, edit model: Model, from: Int, to: Int) {
   if max(from, model.from) >= min(to, model.to) { return }
   (before, was, ends) = (copy job, copy model, Span.between(start + from, start + to))
+  reading = TypedRange.of(ends, job.units).read_ends(job.units, job.road.span)
+  if model.flag_beyond(from, to) is some((lane, card)) {
+    expect reading is :wrong(why) and why.contains("{lane.label} {job.units.range(card)}")
+    return
+  }
+
+  expect reading == :valid(ends)
   model.change_ends(from, to)
   job.change_ends(ends)
   expect (job.name, job.units, job.crew, job.diary)

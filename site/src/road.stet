@@ -28,6 +28,16 @@ pub fn Road.strip(self, lane: Lane) -> read Strip { @strips[Int(lane)] }
 
 pub fn Road.at(self, lane: Lane, foot: Int) -> State? { @strip(lane).at(foot) }
 
+pub spec fn Road.is_flagged(self, lane: Lane, foot: Int) -> Bool {
+  @at(lane, foot) is some(state) and state.is_flagged()
+}
+
+// The foot still has any flag that it had.
+pub spec fn keeps_flag(was: Road, now: Road, lane: Lane, foot: Int) -> Bool {
+  not was.is_flagged(lane, foot)
+    or (now.is_flagged(lane, foot) and now.at(lane, foot)?.built_to == was.at(lane, foot)?.built_to)
+}
+
 pub data LaneCard { lane: Lane, card: Card }
 
 // The board's columns, one for each status.
@@ -140,6 +150,7 @@ pub fn Road.with_ends(self, ends: Span) -> Road {
   require not ends.is_empty()
   claim result.span == ends and result.revision() == @revision()
   claim if ends == @span { identical(result, self) }
+  claim every lane: Lane { every foot: Int { keeps_flag(self, result, lane, foot) } }
   claim every lane: Lane {
     every foot in ends.from..ends.to {
       result.at(lane, foot) == kept_or_added(@strip(lane), foot, @revision())
@@ -268,6 +279,12 @@ pub proof fn every_foot_has_a_card(road: Road, lane: Lane, foot: Int) {
 pub proof fn nothing_else_changes(road: Road, made: Edit, lane: Lane, foot: Int) {
   require not made.touches(lane, foot)
   claim road.after(made).at(lane, foot) == road.at(lane, foot)
+}
+
+// A road only changes by `after` and `with_ends`, and the second keeps every flag.
+pub proof fn a_flag_stays_until_it_is_judged(road: Road, made: Edit, lane: Lane, foot: Int) {
+  claim keeps_flag(road, road.after(made), lane, foot)
+    or (made.touches(lane, foot) and made.change is :accept | :move(:built, :requested))
 }
 
 // The road's revision never goes back, so no number is issued twice.

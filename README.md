@@ -29,6 +29,7 @@ It opens on a sample job. **Job** starts your own, in feet or meters, changes it
 
 **Change the ends…** in the Job menu moves either end, in or out. It reads the two stations as Start a new job does, in the job's units. The new range has to share some length with the old one, and otherwise the form says why, and nothing changes.
 
+- **Flagged work can't be cut off,** even by a foot. The form names the first such card in the board's order, whole, and says to accept it or send it back first.
 - **Road that stays** keeps just what was recorded for it.
 - **Road that's added** is Requested on every side and layer, at the job's current revision. That goes for road that was once cut off too, so only Undo brings its cards back.
 - **Road that's cut off** goes with its cards, whatever their status, and a card that crosses the new end is shortened. The job keeps its revision even if every card at that revision goes, so no number is issued twice.
@@ -66,7 +67,7 @@ A **lane** is one layer on one side. The **lead** is the number of days that the
 4. No change, and no day's log, leaves a foot built over an unbuilt one, unless it already was. A change is refused whole if it would build a foot with no ground, or send one back from under built work. The other layers stop nothing else.
 5. Damage sends the stakes in its range back to Requested, and leaves built work alone.
 6. A design change recalls all the unbuilt stakes in its range, and flags everything that's recorded as built there. Its revision is newer than any on the road, and no change lowers the job's revision.
-7. A flag names the revision that the work was built to. It stays until the work is accepted, sent back or cut off the road.
+7. A flag names the revision that the work was built to. It stays until the work is accepted or sent back.
 8. The board holds each card that the filters let through exactly once, under its own status and in the road's order, and holds nothing else.
 
 **The machines and their work**
@@ -99,7 +100,7 @@ A **lane** is one layer on one side. The **lead** is the number of days that the
 
 26. Every foot that's on the road both before and after keeps just what was recorded for it, and every foot that's added is Requested at the job's revision. That revision stays the same, whatever is cut off, and no work is newly left on nothing.
 27. A machine that's beyond an end goes to that end, so each is still on the road. Nothing else changes about the machines, or the diary, name, units and crew. The same ends change nothing at all.
-28. New ends are accepted exactly when a new job's would be and they share some length with the road.
+28. New ends are accepted exactly when a new job's would be, they share some length with the road, and they cut off no flagged foot.
 
 **Any job**
 
@@ -110,7 +111,7 @@ Rules 19 to 21 are stated in plan_rules.stet, and most of the others beside the 
 These are **checked as the page runs**:
 
 - A saved job or an opened file is refused if it breaks rule 1, has matching neighbors that aren't merged, has a machine off the road or two in a lane, or has a card that was built to a revision no older than its own, or anything past Rev 999999.
-- A machine that's placed has to be on the road, a day's moves have to be fair, and new ends have to share some length with the road. The forms check those first.
+- A machine that's placed has to be on the road, a day's moves have to be fair, and new ends have to share some length with the road and keep its flags. The forms check those first.
 - A design change's revision has to be newer than the job's when it's saved.
 - Nothing is saved, even by Undo or Redo, except over the job that's on the screen.
 

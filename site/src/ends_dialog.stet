@@ -10,7 +10,7 @@ import ./typed_range { TypedRange }
 pub view EndsDialog() {
   var typed = TypedRange.of(desk.job.road.span, desk.job.units)
 
-  live reading = @typed.read_ends(desk.job.units, desk.job.road.span)
+  live reading = @typed.read_ends(desk.job.units, desk.job.road)
 
   fn submit() {
     ends = @reading.span() else return

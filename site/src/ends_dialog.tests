@@ -1,6 +1,6 @@
 import test_tabs { BrowserTab, css, open_tab, role }
 import ./lane { Lane }
-import ./screen { cards, headline, pick, show_lane, stored_job, type_range }
+import ./screen { cards, headline, pick, show_lane, start_setback, stored_job, type_range }
 
 with test_tabs
 
@@ -154,6 +154,7 @@ test "the map shows the whole road once the ends have moved, and not before" {
 
 test "a job that has lost its newest cards opens from a copy, and keeps its revision" {
   tab = open_tab("/")
+  accept_turn_lane(tab)
   expect change_ends(tab, "125+00", "147+00")[2..]
     == ["Grader 14 moves to 147+00.", "Paver 1 moves to 125+00.", "Grader 9 moves to 125+00."]
   pick(tab, "Save a copy")
@@ -172,6 +173,7 @@ test "the sample can grow to the longest road, and shrink to a foot" {
   tab = open_tab("/")
   expect change_ends(tab, "0", "99999+99")[0] == "9,991,999 ft is added, as Requested at Rev 2."
   expect headline(tab).starts_with("Grader 12 runs out of stakes in 0.4 days.")
+  accept_turn_lane(tab)
   expect change_ends(tab, "99999+98", "99999+99")[1..3] == [
     "9,999,998 ft is cut off, with 8,550 ft of stakes and 15,900 ft of built work.",
     "Grader 14 moves to 99999+98.",
@@ -210,4 +212,17 @@ test "the ends can meet a flag, and can cut its work off once that's accepted" {
   accept_turn_lane(tab)
   _ = change_ends(tab, "120+00", "180+00")
   expect stored_job(tab).road.span.from == 120_00
+}
+
+test "the form names the first flag in the board's order, until each is accepted or sent back" {
+  tab = open_tab("/")
+  start_setback(tab, "Design change", "140+00", "146+00", [:left_subgrade])
+  tab.click("Issue Rev 3")
+  type_ends(tab, "120+00", "143+00")
+  expect tab.texts(css(".reading")) == [refusal("Left subgrade 140+00 – 146+00")]
+  tab.click("Cancel")
+  tab.click("Open Left subgrade 140+00 – 146+00")
+  tab.click("Send 600 ft back for rework")
+  type_ends(tab, "120+00", "143+00")
+  expect tab.texts(css(".reading")) == [refusal("Right base 112+00 – 118+00")]
 }

@@ -117,7 +117,7 @@ spec fn keeps_other_machines(was: Job, now: Job, lane: Lane) -> Bool {
 
 // Moves the ends of the road. A machine that has to move with them builds nothing.
 pub fn Job.change_ends(edit self, ends: Span) {
-  require @road.span.overlaps(ends)
+  require @road.span.overlaps(ends) and @road.flag_beyond(ends) is none
   claim @road.span == ends
   claim identical(self, Job { ..old self, road: @road, machines: @machines })
   claim if ends == (old @road).span { self == old self }

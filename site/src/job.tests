@@ -25,8 +25,15 @@ test "the diary has how much road a change applied to, and skips one that did no
   expect job.diary[1].made == Edit { ..damage, lanes: [:left_base], span: Span.between(200, 300) }
 }
 
+// The sample with its flagged work accepted, so that any of it can be cut off.
+fn judged_sample() -> Job {
+  var job = sample_job(Clock.now())
+  job.make(Edit { lanes: [:right_base], span: job.road.span, change: :accept }, Clock.now())
+  job
+}
+
 test "a machine that's left off the road goes to the nearer end, and builds nothing" {
-  sample = sample_job(Clock.now())
+  sample = judged_sample()
   var job = copy sample
   job.change_ends(Span.between(120_00, 142_00))
   expect job.machines.map(it => it.position) == [142_00, 129_00, 120_00, 124_00, 142_00]
@@ -35,7 +42,7 @@ test "a machine that's left off the road goes to the nearer end, and builds noth
 }
 
 test "a revision isn't issued again once all its cards have been cut off" {
-  var job = sample_job(Clock.now())
+  var job = judged_sample()
   job.change_ends(Span.between(120_00, 180_00))
   job.make(Edit { lanes: [:left_base], span: job.road.span, change: :damage }, Clock.now())
   var reopened = json.try_decode<Job>(json.encode(job)) else panic("it reads back")

@@ -518,7 +518,7 @@ fn Model.flag_beyond(self, from: Int, to: Int) -> (Lane, Span)? {
 fn change_ends(edit job: Job, edit model: Model, from: Int, to: Int) {
   if max(from, model.from) >= min(to, model.to) { return }
   (before, was, ends) = (copy job, copy model, Span.between(start + from, start + to))
-  reading = TypedRange.of(ends, job.units).read_ends(job.units, job.road.span)
+  reading = TypedRange.of(ends, job.units).read_ends(job.units, job.road)
   if model.flag_beyond(from, to) is some((lane, card)) {
     expect reading is :wrong(why) and why.contains("{lane.label} {job.units.range(card)}")
     return
@@ -645,9 +645,12 @@ test "a job agrees with a model that goes a foot at a time" (units: Units, steps
 test "a job whose ends keep moving agrees with the model" (units: Units, seed: u32, step: Step) {
   set_time_limit(120s)
   var rng = random.new(seed)
+
+  // A flag stops most ends, so a lane's is usually accepted first.
+  judged: List<Step> = Lane.all.filter(_ => rng.below(5) > 0).map(lane => :accept(lane, 0, length))
   moves: List<Step> =
     List.filled_by(4, _ => :change_ends(rng.below(length + 1), rng.below(length + 1)))
-  expect_same_through(moves[..2].list() + [step] + moves[2..].list(), units)
+  expect_same_through(judged + moves[..2].list() + [step] + moves[2..].list(), units)
 }
 
 // Most of this road is ready, and the machines on a side mostly follow each other, so that they

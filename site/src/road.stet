@@ -145,9 +145,29 @@ pub fn Road.after(self, made: Edit) -> Road {
   Road { ..self, strips }
 }
 
+// The first flagged card on the board that these ends would cut off, in whole or in part.
+pub fn Road.flag_beyond(self, ends: Span) -> LaneCard? {
+  claim (result is none) == @has_flags_within(ends)
+  claim if result is some(it) {
+    @strip(it.lane).cards.has(it.card) and it.card.state.is_flagged() and not ends.covers(it.card.span)
+  }
+
+  found = @cards_with(:built, none, none)
+    .first_where(it => it.card.state.is_flagged() and not ends.covers(it.card.span))
+  prove if found is some(it) {
+    @is_flagged(it.lane, it.card.span.from) and @is_flagged(it.lane, it.card.span.to - 1)
+  }
+  found
+}
+
+pub spec fn Road.has_flags_within(self, ends: Span) -> Bool {
+  every lane: Lane { every foot: Int { ends.has(foot) or not @is_flagged(lane, foot) } }
+}
+
 // The road between other ends. What's added is requested, at the road's revision.
 pub fn Road.with_ends(self, ends: Span) -> Road {
   require not ends.is_empty()
+  proved require @has_flags_within(ends)
   claim result.span == ends and result.revision() == @revision()
   claim if ends == @span { identical(result, self) }
   claim every lane: Lane { every foot: Int { keeps_flag(self, result, lane, foot) } }

@@ -1,4 +1,5 @@
 // A range of stations as it's being typed.
+import ./road { Road }
 import ./span { Span, Station, every_station }
 import ./units { Units }
 
@@ -27,16 +28,23 @@ pub fn TypedRange.read(self, units: Units, road: Span) -> Reading {
   :valid(span)
 }
 
-// Reads new ends for a road. They're written as a new job's are, but have to keep some of it.
-pub fn TypedRange.read_ends(self, units: Units, road: Span) -> Reading {
+// Reads new ends for a road. They're written as a new job's are, but have to keep some of it, and
+// all of its flags.
+pub fn TypedRange.read_ends(self, units: Units, road: Road) -> Reading {
   claim every ends: Span {
     (result == :valid(ends))
-      == (@read(units, every_station) == :valid(ends) and road.overlaps(ends))
+      == (@read(units, every_station) == :valid(ends) and road.span.overlaps(ends) and road.has_flags_within(ends))
   }
 
   reading = @read(units, every_station)
-  if reading is :valid(ends) and not ends.overlaps(road) {
-    return :wrong("The new range has to share some length with the old one, {units.range(road)}.")
+  ends = reading.span() else return reading
+  if not ends.overlaps(road.span) {
+    return :wrong("The new range has to share some length with the old one, {units.range(road.span)}.")
+  }
+
+  if road.flag_beyond(ends) is some(it) {
+    card = "{it.lane.label} {units.range(it.card.span)}"
+    return :wrong("That would cut off flagged work in {card}. Accept it or send it back first.")
   }
 
   reading

@@ -148,3 +148,54 @@ test "a flagged card's dialog names the drawing that it was built to" {
   tab.click("Open Right base 112+00 – 118+00")
   expect tab.texts(css(".drawing span")) == ["Built · Rev 2"]
 }
+
+// Each built card that's shown, with what it says of the drawing that it was built to.
+fn built(tab: BrowserTab) -> List<Text> {
+  tab.texts(css(".column[data-status=built] :is(.title, .details, .note)"))
+}
+
+fn issue_rev_3(tab: BrowserTab) {
+  tab.click("Design change")
+  type_range(tab, "110+00", "120+00")
+  tab.click("Issue Rev 3")
+}
+
+test "accepted work keeps the drawing that it was built to, and a later flag names that" {
+  tab = open_tab("/")
+  tab.click("Open Right base 112+00 – 118+00")
+  tab.click("Accept 600 ft as built")
+  tab.reload()
+  show_lane(tab, "Right", "Base")
+  accepted = built(tab)[2..5].list()
+  expect tab.count(css(".flag, .flagged.band")) == 0
+
+  issue_rev_3(tab)
+  expect tab.texts(css(".flag")) == ["Built to Rev 1"]
+  expect built(tab)[2..5] == ["110+00 – 120+00", "Right base · 1,000 ft · Rev 3", "Built to Rev 1"]
+  expect accepted == ["112+00 – 118+00", "Right base · 600 ft · Rev 2", "Accepted, built to Rev 1"]
+}
+
+test "accepted work doesn't merge with work that was done again, and each gets its own flag" {
+  tab = open_tab("/")
+  show_lane(tab, "Right", "Base")
+  tab.click("Open Right base 112+00 – 118+00")
+  tab.type("To station", "115+00")
+  tab.click("Accept 300 ft as built")
+  tab.click("Open Right base 115+00 – 118+00")
+  tab.click("Send 300 ft back for rework")
+  for status in ["staked", "checked", "built"] {
+    tab.press_in("Mark Right base 115+00 – 118+00 {status}", "enter")
+  }
+
+  expect cards(tab, "built")[1..3] == [
+    "112+00 – 115+00 Right base · 300 ft · Rev 2",
+    "115+00 – 118+00 Right base · 300 ft · Rev 2",
+  ]
+
+  issue_rev_3(tab)
+  expect tab.texts(css(".face:has(.flag) :is(.title, .flag)")) == [
+    "110+00 – 115+00", "Built to Rev 1",
+    "115+00 – 118+00", "Built to Rev 2",
+    "118+00 – 120+00", "Built to Rev 1",
+  ]
+}

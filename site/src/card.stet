@@ -80,8 +80,8 @@ pub fn State.after(self, change: Change) -> State {
   // An old drawing never comes back.
   claim result.revision >= @revision
 
-  // Work that stays built remembers the drawing that it was built to, until it's accepted.
-  claim if @status == :built and result.status == :built and change != :accept {
+  // Work is built to the drawing of its stakes, and remembers that for as long as it stays built.
+  claim if result.status == :built {
     (result.built_to else result.revision) == (@built_to else @revision)
   }
 

@@ -12,6 +12,7 @@ It opens on a sample job. **Job** starts your own, in feet or meters, changes it
 
 - **Move a card** through Requested, Staked, Checked and Built by dragging it, or with its arrow. To move just part, open the card or drag along the map.
 - **Report damage** and **Design change** take a range, and show what it will cost before you commit to it. They ask where each machine has got to, if the change would make it run out of stakes sooner, and log those moves first, so today's work is flagged too. It's all one step for Undo. Open a flagged card to accept it as built, or to send it back for rework.
+- **Accepted work** keeps the revision that it was built to until it's sent back, so a later flag names that one. Its card says "Accepted, built to Rev 1", which isn't a flag, and merges only with work that's the same in that too. **Work that was accepted on an earlier version of the page** counts as built to its card's revision, so a later flag names too new a drawing. The diary has the true one.
 - **First stall** and **Tomorrow's staking** follow every change. The list can be ticked off, copied or printed.
 - **Ticking a task** with its button on the list brings no new foot into the numbered tasks until the last is checked, and then the list refills. Undo and Redo of a tick keep to that. **Any other change, or a reload, may refill the list at once,** and so does a tick in another tab. Compare it with your printout before you tick any more.
 - **Waiting behind a machine,** beneath the numbered tasks, has the rework and other staking that a machine has already passed. It's copied and printed with them, and takes no room in the crew's day. Choose a line to open its stretch. Work in a lane with no machine is only on the board and the map.
@@ -62,12 +63,12 @@ A **lane** is one layer on one side. The **lead** is the number of days that the
 **The cards**
 
 1. In each lane, the cards cover the road exactly, with no gaps or overlaps.
-2. A change alters nothing outside its range and its lanes, so splitting and merging never change what's recorded for a foot. Neighbors merge exactly when their status, revision and flag all match.
+2. A change alters nothing outside its range and its lanes, so splitting and merging never change what's recorded for a foot. Neighbors merge exactly when they match in status, revision, flag and the revision that they were built to.
 3. A new job is Requested from end to end. Work moves forward one step at a time, so nothing is checked that wasn't staked, or built that wasn't checked. Stakes never pass from one revision to another. Any card can go back to Requested, unless rule 4 stops it.
 4. No change, and no day's log, leaves a foot built over an unbuilt one, unless it already was. A change is refused whole if it would build a foot with no ground, or send one back from under built work. The other layers stop nothing else.
 5. Damage sends the stakes in its range back to Requested, and leaves built work alone.
 6. A design change recalls all the unbuilt stakes in its range, and flags everything that's recorded as built there. Its revision is newer than any on the road, and no change lowers the job's revision.
-7. A flag names the revision that the work was built to. It stays until the work is accepted or sent back.
+7. Work remembers the revision that it was built to until it's sent back, even once it's accepted, and a flag names that revision. The flag stays until the work is accepted or sent back.
 8. The board holds each card that the filters let through exactly once, under its own status and in the road's order, and holds nothing else.
 
 **The machines and their work**
@@ -110,7 +111,7 @@ Rules 19 to 21 are stated in plan_rules.stet, and most of the others beside the 
 
 These are **checked as the page runs**:
 
-- A saved job or an opened file is refused if it breaks rule 1, has matching neighbors that aren't merged, has a machine off the road or two in a lane, or has a card that was built to a revision no older than its own, or anything past Rev 999999.
+- A saved job or an opened file is refused if it breaks rule 1, has matching neighbors that aren't merged, has a machine off the road or two in a lane, or has a card that was built to a revision no older than its own, or is accepted with no such revision, or has anything past Rev 999999.
 - A machine that's placed has to be on the road, a day's moves have to be fair, and new ends have to share some length with the road and keep its flags. The forms check those first.
 - A design change's revision has to be newer than the job's when it's saved.
 - Nothing is saved, even by Undo or Redo, except over the job that's on the screen.

@@ -19,6 +19,7 @@ h3 small { margin-left: auto; font-size: .8125rem; font-weight: 500; color: var(
 .details { color: var(--muted-foreground) }
 .note { display: flex; align-items: center; gap: .25rem; font-weight: 600; overflow-wrap: anywhere }
 .flag { color: var(--flag) }
+.accepted { color: var(--muted-foreground) }
 .stops { color: var(--urgency) }
 .forward { position: absolute; top: -.25rem; right: -.25rem }
 

@@ -71,7 +71,11 @@ view CardFace(item: LaneCard) {
       <span style.left="{scale.left(span.from)}%" style.width="{scale.width(span)}%"></span>
     </div>
     if state.built_to is some(revision) {
-      <p class="note flag"><Icon name={icons.flag}/>"Built to Rev {revision}"</p>
+      if state.is_accepted {
+        <p class="note accepted">"Accepted, built to Rev {revision}"</p>
+      } else {
+        <p class="note flag"><Icon name={icons.flag}/>"Built to Rev {revision}"</p>
+      }
     }
     for forecast in desk.forecasts key forecast.machine.lane {
       if forecast.is_stopped_by(item) {

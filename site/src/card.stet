@@ -44,13 +44,18 @@ pub type Revision = Int where it >= 1
 pub const last_revision = 999_999
 
 // `revision` is the drawing that governs the stretch now. If the stretch was built before that was
-// issued, it's flagged, and `built_to` is the older drawing that it was built to.
-pub data State { status: Status, revision: Revision, built_to: Revision? = none }
-  where built_to is none or status == :built
+// issued, `built_to` is the older drawing that it was built to, and it's flagged until it's
+// accepted.
+pub data State {
+  status: Status,
+  revision: Revision,
+  built_to: Revision? = none,
+  is_accepted: Bool = false,
+} where if built_to is none { not is_accepted } else { status == :built }
 
 pub State is Json
 
-pub fn State.is_flagged(self) -> Bool { @built_to is not none }
+pub fn State.is_flagged(self) -> Bool { @built_to is not none and not @is_accepted }
 
 // Every card in a strip keeps to this. It isn't a `where`, since a saved type's can't be narrowed.
 pub fn State.has_sound_revisions(self) -> Bool {
@@ -103,7 +108,7 @@ pub fn State.after(self, change: Change) -> State {
       built_to: @built_to else @revision,
     }
     :redesign(revision) => State { status: :requested, revision }
-    :accept => State { status: @status, revision: @revision }
+    :accept if @is_flagged() => State { ..self, is_accepted: true }
     else => self
   }
 }
@@ -119,6 +124,9 @@ test "work that's flagged twice remembers the drawing that it was built to" {
   flagged = State { status: :built, revision: 1 }.after(:redesign(2)).after(:redesign(3))
   expect flagged == State { status: :built, revision: 3, built_to: 1 }
   expect flagged.after(:damage) == flagged
-  expect flagged.after(:accept) == State { status: :built, revision: 3 }
-  expect flagged.after(:move(:built, :requested)) == State { status: :requested, revision: 3 }
+  accepted = flagged.after(:accept)
+  expect accepted == State { ..flagged, is_accepted: true } and not accepted.is_flagged()
+  expect accepted.after(:redesign(4)) == State { status: :built, revision: 4, built_to: 1 }
+  expect each(flagged, accepted).after(:move(:built, :requested))
+    == State { status: :requested, revision: 3 }
 }

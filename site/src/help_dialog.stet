@@ -28,7 +28,7 @@ pub view HelpDialog(children: view()) {
           "Drag a card to the next column to move all of it. Open it, or drag along the map, to move just part."
         </li>
         <li>
-          "Neighboring cards merge when their status and revision match, unless their flags differ."
+          "Neighboring cards merge when their status and revision match, unless their flags differ, or they were built to different drawings."
         </li>
         <li>
           "Each layer waits for the one below. What a machine builds is ground for the next layer from the following morning."

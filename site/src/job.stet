@@ -446,7 +446,8 @@ spec fn has_flagged_the_way(was: Job, now: Job, lane: Lane, to: Station, made: E
     if machine.way_to(to).has(foot)
         and made.touches(lane, foot)
         and was.road.at(lane, foot) is some(state) {
-      now.road.at(lane, foot)?.built_to == (state.built_to else state.revision)
+      now.road.is_flagged(lane, foot)
+        and now.road.at(lane, foot)?.built_to == (state.built_to else state.revision)
     }
   }
 }

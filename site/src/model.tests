@@ -64,11 +64,12 @@ fn model_after(was: State, change: Change) -> State {
       if was.status == from and is_allowed { State { ..restarted, status: to } } else { was }
     }
     :damage => if was.status == :built { was } else { restarted }
-    :accept => State { ..was, built_to: none }
+    :accept => State { ..was, is_accepted: was.built_to is not none }
     :redesign(revision) if was.status == :built => State {
       ..was,
       revision,
       built_to: was.built_to else was.revision,
+      is_accepted: false,
     }
     :redesign(revision) => State { ..restarted, revision }
   }
@@ -503,7 +504,7 @@ fn Model.flag_beyond(self, from: Int, to: Int) -> (Lane, Span)? {
   for lane in Lane.all {
     feet = @feet[Int(lane)]
     for foot in @from..@to {
-      if feet[foot].built_to is none or from <= foot < to { continue }
+      if feet[foot].built_to is none or feet[foot].is_accepted or from <= foot < to { continue }
       var first = foot, end = foot
       while first > @from and feet[first - 1] == feet[foot] { first -= 1 }
       while end < @to and feet[end] == feet[foot] { end += 1 }
@@ -594,7 +595,7 @@ fn take_step(edit job: Job, edit model: Model, step: Step) {
 }
 
 // Drawn steps seldom get as far as building, so this starts with every status in every lane, three
-// revisions, flagged work, and six machines that need more than the crew can do.
+// revisions, flagged and accepted work, and six machines that need more than the crew can do.
 fn opening() -> List<Step> {
   var steps: List<Step> = [:set_crew(50, 3), :redesign(Lane.all.list(), 140, 300)]
   for n, lane in Lane.all {
@@ -608,7 +609,7 @@ fn opening() -> List<Step> {
     steps.push(:build(lane, 170, 245 - Int(lane.layer) * 6 - Int(lane.side) * 3))
   }
 
-  steps + [:redesign([:left_base, :right_paving], 180, 210)]
+  steps + [:redesign([:left_base, :right_paving], 180, 210), :accept(:left_base, 200, 210)]
 }
 
 fn expect_same_through(steps: [Step], units: Units) {

@@ -149,7 +149,9 @@ pub fn Road.after(self, made: Edit) -> Road {
 pub fn Road.flag_beyond(self, ends: Span) -> LaneCard? {
   claim (result is none) == @has_flags_within(ends)
   claim if result is some(it) {
-    @strip(it.lane).cards.has(it.card) and it.card.state.is_flagged() and not ends.covers(it.card.span)
+    @strip(it.lane).cards.has(it.card)
+      and it.card.state.is_flagged()
+      and not ends.covers(it.card.span)
   }
 
   found = @cards_with(:built, none, none)
@@ -157,11 +159,14 @@ pub fn Road.flag_beyond(self, ends: Span) -> LaneCard? {
   prove if found is some(it) {
     @is_flagged(it.lane, it.card.span.from) and @is_flagged(it.lane, it.card.span.to - 1)
   }
+
   found
 }
 
 pub spec fn Road.has_flags_within(self, ends: Span) -> Bool {
-  every lane: Lane { every foot: Int { ends.has(foot) or not @is_flagged(lane, foot) } }
+  every lane: Lane {
+    every foot: Int { ends.has(foot) or not @is_flagged(lane, foot) }
+  }
 }
 
 // The road between other ends. What's added is requested, at the road's revision.
@@ -170,7 +175,10 @@ pub fn Road.with_ends(self, ends: Span) -> Road {
   proved require @has_flags_within(ends)
   claim result.span == ends and result.revision() == @revision()
   claim if ends == @span { identical(result, self) }
-  claim every lane: Lane { every foot: Int { keeps_flag(self, result, lane, foot) } }
+  claim every lane: Lane {
+    every foot: Int { keeps_flag(self, result, lane, foot) }
+  }
+
   claim every lane: Lane {
     every foot in ends.from..ends.to {
       result.at(lane, foot) == kept_or_added(@strip(lane), foot, @revision())
@@ -278,7 +286,7 @@ pub fn Road.is_unbuilt_beneath(self, lane: Lane, span: Span) -> Bool {
 pub fn Road.is_flagged_beneath(self, lane: Lane, span: Span) -> Bool {
   // One flagged foot is enough, and a flag that only meets the stretch isn't.
   claim if lane.beneath() is some(below) {
-    result == any foot in span.from..span.to { @at(below, foot)?.built_to is not none }
+    result == any foot in span.from..span.to { @is_flagged(below, foot) }
   } else {
     not result
   }
@@ -363,7 +371,9 @@ pub proof fn each_change_keeps_its_rule(
   }
 
   // Accepting work takes its flag away, and nothing else.
-  claim if made.change == :accept { now == State { status: was.status, revision: was.revision } }
+  claim if made.change == :accept {
+    not now.is_flagged() and now == State { ..was, is_accepted: was.built_to is not none }
+  }
 
   // A design change leaves no stakes standing, and no built work without a flag. The flag names the
   // drawing that the work was built to, however many changes have come since.
@@ -371,7 +381,9 @@ pub proof fn each_change_keeps_its_rule(
     now.revision == revision
       and revision > was.revision
       and if was.status == :built {
-        now.status == :built and now.built_to == (was.built_to else was.revision)
+        now.status == :built
+          and now.is_flagged()
+          and now.built_to == (was.built_to else was.revision)
       } else {
         now.status == :requested
       }

@@ -102,7 +102,7 @@ view Picker(lane: Lane, bounds: Span, picked: Span?, edit typed: TypedRange) {
           style.width="{scale.width(card.span)}%"
         >
           <span>
-            if card.state.built_to is some(revision) {
+            if card.state.is_flagged() and card.state.built_to is some(revision) {
               "Built to Rev {revision}"
             } else {
               "{card.state.status.label} · Rev {card.state.revision}"

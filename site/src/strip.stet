@@ -126,7 +126,7 @@ pub fn Strip.with_ends(self, ends: Span, revision: Revision) -> Strip {
   Strip { span: ends, cards }
 }
 
-// Adds the next stretch. It joins the last card only if the status, revision and flag all match.
+// Adds the next stretch. It joins the last card only if all that they say matches.
 fn append(edit cards: List<Card>, span: Span, state: State) {
   if span.is_empty() { return }
   if edit cards.last() is some(last) and last.state == state {

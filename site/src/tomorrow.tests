@@ -263,7 +263,10 @@ fn warnings_due(job: Job, lane: Lane, span: Span) -> List<Text> {
   feet = List.filled_by(span.length(), n => job.road.at(beneath, span.from + n))
   var due = List<Text>()
   if feet.any(state => state?.status != :built) { due.push(unbuilt) }
-  if feet.any(state => state?.built_to is not none) { due.push(flagged) }
+  if feet.any(state => state?.built_to is not none and state?.is_accepted == false) {
+    due.push(flagged)
+  }
+
   due
 }
 

@@ -33,13 +33,17 @@ pub fn TypedRange.read(self, units: Units, road: Span) -> Reading {
 pub fn TypedRange.read_ends(self, units: Units, road: Road) -> Reading {
   claim every ends: Span {
     (result == :valid(ends))
-      == (@read(units, every_station) == :valid(ends) and road.span.overlaps(ends) and road.has_flags_within(ends))
+      == (@read(units, every_station) == :valid(ends)
+        and road.span.overlaps(ends)
+        and road.has_flags_within(ends))
   }
 
   reading = @read(units, every_station)
   ends = reading.span() else return reading
   if not ends.overlaps(road.span) {
-    return :wrong("The new range has to share some length with the old one, {units.range(road.span)}.")
+    return :wrong(
+      "The new range has to share some length with the old one, {units.range(road.span)}."
+    )
   }
 
   if road.flag_beyond(ends) is some(it) {

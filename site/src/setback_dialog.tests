@@ -356,3 +356,27 @@ test "the buttons stay in view with five machines asked about" {
     expect 0.0 <= box.y and box.y + box.height <= min(dialog.y + dialog.height, F64(height))
   }
 }
+
+// Whether the form says this where it can be seen, and not under the buttons or out of the window.
+fn is_in_view(tab: BrowserTab, words: Str, height: Int) -> Bool {
+  if tab.count(css("dialog :is(li, button)", text: words)) != 1 { return false }
+  box = tab.bounding_box(css("dialog :is(li, button)", text: words))
+  (dialog, footer) = (tab.bounding_box(css("dialog")), tab.bounding_box(css("dialog footer")))
+  is_with_buttons = tab.count(css("dialog footer :is(li, button)", text: words)) == 1
+  bottom = if is_with_buttons { dialog.y + dialog.height } else { footer.y }
+  max(dialog.y, 0.0) <= box.y and box.y + box.height <= min(bottom, F64(height))
+}
+
+test "on a small screen, what a design change asks and costs is in view with its button" {
+  (width, height) = each((390, 664), (1366, 650), (1280, 720))
+  tab = open_tab("/")
+  tab.resize(width, height)
+  start_setback(tab, "Design change", "120+00", "155+00", Lane.all)
+  expect is_in_view(tab, "Issue Rev 3", height)
+  expect is_in_view(tab, "Recalls 5,150 ft of stakes.", height)
+  expect is_in_view(tab, "Flags 6,300 ft of built work.", height)
+  expect is_in_view(tab, "Asks about 5 machines.", height)
+  tab.type("Grader 14 got to", "150+00")
+  expect is_in_view(tab, "Recalls 4,950 ft of stakes.", height)
+  expect is_in_view(tab, "Flags 6,500 ft of built work.", height)
+}

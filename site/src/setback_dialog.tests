@@ -380,3 +380,40 @@ test "on a small screen, what a design change asks and costs is in view with its
   expect is_in_view(tab, "Recalls 4,950 ft of stakes.", height)
   expect is_in_view(tab, "Flags 6,500 ft of built work.", height)
 }
+
+test "wherever a setback's form is scrolled to, its button comes with what it asks and costs" {
+  set_time_limit(120s)
+  seed = each(0..8)
+  var rng = random.new(seed)
+  (width, height) = (320 + rng.below(2) * rng.below(1100), 360 + rng.below(400))
+  Afternoon { job, made, .. } = drawn_afternoon(seed, if seed < 4 { :damage } else { :redesign(2) })
+  feet = made.lanes.flat_map(
+    lane => List.filled_by(made.span.length(), n => job.road.at(lane, made.span.from + n)?.status)
+  )
+
+  stakes = job.units.length(feet.count(it => it is some(:staked | :checked)))
+  built = job.units.length(feet.count(it => it is some(:built)))
+  (form, due): (Str, List<Text>) = if made.change == :damage {
+    ("Report damage", ["Send back", "Sends back {stakes} of stakes."])
+  } else {
+    (
+      "Design change",
+      ["Issue Rev 2", "Recalls {stakes} of stakes.", "Flags {built} of built work."],
+    )
+  }
+
+  tab = open_job(job)
+  tab.resize(width, height)
+  start_setback(tab, form, "{made.span.from}", "{made.span.to}", made.lanes)
+  asked = asked_about(tab)
+  for field in ["From station"] + asked.map(name => "{name} got to") {
+    tab.focus(field)
+    for words in due + ["Asks about {asked.size.with_noun("machine", "machines")}."] {
+      expect is_in_view(tab, words, height)
+    }
+
+    // They don't cover the field that's being filled in.
+    box = tab.bounding_box(field)
+    expect box.y + box.height <= tab.bounding_box(css("dialog footer")).y
+  }
+}

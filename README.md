@@ -11,7 +11,7 @@ A survey crew's board. Its cards are stretches of road that split and merge as w
 It opens on a sample job. **Job** starts your own, in feet or meters, changes its ends, and saves or opens a copy. The job is kept in this browser. Undo goes back 100 changes, and forgets them when you leave the page or another tab saves. If a saved job can't be read, **Save the unread job** downloads exactly its text, for as long as the browser keeps it. The warning goes at the next save, but that item stays. If the browser has kept several, it downloads a file for each.
 
 - **Move a card** through Requested, Staked, Checked and Built by dragging it, or with its arrow. To move just part, open the card or drag along the map.
-- **Report damage** and **Design change** take a range, and show what it will cost before you commit to it. They ask where each machine has got to, if the change would make it run out of stakes sooner, and log those moves first, so today's work is flagged too. It's all one step for Undo. Open a flagged card to accept it as built, or to send it back for rework.
+- **Report damage** and **Design change** take a range, and show what it will cost before you commit to it. On a small screen their buttons stay in view, with the number of machines asked about and the lengths recalled, flagged or sent back. They ask where each machine has got to, if the change would make it run out of stakes sooner, and log those moves first, so today's work is flagged too. It's all one step for Undo. Open a flagged card to accept it as built, or to send it back for rework.
 - **Accepted work** keeps the revision that it was built to until it's sent back, so a later flag names that one. Its card says "Accepted, built to Rev 1", which isn't a flag, and merges only with work that's the same in that too. **Work that was accepted on an earlier version of the page** counts as built to its card's revision, so a later flag names too new a drawing. The diary has the true one.
 - **First stall** and **Tomorrow's staking** follow every change. The list can be ticked off, copied or printed.
 - **Ticking a task** with its button on the list brings no new foot into the numbered tasks until the last is checked, and then the list refills. Undo and Redo of a tick keep to that. **Any other change, or a reload, may refill the list at once,** and so does a tick in another tab. Compare it with your printout before you tick any more.

@@ -7,7 +7,7 @@ import ./job { Job }
 import ./lane { Lane, Layer, Side }
 import ./machine_row { Answer, MachineRow, read_moves }
 import ./overlay
-import ./road { Edit }
+import ./road { Edit, Road }
 import ./span { Station }
 import ./typed_range { TypedRange }
 
@@ -42,6 +42,7 @@ view SetbackForm(change: Change, first_lanes: [Lane], note_label: Str, button: S
   var is_ticked = Lane.all.map(lane => first_lanes.has(lane))
   var typed = TypedRange {}
   var note = ""
+  var opened_at = Clock.now()
 
   // Each lane has an answer, which only counts while its machine is asked about.
   var answers =
@@ -54,6 +55,14 @@ view SetbackForm(change: Change, first_lanes: [Lane], note_label: Str, button: S
   live held_up = @made.map(it => desk.job.held_up_by(it)) else []
   live asked = @held_up.map(machine => Answer { machine, typed: @answers[Int(machine.lane)] })
   live moves = read_moves(@asked)
+
+  // The cost is what it will be once the moves are logged.
+  live logged = if @made is none { none } else { @moves.map(it => job_after(it, @opened_at)) }
+  live stalls = if @made is some(made) and @logged is some(logged) {
+    logged.stalls_hastened_by(made)
+  } else {
+    []
+  }
 
   fn submit() {
     desk.make(@made else return, note: @note, moves: @moves else return)
@@ -89,16 +98,26 @@ view SetbackForm(change: Change, first_lanes: [Lane], note_label: Str, button: S
         </div>
       </fieldset>
     }
-    if @made is some(made) {
+    if not @stalls.is_empty() {
       <ul class="cost" aria-live="polite">
-        if @moves is some(moves) {
-          <Cost made={made} moves={moves}/>
-        } else {
-          <li>"Give each machine a station that it can reach."</li>
+        for it in @stalls key it.machine.lane {
+          <li class="danger">
+            "{it.machine.name} would stall {it.runway.from_now()}, at {desk.station(it.end)}."
+          </li>
         }
       </ul>
     }
     <footer>
+      if @made is some(made) {
+        <ul class="cost summary" aria-live="polite">
+          <li class="asked">"Asks about {@asked.size.with_noun("machine", "machines")}."</li>
+          if @logged is some(logged) and @moves is some(moves) {
+            <Lengths made={made} road={logged.road} has_moves={not moves.is_empty()}/>
+          } else {
+            <li>"Give each machine a station that it can reach."</li>
+          }
+        </ul>
+      }
       <button type="button" on.click={overlay.close()}>"Cancel"</button>
       <button class="primary" disabled={not @has_effect or @moves is none}>{button}</button>
     </footer>
@@ -111,13 +130,7 @@ fn job_after(moves: [(Lane, Station)], at: Moment) -> Job {
   job
 }
 
-// What the change will cost once the moves are logged.
-view Cost(made: Edit, moves: [(Lane, Station)]) {
-  var opened_at = Clock.now()
-
-  live logged = job_after(moves, @opened_at)
-
-  road = @logged.road
+view Lengths(made: Edit, road: Road, has_moves: Bool) {
   stakes =
     road.length_of(:staked, made.lanes, made.span) + road.length_of(:checked, made.lanes, made.span)
 
@@ -130,11 +143,6 @@ view Cost(made: Edit, moves: [(Lane, Station)]) {
     <li>"Sends back {desk.length(stakes)} of stakes."</li>
   } else {
     <li>"There are no stakes standing there."</li>
-    if not moves.is_empty() { <li>"Just the machines' work will be logged."</li> }
-  }
-  for it in @logged.stalls_hastened_by(made) key it.machine.lane {
-    <li class="danger">
-      "{it.machine.name} would stall {it.runway.from_now()}, at {desk.station(it.end)}."
-    </li>
+    if has_moves { <li>"Just the machines' work will be logged."</li> }
   }
 }

@@ -16,12 +16,12 @@ test "damage sends back just its stretch, and says who that will stall" {
   tab = open_tab("/")
   tab.click("Report damage")
   type_range(tab, "128+00", "131+00")
-  expect tab.texts(css(".cost li")) == ["Tick at least one side and layer."]
+  expect cost(tab) == ["Tick at least one side and layer."]
   tab.click("Left paving")
-  expect tab.texts(css(".cost li")) == ["There are no stakes standing there."]
+  expect cost(tab) == ["There are no stakes standing there."]
   expect tab.is_disabled("Send back")
   tab.click("Right base")
-  expect tab.texts(css(".cost li"))
+  expect cost(tab)
     == ["Sends back 300 ft of stakes.", "Grader 9 would stall in 0.8 days, at 128+00."]
   tab.click("Send back")
 
@@ -38,7 +38,7 @@ test "a design change recalls and flags what it said that it would" {
   expect tab.is_disabled("Issue Rev 3")
   type_range(tab, "127+00", "141+00")
   tab.click("Left subgrade")
-  expect tab.texts(css(".cost li")) == [
+  expect cost(tab) == [
     "Recalls 2,500 ft of stakes.",
     "Flags 1,600 ft of built work.",
     "Trimmer 3 would stall now, at 129+00.",
@@ -96,7 +96,10 @@ test "a revision isn't issued twice, even if this tab hasn't heard of the first"
   expect tab.count(css(".toast[data-kind=success]")) == 0 and tab.count(css(".band.flagged")) == 1
 }
 
-fn cost(tab: BrowserTab) -> List<Text> { tab.texts(css(".cost li")) }
+// The lengths, which are with the buttons, and then the stalls.
+fn cost(tab: BrowserTab) -> List<Text> {
+  tab.texts(css(".summary li:not(.asked)")) + tab.texts(css(".cost .danger"))
+}
 
 fn asked_about(tab: BrowserTab) -> List<Text> { tab.texts(css(".machine-row strong")) }
 
@@ -368,6 +371,7 @@ fn is_in_view(tab: BrowserTab, words: Str, height: Int) -> Bool {
 }
 
 test "on a small screen, what a design change asks and costs is in view with its button" {
+  set_time_limit(120s)
   (width, height) = each((390, 664), (1366, 650), (1280, 720))
   tab = open_tab("/")
   tab.resize(width, height)

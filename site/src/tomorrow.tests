@@ -542,3 +542,13 @@ test "a change that isn't a tick refills the list, and undoing it brings the she
   open_tab("/").click("Mark Left base 139+00 – 145+00 checked")
   expect orders(tab)[0] == "Stake 123+00 – 129+00" and orders(tab).has("Stake 168+00 – 169+00")
 }
+
+test "the sheet is kept on coming back to the tab, even if its ticks couldn't be saved" {
+  tab = open_tab("/")
+  tab.set_storage_full(each(false, true))
+  tick(tab, 1)
+  tick(tab, 1)
+  tab.hide()
+  tab.show()
+  expect orders(tab) == rest_of_sheet
+}

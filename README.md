@@ -20,11 +20,29 @@ It opens on a sample job. **Job** starts your own, in feet or meters, changes it
 - **Play ahead** runs the map forward, with or without tomorrow's list done. Point at a card, or Tab to it, for its stations.
 - **Log the day** each evening, which moves the machines and marks what they crossed as built.
 
+## Limits
+
 **Log the day can't cross recalled stakes,** even if the machine got there before they were recalled. So give its true station when Design change or Report damage asks. If you didn't, Undo back to before the change, and enter it again with the station. If Undo no longer reaches it, mark the stretch that the machine crossed as staked and checked, and then log the day. After a design change, that records the work as built to the new revision, with no flag. To flag it, issue another change over just that stretch, and put the true revision in its note, since the flag will name the newer one.
 
 **A card's own dialog doesn't ask where a machine is.** Only Design change and Report damage ask. A card's "Report … damaged" and "Send … back to recheck", and dragging a checked card back, can still stop the evening's log, and a later design change beyond them won't ask about that machine. Log the machine's station before you use them.
 
 **Design change and Report damage don't ask about the machine below.** They choose by stakes alone. So they may ask about a paver and not its trimmer, and then refuse the paver's true station if it's on base that was laid today. The form names that stretch. Cancel, use Log the day for the machines' stations so far, and enter the change again.
+
+**Log the day offers a whole day's work,** even on top of a station that you gave earlier that day with a design change or damage. Correct that machine's station before you log it.
+
+**Built work that's cut off comes back as work to stake,** if the ends are moved out again. Only Undo or a saved copy brings its cards back, and Undo is lost on a reload or when another tab saves.
+
+**The copy and the printout leave out what doesn't fit.** The copy has no closing sentence either, so nothing in it says that the day is too short. Work in a lane with no machine isn't listed at all.
+
+**A stall after 100 days can be false,** with no hint on the page, since the forecast counts on no more of the lower layers' work than that. For the same reason, a machine that waits longer than that for ground isn't named as running out of stakes.
+
+**A search of the diary goes by its words alone.** "Left subgrade" misses an entry for "All sides and layers", and a station misses a range that has it in the middle. Dates can't be searched, and have no year, so entries a year apart can show the same one.
+
+**Clearing the browser's data takes the job from an open tab too.** The tab turns to the sample at once, with no message and no Undo, so save a copy first.
+
+**A very large unread job can stop all saving.** The page keeps a copy of it before it saves anything in its place, and the browser may have no room for that. Each change then warns that it wasn't saved. Use Save the unread job and Save a copy, clear the site's data, and open the copy.
+
+**A new job keeps the old one's zoom,** so the map may show only part of its road.
 
 ## Changing the ends
 
@@ -47,7 +65,7 @@ A foot **has ground** when the foot directly beneath it is built, flagged or not
 - **Logging.** Log the day offers no station beyond the ground as it's logged now. It accepts a move over ground that another move in the same form builds, and so do Design change and Report damage.
 - **The forecast.** Each day, every machine works at its pace until it comes to an unbuilt foot that isn't checked or has no ground. What it builds is ground from the next morning, and a machine that's short of ground goes on once it has some. Play ahead follows the same days, and its flags give each machine's next stop. **The forecast counts on at most 100 days of the lower layers' work,** so a stall after that may be one that more days would clear.
 - **A stall** is the first time that a machine has to stop. Reaching new ground just as the morning comes isn't one. A stall at a foot with no ground by then is for the layer below, whatever its stakes, and its "Stops …" note is on the lower layer's card. Its flag on the map is hollow, on a dashed pole.
-- **Running out of stakes** is standing at an unbuilt foot that has ground and isn't checked. If the first stall is for the layer below, First stall also names the first machine to run out of stakes, allowing for its waits, even if that's the same machine. Of two that tie, it names the one that's higher on the map. A machine that's still waiting after the 100 days isn't counted.
+- **Running out of stakes** is standing at an unbuilt foot that has ground and isn't checked. If the first stall is for the layer below, First stall also names the first machine to run out of stakes, allowing for its waits, even if that's the same machine. Of two that tie, it names the one that's higher on the map.
 - **Design change and Report damage** choose whom to ask about by stakes alone. Their cost names every machine whose stall comes forward, on any layer.
 - **The list.** A machine's numbered tasks, and what doesn't fit, end at the first unbuilt foot ahead of it with no ground now. The closing sentence gives the first stall of either kind once the list is done, if that's within the lead.
 

@@ -103,34 +103,37 @@ A **lane** is one layer on one side. The **lead** is the number of days that the
 15. Every machine is forecast once. It stalls at the first unbuilt foot ahead that isn't checked, or has no ground on the morning of the day that it gets there. The stall is for the layer below exactly when there's no ground.
 16. The time to a stall is the time to build the checked feet on the way, at the machine's own pace. The first stall is the one with the least time to go.
 17. The forecast counts as ground what's built now, and what the machine directly below will have crossed by each morning, for 100 days and no more. That machine builds its whole pace each day, unless it runs out of stakes, road or ground of its own.
-18. The map is given every machine, with a true forecast for the cards that it's given. Outside Play ahead, those are the job's own cards and positions. Play ahead builds no foot that still lacked ground on the morning of the day shown, and none over a foot that it leaves unbuilt.
+18. The machine that's named as the first to run out of stakes does run out there and then, allowing for its waits, and no machine does sooner, on those days' ground. Nor does any run out of stakes before its own first stall.
+19. The map is given every machine, with a true forecast for the cards that it's given. Outside Play ahead, those are the job's own cards and positions. Play ahead builds no foot that still lacked ground on the morning of the day shown, and none over a foot that it leaves unbuilt.
 
 **The list,** which covers only lanes that have a machine
 
-19. The numbered tasks fit in the crew's day, with the soonest first and no foot named twice. Each is a requested or staked stretch between a machine and where its ground ends, with its true status, revision and time.
-20. Up to where each machine's ground ends, the tasks leave out nothing more urgent than what they have, to within an interval. Work is only left over when there's at least one task, and less than an interval of room.
-21. Once the tasks are staked and checked, no machine runs out of stakes within the lead, short of where its ground ends. If some work didn't fit, that holds only until the first of that work is needed.
-22. The closing sentence is given the first stall of either kind once the tasks are done, and is given none only if there's none within the lead.
-23. Every requested or staked foot that a machine needs within the lead is named exactly once: numbered, not fitting, or waiting on the layer below. No foot that's numbered or doesn't fit lacks ground, and what's waiting goes less than an interval past the lead.
-24. Every requested or staked foot behind a machine is named once as waiting there, and no other foot is. In both waiting sections, the lines have their true status and revision, and are in order of lane and then of station.
-25. The layer below a stretch counts as flagged exactly when some foot directly beneath it is.
+20. The numbered tasks fit in the crew's day, with the soonest first and no foot named twice. Each is a requested or staked stretch between a machine and where its ground ends, with its true status, revision and time.
+21. Up to where each machine's ground ends, the tasks leave out nothing more urgent than what they have, to within an interval. Work is only left over when there's at least one task and, until one is ticked, less than an interval of room.
+22. Once the tasks are staked and checked, no machine runs out of stakes within the lead, short of where its ground ends. If some work didn't fit, that holds only until the first of that work is needed.
+23. The closing sentence is given the first stall of either kind once the tasks are done, and is given none only if there's none within the lead.
+24. Every requested or staked foot that a machine needs within the lead is named exactly once: numbered, not fitting, or waiting on the layer below. No foot that's numbered or doesn't fit lacks ground, and what's waiting goes less than an interval past the lead.
+25. Every requested or staked foot behind a machine is named once as waiting there, and no other foot is. In both waiting sections, the lines have their true status and revision, and are in order of lane and then of station.
+26. The layer below a stretch counts as flagged exactly when some foot directly beneath it is.
+27. A tick records no foot that isn't in the numbered tasks. They're then just the feet that they had, less any that are checked, and what doesn't fit is the same. Once none is left, the list refills. The rules above hold for a list that's partly ticked off too.
 
 **Changing the ends**
 
-26. Every foot that's on the road both before and after keeps just what was recorded for it, and every foot that's added is Requested at the job's revision. That revision stays the same, whatever is cut off, and no work is newly left on nothing.
-27. A machine that's beyond an end goes to that end, so each is still on the road. Nothing else changes about the machines, or the diary, name, units and crew. The same ends change nothing at all.
-28. New ends are accepted exactly when a new job's would be, they share some length with the road, and they cut off no flagged foot.
+28. Every foot that's on the road both before and after keeps just what was recorded for it, and every foot that's added is Requested at the job's revision. That revision stays the same, whatever is cut off, and no work is newly left on nothing.
+29. A machine that's beyond an end goes to that end, so each is still on the road. Nothing else changes about the machines, or the diary, name, units and crew. The same ends change nothing at all.
+30. New ends are accepted exactly when a new job's would be, they share some length with the road, and they cut off no flagged foot.
 
 **Any job**
 
-29. Working out the board, the forecasts, the list or the next revision never panics.
+31. Working out the board, the forecasts, the list or the next revision never panics.
 
-Rules 19 to 21 are stated in plan_rules.stet, and most of the others beside the code that they're about.
+Rules 20 to 22 are stated in plan_rules.stet, and most of the others beside the code that they're about.
 
 These are **checked as the page runs**:
 
 - A saved job or an opened file is refused if it breaks rule 1, has matching neighbors that aren't merged, has a machine off the road or two in a lane, or has a card that was built to a revision no older than its own, or is accepted with no such revision, or has anything past Rev 999999.
 - A machine that's placed has to be on the road, a day's moves have to be fair, and new ends have to share some length with the road and keep its flags. The forms check those first.
+- A task that's ticked has to be on the list.
 - A design change's revision has to be newer than the job's when it's saved.
 - Nothing is saved, even by Undo or Redo, except over the job that's on the screen.
 
@@ -140,11 +143,12 @@ These are only **tested**:
 - What the form says that new ends would add, cut off and move, which the slow model checks too, and that the job then opens after a reload or from a saved copy.
 - That a change entered with stations leaves the same diary as logging them first, and that the cost shown allows for them.
 - That a card in either waiting section is one line and not several.
-- That the stretch named in a refusal is the first one in the way and all of it, which machines a setback's cost names, and which stall First stall gives as the soonest for stakes.
+- That the stretch named in a refusal is the first one in the way and all of it, which machines a setback's cost names, that the card named in refusing new ends is the first on the board, and which machine First stall names in a tie.
+- That the page holds on to the list from one tick to the next, through Undo and Redo, and shows that same list on the map and in Play ahead.
 - How a time is rounded and worded, a stall's color, and the warning that the layer below isn't all built.
 - How far a preview moves the machines, and that it marks all that they cross as built. The slow model checks this, and the stalls, a day at a time.
 - Reading and writing stations, saving, Undo, two tabs at once, a storage that's full, and handing over an unread job.
-- Everything on the screen: that the forms make the change that they describe, and that the figures, lists and drawings match answers worked out by hand.
+- Everything on the screen: that the forms make the change that they describe, that a setback's lengths stay in view, and that the figures, lists and drawings match answers worked out by hand.
 
 ## Where the brief was silent
 

@@ -310,7 +310,6 @@ pub proof fn stakes_last_until_the_stall(forecast: Forecast, strip: Strip, groun
     } by {
       if time_out_of_stakes(strip, Machine { ..machine, position }, ground, day, station)
           is not none {
-        prove machine.way_to(station).reaches(forecast.end)
         keeps_to_its_pace(strip, machine, stations, day)
         work_adds_up(strip, machine, position, station)
         work_grows(machine, strip, forecast.end, station)

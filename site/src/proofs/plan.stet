@@ -252,12 +252,6 @@ proof fn times_stay(was: Strip, now: Strip, machine: Machine) {
 
   claim every station: Station {
     machine.unbuilt_to(now, station) == machine.unbuilt_to(was, station)
-  } by {
-    count_same(
-      range_list(min(machine.position, station), max(machine.position, station)),
-      foot => was.at(foot)?.status == :built,
-      foot => now.at(foot)?.status == :built,
-    )
   }
 }
 
@@ -345,11 +339,7 @@ proof fn rest_is_fair(
       == (lists(plan.tasks, machine.lane, foot) or lists(plan.overflow, machine.lane, foot))
   }
 
-  spec (cutoff, whole_lead) = (cutoff_of(plan, lead), Days { work: lead, pace: 1 })
-  prove lists_all_before(rest.tasks, after, machine, end, cutoff)
-  prove lists_none_after(rest.tasks, after, machine, cutoff, spacing)
-  prove lists_all_before(rest.tasks + rest.overflow, after, machine, end, whole_lead)
-  prove lists_none_after(rest.overflow, after, machine, whole_lead, spacing)
+  prove lists_all_before(rest.tasks, after, machine, end, cutoff_of(plan, lead))
 }
 
 pub proof fn ticking_keeps_the_list_true(
@@ -375,13 +365,7 @@ pub proof fn ticking_keeps_the_list_true(
     }
   }
 
-  prove task.state.status is :requested | :staked
-  prove every foot in task.span.from..task.span.to { was.at(task.lane, foot) == task.state }
-
   rest_is_in_order(rest, plan, task, crew.lead)
-  prove are_apart(plan.tasks)
-  prove every it in plan.tasks { it == task or is_apart(it, task) }
-  prove every it in plan.overflow { is_apart(task, it) }
   prove every machine in machines {
     are_true_of(rest.tasks, now.strip(machine.lane), machine)
       and are_true_of(rest.overflow, now.strip(machine.lane), machine)
@@ -389,11 +373,6 @@ pub proof fn ticking_keeps_the_list_true(
     rest_is_true_of(rest, plan, task, was, now, machine)
   }
 
-  prove every it in rest.tasks {
-    any machine in machines { machine.lane == it.lane }
-  }
-
-  prove are_true(rest.tasks, now, machines)
   prove are_true(rest.overflow, now, machines)
   prove every machine in machines {
     every end: Station {

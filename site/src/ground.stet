@@ -94,6 +94,16 @@ pub fn obstacle_to(road: Road, made: Edit) -> Obstacle? {
   }
 
   after = road.after(made)
+
+  // Only building and sending back change what's built, and only within their span.
+  prove every lane: Lane {
+    every foot: Int {
+      is_built(after, lane, foot) == is_built(road, lane, foot)
+        or (made.span.has(foot)
+          and made.change is :move(:checked, :built) | :move(:built, :requested))
+    }
+  }
+
   (above, span) = try first_on_nothing(road, after)
   prove every foot in span.from..span.to {
     made.span.has(foot) and made.change is :move(:checked, :built) | :move(:built, :requested)

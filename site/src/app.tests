@@ -1,10 +1,9 @@
-import json
 import test_tabs { css, open_tab, role, wait }
 import ./job { Job }
 import ./lane { Lane }
 import ./machine { Machine }
 import ./road { Edit }
-import ./screen { headline, pick }
+import ./screen { headline, open_job, pick }
 import ./span { Span }
 
 with test_tabs
@@ -63,8 +62,7 @@ test "a twenty-mile job with hundreds of cards opens and can be changed" {
     }
   }
 
-  tab = open_tab("/")
-  tab.store(:local, "job", json.encode(long))
+  tab = open_job(long)
   expect tab.count(css(".face")) == 480
   expect tab.texts(css(".headline p")) == [
     "Rig 1 runs out of subgrade now",

@@ -1,5 +1,5 @@
 import test_tabs { css, open_tab, wait }
-import ./screen { cards, show_lane }
+import ./screen { cards, drag_card, show_lane }
 
 with test_tabs
 
@@ -37,17 +37,11 @@ test "a card is dragged one column forward, but not two" {
   tab = open_tab("/")
   tab.resize(1440, 1400)
   show_lane(tab, "Left", "Base")
-  tab.drag(
-    css(".column[data-status=requested] .details"),
-    css(".column[data-status=checked] .details"),
-  )
+  drag_card(tab, "requested", "checked")
   expect tab.is_visible("That stretch has to be staked first.")
   expect cards(tab, "requested").size == 1 and tab.count(css("dialog")) == 0
   wait(1s)
-  tab.drag(
-    css(".column[data-status=requested] .details"),
-    css(".column[data-status=staked] .details"),
-  )
+  drag_card(tab, "requested", "staked")
   expect cards(tab, "staked") == ["139+00 – 180+00 Left base · 4,100 ft · Rev 1"]
 }
 

@@ -1,4 +1,3 @@
-import json
 import test_tabs { css, open_tab }
 import ./helpers { check, fast_paver }
 import ./job { Job }
@@ -6,7 +5,7 @@ import ./lane { Lane, Layer, Side }
 import ./machine { Machine }
 import ./road { Edit }
 import ./sample { sample_job }
-import ./screen { headline, open_job, stored_job, type_range }
+import ./screen { headline, open_job, store_unheard, stored_job, type_range }
 import ./span { Span }
 
 with test_tabs
@@ -70,7 +69,7 @@ test "a day isn't called logged if a tab that this one hasn't heard from took th
 
   tab = open_tab("/")
   tab.click("Log the day")
-  tab.store(:local, "job", json.encode(other), is_heard: false)
+  store_unheard(tab, other)
   tab.click("Mark it built")
   expect tab.count(css(".toast[data-kind=success]")) == 0
   expect tab.is_visible("That wasn't done, since this tab was out of date.")

@@ -2,7 +2,7 @@ import json
 import random
 import test_tabs { BrowserTab, css, open_tab }
 import ./road { Edit }
-import ./screen { pick, stored_job, type_range }
+import ./screen { pick, store_unheard, stored_job, type_range }
 import ./span { Span }
 
 with test_tabs
@@ -15,7 +15,7 @@ test "stakes that were set to one drawing aren't marked against a newer one from
   )
 
   tab = open_tab("/")
-  tab.store(:local, "job", json.encode(other), is_heard: false)
+  store_unheard(tab, other)
   expect tab.texts(css(".tomorrow .details"))[0] == "Right subgrade · 350 ft · Rev 1"
   tab.click("Mark task 1 staked")
   expect stored_job(tab).road.at(:right_subgrade, 145_00)?.status == :requested
@@ -27,7 +27,7 @@ test "Undo doesn't erase the work of a tab that this one hasn't heard from" {
   tab.click("Mark task 1 staked")
   var other = stored_job(tab)
   other.name = "Mill Road"
-  tab.store(:local, "job", json.encode(other), is_heard: false)
+  store_unheard(tab, other)
   tab.click("Undo")
   expect stored_job(tab).name == "Mill Road"
 }
@@ -36,7 +36,7 @@ test "a machine isn't saved onto a road that another tab has replaced" {
   other = Job("Spur", :meters, Span.between(0, 1000))
   tab = open_tab("/")
   tab.click("Change Grader 12")
-  tab.store(:local, "job", json.encode(other), is_heard: false)
+  store_unheard(tab, other)
   tab.click("Save")
   expect stored_job(tab) == other
 }
@@ -44,7 +44,7 @@ test "a machine isn't saved onto a road that another tab has replaced" {
 test "a tab that missed a change while it was hidden shows it on coming back" {
   tab = open_tab("/")
   tab.hide()
-  tab.store(:local, "job", json.encode(Job("Spur", :feet, Span.between(0, 900))), is_heard: false)
+  store_unheard(tab, Job("Spur", :feet, Span.between(0, 900)))
   tab.show()
   expect tab.texts(css("h1")) == ["Spur"]
 }
@@ -142,7 +142,7 @@ test "a change is saved exactly when it was made to the job on the screen" {
   var before = stored_job(tab)
   if is_behind {
     before.name = "Mill Road"
-    tab.store(:local, "job", json.encode(before), is_heard: false)
+    store_unheard(tab, before)
   }
 
   take_last_step(tab, way)
@@ -202,7 +202,7 @@ test "two tabs lose no work unasked, however the storage fills and empties" {
       }
       :work(which) => {
         (this, other) = (Int(which), 1 - Int(which))
-        tabs[this].press_in(css(".tomorrow li:first-child .done"), "enter")
+        screen.tick(tabs[this], 1)
         if not is_overtaken[this] { unsaved[this] += 1 }
         if not is_overtaken[this] and not is_full {
           entries += replace(edit unsaved[this], 0)

@@ -1,6 +1,9 @@
 import test_tabs { BrowserTab, css, open_tab, role }
 import ./lane { Lane }
-import ./screen { cards, headline, pick, show_lane, start_setback, stored_job, type_range }
+import ./screen {
+  accept_turn_lane, behind, cards, flags, headline, orders, pick, show_lane, start_job,
+  start_setback, stored_job, type_range,
+}
 
 with test_tabs
 
@@ -19,17 +22,11 @@ fn change_ends(tab: BrowserTab, from: Str, to: Str) -> List<Text> {
   cost
 }
 
-fn start_job(tab: BrowserTab, units: Str, from: Str, to: Str) {
-  pick(tab, "Start a new job…")
-  tab.type("Name", "Spur")
-  tab.type("Stations", units)
-  type_range(tab, from, to)
-  tab.click("Start")
-}
-
-fn orders(tab: BrowserTab) -> List<Text> { tab.texts(css(".tomorrow ol .order")) }
-
 fn outlook(tab: BrowserTab) -> List<Text> { tab.texts(css(".stall, .tomorrow")) }
+
+fn refusal(card: Str) -> Text {
+  "That would cut off flagged work in {card}. Accept it or send it back first."
+}
 
 test "road that's added is requested in every lane, as one step for Undo" {
   tab = open_tab("/")
@@ -54,7 +51,7 @@ test "road that's added is requested in every lane, as one step for Undo" {
 
 test "the ends are read in the job's units, in either order" {
   tab = open_tab("/")
-  start_job(tab, "In meters, as 1+250", "1+000", "2+000")
+  start_job(tab, :meters, "1+000", "2+000")
   expect change_ends(tab, "2+500", "0+500")
     == ["1,000 m is added, as Requested at Rev 1.", "No road is cut off."]
   expect tab.count(css(".face")) == 6
@@ -103,7 +100,6 @@ test "road that's added behind the machines waits there" {
   expect stored_job(tab).machines.map(it => it.position) == [148_00, 129_00, 110_00, 124_00, 142_00]
   expect tab.texts(css(".tomorrow ol li")) == tasks
 
-  behind = ".waiting[aria-label='Waiting behind a machine']"
   expect tab.texts(css("{behind} .order")) == List.filled(5, "Stake 90+00 – 100+00")
   expect tab.texts(css("{behind} .details"))
     == Lane.all.filter(it => it != :right_paving).map(lane => "{lane.label} · 1,000 ft · Rev 2")
@@ -111,7 +107,7 @@ test "road that's added behind the machines waits there" {
 
 test "ends that can't be used are refused with a reason, and the same ends are no step" {
   tab = open_tab("/")
-  start_job(tab, "In feet, as 12+50", "10+00", "30+00")
+  start_job(tab, :feet, "10+00", "30+00")
   before = stored_job(tab)
   apart = "The new range has to share some length with the old one, 10+00 – 30+00."
   pick(tab, "Change the ends…")
@@ -136,7 +132,7 @@ test "ends that can't be used are refused with a reason, and the same ends are n
 
 test "the map shows the whole road once the ends have moved, and not before" {
   tab = open_tab("/")
-  start_job(tab, "In feet, as 12+50", "10+00", "30+00")
+  start_job(tab, :feet, "10+00", "30+00")
   tab.type("Start of the map", "50")
   tab.type("End of the map", "75")
   expect change_ends(tab, "10+00", "30+00") == ["No road is added.", "No road is cut off."]
@@ -181,17 +177,6 @@ test "the sample can grow to the longest road, and shrink to a foot" {
   tab.reload()
   expect cards(tab, "requested")
     == Lane.all.map(lane => "99999+98 – 99999+99 {lane.label} · 1 ft · Rev 2")
-}
-
-fn flags(tab: BrowserTab) -> List<Text> { tab.texts(css(".note.flag")) }
-
-fn accept_turn_lane(tab: BrowserTab) {
-  tab.click("Open Right base 112+00 – 118+00")
-  tab.click("Accept 600 ft as built")
-}
-
-fn refusal(card: Str) -> Text {
-  "That would cut off flagged work in {card}. Accept it or send it back first."
 }
 
 test "ends that would cut off a flagged foot are refused, and the form names its whole card" {

@@ -2,7 +2,7 @@ import test_tabs { css, open_tab }
 import ./helpers { check, laid }
 import ./job { Job }
 import ./sample { sample_job }
-import ./screen { open_job, show_lane, stored_job, type_range }
+import ./screen { drag_card, open_job, show_lane, stored_job, type_range }
 
 test "what's in the way is the first unbroken stretch, however many cards it has" {
   var road = laid(Road(Span.between(0, 600)), :left_paving, [(500, :checked)])
@@ -34,10 +34,7 @@ test "a card that runs past its ground isn't marked built, by any route" with te
     :arrow => tab.click("Mark Left paving 110+00 – 135+00 built")
     :drag => {
       tab.resize(1440, 1400)
-      tab.drag(
-        css(".column[data-status=checked] .details"),
-        css(".column[data-status=built] .details"),
-      )
+      drag_card(tab, "checked", "built")
     }
     :dialog => {
       tab.click("Open Left paving 110+00 – 135+00")

@@ -3,7 +3,7 @@ import ./helpers { close_behind, fast_paver, laid, saved_with, second_paver }
 import ./job { Job }
 import ./machine { Machine }
 import ./road { Road }
-import ./screen { headline, open_job }
+import ./screen { headline, open_job, rework_turn_lane }
 import ./span { Span }
 
 with test_tabs
@@ -29,8 +29,7 @@ test "a first stall for the layer below comes with the soonest for stakes" {
   tab = open_job(second_paver())
   expect headline(tab)
     == "Paver 2 runs out of stakes in 0.8 days. Right paving at 112+00 needs staking."
-  tab.click("Open Right base 112+00 – 118+00")
-  tab.click("Send 600 ft back for rework")
+  rework_turn_lane(tab)
   expect tab.texts(css(".headline p")) == [
     "Paver 2 runs out of base in 0.8 days",
     "Right base at 112+00 won't be built in time.",

@@ -1,7 +1,7 @@
 import random
 import test_tabs { BrowserTab, css, open_tab, role, wait }
 import ./machine { Machine }
-import ./screen { cards, headline, pick, type_range }
+import ./screen { cards, headline, open_job, pick, tick, type_range }
 import ./span { Span }
 
 with test_tabs
@@ -95,14 +95,13 @@ test "Undo goes back as far as the warning says, to a job that was replaced" {
   )
   tab.drop_files(css(".drop-zone"), ["spur.json"])
 
-  for _ in 1..100 { tab.press_in(css(".tomorrow .done"), "enter") }
+  for _ in 1..100 { tick(tab, 1) }
   for _ in 0..100 { tab.press("ctrl+z") }
   expect tab.texts(css("h1")) == ["Route 9 widening (sample)"]
 }
 
 test "a job that's still on the screen isn't called the sample when the saved one can't be read" {
-  tab = open_tab("/")
-  tab.store(:local, "job", json.encode(Job("Spur", :feet, Span.between(0, 900))))
+  tab = open_job(Job("Spur", :feet, Span.between(0, 900)))
   tab.store(:local, "job", "not a job")
   expect tab.texts(css("h1, .page > .alert")) == [
     "Spur",
@@ -156,7 +155,7 @@ test "each unread job is handed over exactly, for just as long as the browser ke
         spoiled += 1
         tab.store(:local, "job", texts[spoiled % texts.size])
       }
-      :work => tab.press_in(css(".tomorrow li:first-child .done"), "enter")
+      :work => tick(tab, 1)
       :reload => tab.reload()
       :fill_or_empty => {
         is_full = not is_full

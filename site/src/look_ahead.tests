@@ -1,7 +1,7 @@
 import test_tabs { css, open_tab, role, wait }
 import ./helpers { fast_paver }
 import ./lane { Lane }
-import ./screen { open_job }
+import ./screen { open_job, tick }
 
 with test_tabs
 
@@ -93,8 +93,8 @@ test "a preview has a paver wait for its base, and go on the next morning" {
 
 test "a preview of a list that's partly ticked off does just what's left of it" {
   tab = open_tab("/")
-  tab.press_in("Mark task 1 staked", "enter")
-  tab.press_in("Mark task 1 checked", "enter")
+  tick(tab, 1)
+  tick(tab, 1)
   expect tab.count(css("[data-lane] .planned")) == 5
   tab.type("Tenths of a day ahead", "20")
   tab.click("With tomorrow's list done")

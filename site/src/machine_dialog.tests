@@ -1,5 +1,5 @@
 import test_tabs { css, open_tab }
-import ./screen { headline, type_range }
+import ./screen { headline, issue_rev_3, type_range }
 
 with test_tabs
 
@@ -59,9 +59,7 @@ test "with every machine removed, the page asks for one" {
 
 test "looking at a machine and saving it doesn't change tomorrow's list" {
   tab = open_tab("/")
-  tab.click("Design change")
-  type_range(tab, "100+00", "180+00")
-  tab.click("Issue Rev 3")
+  issue_rev_3(tab, "100+00", "180+00")
   orders = tab.texts(css(".tomorrow .order"))
   tab.click("Change Grader 14")
   tab.click("Save")

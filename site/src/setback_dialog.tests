@@ -7,7 +7,7 @@ import ./job { Job }
 import ./machine { Heading, Machine }
 import ./road { Road }
 import ./sample { sample_job }
-import ./screen { cards, open_job, show_lane, start_setback, stored_job, type_range }
+import ./screen { cards, open_job, show_lane, start_setback, store_unheard, stored_job, type_range }
 import ./span { Span, Station }
 
 with test_tabs
@@ -90,7 +90,7 @@ test "a revision isn't issued twice, even if this tab hasn't heard of the first"
   tab = open_tab("/")
   tab.click("Design change")
   type_range(tab, "127+00", "141+00")
-  tab.store(:local, "job", json.encode(other), is_heard: false)
+  store_unheard(tab, other)
   tab.click("Issue Rev 3")
   expect tab.is_visible("That wasn't done, since this tab was out of date.")
   expect tab.count(css(".toast[data-kind=success]")) == 0 and tab.count(css(".band.flagged")) == 1
@@ -324,8 +324,7 @@ test "by evening, it makes no difference that a setback came in before the day w
   expect logged_first.log_day(moves, Clock.now())
   logged_first.make(made, Clock.now())
 
-  tab = open_tab("/")
-  tab.store(:local, "job", json.encode(job))
+  tab = open_job(job)
   button = if made.change == :damage { "Report damage" } else { "Design change" }
   (from, to) = (job.units.station(made.span.from), job.units.station(made.span.to))
   start_setback(tab, button, from, to, made.lanes)

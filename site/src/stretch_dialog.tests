@@ -1,5 +1,5 @@
 import test_tabs { BrowserTab, css, open_tab }
-import ./screen { cards, show_lane, type_range }
+import ./screen { accept_turn_lane, cards, flags, issue_rev_3, show_lane, type_range }
 import ./units { Units }
 
 with test_tabs
@@ -154,23 +154,16 @@ fn built(tab: BrowserTab) -> List<Text> {
   tab.texts(css(".column[data-status=built] :is(.title, .details, .note)"))
 }
 
-fn issue_rev_3(tab: BrowserTab) {
-  tab.click("Design change")
-  type_range(tab, "110+00", "120+00")
-  tab.click("Issue Rev 3")
-}
-
 test "accepted work keeps the drawing that it was built to, and a later flag names that" {
   tab = open_tab("/")
-  tab.click("Open Right base 112+00 – 118+00")
-  tab.click("Accept 600 ft as built")
+  accept_turn_lane(tab)
   tab.reload()
   show_lane(tab, "Right", "Base")
   accepted = built(tab)[2..5].list()
   expect tab.count(css(".flag, .flagged.band")) == 0
 
-  issue_rev_3(tab)
-  expect tab.texts(css(".flag")) == ["Built to Rev 1"]
+  issue_rev_3(tab, "110+00", "120+00")
+  expect flags(tab) == ["Built to Rev 1"]
   expect built(tab)[2..5] == ["110+00 – 120+00", "Right base · 1,000 ft · Rev 3", "Built to Rev 1"]
   expect accepted == ["112+00 – 118+00", "Right base · 600 ft · Rev 2", "Accepted, built to Rev 1"]
 }
@@ -192,7 +185,7 @@ test "accepted work doesn't merge with work that was done again, and each gets i
     "115+00 – 118+00 Right base · 300 ft · Rev 2",
   ]
 
-  issue_rev_3(tab)
+  issue_rev_3(tab, "110+00", "120+00")
   expect tab.texts(css(".face:has(.flag) :is(.title, .flag)")) == [
     "110+00 – 115+00", "Built to Rev 1",
     "115+00 – 118+00", "Built to Rev 2",

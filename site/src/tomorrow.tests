@@ -1,4 +1,3 @@
-import json
 import random
 import test_tabs { BrowserTab, css, open_tab, wait }
 import ./card { Change, State }
@@ -7,23 +6,14 @@ import ./job { Job }
 import ./lane { Lane }
 import ./machine { Heading, Machine }
 import ./road { Edit, Road }
-import ./screen { cards, headline, open_job, pick, stored_job, type_range }
+import ./screen {
+  accept_turn_lane, behind, below, cards, copied_lines, headline, issue_rev_3, open_job, orders,
+  pick, rework_turn_lane, save_machine, set_crew, start_job, stored_job, tick, type_range,
+}
 import ./span { Span }
 import ./waiting { waiting_on_ground }
 
 with test_tabs
-
-const behind = ".waiting[aria-label='Waiting behind a machine']"
-const below = ".waiting[aria-label='Waiting on the layer below']"
-
-fn orders(tab: BrowserTab) -> List<Text> { tab.texts(css(".tomorrow ol .order")) }
-
-fn set_crew(tab: BrowserTab, capacity: Str, lead: Str) {
-  tab.click("Crew settings")
-  tab.type("Covers, in ft a day", capacity)
-  tab.type("Days to stay ahead", lead)
-  tab.click("Save")
-}
 
 test "the list has what each machine reaches within the lead, soonest first" {
   tab = open_tab("/")
@@ -63,8 +53,7 @@ test "a short day says what's left over, and when that will stall a machine" {
   expect tab.texts(css(".overflow"))
     == ["Stake 123+00 – 124+00, Left paving", "Check 140+50 – 141+00, Left base"]
 
-  tab.click("Copy the list")
-  expect tab.copied()?.lines().get(1)
+  expect copied_lines(tab)[1]
     == "1. Stake 145+00 – 148+50, Right subgrade · 350 ft · Rev 1. Grader 12 needs it in 0.4 days."
 }
 
@@ -106,9 +95,7 @@ test "a crew can't be saved with a lead that's out of range" {
 test "after a design change, each task names the drawing to stake it from" {
   tab = open_tab("/")
   set_crew(tab, "2500", "1")
-  tab.click("Design change")
-  type_range(tab, "145+00", "146+00")
-  tab.click("Issue Rev 3")
+  issue_rev_3(tab, "145+00", "146+00")
   expect orders(tab) == ["Stake 145+00 – 146+00", "Stake 146+00 – 148+50"]
   expect tab.texts(css(".tomorrow .details"))
     == ["Right subgrade · 100 ft · Rev 3", "Right subgrade · 250 ft · Rev 1"]
@@ -156,8 +143,7 @@ test "the sample's paving is listed as far as its base, and the rest waits on th
 
 test "all that's beyond a gap waits on the layer below, even where it has ground" {
   tab = open_job(second_paver())
-  tab.click("Open Right base 112+00 – 118+00")
-  tab.click("Send 600 ft back for rework")
+  rework_turn_lane(tab)
   expect not tab.texts(css(".tomorrow ol .details")).any(it => it.starts_with("Right paving"))
   expect tab.texts(css(".waiting h3")) == ["Waiting behind a machine", "Waiting on the layer below"]
   expect tab.texts(css("{below} .order, {below} .details")) == [
@@ -173,8 +159,7 @@ test "all that's beyond a gap waits on the layer below, even where it has ground
 test "the copied list says all that the screen does about each task" {
   tab = open_tab("/")
   set_crew(tab, each("500", "9000"), each("2", "10"))
-  tab.click("Copy the list")
-  lines = (tab.copied() else "").lines()
+  lines = copied_lines(tab)
   expect lines.size == 1 + orders(tab).size + tab.count(css(".waiting h3, .waiting li"))
   expect orders(tab).size > 1
   for number in 1..=orders(tab).size {
@@ -191,18 +176,10 @@ fn warnings(tab: BrowserTab, number: Int) -> List<Text> {
   tab.texts(css(".tomorrow ol li:nth-child({number}) .caution"))
 }
 
-fn copied_lines(tab: BrowserTab) -> List<Text> {
-  tab.click("Copy the list")
-  (tab.copied() else "").lines().map(line => "{line}")
-}
-
 test "a task over flagged work says so, until the work is accepted" {
   tab = open_tab("/")
   tab.click("Add a machine to Right paving")
-  tab.type("Name", "Paver 2")
-  tab.type("Now at station", "106+00")
-  tab.type("Pace, in ft a day", "700")
-  tab.click("Save")
+  save_machine(tab, "Paver 2", "106+00", "700")
   expect [0, 2, 4].map(i => orders(tab)[i])
     == ["Check 106+00 – 112+00", "Stake 112+00 – 118+00", "Stake 118+00 – 121+50"]
   expect warnings(tab, 3) == [flagged]
@@ -211,8 +188,7 @@ test "a task over flagged work says so, until the work is accepted" {
   tab.set_printing(true)
   expect tab.is_visible(flagged)
   tab.set_printing(false)
-  tab.click("Open Right base 112+00 – 118+00")
-  tab.click("Accept 600 ft as built")
+  accept_turn_lane(tab)
   expect warnings(tab, 3) == []
 }
 
@@ -272,8 +248,7 @@ fn warnings_due(job: Job, lane: Lane, span: Span) -> List<Text> {
 
 test "each task warns of just what's directly beneath it, on the screen, in print and in the copy" {
   job = drawn_job(each(0..12))
-  tab = open_tab("/")
-  tab.store(:local, "job", json.encode(job))
+  tab = open_job(job)
   lines = copied_lines(tab)
   for is_printing in [false, true] {
     tab.set_printing(is_printing)
@@ -291,8 +266,7 @@ test "rework behind a machine is listed until it's checked, and takes none of th
   tab = open_tab("/")
   (tasks, copied) = (tab.texts(css(".tomorrow .load, .tomorrow ol li")), copied_lines(tab))
   expect not tab.is_visible("Waiting behind a machine") and copied.size == 1 + 6 + 2
-  tab.click("Open Right base 112+00 – 118+00")
-  tab.click("Send 600 ft back for rework")
+  rework_turn_lane(tab)
   expect tab.is_visible("Waiting behind a machine")
   expect tab.texts(css("{behind} li > *"))
     == ["Stake 112+00 – 118+00", "Right base · 600 ft · Rev 2"]
@@ -315,17 +289,10 @@ test "rework behind a machine is listed until it's checked, and takes none of th
 
 test "a list with nothing but waiting work can be copied, and isn't called empty" {
   tab = open_tab("/")
-  pick(tab, "Start a new job…")
-  tab.type("Name", "Spur")
-  type_range(tab, "0+00", "20+00")
-  tab.click("Start")
+  start_job(tab, :feet, "0+00", "20+00")
   expect waiting(tab) == [] and tab.is_disabled("Copy the list")
   tab.click("Add a machine")
-  tab.type("Name", "Grader")
-  tab.type("Now at station", "12+00")
-  tab.type("Heading", "Down station")
-  tab.type("Pace, in ft a day", "500")
-  tab.click("Save")
+  save_machine(tab, "Grader", "12+00", "500", heading: :down)
   expect waiting(tab) == ["Stake 12+00 – 20+00"]
 
   // The line opens its own part of the card.
@@ -333,8 +300,8 @@ test "a list with nothing but waiting work can be copied, and isn't called empty
   expect tab.value("From station") == "12+00" and tab.value("To station") == "20+00"
   tab.press("escape")
 
-  tab.press_in("Mark task 1 staked", "enter")
-  tab.press_in("Mark task 1 checked", "enter")
+  tick(tab, 1)
+  tick(tab, 1)
   expect orders(tab) == []
   expect tab.texts(css(".outcome")) == ["No machine will stall for at least 3 days."]
   expect copied_lines(tab) == [
@@ -426,10 +393,6 @@ test "a job that was saved with work built on nothing opens unchanged, and has a
     "Waiting on the layer below",
     "Stake 5+00 – 20+00, Left paving · 1,500 ft · Rev 1. {unbuilt}",
   ]
-}
-
-fn tick(tab: BrowserTab, number: Int) {
-  tab.press_in(css(".tomorrow ol li:nth-child({number}) .done"), "enter")
 }
 
 const rest_of_sheet: List<Text> = [

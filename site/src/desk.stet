@@ -4,7 +4,6 @@ import router
 import storage
 import extra/undo
 import widgets/toasts
-import ./diary { Entry }
 import ./ground { obstacle_to }
 import ./job { Job }
 import ./lane { Lane }

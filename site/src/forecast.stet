@@ -1,5 +1,4 @@
 // Where and when each machine first has to stop, for lack of checked stakes or of ground.
-import ./card { Card, Status }
 import ./ground { short_of }
 import ./lane { Lane }
 import ./machine { Days, Machine, work_grows, work_before }

@@ -1,6 +1,7 @@
 import ./helpers { laid }
 import ./machine { Heading }
 import ./road { Road }
+import ./card { Status }
 
 fn strip_of(length: Station, cards: [(Int, Status)]) -> Strip {
   laid(Road(Span.between(0, length)), :left_base, cards).strip(:left_base)

@@ -1,4 +1,4 @@
-import test_tabs { css, open_tab }
+import test_tabs { open_tab }
 import ./helpers { check, laid }
 import ./job { Job }
 import ./sample { sample_job }

@@ -1,6 +1,7 @@
+// The roads and jobs that tests share. Ways to work the page are in screen.tests.
 import json
 import random
-import ./card { Status }
+import ./card { Change, Status }
 import ./job { Job }
 import ./lane { Lane }
 import ./machine { Heading, Machine, Pace }
@@ -106,4 +107,51 @@ pub fn patchwork(seed: Int) -> Job {
 
   job.crew = Crew { capacity: 100 + rng.below(60), lead: 3 }
   job
+}
+
+// The road is short, so that cards in different layers often just meet, or share a single foot.
+pub fn short_road(seed: Int) -> Job {
+  var rng = random.new(seed)
+  var road = Road(Span.between(10, 30)), machines = List<Machine>()
+  for lane in Lane.all {
+    for _ in 0..4 {
+      span = Span.between(10 + rng.below(21), 10 + rng.below(21))
+      changes: List<Change> = [
+        :move(:requested, :staked),
+        :move(:staked, :checked),
+        :move(:checked, :built),
+        :redesign(road.revision() + 1),
+        :move(:built, :requested),
+      ]
+
+      for change in changes[..1 + rng.below(5)] {
+        road = road.after(Edit { lanes: [lane], span, change })
+      }
+    }
+
+    (position, heading) = (10 + rng.below(21), Heading.all[rng.below(2)])
+    if rng.below(6) > 0 {
+      machines.push(Machine { lane, name: "Rig", position, pace: 10, heading })
+    }
+  }
+
+  var job = saved_with(road, if seed % 2 == 0 { :feet } else { :meters })
+  for machine in machines { job.place(machine) }
+  job
+}
+
+pub const unbuilt = "The layer below isn't all built yet."
+pub const flagged = "The layer below is flagged."
+
+// The warnings that a line of the list should have. This looks below it a foot at a time.
+pub fn warnings_due(job: Job, lane: Lane, span: Span) -> List<Text> {
+  beneath = lane.beneath() else return []
+  feet = List.filled_by(span.length(), n => job.road.at(beneath, span.from + n))
+  var due = List<Text>()
+  if feet.any(state => state?.status != :built) { due.push(unbuilt) }
+  if feet.any(state => state?.built_to is not none and state?.is_accepted == false) {
+    due.push(flagged)
+  }
+
+  due
 }

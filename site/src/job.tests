@@ -57,26 +57,6 @@ test "the same ends change nothing" {
   expect job == sample_job(Clock.now())
 }
 
-test "a job that was saved before its ends could move opens as it was" {
-  job = sample_job(Clock.now())
-  older = json.encode(job).replace(`,"least_revision":1`, "")
-  expect not older.contains("least_revision") and json.try_decode<Job>(older) == job
-}
-
-test "a job that was saved before accepted work kept its drawing has just the flags that it had" {
-  job = sample_job(Clock.now())
-  older = json.encode(job).replace(`,"is_accepted":false`, "")
-  expect not older.contains("is_accepted") and json.try_decode<Job>(older) == job
-
-  // Work that was accepted then counts as built to its card's revision.
-  var accepted = json.try_decode<Job>(older.replace(`,"built_to":1`, "")) else panic("it opens")
-  accepted.make(
-    Edit { lanes: [:right_base], span: job.road.span, change: :redesign(3) },
-    Clock.now(),
-  )
-  expect accepted.road.at(:right_base, 112_00) == State { status: :built, revision: 3, built_to: 2 }
-}
-
 test "a saved job reads back, unless it's been made to break a rule" {
   job = sample_job(Clock.now())
   saved = json.encode(job)

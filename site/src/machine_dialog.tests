@@ -1,5 +1,5 @@
 import test_tabs { css, open_tab }
-import ./screen { headline, issue_rev_3, type_range }
+import ./screen { headline, issue_rev_3 }
 
 with test_tabs
 

@@ -10,7 +10,7 @@ import ./machine { Days, Machine, work_across, work_grows, work_before }
 import ./plan_rules {
   are_apart, are_in_order, are_true, covered, cutoff_of, is_apart, is_done, is_fair_to, is_in_order,
   is_in_the_way, is_right_plan, is_sooner, is_true, is_true_plan, lists, lists_all_before,
-  lists_none_after, lists_none_beyond,
+  lists_none_after,
 }
 import ./road { Edit, LaneCard, Road }
 import ./span { Span, Station, last_station }

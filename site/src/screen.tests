@@ -43,6 +43,10 @@ pub fn headline(tab: BrowserTab) -> Text { tab.texts(css(".headline p")).join(".
 // The numbered tasks, as in "Stake 145+00 – 148+50".
 pub fn orders(tab: BrowserTab) -> List<Text> { tab.texts(css(".tomorrow ol .order")) }
 
+pub fn warnings(tab: BrowserTab, number: Int) -> List<Text> {
+  tab.texts(css(".tomorrow ol li:nth-child({number}) .caution"))
+}
+
 pub fn copied_lines(tab: BrowserTab) -> List<Text> {
   tab.click("Copy the list")
   (tab.copied() else "").lines().map(line => "{line}")

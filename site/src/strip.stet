@@ -1,7 +1,7 @@
 // The cards of one side and layer. This is the only code that splits or merges them.
 import json { Json }
 import ./card { Card, Change, Revision, State, Status, last_revision }
-import ./span { Span, Station, holds, last_station }
+import ./span { Span, holds, last_station }
 
 pub type Strip { pub readonly span: Span, pub readonly cards: List<Card> }
   // allow(slow-guard): A strip has a few hundred cards at most, since matching neighbors merge.

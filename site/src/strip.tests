@@ -1,4 +1,4 @@
-import ./card { Change, State, Status }
+import ./card { Change, Status }
 import ./span { Span }
 
 fn summary(strip: Strip) -> List<Text> {

@@ -1,6 +1,6 @@
 // A range of stations as it's being typed.
 import ./road { Road }
-import ./span { Span, Station, every_station }
+import ./span { Span, every_station }
 import ./units { Units }
 
 pub data TypedRange { from: Text = "", to: Text = "" }

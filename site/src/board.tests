@@ -45,6 +45,18 @@ test "a card is dragged one column forward, but not two" {
   expect cards(tab, "staked") == ["139+00 – 180+00 Left base · 4,100 ft · Rev 1"]
 }
 
+test "built work isn't dragged back to Checked, nor staked work on to Built" {
+  tab = open_tab("/")
+  tab.resize(1440, 1400)
+  show_lane(tab, "Left", "Base")
+  drag_card(tab, "built", "checked")
+  expect tab.is_visible("Built work can only go back to Requested, to be done again.")
+  wait(1s)
+  drag_card(tab, "staked", "built")
+  expect tab.is_visible("That stretch has to be checked first.")
+  expect tab.is_disabled("Undo")
+}
+
 test "two tabs keep each other's work, and neither can undo it" {
   (first, second) = (open_tab("/"), open_tab("/"))
   first.click("Mark Left base 139+00 – 145+00 checked")

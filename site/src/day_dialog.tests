@@ -52,6 +52,18 @@ test "a machine can't be logged past its stakes, or backward" {
   expect tab.is_visible("Write a station like 122+50.")
 }
 
+test "a machine that has stalled is offered its own station, and can't go on from there" {
+  tab = open_tab("/")
+  tab.click("Log the day")
+  tab.click("Mark it built")
+  tab.click("Log the day")
+  expect tab.value("Grader 12 got to") == "145+00" and tab.texts(css(".result"))[4] == "Builds 0 ft"
+  expect tab.is_enabled("Mark it built")
+  tab.type("Grader 12 got to", "146+00")
+  expect tab.texts(css(".result"))[4] == "It can't go on from 145+00."
+  expect tab.is_disabled("Mark it built")
+}
+
 test "the form closes cleanly when another tab removes a machine" {
   (first, second) = (open_tab("/"), open_tab("/"))
   first.click("Log the day")

@@ -3,7 +3,7 @@ import ./helpers { close_behind, fast_paver, laid, saved_with, second_paver }
 import ./job { Job }
 import ./machine { Machine }
 import ./road { Road }
-import ./screen { headline, open_job, rework_turn_lane }
+import ./screen { below, headline, open_job, orders, rework_turn_lane, save_machine }
 import ./span { Span }
 
 with test_tabs
@@ -70,6 +70,25 @@ test "the first to run out of stakes may be a machine that waits for the layer b
     "Left subgrade at 10+00 won't be built in time.",
     "{name} is the first to run out of stakes, in {time}. {place} needs staking.",
   ]
+}
+
+test "a machine that heads down station waits for the layer below, and then runs out of stakes" {
+  var road = Road(Span.between(0, 100_00))
+  road = laid(road, :left_subgrade, [(40_00, :requested), (50_00, :checked), (10_00, :built)])
+  road = laid(road, :left_base, [(88_00, :requested), (7_00, :checked), (5_00, :built)])
+  tab = open_job(saved_with(road, :feet))
+  tab.click("Add a machine to Left subgrade")
+  save_machine(tab, "Grader", "90+00", "1000", heading: :down)
+  tab.click("Add a machine to Left base")
+  save_machine(tab, "Trimmer", "95+00", "600", heading: :down)
+
+  expect tab.texts(css(".headline p")) == [
+    "Trimmer runs out of subgrade in 0.8 days",
+    "Left subgrade at 90+00 won't be built in time.",
+    "Trimmer is the first to run out of stakes, in 1.3 days. Left base at 88+00 needs staking.",
+  ]
+  expect tab.texts(css("[data-lane=left_base] .stall")) == ["No subgrade in 0.8 days"]
+  expect orders(tab) == [] and tab.texts(css("{below} .order")) == ["Stake 77+00 – 88+00"]
 }
 
 test "the fastest machines can wait for days, and the soonest is still named" {

@@ -63,6 +63,17 @@ test "a saved copy opens in another browser, unless its cards have a gap" {
   expect cards(other, "staked") == cards(tab, "staked") and cards(other, "staked").size == 4
 }
 
+test "a copy can be saved from the form for a new job, which stays as it was typed" {
+  tab = open_tab("/")
+  tab.click("Mark task 1 staked")
+  pick(tab, "Start a new job…")
+  tab.type("Name", "Spur")
+  tab.click("Save a copy first")
+  expect tab.downloads().map(file => file.name) == ["Route 9 widening (sample).json"]
+  expect tab.stored(:local, "job") == tab.downloads()[0].text()
+  expect tab.is_visible("Start a new job") and tab.value("Name") == "Spur"
+}
+
 test "a saved job that can't be read is reported, and isn't thrown away" {
   tab = open_tab("/")
   tab.store(:local, "job", "not a job")

@@ -1,5 +1,5 @@
-import test_tabs { css, open_tab }
-import ./screen { headline, issue_rev_3 }
+import test_tabs { css, open_tab, role }
+import ./screen { behind, headline, issue_rev_3 }
 
 with test_tabs
 
@@ -14,6 +14,21 @@ test "the first stall follows the cards and the machines" {
   expect headline(tab)
     == "Trimmer 3 runs out of stakes in 1.6 days. Left base at 139+00 is staked, but not checked."
   expect tab.attribute(css(".headline"), "data-urgency") == "soon"
+}
+
+test "a machine can be placed at the end of the road, or just short of its stall" {
+  tab = open_tab("/")
+  for (name, station) in [("Grader 14", "180+00"), ("Grader 12", "144+50")] {
+    tab.click("Change {name}")
+    tab.type("Now at station", station)
+    tab.click("Save")
+  }
+
+  expect headline(tab).starts_with("Grader 12 runs out of stakes in under 0.1 day.")
+  expect tab.texts(css("{behind} .order")) == ["Check 163+00 – 168+00", "Stake 168+00 – 180+00"]
+  tab.click(role(:tab, "Machines"))
+  expect tab.texts(css("tbody tr:first-child td"))
+    == ["Grader 14", "Left subgrade", "180+00", "700 ft", "180+00", "Nothing left ahead"]
 }
 
 test "a machine is added, heading down station" {

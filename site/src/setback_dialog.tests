@@ -1,6 +1,6 @@
 import json
 import random
-import test_tabs { BrowserTab, css, open_tab }
+import test_tabs { BrowserTab, css, open_tab, role }
 import ./ground { advance, gaps_in }
 import ./helpers { advanced, fast_paver, saved_with }
 import ./job { Job }
@@ -53,6 +53,19 @@ test "a design change recalls and flags what it said that it would" {
     "145+00 – 180+00 Left base · 3,500 ft · Rev 1",
   ]
   expect tab.texts(css(".note")) == ["Stops Trimmer 3 now", "Built to Rev 1"]
+}
+
+test "a design change over road with no stakes costs nothing, and is one entry for all the lanes" {
+  tab = open_tab("/")
+  start_setback(tab, "Design change", "170+00", "175+00", Lane.all)
+  expect tab.texts(css(".cost li"))
+    == ["Asks about 0 machines.", "Recalls 0 ft of stakes.", "Flags 0 ft of built work."]
+  tab.click("Issue Rev 3")
+  expect tab.is_visible("Design change, Rev 3: All sides and layers, 170+00 – 175+00")
+  expect new_entries(tab).size == 1
+  tab.click(role(:tab, "Diary"))
+  expect tab.texts(css("tbody tr:first-child td"))[1..5]
+    == ["Design change, Rev 3", "All sides and layers", "170+00 – 175+00", "3,000 ft"]
 }
 
 test "a form that was canceled starts afresh" {

@@ -1,5 +1,7 @@
 import test_tabs { BrowserTab, css, open_tab }
-import ./screen { accept_turn_lane, cards, flags, issue_rev_3, show_lane, type_range }
+import ./screen {
+  accept_turn_lane, cards, flags, issue_rev_3, show_lane, start_setback, type_range,
+}
 import ./units { Units }
 
 with test_tabs
@@ -166,6 +168,26 @@ test "accepted work keeps the drawing that it was built to, and a later flag nam
   expect flags(tab) == ["Built to Rev 1"]
   expect built(tab)[2..5] == ["110+00 – 120+00", "Right base · 1,000 ft · Rev 3", "Built to Rev 1"]
   expect accepted == ["112+00 – 118+00", "Right base · 600 ft · Rev 2", "Accepted, built to Rev 1"]
+}
+
+test "accepted work can only be sent back, and is then built to the newer drawing" {
+  tab = open_tab("/")
+  show_lane(tab, "Right", "Base")
+  accept_turn_lane(tab)
+  expect tab.count(css(".note.accepted")) == 1
+  tab.click("Open Right base 112+00 – 118+00")
+  expect choices(tab) == ["Send 600 ft back for rework"]
+  tab.click("Send 600 ft back for rework")
+  expect cards(tab, "requested")[0] == "112+00 – 118+00 Right base · 600 ft · Rev 2"
+  expect tab.count(css(".note.accepted")) == 0
+
+  for status in ["staked", "checked", "built"] {
+    tab.press_in("Mark Right base 112+00 – 118+00 {status}", "enter")
+  }
+
+  start_setback(tab, "Design change", "112+00", "118+00", [:right_base])
+  tab.click("Issue Rev 3")
+  expect flags(tab) == ["Built to Rev 2"]
 }
 
 test "accepted work doesn't merge with work that was done again, and each gets its own flag" {

@@ -104,6 +104,13 @@ test "the keyboard stays on a task from its staking to its check, and then in th
   expect orders(tab)[0] == "Check 139+00 – 145+00" and tab.is_focused(css(".tomorrow ol"))
 }
 
+test "the keyboard stays in the list when the task that it staked joins an earlier one" {
+  tab = open_tab("/")
+  tab.press_in("Mark task 6 staked", "enter")
+  expect orders(tab).size == 5 and orders(tab)[1] == "Check 139+00 – 146+00"
+  expect tab.is_focused(css(".tomorrow ol"))
+}
+
 test "the copied list says all that the screen does about each task" {
   tab = open_tab("/")
   set_crew(tab, each("500", "9000"), each("2", "10"))

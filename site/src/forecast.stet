@@ -1,11 +1,12 @@
 // Where and when each machine first has to stop, for lack of checked stakes or of ground.
+import ./days { Days, days_counted }
 import ./ground { short_of }
 import ./lane { Lane }
-import ./machine { Days, Machine, work_grows, work_before }
+import ./machine { Machine, work_adds_up, work_before, work_grows }
 import ./road { Edit, LaneCard, Road }
-import ./schedule { Ground, days_counted, grounds, mornings }
+import ./schedule { Ground, grounds, mornings }
 import ./span { Span, Station }
-import ./strip { Strip, feet_add_up, feet_with }
+import ./strip { Strip, clear_feet_are_checked_or_built, feet_with, is_clear }
 
 // What the foot that stops a machine is short of.
 pub type Need = stakes | check | ground
@@ -15,10 +16,6 @@ pub data Stall { station: Station, need: Need }
 // `end` is the stall, or else the end of the road, and `runway` is the time until the machine is
 // there.
 pub data Forecast { machine: Machine, stall: Stall?, end: Station, runway: Days }
-
-pub spec fn is_clear(strip: Strip, span: Span) -> Bool {
-  every foot in span.from..span.to { strip.at(foot)?.status is some(:checked | :built) }
-}
 
 fn find_stall(strip: Strip, machine: Machine) -> Stall? {
   position = machine.position
@@ -331,24 +328,6 @@ proof fn keeps_to_its_pace(strip: Strip, machine: Machine, stations: [Station], 
     keeps_to_its_pace(strip, machine, stations, day - 1)
     work_adds_up(strip, machine, stations[day - 1], stations[day])
   }
-}
-
-proof fn work_adds_up(strip: Strip, machine: Machine, position: Station, station: Station) {
-  spec moved = Machine { ..machine, position }
-
-  require machine.faces(position) and moved.faces(station)
-
-  claim machine.unbuilt_to(strip, station)
-    == machine.unbuilt_to(strip, position) + moved.unbuilt_to(strip, station)
-
-  feet_add_up(strip, :built, machine.way_to(station).from, position, machine.way_to(station).to)
-}
-
-proof fn clear_feet_are_checked_or_built(strip: Strip, from: Station, to: Station) {
-  require from <= to and is_clear(strip, Span { from, to })
-  claim feet_with(strip, :checked, from, to) + feet_with(strip, :built, from, to) == to - from
-
-  if from < to { clear_feet_are_checked_or_built(strip, from, to - 1) }
 }
 
 // The forecast of the machine that stalls soonest.

@@ -1,11 +1,10 @@
 // Each layer is built on the one below. A foot has ground when the foot directly beneath it is
 // built.
-import ./forecast { is_clear }
 import ./lane { Lane }
 import ./machine { Machine }
 import ./road { Edit, Road }
 import ./span { Span, Station, holds, in_both }
-import ./strip { Strip }
+import ./strip { Strip, is_clear }
 
 pub spec fn is_built(road: Road, lane: Lane, foot: Int) -> Bool {
   road.at(lane, foot)?.status == :built

@@ -2,9 +2,10 @@
 import json
 import random
 import ./card { Change, Status }
+import ./days { Pace }
 import ./job { Job }
 import ./lane { Lane }
-import ./machine { Heading, Machine, Pace }
+import ./machine { Heading, Machine }
 import ./plan { Crew }
 import ./road { Edit, Road }
 import ./sample { sample_job }

@@ -1,19 +1,21 @@
 // Everything that the page saves: the road's cards, the machines, the crew and the diary.
 import json { Json }
 import ./card { State }
+import ./days { Days, is_sooner, sooner_is_under }
 import ./diary { Entry }
 import ./forecast {
-  Forecast, are_right, first_stall, forecast_all, forecast_by_stakes, has_stakes_until, is_clear,
+  Forecast, are_right, first_stall, forecast_all, forecast_by_stakes, has_stakes_until,
   is_out_of_stakes, out_of_stakes,
 }
 import ./ground { advance, gaps_in, has_kept_ground, is_advance, is_gap, keeps_ground, obstacle_to }
 import ./lane { Lane }
-import ./machine { Days, Machine, sooner_is_under }
+import ./machine { Machine }
 import ./plan { Crew, Plan, Task, plan, with_tasks_done }
-import ./plan_rules { is_right_plan, is_sooner }
+import ./plan_rules { is_right_plan }
 import ./road { Edit, Road, only_a_design_change_is_a_revision }
 import ./schedule { grounds }
 import ./span { Span, Station }
+import ./strip { is_clear }
 import ./units { Units }
 
 pub type Job {

@@ -1,7 +1,7 @@
 // The controls that run the map forward in time. They never change the job.
 import icons { Icon }
+import ./days { Days }
 import ./desk
-import ./machine { Days }
 import ./scene
 
 const last_tenth = 50

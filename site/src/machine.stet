@@ -1,12 +1,11 @@
 // The machine that leads the work in a lane, and how far its pace takes it.
 import json { Json }
 import ./card { Card }
-import ./forecast { is_clear }
+import ./days { Pace }
 import ./lane { Lane }
 import ./road { Edit }
-import ./schedule { days_counted }
-import ./span { Span, Station, last_station }
-import ./strip { Strip, all_or_no_feet, feet_add_up, feet_with }
+import ./span { Span, Station }
+import ./strip { Strip, all_or_no_feet, feet_add_up, feet_with, is_clear }
 
 pub table Heading | label: Str {
   up              | "Up station"
@@ -14,9 +13,6 @@ pub table Heading | label: Str {
 }
 
 pub Heading is Json
-
-// A distance for each working day.
-pub type Pace = Int where 1 <= it <= last_station, "Enter a whole number above 0."
 
 pub data Machine {
   key lane: Lane,
@@ -106,6 +102,18 @@ pub proof fn work_grows(machine: Machine, strip: Strip, near: Station, far: Stat
   claim 0 <= machine.unbuilt_to(strip, near) <= machine.unbuilt_to(strip, far)
 }
 
+// The work to a station is the work to a position on the way, and then the work from there.
+pub proof fn work_adds_up(strip: Strip, machine: Machine, position: Station, station: Station) {
+  spec moved = Machine { ..machine, position }
+
+  require machine.faces(position) and moved.faces(station)
+
+  claim machine.unbuilt_to(strip, station)
+    == machine.unbuilt_to(strip, position) + moved.unbuilt_to(strip, station)
+
+  feet_add_up(strip, :built, machine.way_to(station).from, position, machine.way_to(station).to)
+}
+
 // Each foot of a card adds one to the work, unless the card is built.
 pub proof fn work_across(machine: Machine, strip: Strip, card: Card, station: Station) {
   spec near = machine.near_end(card.span)
@@ -162,49 +170,4 @@ pub fn Machine.reach(self, strip: Strip, work: Int) -> Station {
   }
 
   reached
-}
-
-// What a machine's pace would build in some time. That's at most the whole road, after waiting for
-// every day that the forecast counts.
-type Work = Int where 0 <= it <= (days_counted + 1) * last_station
-
-// Working time from tomorrow morning. It's kept as a fraction, so that close calls come out right.
-pub data Days { work: Work, pace: Pace }
-
-pub fn Days.is_before(self, other: Days) -> Bool { @work * other.pace < other.work * @pace }
-
-pub fn Days.is_under(self, days: Int) -> Bool { @work < days * @pace }
-
-pub proof fn sooner_is_under(first: Days, other: Days, days: Int) {
-  claim if first.work * other.pace <= other.work * first.pace and other.work < days * other.pace {
-    first.work < days * first.pace
-  }
-}
-
-// This rounds down, so it never promises more time than there is.
-pub fn Days.label(self) -> Text {
-  tenths = @work * 10 / @pace
-  if tenths == 0 and @work > 0 { return "under 0.1 day" }
-  if tenths % 10 == 0 {
-    (tenths / 10).with_noun("day", "days")
-  } else {
-    "{tenths / 10}.{tenths % 10} days"
-  }
-}
-
-pub fn Days.from_now(self) -> Text {
-  if @work == 0 { "now" } else { "in {@label()}" }
-}
-
-expect Days { work: 1999, pace: 1000 }.label() == "1.9 days"
-expect Days { work: 1000, pace: 1000 }.label() == "1 day"
-expect Days { work: 99, pace: 1000 }.label() == "under 0.1 day"
-
-test "a time is never shown as more than it is, or as a tenth of a day less" {
-  (work, pace) = (each(0..60), each(1, 3, 7, 11, 21, 59))
-  label = Days { work, pace }.label()
-  shown = if label == "under 0.1 day" { "0" } else { label.cut(' ').0 }
-  (whole, tenth) = shown.cut('.')
-  tenths = "{whole}{tenth else "0"}".to_int() else panic("it starts with a number")
-  expect tenths * pace <= work * 10 < (tenths + 1) * pace
 }

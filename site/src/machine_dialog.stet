@@ -1,8 +1,9 @@
 // Adds, changes or removes a machine.
+import ./days { Pace }
 import ./desk
 import ./forms { FormDialog }
 import ./lane { Lane }
-import ./machine { Heading, Machine, Pace }
+import ./machine { Heading, Machine }
 import ./overlay
 import ./typed_range { station_problem }
 

@@ -4,13 +4,13 @@
 // intervals end where its ground does.
 import json { Json }
 import ./card { Card, State, Status }
+import ./days { Days, is_sooner }
 import ./ground { ground_end, is_built, is_ground_end }
 import ./lane { Lane }
-import ./machine { Days, Machine, work_across, work_grows, work_before }
+import ./machine { Machine, work_across, work_before, work_grows }
 import ./plan_rules {
   are_apart, are_in_order, are_true, covered, cutoff_of, is_apart, is_done, is_fair_to, is_in_order,
-  is_in_the_way, is_right_plan, is_sooner, is_true, is_true_plan, lists, lists_all_before,
-  lists_none_after,
+  is_in_the_way, is_right_plan, is_true, is_true_plan, lists, lists_all_before, lists_none_after,
 }
 import ./road { Edit, LaneCard, Road }
 import ./span { Span, Station, last_station }

@@ -1,9 +1,10 @@
 // What tomorrow's list promises, stated for each foot of road. None of this runs.
 import ./card { State }
+import ./days { Days, is_sooner }
 import ./forecast { Forecast, is_right_by_stakes }
 import ./ground { is_ground_end }
 import ./lane { Lane }
-import ./machine { Days, Machine, work_before }
+import ./machine { Machine, work_before }
 import ./plan { Crew, Lead, Plan, Task }
 import ./road { Road }
 import ./span { Station }
@@ -102,8 +103,6 @@ pub spec fn is_true(task: Task, strip: Strip, machine: Machine) -> Bool {
     and due.work == machine.unbuilt_to(strip, machine.near_end(span))
     and due.work + (span.to - span.from) == machine.unbuilt_to(strip, machine.far_end(span))
 }
-
-pub spec fn is_sooner(a: Days, b: Days) -> Bool { a.work * b.pace < b.work * a.pace }
 
 pub spec fn are_in_order(tasks: [Task]) -> Bool {
   every j in 0..tasks.size {

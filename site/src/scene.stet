@@ -1,14 +1,15 @@
 // The job as it would stand after some days' work, for the map to draw.
-import ./forecast { Forecast, forecast, is_clear, is_right }
+import ./days { days_counted }
+import ./forecast { Forecast, forecast, is_right }
 import ./ground { advance, is_built, keeps_ground }
 import ./job { Job }
 import ./lane { Lane }
 import ./machine { Machine }
 import ./plan { Task, with_tasks_done }
 import ./road { Road }
-import ./schedule { Ground, days_counted, grounds, mornings }
+import ./schedule { Ground, grounds, mornings }
 import ./span { Station }
-import ./strip { Strip }
+import ./strip { Strip, is_clear }
 
 pub data Scene { road: Road, forecasts: List<Forecast> }
 

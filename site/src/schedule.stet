@@ -1,15 +1,12 @@
 // The days ahead. Each day every machine works at its pace, and what it builds is ground for the
 // layer above from the next morning. Day 0 is tomorrow.
-import ./forecast { is_clear }
+import ./days { days_counted }
 import ./ground { advance, gaps_in, is_advance, is_gap }
 import ./lane { Lane }
 import ./machine { Machine }
 import ./road { Road }
 import ./span { Span, Station, holds, in_both, last_station }
-import ./strip { Strip }
-
-// The forecast counts on at most this many days of the lower layers' work.
-pub const days_counted = 100
+import ./strip { Strip, is_clear }
 
 // Where a lane has ground on each morning. `gaps` are as they're logged now, and `laid` has all
 // that the machine below will have crossed by each morning.

@@ -1,7 +1,7 @@
 // The cards of one side and layer. This is the only code that splits or merges them.
 import json { Json }
 import ./card { Card, Change, Revision, State, Status, last_revision }
-import ./span { Span, holds, last_station }
+import ./span { Span, Station, holds, last_station }
 
 pub type Strip { pub readonly span: Span, pub readonly cards: List<Card> }
   // allow(slow-guard): A strip has a few hundred cards at most, since matching neighbors merge.
@@ -162,6 +162,11 @@ pub spec fn Strip.agrees_with(self, card: Card) -> Bool {
   every foot in card.span.from..card.span.to { @at(foot) == card.state }
 }
 
+// Every foot is checked or built, so a machine can cross it.
+pub spec fn is_clear(strip: Strip, span: Span) -> Bool {
+  every foot in span.from..span.to { strip.at(foot)?.status is some(:checked | :built) }
+}
+
 // The spans of the cards that are built, or of those that aren't, in order.
 pub fn Strip.spans(self, is_built: Bool) -> List<Span> {
   claim every foot: Int {
@@ -204,6 +209,13 @@ pub proof fn all_or_no_feet(strip: Strip, status: Status, from: Int, to: Int) {
   claim if every foot in from..to { strip.at(foot)?.status != status } {
     feet_with(strip, status, from, to) == 0
   }
+}
+
+pub proof fn clear_feet_are_checked_or_built(strip: Strip, from: Station, to: Station) {
+  require from <= to and is_clear(strip, Span { from, to })
+  claim feet_with(strip, :checked, from, to) + feet_with(strip, :built, from, to) == to - from
+
+  if from < to { clear_feet_are_checked_or_built(strip, from, to - 1) }
 }
 
 // The first `count` cards account for the span as far as they reach.

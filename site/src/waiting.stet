@@ -1,10 +1,11 @@
 // The staking that isn't part of the crew's day. No machine turns back for what's behind it, and
 // what's beyond a machine's ground has to wait for the layer below.
 import ./card { Card }
+import ./days { Days }
 import ./ground { ground_end, has_ground, is_ground_end }
 import ./job { Job }
 import ./lane { Lane }
-import ./machine { Days, Machine, work_before }
+import ./machine { Machine, work_before }
 import ./plan { Plan, lead_end }
 import ./plan_rules {
   is_fair_to, is_in_order, is_in_the_way, is_true_plan, lists, lists_all_before,

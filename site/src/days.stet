@@ -27,6 +27,22 @@ pub proof fn sooner_is_under(first: Days, other: Days, days: Int) {
   }
 }
 
+// The item whose time comes soonest. Of those that tie, it's the first.
+pub fn soonest<T: Copy + Equal>(items: [T], time_of: pure fn(T) -> Days) -> T? {
+  claim (result is none) == items.is_empty()
+  claim if result is some(first) {
+    items.has(first) and every other in items { not is_sooner(time_of(other), time_of(first)) }
+  }
+
+  var first: T? = none
+  for it in items {
+    if first is some(best) and not time_of(it).is_before(time_of(best)) { continue }
+    first = it
+  }
+
+  first
+}
+
 // This rounds down, so it never promises more time than there is.
 pub fn Days.label(self) -> Text {
   tenths = @work * 10 / @pace

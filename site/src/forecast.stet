@@ -1,10 +1,10 @@
 // Where and when each machine first has to stop, for lack of checked stakes or of ground.
-import ./days { Days, days_counted }
+import ./days { Days, days_counted, soonest }
 import ./ground { short_of }
 import ./lane { Lane }
-import ./machine { Machine, work_adds_up, work_before, work_grows }
+import ./machine { Machine, work_before, work_grows }
 import ./road { Edit, LaneCard, Road }
-import ./schedule { Ground, grounds, mornings }
+import ./schedule { Ground, grounds }
 import ./span { Span, Station }
 import ./strip { Strip, clear_feet_are_checked_or_built, feet_with, is_clear }
 
@@ -52,7 +52,7 @@ spec fn has_true_runway(forecast: Forecast, strip: Strip) -> Bool {
 }
 
 // What a foot's own card leaves it short of.
-spec fn need_at(strip: Strip, foot: Int) -> Need? {
+pub spec fn need_at(strip: Strip, foot: Int) -> Need? {
   match strip.at(foot)?.status {
     some(:requested) => :stakes
     some(:staked) => :check
@@ -192,144 +192,6 @@ pub fn forecast_all(road: Road, machines: [Machine]) -> List<Forecast> {
   forecasts
 }
 
-// When a machine runs out of stakes, if that's at this station on this day. It then stands at an
-// unbuilt foot that has ground and isn't checked. `moved` is the machine as it stood that morning.
-// The time is the work that its pace would do by then, and the last day that's counted goes on for
-// as long as it takes.
-spec fn time_out_of_stakes(
-  strip: Strip,
-  moved: Machine,
-  ground: Ground,
-  day: Int,
-  station: Station,
-) -> Int? {
-  (way, next_foot) = (moved.way_to(station), moved.foot_beyond(station))
-  work = moved.unbuilt_to(strip, station)
-  gets_there = moved.faces(station)
-    and is_clear(strip, way)
-    and (every foot in way.from..way.to { not ground.lacks(foot, day) })
-    and (work < moved.pace or day == days_counted)
-
-  is_out = need_at(strip, next_foot) is not none and not ground.lacks(next_foot, day)
-  if gets_there and is_out { day * moved.pace + work } else { none }
-}
-
-// The machine does run out of stakes there and then, for the reason that's given.
-pub spec fn is_out_of_stakes(forecast: Forecast, strip: Strip, ground: Ground) -> Bool {
-  Forecast { machine, stall, end, runway } = forecast
-  stall is some(found)
-    and found.station == end
-    and found.need == need_at(strip, machine.foot_beyond(end))
-    and runway.pace == machine.pace
-    and if mornings(strip, machine, ground) returns stations {
-      any day, position in stations {
-        time_out_of_stakes(strip, Machine { ..machine, position }, ground, day, end) == runway.work
-      }
-    }
-}
-
-// The machine doesn't run out of stakes before this time, or at all if there's none.
-pub spec fn has_stakes_until(time: Days?, strip: Strip, machine: Machine, ground: Ground) -> Bool {
-  if mornings(strip, machine, ground) returns stations {
-    every day, position in stations {
-      every station: Station {
-        if time_out_of_stakes(strip, Machine { ..machine, position }, ground, day, station)
-            is some(work) {
-          time is some(given) and given.work * machine.pace <= work * given.pace
-        }
-      }
-    }
-  }
-}
-
-// Where and when a machine runs out of stakes, counting the time that it waits for ground.
-pub fn out_of_stakes(strip: Strip, machine: Machine, ground: Ground) -> Forecast? {
-  require strip.span.reaches(machine.position)
-  claim has_stakes_until(result?.runway, strip, machine, ground)
-  claim if result is some(it) {
-    it.machine == machine and is_out_of_stakes(it, strip, ground)
-  }
-
-  by_stakes = forecast_by_stakes(strip, machine)
-  (end, next_foot) = (by_stakes.end, machine.foot_beyond(by_stakes.end))
-  stations = mornings(strip, machine, ground)
-
-  // Waiting changes when the stakes run out, and not where.
-  prove every day, position in stations {
-    every station: Station {
-      if time_out_of_stakes(strip, Machine { ..machine, position }, ground, day, station)
-          is not none {
-        station == end and by_stakes.stall is not none
-      }
-    }
-  }
-
-  if by_stakes.stall is none { return none }
-  for day, position in stations {
-    invariant every earlier, was in stations[..day] {
-      time_out_of_stakes(strip, Machine { ..machine, position: was }, ground, earlier, end) is none
-    }
-
-    (moved, gaps) = (Machine { ..machine, position }, ground.gaps_on(day))
-    prove machine.way_to(end).reaches(position)
-    if short_of(gaps, moved, end) != end or gaps.any(gap => gap.has(next_foot)) { continue }
-    work = moved.work_to(strip, end)
-    if work < machine.pace or day == days_counted {
-      runway = Days { work: day * machine.pace + work, pace: machine.pace }
-      prove time_out_of_stakes(strip, moved, ground, day, end) == runway.work
-      return Forecast { ..by_stakes, runway }
-    }
-  }
-
-  none
-}
-
-// Waiting only makes stakes last longer, so a first stall that's for stakes needs no second
-// sentence.
-pub proof fn stakes_last_until_the_stall(forecast: Forecast, strip: Strip, ground: Ground) {
-  spec machine = forecast.machine
-
-  require strip.span.reaches(machine.position) and is_right(forecast, strip, ground, 0)
-
-  claim has_stakes_until(forecast.stall.map(_ => forecast.runway), strip, machine, ground)
-
-  way = machine.way_to(forecast.end)
-  clear_feet_are_checked_or_built(strip, way.from, way.to)
-  if mornings(strip, machine, ground) returns stations {
-    prove every day, position in stations {
-      every station: Station {
-        if time_out_of_stakes(strip, Machine { ..machine, position }, ground, day, station)
-            is some(work) {
-          forecast.stall is not none and forecast.runway.work <= work
-        }
-      }
-    } by {
-      if time_out_of_stakes(strip, Machine { ..machine, position }, ground, day, station)
-          is not none {
-        keeps_to_its_pace(strip, machine, stations, day)
-        work_adds_up(strip, machine, position, station)
-        work_grows(machine, strip, forecast.end, station)
-      }
-    }
-  }
-}
-
-proof fn keeps_to_its_pace(strip: Strip, machine: Machine, stations: [Station], day: Int) {
-  require 0 <= day < stations.size and stations[0] == machine.position
-  require every station in stations { machine.faces(station) }
-  require every done in 0..day {
-    moved = Machine { ..machine, position: stations[done] }
-    moved.faces(stations[done + 1]) and moved.unbuilt_to(strip, stations[done + 1]) <= machine.pace
-  }
-
-  claim machine.unbuilt_to(strip, stations[day]) <= day * machine.pace
-
-  if day > 0 {
-    keeps_to_its_pace(strip, machine, stations, day - 1)
-    work_adds_up(strip, machine, stations[day - 1], stations[day])
-  }
-}
-
 // The forecast of the machine that stalls soonest.
 pub fn first_stall(forecasts: [Forecast]) -> Forecast? {
   claim never panics
@@ -341,14 +203,7 @@ pub fn first_stall(forecasts: [Forecast]) -> Forecast? {
     }
   }
 
-  var first: Forecast? = none
-  for it in forecasts {
-    if it.stall is none { continue }
-    if first is some(soonest) and not it.runway.is_before(soonest.runway) { continue }
-    first = it
-  }
-
-  first
+  soonest(forecasts.filter(it => it.stall is not none), it => it.runway)
 }
 
 // The lane below, if that's what the machine stalls for.

@@ -1,8 +1,11 @@
 // Where work will stall first.
 import ./art { MachineArt }
 import ./desk
-import ./forecast { Forecast, first_stall }
+import ./forecast { Need, first_stall }
+import ./lane { Lane }
+import ./out_of_stakes { first_out_of_stakes }
 import ./overlay
+import ./span { Station }
 
 pub view Headline() {
   first = first_stall(desk.forecasts)
@@ -11,14 +14,15 @@ pub view Headline() {
   <section class="headline" aria-label="First stall" aria-live="polite" data-urgency={urgency.name}>
     <div>
       <h2>"First stall"</h2>
-      if first is some(found) {
+      if first is some(found) and found.stall is some(stall) {
+        lane = found.awaited_lane() else found.machine.lane
         <p class="answer">
           "{found.machine.name} runs out of {found.shortage()} " <em>{found.runway.from_now()}</em>
         </p>
-        <p class="why">{reason(found)}</p>
-        if found.awaited_lane() is not none and desk.job.first_out_of_stakes() is some(next) {
+        <p class="why">{reason(lane, stall.station, stall.need)}</p>
+        if found.awaited_lane() is not none and first_out_of_stakes(desk.job) is some(next) {
           <p class="why stakes">
-            "{next.machine.name} is the first to run out of stakes, {next.runway.from_now()}. {reason(next)}"
+            "{next.machine.name} is the first to run out of stakes, {next.time.from_now()}. {reason(next.machine.lane, next.station, next.need)}"
           </p>
         }
       } else if desk.forecasts.is_empty() {
@@ -36,12 +40,12 @@ pub view Headline() {
   </section>
 }
 
-fn reason(stalled: Forecast) -> Text {
-  place =
-    "{(stalled.awaited_lane() else stalled.machine.lane).label} at {desk.station(stalled.end)}"
-  match stalled.stall?.need {
-    some(:ground) => "{place} won't be built in time."
-    some(:check) => "{place} is staked, but not checked."
-    else => "{place} needs staking."
+// `lane` is the one whose card holds the machine up.
+fn reason(lane: Lane, station: Station, need: Need) -> Text {
+  place = "{lane.label} at {desk.station(station)}"
+  match need {
+    :stakes => "{place} needs staking."
+    :check => "{place} is staked, but not checked."
+    :ground => "{place} won't be built in time."
   }
 }

@@ -9,7 +9,7 @@ import ./machine { Heading, Machine }
 import ./plan { Crew }
 import ./road { Edit, Road }
 import ./sample { sample_job }
-import ./span { Span }
+import ./span { Span, Station }
 import ./units { Units }
 
 // Takes a requested span forward, a step at a time, until it has this status.
@@ -87,6 +87,20 @@ pub fn close_behind(pace: Pace) -> Job {
   })
 
   job.place(Machine { lane: :left_base, name: "Trimmer", position: 30_00, pace, heading: :down })
+  job
+}
+
+// The left side is checked from end to end, and has a machine on each of its lowest layers.
+pub fn convoy(length: Station, rigs: [(Station, Int)]) -> Job {
+  var job = Job("Spur", :feet, Span.between(0, length))
+  for layer, (position, pace) in rigs {
+    lane = Lane.all[layer]
+    machine = Machine { lane, name: lane.label, position: 0, pace }
+    check(edit job, lane, job.road.span)
+    job.make(machine.building_to(position), Clock.now())
+    job.place(Machine { ..machine, position })
+  }
+
   job
 }
 

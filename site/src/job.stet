@@ -3,10 +3,7 @@ import json { Json }
 import ./card { State }
 import ./days { Days, is_sooner, sooner_is_under }
 import ./diary { Entry }
-import ./forecast {
-  Forecast, are_right, first_stall, forecast_all, forecast_by_stakes, has_stakes_until,
-  is_out_of_stakes, out_of_stakes,
-}
+import ./forecast { Forecast, are_right, first_stall, forecast_all, forecast_by_stakes }
 import ./ground { advance, gaps_in, has_kept_ground, is_advance, is_gap, keeps_ground, obstacle_to }
 import ./lane { Lane }
 import ./machine { Machine }
@@ -167,52 +164,6 @@ pub fn Job.forecasts(self) -> List<Forecast> {
   claim are_right(result, @road, @machines, grounds(@road, @machines))
 
   forecast_all(@road, @machines)
-}
-
-// The machine that runs out of stakes soonest, whether or not it has to wait for ground on the way.
-pub fn Job.first_out_of_stakes(self) -> Forecast? {
-  spec expected = grounds(@road, @machines)
-
-  claim never panics
-
-  // No machine runs out of stakes sooner than the page says.
-  claim every machine in @machines {
-    has_stakes_until(
-      result?.runway,
-      @road.strip(machine.lane),
-      machine,
-      expected[Int(machine.lane)],
-    )
-  }
-
-  claim if result is some(first) {
-    lane = first.machine.lane
-    @machines.has(first.machine) and is_out_of_stakes(first, @road.strip(lane), expected[Int(lane)])
-  }
-
-  by_lane = grounds(@road, @machines)
-  forecasts = @machines
-    .sorted_by(machine => Int(machine.lane))
-    .filter_map(it => out_of_stakes(@road.strip(it.lane), it, by_lane[Int(it.lane)]))
-  prove every it in forecasts {
-    lane = it.machine.lane
-    @machines.has(it.machine) and is_out_of_stakes(it, @road.strip(lane), by_lane[Int(lane)])
-  }
-
-  first = first_stall(forecasts)
-  prove every machine in @machines {
-    has_stakes_until(first?.runway, @road.strip(machine.lane), machine, by_lane[Int(machine.lane)])
-  } by {
-    spec (strip, ground) = (@road.strip(machine.lane), by_lane[Int(machine.lane)])
-    spec own = out_of_stakes(strip, machine, ground)
-    prove has_stakes_until(own?.runway, strip, machine, ground)
-    if own is some(it) {
-      prove forecasts.has(it) and it.stall is not none and it.runway.pace == machine.pace
-      prove first is some(soonest) and not is_sooner(it.runway, soonest.runway)
-    }
-  }
-
-  first
 }
 
 // The forecasts, as they would then be, of the machines whose stall a change would bring forward.

@@ -10,6 +10,7 @@ import ./helpers { advanced, saved_with }
 import ./job { Job }
 import ./lane { Lane, Side }
 import ./machine { Heading, Machine }
+import ./out_of_stakes { OutOfStakes, first_out_of_stakes }
 import ./plan { Crew, Lead, Task }
 import ./road { Edit, LaneCard, Road }
 import ./scene { look_ahead }
@@ -311,6 +312,17 @@ fn stalls_in(forecasts: [Forecast]) -> List<Stop> {
   })
 }
 
+fn stop_of(out: OutOfStakes) -> Stop {
+  Stop {
+    lane: out.machine.lane,
+    from: out.machine.position,
+    end: out.station,
+    work: out.time.work,
+    pace: out.time.pace,
+    need: out.need.name,
+  }
+}
+
 // A foot that needs the crew. `work` is what the machine builds before the interval that it's in,
 // and `is_waiting` is whether the machine's ground has ended by there.
 data Need { lane: Lane, foot: Int, state: State, work: Int, pace: Int, is_waiting: Bool }
@@ -409,7 +421,7 @@ fn expect_same(job: Job, model: Model) {
   expect job.road.next_revision() == model.revision + 1
   expect stalls_in(job.forecasts()) == model.stalls()
   soonest = model.first_out_of_stakes()
-  expect job.first_out_of_stakes().map(it => stalls_in([it])[0]) == soonest
+  expect first_out_of_stakes(job).map(stop_of) == soonest
 
   // A first stall that's for stakes has no sentence after it, so it has to be the same one.
   if first_stall(job.forecasts()) is some(first) and first.awaited_lane() is none {

@@ -5,6 +5,7 @@ import widgets/toasts
 import ./card { Status, can_move }
 import ./desk
 import ./lane { Lane, Layer, Side }
+import ./outlook { is_stopped_by, urgency_of }
 import ./overlay
 import ./road { Edit, LaneCard }
 import ./scale { Scale }
@@ -78,8 +79,8 @@ view CardFace(item: LaneCard) {
       }
     }
     for forecast in desk.forecasts key forecast.machine.lane {
-      if forecast.is_stopped_by(item) {
-        <p class="note stops" data-urgency={forecast.urgency(desk.job.crew.lead).name}>
+      if is_stopped_by(forecast, item) {
+        <p class="note stops" data-urgency={urgency_of(forecast, desk.job.crew.lead).name}>
           <Icon name={icons.octagon_alert}/>
           "Stops {forecast.machine.name} {forecast.runway.from_now()}"
         </p>

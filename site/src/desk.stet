@@ -7,6 +7,7 @@ import widgets/toasts
 import ./ground { obstacle_to }
 import ./job { Job }
 import ./lane { Lane }
+import ./outlook { forecasts_of, stall_after }
 import ./overlay
 import ./plan { Task }
 import ./road { Edit }
@@ -35,10 +36,10 @@ live saved = storage.slot(
 )
 
 pub live job: Job = @saved.value
-pub live forecasts = @job.forecasts()
+pub live forecasts = forecasts_of(@job)
 live sheet = if @latest is some(it) and it.job == @job { it } else { Sheet(@job) }
 pub live plan = @sheet.plan
-pub live stall_after_list = @job.stall_after(@plan.tasks)
+pub live stall_after_list = stall_after(@job, @plan.tasks)
 pub live behind_machines = waiting_behind(@job)
 pub live beyond_ground = waiting_on_ground(@job)
 pub live is_unreadable = @saved.is_unreadable

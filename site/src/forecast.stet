@@ -1,9 +1,8 @@
 // Where and when each machine first has to stop, for lack of checked stakes or of ground.
 import ./days { Days, days_counted, soonest }
 import ./ground { short_of }
-import ./lane { Lane }
 import ./machine { Machine, work_before, work_grows }
-import ./road { Edit, LaneCard, Road }
+import ./road { Edit, Road }
 import ./schedule { Ground, grounds }
 import ./span { Span, Station }
 import ./strip { Strip, clear_feet_are_checked_or_built, feet_with, is_clear }
@@ -13,8 +12,8 @@ pub type Need = stakes | check | ground
 
 pub data Stall { station: Station, need: Need }
 
-// `end` is the stall, or else the end of the road, and `runway` is the time until the machine is
-// there.
+// A machine's run up to its first stop. `end` is the stall, or else the end of the road, and
+// `runway` is the time that it takes to build its way there.
 pub data Forecast { machine: Machine, stall: Stall?, end: Station, runway: Days }
 
 fn find_stall(strip: Strip, machine: Machine) -> Stall? {
@@ -206,19 +205,6 @@ pub fn first_stall(forecasts: [Forecast]) -> Forecast? {
   soonest(forecasts.filter(it => it.stall is not none), it => it.runway)
 }
 
-// The lane below, if that's what the machine stalls for.
-pub fn Forecast.awaited_lane(self) -> Lane? {
-  if @stall?.need == Need.ground { @machine.lane.beneath() } else { none }
-}
-
-// What the machine runs out of, as in "stakes" or "base".
-pub fn Forecast.shortage(self) -> Str { @awaited_lane()?.layer.name else "stakes" }
-
-pub fn Forecast.is_stopped_by(self, item: LaneCard) -> Bool {
-  item.lane == (@awaited_lane() else @machine.lane)
-    and item.card.span.has(@machine.foot_beyond(@end))
-}
-
 // Whether a setback to this road would bring forward a stall that's forecast by stakes alone.
 pub fn Forecast.is_held_up_by(self, made: Edit, road: Road) -> Bool {
   spec way = @machine.way_to(@end)
@@ -235,12 +221,4 @@ pub fn Forecast.is_held_up_by(self, made: Edit, road: Road) -> Bool {
   made.lanes.has(@machine.lane)
     and forecast_by_stakes(road.strip(@machine.lane).after(made.span, made.change), @machine).end
       != @end
-}
-
-pub type Urgency = urgent | soon | easy
-
-// A stall is urgent if it comes tomorrow, and is soon if it's within the lead that the crew keeps.
-pub fn Forecast.urgency(self, lead: Int) -> Urgency {
-  if @stall is none or not @runway.is_under(lead) { return :easy }
-  if @runway.is_under(1) { :urgent } else { :soon }
 }

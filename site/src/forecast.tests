@@ -1,15 +1,6 @@
-import ./helpers { laid }
+import ./helpers { grader, strip_of }
 import ./machine { Heading }
-import ./road { Road }
 import ./card { Status }
-
-fn strip_of(length: Station, cards: [(Int, Status)]) -> Strip {
-  laid(Road(Span.between(0, length)), :left_base, cards).strip(:left_base)
-}
-
-fn grader(position: Station, pace: Int, heading: Heading = :up) -> Machine {
-  Machine { lane: :left_base, name: "Grader", position, pace, heading }
-}
 
 test "a machine drives over built work, and stops at stakes that aren't checked" {
   strip = strip_of(1000, [
@@ -54,19 +45,4 @@ test "a forecast agrees with a machine that goes a foot at a time" (
   found = forecast_by_stakes(strip, machine)
   expect found.end == at and found.runway == Days { work: built, pace: 7 }
   expect machine.reach(strip, work) == reached
-}
-
-test "the card that stops a machine is the one in front of it, whichever way it heads" {
-  strip = strip_of(300, [(100, :staked), (100, :checked), (100, :staked)])
-  (heading, from) = each((Heading.up, 200), (Heading.down, 0))
-  found = forecast_by_stakes(strip, grader(150, 10, heading: heading))
-  stoppers = strip.cards.filter(card => found.is_stopped_by(LaneCard { lane: :left_base, card }))
-  expect stoppers.map(card => card.span.from) == [from]
-}
-
-test "a stall is urgent within a day and soon within the lead, and the road's end is neither" {
-  strip = strip_of(1000, [(500, :checked)])
-  expect [401, 400, 201, 200].map(at => forecast_by_stakes(strip, grader(at, 100)).urgency(3))
-    == [:urgent, :soon, :soon, :easy]
-  expect forecast_by_stakes(strip, grader(10, 100, heading: :down)).urgency(3) == :easy
 }

@@ -4,23 +4,24 @@ import ./desk
 import ./forecast { Need, first_stall }
 import ./lane { Lane }
 import ./out_of_stakes { first_out_of_stakes }
+import ./outlook { awaited_lane, shortage, urgency_of }
 import ./overlay
 import ./span { Station }
 
 pub view Headline() {
   first = first_stall(desk.forecasts)
-  urgency = first?.urgency(desk.job.crew.lead) else :easy
+  urgency = first.map(it => urgency_of(it, desk.job.crew.lead)) else :easy
 
   <section class="headline" aria-label="First stall" aria-live="polite" data-urgency={urgency.name}>
     <div>
       <h2>"First stall"</h2>
       if first is some(found) and found.stall is some(stall) {
-        lane = found.awaited_lane() else found.machine.lane
+        lane = awaited_lane(found) else found.machine.lane
         <p class="answer">
-          "{found.machine.name} runs out of {found.shortage()} " <em>{found.runway.from_now()}</em>
+          "{found.machine.name} runs out of {shortage(found)} " <em>{found.runway.from_now()}</em>
         </p>
         <p class="why">{reason(lane, stall.station, stall.need)}</p>
-        if found.awaited_lane() is not none and first_out_of_stakes(desk.job) is some(next) {
+        if awaited_lane(found) is not none and first_out_of_stakes(desk.job) is some(next) {
           <p class="why stakes">
             "{next.machine.name} is the first to run out of stakes, {next.time.from_now()}. {reason(next.machine.lane, next.station, next.need)}"
           </p>

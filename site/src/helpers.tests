@@ -10,6 +10,7 @@ import ./plan { Crew }
 import ./road { Edit, Road }
 import ./sample { sample_job }
 import ./span { Span, Station }
+import ./strip { Strip }
 import ./units { Units }
 
 // Takes a requested span forward, a step at a time, until it has this status.
@@ -36,6 +37,15 @@ pub fn laid(road: Road, lane: Lane, cards: [(Int, Status)]) -> Road {
   }
 
   changed
+}
+
+// A lane with these cards, for the machine that `grader` gives.
+pub fn strip_of(length: Station, cards: [(Int, Status)]) -> Strip {
+  laid(Road(Span.between(0, length)), :left_base, cards).strip(:left_base)
+}
+
+pub fn grader(position: Station, pace: Int, heading: Heading = :up) -> Machine {
+  Machine { lane: :left_base, name: "Grader", position, pace, heading }
 }
 
 // A job that was saved with these cards, which may have work built on nothing.

@@ -1,16 +1,14 @@
 // Everything that the page saves: the road's cards, the machines, the crew and the diary.
 import json { Json }
 import ./card { State }
-import ./days { Days, is_sooner, sooner_is_under }
 import ./diary { Entry }
-import ./forecast { Forecast, are_right, first_stall, forecast_all, forecast_by_stakes }
+import ./forecast { Forecast, forecast_all, forecast_by_stakes }
 import ./ground { advance, gaps_in, has_kept_ground, is_advance, is_gap, keeps_ground, obstacle_to }
 import ./lane { Lane }
 import ./machine { Machine }
-import ./plan { Crew, Plan, Task, plan, with_tasks_done }
+import ./plan { Crew, Plan, plan }
 import ./plan_rules { is_right_plan }
 import ./road { Edit, Road, only_a_design_change_is_a_revision }
-import ./schedule { grounds }
 import ./span { Span, Station }
 import ./strip { is_clear }
 import ./units { Units }
@@ -159,16 +157,9 @@ pub fn Job.forecast_by_stakes(self, machine: Machine) -> Forecast {
   forecast_by_stakes(@road.strip(machine.lane), machine)
 }
 
-pub fn Job.forecasts(self) -> List<Forecast> {
-  claim never panics
-  claim are_right(result, @road, @machines, grounds(@road, @machines))
-
-  forecast_all(@road, @machines)
-}
-
 // The forecasts, as they would then be, of the machines whose stall a change would bring forward.
 pub fn Job.stalls_hastened_by(self, made: Edit) -> List<Forecast> {
-  before = @forecasts()
+  before = forecast_all(@road, @machines)
   forecast_all(@road.after(made), @machines).filter(now => {
     before.any(was => was.machine.lane == now.machine.lane and now.runway.is_before(was.runway))
   })
@@ -189,35 +180,4 @@ pub fn Job.plan(self) -> Plan {
   claim result.overflow.is_empty() or not result.tasks.is_empty()
 
   plan(@road, @machines, @crew, @units.spacing)
-}
-
-// The first stall of either kind once these tasks are done, if that's within the lead.
-pub fn Job.stall_after(self, tasks: [Task]) -> Forecast? {
-  spec outlook = forecast_all(with_tasks_done(@road, tasks), @machines)
-
-  claim never panics
-
-  // No machine stalls sooner than the page says, or within the lead if it gives no stall.
-  claim every it in outlook {
-    it.stall is none
-      or not is_sooner(it.runway, result?.runway else Days { work: @crew.lead, pace: 1 })
-  }
-
-  claim if result is some(first) {
-    outlook.has(first)
-      and first.stall is not none
-      and first.runway.work < @crew.lead * first.runway.pace
-  }
-
-  forecasts = forecast_all(with_tasks_done(@road, tasks), @machines)
-  first = try first_stall(forecasts)
-  prove every it in forecasts {
-    if it.stall is not none and it.runway.work < @crew.lead * it.runway.pace {
-      first.runway.work < @crew.lead * first.runway.pace
-    }
-  } by {
-    sooner_is_under(first.runway, it.runway, @crew.lead)
-  }
-
-  if first.runway.is_under(@crew.lead) { first } else { none }
 }

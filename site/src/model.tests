@@ -11,6 +11,7 @@ import ./job { Job }
 import ./lane { Lane, Side }
 import ./machine { Heading, Machine }
 import ./out_of_stakes { OutOfStakes, first_out_of_stakes }
+import ./outlook { awaited_lane, forecasts_of, stall_after }
 import ./plan { Crew, Lead, Task }
 import ./road { Edit, LaneCard, Road }
 import ./scene { look_ahead }
@@ -419,12 +420,12 @@ fn expect_same_cards(road: Road, model: Model) {
 fn expect_same(job: Job, model: Model) {
   expect_same_cards(job.road, model)
   expect job.road.next_revision() == model.revision + 1
-  expect stalls_in(job.forecasts()) == model.stalls()
+  expect stalls_in(forecasts_of(job)) == model.stalls()
   soonest = model.first_out_of_stakes()
   expect first_out_of_stakes(job).map(stop_of) == soonest
 
   // A first stall that's for stakes has no sentence after it, so it has to be the same one.
-  if first_stall(job.forecasts()) is some(first) and first.awaited_lane() is none {
+  if first_stall(forecasts_of(job)) is some(first) and awaited_lane(first) is none {
     expect stalls_in([first])[0] == soonest
   }
 
@@ -446,7 +447,7 @@ fn expect_same_closing(job: Job, model: Model) {
     .filter_map(lane => done.stall(lane, try done.rigs[Int(lane)], mornings, 0))
     .filter(it => it.need != "nothing" and it.work < job.crew.lead * it.pace)
 
-  if job.stall_after(plan.tasks) is some(first) {
+  if stall_after(job, plan.tasks) is some(first) {
     expect early.has(stalls_in([first])[0])
     expect early.all(it => first.runway.work * it.pace <= it.work * first.runway.pace)
   } else {

@@ -6,6 +6,7 @@ import ./desk
 import ./forecast { Forecast }
 import ./lane { Lane }
 import ./look_ahead { LookAhead }
+import ./outlook { awaited_lane, shortage, urgency_of }
 import ./overlay
 import ./road { Road }
 import ./scale { Scale }
@@ -132,13 +133,13 @@ view Runway(forecast: Forecast, scale: Scale) {
   way = machine.way_to(forecast.end).within(scale.shown)
 
   // The stall's flag flies away from the machine, unless that would take it off the map.
-  room = if forecast.awaited_lane() is none { 10.0 } else { 20.0 }
+  room = if awaited_lane(forecast) is none { 10.0 } else { 20.0 }
   flips_beyond = if machine.heading == :up { 100.0 - room } else { room }
 
   <div
     class="rig"
     data-heading={machine.heading.name}
-    data-urgency={forecast.urgency(desk.job.crew.lead).name}
+    data-urgency={urgency_of(forecast, desk.job.crew.lead).name}
   >
     <div
       class="runway"
@@ -153,7 +154,7 @@ view Runway(forecast: Forecast, scale: Scale) {
         style.left="{scale.left(stall.station)}%"
       >
         if stall.need == :ground {
-          <span class="wide-only">"No {forecast.shortage()} {forecast.runway.from_now()}"</span>
+          <span class="wide-only">"No {shortage(forecast)} {forecast.runway.from_now()}"</span>
         }
         <span class.narrow-only={stall.need == :ground}>
           if forecast.runway.work == 0 { "Stalled" } else { {forecast.runway.label()} }

@@ -5,6 +5,7 @@ import extra/data_table { DataTable, column }
 import ./desk
 import ./forecast { Forecast }
 import ./lane { Lane }
+import ./outlook { shortage }
 import ./overlay
 
 // The fields that are numbers are what the table sorts by, and the cells put them into words.
@@ -24,7 +25,7 @@ fn MachineRow.new(forecast: Forecast) -> MachineRow {
   (machine, runway) = (forecast.machine, forecast.runway)
   outlook = match forecast.stall?.need {
     some(:check) => "Needs a check {runway.from_now()}"
-    some(_) => "Needs {forecast.shortage()} {runway.from_now()}"
+    some(_) => "Needs {shortage(forecast)} {runway.from_now()}"
     none if runway.work == 0 => "Nothing left ahead"
     none => "Finishes {runway.from_now()}"
   }

@@ -2,6 +2,7 @@
 import icons { Icon }
 import widgets/toasts
 import ./desk
+import ./outlook { awaited_lane, shortage }
 import ./overlay
 import ./plan { Task, total_length }
 import ./road { LaneCard }
@@ -109,8 +110,8 @@ view Outcome() {
         if @is_list_empty { "There's nothing to stake. " }
         if desk.plan.tasks.is_empty() { "The " } else { "Once this is all checked, the " }
         "first stall is {first.runway.from_now()}"
-        if first.awaited_lane() is not none {
-          ", when {first.machine.name} runs out of {first.shortage()}"
+        if awaited_lane(first) is not none {
+          ", when {first.machine.name} runs out of {shortage(first)}"
         }
         "."
         if not overflow.is_empty() {

@@ -10,6 +10,7 @@ import ./overlay
 import ./road { Edit, LaneCard }
 import ./scale { Scale }
 import ./span { Station }
+import ./stretch_words { accepted_note, flag_note, stretch_details, stretch_name }
 
 pub view Board() {
   var side: Side? = none
@@ -67,17 +68,12 @@ view CardFace(item: LaneCard) {
   // The title is a button for the keyboard's sake, and its click arrives here too.
   <div class="face" role="presentation" on.click={overlay.open(:stretch(item.lane, span))}>
     <button class="title plain" aria-label="Open {name_of(item)}">{desk.range(span)}</button>
-    <p class="details">"{item.lane.label} · {desk.length(span.length())} · Rev {state.revision}"</p>
+    <p class="details">{stretch_details(item, desk.job.units)}</p>
     <div class="whereabouts">
       <span style.left="{scale.left(span.from)}%" style.width="{scale.width(span)}%"></span>
     </div>
-    if state.built_to is some(revision) {
-      if state.is_accepted {
-        <p class="note accepted">"Accepted, built to Rev {revision}"</p>
-      } else {
-        <p class="note flag"><Icon name={icons.flag}/>"Built to Rev {revision}"</p>
-      }
-    }
+    if flag_note(state) is some(note) { <p class="note flag"><Icon name={icons.flag}/>"{note}"</p> }
+    if accepted_note(state) is some(note) { <p class="note accepted">"{note}"</p> }
     for forecast in desk.forecasts key forecast.machine.lane {
       if is_stopped_by(forecast, item) {
         <p class="note stops" data-urgency={urgency_of(forecast, desk.job.crew.lead).name}>
@@ -102,7 +98,7 @@ view CardFace(item: LaneCard) {
   </div>
 }
 
-fn name_of(item: LaneCard) -> Text { "{item.lane.label} {desk.range(item.card.span)}" }
+fn name_of(item: LaneCard) -> Text { stretch_name(item.lane, item.card.span, desk.job.units) }
 
 fn move_card(item: LaneCard, to: Status) {
   from = item.card.state.status

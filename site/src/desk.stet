@@ -14,6 +14,7 @@ import ./road { Edit }
 import ./sample { sample_job }
 import ./sheet { Sheet }
 import ./span { Span, Station }
+import ./stretch_words { stretch_name }
 import ./waiting { waiting_behind, waiting_on_ground }
 
 const storage_key = "job"
@@ -131,7 +132,7 @@ pub fn tick(task: Task) {
 // Why the other layers don't allow a change, if they don't.
 pub fn refusal(made: Edit) -> Text? {
   obstacle = try obstacle_to(@job.road, made)
-  place = "{obstacle.lane.label} {range(obstacle.span)}"
+  place = stretch_name(obstacle.lane, obstacle.span, @job.units)
   if obstacle.is_built {
     "That can't be sent back, since {place} is built over it."
   } else {

@@ -5,6 +5,7 @@ import ./lane { Lane }
 import ./machine { Machine }
 import ./road { Road }
 import ./span { Station }
+import ./stretch_words { stretch_name }
 import ./typed_range { station_problem }
 
 pub data Answer { machine: Machine, typed: Text }
@@ -72,5 +73,5 @@ fn missing_ground(road: Road, machine: Machine, typed: Str) -> Text? {
   to = try desk.job.units.read(typed)
   if not machine.way_to(machine.far_end(road.span)).reaches(to) { return none }
   obstacle = try obstacle_to(road, machine.building_to(to))
-  "{obstacle.lane.label} {desk.range(obstacle.span)} isn't built yet."
+  "{stretch_name(obstacle.lane, obstacle.span, desk.job.units)} isn't built yet."
 }

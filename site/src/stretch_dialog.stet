@@ -9,6 +9,7 @@ import ./overlay
 import ./road { Edit }
 import ./scale { Scale }
 import ./span { Span }
+import ./stretch_words { flag_note }
 import ./typed_range { TypedRange }
 
 // These are the changes on offer. A button's words go on either side of the length that it affects.
@@ -95,19 +96,14 @@ view Picker(lane: Lane, bounds: Span, picked: Span?, edit typed: TypedRange) {
   <div class="picker">
     <div class="drawing">
       for card in desk.job.road.strip(lane).within(bounds) key card.span.from {
+        label = flag_note(card.state) else "{card.state.status.label} · Rev {card.state.revision}"
         <div
           class="ground"
           class.flagged={card.state.is_flagged()}
           data-status={card.state.status.name}
           style.width="{scale.width(card.span)}%"
         >
-          <span>
-            if card.state.is_flagged() and card.state.built_to is some(revision) {
-              "Built to Rev {revision}"
-            } else {
-              "{card.state.status.label} · Rev {card.state.revision}"
-            }
-          </span>
+          <span>"{label}"</span>
         </div>
       }
       if picked?.within(bounds) is some(span) {

@@ -6,6 +6,7 @@ import ./outlook { awaited_lane, shortage }
 import ./overlay
 import ./plan { Task, total_length }
 import ./road { LaneCard }
+import ./stretch_words { stretch_details }
 
 const behind_title = "Waiting behind a machine"
 const ground_title = "Waiting on the layer below"
@@ -80,7 +81,7 @@ view TaskRow(number: Int, task: Task) {
       <button class="order plain" on.click={overlay.open(:stretch(task.lane, task.span))}>
         {order(task.stretch())}
       </button>
-      <p class="details">{details(task.stretch())}</p>
+      <p class="details">{stretch_details(task.stretch(), desk.job.units)}</p>
       <p class="due" class.danger={task.due.is_under(1)}>{deadline(task)}</p>
       for words in cautions(task.stretch()) { <p class="caution">"{words}"</p> }
     </div>
@@ -150,7 +151,7 @@ view Waiting(title: Str, lines: [LaneCard]) {
           <button class="order plain" on.click={overlay.open(:stretch(it.lane, it.card.span))}>
             {order(it)}
           </button>
-          <p class="details">{details(it)}</p>
+          <p class="details">{stretch_details(it, desk.job.units)}</p>
           for words in cautions(it) { <p class="caution">"{words}"</p> }
         </li>
       }
@@ -161,11 +162,6 @@ view Waiting(title: Str, lines: [LaneCard]) {
 fn order(stretch: LaneCard) -> Text {
   verb = if stretch.card.state.status == :requested { "Stake" } else { "Check" }
   "{verb} {desk.range(stretch.card.span)}"
-}
-
-fn details(stretch: LaneCard) -> Text {
-  card = stretch.card
-  "{stretch.lane.label} · {desk.length(card.span.length())} · Rev {card.state.revision}"
 }
 
 fn deadline(task: Task) -> Text {
@@ -188,7 +184,9 @@ action copy_list() {
   var text = "Tomorrow's staking, {desk.job.name}"
   for i, task in desk.plan.tasks {
     stretch = task.stretch()
-    text.add("\n{i + 1}. {order(stretch)}, {details(stretch)}. {deadline(task)}.")
+    text.add(
+      "\n{i + 1}. {order(stretch)}, {stretch_details(stretch, desk.job.units)}. {deadline(task)}."
+    )
     for words in cautions(stretch) { text.add(" {words}") }
   }
 
@@ -204,7 +202,7 @@ action copy_list() {
 fn add_waiting(edit text: Text, title: Str, lines: [LaneCard]) {
   if not lines.is_empty() { text.add("\n{title}") }
   for stretch in lines {
-    text.add("\n{order(stretch)}, {details(stretch)}.")
+    text.add("\n{order(stretch)}, {stretch_details(stretch, desk.job.units)}.")
     for words in cautions(stretch) { text.add(" {words}") }
   }
 }

@@ -1,6 +1,7 @@
 // A range of stations as it's being typed.
 import ./road { Road }
 import ./span { Span, every_station }
+import ./stretch_words { stretch_name }
 import ./units { Units }
 
 pub data TypedRange { from: Text = "", to: Text = "" }
@@ -47,7 +48,7 @@ pub fn TypedRange.read_ends(self, units: Units, road: Road) -> Reading {
   }
 
   if road.flag_beyond(ends) is some(it) {
-    card = "{it.lane.label} {units.range(it.card.span)}"
+    card = stretch_name(it.lane, it.card.span, units)
     return :wrong("That would cut off flagged work in {card}. Accept it or send it back first.")
   }
 

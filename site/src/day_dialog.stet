@@ -2,7 +2,8 @@
 import widgets/toasts
 import ./desk
 import ./forms { FormDialog }
-import ./machine_row { Answer, MachineRow, read_moves }
+import ./machine_row { MachineRow }
+import ./moves { Answer, read_moves }
 import ./overlay
 
 pub view DayDialog() {
@@ -11,7 +12,7 @@ pub view DayDialog() {
     typed: desk.station(desk.job.offer(it.machine)),
   })
 
-  live moves = read_moves(@answers)
+  live moves = read_moves(desk.job, @answers)
 
   fn save() {
     now = Clock.now()
@@ -31,7 +32,7 @@ pub view DayDialog() {
     <form on.submit={save()}>
       <div>
         for i, it in @answers key i {
-          <MachineRow machine={it.machine} answers={@answers} typed={edit @answers[i].typed}/>
+          <MachineRow answer={it} answers={@answers} typed={edit @answers[i].typed}/>
         }
       </div>
       <footer>

@@ -5,7 +5,8 @@ import ./desk
 import ./forms { FormDialog, RangeFields }
 import ./job { Job }
 import ./lane { Lane, Layer, Side }
-import ./machine_row { Answer, MachineRow, read_moves }
+import ./machine_row { MachineRow }
+import ./moves { Answer, read_moves }
 import ./overlay
 import ./road { Edit, Road }
 import ./span { Station }
@@ -54,7 +55,7 @@ view SetbackForm(change: Change, first_lanes: [Lane], note_label: Str, button: S
   live has_effect = @made is some(it) and desk.job.road.length_affected_by(it) > 0
   live held_up = @made.map(it => desk.job.held_up_by(it)) else []
   live asked = @held_up.map(machine => Answer { machine, typed: @answers[Int(machine.lane)] })
-  live moves = read_moves(@asked)
+  live moves = read_moves(desk.job, @asked)
 
   // The cost is what it will be once the moves are logged.
   live logged = if @made is none { none } else { @moves.map(it => job_after(it, @opened_at)) }
@@ -89,11 +90,7 @@ view SetbackForm(change: Change, first_lanes: [Lane], note_label: Str, button: S
         <div class="machines">
           for it in @asked key it.machine.lane {
             // allow(old-index): The answers are in the order of the lanes, which never changes.
-            <MachineRow
-              machine={it.machine}
-              answers={@asked}
-              typed={edit @answers[Int(it.machine.lane)]}
-            />
+            <MachineRow answer={it} answers={@asked} typed={edit @answers[Int(it.machine.lane)]}/>
           }
         </div>
       </fieldset>

@@ -49,7 +49,8 @@ fn Job.drive(edit self, lane: Lane, to: Station, at: Moment) -> Bool {
   }
 
   machine = @machine_in(lane) else return false
-  if not machine.way_to(@forecast_by_stakes(machine).end).reaches(to) { return false }
+  stakes_end = forecast_by_stakes(@road.strip(lane), machine).end
+  if not machine.way_to(stakes_end).reaches(to) { return false }
   work = machine.building_to(to)
   proof only_a_design_change_is_a_revision(@road, work)
   @record(work, at, machine.name)

@@ -2,7 +2,7 @@
 import ./days { Days, days_counted, soonest }
 import ./ground { short_of }
 import ./machine { Machine, work_before, work_grows }
-import ./road { Edit, Road }
+import ./road { Road }
 import ./schedule { Ground, grounds }
 import ./span { Span, Station }
 import ./strip { Strip, clear_feet_are_checked_or_built, feet_with, is_clear }
@@ -203,22 +203,4 @@ pub fn first_stall(forecasts: [Forecast]) -> Forecast? {
   }
 
   soonest(forecasts.filter(it => it.stall is not none), it => it.runway)
-}
-
-// Whether a setback to this road would bring forward a stall that's forecast by stakes alone.
-pub fn Forecast.is_held_up_by(self, made: Edit, road: Road) -> Bool {
-  spec way = @machine.way_to(@end)
-
-  proved require is_right_by_stakes(self, road.strip(@machine.lane))
-
-  // That's just when the machine could have built to a stake that the setback takes away.
-  claim if made.change is :damage | :redesign(_) and road.allows(made.change) {
-    result == any foot in way.from..way.to {
-      made.touches(@machine.lane, foot) and road.at(@machine.lane, foot)?.status == :checked
-    }
-  }
-
-  made.lanes.has(@machine.lane)
-    and forecast_by_stakes(road.strip(@machine.lane).after(made.span, made.change), @machine).end
-      != @end
 }

@@ -2,7 +2,7 @@
 import json { Json }
 import ./card { State }
 import ./diary { Entry }
-import ./forecast { Forecast, forecast_all, forecast_by_stakes }
+import ./forecast { forecast_by_stakes }
 import ./ground { advance, gaps_in, has_kept_ground, is_advance, is_gap, keeps_ground, obstacle_to }
 import ./lane { Lane }
 import ./machine { Machine }
@@ -151,25 +151,6 @@ pub fn Job.change_ends(edit self, ends: Span) {
 
   @machines = @machines.map(it => it.kept_within(ends))
   @road = @road.with_ends(ends)
-}
-
-pub fn Job.forecast_by_stakes(self, machine: Machine) -> Forecast {
-  forecast_by_stakes(@road.strip(machine.lane), machine)
-}
-
-// The forecasts, as they would then be, of the machines whose stall a change would bring forward.
-pub fn Job.stalls_hastened_by(self, made: Edit) -> List<Forecast> {
-  before = forecast_all(@road, @machines)
-  forecast_all(@road.after(made), @machines).filter(now => {
-    before.any(was => was.machine.lane == now.machine.lane and now.runway.is_before(was.runway))
-  })
-}
-
-// The machines that a setback would leave out of stakes sooner, in the order of the map.
-pub fn Job.held_up_by(self, made: Edit) -> List<Machine> {
-  @machines
-    .sorted_by(machine => Int(machine.lane))
-    .filter(machine => @forecast_by_stakes(machine).is_held_up_by(made, @road))
 }
 
 pub fn Job.plan(self) -> Plan {

@@ -15,6 +15,7 @@ import ./outlook { awaited_lane, forecasts_of, stall_after }
 import ./plan { Crew, Lead, Task }
 import ./road { Edit, LaneCard, Road }
 import ./scene { look_ahead }
+import ./setback { machines_losing_stakes, sooner_stalls_on_any_layer }
 import ./span { Span, Station }
 import ./typed_range { TypedRange }
 import ./units { Units }
@@ -495,7 +496,7 @@ fn set_back(edit job: Job, edit model: Model, made: Edit, distance: Int) {
   var unasked = copy model
   _ = unasked.change([lane], a, b, made.change)
   is_asked = unasked.runway(lane, rig).1 < model.runway(lane, rig).1
-  expect job.held_up_by(made).map(it => it.lane) == made.lanes.filter(_ => is_asked)
+  expect machines_losing_stakes(job, made).map(it => it.lane) == made.lanes.filter(_ => is_asked)
   if not is_asked { return }
 
   is_fair = model.log([(lane, distance)])
@@ -749,6 +750,6 @@ test "a setback's cost has each stall that the model moves, on any layer" (
   _ = after.change([lane], a, b, :damage)
   places = model.stalls().map(it => (it.lane, it.end))
   made = Edit { lanes: [lane], span: Span.between(start + a, start + b), change: :damage }
-  expect stalls_in(job.stalls_hastened_by(made))
+  expect stalls_in(sooner_stalls_on_any_layer(job, made))
     == after.stalls().filter(it => not places.has((it.lane, it.end)))
 }

@@ -277,6 +277,11 @@ pub fn Road.length_of(self, status: Status, lanes: [Lane], span: Span) -> Int {
   lanes.sum(lane => @strip(lane).length_of(status, span))
 }
 
+// How much of these lanes, within the span, has stakes standing, checked or not.
+pub fn Road.length_of_stakes(self, lanes: [Lane], span: Span) -> Int {
+  @length_of(:staked, lanes, span) + @length_of(:checked, lanes, span)
+}
+
 // Whether the layer under a stretch still has some building to be done.
 pub fn Road.is_unbuilt_beneath(self, lane: Lane, span: Span) -> Bool {
   beneath = lane.beneath() else return false

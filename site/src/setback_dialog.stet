@@ -2,14 +2,14 @@
 // A machine may have built part of the range since it was logged, so the form asks where it is.
 import ./card { Change }
 import ./desk
+import ./forecast { Forecast }
 import ./forms { FormDialog, RangeFields }
-import ./job { Job }
 import ./lane { Lane, Layer, Side }
 import ./machine_row { MachineRow }
-import ./moves { Answer, read_moves }
+import ./moves { Answer }
 import ./overlay
-import ./road { Edit, Road }
-import ./span { Station }
+import ./road { Edit }
+import ./setback { Setback, machines_losing_stakes, read_setback }
 import ./typed_range { TypedRange }
 
 pub view DamageDialog() {
@@ -39,34 +39,28 @@ pub view DesignDialog() {
   </FormDialog>
 }
 
+// What the form holds for a lane. `got_to` only counts while the lane's machine is asked about.
+data LaneFields { is_ticked: Bool, got_to: Text }
+
 view SetbackForm(change: Change, first_lanes: [Lane], note_label: Str, button: Str) {
-  var is_ticked = Lane.all.map(lane => first_lanes.has(lane))
   var typed = TypedRange {}
   var note = ""
-  var opened_at = Clock.now()
+  var by_lane = Lane.all.map(lane => LaneFields {
+    is_ticked: first_lanes.has(lane),
+    got_to: desk.job.machine_in(lane).map(it => desk.station(it.position)) else "",
+  })
 
-  // Each lane has an answer, which only counts while its machine is asked about.
-  var answers =
-    Lane.all.map(lane => desk.job.machine_in(lane).map(it => desk.station(it.position)) else "")
-
-  live lanes = Lane.all.filter(lane => @is_ticked[Int(lane)])
+  live lanes = Lane.all.filter(lane => @by_lane[Int(lane)].is_ticked)
   live reading = @typed.read(desk.job.units, desk.job.road.span)
   live made = @reading.span().map(span => Edit { lanes: @lanes, span, change })
-  live has_effect = @made is some(it) and desk.job.road.length_affected_by(it) > 0
-  live held_up = @made.map(it => desk.job.held_up_by(it)) else []
-  live asked = @held_up.map(machine => Answer { machine, typed: @answers[Int(machine.lane)] })
-  live moves = read_moves(desk.job, @asked)
-
-  // The cost is what it will be once the moves are logged.
-  live logged = if @made is none { none } else { @moves.map(it => job_after(it, @opened_at)) }
-  live stalls = if @made is some(made) and @logged is some(logged) {
-    logged.stalls_hastened_by(made)
-  } else {
-    []
-  }
+  live asked = @made.map(it => machines_losing_stakes(desk.job, it)) else []
+  live answers =
+    @asked.map(machine => Answer { machine, typed: @by_lane[Int(machine.lane)].got_to })
+  live ready = if @made is some(made) { read_setback(desk.job, made, @answers) } else { none }
 
   fn submit() {
-    desk.make(@made else return, note: @note, moves: @moves else return)
+    it = @ready else return
+    desk.make(it.made, note: @note, moves: it.moves)
     overlay.close()
   }
 
@@ -78,68 +72,70 @@ view SetbackForm(change: Change, first_lanes: [Lane], note_label: Str, button: S
         for side in Side.all {
           for layer in Layer.all {
             lane = Lane.at(side, layer)
-            <label><input type="checkbox" checked={edit @is_ticked[Int(lane)]}/>{lane.label}</label>
+            <label>
+              <input type="checkbox" checked={edit @by_lane[Int(lane)].is_ticked}/>{lane.label}
+            </label>
           }
         }
       </div>
     </fieldset>
     <label>{note_label} <input placeholder="Optional" value={edit @note}/></label>
-    if not @asked.is_empty() {
+    if not @answers.is_empty() {
       <fieldset>
         <legend>"Where has each machine got to? That's logged first."</legend>
         <div class="machines">
-          for it in @asked key it.machine.lane {
-            // allow(old-index): The answers are in the order of the lanes, which never changes.
-            <MachineRow answer={it} answers={@asked} typed={edit @answers[Int(it.machine.lane)]}/>
+          for it in @answers key it.machine.lane {
+            // allow(old-index): The fields are in the order of the lanes, which never changes.
+            <MachineRow
+              answer={it}
+              answers={@answers}
+              typed={edit @by_lane[Int(it.machine.lane)].got_to}
+            />
           }
         </div>
       </fieldset>
     }
-    if not @stalls.is_empty() {
-      <ul class="cost" aria-live="polite">
-        for it in @stalls key it.machine.lane {
-          <li class="danger">
-            "{it.machine.name} would stall {it.runway.from_now()}, at {desk.station(it.end)}."
-          </li>
-        }
-      </ul>
-    }
+    <Stalls stalls={@ready?.cost.stalls else []}/>
     <footer>
-      if @made is some(made) {
+      if @reading is :valid(_) {
         <ul class="cost summary" aria-live="polite">
           <li class="asked">"Asks about {@asked.size.with_noun("machine", "machines")}."</li>
-          if @logged is some(logged) and @moves is some(moves) {
-            <Lengths made={made} road={logged.road} has_moves={not moves.is_empty()}/>
+          if @ready is some(ready) {
+            <Lengths ready={ready}/>
           } else {
             <li>"Give each machine a station that it can reach."</li>
           }
         </ul>
       }
       <button type="button" on.click={overlay.close()}>"Cancel"</button>
-      <button class="primary" disabled={not @has_effect or @moves is none}>{button}</button>
+      <button class="primary" disabled={@ready?.has_effect != true}>{button}</button>
     </footer>
   </form>
 }
 
-fn job_after(moves: [(Lane, Station)], at: Moment) -> Job {
-  var job = copy desk.job
-  if not job.log_day(moves, at) { panic("the form has checked each move") }
-  job
+view Stalls(stalls: [Forecast]) {
+  if stalls.is_empty() { return }
+  <ul class="cost" aria-live="polite">
+    for it in stalls key it.machine.lane {
+      <li class="danger">
+        "{it.machine.name} would stall {it.runway.from_now()}, at {desk.station(it.end)}."
+      </li>
+    }
+  </ul>
 }
 
-view Lengths(made: Edit, road: Road, has_moves: Bool) {
-  stakes =
-    road.length_of(:staked, made.lanes, made.span) + road.length_of(:checked, made.lanes, made.span)
+view Lengths(ready: Setback) {
+  (made, cost) = (ready.made, ready.cost)
 
   if made.lanes.is_empty() {
     <li>"Tick at least one side and layer."</li>
   } else if made.change is :redesign(_) {
-    <li>"Recalls {desk.length(stakes)} of stakes."</li>
-    <li>"Flags {desk.length(road.length_of(:built, made.lanes, made.span))} of built work."</li>
-  } else if stakes > 0 {
-    <li>"Sends back {desk.length(stakes)} of stakes."</li>
+    <li>"Recalls {desk.length(cost.stakes)} of stakes."</li>
+    <li>"Flags {desk.length(cost.built)} of built work."</li>
+  } else if cost.stakes > 0 {
+    <li>"Sends back {desk.length(cost.stakes)} of stakes."</li>
   } else {
     <li>"There are no stakes standing there."</li>
-    if has_moves { <li>"Just the machines' work will be logged."</li> }
+    if not ready.moves.is_empty() { <li>"Just the machines' work will be logged."</li> }
   }
 }

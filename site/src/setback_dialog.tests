@@ -8,6 +8,7 @@ import ./machine { Heading, Machine }
 import ./road { Road }
 import ./sample { sample_job }
 import ./screen { cards, open_job, show_lane, start_setback, store_unheard, stored_job, type_range }
+import ./setback { machines_losing_stakes }
 import ./span { Span, Station }
 
 with test_tabs
@@ -306,7 +307,7 @@ fn drawn_afternoon(seed: Int, change: Change) -> Afternoon {
   made = Edit { lanes, span, change }
 
   // The form only hears of the machines that it asks about, so those keep to each other's ground.
-  asked = job.held_up_by(made).map(it => it.lane)
+  asked = machines_losing_stakes(job, made).map(it => it.lane)
   var moves = List<(Lane, Station)>(), heard = copy road
   for machine in machines.sorted_by(it => Int(it.lane.layer)) {
     gaps = gaps_in(if asked.has(machine.lane) { heard } else { road }, machine.lane)

@@ -103,7 +103,7 @@ fn name_of(item: LaneCard) -> Text { stretch_name(item.lane, item.card.span, des
 fn move_card(item: LaneCard, to: Status) {
   from = item.card.state.status
   if can_move(from, to) {
-    desk.make(Edit { lanes: [item.lane], span: item.card.span, change: :move(from, to) })
+    desk.change_cards(Edit { lanes: [item.lane], span: item.card.span, change: :move(from, to) })
   } else if from.next() is some(next) {
     toasts.show("That stretch has to be {next.name} first.", kind: :warning)
   } else {

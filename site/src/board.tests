@@ -57,14 +57,6 @@ test "built work isn't dragged back to Checked, nor staked work on to Built" {
   expect tab.is_disabled("Undo")
 }
 
-test "two tabs keep each other's work, and neither can undo it" {
-  (first, second) = (open_tab("/"), open_tab("/"))
-  first.click("Mark Left base 139+00 – 145+00 checked")
-  second.click("Mark Left subgrade 163+00 – 168+00 checked")
-  expect cards(first, "staked") == ["106+00 – 112+00 Right paving · 600 ft · Rev 1"]
-  expect first.is_disabled("Undo") and not second.is_disabled("Undo")
-}
-
 test "a double click doesn't also move the card that slides up under it" {
   tab = open_tab("/")
   tab.double_click("Mark Left subgrade 163+00 – 168+00 checked")

@@ -10,7 +10,7 @@ pub view CrewDialog() {
 
   fn save() {
     crew = Crew { capacity: @capacity else return, lead: @lead else return }
-    desk.change(it => it.crew = crew)
+    desk.change_job(it => it.crew = crew)
     overlay.close()
   }
 

@@ -17,7 +17,7 @@ pub view DayDialog() {
   fn save() {
     now = Clock.now()
     logged = @moves else return
-    desk.change(it => {
+    desk.change_job(it => {
       if not it.log_day(logged, now) { panic("the form has checked each move") }
       toasts.show("The day's work is logged.", kind: :success, duration: 3s)
     })

@@ -1,150 +1,59 @@
-// The job that's open. Every change to it goes through here, and is saved at once.
-import json
-import router
-import storage
+// The job that's open, and the list that its crew is working from. A form changes them by one of
+// three calls, each of which is saved at once and is one step for Undo:
+//
+// - `change_cards` to move a card, accept work, report damage or issue a design change.
+// - `tick` for a numbered task's button, which is the only change that doesn't refill the list.
+// - `change_job` for anything else, such as a machine, the crew, the day's log or a whole new job.
 import extra/undo
 import widgets/toasts
-import ./ground { obstacle_to }
+import ./change_words { announcement, refusal }
 import ./job { Job }
 import ./lane { Lane }
 import ./outlook { forecasts_of, stall_after }
 import ./overlay
 import ./plan { Task }
 import ./road { Edit }
-import ./sample { sample_job }
+import ./saved_job { saved_job }
 import ./sheet { Sheet }
 import ./span { Span, Station }
-import ./stretch_words { stretch_name }
-import ./waiting { waiting_behind, waiting_on_ground }
+import ./waiting
 
-const storage_key = "job"
 pub const undo_steps = 100
 
-var opened_at = Clock.now()
+live saved = saved_job(on.outside_change: catch_up())
+
+pub live job: Job = @saved.job
+
+// The sheet as this tab's latest step left it. A list that's partly ticked off can't be worked out
+// from the job, since a new one would fill the room that the ticks have made. So it's held here.
+var held: Sheet? = none
+
+// The held list is only true of the job that it was held with, so any other job gets a new one.
+//
+// - After a step in this tab the jobs match, and the step has chosen the list. A tick keeps what's
+//   left of it, another change refills it, and Undo or Redo brings back the one that it had then.
+// - After another tab changes the job they differ, so the list refills.
+// - After a reload nothing is held, since only the job is saved, so the list refills.
+live sheet = if @held is some(it) and it.job == @job { it } else { Sheet(@job) }
+
+// This has whole sheets, so that Undo brings back the list along with the job.
 var history = undo.History<Sheet>.new(max_steps: undo_steps)
 
-// The job and its list after this tab's latest step. The list isn't saved.
-var latest: Sheet? = none
-
-// What the browser held just after this tab last tried to save.
-var last_stored: Text? = none
-
-live saved = storage.slot(
-  storage_key,
-  sample_job(@opened_at),
-  shows_notice: false,
-  on.outside_change: catch_up(),
-)
-
-pub live job: Job = @saved.value
-pub live forecasts = forecasts_of(@job)
-live sheet = if @latest is some(it) and it.job == @job { it } else { Sheet(@job) }
 pub live plan = @sheet.plan
+pub live forecasts = forecasts_of(@job)
 pub live stall_after_list = stall_after(@job, @plan.tasks)
-pub live behind_machines = waiting_behind(@job)
-pub live beyond_ground = waiting_on_ground(@job)
+pub live waiting_behind = waiting.waiting_behind(@job)
+pub live waiting_on_ground = waiting.waiting_on_ground(@job)
 pub live is_unreadable = @saved.is_unreadable
-pub live is_unsaved = @saved.has_failed
+pub live is_unsaved = @saved.is_unsaved
 pub live can_undo = @history.can_undo()
 pub live can_redo = @history.can_redo()
 
-// The text of each job that the browser keeps, but that couldn't be read. One stays in the job's
-// place until a save succeeds. The slot then moves it to "job.unread", or "job.unread.2" and so on.
-pub fn unread_jobs() -> List<Text> {
-  var texts = Storage.keys(:local)
-    .filter(key => key.starts_with("{storage_key}.unread"))
-    .filter_map(key => Storage.get(:local, key))
-
-  if (@is_unreadable or @is_unsaved)
-      and Storage.get(:local, storage_key) is some(text)
-      and json.try_decode<Job>(text) is none
-      and not texts.has(text) {
-    texts.push(text)
-  }
-
-  texts
-}
-
-// After another tab has saved, Undo would erase its work, and a form could be about cards that have
-// gone.
-fn catch_up() {
-  @history.clear()
-  if overlay.current is not none { toasts.show("The job was changed in another tab.") }
-  overlay.close()
-}
-
-// A tab that's frozen, or in the back/forward cache, doesn't hear the others save.
-task look_on_return {
-  loop {
-    await Window.wait_for(["visibilitychange", "pageshow", "focus"])
-    @saved.read_again()
-  }
-}
-
-task keep_unsaved_work {
-  run while @is_unsaved
-
-  await router.ask_before_leaving("Your latest change wasn't saved. Leave anyway?")
-}
-
-// This is the only way that the job is saved. A person means a step for the job that they can see,
-// so it's refused if another tab has since saved a different one.
-fn save_after(step: fn(edit Sheet)) {
-  var next = copy @sheet
-  @saved.read_again()
-  if @job != next.job {
-    return toasts.show("That wasn't done, since this tab was out of date.", kind: :warning)
-  }
-
-  // After a failed save the slot keeps this tab's job, whatever the others save.
-  if @is_unsaved and Storage.get(:local, storage_key) != @last_stored {
-    return toasts.show(
-      "That wasn't done, since it would erase another tab's work. Save a copy of this tab's job, and reload.",
-      kind: :warning,
-      duration: 10s,
-    )
-  }
-
-  step(edit next)
-  @saved.set(next.job)
-  @latest = next
-  @last_stored = Storage.get(:local, storage_key)
-}
-
-// Makes one step that Undo can take back.
-fn take_step(step: fn(edit Sheet)) {
-  save_after(next => @history.change(edit next, it => step(edit it)))
-}
-
-pub fn change(make_change: fn(edit Job)) {
-  take_step(next => next.change(it => make_change(edit it)))
-}
-
-pub fn tick(task: Task) {
+// Logs any moves and then changes the cards. It says what happened, or why it's refused.
+pub fn change_cards(made: Edit, note: Str = "", moves: [(Lane, Station)] = []) {
+  if refusal(@job, made) is some(why) { return toasts.show(why, kind: :warning) }
   now = Clock.now()
-  take_step(next => {
-    entries = next.job.diary.size
-    next.tick(task, now)
-    announce(next.job, entries)
-  })
-}
-
-// Why the other layers don't allow a change, if they don't.
-pub fn refusal(made: Edit) -> Text? {
-  obstacle = try obstacle_to(@job.road, made)
-  place = stretch_name(obstacle.lane, obstacle.span, @job.units)
-  if obstacle.is_built {
-    "That can't be sent back, since {place} is built over it."
-  } else {
-    "That can't be marked built, since {place} isn't built yet."
-  }
-}
-
-// Logs any moves and then changes the cards, as one step, and says what happened.
-pub fn make(made: Edit, note: Str = "", moves: [(Lane, Station)] = []) {
-  if refusal(made) is some(why) { return toasts.show(why, kind: :warning) }
-  now = Clock.now()
-  change(it => {
+  change_job(it => {
     if not it.road.allows(made.change) { panic("the form offers only the next revision") }
     entries = it.diary.size
     if not it.log_and_make(moves, made, now, note: note.trim()) {
@@ -155,28 +64,56 @@ pub fn make(made: Edit, note: Str = "", moves: [(Lane, Station)] = []) {
   })
 }
 
-// Says what's been added to the diary since it had this many entries.
-fn announce(changed: Job, entries: Int) {
-  // The moves are only the news if they left the change nothing to do.
-  last = changed.diary[entries..].last() else return
-  told = changed.diary[entries..].filter(added => added.made.change == last.made.change)
-  entry = told[0]
-  var news = "{entry.title()}: {entry.place()}, {changed.units.range(entry.made.span)}"
-  others = told.size - 1
-  if others > 0 {
-    news.add(", and {others.with_noun("other stretch", "other stretches")}")
-  }
+pub fn tick(task: Task) {
+  now = Clock.now()
+  save_with_undo(next => {
+    entries = next.job.diary.size
+    next.tick(task, now)
+    announce(next.job, entries)
+  })
+}
 
-  toasts.show(news, kind: :success, duration: 3s)
+// The closure isn't called if another tab's work is in the way, so say "done" from inside it.
+pub fn change_job(make_change: fn(edit Job)) {
+  save_with_undo(next => next.change(it => make_change(edit it)))
 }
 
 pub fn undo_change() {
-  if @can_undo { save_after(next => @history.undo(edit next)) }
+  if @can_undo { save_and_hold(next => @history.undo(edit next)) }
 }
 
 pub fn redo_change() {
-  if @can_redo { save_after(next => @history.redo(edit next)) }
+  if @can_redo { save_and_hold(next => @history.redo(edit next)) }
 }
+
+fn save_with_undo(step: fn(edit Sheet)) {
+  save_and_hold(next => @history.change(edit next, it => step(edit it)))
+}
+
+// This is the only way that the job is saved, or that a sheet is held.
+fn save_and_hold(step: fn(edit Sheet)) {
+  var next = copy @sheet
+  if not @saved.may_save_over(next.job) { return }
+  step(edit next)
+  @saved.save(next.job)
+  @held = next
+}
+
+// Says what's been added to the diary since it had this many entries.
+fn announce(changed: Job, entries: Int) {
+  news = announcement(changed.diary[entries..], changed.units) else return
+  toasts.show(news, kind: :success, duration: 3s)
+}
+
+// After another tab has saved, Undo would erase its work, and a form could be about cards that have
+// gone.
+fn catch_up() {
+  @history.clear()
+  if overlay.current is not none { toasts.show("The job was changed in another tab.") }
+  overlay.close()
+}
+
+pub fn unread_jobs() -> List<Text> { @saved.unread_jobs() }
 
 pub fn station(at: Station) -> Text { @job.units.station(at) }
 

@@ -15,7 +15,7 @@ pub view EndsDialog() {
   fn submit() {
     ends = @reading.span() else return
     was = copy desk.job.road.span
-    desk.change(it => it.change_ends(ends))
+    desk.change_job(it => it.change_ends(ends))
     if desk.job.road.span != was { road_map.show_whole_road() }
     overlay.close()
   }

@@ -49,7 +49,7 @@ fn save_copy() {
 }
 
 fn replace_job(job: Job) {
-  desk.change(it => it = job)
+  desk.change_job(it => it = job)
   overlay.close()
 }
 
@@ -102,7 +102,7 @@ pub view RenameDialog() {
   var name = copy desk.job.name
 
   fn save() {
-    desk.change(it => it.name = @name.trim())
+    desk.change_job(it => it.name = @name.trim())
     overlay.close()
   }
 

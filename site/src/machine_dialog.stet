@@ -27,7 +27,7 @@ pub view MachineDialog(opened: Lane) {
       heading: @heading,
     }
 
-    desk.change(it => {
+    desk.change_job(it => {
       if machine.lane != opened { it.remove_machine(opened) }
       it.place(machine)
     })
@@ -36,7 +36,7 @@ pub view MachineDialog(opened: Lane) {
   }
 
   fn remove() {
-    desk.change(it => it.remove_machine(opened))
+    desk.change_job(it => it.remove_machine(opened))
     overlay.close()
   }
 

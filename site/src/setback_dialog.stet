@@ -60,7 +60,7 @@ view SetbackForm(change: Change, first_lanes: [Lane], note_label: Str, button: S
 
   fn submit() {
     it = @ready else return
-    desk.make(it.made, note: @note, moves: it.moves)
+    desk.change_cards(it.made, note: @note, moves: it.moves)
     overlay.close()
   }
 

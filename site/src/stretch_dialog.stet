@@ -2,6 +2,7 @@
 import locale
 import widgets/range_slider { Range }
 import ./card { Change }
+import ./change_words { refusal }
 import ./desk
 import ./forms { FormDialog, RangeFields }
 import ./lane { Lane }
@@ -34,12 +35,12 @@ pub view StretchDialog(lane: Lane, opened: Span) {
   live reading = @typed.read(desk.job.units, desk.job.road.span)
 
   fn choose(made: Edit) {
-    if desk.refusal(made) is not none {
+    if refusal(desk.job, made) is not none {
       @refused = made
       return
     }
 
-    desk.make(made, note: @note)
+    desk.change_cards(made, note: @note)
     overlay.close()
   }
 
@@ -62,7 +63,7 @@ pub view StretchDialog(lane: Lane, opened: Span) {
             </button>
           }
         </div>
-        if @refused is some(made) and made.span == span and desk.refusal(made) is some(why) {
+        if @refused is some(made) and made.span == span and refusal(desk.job, made) is some(why) {
           <p class="alert warning" role="alert">"{why}"</p>
         }
         <History lane={lane} span={span}/>

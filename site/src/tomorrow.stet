@@ -11,8 +11,9 @@ import ./stretch_words { stretch_details }
 const behind_title = "Waiting behind a machine"
 const ground_title = "Waiting on the layer below"
 
-live is_list_empty =
-  desk.plan.tasks.is_empty() and desk.behind_machines.is_empty() and desk.beyond_ground.is_empty()
+live is_list_empty = desk.plan.tasks.is_empty()
+  and desk.waiting_behind.is_empty()
+  and desk.waiting_on_ground.is_empty()
 
 pub view Tomorrow() {
   live tasks = desk.plan.tasks
@@ -61,8 +62,8 @@ pub view Tomorrow() {
       }
     </ol>
     <Outcome/>
-    <Waiting title={behind_title} lines={desk.behind_machines}/>
-    <Waiting title={ground_title} lines={desk.beyond_ground}/>
+    <Waiting title={behind_title} lines={desk.waiting_behind}/>
+    <Waiting title={ground_title} lines={desk.waiting_on_ground}/>
   </section>
 }
 
@@ -105,7 +106,7 @@ view Outcome() {
     <p class="outcome">"The list fills in once there's a machine to stay ahead of."</p>
   } else if desk.stall_after_list is some(first) {
     overflow = desk.plan.overflow
-    waiting = desk.beyond_ground.sum(it => it.card.span.length())
+    waiting = desk.waiting_on_ground.sum(it => it.card.span.length())
     <div class="outcome short">
       <p>
         if @is_list_empty { "There's nothing to stake. " }
@@ -190,8 +191,8 @@ action copy_list() {
     for words in cautions(stretch) { text.add(" {words}") }
   }
 
-  add_waiting(edit text, behind_title, desk.behind_machines)
-  add_waiting(edit text, ground_title, desk.beyond_ground)
+  add_waiting(edit text, behind_title, desk.waiting_behind)
+  add_waiting(edit text, ground_title, desk.waiting_on_ground)
   if await Clipboard.write(text) {
     toasts.show("The list is copied.", kind: :success)
   } else {

@@ -1,11 +1,19 @@
 import json
 import random
-import test_tabs { BrowserTab, css, open_tab }
+import test_tabs { BrowserTab, css, open_tab, role, wait }
 import ./road { Edit }
-import ./screen { pick, store_unheard, stored_job, type_range }
+import ./screen { cards, open_job, pick, store_unheard, stored_job, tick, type_range }
 import ./span { Span }
 
 with test_tabs
+
+test "two tabs keep each other's work, and neither can undo it" {
+  (first, second) = (open_tab("/"), open_tab("/"))
+  first.click("Mark Left base 139+00 – 145+00 checked")
+  second.click("Mark Left subgrade 163+00 – 168+00 checked")
+  expect cards(first, "staked") == ["106+00 – 112+00 Right paving · 600 ft · Rev 1"]
+  expect first.is_disabled("Undo") and not second.is_disabled("Undo")
+}
 
 test "stakes that were set to one drawing aren't marked against a newer one from another tab" {
   var other = sample_job(Clock.now())
@@ -151,6 +159,15 @@ test "a change is saved exactly when it was made to the job on the screen" {
   expect tab.texts(css("h1")) == [stored_job(tab).name] and tab.count(css("dialog")) == 0
 }
 
+test "when storage is full, the page says so" {
+  tab = open_tab("/")
+  tab.set_storage_full(true)
+  tab.click("Mark task 1 staked")
+  expect tab.has_text(css(".page > .alert"), "wasn't saved")
+  tab.click("Mark task 1 checked")
+  expect cards(tab, "checked").has("142+00 – 160+00 Right subgrade · 1,800 ft · Rev 1")
+}
+
 test "a tab whose save failed doesn't later erase what another tab has saved" {
   (first, second) = (open_tab("/"), open_tab("/"))
   first.set_storage_full(true)
@@ -170,15 +187,15 @@ test "the browser asks before a change that wasn't saved is left behind" {
 }
 
 type Which = first | second
-type Event = work(Which) | reload(Which) | set_full(Bool)
+type TabEvent = work(Which) | reload(Which) | set_full(Bool)
 
 // Each run opens two tabs in Chromium, so there are a few long runs and not hundreds of short ones.
-fn drawn_events(seed: Int) -> List<Event> {
+fn drawn_events(seed: Int) -> List<TabEvent> {
   var rng = random.new(seed)
   List.filled_by(20, _ => {
     which = Which.all[rng.below(2)]
     match rng.below(5) {
-      0 | 1 => Event.work(which)
+      0 | 1 => TabEvent.work(which)
       2 => :reload(which)
       else => :set_full(rng.below(2) == 0)
     }
@@ -193,7 +210,7 @@ test "two tabs lose no work unasked, however the storage fills and empties" {
   var is_full = false, unsaved = [0, 0], is_overtaken = [false, false]
 
   // Every run starts with a failed save.
-  opening: List<Event> = [:work(:second), :set_full(true), :work(:first), :set_full(false)]
+  opening: List<TabEvent> = [:work(:second), :set_full(true), :work(:first), :set_full(false)]
   for event in opening + events {
     match event {
       :set_full(is_now_full) => {
@@ -202,7 +219,7 @@ test "two tabs lose no work unasked, however the storage fills and empties" {
       }
       :work(which) => {
         (this, other) = (Int(which), 1 - Int(which))
-        screen.tick(tabs[this], 1)
+        tick(tabs[this], 1)
         if not is_overtaken[this] { unsaved[this] += 1 }
         if not is_overtaken[this] and not is_full {
           entries += replace(edit unsaved[this], 0)
@@ -244,4 +261,85 @@ test "coming back to a tab keeps its open form and its Undo, if no other has sav
   expect tab.value("What happened") == "Haul truck"
   tab.click("Cancel")
   expect tab.is_disabled("Undo") == (held == :unreadable)
+}
+
+test "a saved job that can't be read is reported, and isn't thrown away" {
+  tab = open_tab("/")
+  tab.store(:local, "job", "not a job")
+  tab.reload()
+  expect tab.has_text(role(:alert), "couldn't be read")
+  tab.click("Mark task 1 staked")
+  expect tab.stored(:local, "job.unread") == "not a job"
+}
+
+test "a job that's still on the screen isn't called the sample when the saved one can't be read" {
+  tab = open_job(Job("Spur", :feet, Span.between(0, 900)))
+  tab.store(:local, "job", "not a job")
+  expect tab.texts(css("h1, .page > .alert")) == [
+    "Spur",
+    "The job saved in this browser couldn't be read, so it isn't the one shown here. To download it, choose “Save the unread job” from the Job menu.",
+  ]
+}
+
+test "a job that couldn't be read can still be saved after a change and a reload" {
+  tab = open_tab("/")
+  tab.click("Job")
+  expect tab.is_visible("Save a copy") and not tab.is_visible("Save the unread job")
+  tab.store(:local, "job", "not a job")
+  tab.reload()
+  tab.click("Mark task 1 staked")
+  tab.reload()
+  pick(tab, "Save the unread job")
+  expect tab.downloads().map(file => file.text()) == ["not a job"]
+}
+
+// What "Save the unread job" downloads, or none if the menu doesn't offer it.
+fn handed_over(tab: BrowserTab) -> List<Text>? {
+  before = tab.downloads().size
+  tab.press_in("Job", "enter")
+  if not tab.is_visible("Save the unread job") {
+    tab.press("escape")
+    return none
+  }
+
+  tab.press_in("Save the unread job", "enter")
+  wait(2s)
+  tab.downloads()[before..].map(file => file.text()).sorted()
+}
+
+type StorageEvent = spoil | work | reload | fill_or_empty | clear
+
+test "each unread job is handed over exactly, for just as long as the browser keeps it" {
+  set_time_limit(120s)
+  var rng = random.new(each(0..4))
+  spur = json.encode(Job("Côte – 東", :feet, Span.between(0, 900)))
+  texts: List<Text> = ["", " not a job\r\n", spur.replace(`"revision":1`, `"revision":0`)]
+  tab = open_tab("/")
+  var is_full = false, spoiled = rng.below(texts.size)
+
+  // Every run has a second unread job, and a save that fails while it's there.
+  opening: List<StorageEvent> = [
+    :work, :spoil, :work, :spoil, :fill_or_empty, :work, :fill_or_empty, :work,
+  ]
+  for event in opening
+      + List.filled_by(10, _ => StorageEvent.all[rng.below(StorageEvent.all.size)]) {
+    match event {
+      :spoil => {
+        spoiled += 1
+        tab.store(:local, "job", texts[spoiled % texts.size])
+      }
+      :work => tick(tab, 1)
+      :reload => tab.reload()
+      :fill_or_empty => {
+        is_full = not is_full
+        tab.set_storage_full(is_full)
+      }
+      :clear => {
+        for key in tab.stored_keys(:local) { tab.store(:local, key, none) }
+      }
+    }
+
+    kept = texts.filter(text => tab.stored_keys(:local).any(key => tab.stored(:local, key) == text))
+    expect handed_over(tab) == if kept.is_empty() { none } else { some(kept.sorted()) }
+  }
 }

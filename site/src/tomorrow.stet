@@ -2,14 +2,12 @@
 import icons { Icon }
 import widgets/toasts
 import ./desk
+import ./list_words { behind_title, cautions, deadline, ground_title, list_as_text, order }
 import ./outlook { awaited_lane, shortage }
 import ./overlay
 import ./plan { Task, total_length }
 import ./road { LaneCard }
 import ./stretch_words { stretch_details }
-
-const behind_title = "Waiting behind a machine"
-const ground_title = "Waiting on the layer below"
 
 live is_list_empty = desk.plan.tasks.is_empty()
   and desk.waiting_behind.is_empty()
@@ -72,6 +70,9 @@ view TaskRow(number: Int, task: Task) {
   live button_id: HtmlName = "mark-{task.lane.name}-{task.span.from}"
 
   fn mark() {
+    // Staking replaces this button with the check's, and the keyboard should follow. The focus only
+    // moves once the tick is drawn. If the task has by then joined a check at a lower station, no
+    // button has this id, and the focus falls to the list, as it does after a check.
     if @next == :staked { Window.focus(@button_id) }
     desk.tick(task)
   }
@@ -80,11 +81,11 @@ view TaskRow(number: Int, task: Task) {
     <span class="task-number">"{number}"</span>
     <div>
       <button class="order plain" on.click={overlay.open(:stretch(task.lane, task.span))}>
-        {order(task.stretch())}
+        {order(desk.job, task.stretch())}
       </button>
       <p class="details">{stretch_details(task.stretch(), desk.job.units)}</p>
-      <p class="due" class.danger={task.due.is_under(1)}>{deadline(task)}</p>
-      for words in cautions(task.stretch()) { <p class="caution">"{words}"</p> }
+      <p class="due" class.danger={task.due.is_under(1)}>{deadline(desk.job, task)}</p>
+      for words in cautions(desk.job, task.stretch()) { <p class="caution">"{words}"</p> }
     </div>
     // The key makes the check a new button, which the rest of a double click or tap doesn't press.
     <button
@@ -127,18 +128,17 @@ view Outcome() {
         <details>
           <summary>"What doesn't fit"</summary>
           for task in overflow key (task.lane, task.span.from) {
-            <p class="overflow">"{order(task.stretch())}, {task.lane.label}"</p>
+            <p class="overflow">"{order(desk.job, task.stretch())}, {task.lane.label}"</p>
           }
         </details>
       }
     </div>
-  } else if desk.plan.tasks.is_empty() {
+  } else {
     <p class="outcome">
       if @is_list_empty { "There's nothing to stake. " }
-      "No machine will stall for at least {@lead}."
+      if desk.plan.tasks.is_empty() { "No " } else { "Once this is all checked, no " }
+      "machine will stall for at least {@lead}."
     </p>
-  } else {
-    <p class="outcome">"Once this is all checked, no machine will stall for at least {@lead}."</p>
   }
 }
 
@@ -150,60 +150,23 @@ view Waiting(title: Str, lines: [LaneCard]) {
       for it in lines key (it.lane, it.card.span.from) {
         <li>
           <button class="order plain" on.click={overlay.open(:stretch(it.lane, it.card.span))}>
-            {order(it)}
+            {order(desk.job, it)}
           </button>
           <p class="details">{stretch_details(it, desk.job.units)}</p>
-          for words in cautions(it) { <p class="caution">"{words}"</p> }
+          for words in cautions(desk.job, it) { <p class="caution">"{words}"</p> }
         </li>
       }
     </ul>
   </div>
 }
 
-fn order(stretch: LaneCard) -> Text {
-  verb = if stretch.card.state.status == :requested { "Stake" } else { "Check" }
-  "{verb} {desk.range(stretch.card.span)}"
-}
-
-fn deadline(task: Task) -> Text {
-  machine = desk.job.machine_in(task.lane) else return ""
-  "{machine.name} needs it {task.due.from_now()}"
-}
-
-fn cautions(stretch: LaneCard) -> List<Text> {
-  road = desk.job.road
-  (lane, span) = (stretch.lane, stretch.card.span)
-  var found = List<Text>()
-  if road.is_unbuilt_beneath(lane, span) { found.push("The layer below isn't all built yet.") }
-  if road.is_flagged_beneath(lane, span) { found.push("The layer below is flagged.") }
-  found
-}
-
 action copy_list() {
   skip if running
 
-  var text = "Tomorrow's staking, {desk.job.name}"
-  for i, task in desk.plan.tasks {
-    stretch = task.stretch()
-    text.add(
-      "\n{i + 1}. {order(stretch)}, {stretch_details(stretch, desk.job.units)}. {deadline(task)}."
-    )
-    for words in cautions(stretch) { text.add(" {words}") }
-  }
-
-  add_waiting(edit text, behind_title, desk.waiting_behind)
-  add_waiting(edit text, ground_title, desk.waiting_on_ground)
+  text = list_as_text(desk.job, desk.plan.tasks, desk.waiting_behind, desk.waiting_on_ground)
   if await Clipboard.write(text) {
     toasts.show("The list is copied.", kind: :success)
   } else {
     toasts.show("This browser wouldn't copy the list.", kind: :error)
-  }
-}
-
-fn add_waiting(edit text: Text, title: Str, lines: [LaneCard]) {
-  if not lines.is_empty() { text.add("\n{title}") }
-  for stretch in lines {
-    text.add("\n{order(stretch)}, {stretch_details(stretch, desk.job.units)}.")
-    for words in cautions(stretch) { text.add(" {words}") }
   }
 }

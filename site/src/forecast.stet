@@ -100,7 +100,12 @@ pub spec fn is_late(strip: Strip, machine: Machine, ground: Ground, since: Int, 
 }
 
 // All that a forecast promises.
-pub spec fn is_right(forecast: Forecast, strip: Strip, ground: Ground, since: Int) -> Bool {
+pub spec fn is_right_forecast(
+  forecast: Forecast,
+  strip: Strip,
+  ground: Ground,
+  since: Int,
+) -> Bool {
   Forecast { machine, stall, end, .. } = forecast
   way = Span.between(machine.position, end)
   next_foot = if machine.heading == :up { end } else { end - 1 }
@@ -120,7 +125,7 @@ pub spec fn is_right(forecast: Forecast, strip: Strip, ground: Ground, since: In
 // the machine's pace would do in that time.
 pub fn forecast(strip: Strip, machine: Machine, ground: Ground, since: Int = 0) -> Forecast {
   require strip.span.reaches(machine.position) and 0 <= since <= days_counted * machine.pace
-  claim result.machine == machine and is_right(result, strip, ground, since)
+  claim result.machine == machine and is_right_forecast(result, strip, ground, since)
 
   by_stakes = forecast_by_stakes(strip, machine)
   road_end = machine.far_end(strip.span)
@@ -160,7 +165,7 @@ pub fn forecast(strip: Strip, machine: Machine, ground: Ground, since: Int = 0) 
   }
 }
 
-pub spec fn are_right(
+pub spec fn are_right_forecasts(
   forecasts: [Forecast],
   road: Road,
   machines: [Machine],
@@ -173,14 +178,14 @@ pub spec fn are_right(
     })
     // Each is forecast against the cards and the ground of its own side and layer.
     and every it in forecasts {
-      is_right(it, road.strip(it.machine.lane), by_lane[Int(it.machine.lane)], 0)
+      is_right_forecast(it, road.strip(it.machine.lane), by_lane[Int(it.machine.lane)], 0)
     }
 }
 
 pub fn forecast_all(road: Road, machines: [Machine]) -> List<Forecast> {
   proved require machines.all_distinct(machine => machine.lane)
   proved require every machine in machines { road.span.reaches(machine.position) }
-  claim are_right(result, road, machines, grounds(road, machines))
+  claim are_right_forecasts(result, road, machines, grounds(road, machines))
 
   by_lane = grounds(road, machines)
   in_order = machines.sorted_by(machine => Int(machine.lane))

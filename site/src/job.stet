@@ -7,7 +7,7 @@ import ./ground { advance, gaps_in, has_kept_ground, is_advance, is_gap, keeps_g
 import ./lane { Lane }
 import ./machine { Machine }
 import ./plan { Crew, Plan, plan }
-import ./plan_rules { is_right_plan }
+import ./plan_rules { is_true_and_full_plan }
 import ./road { Edit, Road, only_a_design_change_is_a_revision }
 import ./span { Span, Station }
 import ./strip { is_clear }
@@ -155,7 +155,7 @@ pub fn Job.change_ends(edit self, ends: Span) {
 
 pub fn Job.plan(self) -> Plan {
   claim never panics
-  claim is_right_plan(result, @road, @machines, @crew, @units.spacing)
+  claim is_true_and_full_plan(result, @road, @machines, @crew, @units.spacing)
 
   // The crew is never given an empty list while a machine needs stakes.
   claim result.overflow.is_empty() or not result.tasks.is_empty()

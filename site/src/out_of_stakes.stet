@@ -1,7 +1,7 @@
 // Where and when a machine runs out of stakes. That needn't be its first stall, since it may wait
 // for the layer below on the way.
 import ./days { Days, days_counted, is_sooner, soonest }
-import ./forecast { Forecast, Need, forecast_by_stakes, is_right, need_at }
+import ./forecast { Forecast, Need, forecast_by_stakes, is_right_forecast, need_at }
 import ./ground { short_of }
 import ./job { Job }
 import ./machine { Machine, work_adds_up, work_grows }

@@ -1,6 +1,6 @@
 // What the views ask about a job's stalls, and how they word and color them.
 import ./days { Days, is_sooner, sooner_is_under }
-import ./forecast { Forecast, Need, are_right, first_stall, forecast_all }
+import ./forecast { Forecast, Need, are_right_forecasts, first_stall, forecast_all }
 import ./job { Job }
 import ./lane { Lane }
 import ./plan { Task, with_tasks_done }
@@ -9,7 +9,7 @@ import ./schedule { grounds }
 
 pub fn forecasts_of(job: Job) -> List<Forecast> {
   claim never panics
-  claim are_right(result, job.road, job.machines, grounds(job.road, job.machines))
+  claim are_right_forecasts(result, job.road, job.machines, grounds(job.road, job.machines))
 
   forecast_all(job.road, job.machines)
 }

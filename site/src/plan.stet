@@ -9,8 +9,9 @@ import ./ground { ground_end, is_built, is_ground_end }
 import ./lane { Lane }
 import ./machine { Machine, work_across, work_before, work_grows }
 import ./plan_rules {
-  are_apart, are_in_order, are_true, covered, cutoff_of, is_apart, is_done, is_fair_to, is_in_order,
-  is_in_the_way, is_right_plan, is_true, is_true_plan, lists, lists_all_before, lists_none_after,
+  are_apart, are_soonest_first, are_true, covered, cutoff_of, is_apart, is_done, is_fair_to,
+  is_in_order, is_in_the_way, is_true, is_true_and_full_plan, is_true_plan, lists, lists_all_before,
+  lists_none_after,
 }
 import ./road { Edit, LaneCard, Road }
 import ./span { Span, Station, last_station }
@@ -47,7 +48,7 @@ pub data Plan { tasks: List<Task>, overflow: List<Task> }
 
 // What's left once a task is ticked. One that's been staked still has to be checked.
 pub fn Plan.after_tick(self, task: Task) -> Plan {
-  proved require @tasks.has(task) and are_in_order(@tasks) and are_apart(@tasks)
+  proved require @tasks.has(task) and are_soonest_first(@tasks) and are_apart(@tasks)
   proved require every it in @tasks { it.span.from < it.span.to }
   claim is_rest_of(result, self, task)
 
@@ -74,7 +75,7 @@ pub fn plan(road: Road, machines: [Machine], crew: Crew, spacing: Int) -> Plan {
   require spacing > 0
   proved require machines.all_distinct(machine => machine.lane)
   proved require every machine in machines { road.span.reaches(machine.position) }
-  claim is_right_plan(result, road, machines, crew, spacing)
+  claim is_true_and_full_plan(result, road, machines, crew, spacing)
 
   needed = soonest_first(road, machines, crew.lead, spacing)
   fit = count_fitting(needed, crew.capacity)
@@ -102,7 +103,7 @@ fn soonest_first(road: Road, machines: [Machine], lead: Lead, spacing: Int) -> L
   require spacing > 0
   proved require machines.all_distinct(machine => machine.lane)
   proved require every machine in machines { road.span.reaches(machine.position) }
-  claim are_in_order(result) and are_apart(result)
+  claim are_soonest_first(result) and are_apart(result)
   claim every task in result {
     any machine in machines {
       is_interval(task, road.strip(machine.lane), machine, lead, spacing)
@@ -243,7 +244,7 @@ fn count_fitting(needed: [Task], capacity: Capacity) -> Int {
 
 // Makes one task of intervals that carry on from each other.
 fn joined(needed: [Task]) -> List<Task> {
-  proved require are_in_order(needed) and are_apart(needed)
+  proved require are_soonest_first(needed) and are_apart(needed)
   proved require every interval in needed { interval.span.from < interval.span.to }
   claim is_joined(result, needed)
   claim every strip: Strip {
@@ -266,7 +267,9 @@ fn joined(needed: [Task]) -> List<Task> {
 
 // Lengthens the task that this interval carries on from, if there is one.
 fn add_joining(edit tasks: List<Task>, interval: Task) {
-  proved require are_in_order(tasks) and are_apart(tasks) and interval.span.from < interval.span.to
+  proved require are_soonest_first(tasks)
+    and are_apart(tasks)
+    and interval.span.from < interval.span.to
   proved require every task in tasks {
     task.span.from < task.span.to
       and is_apart(task, interval)
@@ -274,7 +277,7 @@ fn add_joining(edit tasks: List<Task>, interval: Task) {
   }
 
   claim covered(tasks) == covered(old tasks) + (interval.span.to - interval.span.from)
-  claim are_in_order(tasks) and are_apart(tasks)
+  claim are_soonest_first(tasks) and are_apart(tasks)
   claim tasks.size >= max(old tasks.size, 1) and every i, task in tasks {
     source = (old tasks).get(i) else interval
     task.span.from < task.span.to and task.lane == source.lane and task.due == source.due

@@ -96,7 +96,7 @@ test "once the list is done, a machine only stalls within the lead for work that
     expect not stalls_early or made.tasks.all(task => not after.runway.is_before(task.due))
   }
 
-  // The page says that the first thing left off is the next stall.
+  // Going by stakes alone, the next stall comes just when the first thing left off is needed.
   if made.overflow.first() is some(next) {
     stall = first_stall(fleet.map(it => forecast_by_stakes(done.strip(it.lane), it)))
       else panic("no stall")

@@ -10,8 +10,8 @@ import ./road { Road }
 import ./span { Station }
 import ./strip { Strip, feet_add_up }
 
-// A new list also leaves nothing over while there's room for another interval.
-pub spec fn is_right_plan(
+// What a new list promises. It also leaves nothing over while there's room for another interval.
+pub spec fn is_true_and_full_plan(
   plan: Plan,
   road: Road,
   machines: [Machine],
@@ -43,7 +43,9 @@ pub spec fn is_true_plan(
     }
 }
 
-// The time before which the page says that nothing will stall, once the list is done.
+// The time that the tasks keep the machines in stakes until. That's when the first work that didn't
+// fit is needed, or else the end of the lead. A machine may still stall sooner for the layer below,
+// so the page's closing sentence uses `stall_after`.
 pub spec fn cutoff_of(plan: Plan, lead: Lead) -> Days {
   plan.overflow.first()?.due else Days { work: lead, pace: 1 }
 }
@@ -51,8 +53,8 @@ pub spec fn cutoff_of(plan: Plan, lead: Lead) -> Days {
 // The soonest comes first, and no foot is named twice.
 pub spec fn is_in_order(plan: Plan, lead: Lead) -> Bool {
   opaque
-  are_in_order(plan.tasks)
-    and are_in_order(plan.overflow)
+  are_soonest_first(plan.tasks)
+    and are_soonest_first(plan.overflow)
     and (every task in plan.tasks { not is_sooner(cutoff_of(plan, lead), task.due) })
     and (every task in plan.overflow { task.due.work < lead * task.due.pace })
     and are_apart(plan.tasks)
@@ -104,7 +106,7 @@ pub spec fn is_true(task: Task, strip: Strip, machine: Machine) -> Bool {
     and due.work + (span.to - span.from) == machine.unbuilt_to(strip, machine.far_end(span))
 }
 
-pub spec fn are_in_order(tasks: [Task]) -> Bool {
+pub spec fn are_soonest_first(tasks: [Task]) -> Bool {
   every j in 0..tasks.size {
     every i in 0..j { not is_sooner(tasks[j].due, tasks[i].due) }
   }

@@ -33,15 +33,15 @@ pub fn sample_job(now: Moment) -> Job {
 fn replayed(now: Moment) -> Job {
   var job = Job("Route 9 widening (sample)", :feet, Span { from: start, to: 180_00 })
   for row in Progress.all {
-    advance(edit job, row.lane, row.staked, :requested, :staked, now - 120h)
+    move_cards_to(edit job, row.lane, row.staked, :requested, :staked, now - 120h)
   }
 
   for row in Progress.all {
-    advance(edit job, row.lane, row.checked, :staked, :checked, now - 96h)
+    move_cards_to(edit job, row.lane, row.checked, :staked, :checked, now - 96h)
   }
 
   for row in Progress.all {
-    advance(edit job, row.lane, row.built, :checked, :built, now - 48h)
+    move_cards_to(edit job, row.lane, row.built, :checked, :built, now - 48h)
   }
 
   for machine in machines { job.place(machine) }
@@ -63,6 +63,6 @@ fn replayed(now: Moment) -> Job {
   job
 }
 
-fn advance(edit job: Job, lane: Lane, end: Station, from: Status, to: Status, at: Moment) {
+fn move_cards_to(edit job: Job, lane: Lane, end: Station, from: Status, to: Status, at: Moment) {
   job.make(Edit { lanes: [lane], span: Span.between(start, end), change: :move(from, to) }, at)
 }

@@ -1,6 +1,6 @@
 // The job as it would stand after some days' work, for the map to draw.
 import ./days { days_counted }
-import ./forecast { Forecast, forecast, is_right }
+import ./forecast { Forecast, forecast, is_right_forecast }
 import ./ground { advance, is_built, keeps_ground }
 import ./job { Job }
 import ./lane { Lane }
@@ -100,7 +100,7 @@ spec fn is_shown(
   tenths: Int,
 ) -> Bool {
   it.machine == Machine { ..machine, position: it.machine.position }
-    and is_right(
+    and is_right_forecast(
       it,
       drawn.strip(machine.lane),
       by_lane[Int(machine.lane)],

@@ -3,7 +3,7 @@
 import ./job { Job }
 import ./lane { Lane }
 import ./plan { Plan, Task, ticking_keeps_the_list_true }
-import ./plan_rules { is_right_plan, is_true_plan, lists }
+import ./plan_rules { is_true_and_full_plan, is_true_plan, lists }
 
 pub type Sheet { pub readonly job: Job, pub readonly plan: Plan }
   claim is_true_plan(@plan, @job.road, @job.machines, @job.crew, @job.units.spacing)
@@ -18,7 +18,7 @@ pub fn Sheet.new(job: Job) -> Sheet {
 
 // The list has all that fits in the crew's day.
 spec fn Sheet.is_full(self) -> Bool {
-  is_right_plan(@plan, @job.road, @job.machines, @job.crew, @job.units.spacing)
+  is_true_and_full_plan(@plan, @job.road, @job.machines, @job.crew, @job.units.spacing)
 }
 
 // Whether a foot was on the earlier list, and hasn't been checked since.

@@ -9,7 +9,7 @@ import ./outlook { shortage }
 import ./overlay
 
 // The fields that are numbers are what the table sorts by, and the cells put them into words.
-data MachineRow {
+data ForecastRow {
   lane: Lane,
   name: Text,
   position: Int,
@@ -19,9 +19,9 @@ data MachineRow {
   outlook: Text,
 }
 
-pub MachineRow is fields.Fields
+pub ForecastRow is fields.Fields
 
-fn MachineRow.new(forecast: Forecast) -> MachineRow {
+fn ForecastRow.new(forecast: Forecast) -> ForecastRow {
   (machine, runway) = (forecast.machine, forecast.runway)
   outlook = match forecast.stall?.need {
     some(:check) => "Needs a check {runway.from_now()}"
@@ -30,7 +30,7 @@ fn MachineRow.new(forecast: Forecast) -> MachineRow {
     none => "Finishes {runway.from_now()}"
   }
 
-  MachineRow {
+  ForecastRow {
     lane: machine.lane,
     name: machine.name,
     position: machine.position,
@@ -51,7 +51,7 @@ const machine_columns = [
 ]
 
 pub view MachineTable() {
-  live rows = desk.forecasts.map(forecast => MachineRow(forecast))
+  live rows = desk.forecasts.map(forecast => ForecastRow(forecast))
   live table = data_table.table(@rows, row => row.lane.name, machine_columns, default_sort: "days")
 
   <data_table.Table

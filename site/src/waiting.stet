@@ -25,10 +25,10 @@ pub fn waiting_behind(job: Job) -> List<LaneCard> {
     every foot: Int { names(result, lane, foot) == is_waiting(job, lane, foot) }
   }
 
-  lines_within(job.road, Lane.all.map(lane => behind_machine(job, lane)))
+  lines_within(job.road, Lane.all.map(lane => road_behind_machine(job, lane)))
 }
 
-fn behind_machine(job: Job, lane: Lane) -> Span {
+fn road_behind_machine(job: Job, lane: Lane) -> Span {
   machine = job.machine_in(lane) else return nowhere
   machine.way_to(machine.near_end(job.road.span))
 }
@@ -38,7 +38,7 @@ pub fn waiting_on_ground(job: Job) -> List<LaneCard> {
   claim never panics
   claim are_true_lines(result, job.road) and are_rest_of_lead(result, job)
 
-  lines_within(job.road, Lane.all.map(lane => beyond_ground(job, lane)))
+  lines_within(job.road, Lane.all.map(lane => lead_beyond_ground(job, lane)))
 }
 
 // The lines have each foot beyond a machine's ground that it needs within the lead. They have
@@ -107,7 +107,7 @@ pub proof fn each_foot_is_named_once(
   }
 }
 
-fn beyond_ground(job: Job, lane: Lane) -> Span {
+fn lead_beyond_ground(job: Job, lane: Lane) -> Span {
   machine = job.machine_in(lane) else return nowhere
   needed = machine.way_to(lead_end(job.road.strip(lane), machine, job.crew.lead, job.units.spacing))
   needed.within(Span.between(ground_end(job.road, machine), machine.far_end(job.road.span)))
@@ -125,7 +125,7 @@ fn lines_within(road: Road, spans: [Span]) -> List<LaneCard> {
 
   var lines = List<LaneCard>()
   for at, lane in Lane.all {
-    invariant are_in_order(lines) and every it in lines { Int(it.lane) < at }
+    invariant are_in_board_order(lines) and every it in lines { Int(it.lane) < at }
     invariant every other: Lane {
       every foot: Int {
         names(lines, other, foot)
@@ -154,7 +154,7 @@ fn lines_in(road: Road, lane: Lane, span: Span) -> List<LaneCard> {
 // The lines are in the board's order, no two share a foot, and each has its true status and
 // revision.
 spec fn are_true_lines(lines: [LaneCard], road: Road) -> Bool {
-  are_in_order(lines) and every it in lines {
+  are_in_board_order(lines) and every it in lines {
     not it.card.span.is_empty() and road.strip(it.lane).agrees_with(it.card)
   }
 }
@@ -173,7 +173,7 @@ spec fn names(lines: [LaneCard], lane: Lane, foot: Int) -> Bool {
   any it in lines { it.lane == lane and it.card.span.has(foot) }
 }
 
-spec fn are_in_order(lines: [LaneCard]) -> Bool {
+spec fn are_in_board_order(lines: [LaneCard]) -> Bool {
   every j, b in lines {
     every i in 0..j {
       a = lines[i]

@@ -6,7 +6,7 @@ part of out_of_stakes
 pub proof fn stakes_last_until_the_stall(forecast: Forecast, strip: Strip, ground: Ground) {
   spec machine = forecast.machine
 
-  require strip.span.reaches(machine.position) and is_right(forecast, strip, ground, 0)
+  require strip.span.reaches(machine.position) and is_right_forecast(forecast, strip, ground, 0)
 
   claim has_stakes_until(forecast.stall.map(_ => forecast.runway), strip, machine, ground)
 

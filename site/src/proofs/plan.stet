@@ -36,7 +36,7 @@ spec fn is_cut(plan: Plan, needed: [Task], fit: Int) -> Bool {
 }
 
 proof fn cut_is_in_order(plan: Plan, needed: [Task], fit: Int, lead: Lead) {
-  require is_cut(plan, needed, fit) and are_in_order(needed) and are_apart(needed)
+  require is_cut(plan, needed, fit) and are_soonest_first(needed) and are_apart(needed)
   require every task in needed {
     task.span.from < task.span.to and task.due.work < lead * task.due.pace
   }
@@ -67,7 +67,7 @@ proof fn cut_is_fair(
   spacing: Int,
 ) {
   require is_cut(plan, needed, fit)
-    and are_in_order(needed)
+    and are_soonest_first(needed)
     and lists_the_lead(needed, strip, machine, end, lead)
   require every task in needed { task.due.work < lead * task.due.pace }
   require every task in needed {
@@ -171,7 +171,7 @@ proof fn work_across_feet(machine: Machine, strip: Strip, card: Card) {
 
 spec fn is_joined(tasks: [Task], needed: [Task]) -> Bool {
   covered(tasks) == covered(needed)
-    and are_in_order(tasks)
+    and are_soonest_first(tasks)
     and are_apart(tasks)
     and tasks.first()?.due == needed.first()?.due
     and (every task in tasks {
@@ -202,7 +202,7 @@ spec fn are_ticked(now: [Task], was: [Task], task: Task) -> Bool {
   is_staking = task.state.status == :requested
   staked = Task { ..task, state: State { status: :staked, revision: task.state.revision } }
   covered(now) <= covered(was)
-    and are_in_order(now)
+    and are_soonest_first(now)
     and are_apart(now)
     and (every it in now {
       it.span.from < it.span.to

@@ -1,4 +1,5 @@
-// Everything that the page saves: the road's cards, the machines, the crew and the diary.
+// Everything that the page saves: the road's cards, the machines, the crew and the diary. It has
+// the changes to those too. What's worked out from a job is in outlook, sheet, waiting and setback.
 import json { Json }
 import ./card { State }
 import ./diary { Entry }
@@ -6,8 +7,7 @@ import ./forecast { forecast_by_stakes }
 import ./ground { advance, gaps_in, has_kept_ground, is_advance, is_gap, keeps_ground, obstacle_to }
 import ./lane { Lane }
 import ./machine { Machine }
-import ./plan { Crew, Plan, plan }
-import ./plan_rules { is_true_and_full_plan }
+import ./plan { Crew }
 import ./road { Edit, Road, only_a_design_change_is_a_revision }
 import ./span { Span, Station }
 import ./strip { is_clear }
@@ -151,14 +151,4 @@ pub fn Job.change_ends(edit self, ends: Span) {
 
   @machines = @machines.map(it => it.kept_within(ends))
   @road = @road.with_ends(ends)
-}
-
-pub fn Job.plan(self) -> Plan {
-  claim never panics
-  claim is_true_and_full_plan(result, @road, @machines, @crew, @units.spacing)
-
-  // The crew is never given an empty list while a machine needs stakes.
-  claim result.overflow.is_empty() or not result.tasks.is_empty()
-
-  plan(@road, @machines, @crew, @units.spacing)
 }

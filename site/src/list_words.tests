@@ -3,6 +3,7 @@ import ./helpers { flagged, second_paver, short_road, unbuilt, warnings_due }
 import ./screen {
   accept_turn_lane, below, copied_lines, open_job, orders, save_machine, set_crew, warnings,
 }
+import ./sheet { plan_for }
 
 with test_tabs
 
@@ -51,7 +52,7 @@ test "each task warns of just what's directly beneath it, on the screen, in prin
   lines = copied_lines(tab)
   for is_printing in [false, true] {
     tab.set_printing(is_printing)
-    for i, task in job.plan().tasks {
+    for i, task in plan_for(job).tasks {
       due = warnings_due(job, task.lane, task.span)
       expect warnings(tab, i + 1) == due
       expect [unbuilt, flagged].all(words => lines[i + 1].contains(words) == due.has(words))

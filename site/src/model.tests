@@ -16,6 +16,7 @@ import ./plan { Crew, Lead, Task }
 import ./road { Edit, LaneCard, Road }
 import ./scene { look_ahead }
 import ./setback { machines_losing_stakes, sooner_stalls_on_any_layer }
+import ./sheet { plan_for }
 import ./span { Span, Station }
 import ./typed_range { TypedRange }
 import ./units { Units }
@@ -378,7 +379,7 @@ fn expect_same_plan(job: Job, model: Model) {
   all_needs = model.needs(job.crew.lead, spacing)
   expect_same_lines(waiting_on_ground(job), all_needs.filter(it => it.is_waiting))
   needs = all_needs.filter(it => not it.is_waiting)
-  plan = job.plan()
+  plan = plan_for(job)
   listed = feet_of(plan.tasks)
   expect (listed + feet_of(plan.overflow)).sorted()
     == needs.map(it => (Int(it.lane), it.foot)).sorted()
@@ -441,7 +442,7 @@ fn expect_same(job: Job, model: Model) {
 
 // The closing sentence's stall is the soonest that the model has within the lead.
 fn expect_same_closing(job: Job, model: Model) {
-  plan = job.plan()
+  plan = plan_for(job)
   done = model.with_checked(plan.tasks)
   mornings = done.mornings()
   early = Lane.all
@@ -641,7 +642,7 @@ fn expect_same_through(steps: [Step], units: Units) {
 
   var job = saved_with(road, units)
   for step in opening() { take_step(edit job, edit model, step) }
-  expect job.road.revision() == 3 and not job.plan().overflow.is_empty()
+  expect job.road.revision() == 3 and not plan_for(job).overflow.is_empty()
   expect_same(job, model)
   for step in steps {
     take_step(edit job, edit model, step)
@@ -729,7 +730,7 @@ type Tenths = Int where 0 <= it <= 50
 test "a preview follows the model's days" (seed: u32, tenths: Tenths, is_list_done: Bool) {
   set_time_limit(120s)
   (job, model) = drawn_chase(seed)
-  done = if is_list_done { job.plan().tasks } else { [] }
+  done = if is_list_done { plan_for(job).tasks } else { [] }
   mornings = model.with_checked(done).mornings()
   shown = mornings[min(tenths / 10, mornings.size - 1)].after_work(tenths % 10)
   scene = look_ahead(job, tenths, done)

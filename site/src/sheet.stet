@@ -2,7 +2,7 @@
 // off takes in no new work until it's all done.
 import ./job { Job }
 import ./lane { Lane }
-import ./plan { Plan, Task, ticking_keeps_the_list_true }
+import ./plan { Plan, Task, plan, ticking_keeps_the_list_true }
 import ./plan_rules { is_true_and_full_plan, is_true_plan, lists }
 
 pub type Sheet { pub readonly job: Job, pub readonly plan: Plan }
@@ -13,7 +13,18 @@ pub type Sheet { pub readonly job: Job, pub readonly plan: Plan }
 pub fn Sheet.new(job: Job) -> Sheet {
   claim identical(result.job, job) and result.is_full()
 
-  Sheet { job, plan: job.plan() }
+  Sheet { job, plan: plan_for(job) }
+}
+
+// A new list, with all that fits in the crew's day.
+pub fn plan_for(job: Job) -> Plan {
+  claim never panics
+  claim is_true_and_full_plan(result, job.road, job.machines, job.crew, job.units.spacing)
+
+  // The crew is never given an empty list while a machine needs stakes.
+  claim result.overflow.is_empty() or not result.tasks.is_empty()
+
+  plan(job.road, job.machines, job.crew, job.units.spacing)
 }
 
 // The list has all that fits in the crew's day.
@@ -61,7 +72,7 @@ pub fn Sheet.tick(edit self, task: Task, at: Moment) {
     rest, @plan, task, was, @job.road, @job.machines, @job.crew, @job.units.spacing,
   )
   prove if rest.tasks.first() is some(first) { lists(rest.tasks, first.lane, first.span.from) }
-  @plan = if rest.tasks.is_empty() { @job.plan() } else { rest }
+  @plan = if rest.tasks.is_empty() { plan_for(@job) } else { rest }
 }
 
 // Any other change to the job starts a new list.

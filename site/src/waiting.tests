@@ -5,6 +5,7 @@ import ./screen {
   behind, below, copied_lines, open_job, orders, rework_turn_lane, save_machine, start_job, tick,
   warnings,
 }
+import ./sheet { plan_for }
 
 with test_tabs
 
@@ -143,7 +144,7 @@ test "the crew is told once of each foot that's waiting, and of no other" {
 
   tab = open_job(job)
   expect tab.texts(css(".waiting h3, .waiting li > *")) == shown
-  expect copied_lines(tab)[1 + job.plan().tasks.size..] == copied
+  expect copied_lines(tab)[1 + plan_for(job).tasks.size..] == copied
   tab.set_printing(true)
   expect tab.texts(css(".waiting h3, .waiting li > *")) == shown
 }

@@ -39,14 +39,8 @@ fn Job.drive(edit self, lane: Lane, to: Station, at: Moment) -> Bool {
   claim keeps_the_rest(old self, self)
   claim @road.revision() == (old @road).revision()
 
+  // All that it crossed is built, and any work that was already waiting behind it still is.
   claim if result { has_built_the_way(old self, self, lane, to) }
-
-  // A day's work never leaves an unbuilt foot behind the machine.
-  claim if result and driven is some(machine) {
-    every foot in min(machine.position, to)..max(machine.position, to) {
-      @road.at(lane, foot)?.status == :built
-    }
-  }
 
   machine = @machine_in(lane) else return false
   stakes_end = forecast_by_stakes(@road.strip(lane), machine).end

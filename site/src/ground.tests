@@ -4,6 +4,16 @@ import ./job { Job }
 import ./sample { sample_job }
 import ./screen { drag_card, open_job, show_lane, stored_job, type_range }
 
+fn paving_checked_past_its_base() -> Job {
+  var job = sample_job(Clock.now())
+  check(edit job, :left_paving, Span.between(123_00, 135_00))
+  job
+}
+
+const no_base = "That can't be marked built, since Left base 129+00 – 135+00 isn't built yet."
+
+type Route = arrow | drag | dialog
+
 test "what's in the way is the first unbroken stretch, however many cards it has" {
   var road = laid(Road(Span.between(0, 600)), :left_paving, [(500, :checked)])
   road = laid(road, :left_base, [(100, :built), (50, :checked), (50, :staked), (100, :built)])
@@ -15,16 +25,6 @@ test "what's in the way is the first unbroken stretch, however many cards it has
   // Nothing is checked there, so nothing would be built.
   expect obstacle_to(road, Edit { ..build, span: Span.between(500, 600) }) is none
 }
-
-fn paving_checked_past_its_base() -> Job {
-  var job = sample_job(Clock.now())
-  check(edit job, :left_paving, Span.between(123_00, 135_00))
-  job
-}
-
-const no_base = "That can't be marked built, since Left base 129+00 – 135+00 isn't built yet."
-
-type Route = arrow | drag | dialog
 
 test "a card that runs past its ground isn't marked built, by any route" with test_tabs {
   job = paving_checked_past_its_base()

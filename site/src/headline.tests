@@ -12,6 +12,16 @@ fn stops(tab: BrowserTab, card: Str) -> List<Text> {
   tab.texts(css(".face:has([aria-label='Open {card}']) .stops"))
 }
 
+// The trimmer catches up with the subgrade on the first day, and has stakes as far as this.
+fn waiting_trimmer(stakes_end: Int) -> Job {
+  road = laid(Road(Span.between(0, 100_00)), :left_subgrade, [(10_00, :built), (50_00, :checked)])
+  var job =
+    saved_with(laid(road, :left_base, [(5_00, :built), (stakes_end - 5_00, :checked)]), :feet)
+  job.place(Machine { lane: :left_subgrade, name: "Grader", position: 10_00, pace: 1000 })
+  job.place(Machine { lane: :left_base, name: "Trimmer", position: 5_00, pace: 600 })
+  job
+}
+
 test "a paver that outruns its base stalls for that, which the base's card and the table say" {
   tab = open_job(fast_paver())
   expect stops(tab, "Left base 129+00 – 139+00") == ["Stops Paver 1 in 1.6 days"]
@@ -45,16 +55,6 @@ test "reaching new ground just as the morning comes isn't a stall, but any soone
   expect headline(tab)
     == "Trimmer runs out of subgrade in 0.9 days. Left subgrade at 24+00 won't be built in time."
   expect stops(tab, "Left subgrade 0+00 – 24+00") == ["Stops Trimmer in 0.9 days"]
-}
-
-// The trimmer catches up with the subgrade on the first day, and has stakes as far as this.
-fn waiting_trimmer(stakes_end: Int) -> Job {
-  road = laid(Road(Span.between(0, 100_00)), :left_subgrade, [(10_00, :built), (50_00, :checked)])
-  var job =
-    saved_with(laid(road, :left_base, [(5_00, :built), (stakes_end - 5_00, :checked)]), :feet)
-  job.place(Machine { lane: :left_subgrade, name: "Grader", position: 10_00, pace: 1000 })
-  job.place(Machine { lane: :left_base, name: "Trimmer", position: 5_00, pace: 600 })
-  job
 }
 
 test "the first to run out of stakes may be a machine that waits for the layer below before that" {

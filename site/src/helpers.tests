@@ -3,12 +3,14 @@ import json
 import random
 import ./card { Change, Status }
 import ./days { Pace }
+import ./ground { advance, gaps_in }
 import ./job { Job }
 import ./lane { Lane }
 import ./machine { Heading, Machine }
 import ./plan { Crew }
 import ./road { Edit, Road }
 import ./sample { sample_job }
+import ./setback { machines_losing_stakes }
 import ./span { Span, Station }
 import ./strip { Strip }
 import ./units { Units }
@@ -163,6 +165,45 @@ pub fn short_road(seed: Int) -> Job {
   var job = saved_with(road, if seed % 2 == 0 { :feet } else { :meters })
   for machine in machines { job.place(machine) }
   job
+}
+
+// A job as it was last logged, where its machines have really got to, and what has just come in.
+pub data Afternoon { job: Job, moves: List<(Lane, Station)>, made: Edit }
+
+pub fn drawn_afternoon(seed: Int, change: Change) -> Afternoon {
+  var rng = random.new(seed)
+  var road = Road(Span.between(0, 2000)), machines = List<Machine>(), lanes = List<Lane>()
+  for lane in Lane.all {
+    // The lower layers are mostly further on, so that the upper ones have somewhere to go.
+    lead = (2 - Int(lane.layer)) * 200
+    ready = Span.between(rng.below(3) * 200, 2000 - rng.below(3) * 200)
+    built = Span.between(900 - lead, 700 + lead + rng.below(5) * 100)
+    road = advanced(road, lane, ready, :checked)
+      .after(Edit { lanes: [lane], span: built, change: :move(:checked, :built) })
+
+    (position, heading) = (700 - lead + rng.below(5 + lead / 50) * 100, Heading.all[rng.below(2)])
+    machines.push(Machine { lane, name: "Rig {Int(lane)}", position, pace: 500, heading })
+    if lanes.is_empty() or rng.below(3) > 0 { lanes.push(lane) }
+  }
+
+  var job = saved_with(road, if seed % 2 == 0 { :feet } else { :meters })
+  for machine in machines { job.place(machine) }
+  span = Span.between(rng.below(10) * 100, 1200 + rng.below(9) * 100)
+  made = Edit { lanes, span, change }
+
+  // The form only hears of the machines that it asks about, so those keep to each other's ground.
+  asked = machines_losing_stakes(job, made).map(it => it.lane)
+  var moves = List<(Lane, Station)>(), heard = copy road
+  for machine in machines.sorted_by(it => Int(it.lane.layer)) {
+    gaps = gaps_in(if asked.has(machine.lane) { heard } else { road }, machine.lane)
+    way = machine.way_to(advance(road.strip(machine.lane), gaps, machine, 2000))
+    to = way.from + rng.below(way.length() + 1)
+    moves.push((machine.lane, to))
+    road = road.after(machine.building_to(to))
+    if asked.has(machine.lane) { heard = heard.after(machine.building_to(to)) }
+  }
+
+  Afternoon { job, moves: moves.sorted_by(move => Int(move.0)), made }
 }
 
 pub const unbuilt = "The layer below isn't all built yet."

@@ -1,5 +1,14 @@
 import json
+import ./card { Change }
+import ./helpers { Afternoon, drawn_afternoon }
 import ./sample { sample_job }
+
+// The sample with its flagged work accepted, so that any of it can be cut off.
+fn judged_sample() -> Job {
+  var job = sample_job(Clock.now())
+  job.make(Edit { lanes: [:right_base], span: job.road.span, change: :accept }, Clock.now())
+  job
+}
 
 test "a machine can be driven up to its stall, but not past it or backward" {
   var job = sample_job(Clock.now())
@@ -9,6 +18,15 @@ test "a machine can be driven up to its stall, but not past it or backward" {
   expect job.drive(:right_subgrade, 145_00, Clock.now())
   expect job.machine_in(:right_subgrade)?.position == 145_00
   expect job.road.length_of(:built, [:right_subgrade], job.road.span) == 4500
+}
+
+test "a setback with moves leaves the diary, too, as logging them first would" (seed: u16) {
+  Afternoon { job, moves, made } = drawn_afternoon(seed, each(Change.damage, Change.redesign(2)))
+  var together = copy job, in_turn = copy job
+  now = Clock.now()
+  expect together.log_and_make(moves, made, now, note: "Culvert") and in_turn.log_day(moves, now)
+  in_turn.make(made, now, note: "Culvert")
+  expect together == in_turn
 }
 
 test "the diary has how much road a change applied to, and skips one that did nothing" {
@@ -23,13 +41,6 @@ test "the diary has how much road a change applied to, and skips one that did no
   expect job.diary.map(entry => "{entry.title()} {entry.length}")
     == ["Staked 300", "Stakes damaged 100"]
   expect job.diary[1].made == Edit { ..damage, lanes: [:left_base], span: Span.between(200, 300) }
-}
-
-// The sample with its flagged work accepted, so that any of it can be cut off.
-fn judged_sample() -> Job {
-  var job = sample_job(Clock.now())
-  job.make(Edit { lanes: [:right_base], span: job.road.span, change: :accept }, Clock.now())
-  job
 }
 
 test "a machine that's left off the road goes to the nearer end, and builds nothing" {

@@ -2,6 +2,14 @@ import test_tabs { BrowserTab, css, open_tab }
 
 with test_tabs
 
+const left_base = "[data-lane=left_base] .track"
+
+fn point_at_fraction(tab: BrowserTab, fraction: F64) {
+  tab.point_at(css(left_base), tab.bounding_box(css(left_base)).width * fraction, 30.0)
+}
+
+fn typed_range(tab: BrowserTab) -> Text { "{tab.value("From station")} {tab.value("To station")}" }
+
 test "the map draws each card, machine and stall at its station" {
   tab = open_tab("/")
   lane = "[data-lane=right_subgrade]"
@@ -26,14 +34,6 @@ test "the map draws each card, machine and stall at its station" {
   expect tab.texts(css("[data-urgency=easy] .stall")) == ["3.2 days"]
   expect tab.count(css(".band.flagged")) == 1
 }
-
-const left_base = "[data-lane=left_base] .track"
-
-fn point_at_fraction(tab: BrowserTab, fraction: F64) {
-  tab.point_at(css(left_base), tab.bounding_box(css(left_base)).width * fraction, 30.0)
-}
-
-fn typed_range(tab: BrowserTab) -> Text { "{tab.value("From station")} {tab.value("To station")}" }
 
 test "a click opens the card under it, and a drag opens the stretch that it covered" {
   tab = open_tab("/")

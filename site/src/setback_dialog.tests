@@ -1,17 +1,59 @@
 import json
 import random
 import test_tabs { BrowserTab, css, open_tab, role }
-import ./ground { advance, gaps_in }
-import ./helpers { advanced, fast_paver, saved_with }
+import ./helpers { Afternoon, drawn_afternoon, fast_paver }
 import ./job { Job }
-import ./machine { Heading, Machine }
-import ./road { Road }
 import ./sample { sample_job }
 import ./screen { cards, open_job, show_lane, start_setback, store_unheard, stored_job, type_range }
-import ./setback { machines_losing_stakes }
 import ./span { Span, Station }
 
 with test_tabs
+
+// The lengths, which are with the buttons, and then the stalls.
+fn cost(tab: BrowserTab) -> List<Text> {
+  tab.texts(css(".summary li:not(.asked)")) + tab.texts(css(".cost .danger"))
+}
+
+fn asked_about(tab: BrowserTab) -> List<Text> { tab.texts(css(".machine-row strong")) }
+
+fn cards_in(job: Job, lane: Lane) -> List<Text> {
+  job.road.strip(lane).cards.map(card => {
+    flag = card.state.built_to.map(revision => ", built to {revision}") else ""
+    "{job.units.range(card.span)} {card.state.status.name} at {card.state.revision}{flag}"
+  })
+}
+
+// What the diary has beyond the sample's.
+fn new_entries(tab: BrowserTab) -> List<Text> {
+  stored_job(tab).diary[sample_job(Clock.now()).diary.size..]
+    .map(entry => "{entry.title()} {entry.length}, {entry.note}")
+}
+
+// The sample as it's saved, with its one design change given another number.
+fn sample_at(revision: Int) -> Text {
+  json.encode(sample_job(Clock.now())).replace(`"revision":2`, "\"revision\":{revision}")
+}
+
+// Tells the open form where each machine that it asks about has got to, and submits it.
+fn answer_truly(tab: BrowserTab, job: Job, moves: [(Lane, Station)]) {
+  for (lane, to) in moves {
+    field = "Rig {Int(lane)} got to"
+    if tab.is_visible(field) { tab.type(field, job.units.station(to)) }
+  }
+
+  expect tab.texts(css(".result.danger")) == []
+  tab.click(css("dialog .primary"))
+}
+
+// Whether the form says this where it can be seen, and not under the buttons or out of the window.
+fn is_in_view(tab: BrowserTab, words: Str, height: Int) -> Bool {
+  if tab.count(css("dialog :is(li, button)", text: words)) != 1 { return false }
+  box = tab.bounding_box(css("dialog :is(li, button)", text: words))
+  (dialog, footer) = (tab.bounding_box(css("dialog")), tab.bounding_box(css("dialog footer")))
+  is_with_buttons = tab.count(css("dialog footer :is(li, button)", text: words)) == 1
+  bottom = if is_with_buttons { dialog.y + dialog.height } else { footer.y }
+  max(dialog.y, 0.0) <= box.y and box.y + box.height <= min(bottom, F64(height))
+}
 
 test "damage sends back just its stretch, and says who that will stall" {
   tab = open_tab("/")
@@ -78,11 +120,6 @@ test "a form that was canceled starts afresh" {
   expect tab.value("From station") == "" and tab.is_disabled("Issue Rev 3")
 }
 
-// The sample as it's saved, with its one design change given another number.
-fn sample_at(revision: Int) -> Text {
-  json.encode(sample_job(Clock.now())).replace(`"revision":2`, "\"revision\":{revision}")
-}
-
 test "the last revision can be issued, and then the form says that there are no more" {
   tab = open_tab("/")
   tab.store(:local, "job", sample_at(999_998))
@@ -108,20 +145,6 @@ test "a revision isn't issued twice, even if this tab hasn't heard of the first"
   tab.click("Issue Rev 3")
   expect tab.is_visible("That wasn't done, since this tab was out of date.")
   expect tab.count(css(".toast[data-kind=success]")) == 0 and tab.count(css(".band.flagged")) == 1
-}
-
-// The lengths, which are with the buttons, and then the stalls.
-fn cost(tab: BrowserTab) -> List<Text> {
-  tab.texts(css(".summary li:not(.asked)")) + tab.texts(css(".cost .danger"))
-}
-
-fn asked_about(tab: BrowserTab) -> List<Text> { tab.texts(css(".machine-row strong")) }
-
-fn cards_in(job: Job, lane: Lane) -> List<Text> {
-  job.road.strip(lane).cards.map(card => {
-    flag = card.state.built_to.map(revision => ", built to {revision}") else ""
-    "{job.units.range(card.span)} {card.state.status.name} at {card.state.revision}{flag}"
-  })
 }
 
 test "a design change flags what a machine has built since it was last logged" {
@@ -227,12 +250,6 @@ test "damage that's all behind a machine logs just its move" {
   expect tab.is_visible("Built: Left base, 129+00 – 135+00")
 }
 
-// What the diary has beyond the sample's.
-fn new_entries(tab: BrowserTab) -> List<Text> {
-  stored_job(tab).diary[sample_job(Clock.now()).diary.size..]
-    .map(entry => "{entry.title()} {entry.length}, {entry.note}")
-}
-
 test "the day's log still can't cross stakes that were recalled ahead of a machine" {
   tab = open_tab("/")
   start_setback(tab, "Design change", "150+00", "158+00", Lane.all)
@@ -282,54 +299,6 @@ test "a move over today's base is refused if the form doesn't ask about the base
   expect tab.is_visible("Left base 129+00 – 133+00 isn't built yet.")
 }
 
-// A job as it was last logged, where its machines have really got to, and what has just come in.
-data Afternoon { job: Job, moves: List<(Lane, Station)>, made: Edit }
-
-fn drawn_afternoon(seed: Int, change: Change) -> Afternoon {
-  var rng = random.new(seed)
-  var road = Road(Span.between(0, 2000)), machines = List<Machine>(), lanes = List<Lane>()
-  for lane in Lane.all {
-    // The lower layers are mostly further on, so that the upper ones have somewhere to go.
-    lead = (2 - Int(lane.layer)) * 200
-    ready = Span.between(rng.below(3) * 200, 2000 - rng.below(3) * 200)
-    built = Span.between(900 - lead, 700 + lead + rng.below(5) * 100)
-    road = advanced(road, lane, ready, :checked)
-      .after(Edit { lanes: [lane], span: built, change: :move(:checked, :built) })
-
-    (position, heading) = (700 - lead + rng.below(5 + lead / 50) * 100, Heading.all[rng.below(2)])
-    machines.push(Machine { lane, name: "Rig {Int(lane)}", position, pace: 500, heading })
-    if lanes.is_empty() or rng.below(3) > 0 { lanes.push(lane) }
-  }
-
-  var job = saved_with(road, if seed % 2 == 0 { :feet } else { :meters })
-  for machine in machines { job.place(machine) }
-  span = Span.between(rng.below(10) * 100, 1200 + rng.below(9) * 100)
-  made = Edit { lanes, span, change }
-
-  // The form only hears of the machines that it asks about, so those keep to each other's ground.
-  asked = machines_losing_stakes(job, made).map(it => it.lane)
-  var moves = List<(Lane, Station)>(), heard = copy road
-  for machine in machines.sorted_by(it => Int(it.lane.layer)) {
-    gaps = gaps_in(if asked.has(machine.lane) { heard } else { road }, machine.lane)
-    way = machine.way_to(advance(road.strip(machine.lane), gaps, machine, 2000))
-    to = way.from + rng.below(way.length() + 1)
-    moves.push((machine.lane, to))
-    road = road.after(machine.building_to(to))
-    if asked.has(machine.lane) { heard = heard.after(machine.building_to(to)) }
-  }
-
-  Afternoon { job, moves: moves.sorted_by(move => Int(move.0)), made }
-}
-
-test "a setback with moves leaves the diary, too, as logging them first would" (seed: u16) {
-  Afternoon { job, moves, made } = drawn_afternoon(seed, each(Change.damage, Change.redesign(2)))
-  var together = copy job, in_turn = copy job
-  now = Clock.now()
-  expect together.log_and_make(moves, made, now, note: "Culvert") and in_turn.log_day(moves, now)
-  in_turn.make(made, now, note: "Culvert")
-  expect together == in_turn
-}
-
 test "by evening, it makes no difference that a setback came in before the day was logged" {
   set_time_limit(120s)
   Afternoon { job, moves, made } =
@@ -349,17 +318,6 @@ test "by evening, it makes no difference that a setback came in before the day w
   expect stored_job(tab).machines == logged_first.machines
 }
 
-// Tells the open form where each machine that it asks about has got to, and submits it.
-fn answer_truly(tab: BrowserTab, job: Job, moves: [(Lane, Station)]) {
-  for (lane, to) in moves {
-    field = "Rig {Int(lane)} got to"
-    if tab.is_visible(field) { tab.type(field, job.units.station(to)) }
-  }
-
-  expect tab.texts(css(".result.danger")) == []
-  tab.click(css("dialog .primary"))
-}
-
 test "the buttons stay in view with five machines asked about" {
   (width, height) = each((1440, 900), (1280, 600), (360, 740))
   tab = open_tab("/")
@@ -371,16 +329,6 @@ test "the buttons stay in view with five machines asked about" {
     box = tab.bounding_box(button)
     expect 0.0 <= box.y and box.y + box.height <= min(dialog.y + dialog.height, F64(height))
   }
-}
-
-// Whether the form says this where it can be seen, and not under the buttons or out of the window.
-fn is_in_view(tab: BrowserTab, words: Str, height: Int) -> Bool {
-  if tab.count(css("dialog :is(li, button)", text: words)) != 1 { return false }
-  box = tab.bounding_box(css("dialog :is(li, button)", text: words))
-  (dialog, footer) = (tab.bounding_box(css("dialog")), tab.bounding_box(css("dialog footer")))
-  is_with_buttons = tab.count(css("dialog footer :is(li, button)", text: words)) == 1
-  bottom = if is_with_buttons { dialog.y + dialog.height } else { footer.y }
-  max(dialog.y, 0.0) <= box.y and box.y + box.height <= min(bottom, F64(height))
 }
 
 test "on a small screen, what a design change asks and costs is in view with its button" {

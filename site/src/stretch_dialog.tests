@@ -8,6 +8,11 @@ with test_tabs
 
 fn choices(tab: BrowserTab) -> List<Text> { tab.texts(css(".choices button")) }
 
+// Each built card that's shown, with what it says of the drawing that it was built to.
+fn built(tab: BrowserTab) -> List<Text> {
+  tab.texts(css(".column[data-status=built] :is(.title, .details, .note)"))
+}
+
 test "moving the middle of a card leaves a card on either side" {
   tab = open_tab("/")
   show_lane(tab, "Left", "Paving")
@@ -80,45 +85,6 @@ test "the slider moves one end, and leaves a typed end where it was" {
   expect tab.value("From station") == "140+37" and tab.value("To station") == "143+00"
 }
 
-test "a bad range is explained, and offers nothing" {
-  tab = open_tab("/")
-  tab.click("Open Left base 139+00 – 145+00")
-  for (to, why) in [
-    ("", "Enter both stations, like 122+50."),
-    ("145+0", "Write a station like 122+50."),
-    ("181+00", "The road runs from 100+00 to 180+00."),
-    ("139+00", "The two stations have to differ."),
-  ] {
-    tab.type("To station", to)
-    expect tab.is_visible(why) and choices(tab).is_empty()
-  }
-
-  tab.press("escape")
-  expect tab.count(css("dialog")) == 0 and tab.is_disabled("Undo")
-}
-
-test "part of a flagged card is accepted, and the rest is sent back" {
-  tab = open_tab("/")
-  show_lane(tab, "Right", "Base")
-  tab.click("Open Right base 112+00 – 118+00")
-  expect tab.texts(css(".history .what"))[0]
-    == "Design change, Rev 2, 112+00 – 118+00: Turn lane added at Mill Road"
-  tab.type("To station", "114+00")
-  tab.click("Accept 200 ft as built")
-  tab.click("Open Right base 114+00 – 118+00")
-  tab.click("Send 400 ft back for rework")
-  expect cards(tab, "requested")[0] == "114+00 – 118+00 Right base · 400 ft · Rev 2"
-  expect tab.count(css(".flagged.band")) == 0
-}
-
-test "a dialog closes when another tab changes the job" {
-  (first, second) = (open_tab("/"), open_tab("/"))
-  first.click("Open Left base 139+00 – 145+00")
-  expect first.count(css("dialog")) == 1
-  second.click("Mark Left base 139+00 – 145+00 checked")
-  expect first.count(css("dialog")) == 0
-}
-
 test "the slider moves the right end of a range that was typed down station" {
   tab = open_tab("/")
   tab.click("Open Left base 139+00 – 145+00")
@@ -142,6 +108,45 @@ test "a thumb moves its own end of the range and leaves the other, however that 
   expect ends.sorted() == expected
 }
 
+test "a bad range is explained, and offers nothing" {
+  tab = open_tab("/")
+  tab.click("Open Left base 139+00 – 145+00")
+  for (to, why) in [
+    ("", "Enter both stations, like 122+50."),
+    ("145+0", "Write a station like 122+50."),
+    ("181+00", "The road runs from 100+00 to 180+00."),
+    ("139+00", "The two stations have to differ."),
+  ] {
+    tab.type("To station", to)
+    expect tab.is_visible(why) and choices(tab).is_empty()
+  }
+
+  tab.press("escape")
+  expect tab.count(css("dialog")) == 0 and tab.is_disabled("Undo")
+}
+
+test "a dialog closes when another tab changes the job" {
+  (first, second) = (open_tab("/"), open_tab("/"))
+  first.click("Open Left base 139+00 – 145+00")
+  expect first.count(css("dialog")) == 1
+  second.click("Mark Left base 139+00 – 145+00 checked")
+  expect first.count(css("dialog")) == 0
+}
+
+test "part of a flagged card is accepted, and the rest is sent back" {
+  tab = open_tab("/")
+  show_lane(tab, "Right", "Base")
+  tab.click("Open Right base 112+00 – 118+00")
+  expect tab.texts(css(".history .what"))[0]
+    == "Design change, Rev 2, 112+00 – 118+00: Turn lane added at Mill Road"
+  tab.type("To station", "114+00")
+  tab.click("Accept 200 ft as built")
+  tab.click("Open Right base 114+00 – 118+00")
+  tab.click("Send 400 ft back for rework")
+  expect cards(tab, "requested")[0] == "114+00 – 118+00 Right base · 400 ft · Rev 2"
+  expect tab.count(css(".flagged.band")) == 0
+}
+
 test "a flagged card's dialog names the drawing that it was built to" {
   tab = open_tab("/")
   tab.click("Open Right base 112+00 – 118+00")
@@ -149,11 +154,6 @@ test "a flagged card's dialog names the drawing that it was built to" {
   tab.click("Accept 600 ft as built")
   tab.click("Open Right base 112+00 – 118+00")
   expect tab.texts(css(".drawing span")) == ["Built · Rev 2"]
-}
-
-// Each built card that's shown, with what it says of the drawing that it was built to.
-fn built(tab: BrowserTab) -> List<Text> {
-  tab.texts(css(".column[data-status=built] :is(.title, .details, .note)"))
 }
 
 test "accepted work keeps the drawing that it was built to, and a later flag names that" {

@@ -146,6 +146,12 @@ test "the map shows the whole road once the ends have moved, and not before" {
   expect tab.texts(css(".ruler span")) == ["30+00", "35+00", "40+00", "45+00", "50+00"]
   expect tab.attribute(css("[data-lane=left_base] .band"), "aria-label")
     == "Requested, 29+99 – 50+00"
+
+  tab.type("Start of the map", "50")
+  for button in ["Undo", "Redo"] {
+    tab.click(button)
+    expect tab.value("Start of the map") == "50"
+  }
 }
 
 test "a job that has lost its newest cards opens from a copy, and keeps its revision" {

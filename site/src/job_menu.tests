@@ -22,6 +22,7 @@ test "a new job in meters is requested from end to end" {
   tab.type("Pace, in m a day", "130")
   tab.click("Save")
   expect tab.texts(css(".order")) == ["Stake 1+000 – 1+400"]
+  expect tab.is_visible("400 m of the crew's 2,500 m, aiming 3 days ahead")
   tab.click("Mark Left subgrade 1+000 – 3+500 staked")
   tab.click("Mark Left subgrade 1+000 – 3+500 checked")
   expect headline(tab) == "Nothing will stall. Every machine is clear to the end of the road."

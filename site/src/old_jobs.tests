@@ -7,7 +7,7 @@ import ./job { Job }
 import ./lane { Lane }
 import ./road { Edit }
 import ./sample { sample_job }
-import ./screen { below, cards, copied_lines, headline, orders }
+import ./screen { below, cards, copied_lines, headline, orders, stored_job }
 
 // This is as the page saved it before the layers waited for each other.
 fn saved_on_nothing() -> Text {
@@ -42,6 +42,17 @@ test "a job that was saved with work built on nothing opens unchanged, and has a
     "Waiting on the layer below",
     "Stake 5+00 – 20+00, Left paving · 1,500 ft · Rev 1. {unbuilt}",
   ]
+}
+
+test "Undo can put back work that was saved as built on nothing" with test_tabs {
+  tab = open_tab("/")
+  tab.store(:local, "job", saved_on_nothing())
+  was = stored_job(tab)
+  tab.click("Open Left paving 0+00 – 5+00")
+  tab.click("Send 500 ft back for rework")
+  expect cards(tab, "built") == []
+  tab.click("Undo")
+  expect stored_job(tab) == was
 }
 
 test "a job that was saved before its ends could move opens as it was" {

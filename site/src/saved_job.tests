@@ -176,6 +176,11 @@ test "a tab whose save failed doesn't later erase what another tab has saved" {
   second.click("Mark Left base 139+00 – 145+00 checked")
   first.click("Mark Left subgrade 163+00 – 168+00 checked")
   expect stored_job(first).road.at(:left_base, 139_00)?.status == :checked
+
+  // It can still save a copy, which has its own work.
+  pick(first, "Save a copy")
+  kept = json.decode<Job>(first.downloads()[0].text())
+  expect kept.road.at(:right_subgrade, 145_00)?.status == :staked
 }
 
 test "the browser asks before a change that wasn't saved is left behind" {

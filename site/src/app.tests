@@ -3,10 +3,24 @@ import ./job { Job }
 import ./lane { Lane }
 import ./machine { Machine }
 import ./road { Edit }
-import ./screen { headline, open_job, pick }
+import ./screen { headline, open_job, orders, pick, tick }
 import ./span { Span }
 
 with test_tabs
+
+test "the example in README.md runs as it's shown" {
+  tab = open_tab("/")
+  expect headline(tab).starts_with("Grader 12 runs out of stakes in 0.4 days.")
+  expect orders(tab)[0] == "Stake 145+00 – 148+50"
+  tick(tab, 1)
+  tick(tab, 1)
+  expect headline(tab).starts_with("Trimmer 3 runs out of stakes in 1.6 days.")
+  tab.click("Log the day")
+  expect tab.value("Grader 12 got to") == "149+50"
+  tab.click("Mark it built")
+  expect headline(tab).starts_with("Trimmer 3 runs out of stakes in 0.6 days.")
+  expect orders(tab)[0] == "Check 139+00 – 145+00"
+}
 
 test "the help opens by its key, and lists the others" {
   tab = open_tab("/")
